@@ -1,0 +1,40 @@
+# Notes
+
+## Open questions about the spec
+- **Does a comparison end at two votes for one side, or at three votes?** The brief says that three classmates vote, so it always takes all three, and the majority wins.
+- **Does the instructor vote?** The brief says classmates, so no. A class therefore needs three students besides the two makers, or a comparison waits until more are let in. The instructor's desk says when that's so.
+- **Who is a classmate?** If anyone who signed up could vote, a student could vote for their own work from a second account. So the instructor lets each person into the class.
+- **What if a paper is lost, or turns out to be copied?** The brief doesn't say, and a missing paper would stop the contest. So the instructor can take any entry out, for good.
+
+## Rules that must always hold
+1. Nobody votes on a comparison that involves their own work.
+2. A vote on a comparison that's already decided is refused. So is one on any other but the comparison now waiting.
+3. Only students vote, each at most once on a comparison and in their own name. A vote is never changed or taken back.
+4. A comparison is decided by exactly three votes, and its verdict is what most of them said. A verdict is never changed.
+5. One entry is placed at a time, and it's always compared with one that's already ranked.
+6. Each verdict halves the range of places that are still possible. The newcomer slots in when one is left.
+7. Placing a newcomer never changes the order of the others. Nor does anything else.
+8. An entry's place agrees with every verdict that it received, as a newcomer or as a rival.
+9. Only an instructor admits an entry, takes one out, or pauses the judging. An admitted entry's title, viewing note and maker never change.
+10. Until it's admitted, a registration is seen only by its maker and the instructors, and only its maker can edit it.
+11. No screen tells anyone else which way a person voted, and nobody sees how a comparison is leaning until it's decided.
+
+### Who may see and do what
+| Who | Sees | Does |
+|-|-|-|
+| A visitor | The sign-in form | Creates an account, signs in, resets a password |
+| Someone waiting to be let in | Their own account | Changes their name and password |
+| A student | The ranking, the comparison now waiting, the queue, every verdict, and their own registrations and votes | Registers illusions, edits or withdraws them until they're admitted, and votes |
+| An instructor | What students see, every registration, and the class list with each person's address and number of votes | Lets people in, invites and disables them, gives roles, admits entries or sends them back, takes them out, and pauses the judging |
+
+## Other rules that a user would notice
+- An entry gets its exhibit number when it's admitted. Entries are placed in that order, and a number is never used again.
+- The first entry has nothing to be compared with, so it's ranked at once.
+- With an odd number of places left, a verdict leaves the larger or the smaller half.
+- A student can have any number of entries in the contest, and up to three registrations that aren't admitted yet.
+- Two entries in the contest can't share a title, whatever its case.
+- A registration that's sent back carries the instructor's reason, and returns to the desk when its maker saves it again.
+- Taking an entry out keeps its verdicts on record. If that changes which two entries are to be compared, the waiting comparison is called off, and its votes decide nothing.
+- While the judging is paused, votes are refused, and those already cast are kept.
+- A vote that was cast stays counted if its voter is later disabled.
+- A verdict shows its score, so anyone who knows who judged a 3–0 comparison can tell how they voted.

@@ -1,0 +1,50 @@
+import test_tabs { css }
+import server/scenarios { anonymous, kill, start }
+import ./account { joined }
+import ./main { play }
+
+with scenarios
+
+test "a student registers an illusion, but not with a blank title" with test_tabs {
+  play(() => {
+    tab = joined("ann").open_tab("/")
+    tab.type("Title", " ")
+    tab.click("Register")
+    expect tab.is_visible("Enter a title of up to 80 characters.")
+    tab.type("Title", "Bent Rails")
+    tab.click("Register")
+    expect tab.texts(css("li h3")) == ["Bent Rails"] and tab.value("Title") == ""
+  })
+}
+
+test "a title is saved without the spaces around it" {
+  play(() => {
+    ann = joined("ann")
+    ann.send(Server.registrations.register(Illusion { title: "  Spiral ", note: " Squint.\n" }))
+    saved = ann.send(Server.registrations.mine()).map(it => it.illusion)
+    expect saved == [Illusion { title: "Spiral", note: "Squint." }]
+  })
+}
+
+test "a student can have three registrations waiting, and no more" {
+  play(() => {
+    (ann, bo) = (joined("ann"), joined("bo"))
+    registering = Server.registrations.register(Illusion { title: "Spiral" })
+    for _ in 0..3 { ann.send(registering) }
+    expect ann.send(registering) fails e and e.message.contains("You already have 3 illusions")
+    bo.send(registering)
+  })
+}
+
+test "an illusion is registered once, even if it's sent again after the server is killed" {
+  play(() => {
+    ann = joined("ann")
+    same_call = ann.with_header("idempotency-key", "k1")
+    same_call.send(Server.registrations.register(Illusion { title: "Spiral" }))
+    kill()
+    start([])
+    same_call.send(Server.registrations.register(Illusion { title: "Spiral" }))
+    expect ann.send(Server.registrations.mine()).size == 1
+    expect anonymous().send(Server.registrations.mine()) fails e and e.kind is :signed_out
+  })
+}

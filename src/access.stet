@@ -1,18 +1,46 @@
 // Who may see and do what. Queries and mutations get their rows from these functions, and don't
 // test the user themselves.
-import server/backend { User }
+import calls
+import server/backend { Tx, User }
 import server/private_rows { Private }
+import ./roles
+import ./roles { Role }
 import ./state { Registration, State }
 
-// Returns none if the user may not see it.
-pub fn read_registration(user: User, stored: Private<Registration>) -> Registration? {
-  claim if result is not none { stored.owner == user.id }
+// A student or an instructor. Only this module can make one, so an export can't skip the check, or
+// ask as someone else.
+pub check Member { pub readonly id: Text, role: Role }
 
-  stored.read(private_rows.read_as(user.id))
+// Who is calling a query.
+pub fn viewer(user: User) -> Member { member(user.id, user.role) }
+
+// Who is making a change. This reads `tx`, as `State.rules` does, so that proofs can match the two.
+pub fn actor(tx: Tx) -> Member { member(tx.user_id, tx.role) }
+
+fn member(id: Str, rank: Int) -> Member {
+  role = roles.with_rank(rank)
+  if role is :waiting {
+    fail calls.forbidden("Your instructor hasn't let you into the class yet.").with_code("waiting")
+  }
+
+  Member { id, role }
 }
 
-// The user's own registrations and their ids, oldest first.
-pub fn own_registrations(db: State, user: User) -> List<(Text, Registration)> {
-  rows = db.registrations.all_with_key(it => it.maker, user.id).to_list()
-  rows.filter_map(((id, stored)) => (id, try read_registration(user, stored)))
+// ## Registrations
+
+pub fn check_may_register(who: Member) {
+  if who.role is not :student { fail calls.forbidden("Only students can enter the contest.") }
+}
+
+// Returns none if they may not see it.
+pub fn read_registration(who: Member, stored: Private<Registration>) -> Registration? {
+  claim if result is not none { stored.owner == who.id }
+
+  stored.read(private_rows.read_as(who.id))
+}
+
+// Their own registrations and the ids of those, oldest first.
+pub fn own_registrations(db: State, who: Member) -> List<(Text, Registration)> {
+  rows = db.registrations.all_with_key(it => it.maker, who.id).to_list()
+  rows.filter_map(((id, stored)) => (id, try read_registration(who, stored)))
 }

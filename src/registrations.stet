@@ -14,12 +14,15 @@ pub data Registration { key id: Text, illusion: Illusion }
 const max_registrations = 3
 
 export query mine(user: User, db: State) -> List<Registration> {
-  access.own_registrations(db, user)
+  who = access.viewer(user)
+  access.own_registrations(db, who)
     .map(((id, saved)) => Registration { id, illusion: saved.illusion })
 }
 
-export mutation register(user: User, edit db: State, edit tx: Tx, illusion: Illusion) {
-  if access.own_registrations(db, user).size >= max_registrations {
+export mutation register(edit db: State, edit tx: Tx, illusion: Illusion) {
+  who = access.actor(tx)
+  access.check_may_register(who)
+  if access.own_registrations(db, who).size >= max_registrations {
     fail calls.invalid(
       "You already have {max_registrations} illusions that aren't admitted yet. Withdraw one, or wait for the instructor."
     )
@@ -27,7 +30,7 @@ export mutation register(user: User, edit db: State, edit tx: Tx, illusion: Illu
 
   db.registrations.insert(
     tx.new_id(),
-    Private(user.id, state.Registration { illusion: tidied(illusion), at: tx.now }),
+    Private(who.id, state.Registration { illusion: tidied(illusion), at: tx.now }),
   )
 }
 

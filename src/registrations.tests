@@ -2,12 +2,13 @@ import test_tabs { css }
 import server/scenarios { anonymous, kill, start }
 import ./account { joined }
 import ./main { play }
+import ./people { instructor, student }
 
 with scenarios
 
 test "a student registers an illusion, but not with a blank title" with test_tabs {
   play(() => {
-    tab = joined("ann").open_tab("/")
+    tab = student("ann").open_tab("/")
     tab.type("Title", " ")
     tab.click("Register")
     expect tab.is_visible("Enter a title of up to 80 characters.")
@@ -19,7 +20,7 @@ test "a student registers an illusion, but not with a blank title" with test_tab
 
 test "a title is saved without the spaces around it" {
   play(() => {
-    ann = joined("ann")
+    ann = student("ann")
     ann.send(Server.registrations.register(Illusion { title: "  Spiral ", note: " Squint.\n" }))
     saved = ann.send(Server.registrations.mine()).map(it => it.illusion)
     expect saved == [Illusion { title: "Spiral", note: "Squint." }]
@@ -28,7 +29,7 @@ test "a title is saved without the spaces around it" {
 
 test "a student can have three registrations waiting, and no more" {
   play(() => {
-    (ann, bo) = (joined("ann"), joined("bo"))
+    (ann, bo) = (student("ann"), student("bo"))
     registering = Server.registrations.register(Illusion { title: "Spiral" })
     for _ in 0..3 { ann.send(registering) }
     expect ann.send(registering) fails e and e.message.contains("You already have 3 illusions")
@@ -38,7 +39,7 @@ test "a student can have three registrations waiting, and no more" {
 
 test "an illusion is registered once, even if it's sent again after the server is killed" {
   play(() => {
-    ann = joined("ann")
+    ann = student("ann")
     same_call = ann.with_header("idempotency-key", "k1")
     same_call.send(Server.registrations.register(Illusion { title: "Spiral" }))
     kill()
@@ -46,5 +47,14 @@ test "an illusion is registered once, even if it's sent again after the server i
     same_call.send(Server.registrations.register(Illusion { title: "Spiral" }))
     expect ann.send(Server.registrations.mine()).size == 1
     expect anonymous().send(Server.registrations.mine()) fails e and e.kind is :signed_out
+  })
+}
+
+test "only a student can register an illusion" {
+  play(() => {
+    registering = Server.registrations.register(Illusion { title: "Spiral" })
+    expect instructor().send(registering) fails e
+      and e.message == "Only students can enter the contest."
+    expect joined("mal").send(registering) fails e and e.code == "waiting"
   })
 }

@@ -80,3 +80,15 @@ test "nobody joins without the code that was mailed to their address" with scena
     expect anonymous().send(Server.account.sign_in("bo@example.com", "a-password")) fails _
   })
 }
+
+test "someone changes their name, and signs out" with scenarios, test_tabs {
+  play(() => {
+    tab = joined("ann").open_tab("/account")
+    tab.type("Name, as the class sees it", "Ann Ames")
+    tab.click("Change name")
+    expect tab.has_text("Account menu", "Ann Ames")
+    tab.click("Account menu")
+    tab.click("Sign out")
+    expect tab.is_visible("Welcome back")
+  })
+}

@@ -1,6 +1,6 @@
 import test_tabs { open_tab }
-import server/scenarios { TestClient, anonymous, checkpoint }
-import ./account { joined, mailed_code, signed_in }
+import server/scenarios { TestClient, anonymous, becomes_true, checkpoint, wait }
+import ./account { join_by_form, joined, mailed_code, signed_in }
 import ./main { play }
 import ./people
 import ./reset
@@ -27,18 +27,21 @@ pub fn id_of(teacher: TestClient, name: Str) -> Text {
 
 test "an instructor invites another, demotes them, and disables them" with scenarios, test_tabs {
   play(() => {
-    (office, since) = (instructor().open_tab("/people"), checkpoint())
+    (office, since) = (instructor().open_tab("/class"), checkpoint())
+    office.click("Invite by email")
     office.type("Their name", "ann")
     office.type("Their email", "ann@example.com")
-    office.type("Their role", "instructor")
+    office.type("Their role", "Instructor")
     office.click("Invite")
     anonymous().send(Server.reset.set_password(mailed_code("ann", since), "a-password"))
 
     ann = signed_in("ann")
     expect ann.send(Server.people.list()).size == 2
-    office.click("Make ann@example.com student")
+    office.click("Change ann@example.com")
+    office.click("Make a student")
     expect ann.send(Server.people.list()) fails e and e.kind is :forbidden
-    office.click("Disable ann@example.com")
+    office.click("Change ann@example.com")
+    office.click("Disable")
     expect ann.send(Server.people.list()) fails e and e.kind is :signed_out
   })
 }
@@ -69,5 +72,31 @@ test "an instructor can disable another, even the first, but not themselves" wit
     ann.send(Server.people.set_disabled(id_of(ann, "admin"), true))
     expect first.send(Server.people.list()) fails e and e.kind is :signed_out
     expect ann.send(Server.people.set_disabled(ann_id, true)) fails e and e.kind is :forbidden
+  })
+}
+
+test "a newcomer's page opens by itself once they're let in" with scenarios, test_tabs {
+  play(() => {
+    tab = open_tab("/")
+    join_by_form(tab, "ann")
+    expect tab.is_visible("You're on the list")
+    instructor().open_tab("/class", browser: "office").click("Let in ann@example.com")
+    expect becomes_true(15s, () => tab.is_visible("Account menu"))
+  })
+}
+
+test "letting everyone in leaves out someone who was turned away, or came late"
+    with scenarios, test_tabs {
+  play(() => {
+    (ann, bo, mal) = (joined("ann"), joined("bo"), joined("mal"))
+    office = instructor().open_tab("/class")
+    office.click("Turn away mal@example.com")
+    office.click("Let all 2 in")
+    late = joined("cy")
+    wait(5s)
+    office.click("Let them in")
+    expect [ann, bo, late].map(it => it.send(Server.account.me()).role)
+      == [:student, :student, :waiting]
+    expect mal.send(Server.account.me()) fails e and e.kind is :signed_out
   })
 }

@@ -1,18 +1,68 @@
 // What the screens share.
+import avatar { Avatar }
+import icons { Icon }
+import router
+import widgets/dialog
+import widgets/menus
+import widgets/toasts
+import ../../src/account
 import ./sign_in { SignInAgain }
 
-// Goes around every screen.
+// Goes around every screen, including those for visitors.
 pub view Layout(children: view()) {
   <title>"Strongest Illusion Contest"</title>
   if Server.session_ended { <SignInAgain/> }
 
-  // Put any header in here too. An invisible screen keeps its typing and its scroll position.
-  <div class.signed-out={Server.session_ended}>
-    <main class="flow narrow">children()</main>
-  </div>
+  // An invisible screen keeps its typing and its scroll position.
+  <div class.signed-out={Server.session_ended}>children()</div>
+  <dialog.ConfirmDialog/>
+  <toasts.ToastList/>
 
   // The last title wins, and the screen's may be private.
   if Server.session_ended { <title>"Sign in again"</title> }
+}
+
+// Goes around the screens that need an account.
+pub view Shell(children: view()) in Layout {
+  live me = await Server.account.me()
+
+  // Every screen shows other people's votes and admissions as they happen.
+  task live { await Server.follow_changes() }
+
+  <div class="shell">
+    <header>
+      <a class="brand" href="/"><span class="logo"></span>"Strongest Illusion"</a>
+      <nav>
+        if @me.role is :student {
+          <a href="/" aria-current={current("")}><Icon name={icons.shapes}/>"My entries"</a>
+        }
+        if @me.role is :instructor {
+          <a href="/class" aria-current={current("class")}><Icon name={icons.users}/>"Class"</a>
+        }
+      </nav>
+      <AccountMenu name={@me.name}/>
+    </header>
+    children()
+  </div>
+}
+
+// The `aria-current` of a link to the screen whose address begins with this segment.
+fn current(segment: Str) -> Literal? {
+  if (router.segments().first() else "") == segment { "page" } else { none }
+}
+
+view AccountMenu(name: Str) {
+  <menus.Menu class="ghost account-menu" aria-label="Account menu">
+    view label() {
+      <Avatar name={name}/>
+      <span class="wide-only">{name}</span>
+    }
+    <menus.MenuLink href="/account"><Icon name={icons.user}/>"Your account"</menus.MenuLink>
+    <menus.MenuItem on.click={Server.sign_out("/")}>
+      <Icon name={icons.log_out}/>
+      "Sign out"
+    </menus.MenuItem>
+  </menus.Menu>
 }
 
 // An input and its label. If what's typed is refused, Stet puts the reason after the label, inside

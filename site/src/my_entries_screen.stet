@@ -1,20 +1,19 @@
 // A student's own illusions, and the form that registers another.
 import editing { Draft }
 import ../../src/registrations { Illusion }
-import ./layout { Field, Layout }
+import ./layout { Field, Shell }
 
-view MyEntries() at "/" in Layout {
+view MyEntries() at "/" in Shell {
   live mine = await Server.registrations.mine()
 
   <title>"My entries"</title>
-  <header>
+  <main class="flow">
     <h1>"My entries"</h1>
-    <button on.click={Server.sign_out("/")}>"Sign out"</button>
-  </header>
-  <ul class="list">
-    for registration in @mine { <li><h3>{registration.illusion.title}</h3></li> }
-  </ul>
-  <RegisterForm/>
+    <ul class="list">
+      for registration in @mine { <li><h3>{registration.illusion.title}</h3></li> }
+    </ul>
+    <RegisterForm/>
+  </main>
 }
 
 view RegisterForm() {

@@ -1,0 +1,171 @@
+// The instructor's list of accounts. For anyone else the query is refused.
+import avatar { Avatar }
+import icons { Icon }
+import extra/data_table
+import widgets/dialog
+import widgets/menus
+import widgets/toasts
+import ../../src/people { Person }
+import ./layout { Field, Shell }
+
+view ClassScreen() at "/class" in Shell {
+  live everyone = await Server.people.list()
+  live waiting = @everyone.filter(is_at_the_door)
+  var is_inviting = false
+
+  <title>"Class"</title>
+  <main class="flow">
+    <header>
+      <hgroup>
+        <h1>"Class"</h1>
+        <p>"Students create an account at this site's address, and you let them in here."</p>
+      </hgroup>
+      <button on.click={@is_inviting = true}><Icon name={icons.mail}/>"Invite by email"</button>
+    </header>
+    if not @waiting.is_empty() { <Door waiting={@waiting}/> }
+    <Roster people={@everyone.filter(person => not is_at_the_door(person))}/>
+  </main>
+  if @is_inviting { <InviteDialog on.close={@is_inviting = false}/> }
+}
+
+fn is_at_the_door(person: Person) -> Bool { person.role is :waiting and not person.is_disabled }
+
+view Door(waiting: List<Person>) {
+  <section class="card stack">
+    <div class="row">
+      <h2>"Waiting to be let in"</h2>
+      if waiting.size > 1 {
+        <button class="primary end" on.click={await let_in_all(waiting.map(person => person.id))}>
+          "Let all {waiting.size} in"
+        </button>
+      }
+    </div>
+    <ul class="list">
+      for person in waiting {
+        <li>
+          <Avatar name={person.name}/>
+          <div>{person.name}<small>{person.email}</small></div>
+          <button
+            class="ghost"
+            aria-label="Turn away {person.email}"
+            on.click={await Server.people.set_disabled(person.id, true)}
+          >
+            "Turn away"
+          </button>
+          <button
+            aria-label="Let in {person.email}"
+            on.click={await Server.people.let_in([person.id])}
+          >
+            "Let in"
+          </button>
+        </li>
+      }
+    </ul>
+  </section>
+}
+
+// Anyone who signs up while the question is open isn't in `ids`, so they aren't let in unseen.
+fn let_in_all(ids: List<Text>) {
+  if await dialog.confirm(
+    "Let {ids.size} people in?",
+    detail: "Each of them will be able to vote.",
+    accept: "Let them in",
+  ) {
+    await Server.people.let_in(ids)
+  }
+}
+
+view Roster(people: List<Person>) {
+  live columns = [
+    data_table.column("name", "Name"),
+    data_table.column("email", "Email"),
+    data_table.column("role", "Role"),
+    data_table.actions_column("Actions"),
+  ]
+  live table = data_table.table(people, person => person.id, @columns, default_sort: "name")
+
+  <data_table.Search table={@table}/>
+  <data_table.Table table={@table} label="The class">
+    view cell(person, field) {
+      match field {
+        "role" => <RoleBadge person={person}/>
+        "actions" => if person.may_change { <PersonMenu person={person}/> }
+        else => "{@table.cell_text(person, field)}"
+      }
+    }
+  </data_table.Table>
+  <data_table.Footer table={@table}/>
+}
+
+view RoleBadge(person: Person) {
+  if person.is_disabled {
+    <span class="badge danger">"Disabled"</span>
+  } else {
+    <span class="badge" class.primary={person.role is :instructor}>
+      if person.role is :instructor { "Instructor" } else { "Student" }
+      if person.is_invited { ", invited" }
+    </span>
+  }
+}
+
+view PersonMenu(person: Person) {
+  <menus.Menu class="ghost icon small" aria-label="Change {person.email}">
+    view label() { <Icon name={icons.ellipsis}/> }
+    if person.role is :student {
+      <menus.MenuItem on.click={await promote(person)}>"Make an instructor"</menus.MenuItem>
+    } else if person.role is :instructor {
+      <menus.MenuItem on.click={await Server.people.set_role(person.id, :student)}>
+        "Make a student"
+      </menus.MenuItem>
+    }
+    <menus.MenuItem on.click={await Server.people.set_disabled(person.id, not person.is_disabled)}>
+      if person.is_disabled { "Enable" } else { "Disable" }
+    </menus.MenuItem>
+    if person.is_invited {
+      <menus.MenuItem on.click={await Server.people.withdraw(person.id)}>
+        "Withdraw the invitation"
+      </menus.MenuItem>
+    }
+  </menus.Menu>
+}
+
+const instructor_warning =
+  "An instructor can't vote, and can demote or disable any other instructor, including you."
+
+fn promote(person: Person) {
+  if await dialog.confirm(
+    "Make {person.name} an instructor?",
+    detail: instructor_warning,
+    accept: "Make instructor",
+  ) {
+    await Server.people.set_role(person.id, :instructor)
+  }
+}
+
+view InviteDialog(on.close) {
+  <dialog.Dialog aria-label="Invite someone" on.close={on.close()}>
+    <form
+      on.submit={
+        await Server.people.invite(form)
+        toasts.show("The invitation is on its way.", kind: :success)
+        on.close()
+      }
+    >
+      <h2>"Invite someone"</h2>
+      <Field label="Their name" name="name" required autocomplete="off"/>
+      <Field label="Their email" name="email" type="email" required autocomplete="off"/>
+      <label>
+        "Their role"
+        <select name="role">
+          <option value="student">"Student"</option>
+          <option value="instructor">"Instructor"</option>
+        </select>
+      </label>
+      <p class="muted">{instructor_warning}</p>
+      <footer>
+        <button type="button" on.click={on.close()}>"Cancel"</button>
+        <button class="primary">"Invite"</button>
+      </footer>
+    </form>
+  </dialog.Dialog>
+}

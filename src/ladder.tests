@@ -1,0 +1,45 @@
+// Admits `count` entries, and decides each comparison for the entry that has more `strength`.
+fn ranked_by(count: Int, strength: fn(Int) -> Int) -> Ladder {
+  var ladder = Ladder()
+  for _ in 0..count { _ = ladder.admit() }
+  while ladder.comparison() is some(waiting) {
+    ladder.decide(strength(waiting.newcomer) > strength(waiting.rival))
+  }
+
+  ladder
+}
+
+test "the first entry is ranked at once, and the second is compared with it" {
+  var ladder = Ladder()
+  expect ladder.admit() == 1
+  expect ladder.ranking == [1] and ladder.comparison() is none
+  expect ladder.admit() == 2
+  expect ladder.comparison() == Comparison { number: 1, newcomer: 2, rival: 1 }
+}
+
+test "a newcomer among seven meets the 4th, the 2nd and the 3rd, and comes 3rd" {
+  var ladder = ranked_by(7, entry => -entry)
+  _ = ladder.admit()
+  for (rival, places, newcomer_won) in [(4, 8, true), (2, 4, false), (3, 2, true)] {
+    expect ladder.comparison()?.rival == rival and ladder.places_left() == places
+    ladder.decide(newcomer_won)
+  }
+
+  expect ladder.ranking == [1, 2, 8, 3, 4, 5, 6, 7] and ladder.comparison() is none
+}
+
+test "judges who agree end up with the entries sorted" (strengths: List<u8>) {
+  strength_of = strengths.map(it => Int(it))
+  ladder = ranked_by(strengths.size, entry => strength_of[entry - 1])
+  entries = List.filled_by(strengths.size, i => i + 1)
+  expect ladder.ranking == entries.sorted_by(entry => -strength_of[entry - 1])
+}
+
+test "any of 64 places is found in six comparisons" {
+  var ladder = ranked_by(63, entry => -entry)
+  (position, comparisons_before) = (each(0..64), ladder.last_comparison)
+  newcomer = ladder.admit()
+  while ladder.comparison() is some(waiting) { ladder.decide(waiting.rival > position) }
+  expect ladder.ranking[position] == newcomer
+  expect ladder.last_comparison == comparisons_before + 6
+}

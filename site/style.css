@@ -35,3 +35,9 @@ h1, h2, h3 { overflow-wrap: anywhere }
 .sign-in-again > .row { order: -1 }
 .sign-in-again::backdrop { background: var(--background) }
 fieldset[name=code] { display: contents }
+
+/* Entries, wherever they're listed */
+.entry-row { flex-wrap: wrap }
+.entry-row > div { display: grid; flex: 1 1 14rem; gap: 0.125rem; min-width: 0 }
+.entry-row form { margin-top: 0.75rem }
+.note { white-space: pre-line; overflow-wrap: anywhere }

@@ -34,9 +34,26 @@ pub fn check_may_register(who: Member) {
 
 // Returns none if they may not see it.
 pub fn read_registration(who: Member, stored: Private<Registration>) -> Registration? {
-  claim if result is not none { stored.owner == who.id }
+  claim if result is not none { stored.owner == who.id or who.role is :instructor }
 
-  stored.read(private_rows.read_as(who.id))
+  stored.read(private_rows.read_as(if who.role is :instructor { stored.owner } else { who.id }))
+}
+
+const gone = "That registration has already been admitted or withdrawn."
+
+// Returns its maker's id too. To anyone who may not see it, it doesn't exist.
+pub fn registration(db: State, who: Member, id: Str) -> (Text, Registration) {
+  stored = db.registrations.get(id) else fail calls.not_found(gone)
+  (stored.owner, read_registration(who, stored) else fail calls.not_found(gone))
+}
+
+pub fn own_registration(db: State, who: Member, id: Str) -> Registration {
+  (maker_id, saved) = registration(db, who, id)
+  if maker_id != who.id {
+    fail calls.forbidden("Only its maker can change a registration.")
+  }
+
+  saved
 }
 
 // Their own registrations and the ids of those, oldest first.

@@ -4,6 +4,7 @@ import server/two_worlds
 import ./account { joined }
 import ./main { play }
 import ./people { instructor, invited, student }
+import ./registrations { Illusion }
 
 // This fails if a user can see or change what's another's, or use what's only for staff. It finds
 // each export by itself, so keep it when you replace the example. If the app is meant to share
@@ -32,6 +33,15 @@ test "only an instructor can tell what a member's email address is" with scenari
   })
 }
 
+test "a classmate can't tell that an illusion has been registered" with scenarios {
+  set_time_limit(5m)
+  two_worlds.run(play, worlds => {
+    (ann, bo) = (student("ann"), student("bo"))
+    registering = Server.registrations.register(Illusion { title: "Spiral", note: "Squint" })
+    _ = worlds.secretly(owner: ann, outsiders: [bo, anonymous()], () => ann.post_call(registering))
+  })
+}
+
 // This lists what someone who is waiting may use, so a route that's added later is refused too.
 const only_for_the_class =
   "/* except /_calls/account/* /_calls/reset/* /_calls/session /_calls/sign_out"
@@ -45,7 +55,7 @@ fn set_up_users(name: Str) -> Customer {
   Customer {
     people: [user],
     staff: [copy teacher],  // They may see every student's data.
-    staff_only: ["/_calls/people/*"],
+    staff_only: ["/_calls/people/* /_calls/desk/*"],
     refused: [(signed_out, "/_calls/account/me"), (joined("waiting-{name}"), only_for_the_class)],
     leavers: [(leaver, teacher.new_call(Server.people.set_disabled(leaver_id, true)))],
   }

@@ -17,8 +17,8 @@ import ./people
 import ./routes
 import ./state { database }
 
-// Only this function can look inside a saved registration.
-claim never uses private_rows.read_as except [access.read_registration]
+// Only these can look inside a saved registration.
+claim never uses private_rows.read_as except [access.read_registration, state.State.rules]
 
 fn main() {
   system.private_file_modes()  // so that this machine's other users can't read what it saves

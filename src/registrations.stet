@@ -1,5 +1,5 @@
 // A student's illusions, from when they're registered until the instructor admits them.
-import calls
+import calls { Edit, Seen }
 import unicode
 import server/backend { Tx, User }
 import server/private_rows { Private }
@@ -8,15 +8,21 @@ import ./state { State, Title, ViewingNote }
 
 pub type Illusion = state.Illusion
 
-pub data Registration { key id: Text, illusion: Illusion }
+pub data Registration { key id: Text, illusion: Illusion, sent_back: Text? }
+
+pub fn shown(id: Str, saved: state.Registration) -> Registration {
+  Registration {
+    id,
+    illusion: saved.illusion,
+    sent_back: saved.sent_back.map(reason => Text(reason)),
+  }
+}
 
 // This keeps one student from burying the instructor's desk.
 const max_registrations = 3
 
 export query mine(user: User, db: State) -> List<Registration> {
-  who = access.viewer(user)
-  access.own_registrations(db, who)
-    .map(((id, saved)) => Registration { id, illusion: saved.illusion })
+  access.own_registrations(db, access.viewer(user)).map(((id, saved)) => shown(id, saved))
 }
 
 export mutation register(edit db: State, edit tx: Tx, illusion: Illusion) {
@@ -32,6 +38,21 @@ export mutation register(edit db: State, edit tx: Tx, illusion: Illusion) {
     tx.new_id(),
     Private(who.id, state.Registration { illusion: tidied(illusion), at: tx.now }),
   )
+}
+
+// Saving one that was sent back returns it to the desk, even if only the paper has changed.
+export mutation update(edit db: State, edit tx: Tx, id: Text, change: Edit<Illusion>) -> Illusion {
+  who = access.actor(tx)
+  saved = access.own_registration(db, who, id)
+  illusion = tidied(change.over(saved.illusion))
+  db.registrations.put(id, Private(who.id, state.Registration { illusion, at: saved.at }))
+  illusion
+}
+
+export mutation withdraw(edit db: State, edit tx: Tx, seen: Seen<Registration>) {
+  id = seen.value.id
+  seen.check_unchanged(shown(id, access.own_registration(db, access.actor(tx), id)))
+  db.registrations.remove(id)
 }
 
 fn tidied(typed: Illusion) -> Illusion {

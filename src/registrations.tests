@@ -1,10 +1,15 @@
 import test_tabs { css }
-import server/scenarios { anonymous, kill, start }
+import server/scenarios { TestClient, anonymous, kill, start }
 import ./account { joined }
 import ./main { play }
 import ./people { instructor, student }
 
 with scenarios
+
+pub fn register_as(maker: TestClient, title: Title, note: ViewingNote = "") -> Registration {
+  maker.send(Server.registrations.register(Illusion { title, note }))
+  copy maker.send(Server.registrations.mine()).last() else panic("it has just been added")
+}
 
 test "a student registers an illusion, but not with a blank title" with test_tabs {
   play(() => {
@@ -56,5 +61,34 @@ test "only a student can register an illusion" {
     expect instructor().send(registering) fails e
       and e.message == "Only students can enter the contest."
     expect joined("mal").send(registering) fails e and e.code == "waiting"
+  })
+}
+
+test "a student withdraws a registration, after being asked" with test_tabs {
+  play(() => {
+    ann = student("ann")
+    _ = (register_as(ann, "Spiral"), register_as(ann, "Grid"))
+    tab = ann.open_tab("/")
+    tab.click("Withdraw Spiral")
+    tab.click("Cancel")
+    expect tab.texts(css("li h3")) == ["Spiral", "Grid"]
+    tab.click("Withdraw Spiral")
+    tab.click("Withdraw it")
+    expect tab.texts(css("li h3")) == ["Grid"]
+  })
+}
+
+test "nobody but its maker can edit or withdraw a registration" {
+  play(() => {
+    (ann, bo, teacher) = (student("ann"), student("bo"), instructor())
+    seen = register_as(ann, "Spiral")
+    editing =
+      Server.registrations.update(seen.id, Edit.of(seen.illusion, Illusion { title: "Mine" }))
+    withdrawing = Server.registrations.withdraw(Seen.of(seen))
+    expect bo.send(editing) fails e and e.kind is :not_found
+    expect bo.send(withdrawing) fails e and e.kind is :not_found
+    expect teacher.send(editing) fails e and e.kind is :forbidden
+    expect teacher.send(withdrawing) fails e and e.kind is :forbidden
+    expect ann.send(Server.registrations.mine()) == [seen]
   })
 }

@@ -1,5 +1,7 @@
-// What the server saves, and the rules that it follows. Rows are held in memory, and each change is
-// synced to a log on disk before the reply is sent.
+// What the server saves. Rows are held in memory, and each change is synced to a log on disk before
+// the reply is sent.
+part rules
+
 import server/members
 import server/private_rows { Private }
 import server/saved_state
@@ -15,11 +17,14 @@ pub type Title = Text
 
 pub type ViewingNote = Text where it.char_count() <= 300, "Keep the note to 300 characters."
 
+pub type Reason = Text
+  where not it.is_blank() and it.char_count() <= 300, "Give a reason of up to 300 characters."
+
 // The illusion itself is on paper. The note tells a judge where it hangs and how to look at it.
 pub data Illusion { title: Title, note: ViewingNote = "" }
 
 // An illusion that the instructor hasn't admitted yet. The row's owner is its maker.
-pub data Registration { illusion: Illusion, at: Moment }
+pub data Registration { illusion: Illusion, at: Moment, sent_back: Reason? = none }
 
 pub data RegistrationIndexes { maker: store.Index<Text> }
 
@@ -48,29 +53,4 @@ pub const store_options: saved_state.Options = saved_state.Options {
     // This lets any instructor demote or disable another, such as one who has left.
     top_role: Role.instructor.rank(),
   },
-}
-
-pub State is saved_state.Stored {
-  keeps_members = true
-  keeps_jobs = true
-  staff_role = Role.instructor.rank()  // The lowest rank for an export that takes `Staff`.
-
-  // This runs after every change, whichever mutation, job or sign-up made it. If a rule is broken,
-  // nothing is saved. To add a rule, copy one of these, and test it in state.tests.
-  fn rules(before: State, after: State, edit tx: saved_state.Tx) {
-    // A new table won't compile until it's listed here. Give it a rule, or write `name: _`.
-    State { names, registrations } = after
-
-    only_own_name = names.all_changes(before.names, (member_id, _, _) => member_id == tx.user_id)
-    tx.guard_rule(
-      "only an instructor can set someone else's name",
-      only_own_name or tx.role >= Role.instructor.rank(),
-    )
-
-    is_own = registrations.all_changes(before.registrations, (_, was, now) => {
-      (was is none or was?.owner == tx.user_id) and (now is none or now?.owner == tx.user_id)
-    })
-
-    tx.guard_rule("only its maker can change a registration", is_own)
-  }
 }

@@ -22,10 +22,19 @@ fn registration_by(maker: Str, title: Title) -> Private<Registration> {
   Private(maker, Registration { illusion: Illusion { title }, at: Moment.epoch() })
 }
 
-test "only its maker can change a registration" {
+test "only its maker can write a registration" {
   id = each("1", "2")
   expect is_allowed("ann", db => db.registrations.put(id, registration_by("ann", "Grid")))
   expect not is_allowed("bo", db => db.registrations.put(id, registration_by("ann", "Grid")))
   expect not is_allowed("bo", db => db.registrations.put("1", registration_by("bo", "Grid")))
   expect not is_allowed("bo", db => db.registrations.remove("1"))
+
+  rank = Role.instructor.rank()
+  expect is_allowed("bo", rank, db => db.registrations.remove("1"))
+  expect not is_allowed("bo", rank, db => db.registrations.put(id, registration_by("ann", "Grid")))
+  expect not is_allowed(
+    "bo",
+    rank,
+    db => db.registrations.put("1", registration_by("bo", "Spiral")),
+  )
 }

@@ -37,6 +37,7 @@ pub view Shell(children: view()) in Layout {
           <a href="/" aria-current={current("")}><Icon name={icons.shapes}/>"My entries"</a>
         }
         if @me.role is :instructor {
+          <a href="/desk" aria-current={current("desk")}><Icon name={icons.inbox}/>"Desk"</a>
           <a href="/class" aria-current={current("class")}><Icon name={icons.users}/>"Class"</a>
         }
       </nav>

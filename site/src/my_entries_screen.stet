@@ -1,6 +1,8 @@
 // A student's own illusions, and the form that registers another.
+import calls
 import editing { Draft }
-import ../../src/registrations { Illusion }
+import widgets/dialog
+import ../../src/registrations { Illusion, Registration }
 import ./layout { Field, Shell }
 
 view MyEntries() at "/" in Shell {
@@ -10,10 +12,62 @@ view MyEntries() at "/" in Shell {
   <main class="flow">
     <h1>"My entries"</h1>
     <ul class="list">
-      for registration in @mine { <li><h3>{registration.illusion.title}</h3></li> }
+      for registration in @mine { <RegistrationRow registration={registration}/> }
     </ul>
     <RegisterForm/>
   </main>
+}
+
+view RegistrationRow(registration: Registration) {
+  live title = registration.illusion.title
+  live decision = calls.deciding_on(registration)
+  var is_editing = false
+
+  fn withdraw() {
+    if await dialog.confirm("Withdraw “{@title}”?", accept: "Withdraw it", is_destructive: true) {
+      await Server.registrations.withdraw(@decision.seen)
+    }
+  }
+
+  <li class="entry-row" tabindex="-1">
+    <div>
+      <h3>{@title}</h3>
+      if registration.sent_back is some(reason) {
+        <p class="warning note">"Your instructor says: {reason}"</p>
+        <small>"Edit and save it to send it in again."</small>
+      } else {
+        <small>"Waiting for your instructor to admit it"</small>
+      }
+      if @is_editing {
+        <EditForm registration={registration} on.close={@is_editing = false}/>
+      }
+    </div>
+    if not @is_editing {
+      <button class="ghost" aria-label="Withdraw {@title}" on.click={await withdraw()}>
+        "Withdraw"
+      </button>
+      <button aria-label="Edit {@title}" on.click={@is_editing = true}>"Edit"</button>
+    }
+  </li>
+}
+
+view EditForm(registration: Registration, on.close) {
+  var draft = Draft.of(registration.illusion)
+
+  <form
+    edits={edit @draft}
+    key={registration.id}
+    on.submit={
+      await Server.registrations.update(registration.id, form)
+      on.close()
+    }
+  >
+    <IllusionFields illusion={edit @draft}/>
+    <footer>
+      <button type="button" on.click={on.close()}>"Cancel"</button>
+      <button class="primary">"Save"</button>
+    </footer>
+  </form>
 }
 
 view RegisterForm() {

@@ -1,0 +1,88 @@
+// The instructor's desk, where registrations are read and decided on.
+import calls
+import widgets/relative_time { RelativeTime }
+import ../../src/desk { Submission }
+import ./layout { Field, Shell }
+
+view DeskScreen() at "/desk" in Shell {
+  live submissions = await Server.desk.submissions()
+  live fresh = @submissions.filter(it => it.registration.sent_back is none)
+  live sent_back = @submissions.filter(it => it.registration.sent_back is not none)
+
+  <title>"Desk"</title>
+  <main class="flow">
+    <header>
+      <hgroup>
+        <h1>"Desk"</h1>
+        <p>
+          "Admit an illusion once its paper is up. Entries are placed in the order that you admit them."
+        </p>
+      </hgroup>
+    </header>
+    <section id="to-admit">
+      <h2>"Waiting to be admitted"</h2>
+      if @fresh.is_empty() {
+        <p class="empty">"Illusions appear here as students register them."</p>
+      }
+      <Submissions items={@fresh}/>
+    </section>
+    if not @sent_back.is_empty() {
+      <section id="sent-back">
+        <h2>"Sent back to their makers"</h2>
+        <Submissions items={@sent_back}/>
+      </section>
+    }
+  </main>
+}
+
+view Submissions(items: List<Submission>) {
+  <ul class="list">
+    for item in items key item.registration.id { <SubmissionRow item={item}/> }
+  </ul>
+}
+
+view SubmissionRow(item: Submission) {
+  live illusion = item.registration.illusion
+  live decision = calls.deciding_on(item.registration)
+  var is_sending_back = false
+
+  <li class="entry-row" tabindex="-1">
+    <div>
+      <h3>{@illusion.title}</h3>
+      <small>"{item.maker} · "<RelativeTime at={item.at} is_past={true}/></small>
+      if not @illusion.note.is_empty() { <p class="note">{@illusion.note}</p> }
+      if item.registration.sent_back is some(reason) {
+        <p class="warning">"Sent back: {reason}"</p>
+      }
+      if @is_sending_back {
+        <form
+          on.submit={
+            await Server.desk.send_back(@decision.seen, form)
+            @is_sending_back = false
+          }
+        >
+          <Field
+            label="What should {item.maker} change?"
+            name="reason"
+            required
+            autofocus
+            autocomplete="off"
+          />
+          <footer>
+            <button type="button" on.click={@is_sending_back = false}>"Cancel"</button>
+            <button class="primary">"Send back"</button>
+          </footer>
+        </form>
+      }
+    </div>
+    if not @is_sending_back and item.registration.sent_back is none {
+      <button
+        class="ghost"
+        aria-label="Send back {@illusion.title}"
+        on.click={@is_sending_back = true}
+      >
+        "Send back"
+      </button>
+    }
+  </li>
+}

@@ -2,9 +2,11 @@ import server/access_test { Customer }
 import server/scenarios { anonymous }
 import server/two_worlds
 import ./account { joined }
+import ./desk { enter }
 import ./main { play }
 import ./people { instructor, invited, student }
 import ./registrations { Illusion }
+import ./state { Title }
 
 // This fails if a user can see or change what's another's, or use what's only for staff. It finds
 // each export by itself, so keep it when you replace the example. If the app is meant to share
@@ -14,6 +16,7 @@ test "each route keeps users apart" with scenarios {
   access_test.run(play, set_up_users, [
     :shared("/_calls/account/join"),
     :shared("/_calls/reset/*"),
+    :shared("/_calls/contest/*"),
   ])
 }
 
@@ -52,6 +55,7 @@ fn set_up_users(name: Str) -> Customer {
   (user, signed_out, teacher) = (student(name), student("old-{name}"), instructor())
   expect signed_out.post("/_calls/sign_out", "").status() == 204
   (leaver, leaver_id) = invited("left-{name}", :instructor)
+  _ = enter(teacher, user, Title.of("{name} spiral") else panic("that's short enough"))
   Customer {
     people: [user],
     staff: [copy teacher],  // They may see every student's data.

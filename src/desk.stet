@@ -4,8 +4,9 @@ import server/backend { Staff, Tx, User }
 import server/private_rows { Private }
 import ./access
 import ./account
+import ./exhibits
 import ./registrations { Registration }
-import ./state { State }
+import ./state { Entry, State }
 
 pub type Reason = state.Reason
 
@@ -22,6 +23,19 @@ export query submissions(staff: Staff, db: State) -> List<Submission> {
       at: saved.at,
     }
   })
+}
+
+// Returns the entry's exhibit number.
+export mutation admit(_: Staff, edit db: State, edit tx: Tx, seen: Seen<Registration>) -> Int {
+  (maker_id, saved) = registration_as_seen(db, tx, seen)
+  if exhibits.is_title_taken(db, saved.illusion.title) {
+    fail calls.invalid("Another entry already has that title. Send this one back for a new one.")
+  }
+
+  number = db.ladder.admit()
+  db.entries.insert(number, Entry { illusion: saved.illusion, maker_id, admitted_at: tx.now })
+  db.registrations.remove(seen.value.id)
+  number
 }
 
 export mutation send_back(

@@ -3,14 +3,77 @@ import server/scenarios { TestClient, becomes_true }
 import ./main { play }
 import ./people { instructor, student }
 import ./registrations { Illusion, register_as }
+import ./state { Title, ViewingNote }
 
 with scenarios
+
+// Registers an illusion and has it admitted. Returns its exhibit number.
+pub fn enter(teacher: TestClient, maker: TestClient, title: Title, note: ViewingNote = "") -> Int {
+  teacher.send(Server.desk.admit(Seen.of(register_as(maker, title, note))))
+}
+
+test "the first entry admitted is ranked, and the rest queue in the order of admission"
+    with test_tabs {
+  play(() => {
+    (ann, bo) = (student("ann"), student("bo"))
+    _ = (
+      register_as(ann, "Spiral"),
+      register_as(ann, "Grid"),
+      register_as(bo, "Rails"),
+      register_as(ann, "Dots"),
+    )
+    office = instructor().open_tab("/desk")
+    expect office.texts(css("#to-admit h3")) == ["Spiral", "Grid", "Rails", "Dots"]
+    for title in ["Grid", "Rails", "Spiral"] { office.click("Admit {title}") }
+    expect office.is_visible("“Spiral” is exhibit 3.")
+      and office.texts(css("#to-admit h3")) == ["Dots"]
+
+    tab = ann.open_tab("/", browser: "phone")
+    expect tab.texts(css("#ranking h3")) == ["Grid"]
+      and tab.texts(css("#queue h3")) == ["Rails", "Spiral"]
+    tab.click("My entries")
+    expect tab.texts(css("li h3")) == ["Grid", "Spiral", "Dots"]
+    expect tab.texts(css("li .badge")) == ["1st place", "In the queue, 1 ahead"]
+  })
+}
+
+test "a registration isn't admitted if it has changed since the instructor read it, or twice" {
+  play(() => {
+    (teacher, ann) = (instructor(), student("ann"))
+    seen = register_as(ann, "Spiral")
+    editing =
+      Server.registrations.update(seen.id, calls.Edit.of(seen.illusion, Illusion { title: "Rude" }))
+    _ = ann.send(editing)
+    expect teacher.send(Server.desk.admit(Seen.of(seen))) fails e and e.code == "changed_elsewhere"
+
+    admitting = Server.desk.admit(Seen.of(ann.send(Server.registrations.mine())[0]))
+    expect teacher.send(admitting) == 1
+    expect teacher.send(admitting) fails e and e.message.contains("already been admitted")
+    expect ann.send(editing) fails e and e.message.contains("already been admitted")
+  })
+}
+
+test "two entries can't share a title, even if both were registered before either was admitted"
+    with test_tabs {
+  play(() => {
+    (teacher, ann, bo) = (instructor(), student("ann"), student("bo"))
+    twin = register_as(bo, "CAFÉ WALL")
+    _ = enter(teacher, ann, "Café Wall")
+    expect teacher.send(Server.desk.admit(Seen.of(twin))) fails e
+      and e.message.contains("already has that title")
+
+    tab = ann.open_tab("/my-entries")
+    tab.type("Title", "café wall ")
+    tab.click("Register")
+    expect tab.is_visible("Another entry already has that title.")
+  })
+}
 
 test "a registration that's sent back returns to the desk when its maker saves it" with test_tabs {
   play(() => {
     ann = student("ann")
     _ = register_as(ann, "Untitled")
-    (office, tab) = (instructor().open_tab("/desk"), ann.open_tab("/", browser: "phone"))
+    (office, tab) = (instructor().open_tab("/desk"), ann.open_tab("/my-entries", browser: "phone"))
     office.click("Send back Untitled")
     office.type("What should ann change?", "Give it a real title.")
     office.click("Send back")
@@ -26,11 +89,12 @@ test "a registration that's sent back returns to the desk when its maker saves i
   })
 }
 
-test "a student can't read the desk, or send anything back" {
+test "a student can't read the desk, admit an entry or send one back" {
   play(() => {
     (ann, bo) = (student("ann"), student("bo"))
     seen = Seen.of(register_as(ann, "Spiral"))
     expect bo.send(Server.desk.submissions()) fails e and e.kind is :forbidden
+    expect ann.send(Server.desk.admit(seen)) fails e and e.kind is :forbidden
     expect bo.send(Server.desk.send_back(seen, "No.")) fails e and e.kind is :forbidden
   })
 }

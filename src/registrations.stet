@@ -4,6 +4,7 @@ import unicode
 import server/backend { Tx, User }
 import server/private_rows { Private }
 import ./access
+import ./exhibits
 import ./state { State, Title, ViewingNote }
 
 pub type Illusion = state.Illusion
@@ -36,7 +37,7 @@ export mutation register(edit db: State, edit tx: Tx, illusion: Illusion) {
 
   db.registrations.insert(
     tx.new_id(),
-    Private(who.id, state.Registration { illusion: tidied(illusion), at: tx.now }),
+    Private(who.id, state.Registration { illusion: checked(db, illusion), at: tx.now }),
   )
 }
 
@@ -44,7 +45,7 @@ export mutation register(edit db: State, edit tx: Tx, illusion: Illusion) {
 export mutation update(edit db: State, edit tx: Tx, id: Text, change: Edit<Illusion>) -> Illusion {
   who = access.actor(tx)
   saved = access.own_registration(db, who, id)
-  illusion = tidied(change.over(saved.illusion))
+  illusion = checked(db, change.over(saved.illusion))
   db.registrations.put(id, Private(who.id, state.Registration { illusion, at: saved.at }))
   illusion
 }
@@ -55,8 +56,13 @@ export mutation withdraw(edit db: State, edit tx: Tx, seen: Seen<Registration>) 
   db.registrations.remove(id)
 }
 
-fn tidied(typed: Illusion) -> Illusion {
+// Returns it as it should be saved, or fails if its title is taken.
+fn checked(db: State, typed: Illusion) -> Illusion {
   title = Title.of(unicode.trim(typed.title)) else panic("trimming only removes blanks")
   note = ViewingNote.of(unicode.trim(typed.note)) else panic("trimming never lengthens a text")
+  if exhibits.is_title_taken(db, title) {
+    fail calls.invalid("Another entry already has that title.", field: "title")
+  }
+
   Illusion { title, note }
 }

@@ -13,7 +13,7 @@ pub fn register_as(maker: TestClient, title: Title, note: ViewingNote = "") -> R
 
 test "a student registers an illusion, but not with a blank title" with test_tabs {
   play(() => {
-    tab = student("ann").open_tab("/")
+    tab = student("ann").open_tab("/my-entries")
     tab.type("Title", " ")
     tab.click("Register")
     expect tab.is_visible("Enter a title of up to 80 characters.")
@@ -68,7 +68,7 @@ test "a student withdraws a registration, after being asked" with test_tabs {
   play(() => {
     ann = student("ann")
     _ = (register_as(ann, "Spiral"), register_as(ann, "Grid"))
-    tab = ann.open_tab("/")
+    tab = ann.open_tab("/my-entries")
     tab.click("Withdraw Spiral")
     tab.click("Cancel")
     expect tab.texts(css("li h3")) == ["Spiral", "Grid"]

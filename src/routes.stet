@@ -3,7 +3,9 @@ import server/backend
 import server/http
 import ./account
 import ./account_mail
+import ./contest
 import ./desk
+import ./exhibits
 import ./people
 import ./registrations
 import ./reset
@@ -19,7 +21,9 @@ pub fn config() -> http.Config {
 // A file's add_routes serves its queries and mutations.
 pub fn add(edit router: backend.Router) {
   account.add_routes(edit router)
+  contest.add_routes(edit router)
   desk.add_routes(edit router)
+  exhibits.add_routes(edit router)
   people.add_routes(edit router)
   registrations.add_routes(edit router)
   reset.add_routes(edit router)

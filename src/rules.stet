@@ -9,7 +9,7 @@ pub State is saved_state.Stored {
 
   fn rules(before: State, after: State, edit tx: saved_state.Tx) {
     // A new table won't compile until it's listed here, as a reminder to give it a rule.
-    State { names, registrations: _ } = after
+    State { names, registrations: _, entries, ladder: _ } = after
     is_instructor = tx.role >= Role.instructor.rank()
 
     only_own_name = names.all_changes(before.names, (id, _, _) => id == tx.user_id)
@@ -19,6 +19,20 @@ pub State is saved_state.Stored {
       "only its maker can write a registration",
       registrations_are_their_makers(before, after, tx.user_id, is_instructor),
     )
+
+    only_admitted =
+      entries.all_changes(before.entries, (_, was, _) => was is none and is_instructor)
+    kept_entries =
+      tx.keeps_rule("only an instructor admits an entry, and it never changes", only_admitted)
+    proved require kept_entries
+
+    tx.guard_rule(
+      "ranked entries never change their order",
+      keeps_order(before.ladder.ranking, after.ladder.ranking),
+    )
+    if not tx.skips_proof {
+      proved require after.ladder.follows_from(before.ladder)
+    }
   }
 }
 
@@ -36,6 +50,11 @@ fn registrations_are_their_makers(
     now.owner == was.owner
       and (now.owner == user_id or inside(now).illusion == inside(was).illusion)
   })
+}
+
+fn keeps_order(before: [Int], after: [Int]) -> Bool {
+  before == after
+    or before.filter(entry => after.has(entry)) == after.filter(entry => before.has(entry))
 }
 
 // The claim in main.stet lets only the rules call this.

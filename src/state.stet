@@ -6,6 +6,7 @@ import server/members
 import server/private_rows { Private }
 import server/saved_state
 import server/store
+import ./ladder { Ladder }
 import ./roles { Role }
 
 // A form shows the message that follows each `where`.
@@ -32,6 +33,15 @@ pub RegistrationIndexes is store.Indexes<Text, Private<Registration>> {
   fn add_keys(edit self, _id: Text, stored: Private<Registration>) { @maker.add(stored.owner) }
 }
 
+// An illusion that has been admitted, which the whole class sees.
+pub data Entry { illusion: Illusion, maker_id: Text, admitted_at: Moment }
+
+pub data EntryIndexes { maker: store.Index<Text> }
+
+pub EntryIndexes is store.Indexes<Int, Entry> {
+  fn add_keys(edit self, _number: Int, entry: Entry) { @maker.add(entry.maker_id) }
+}
+
 pub type State {
   // By user id. Show these to others, and not email addresses.
   pub names: store.Table<Text, UserName> = store.Table(),
@@ -39,9 +49,20 @@ pub type State {
   // By id, so the oldest comes first.
   pub registrations: store.Table<Text, Private<Registration>, store.InMemory, RegistrationIndexes> =
     store.Table(),
+
+  // By exhibit number.
+  pub entries: store.Table<Int, Entry, store.InMemory, EntryIndexes> = store.Table(),
+
+  // This has one number for each entry, so it's small enough to be saved whole.
+  pub ladder: Ladder = Ladder(),
 }
 
 pub State is store.Tables
+
+// For a number that has come from saved data, and not from a caller.
+pub fn State.entry(self, number: Int) -> Entry {
+  @entries.get(number) else panic("admitting an entry saves it, and it's never removed")
+}
 
 pub const database = saved_state.Database<State>.new()
 

@@ -2,10 +2,14 @@
 // would notice if a rule were weakened or removed. The same works for a rule that you add.
 
 // Returns whether the rules let `user_id` make this edit, starting from a State in which Ann has
-// one registration.
+// one registration, and Bo's entry is being compared with one of hers.
 fn is_allowed(user_id: Str, role: Int = 0, make_edit: fn(edit State)) -> Bool {
   var before = State {}
   before.registrations.insert("1", registration_by("ann", "Spiral"))
+  for maker in ["ann", "bo"] {
+    before.entries.insert(before.ladder.admit(), entry_by(maker))
+  }
+
   var after = copy before, tx = saved_state.fake_tx(user_id, Moment.epoch(), role)
   make_edit(edit after)
   saved_state.run_rules(before, after, edit tx)
@@ -37,4 +41,21 @@ test "only its maker can write a registration" {
     rank,
     db => db.registrations.put("1", registration_by("bo", "Spiral")),
   )
+}
+
+fn entry_by(maker_id: Str) -> Entry {
+  Entry { illusion: Illusion { title: "Spiral" }, maker_id, admitted_at: Moment.epoch() }
+}
+
+test "only an instructor admits an entry, and it never changes" {
+  rank = Role.instructor.rank()
+  expect is_allowed("prof", rank, db => db.entries.put(db.ladder.admit(), entry_by("ann")))
+  expect not is_allowed("ann", db => db.entries.put(db.ladder.admit(), entry_by("ann")))
+  expect not is_allowed("prof", rank, db => db.entries.put(1, entry_by("cy")))
+  expect not is_allowed("prof", rank, db => db.entries.remove(1))
+}
+
+test "ranked entries never change their order" {
+  expect keeps_order([1, 2, 3], [1, 4, 2, 3]) and keeps_order([1, 2, 3], [1, 3])
+  expect not keeps_order([1, 2, 3], [2, 4, 1, 3])
 }

@@ -5,6 +5,7 @@ import site
 import ./layout { Layout }
 import ./account_screen
 import ./class_screen
+import ./contest_screen
 import ./desk_screen
 import ./my_entries_screen
 import ./reset_screens

@@ -1,6 +1,7 @@
 // The instructor's desk, where registrations are read and decided on.
 import calls
 import widgets/relative_time { RelativeTime }
+import widgets/toasts
 import ../../src/desk { Submission }
 import ./layout { Field, Shell }
 
@@ -46,6 +47,12 @@ view SubmissionRow(item: Submission) {
   live decision = calls.deciding_on(item.registration)
   var is_sending_back = false
 
+  fn admit() {
+    title = @illusion.title
+    number = await Server.desk.admit(@decision.seen)
+    toasts.show("“{title}” is exhibit {number}.", kind: :success)
+  }
+
   <li class="entry-row" tabindex="-1">
     <div>
       <h3>{@illusion.title}</h3>
@@ -83,6 +90,9 @@ view SubmissionRow(item: Submission) {
       >
         "Send back"
       </button>
+    }
+    if not @is_sending_back {
+      <button aria-label="Admit {@illusion.title}" on.click={await admit()}>"Admit"</button>
     }
   </li>
 }

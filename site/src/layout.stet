@@ -33,8 +33,11 @@ pub view Shell(children: view()) in Layout {
     <header>
       <a class="brand" href="/"><span class="logo"></span>"Strongest Illusion"</a>
       <nav>
+        <a href="/" aria-current={current("")}><Icon name={icons.trophy}/>"Contest"</a>
         if @me.role is :student {
-          <a href="/" aria-current={current("")}><Icon name={icons.shapes}/>"My entries"</a>
+          <a href="/my-entries" aria-current={current("my-entries")}>
+            <Icon name={icons.shapes}/>"My entries"
+          </a>
         }
         if @me.role is :instructor {
           <a href="/desk" aria-current={current("desk")}><Icon name={icons.inbox}/>"Desk"</a>

@@ -3,18 +3,36 @@ import calls
 import editing { Draft }
 import widgets/dialog
 import ../../src/registrations { Illusion, Registration }
+import ./exhibit { Byline, StandingBadge }
 import ./layout { Field, Shell }
+import ../../src/exhibits
 
-view MyEntries() at "/" in Shell {
-  live mine = await Server.registrations.mine()
+view MyEntries() at "/my-entries" in Shell {
+  live registered = await Server.registrations.mine()
+  live admitted = await Server.exhibits.mine()
 
   <title>"My entries"</title>
   <main class="flow">
-    <h1>"My entries"</h1>
-    <ul class="list">
-      for registration in @mine { <RegistrationRow registration={registration}/> }
-    </ul>
-    <RegisterForm/>
+    <header>
+      <hgroup>
+        <h1>"My entries"</h1>
+        <p>"Build an illusion on paper, put it up, and register it here by its title."</p>
+      </hgroup>
+    </header>
+    <div class="columns">
+      <div class="wide">
+        if @registered.is_empty() and @admitted.is_empty() {
+          <p class="empty">"You haven't registered an illusion yet."</p>
+        }
+        <ul class="list">
+          for own in @admitted key own.exhibit.number {
+            <li><Byline exhibit={own.exhibit}/><StandingBadge standing={own.standing}/></li>
+          }
+          for registration in @registered { <RegistrationRow registration={registration}/> }
+        </ul>
+      </div>
+      <RegisterForm/>
+    </div>
   </main>
 }
 

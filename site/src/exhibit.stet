@@ -1,0 +1,48 @@
+// How an entry is drawn and described, wherever it appears.
+import ../../src/exhibits { Exhibit, Standing }
+
+// An entry's exhibit number, on a pattern that makes it easier to spot again.
+pub view Tag(number: Int, ...span) {
+  <span
+    class="tag pattern-{number % 6} ink-{number % 5}"
+    role="img"
+    aria-label="Exhibit {number}"
+    ...
+  >
+    <b>"{number}"</b>
+  </span>
+}
+
+// An entry's tag, title and maker, for a row of a list.
+pub view Byline(exhibit: Exhibit) {
+  <Tag number={exhibit.number}/>
+  <div class="byline">
+    <h3>{exhibit.title}</h3>
+    <small>
+      {exhibit.maker}
+      if exhibit.is_mine { " (you)" }
+    </small>
+  </div>
+}
+
+pub view StandingBadge(standing: Standing) {
+  match standing {
+    :ranked(place) => <span class="badge success">"{ordinal(place)} place"</span>
+    :being_placed => <span class="badge primary">"Being placed"</span>
+    :queued(ahead) => <span class="badge">"In the queue, {ahead} ahead"</span>
+    :taken_out => <span class="badge danger">"Taken out"</span>
+  }
+}
+
+pub fn ordinal(place: Int) -> Text {
+  if place % 100 is 11..=13 { return "{place}th" }
+  match place % 10 {
+    1 => "{place}st"
+    2 => "{place}nd"
+    3 => "{place}rd"
+    else => "{place}th"
+  }
+}
+
+expect [1, 2, 3, 4, 11, 12, 13, 21, 102, 113].map(ordinal).join(" ")
+  == "1st 2nd 3rd 4th 11th 12th 13th 21st 102nd 113th"

@@ -1,0 +1,50 @@
+// Admitted entries, as the whole class sees them.
+import unicode
+import server/backend { User }
+import ./access
+import ./access { Member }
+import ./account
+import ./ladder { Ladder }
+import ./state { State }
+
+pub data Exhibit { key number: Int, title: Text, note: Text, maker: Text, is_mine: Bool }
+
+// A place counts from 1. `ahead` is how many entries will be placed first.
+pub type Standing = ranked(place: Int) | being_placed | queued(ahead: Int) | taken_out
+
+pub data OwnExhibit { exhibit: Exhibit, standing: Standing }
+
+pub fn shown(db: State, who: Member, number: Int) -> Exhibit {
+  entry = db.entry(number)
+  Exhibit {
+    number,
+    title: entry.illusion.title,
+    note: entry.illusion.note,
+    maker: account.name_of(db, entry.maker_id),
+    is_mine: entry.maker_id == who.id,
+  }
+}
+
+fn standing(current: Ladder, number: Int) -> Standing {
+  if current.ranking.find(number) is some(position) { return :ranked(position + 1) }
+  match current.queue.find(number) {
+    some(0) => :being_placed
+    some(ahead) => :queued(ahead)
+    none => :taken_out
+  }
+}
+
+// Judges find a paper by its title, so no two in the contest may share one.
+pub fn is_title_taken(db: State, title: Str) -> Bool {
+  wanted = unicode.name_key(title)
+  in_contest = db.ladder.ranking + db.ladder.queue
+  in_contest.any(number => unicode.name_key(db.entry(number).illusion.title) == wanted)
+}
+
+export query mine(user: User, db: State) -> List<OwnExhibit> {
+  who = access.viewer(user)
+  db.entries.all_with_key(it => it.maker, who.id).keys().map(number => OwnExhibit {
+    exhibit: shown(db, who, number),
+    standing: standing(db.ladder, number),
+  })
+}

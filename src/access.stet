@@ -3,9 +3,11 @@
 import calls
 import server/backend { Tx, User }
 import server/private_rows { Private }
+import ../share/panel { panel_size }
+import ./ladder { Comparison }
 import ./roles
 import ./roles { Role }
-import ./state { Registration, State }
+import ./state { Registration, State, VoteCount }
 
 // A student or an instructor. Only this module can make one, so an export can't skip the check, or
 // ask as someone else.
@@ -60,4 +62,50 @@ pub fn own_registration(db: State, who: Member, id: Str) -> Registration {
 pub fn own_registrations(db: State, who: Member) -> List<(Text, Registration)> {
   rows = db.registrations.all_with_key(it => it.maker, who.id).to_list()
   rows.filter_map(((id, stored)) => (id, try read_registration(who, stored)))
+}
+
+// ## Votes
+
+// Where someone stands on the comparison that's waiting.
+pub type Turn = may_vote | voted(stronger: Int) | own_work | not_a_student
+
+// The page is sent this too, so it offers a vote only when the server would take one.
+pub fn turn(db: State, who: Member, waiting: Comparison) -> Turn {
+  if who.id == db.entry(waiting.newcomer).maker_id or who.id == db.entry(waiting.rival).maker_id {
+    return :own_work
+  }
+
+  if who.role is not :student { return :not_a_student }
+  if own_vote(db, who, waiting.number) is some(stronger) { :voted(stronger) } else { :may_vote }
+}
+
+pub fn check_may_vote(db: State, who: Member, waiting: Comparison) {
+  match turn(db, who, waiting) {
+    :may_vote => return
+    :voted(_) => fail calls.invalid("You've already voted on this comparison.")
+    :own_work => fail calls.forbidden("You can't vote on a comparison that involves your own work.")
+    :not_a_student => fail calls.forbidden("Only students vote.")
+  }
+}
+
+// The exhibit that they voted for in this comparison, if they did.
+pub fn own_vote(db: State, who: Member, number: Int) -> Int? {
+  claim if result is not none { db.ballots.row((number, who.id))?.owner == who.id }
+
+  stored = try db.ballots.get((number, who.id))
+  stored.read(private_rows.read_as(who.id))?.stronger
+}
+
+// How many voted for the newcomer. That's none until the whole panel has voted, so that no judge
+// can be swayed by an earlier one.
+pub fn final_tally(db: State, comparison: Comparison) -> VoteCount? {
+  claim (result is not none) == (db.ballots.count_under(comparison.number) == panel_size)
+
+  if db.ballots.count_under(comparison.number) != panel_size { return none }
+  cast = db.ballots.all().under(comparison.number).values()
+  VoteCount(
+    cast.count(
+      stored => stored.read(private_rows.read_as(stored.owner))?.stronger == comparison.newcomer
+    )
+  )
 }

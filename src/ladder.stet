@@ -4,6 +4,10 @@ import server/store
 
 pub data Comparison { number: Int, newcomer: Int, rival: Int }
 
+// The places that a newcomer can still take, out of `places` in all, and the place of its rival.
+// These are for people to read, so they count from 1.
+pub data Range { best: Int, worst: Int, rival: Int, places: Int }
+
 pub type Ladder {
   pub readonly ranking: List<Int> = [],
 
@@ -40,7 +44,11 @@ pub fn Ladder.has(self, entry: Int) -> Bool { @ranking.has(entry) or @queue.has(
 pub fn Ladder.places_left(self) -> Int { @worst - @best + 1 }
 
 // The position of the newcomer's rival.
-pub fn Ladder.middle(self) -> Int { @best + (@worst - @best) / 2 }
+fn Ladder.middle(self) -> Int { @best + (@worst - @best) / 2 }
+
+pub fn Ladder.range(self) -> Range {
+  Range { best: @best + 1, worst: @worst + 1, rival: @middle() + 1, places: @ranking.size + 1 }
+}
 
 // The comparison that's waiting for votes, if there is one.
 pub fn Ladder.comparison(self) -> Comparison? {

@@ -17,8 +17,13 @@ import ./people
 import ./routes
 import ./state { database }
 
-// Only these can look inside a saved registration.
-claim never uses private_rows.read_as except [access.read_registration, state.State.rules]
+// Only these can look inside a saved registration or ballot.
+claim never uses private_rows.read_as except [
+  access.read_registration,
+  access.own_vote,
+  access.final_tally,
+  state.State.rules,
+]
 
 fn main() {
   system.private_file_modes()  // so that this machine's other users can't read what it saves

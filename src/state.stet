@@ -6,7 +6,8 @@ import server/members
 import server/private_rows { Private }
 import server/saved_state
 import server/store
-import ./ladder { Ladder }
+import ../share/panel { panel_size }
+import ./ladder { Comparison, Ladder, Range }
 import ./roles { Role }
 
 // A form shows the message that follows each `where`.
@@ -42,6 +43,28 @@ pub EntryIndexes is store.Indexes<Int, Entry> {
   fn add_keys(edit self, _number: Int, entry: Entry) { @maker.add(entry.maker_id) }
 }
 
+// The row's owner is its voter, and `stronger` is an exhibit number.
+pub data Ballot { stronger: Int }
+
+pub type VoteCount = Int where 0 <= it <= panel_size
+
+// A comparison that has been decided. `range` is as it was just before.
+pub data Verdict { newcomer: Int, rival: Int, for_newcomer: VoteCount, range: Range, at: Moment }
+
+pub fn Verdict.newcomer_won(self) -> Bool {
+  claim result == (@for_newcomer >= 2)
+
+  @for_newcomer > panel_size - @for_newcomer
+}
+
+pub fn Verdict.winner(self) -> Int {
+  if @newcomer_won() { @newcomer } else { @rival }
+}
+
+pub fn Verdict.loser(self) -> Int {
+  if @newcomer_won() { @rival } else { @newcomer }
+}
+
 pub type State {
   // By user id. Show these to others, and not email addresses.
   pub names: store.Table<Text, UserName> = store.Table(),
@@ -55,6 +78,12 @@ pub type State {
 
   // This has one number for each entry, so it's small enough to be saved whole.
   pub ladder: Ladder = Ladder(),
+
+  // By comparison number and voter.
+  pub ballots: store.Table<(Int, Text), Private<Ballot>> = store.Table(),
+
+  // By comparison number.
+  pub verdicts: store.Table<Int, Verdict> = store.Table(),
 }
 
 pub State is store.Tables

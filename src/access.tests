@@ -7,6 +7,7 @@ import ./main { play }
 import ./people { instructor, invited, student }
 import ./registrations { Illusion }
 import ./state { Title }
+import ./voting { class_at_first_comparison, waiting_for }
 
 // This fails if a user can see or change what's another's, or use what's only for staff. It finds
 // each export by itself, so keep it when you replace the example. If the app is meant to share
@@ -17,6 +18,7 @@ test "each route keeps users apart" with scenarios {
     :shared("/_calls/account/join"),
     :shared("/_calls/reset/*"),
     :shared("/_calls/contest/*"),
+    :shared("/_calls/voting/vote"),
   ])
 }
 
@@ -45,6 +47,21 @@ test "a classmate can't tell that an illusion has been registered" with scenario
   })
 }
 
+test "nobody else can tell which way a vote went while the comparison is waiting" with scenarios {
+  set_time_limit(5m)
+  two_worlds.run(play, worlds => {
+    class = class_at_first_comparison()
+    (cy, di) = (copy class.judges[0], copy class.judges[1])
+    _ = worlds.secretly_either(
+      owner: cy,
+      outsiders: [copy class.teacher, copy class.ann, copy di],
+      () => cy.post_call(Server.voting.vote(1, 1)),
+      () => cy.post_call(Server.voting.vote(1, 2)),
+    )
+    di.send(Server.voting.vote(1, 2))
+  })
+}
+
 // This lists what someone who is waiting may use, so a route that's added later is refused too.
 const only_for_the_class =
   "/* except /_calls/account/* /_calls/reset/* /_calls/session /_calls/sign_out"
@@ -55,12 +72,18 @@ fn set_up_users(name: Str) -> Customer {
   (user, signed_out, teacher) = (student(name), student("old-{name}"), instructor())
   expect signed_out.post("/_calls/sign_out", "").status() == 204
   (leaver, leaver_id) = invited("left-{name}", :instructor)
-  _ = enter(teacher, user, Title.of("{name} spiral") else panic("that's short enough"))
+  (outsider, maker) = (joined("waiting-{name}"), student("maker-{name}"))
+  for title in ["Spiral {name}", "Grid {name}"] { _ = enter(teacher, maker, titled(title)) }
+  waiting = waiting_for(user)
+  user.send(Server.voting.vote(waiting.number, waiting.newcomer.number))
+  _ = enter(teacher, user, titled("Rails {name}"))
   Customer {
     people: [user],
     staff: [copy teacher],  // They may see every student's data.
     staff_only: ["/_calls/people/* /_calls/desk/*"],
-    refused: [(signed_out, "/_calls/account/me"), (joined("waiting-{name}"), only_for_the_class)],
+    refused: [(signed_out, "/_calls/account/me"), (outsider, only_for_the_class)],
     leavers: [(leaver, teacher.new_call(Server.people.set_disabled(leaver_id, true)))],
   }
 }
+
+fn titled(text: Str) -> Title { Title.of(text) else panic("that's a fair title") }

@@ -1,5 +1,7 @@
 // The rules that every change has to follow, whichever mutation makes it. If one is broken, nothing
 // is saved. Each `proved require` has `stet prove` show that no mutation can break that rule.
+//
+// These don't call access.stet, since a mistake there would then be in the rule too.
 part of state
 
 pub State is saved_state.Stored {
@@ -9,46 +11,138 @@ pub State is saved_state.Stored {
 
   fn rules(before: State, after: State, edit tx: saved_state.Tx) {
     // A new table won't compile until it's listed here, as a reminder to give it a rule.
-    State { names, registrations: _, entries, ladder: _, ballots: _, verdicts: _ } = after
+    State { names, registrations, entries, ballots, verdicts, ladder: _ } = after
     is_instructor = tx.role >= Role.instructor.rank()
+    is_student = tx.role >= Role.student.rank() and not is_instructor
+    waiting = before.ladder.comparison()
 
-    only_own_name = names.all_changes(before.names, (id, _, _) => id == tx.user_id)
-    tx.guard_rule("only an instructor can set someone else's name", only_own_name or is_instructor)
+    // ## People and entries
 
-    tx.guard_rule(
-      "only its maker can write a registration",
-      registrations_are_their_makers(before, after, tx.user_id, is_instructor),
-    )
+    own_name = names.all_changes(before.names, (id, _, _) => id == tx.user_id or is_instructor)
+    tx.guard_rule("only an instructor can set someone else's name", own_name)
 
-    only_admitted =
-      entries.all_changes(before.entries, (_, was, _) => was is none and is_instructor)
-    kept_entries =
-      tx.keeps_rule("only an instructor admits an entry, and it never changes", only_admitted)
-    proved require kept_entries
+    own_words = registrations.all_changes(before.registrations, (_, was, now) => {
+      may_change_registration(was, now, tx.user_id, is_instructor)
+    })
 
-    tx.guard_rule(
-      "ranked entries never change their order",
-      keeps_order(before.ladder.ranking, after.ladder.ranking),
-    )
+    tx.guard_rule("only its maker can write a registration", own_words)
+
+    admitted = entries.all_changes(before.entries, (_, was, _) => was is none and is_instructor)
+    kept_admitted = tx.keeps_rule("only an instructor admits an entry, and for good", admitted)
+    proved require kept_admitted
+
+    // ## Votes
+
+    one_each = ballots.all_changes(before.ballots, ((_, voter_id), was, now) => {
+      was is none and is_student and voter_id == tx.user_id and now?.owner == tx.user_id
+    })
+
+    kept_one_each = tx.keeps_rule("a student votes once, in their own name, for good", one_each)
+    proved require kept_one_each
+
+    in_time = ballots.all_changes(before.ballots, ((number, _), _, now) => {
+      choice = now.map(stored => inside(stored).stronger)
+      waiting is some(pair)
+        and pair.number == number
+        and (choice == pair.newcomer or choice == pair.rival)
+        and not before.verdicts.has(number)
+    })
+
+    kept_in_time = tx.keeps_rule("a vote is only for the comparison that's waiting", in_time)
+    proved require kept_in_time
+
+    impartial = ballots.all_changes(before.ballots, ((_, voter_id), _, _) => {
+      waiting is some(pair)
+        and entries.get(pair.newcomer)?.maker_id != voter_id
+        and entries.get(pair.rival)?.maker_id != voter_id
+    })
+
+    kept_impartial = tx.keeps_rule("nobody votes on their own work", impartial)
+    proved require kept_impartial
+
+    // ## Verdicts
+
+    earned = verdicts.all_changes(before.verdicts, (number, was, now) => {
+      was is none
+        and now is some(verdict)
+        and waiting == Comparison { number, newcomer: verdict.newcomer, rival: verdict.rival }
+        and ballots.count_under(number) == 3
+    })
+
+    kept_earned = tx.keeps_rule("a verdict takes three votes, and is final", earned)
+    proved require kept_earned
+
+    counted = verdicts.all_changes(before.verdicts, (number, _, now) => {
+      votes = ballots.all().under(number).values().map(stored => inside(stored).stronger)
+      now is some(verdict) and verdict.for_newcomer == votes.count(it => it == verdict.newcomer)
+    })
+
+    tx.guard_rule("a verdict's score is a true count of its votes", counted)
+
+    prompt = ballots.all_changes(before.ballots, ((number, _), _, _) => {
+      ballots.count_under(number) != 3 or verdicts.has(number)
+    })
+
+    kept_prompt = tx.keeps_rule("the third vote decides a comparison", prompt)
+    proved require kept_prompt
+
+    // ## The ranking
+
+    has_cause = after.ladder == before.ladder
+      or is_instructor
+      or (waiting is some(decided) and verdicts.has(decided.number))
+    kept_cause = tx.keeps_rule("only a verdict or an instructor moves the contest on", has_cause)
+    proved require kept_cause
+
+    in_order = keeps_order(before.ladder.ranking, after.ladder.ranking)
+    tx.guard_rule("ranked entries never change their order", in_order)
+
+    // The tests that break a rule on purpose skip these two.
     if not tx.skips_proof {
       proved require after.ladder.follows_from(before.ladder)
+      proved require if before.honors_verdicts() { after.honors_verdicts() }
     }
+  }
+
+  // A release also tests this on the rows that it starts with.
+  fn invariants(before: State, after: State, edit checks: saved_state.Checks) {
+    is_unchanged = after.ladder.ranking == before.ladder.ranking
+      and after.verdicts.all_changes(before.verdicts, (_, _, _) => false)
+    agrees = is_unchanged or after.ranks_winners_higher()
+    checks.guard_rule("the ranking agrees with every verdict", agrees)
   }
 }
 
 // An instructor may send a registration back or remove it, but can't put words in a maker's mouth.
-fn registrations_are_their_makers(
-  before: State,
-  after: State,
+fn may_change_registration(
+  old_row: Private<Registration>?,
+  new_row: Private<Registration>?,
   user_id: Str,
   is_instructor: Bool,
 ) -> Bool {
-  after.registrations.all_changes(before.registrations, (_, old_row, new_row) => {
-    was = old_row else return new_row?.owner == user_id
-    if was.owner != user_id and not is_instructor { return false }
-    now = new_row else return true
-    now.owner == was.owner
-      and (now.owner == user_id or inside(now).illusion == inside(was).illusion)
+  was = old_row else return new_row?.owner == user_id
+  if was.owner != user_id and not is_instructor { return false }
+  now = new_row else return true
+  now.owner == was.owner and (now.owner == user_id or inside(now).illusion == inside(was).illusion)
+}
+
+// Every verdict's winner is above its loser, or will be when both are ranked.
+spec fn State.honors_verdicts(self) -> Bool {
+  every number: Int {
+    if @verdicts.row(number) is some(verdict) {
+      @ladder.is_settled(verdict.winner(), verdict.loser())
+    }
+  }
+}
+
+pub proof fn a_new_contest_honors_verdicts() { claim State {}.honors_verdicts() }
+
+// This is the part of `honors_verdicts` that shows in the ranking, in a form that can run.
+fn State.ranks_winners_higher(self) -> Bool {
+  @verdicts.all().values().all(verdict => {
+    winner_at = @ladder.ranking.find(verdict.winner()) else return true
+    loser_at = @ladder.ranking.find(verdict.loser()) else return true
+    winner_at < loser_at
   })
 }
 

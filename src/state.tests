@@ -1,25 +1,51 @@
 // These tests break each rule in `State.rules` on purpose. The mutations never do, so nothing else
 // would notice if a rule were weakened or removed. The same works for a rule that you add.
 
-// Returns whether the rules let `user_id` make this edit, starting from a State in which Ann has
-// one registration, and Bo's entry is being compared with one of hers.
-fn is_allowed(user_id: Str, role: Int = 0, make_edit: fn(edit State)) -> Bool {
-  var before = State {}
-  before.registrations.insert("1", registration_by("ann", "Spiral"))
-  for maker in ["ann", "bo"] {
-    before.entries.insert(before.ladder.admit(), entry_by(maker))
-  }
+const student = Role.student.rank()
+const instructor = Role.instructor.rank()
 
+// Ann has a registration. Her exhibit 1 is ranked, Bo's exhibit 2 is being compared with it, and
+// Cy and Di have both voted for Bo's.
+fn sample_state() -> State {
+  var db = State {}
+  db.registrations.insert("1", registration_by("ann", "Spiral"))
+  for maker in ["ann", "bo"] { db.entries.insert(db.ladder.admit(), entry_by(maker)) }
+  for voter in ["cy", "di"] { force_vote(edit db, voter, 2) }
+  db
+}
+
+// Returns the name of the first rule that the edit breaks, or "" if it's allowed.
+fn broken_rule(before: State, user_id: Str, role: Int, make_edit: fn(edit State)) -> Text {
   var after = copy before, tx = saved_state.fake_tx(user_id, Moment.epoch(), role)
   make_edit(edit after)
   saved_state.run_rules(before, after, edit tx)
-  tx.broken_rule is none  // It's an Error, whose text() is the rule's message, or else its name.
+  tx.broken_rule.map(rule => "{rule.text()}") else ""
+}
+
+fn is_allowed(user_id: Str, role: Int = student, make_edit: fn(edit State)) -> Bool {
+  broken_rule(sample_state(), user_id, role, make_edit).is_empty()
+}
+
+fn force_vote(edit db: State, voter_id: Str, stronger: Int, number: Int = 1) {
+  db.ballots.put((number, voter_id), Private(voter_id, Ballot { stronger }))
+}
+
+fn force_verdict(edit db: State, for_newcomer: VoteCount, newcomer_won: Bool) {
+  range = db.ladder.range()
+  db.verdicts.put(1, Verdict { newcomer: 2, rival: 1, for_newcomer, range, at: Moment.epoch() })
+  db.ladder.decide(newcomer_won)
+}
+
+// Casts the third vote, and acts on it as the server should.
+fn finish(edit db: State, voter_id: Str) {
+  force_vote(edit db, voter_id, 2)
+  force_verdict(edit db, 3, true)
 }
 
 test "only an instructor can set someone else's name" {
   expect is_allowed("ann", current => current.names.put("ann", "Ann"))
   expect not is_allowed("bo", current => current.names.put("ann", "Ann"))
-  expect is_allowed("bo", Role.instructor.rank(), current => current.names.put("ann", "Ann"))
+  expect is_allowed("bo", instructor, current => current.names.put("ann", "Ann"))
 }
 
 fn registration_by(maker: Str, title: Title) -> Private<Registration> {
@@ -33,12 +59,15 @@ test "only its maker can write a registration" {
   expect not is_allowed("bo", db => db.registrations.put("1", registration_by("bo", "Grid")))
   expect not is_allowed("bo", db => db.registrations.remove("1"))
 
-  rank = Role.instructor.rank()
-  expect is_allowed("bo", rank, db => db.registrations.remove("1"))
-  expect not is_allowed("bo", rank, db => db.registrations.put(id, registration_by("ann", "Grid")))
+  expect is_allowed("bo", instructor, db => db.registrations.remove("1"))
   expect not is_allowed(
     "bo",
-    rank,
+    instructor,
+    db => db.registrations.put(id, registration_by("ann", "Grid")),
+  )
+  expect not is_allowed(
+    "bo",
+    instructor,
     db => db.registrations.put("1", registration_by("bo", "Spiral")),
   )
 }
@@ -48,14 +77,63 @@ fn entry_by(maker_id: Str) -> Entry {
 }
 
 test "only an instructor admits an entry, and it never changes" {
-  rank = Role.instructor.rank()
-  expect is_allowed("prof", rank, db => db.entries.put(db.ladder.admit(), entry_by("ann")))
+  expect is_allowed("prof", instructor, db => db.entries.put(db.ladder.admit(), entry_by("ann")))
   expect not is_allowed("ann", db => db.entries.put(db.ladder.admit(), entry_by("ann")))
-  expect not is_allowed("prof", rank, db => db.entries.put(1, entry_by("cy")))
-  expect not is_allowed("prof", rank, db => db.entries.remove(1))
+  expect not is_allowed("prof", instructor, db => db.entries.put(1, entry_by("cy")))
+  expect not is_allowed("prof", instructor, db => db.entries.remove(1))
+}
+
+test "a student votes once, in their own name, for good" {
+  expect is_allowed("ed", db => finish(edit db, "ed"))
+  expect not is_allowed("flo", db => finish(edit db, "ed"))
+  expect not is_allowed("ed", each(Role.waiting.rank(), instructor), db => finish(edit db, "ed"))
+  expect not is_allowed("cy", db => force_vote(edit db, "cy", 1))
+  expect not is_allowed("cy", db => db.ballots.remove((1, "cy")))
+}
+
+test "a vote is only for the comparison that's waiting" {
+  var decided = sample_state()
+  finish(edit decided, "ed")
+  name = "a vote is only for the comparison that's waiting"
+  expect broken_rule(decided, "flo", student, db => force_vote(edit db, "flo", 1)) == name
+  expect broken_rule(sample_state(), "ed", student, db => force_vote(edit db, "ed", 3)) == name
+  expect not is_allowed("ed", db => force_vote(edit db, "ed", 1, number: 2))
+}
+
+test "nobody votes on their own work" {
+  maker = each("ann", "bo")
+  expect broken_rule(sample_state(), maker, student, db => finish(edit db, maker))
+    == "nobody votes on their own work"
+}
+
+test "a verdict takes three votes, and is final" {
+  expect not is_allowed("prof", instructor, db => force_verdict(edit db, 2, true))
+
+  var decided = sample_state()
+  finish(edit decided, "ed")
+  expect broken_rule(decided, "prof", instructor, db => db.verdicts.remove(1))
+    == "a verdict takes three votes, and is final"
+}
+
+test "the third vote brings a verdict, which counts the votes truly and which the ranking obeys" {
+  (for_newcomer, newcomer_won) = (VoteCount(each(0..=3)), each(true, false))
+  is_right = for_newcomer == 2 and newcomer_won
+  expect is_right == is_allowed("ed", db => {
+    force_vote(edit db, "ed", 1)
+    force_verdict(edit db, for_newcomer, newcomer_won)
+  })
+
+  expect not is_allowed("ed", db => force_vote(edit db, "ed", 1))
+}
+
+test "only a verdict or an instructor moves the contest on" {
+  expect not is_allowed("bo", db => db.ladder.decide(true))
 }
 
 test "ranked entries never change their order" {
-  expect keeps_order([1, 2, 3], [1, 4, 2, 3]) and keeps_order([1, 2, 3], [1, 3])
-  expect not keeps_order([1, 2, 3], [2, 4, 1, 3])
+  var (one_way, other_way) = (sample_state(), sample_state())
+  one_way.ladder.decide(true)
+  other_way.ladder.decide(false)
+  expect broken_rule(one_way, "prof", instructor, db => { db.ladder = copy other_way.ladder })
+    == "ranked entries never change their order"
 }

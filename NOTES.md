@@ -28,7 +28,7 @@
 | An instructor | What students see, every registration, and the class list with each person's address and number of votes | Lets people in, invites and disables them, gives roles, admits entries or sends them back, takes them out, and pauses the judging |
 
 ## Other rules that a user would notice
-- An entry gets its exhibit number when it's admitted. Entries are placed in that order, and a number is never used again.
+- An entry gets its exhibit letter (A to Z, and then AA) when it's admitted. Entries are placed in that order, and a letter is never used again.
 - The first entry has nothing to be compared with, so it's ranked at once.
 - With an odd number of places left, a verdict leaves the larger or the smaller half.
 - A student can have any number of entries in the contest, and up to three registrations that aren't admitted yet.

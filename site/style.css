@@ -6,6 +6,10 @@
 :root {
   --font-heading: "Iowan Old Style", "Palatino Linotype", Palatino, Charter, Georgia, serif;
   --radius: 0.5rem;
+
+  /* The places that a newcomer keeps if it wins, and those that it keeps if it loses. */
+  --upper-half: #c92557;
+  --lower-half: light-dark(#f6c3cf, #6b2a3c);
 }
 
 h1, h2, h3 { overflow-wrap: anywhere }
@@ -39,5 +43,6 @@ fieldset[name=code] { display: contents }
 /* Entries, wherever they're listed */
 .entry-row { flex-wrap: wrap }
 .entry-row > div { display: grid; flex: 1 1 14rem; gap: 0.125rem; min-width: 0 }
+.entry-row :is(h3, p) { margin: 0 }
 .entry-row form { margin-top: 0.75rem }
 .note { white-space: pre-line; overflow-wrap: anywhere }

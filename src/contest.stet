@@ -17,15 +17,15 @@ pub data Waiting {
   turn: Turn,
 }
 
-// The first in the `queue` is the newcomer that's being placed.
-pub data Overview { ranking: List<Exhibit>, queue: List<Exhibit>, waiting: Waiting? }
+pub data Overview { ranking: List<Exhibit>, waiting: Waiting?, up_next: List<Exhibit> }
 
 export query overview(user: User, db: State) -> Overview {
   who = access.viewer(user)
+  behind_newcomer = db.ladder.queue[min(1, db.ladder.queue.size)..]
   Overview {
     ranking: db.ladder.ranking.map(number => exhibits.shown(db, who, number)),
-    queue: db.ladder.queue.map(number => exhibits.shown(db, who, number)),
     waiting: db.ladder.comparison().map(comparison => shown(db, who, comparison)),
+    up_next: behind_newcomer.map(number => exhibits.shown(db, who, number)),
   }
 }
 

@@ -25,12 +25,13 @@ test "the first entry admitted is ranked, and the rest queue in the order of adm
     office = instructor().open_tab("/desk")
     expect office.texts(css("#to-admit h3")) == ["Spiral", "Grid", "Rails", "Dots"]
     for title in ["Grid", "Rails", "Spiral"] { office.click("Admit {title}") }
-    expect office.is_visible("“Spiral” is exhibit 3.")
+    expect office.is_visible("“Spiral” is exhibit C.")
       and office.texts(css("#to-admit h3")) == ["Dots"]
 
     tab = ann.open_tab("/", browser: "phone")
     expect tab.texts(css("#ranking h3")) == ["Grid"]
-      and tab.texts(css("#queue h3")) == ["Rails", "Spiral"]
+      and tab.texts(css(".contender:has(.newcomer) h2")) == ["Rails"]
+      and tab.texts(css("#queue h3")) == ["Spiral"]
     tab.click("My entries")
     expect tab.texts(css("li h3")) == ["Grid", "Spiral", "Dots"]
     expect tab.texts(css("li .badge")) == ["1st place", "In the queue, 1 ahead"]

@@ -1,27 +1,64 @@
-// The first screen, which has the ranking and the entries that are still to be placed.
+// The first screen, which has the comparison that's waiting and the ranking.
+import ../../src/account
+import ../../src/contest
 import ../../src/exhibits { Exhibit }
-import ./exhibit { Byline }
+import ../../src/roles { Role }
+import ./comparison { Comparison }
+import ./exhibit { Byline, Tag }
 import ./layout { Shell }
 import ./ranking { Ranking }
-import ../../src/contest
+import ./vote_dialog { Choice, VoteDialog }
 
 view ContestScreen() at "/" in Shell {
+  live me = await Server.account.me()
   live overview = await Server.contest.overview()
+  var choice: Choice? = none
 
-  <main class="flow">
-    <h1>"Strongest Illusion Contest"</h1>
-    <Ranking ranking={@overview.ranking}/>
-    <Queue queue={@overview.queue}/>
+  // Someone who has left this open in another tab can see that they're needed.
+  if @overview.waiting?.turn == :may_vote { <title>"Your vote is needed"</title> }
+  <main class="flow contest">
+    <div class="stage">
+      if @overview.waiting is some(waiting) {
+        <Comparison waiting={waiting} on.choose={@choice = value}/>
+      } else {
+        <Lull leader={@overview.ranking.first()} role={@me.role}/>
+      }
+      if not @overview.up_next.is_empty() { <UpNext queue={@overview.up_next}/> }
+    </div>
+    <Ranking ranking={@overview.ranking} waiting={@overview.waiting}/>
   </main>
+  if @choice is some(choice) { <VoteDialog choice={choice} on.close={@choice = none}/> }
 }
 
-view Queue(queue: List<Exhibit>) {
-  if not queue.is_empty() {
-    <section id="queue">
-      <h2>"Up next"</h2>
-      <ol class="list">
-        for exhibit in queue { <li><Byline exhibit={exhibit}/></li> }
-      </ol>
-    </section>
-  }
+// This is shown when there's nothing to vote on.
+view Lull(leader: Exhibit?, role: Role) {
+  <section id="lull" class="card">
+    if leader is some(exhibit) {
+      <p class="eyebrow">"The strongest so far"</p>
+      <Tag number={exhibit.number}/>
+      <h1>{exhibit.title}</h1>
+      <p>"by {exhibit.maker}"</p>
+      <p class="muted">"Every entry has its place. Voting starts when another is admitted."</p>
+    } else {
+      <Tag number={1}/>
+      <h1>"The wall is still empty"</h1>
+      <p class="muted">
+        "Each new entry is compared with one that's already ranked, and three classmates vote for the stronger. Every verdict halves the places that it can take, until one is left."
+      </p>
+    }
+    if role is :student {
+      <a class="button primary" href="/my-entries">"Register an illusion"</a>
+    } else {
+      <a class="button primary" href="/desk">"Go to the desk"</a>
+    }
+  </section>
+}
+
+view UpNext(queue: List<Exhibit>) {
+  <section id="queue">
+    <h2>"Up next"</h2>
+    <ol class="list">
+      for exhibit in queue { <li><Byline exhibit={exhibit}/></li> }
+    </ol>
+  </section>
 }

@@ -3,6 +3,7 @@ import calls
 import widgets/relative_time { RelativeTime }
 import widgets/toasts
 import ../../src/desk { Submission }
+import ./exhibit { letters }
 import ./layout { Field, Shell }
 
 view DeskScreen() at "/desk" in Shell {
@@ -50,7 +51,7 @@ view SubmissionRow(item: Submission) {
   fn admit() {
     title = @illusion.title
     number = await Server.desk.admit(@decision.seen)
-    toasts.show("“{title}” is exhibit {number}.", kind: :success)
+    toasts.show("“{title}” is exhibit {letters(number)}.", kind: :success)
   }
 
   <li class="entry-row" tabindex="-1">

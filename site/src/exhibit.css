@@ -36,5 +36,5 @@
 .pattern-5 { background: repeating-radial-gradient(circle at 0 100%, var(--ink) 0 0.26em, var(--paper) 0.28em 0.42em, var(--ink) 0.44em) }
 
 .byline { flex: 1; min-width: 0 }
-.byline h3 { font-size: 1.0625rem; line-height: 1.25 }
+.byline h3 { margin: 0; font-size: 1rem; line-height: 1.25 }
 .byline small { display: block; color: var(--muted-foreground); overflow-wrap: anywhere }

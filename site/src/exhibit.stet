@@ -1,15 +1,15 @@
 // How an entry is drawn and described, wherever it appears.
 import ../../src/exhibits { Exhibit, Standing }
 
-// An entry's exhibit number, on a pattern that makes it easier to spot again.
+// An entry's letter, on a pattern that makes it easier to spot again.
 pub view Tag(number: Int, ...span) {
   <span
     class="tag pattern-{number % 6} ink-{number % 5}"
     role="img"
-    aria-label="Exhibit {number}"
+    aria-label="Exhibit {letters(number)}"
     ...
   >
-    <b>"{number}"</b>
+    <b>{letters(number)}</b>
   </span>
 }
 
@@ -33,6 +33,14 @@ pub view StandingBadge(standing: Standing) {
     :taken_out => <span class="badge danger">"Taken out"</span>
   }
 }
+
+// People see an exhibit's number as letters, which can't be mistaken for its place.
+pub fn letters(number: Int) -> Text {
+  if number <= 0 { return "" }
+  "{letters((number - 1) / 26)}{Char(u8(65 + (number - 1) % 26))}"
+}
+
+expect [1, 26, 27, 52, 53, 703].map(letters).join(" ") == "A Z AA AZ BA AAA"
 
 pub fn ordinal(place: Int) -> Text {
   if place % 100 is 11..=13 { return "{place}th" }

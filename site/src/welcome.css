@@ -8,7 +8,8 @@
   padding: 1.25rem;
 }
 .pitch, .waiting-room { display: grid; gap: 0.75rem }
-.pitch h1 { margin-top: 1rem; font-size: clamp(2rem, 5vw, 3.25rem); line-height: 1.05 }
+h1, p { margin: 0 }
+.pitch h1 { margin-top: 1rem; font-size: clamp(2rem, 5vw, 3rem); line-height: 1.05 }
 .pitch h1 + p { color: var(--muted-foreground); font-size: 1.125rem }
 
 .waiting-room { max-width: 34rem; min-height: 100dvh; margin-inline: auto; padding: 1.25rem; align-content: center }

@@ -15,6 +15,7 @@
 h1, h2, h3 { overflow-wrap: anywhere }
 
 .eyebrow {
+  margin: 0;
   color: var(--muted-foreground);
   font-size: 0.75rem;
   font-weight: 600;

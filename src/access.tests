@@ -18,6 +18,7 @@ test "each route keeps users apart" with scenarios {
     :shared("/_calls/account/join"),
     :shared("/_calls/reset/*"),
     :shared("/_calls/contest/*"),
+    :shared("/_calls/verdicts/*"),
     :shared("/_calls/voting/vote"),
   ])
 }
@@ -59,6 +60,27 @@ test "nobody else can tell which way a vote went while the comparison is waiting
       () => cy.post_call(Server.voting.vote(1, 2)),
     )
     di.send(Server.voting.vote(1, 2))
+  })
+}
+
+test "a split verdict doesn't tell anyone who dissented" with scenarios {
+  set_time_limit(5m)
+  two_worlds.run(play, worlds => {
+    class = class_at_first_comparison()
+    (cy, di, ed) = (copy class.judges[0], copy class.judges[1], copy class.judges[2])
+    _ = worlds.secretly_either(
+      owner: cy,
+      outsiders: [copy class.teacher, copy class.ann, copy ed],
+      () => {
+        di.send(Server.voting.vote(1, 2))
+        cy.post_call(Server.voting.vote(1, 1))
+      },
+      () => {
+        di.send(Server.voting.vote(1, 1))
+        cy.post_call(Server.voting.vote(1, 2))
+      },
+    )
+    ed.send(Server.voting.vote(1, 2))
   })
 }
 

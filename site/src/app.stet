@@ -9,6 +9,7 @@ import ./contest_screen
 import ./desk_screen
 import ./my_entries_screen
 import ./reset_screens
+import ./verdicts_screen
 import ./welcome { WaitingRoom, Welcome }
 
 // The page's settings, which an ordinary app leaves as they are.

@@ -3,15 +3,18 @@ import ../../src/account
 import ../../src/contest
 import ../../src/exhibits { Exhibit }
 import ../../src/roles { Role }
+import ../../src/verdicts { Verdict }
 import ./comparison { Comparison }
 import ./exhibit { Byline, Tag }
 import ./layout { Shell }
 import ./ranking { Ranking }
+import ./verdict { VerdictRow }
 import ./vote_dialog { Choice, VoteDialog }
 
 view ContestScreen() at "/" in Shell {
   live me = await Server.account.me()
   live overview = await Server.contest.overview()
+  live latest = await Server.verdicts.latest()
   var choice: Choice? = none
 
   // Someone who has left this open in another tab can see that they're needed.
@@ -23,6 +26,7 @@ view ContestScreen() at "/" in Shell {
       } else {
         <Lull leader={@overview.ranking.first()} role={@me.role}/>
       }
+      if not @latest.is_empty() { <Latest verdicts={@latest}/> }
       if not @overview.up_next.is_empty() { <UpNext queue={@overview.up_next}/> }
     </div>
     <Ranking ranking={@overview.ranking} waiting={@overview.waiting}/>
@@ -51,6 +55,15 @@ view Lull(leader: Exhibit?, role: Role) {
     } else {
       <a class="button primary" href="/desk">"Go to the desk"</a>
     }
+  </section>
+}
+
+view Latest(verdicts: List<Verdict>) {
+  <section id="latest">
+    <header><h2>"Latest verdicts"</h2><a href="/verdicts">"See all"</a></header>
+    <ol class="list">
+      for verdict in verdicts { <VerdictRow verdict={verdict}/> }
+    </ol>
   </section>
 }
 

@@ -34,6 +34,9 @@ pub view Shell(children: view()) in Layout {
       <a class="brand" href="/"><span class="logo"></span>"Strongest Illusion"</a>
       <nav>
         <a href="/" aria-current={current("")}><Icon name={icons.trophy}/>"Contest"</a>
+        <a href="/verdicts" aria-current={current("verdicts")}>
+          <Icon name={icons.scale}/>"Verdicts"
+        </a>
         if @me.role is :student {
           <a href="/my-entries" aria-current={current("my-entries")}>
             <Icon name={icons.shapes}/>"My entries"

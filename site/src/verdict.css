@@ -1,0 +1,3 @@
+.score { flex: none; width: 2.7rem; font: 700 1.25rem var(--font-heading); text-align: center }
+div { flex: 1; min-width: 0 }
+p { margin: 0; overflow-wrap: anywhere }

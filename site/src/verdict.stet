@@ -1,0 +1,38 @@
+// How a verdict is put into words.
+import widgets/relative_time { RelativeTime }
+import ../../src/verdicts { Verdict }
+import ./range_strip { places_text }
+
+pub fn score(verdict: Verdict) -> Text { "{verdict.winner.votes}–{verdict.loser.votes}" }
+
+// What the verdict meant for its newcomer, as in "slotted in 3rd".
+pub fn effect(verdict: Verdict) -> Text {
+  range = verdict.range
+  (best, worst) = if verdict.newcomer_won {
+    (range.best, range.rival)
+  } else {
+    (range.rival + 1, range.worst)
+  }
+
+  if best == worst {
+    "slotted in {places_text(best, worst)}"
+  } else {
+    "could still come {places_text(best, worst)}"
+  }
+}
+
+pub view VerdictRow(verdict: Verdict) {
+  live newcomer = if verdict.newcomer_won { verdict.winner } else { verdict.loser }
+
+  <li>
+    <span class="score">{score(verdict)}</span>
+    <div>
+      <p><b>{verdict.winner.title}</b>" beat "<b>{verdict.loser.title}</b></p>
+      <small>
+        <span class="effect">"“{@newcomer.title}” {effect(verdict)}"</span>
+        " · "
+        <RelativeTime at={verdict.at} is_past={true}/>
+      </small>
+    </div>
+  </li>
+}

@@ -1,0 +1,56 @@
+// The record of decided comparisons, which the whole class can read.
+import fields
+import server/backend { User }
+import ../share/panel { panel_size }
+import ./access
+import ./access { Member }
+import ./ladder { Range }
+import ./state { State }
+
+pub data Side { number: Int, title: Text, votes: Int }
+
+// `range` is the newcomer's, just before. `my_vote` is an exhibit number, if the reader judged it.
+pub data Verdict {
+  key number: Int,
+  winner: Side,
+  loser: Side,
+  newcomer_won: Bool,
+  range: Range,
+  at: Moment,
+  my_vote: Int?,
+}
+
+pub Verdict is fields.Fields
+
+const latest_count = 4
+
+// Both of these give the newest first.
+export query all(user: User, db: State) -> List<Verdict> {
+  who = access.viewer(user)
+  db.verdicts.all().reversed().map(row => shown(db, who, row.key(), row.value()))
+}
+
+export query latest(user: User, db: State) -> List<Verdict> {
+  who = access.viewer(user)
+  db.verdicts.all()
+    .reversed()
+    .limit(latest_count)
+    .map(row => shown(db, who, row.key(), row.value()))
+}
+
+pub fn shown(db: State, who: Member, number: Int, saved: state.Verdict) -> Verdict {
+  majority = max(saved.for_newcomer, panel_size - saved.for_newcomer)
+  Verdict {
+    number,
+    winner: side(db, saved.winner(), majority),
+    loser: side(db, saved.loser(), panel_size - majority),
+    newcomer_won: saved.newcomer_won(),
+    range: saved.range,
+    at: saved.at,
+    my_vote: access.own_vote(db, who, number),
+  }
+}
+
+fn side(db: State, number: Int, votes: Int) -> Side {
+  Side { number, title: db.entry(number).illusion.title, votes }
+}

@@ -7,9 +7,9 @@
   --font-heading: "Iowan Old Style", "Palatino Linotype", Palatino, Charter, Georgia, serif;
   --radius: 0.5rem;
 
-  /* The places that a newcomer keeps if it wins, and those that it keeps if it loses. */
-  --upper-half: #c92557;
-  --lower-half: light-dark(#f6c3cf, #6b2a3c);
+  /* The two halves that a comparison splits the newcomer's range into. */
+  --strong-half: #c92557;
+  --faint-half: light-dark(#f6c3cf, #6b2a3c);
 }
 
 h1, h2, h3 { overflow-wrap: anywhere }
@@ -46,4 +46,10 @@ fieldset[name=code] { display: contents }
 .entry-row > div { display: grid; flex: 1 1 14rem; gap: 0.125rem; min-width: 0 }
 .entry-row :is(h3, p) { margin: 0 }
 .entry-row form { margin-top: 0.75rem }
+.title-link { color: inherit; text-decoration: none }
+.title-link:hover { color: var(--primary-text); text-decoration: underline }
 .note { white-space: pre-line; overflow-wrap: anywhere }
+
+@media print {
+  .shell > header { display: none }
+}

@@ -18,6 +18,7 @@ test "each route keeps users apart" with scenarios {
     :shared("/_calls/account/join"),
     :shared("/_calls/reset/*"),
     :shared("/_calls/contest/*"),
+    :shared("/_calls/exhibits/story"),
     :shared("/_calls/verdicts/*"),
     :shared("/_calls/voting/vote"),
   ])

@@ -77,8 +77,8 @@ test "the screen shows the range halving, in words, in the strip and in the rank
     tab = class.teacher.open_tab("/")
     expect tab.is_visible("“Cube” can still come 1st to 5th") and tab.is_visible("Ranked 3rd")
     expect tab.texts(css(".outcomes p")) == ["If it wins: 1st to 3rd", "If it loses: 4th or 5th"]
-    expect tab.texts(css(".strip .upper")) == ["1", "2", "3"]
-      and tab.texts(css(".strip .lower")) == ["4", "5"]
+    expect tab.texts(css(".strip .strong")) == ["1", "2", "3"]
+      and tab.texts(css(".strip .faint")) == ["4", "5"]
     expect tab.texts(css(".in-range h3")) == ["Grid", "Dots", "Spiral", "Rails"]
     expect tab.texts(css("#queue h3")) == ["Vase"] and tab.count(css(".contender button")) == 0
 

@@ -1,4 +1,5 @@
 // Admitted entries, as the whole class sees them.
+import calls
 import unicode
 import server/backend { User }
 import ./access
@@ -6,6 +7,8 @@ import ./access { Member }
 import ./account
 import ./ladder { Ladder }
 import ./state { State }
+import ./verdicts
+import ./verdicts { Verdict }
 
 pub data Exhibit { key number: Int, title: Text, note: Text, maker: Text, is_mine: Bool }
 
@@ -13,6 +16,14 @@ pub data Exhibit { key number: Int, title: Text, note: Text, maker: Text, is_min
 pub type Standing = ranked(place: Int) | being_placed | queued(ahead: Int) | taken_out
 
 pub data OwnExhibit { exhibit: Exhibit, standing: Standing }
+
+// An entry and its verdicts, oldest first.
+pub data Story {
+  exhibit: Exhibit,
+  standing: Standing,
+  as_newcomer: List<Verdict>,
+  as_rival: List<Verdict>,
+}
 
 pub fn shown(db: State, who: Member, number: Int) -> Exhibit {
   entry = db.entry(number)
@@ -47,4 +58,17 @@ export query mine(user: User, db: State) -> List<OwnExhibit> {
     exhibit: shown(db, who, number),
     standing: standing(db.ladder, number),
   })
+}
+
+export query story(user: User, db: State, number: Int) -> Story {
+  who = access.viewer(user)
+  if not db.entries.has(number) { fail calls.not_found("There's no such exhibit.") }
+  as_newcomer = db.verdicts.all_with_key(it => it.newcomer, number)
+  as_rival = db.verdicts.all_with_key(it => it.rival, number)
+  Story {
+    exhibit: shown(db, who, number),
+    standing: standing(db.ladder, number),
+    as_newcomer: as_newcomer.map(row => verdicts.shown(db, who, row.key(), row.value())),
+    as_rival: as_rival.map(row => verdicts.shown(db, who, row.key(), row.value())),
+  }
 }

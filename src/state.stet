@@ -65,6 +65,15 @@ pub fn Verdict.loser(self) -> Int {
   if @newcomer_won() { @rival } else { @newcomer }
 }
 
+pub data VerdictIndexes { newcomer: store.Index<Int>, rival: store.Index<Int> }
+
+pub VerdictIndexes is store.Indexes<Int, Verdict> {
+  fn add_keys(edit self, _number: Int, verdict: Verdict) {
+    @newcomer.add(verdict.newcomer)
+    @rival.add(verdict.rival)
+  }
+}
+
 pub type State {
   // By user id. Show these to others, and not email addresses.
   pub names: store.Table<Text, UserName> = store.Table(),
@@ -83,7 +92,7 @@ pub type State {
   pub ballots: store.Table<(Int, Text), Private<Ballot>> = store.Table(),
 
   // By comparison number.
-  pub verdicts: store.Table<Int, Verdict> = store.Table(),
+  pub verdicts: store.Table<Int, Verdict, store.InMemory, VerdictIndexes> = store.Table(),
 }
 
 pub State is store.Tables

@@ -30,14 +30,14 @@ test "the record has every verdict, its score, and the reader's own votes" {
     for i in [1, 3, 0] { class.judges[i].send(Server.voting.vote(5, 1)) }
 
     di = class.judges[1].open_tab("/verdicts")
-    expect di.texts(css("td:nth-child(2) .title")) == ["Spiral", "Grid", "Dots", "Spiral", "Grid"]
-    expect di.texts(css("td:nth-child(3) .title")) == ["Cube", "Dots", "Spiral", "Rails", "Spiral"]
+    expect di.texts(css("td:nth-child(2) a")) == ["Spiral", "Grid", "Dots", "Spiral", "Grid"]
+    expect di.texts(css("td:nth-child(3) a")) == ["Cube", "Dots", "Spiral", "Rails", "Spiral"]
     expect di.texts(css("td:nth-child(4)")) == ["3–0", "2–1", "2–1", "2–1", "2–1"]
     expect di.texts(css("td .badge"))
       == ["Agreed", "Dissented", "Dissented", "Dissented", "Dissented"]
     expect di.texts(css(".stats dd")) == ["5", "1", "5", "4"]
     di.type("Search by title", "rails")
-    expect di.texts(css("td .title")) == ["Spiral", "Rails"]
+    expect di.texts(css("td a")) == ["Spiral", "Rails"]
 
     flo = class.judges[3].open_tab("/verdicts", browser: "flo")
     expect flo.texts(css(".stats dd")) == ["5", "1", "1", "0"]

@@ -7,6 +7,7 @@ import ./account_screen
 import ./class_screen
 import ./contest_screen
 import ./desk_screen
+import ./exhibit_screen
 import ./my_entries_screen
 import ./reset_screens
 import ./verdicts_screen

@@ -50,5 +50,5 @@ h1 { font-size: clamp(1.5rem, 3vw, 2.125rem) }
 .stakes h2 { font-size: 1.125rem }
 .outcomes { display: flex; flex-wrap: wrap; gap: 0.25rem 1.5rem; font-size: 0.875rem }
 .outcomes p::before { content: ""; display: inline-block; width: 0.7em; height: 0.7em; margin-right: 0.5em; border-radius: 2px }
-.if-won::before { background: var(--upper-half) }
-.if-lost::before { background: var(--lower-half) }
+.if-won::before { background: var(--strong-half) }
+.if-lost::before { background: var(--faint-half) }

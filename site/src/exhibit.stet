@@ -14,10 +14,16 @@ pub view Tag(number: Int, ...span) {
 }
 
 // An entry's tag, title and maker, for a row of a list.
-pub view Byline(exhibit: Exhibit) {
+pub view Byline(exhibit: Exhibit, is_linked: Bool = true) {
   <Tag number={exhibit.number}/>
   <div class="byline">
-    <h3>{exhibit.title}</h3>
+    <h3>
+      if is_linked {
+        <a class="title-link" href="/exhibits/{exhibit.number}">{exhibit.title}</a>
+      } else {
+        "{exhibit.title}"
+      }
+    </h3>
     <small>
       {exhibit.maker}
       if exhibit.is_mine { " (you)" }

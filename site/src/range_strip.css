@@ -10,8 +10,8 @@
   color: var(--muted-foreground);
   transition: background 0.6s, color 0.6s;
 }
-.strip .upper { background: var(--upper-half); color: #fff }
-.strip .lower { background: var(--lower-half); color: var(--foreground) }
+.strip .strong { background: var(--strong-half); color: #fff }
+.strip .faint { background: var(--faint-half); color: var(--foreground) }
 .strip b { font-size: 0.75rem; font-weight: 600 }
 
 /* In a long ranking, the places are too narrow for their numbers. */

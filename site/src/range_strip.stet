@@ -2,8 +2,9 @@
 import ../../src/ladder { Range }
 import ./exhibit { ordinal }
 
-// The places that a win would leave are in one color, and those that a loss would leave in another.
-pub view RangeStrip(range: Range) {
+// The places that a win would leave are drawn strong, and those that a loss would leave faint. Once
+// there's a verdict, the strong ones are those that it left.
+pub view RangeStrip(range: Range, newcomer_won: Bool = true) {
   <div
     class="strip"
     class.crowded={range.places > 16}
@@ -13,10 +14,9 @@ pub view RangeStrip(range: Range) {
     aria-label="{places_text(range.best, range.worst)}, out of {range.places} places"
   >
     for place in 1..=range.places {
-      <span
-        class.upper={range.best <= place <= range.rival}
-        class.lower={range.rival < place <= range.worst}
-      >
+      is_possible = range.best <= place <= range.worst
+      is_kept = (place <= range.rival) == newcomer_won
+      <span class.strong={is_possible and is_kept} class.faint={is_possible and not is_kept}>
         <b>"{place}"</b>
       </span>
     }

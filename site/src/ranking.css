@@ -3,7 +3,7 @@ h2 { margin: 0 }
 header small { color: var(--muted-foreground) }
 ol { margin: 0; padding: 0; list-style: none }
 li { margin: 0; border-left: 3px solid transparent; transition: background 0.6s, border-color 0.6s }
-.in-range { border-color: var(--upper-half); background: color-mix(in oklab, var(--upper-half) 5%, transparent) }
+.in-range { border-color: var(--strong-half); background: color-mix(in oklab, var(--strong-half) 5%, transparent) }
 
 .rung { display: flex; gap: 0.75rem; align-items: center; padding: 0.4375rem 0.75rem 0.4375rem 0.25rem }
 .place { flex: none; width: 2rem; color: var(--muted-foreground); font: 1.125rem var(--font-heading); text-align: center }

@@ -1,6 +1,6 @@
 // How a verdict is put into words.
 import widgets/relative_time { RelativeTime }
-import ../../src/verdicts { Verdict }
+import ../../src/verdicts { Side, Verdict }
 import ./range_strip { places_text }
 
 pub fn score(verdict: Verdict) -> Text { "{verdict.winner.votes}–{verdict.loser.votes}" }
@@ -27,7 +27,7 @@ pub view VerdictRow(verdict: Verdict) {
   <li>
     <span class="score">{score(verdict)}</span>
     <div>
-      <p><b>{verdict.winner.title}</b>" beat "<b>{verdict.loser.title}</b></p>
+      <p><SideLink side={verdict.winner}/>" beat "<SideLink side={verdict.loser}/></p>
       <small>
         <span class="effect">"“{@newcomer.title}” {effect(verdict)}"</span>
         " · "
@@ -35,4 +35,8 @@ pub view VerdictRow(verdict: Verdict) {
       </small>
     </div>
   </li>
+}
+
+pub view SideLink(side: Side) {
+  <a class="title-link" href="/exhibits/{side.number}">{side.title}</a>
 }

@@ -1,2 +1,1 @@
 .side { --tag-size: 0.65rem; display: inline-flex; gap: 0.5rem; align-items: center }
-.title { overflow-wrap: anywhere }

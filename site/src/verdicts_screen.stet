@@ -5,7 +5,7 @@ import ../../src/account
 import ../../src/verdicts { Side, Verdict }
 import ./exhibit { Tag }
 import ./layout { Shell }
-import ./verdict { score }
+import ./verdict { SideLink, score }
 
 view VerdictsScreen() at "/verdicts" in Shell {
   live me = await Server.account.me()
@@ -61,7 +61,7 @@ view Totals(verdicts: List<Verdict>, is_judge: Bool) {
 }
 
 view SideCell(side: Side) {
-  <span class="side"><Tag number={side.number}/><span class="title">{side.title}</span></span>
+  <span class="side"><Tag number={side.number}/><SideLink side={side}/></span>
 }
 
 view MyVote(verdict: Verdict) {

@@ -19,9 +19,9 @@ pub view VoteDialog(choice: Choice, on.close) {
       }
     >
       <h2>"Your vote"</h2>
-      <div class="row"><Byline exhibit={choice.stronger}/></div>
+      <div class="row"><Byline exhibit={choice.stronger} is_linked={false}/></div>
       <p class="eyebrow">"is stronger than"</p>
-      <div class="row"><Byline exhibit={choice.weaker}/></div>
+      <div class="row"><Byline exhibit={choice.weaker} is_linked={false}/></div>
       <p class="muted">"Look at both papers first, since a vote can't be changed."</p>
       <footer>
         <button type="button" on.click={on.close()}>"Cancel"</button>

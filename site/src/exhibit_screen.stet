@@ -1,0 +1,77 @@
+// One entry, and the verdicts that put it where it is.
+import icons { Icon }
+import ../../src/exhibits { Story }
+import ../../src/verdicts { Verdict }
+import ./exhibit { StandingBadge, Tag, letters, ordinal }
+import ./layout { Shell }
+import ./range_strip { RangeStrip }
+import ./verdict { SideLink, VerdictRow, effect }
+
+view ExhibitScreen(number: Int) at "/exhibits/{number}" in Shell {
+  live story = await Server.exhibits.story(number)
+  live exhibit = @story.exhibit
+
+  <title>{@exhibit.title}</title>
+  <main class="flow">
+    // This is all that's printed, to be pinned up beside the paper.
+    <div class="label">
+      <Tag number={number}/>
+      <div>
+        <p class="eyebrow">"Exhibit {letters(number)}"</p>
+        <h1>{@exhibit.title}</h1>
+        <p class="maker">"by {@exhibit.maker}"</p>
+        if not @exhibit.note.is_empty() { <p class="note">{@exhibit.note}</p> }
+      </div>
+    </div>
+    <div class="row">
+      <StandingBadge standing={@story.standing}/>
+      <button class="end" on.click={Window.print()}>
+        <Icon name={icons.printer}/>"Print its label"
+      </button>
+    </div>
+    <Placement story={@story}/>
+    if not @story.as_rival.is_empty() {
+      <section id="challenges">
+        <h2>"Later newcomers that it met"</h2>
+        <ol class="list">
+          for verdict in @story.as_rival { <VerdictRow verdict={verdict}/> }
+        </ol>
+      </section>
+    }
+  </main>
+}
+
+view Placement(story: Story) {
+  <section id="placement">
+    <h2>"Finding its place"</h2>
+    <ol>
+      for verdict in story.as_newcomer { <Step verdict={verdict}/> }
+    </ol>
+    match story.standing {
+      :ranked(_) => if story.as_newcomer.is_empty() {
+        <p class="muted">"There was nothing to compare it with, so it was ranked at once."</p>
+      } else {
+        <p class="muted">
+          "Those were the places at the time. It moves down one whenever a newcomer slots in above it."
+        </p>
+      }
+      :being_placed => <p><a href="/">"It's in the comparison that's waiting now."</a></p>
+      :queued(_) => <p class="muted">"Its comparisons begin when those ahead of it are placed."</p>
+      :taken_out => <p class="muted">"The instructor has taken it out of the contest."</p>
+    }
+  </section>
+}
+
+view Step(verdict: Verdict) {
+  live rival = if verdict.newcomer_won { verdict.loser } else { verdict.winner }
+  live own = if verdict.newcomer_won { verdict.winner } else { verdict.loser }
+
+  <li class="step">
+    <p>
+      if verdict.newcomer_won { "It beat " } else { "It lost to " }
+      <SideLink side={@rival}/>
+      " ({ordinal(verdict.range.rival)}) {@own.votes}–{@rival.votes}, and {effect(verdict)}."
+    </p>
+    <RangeStrip range={verdict.range} newcomer_won={verdict.newcomer_won}/>
+  </li>
+}

@@ -52,6 +52,15 @@ export mutation send_back(
   }))
 }
 
+// For a paper that's lost, or an entry that's disqualified. Its verdicts stay on record.
+export mutation take_out(_: Staff, edit db: State, number: Int) {
+  if not db.ladder.has(number) {
+    fail calls.invalid("That entry isn't in the contest any more.")
+  }
+
+  db.ladder.take_out(number)
+}
+
 // Returns its maker's id too. It fails if the maker has edited it since the instructor read it.
 fn registration_as_seen(db: State, tx: Tx, seen: Seen<Registration>) -> (Text, state.Registration) {
   id = seen.value.id

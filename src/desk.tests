@@ -1,9 +1,11 @@
 import test_tabs { css }
 import server/scenarios { TestClient, becomes_true }
+import ./contest { class_with_four_ranked }
 import ./main { play }
 import ./people { instructor, student }
 import ./registrations { Illusion, register_as }
 import ./state { Title, ViewingNote }
+import ./voting { class_at_first_comparison, ranked_titles, waiting_for }
 
 with scenarios
 
@@ -97,5 +99,36 @@ test "a student can't read the desk, admit an entry or send one back" {
     expect bo.send(Server.desk.submissions()) fails e and e.kind is :forbidden
     expect ann.send(Server.desk.admit(seen)) fails e and e.kind is :forbidden
     expect bo.send(Server.desk.send_back(seen, "No.")) fails e and e.kind is :forbidden
+  })
+}
+
+test "taking out the rival calls its comparison off, and its votes don't carry over"
+    with test_tabs {
+  play(() => {
+    class = class_with_four_ranked()
+    _ = enter(class.teacher, class.ann, "Cube")
+    for judge in class.judges[..2] { judge.send(Server.voting.vote(5, 5)) }
+    office = class.teacher.open_tab("/")
+    office.click(css(".contender a", text: "Spiral"))
+    office.click("Take out")
+    office.click("Take it out")
+    expect office.is_visible("Taken out") and not office.is_visible("Take out")
+    expect office.count(css("#challenges li")) == 3
+
+    expect class.judges[2].send(Server.voting.vote(5, 5)) fails e
+      and e.message.contains("called off")
+    next = waiting_for(class.judges[0])
+    expect (next.rival.title, next.votes, next.turn) == ("Dots", 0, :may_vote)
+    expect ranked_titles(class.ann) == ["Grid", "Dots", "Rails"]
+    expect class.teacher.send(Server.desk.take_out(1)) fails e
+      and e.message.contains("isn't in the contest")
+  })
+}
+
+test "a maker can't take their own entry out" with test_tabs {
+  play(() => {
+    class = class_at_first_comparison()
+    expect not class.bo.open_tab("/exhibits/2").is_visible("Take out")
+    expect class.bo.send(Server.desk.take_out(2)) fails e and e.kind is :forbidden
   })
 }

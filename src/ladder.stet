@@ -143,6 +143,26 @@ pub fn Ladder.decide(edit self, newcomer_won: Bool) {
   @number_comparison(none)
 }
 
+// Removes an entry for good. The newcomer keeps all that its verdicts have shown.
+pub fn Ladder.take_out(edit self, entry: Int) {
+  claim @follows_from(old self)
+  claim every other: Int { @has(other) == ((old self).has(other) and other != entry) }
+  claim @queue.is_empty() or @comparison() is not none
+
+  was_waiting = @comparison()
+  if @ranking.find(entry) is some(position) {
+    if position < @best { @best -= 1 }
+    if position < @worst { @worst -= 1 }
+    _ = @ranking.remove(position)
+  } else if @queue.find(entry) is some(turn) {
+    if turn == 0 { (@best, @worst) = (0, @ranking.size) }
+    _ = @queue.remove(turn)
+  }
+
+  @slot_in_if_found()
+  @number_comparison(was_waiting)
+}
+
 // Ranks the newcomer if it has only one place left, which makes it the next entry's turn.
 fn Ladder.slot_in_if_found(edit self) {
   claim @follows_from(old self)

@@ -43,3 +43,54 @@ test "any of 64 places is found in six comparisons" {
   expect ladder.ranking[position] == newcomer
   expect ladder.last_comparison == comparisons_before + 6
 }
+
+test "taking out the rival brings a new comparison, and taking out a bystander doesn't" {
+  var ladder = ranked_by(4, entry => -entry)
+  _ = (ladder.admit(), ladder.admit())
+  first = ladder.comparison() else panic("entry 5 is being placed")
+  expect first.rival == 3
+  ladder.take_out(6)
+  ladder.take_out(1)
+  expect ladder.comparison() == first
+  ladder.take_out(3)
+  expect ladder.comparison() == Comparison { number: first.number + 1, newcomer: 5, rival: 4 }
+}
+
+test "a newcomer slots in if its last rival is taken out" {
+  var ladder = ranked_by(3, entry => -entry)
+  _ = ladder.admit()
+  ladder.decide(true)
+  ladder.take_out(1)
+  expect ladder.ranking == [4, 2, 3] and ladder.comparison() is none
+}
+
+type Step = admit | win | lose | take_out(u8)
+
+test "however fickle the judges are, the ranking agrees with every verdict" (steps: List<Step>) {
+  var ladder = ranked_by(5, entry => entry), verdicts = List<(Int, Int)>()
+  var pairs_by_number = Map<Int, Comparison>()
+  for step in steps {
+    match (step, ladder.comparison()) {
+      (:take_out(choice), _) => ladder.take_out(1 + Int(choice) % ladder.last_entry)
+      (:win, some(waiting)) => {
+        verdicts.push((waiting.newcomer, waiting.rival))
+        ladder.decide(true)
+      }
+      (:lose, some(waiting)) => {
+        verdicts.push((waiting.rival, waiting.newcomer))
+        ladder.decide(false)
+      }
+      else => _ = ladder.admit()
+    }
+
+    if ladder.comparison() is some(waiting) {
+      expect pairs_by_number.get_or_insert(waiting.number, waiting) == waiting
+    }
+
+    for (winner, loser) in verdicts {
+      if (ladder.ranking.find(winner), ladder.ranking.find(loser)) is (some(i), some(j)) {
+        expect i < j
+      }
+    }
+  }
+}

@@ -94,6 +94,11 @@ pub State is saved_state.Stored {
     kept_cause = tx.keeps_rule("only a verdict or an instructor moves the contest on", has_cause)
     proved require kept_cause
 
+    tx.guard_rule(
+      "only an instructor adds an entry to the contest or takes one out",
+      is_instructor or has_same_entries(before.ladder, after.ladder),
+    )
+
     in_order = keeps_order(before.ladder.ranking, after.ladder.ranking)
     tx.guard_rule("ranked entries never change their order", in_order)
 
@@ -144,6 +149,10 @@ fn State.ranks_winners_higher(self) -> Bool {
     loser_at = @ladder.ranking.find(verdict.loser()) else return true
     winner_at < loser_at
   })
+}
+
+fn has_same_entries(before: Ladder, after: Ladder) -> Bool {
+  (before.ranking + before.queue).sorted() == (after.ranking + after.queue).sorted()
 }
 
 fn keeps_order(before: [Int], after: [Int]) -> Bool {

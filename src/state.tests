@@ -137,3 +137,11 @@ test "ranked entries never change their order" {
   expect broken_rule(one_way, "prof", instructor, db => { db.ladder = copy other_way.ladder })
     == "ranked entries never change their order"
 }
+
+test "only an instructor adds an entry to the contest or takes one out" {
+  expect is_allowed("prof", instructor, db => db.ladder.take_out(1))
+  expect not is_allowed("ed", db => {
+    finish(edit db, "ed")
+    db.ladder.take_out(1)
+  })
+}

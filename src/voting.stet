@@ -27,7 +27,13 @@ fn open_comparison(db: State, number: Int) -> Comparison {
   }
 
   if db.ladder.comparison() is some(waiting) and waiting.number == number { return waiting }
-  fail calls.not_found("There's no such comparison.")
+  if not (1 <= number <= db.ladder.last_comparison) {
+    fail calls.not_found("There's no such comparison.")
+  }
+
+  fail calls.invalid(
+    "That comparison was called off when an entry was taken out, so your vote wasn't counted."
+  )
 }
 
 fn decide(edit db: State, decided: Comparison, for_newcomer: VoteCount, now: Moment) {

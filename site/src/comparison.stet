@@ -55,7 +55,7 @@ view Contender(exhibit: Exhibit, turn: Turn, children: view(), on.choose) {
   <article class="contender" class.chosen={@is_my_choice}>
     children()
     <Tag number={exhibit.number}/>
-    <h2>{exhibit.title}</h2>
+    <h2><a class="title-link" href="/exhibits/{exhibit.number}">{exhibit.title}</a></h2>
     <small>
       {exhibit.maker}
       if exhibit.is_mine { " (you)" }

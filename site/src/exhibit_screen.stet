@@ -1,5 +1,8 @@
 // One entry, and the verdicts that put it where it is.
 import icons { Icon }
+import widgets/dialog
+import ../../src/account
+import ../../src/desk
 import ../../src/exhibits { Story }
 import ../../src/verdicts { Verdict }
 import ./exhibit { StandingBadge, Tag, letters, ordinal }
@@ -8,8 +11,17 @@ import ./range_strip { RangeStrip }
 import ./verdict { SideLink, VerdictRow, effect }
 
 view ExhibitScreen(number: Int) at "/exhibits/{number}" in Shell {
+  live me = await Server.account.me()
   live story = await Server.exhibits.story(number)
   live exhibit = @story.exhibit
+
+  fn take_out() {
+    question: Text = "Take “{@exhibit.title}” out of the contest?"
+    detail = "This can't be undone. The others keep their order, but the waiting comparison may be called off."
+    if await dialog.confirm(question, detail: detail, accept: "Take it out", is_destructive: true) {
+      await Server.desk.take_out(number)
+    }
+  }
 
   <title>{@exhibit.title}</title>
   <main class="flow">
@@ -28,6 +40,9 @@ view ExhibitScreen(number: Int) at "/exhibits/{number}" in Shell {
       <button class="end" on.click={Window.print()}>
         <Icon name={icons.printer}/>"Print its label"
       </button>
+      if @me.role is :instructor and @story.standing is not :taken_out {
+        <button class="danger" on.click={await take_out()}>"Take out"</button>
+      }
     </div>
     <Placement story={@story}/>
     if not @story.as_rival.is_empty() {

@@ -30,6 +30,21 @@ h1, h2, h3 { overflow-wrap: anywhere }
   border-radius: 50%;
   background: repeating-radial-gradient(circle at 62% 42%, var(--primary-text) 0 2px, transparent 2.5px 4.5px, var(--primary-text) 5px);
 }
+.count {
+  min-width: 1.125rem;
+  padding-inline: 0.25rem;
+  border-radius: 1rem;
+  background: var(--strong-half);
+  color: #fff;
+  font-size: 0.6875rem;
+  font-weight: 700;
+  line-height: 1.125rem;
+  text-align: center;
+}
+@media (width < 48rem) {
+  nav a:has(.count) { position: relative }
+  .count { position: absolute; top: 0.125rem; left: calc(50% + 0.5rem) }
+}
 .account-menu span { max-width: 12rem; overflow: hidden; text-overflow: ellipsis }
 
 /* Signing in */

@@ -67,22 +67,27 @@ pub fn own_registrations(db: State, who: Member) -> List<(Text, Registration)> {
 // ## Votes
 
 // Where someone stands on the comparison that's waiting.
-pub type Turn = may_vote | voted(stronger: Int) | own_work | not_a_student
+pub type Turn = may_vote | voted(stronger: Int) | paused | own_work | not_a_student
+
+pub fn is_maker(db: State, user_id: Str, comparison: Comparison) -> Bool {
+  user_id == db.entry(comparison.newcomer).maker_id
+    or user_id == db.entry(comparison.rival).maker_id
+}
 
 // The page is sent this too, so it offers a vote only when the server would take one.
 pub fn turn(db: State, who: Member, waiting: Comparison) -> Turn {
-  if who.id == db.entry(waiting.newcomer).maker_id or who.id == db.entry(waiting.rival).maker_id {
-    return :own_work
-  }
-
+  if is_maker(db, who.id, waiting) { return :own_work }
   if who.role is not :student { return :not_a_student }
-  if own_vote(db, who, waiting.number) is some(stronger) { :voted(stronger) } else { :may_vote }
+  if own_vote(db, who, waiting.number) is some(stronger) { return :voted(stronger) }
+  if db.is_paused { :paused } else { :may_vote }
 }
 
 pub fn check_may_vote(db: State, who: Member, waiting: Comparison) {
   match turn(db, who, waiting) {
     :may_vote => return
     :voted(_) => fail calls.invalid("You've already voted on this comparison.")
+    :paused =>
+      fail calls.invalid("The instructor has paused the judging, so your vote wasn't counted.")
     :own_work => fail calls.forbidden("You can't vote on a comparison that involves your own work.")
     :not_a_student => fail calls.forbidden("Only students vote.")
   }

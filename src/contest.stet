@@ -17,7 +17,12 @@ pub data Waiting {
   turn: Turn,
 }
 
-pub data Overview { ranking: List<Exhibit>, waiting: Waiting?, up_next: List<Exhibit> }
+pub data Overview {
+  ranking: List<Exhibit>,
+  waiting: Waiting?,
+  up_next: List<Exhibit>,
+  is_paused: Bool,
+}
 
 export query overview(user: User, db: State) -> Overview {
   who = access.viewer(user)
@@ -26,6 +31,7 @@ export query overview(user: User, db: State) -> Overview {
     ranking: db.ladder.ranking.map(number => exhibits.shown(db, who, number)),
     waiting: db.ladder.comparison().map(comparison => shown(db, who, comparison)),
     up_next: behind_newcomer.map(number => exhibits.shown(db, who, number)),
+    is_paused: db.is_paused,
   }
 }
 

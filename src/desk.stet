@@ -2,18 +2,49 @@
 import calls { Seen }
 import server/backend { Staff, Tx, User }
 import server/private_rows { Private }
+import ../share/panel { panel_size }
 import ./access
 import ./account
 import ./exhibits
 import ./registrations { Registration }
-import ./state { Entry, State }
+import ./roles
+import ./state { database, Entry, State }
 
 pub type Reason = state.Reason
 
 pub data Submission { registration: Registration, maker: Text, at: Moment }
 
+// `judges_short` is how many more students the waiting comparison needs before it can be decided.
+pub data Status { to_admit: Int, at_the_door: Int, judges_short: Int, is_paused: Bool }
+
+export query status(staff: Staff) -> Status {
+  db = database.state()
+  active = database.members().list().items.filter(it => not it.disabled and not it.invited)
+  students = active.filter(it => roles.with_rank(it.role) is :student)
+  Status {
+    to_admit: every_submission(db, staff).count(it => it.registration.sent_back is none),
+    at_the_door: active.count(it => roles.with_rank(it.role) is :waiting),
+    judges_short: judges_short(db, students.map(it => it.id)),
+    is_paused: db.is_paused,
+  }
+}
+
+fn judges_short(db: State, student_ids: [Text]) -> Int {
+  waiting = db.ladder.comparison() else return 0
+  still_free = student_ids.count(
+    id => not access.is_maker(db, id, waiting) and not db.ballots.has((waiting.number, id))
+  )
+  max(0, panel_size - db.ballots.count_under(waiting.number) - still_free)
+}
+
+export mutation set_paused(_: Staff, edit db: State, is_paused: Bool) { db.is_paused = is_paused }
+
 // Every registration, oldest first, including those that have been sent back.
 export query submissions(staff: Staff, db: State) -> List<Submission> {
+  every_submission(db, staff)
+}
+
+fn every_submission(db: State, staff: Staff) -> List<Submission> {
   who = access.viewer(User.of_staff(staff))
   db.registrations.all().to_list().filter_map(((id, stored)) => {
     saved = try access.read_registration(who, stored)

@@ -1,8 +1,9 @@
 import test_tabs { css }
-import server/scenarios { TestClient, becomes_true }
+import server/scenarios { TestClient, becomes_true, wait }
+import ./account { joined }
 import ./contest { class_with_four_ranked }
 import ./main { play }
-import ./people { instructor, student }
+import ./people { id_of, instructor, student }
 import ./registrations { Illusion, register_as }
 import ./state { Title, ViewingNote }
 import ./voting { class_at_first_comparison, ranked_titles, waiting_for }
@@ -130,5 +131,53 @@ test "a maker can't take their own entry out" with test_tabs {
     class = class_at_first_comparison()
     expect not class.bo.open_tab("/exhibits/2").is_visible("Take out")
     expect class.bo.send(Server.desk.take_out(2)) fails e and e.kind is :forbidden
+  })
+}
+
+test "a pause stops the voting, and keeps the votes that are in" with test_tabs {
+  play(() => {
+    class = class_at_first_comparison()
+    class.judges[0].send(Server.voting.vote(1, 2))
+    (office, di) = (class.teacher.open_tab("/desk"), class.judges[1].open_tab("/", browser: "di"))
+    di.click("Vote for Grid")
+    office.click("Pause judging")
+    di.click("Cast my vote")
+    expect di.is_visible("The instructor has paused the judging, so your vote wasn't counted.")
+    di.click("Cancel")
+    expect becomes_true(5s, () => di.is_visible("You can vote when the judging resumes."))
+    expect di.count(css(".contender button")) == 0
+    expect class.judges[1].send(Server.desk.set_paused(false)) fails e and e.kind is :forbidden
+
+    office.click("Resume judging")
+    expect becomes_true(5s, () => di.is_visible("Vote for Grid")) and di.is_visible("1 of 3 votes")
+  })
+}
+
+test "the desk says when too few students are free to judge" with test_tabs {
+  play(() => {
+    class = class_at_first_comparison()
+    class.judges[0].send(Server.voting.vote(1, 2))
+    office = class.teacher.open_tab("/desk")
+
+    // Cy's vote stays counted, so Di and Ed are enough.
+    for name in ["cy", "flo"] {
+      class.teacher.send(Server.people.set_disabled(id_of(class.teacher, name), true))
+    }
+
+    wait(5s)
+    expect office.count(css(".alert")) == 0
+
+    class.judges[1].send(Server.voting.vote(1, 2))
+    class.teacher.send(Server.people.set_disabled(id_of(class.teacher, "ed"), true))
+    expect becomes_true(5s, () => office.has_text(css("main"), "needs 1 more student,"))
+  })
+}
+
+test "the instructor's links count what's waiting for them" with test_tabs {
+  play(() => {
+    (teacher, ann, _) = (instructor(), student("ann"), joined("bo"))
+    _ = (register_as(ann, "Spiral"), register_as(ann, "Grid"))
+    teacher.send(Server.desk.send_back(Seen.of(register_as(ann, "Untitled")), "Name it."))
+    expect teacher.open_tab("/").texts(css("nav .count")) == ["2", "1"]
   })
 }

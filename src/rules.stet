@@ -11,7 +11,7 @@ pub State is saved_state.Stored {
 
   fn rules(before: State, after: State, edit tx: saved_state.Tx) {
     // A new table won't compile until it's listed here, as a reminder to give it a rule.
-    State { names, registrations, entries, ballots, verdicts, ladder: _ } = after
+    State { names, registrations, entries, ballots, verdicts, ladder: _, is_paused } = after
     is_instructor = tx.role >= Role.instructor.rank()
     is_student = tx.role >= Role.student.rank() and not is_instructor
     waiting = before.ladder.comparison()
@@ -59,6 +59,11 @@ pub State is saved_state.Stored {
 
     kept_impartial = tx.keeps_rule("nobody votes on their own work", impartial)
     proved require kept_impartial
+
+    pause_holds = (is_paused == before.is_paused or is_instructor)
+      and ballots.all_changes(before.ballots, (_, _, _) => not before.is_paused)
+    kept_pause = tx.keeps_rule("only an instructor pauses, and then nobody votes", pause_holds)
+    proved require kept_pause
 
     // ## Verdicts
 

@@ -88,6 +88,9 @@ pub type State {
   // This has one number for each entry, so it's small enough to be saved whole.
   pub ladder: Ladder = Ladder(),
 
+  // The instructor pauses the judging when the papers aren't on show.
+  pub is_paused: Bool = false,
+
   // By comparison number and voter.
   pub ballots: store.Table<(Int, Text), Private<Ballot>> = store.Table(),
 

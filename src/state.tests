@@ -145,3 +145,13 @@ test "only an instructor adds an entry to the contest or takes one out" {
     db.ladder.take_out(1)
   })
 }
+
+test "only an instructor pauses, and then nobody votes" {
+  expect is_allowed("prof", instructor, db => { db.is_paused = true })
+  expect not is_allowed("bo", db => { db.is_paused = true })
+
+  var paused = sample_state()
+  paused.is_paused = true
+  expect broken_rule(paused, "ed", student, db => finish(edit db, "ed"))
+    == "only an instructor pauses, and then nobody votes"
+}

@@ -1,6 +1,7 @@
 .contest { display: grid; grid-template-columns: minmax(0, 1fr) 23rem; gap: 2rem 2.5rem; align-items: start }
 .contest > :global(*) { margin: 0; padding-top: 0; border: 0 }
 .stage { display: grid; grid-template-columns: minmax(0, 1fr); gap: 2rem }
+.alert { max-width: none; margin: 0 0 -1rem }
 .stage h2 { margin-bottom: 0.25rem }
 .stage header { display: flex; align-items: baseline; justify-content: space-between }
 

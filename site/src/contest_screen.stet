@@ -21,6 +21,11 @@ view ContestScreen() at "/" in Shell {
   if @overview.waiting?.turn == :may_vote { <title>"Your vote is needed"</title> }
   <main class="flow contest">
     <div class="stage">
+      if @overview.is_paused {
+        <p class="alert warning">
+          "The instructor has paused the judging. Votes already cast are kept."
+        </p>
+      }
       if @overview.waiting is some(waiting) {
         <Comparison waiting={waiting} on.choose={@choice = value}/>
       } else {

@@ -1,5 +1,6 @@
 // The instructor's desk, where registrations are read and decided on.
 import calls
+import icons { Icon }
 import widgets/relative_time { RelativeTime }
 import widgets/toasts
 import ../../src/desk { Submission }
@@ -7,6 +8,7 @@ import ./exhibit { letters }
 import ./layout { Field, Shell }
 
 view DeskScreen() at "/desk" in Shell {
+  live status = await Server.desk.status()
   live submissions = await Server.desk.submissions()
   live fresh = @submissions.filter(it => it.registration.sent_back is none)
   live sent_back = @submissions.filter(it => it.registration.sent_back is not none)
@@ -20,7 +22,24 @@ view DeskScreen() at "/desk" in Shell {
           "Admit an illusion once its paper is up. Entries are placed in the order that you admit them."
         </p>
       </hgroup>
+      if @status.is_paused {
+        <button class="primary" on.click={await Server.desk.set_paused(false)}>
+          <Icon name={icons.play}/>"Resume judging"
+        </button>
+      } else {
+        <button on.click={await Server.desk.set_paused(true)}>
+          <Icon name={icons.pause}/>"Pause judging"
+        </button>
+      }
     </header>
+    if @status.is_paused {
+      <p class="alert warning">"The judging is paused, so nobody can vote."</p>
+    }
+    if @status.judges_short > 0 {
+      <p class="alert danger">
+        "The waiting comparison needs {@status.judges_short.with_noun("more student", "more students")}, since its makers can't vote. Let someone into the class."
+      </p>
+    }
     <section id="to-admit">
       <h2>"Waiting to be admitted"</h2>
       if @fresh.is_empty() {

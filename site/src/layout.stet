@@ -6,6 +6,7 @@ import widgets/dialog
 import widgets/menus
 import widgets/toasts
 import ../../src/account
+import ../../src/desk
 import ./sign_in { SignInAgain }
 
 // Goes around every screen, including those for visitors.
@@ -42,15 +43,28 @@ pub view Shell(children: view()) in Layout {
             <Icon name={icons.shapes}/>"My entries"
           </a>
         }
-        if @me.role is :instructor {
-          <a href="/desk" aria-current={current("desk")}><Icon name={icons.inbox}/>"Desk"</a>
-          <a href="/class" aria-current={current("class")}><Icon name={icons.users}/>"Class"</a>
-        }
+        if @me.role is :instructor { <InstructorLinks/> }
       </nav>
       <AccountMenu name={@me.name}/>
     </header>
     children()
   </div>
+}
+
+view InstructorLinks() {
+  live status = Server.desk.status()
+
+  <a href="/desk" aria-current={current("desk")}>
+    <Icon name={icons.inbox}/>"Desk"<Count count={@status?.to_admit else 0}/>
+  </a>
+  <a href="/class" aria-current={current("class")}>
+    <Icon name={icons.users}/>"Class"<Count count={@status?.at_the_door else 0}/>
+  </a>
+}
+
+// How many things on a screen are waiting for the instructor.
+view Count(count: Int) {
+  if count > 0 { <span class="count">"{count}"</span> }
 }
 
 // The `aria-current` of a link to the screen whose address begins with this segment.

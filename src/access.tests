@@ -103,7 +103,7 @@ fn set_up_users(name: Str) -> Customer {
   Customer {
     people: [user],
     staff: [copy teacher],  // They may see every student's data.
-    staff_only: ["/_calls/people/* /_calls/desk/*"],
+    staff_only: ["/_calls/people/* /_calls/desk/* /ranking.csv"],
     refused: [(signed_out, "/_calls/account/me"), (outsider, only_for_the_class)],
     leavers: [(leaver, teacher.new_call(Server.people.set_disabled(leaver_id, true)))],
   }

@@ -32,6 +32,8 @@ pub data Person {
   name: Text,
   email: Text,
   role: Role,
+  entries: Int,  // not counting any that were taken out
+  votes: Int,
   is_invited: Bool,
   is_disabled: Bool,
   may_change: Bool,
@@ -40,11 +42,17 @@ pub data Person {
 pub Person is fields.Fields
 
 export query list(staff: Staff) -> List<Person> {
+  db = database.state()
   database.members().list().items.map(member => Person {
     id: member.id,
-    name: account.name_of(database.state(), member.id),
+    name: account.name_of(db, member.id),
     email: member.name,
     role: roles.with_rank(member.role),
+    entries: db.entries
+      .all_with_key(it => it.maker, member.id)
+      .keys()
+      .count(it => db.ladder.has(it)),
+    votes: db.ballots.count_by(it => it.voter, member.id),
     is_invited: member.invited,
     is_disabled: member.disabled,
     may_change: member.id != staff.id,

@@ -1,10 +1,13 @@
-import test_tabs { open_tab }
+import test_tabs { css, open_tab }
 import server/scenarios { TestClient, anonymous, becomes_true, checkpoint, wait }
 import ./account { join_by_form, joined, mailed_code, signed_in }
+import ./contest { class_with_four_ranked }
+import ./desk { enter }
 import ./main { play }
 import ./people
 import ./reset
 import ./roles { Role }
+import ./voting
 
 // The settings in `play` add this account.
 pub fn instructor() -> TestClient { signed_in("admin") }
@@ -98,5 +101,19 @@ test "letting everyone in leaves out someone who was turned away, or came late"
     expect [ann, bo, late].map(it => it.send(Server.account.me()).role)
       == [:student, :student, :waiting]
     expect mal.send(Server.account.me()) fails e and e.kind is :signed_out
+  })
+}
+
+test "the class list counts each person's entries and votes" with scenarios, test_tabs {
+  play(() => {
+    class = class_with_four_ranked()
+    _ = enter(class.teacher, class.ann, "Cube")
+    class.judges[1].send(Server.voting.vote(5, 5))
+    class.teacher.send(Server.desk.take_out(4))
+    office = class.teacher.open_tab("/class")
+    expect office.texts(css("td:nth-child(1)"))
+      == ["ann", "bo", "cy", "di", "ed", "flo", "Instructor"]
+    expect office.texts(css("td:nth-child(4)")) == ["3", "1", "0", "0", "0", "0", "0"]
+    expect office.texts(css("td:nth-child(5)")) == ["0", "0", "4", "5", "4", "0", "0"]
   })
 }

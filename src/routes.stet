@@ -1,6 +1,7 @@
 // The server's routes.
 import server/backend
 import server/http
+import server/verbs { Verbs }
 import ./account
 import ./account_mail
 import ./contest
@@ -9,6 +10,7 @@ import ./exhibits
 import ./people
 import ./registrations
 import ./reset
+import ./results
 import ./state { database }
 import ./verdicts
 import ./voting
@@ -31,6 +33,7 @@ pub fn add(edit router: backend.Router) {
   reset.add_routes(edit router)
   verdicts.add_routes(edit router)
   voting.add_routes(edit router)
+  router.read("GET /ranking.csv", results.download)
   backend.add_sign_out(edit router, database)
   router.background(() => account_mail.send_codes(database))
   router.background(() => account_mail.send_links(database))

@@ -46,6 +46,12 @@ pub EntryIndexes is store.Indexes<Int, Entry> {
 // The row's owner is its voter, and `stronger` is an exhibit number.
 pub data Ballot { stronger: Int }
 
+pub data BallotIndexes { voter: store.Index<Text> }
+
+pub BallotIndexes is store.Indexes<(Int, Text), Private<Ballot>> {
+  fn add_keys(edit self, _key: (Int, Text), stored: Private<Ballot>) { @voter.add(stored.owner) }
+}
+
 pub type VoteCount = Int where 0 <= it <= panel_size
 
 // A comparison that has been decided. `range` is as it was just before.
@@ -92,7 +98,8 @@ pub type State {
   pub is_paused: Bool = false,
 
   // By comparison number and voter.
-  pub ballots: store.Table<(Int, Text), Private<Ballot>> = store.Table(),
+  pub ballots: store.Table<(Int, Text), Private<Ballot>, store.InMemory, BallotIndexes> =
+    store.Table(),
 
   // By comparison number.
   pub verdicts: store.Table<Int, Verdict, store.InMemory, VerdictIndexes> = store.Table(),

@@ -22,6 +22,9 @@ view DeskScreen() at "/desk" in Shell {
           "Admit an illusion once its paper is up. Entries are placed in the order that you admit them."
         </p>
       </hgroup>
+      <a class="button ghost" href="/ranking.csv" download>
+        <Icon name={icons.download}/>"Download the ranking"
+      </a>
       if @status.is_paused {
         <button class="primary" on.click={await Server.desk.set_paused(false)}>
           <Icon name={icons.play}/>"Resume judging"

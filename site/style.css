@@ -23,6 +23,13 @@ h1, h2, h3 { overflow-wrap: anywhere }
   text-transform: uppercase;
 }
 
+.with-aside { display: grid; grid-template-columns: minmax(0, 1fr) 23rem; gap: 2rem 2.5rem; align-items: start }
+.with-aside > div.stack { --gap: 2rem }
+.alert { max-width: none; margin-bottom: 1.5rem }
+@media (width < 60rem) {
+  .with-aside { grid-template-columns: minmax(0, 1fr) }
+}
+
 .logo {
   flex: none;
   width: 1.75rem;
@@ -59,8 +66,24 @@ fieldset[name=code] { display: contents }
 /* Entries, wherever they're listed */
 .entry-row { flex-wrap: wrap }
 .entry-row > div { display: grid; flex: 1 1 14rem; gap: 0.125rem; min-width: 0 }
-.entry-row :is(h3, p) { margin: 0 }
+.entry-row > .row { margin-inline-start: auto }
+.entry-row :is(h3, p) { margin: 0; overflow-wrap: anywhere }
+.entry-row h3 { font-size: 1rem }
+.entry-row small { white-space: normal }
 .entry-row form { margin-top: 0.75rem }
+
+/* This stands where an entry's tag will be, once it's admitted. */
+.blank-tag {
+  display: grid;
+  flex: none;
+  align-self: start;
+  place-items: center;
+  width: 2.7rem;
+  height: 2.7rem;
+  border: 1.5px dashed var(--input);
+  border-radius: 0.36rem;
+  color: var(--muted-foreground);
+}
 .title-link { color: inherit; text-decoration: none }
 .title-link:hover { color: var(--primary-text); text-decoration: underline }
 .note { white-space: pre-line; overflow-wrap: anywhere }

@@ -181,3 +181,27 @@ test "the instructor's links count what's waiting for them" with test_tabs {
     expect teacher.open_tab("/").texts(css("nav .count")) == ["2", "1"]
   })
 }
+
+test "the desk sums up the contest" with test_tabs {
+  play(() => {
+    class = class_with_four_ranked()
+    _ = (enter(class.teacher, class.ann, "Cube"), enter(class.teacher, class.ann, "Vase"))
+    for judge in class.judges[..2] { judge.send(Server.voting.vote(5, 5)) }
+    office = class.teacher.open_tab("/desk")
+    expect office.is_visible("Comparison 5 · 2 of 3 votes")
+    expect office.texts(css("aside h3")) == ["Cube", "Spiral"]
+      and office.texts(css("aside dd")) == ["4", "1"]
+  })
+}
+
+test "a maker who has only mended the paper sends it in again by saving it unchanged"
+    with test_tabs {
+  play(() => {
+    ann = student("ann")
+    instructor().send(Server.desk.send_back(Seen.of(register_as(ann, "Spiral")), "It's torn."))
+    tab = ann.open_tab("/my-entries")
+    tab.click("Edit Spiral")
+    tab.click("Save")
+    expect tab.is_visible("Waiting for your instructor to admit it")
+  })
+}

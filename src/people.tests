@@ -84,7 +84,7 @@ test "a newcomer's page opens by itself once they're let in" with scenarios, tes
     join_by_form(tab, "ann")
     expect tab.is_visible("You're on the list")
     instructor().open_tab("/class", browser: "office").click("Let in ann@example.com")
-    expect becomes_true(15s, () => tab.is_visible("Account menu"))
+    expect becomes_true(15s, () => tab.is_visible("The wall is still empty"))
   })
 }
 
@@ -94,7 +94,8 @@ test "letting everyone in leaves out someone who was turned away, or came late"
     (ann, bo, mal) = (joined("ann"), joined("bo"), joined("mal"))
     office = instructor().open_tab("/class")
     office.click("Turn away mal@example.com")
-    office.click("Let all 2 in")
+    office.click("Let everyone in")
+    expect office.is_visible("Let 2 people in?")
     late = joined("cy")
     wait(5s)
     office.click("Let them in")

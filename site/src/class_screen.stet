@@ -36,7 +36,7 @@ view Door(waiting: List<Person>) {
       <h2>"Waiting to be let in"</h2>
       if waiting.size > 1 {
         <button class="primary end" on.click={await let_in_all(waiting.map(person => person.id))}>
-          "Let all {waiting.size} in"
+          "Let everyone in"
         </button>
       }
     </div>

@@ -22,7 +22,7 @@ h1 { font-size: clamp(1.5rem, 3vw, 2.125rem) }
 .newcomer { color: var(--primary-text) }
 .contender small { color: var(--muted-foreground); overflow-wrap: anywhere }
 .contender .note { margin-top: 0.5rem; font-size: 0.875rem }
-.contender button, .my-vote { justify-self: stretch; width: auto; min-height: 2.75rem; margin-top: 1rem }
+.contender button, .my-vote { justify-self: stretch; width: auto; min-height: 2.75rem; margin: 1rem 0 0 }
 .contender.chosen { border-color: var(--foreground) }
 .my-vote { display: flex; gap: 0.375rem; align-items: center; justify-content: center; font-weight: 600 }
 

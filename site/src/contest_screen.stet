@@ -19,7 +19,7 @@ view ContestScreen() at "/" in Shell {
 
   // Someone who has left this open in another tab can see that they're needed.
   if @overview.waiting?.turn == :may_vote { <title>"Your vote is needed"</title> }
-  <main class="flow contest">
+  <main class="flow with-aside">
     <div class="stage">
       if @overview.is_paused {
         <p class="alert warning">

@@ -3,13 +3,16 @@ import calls
 import icons { Icon }
 import widgets/relative_time { RelativeTime }
 import widgets/toasts
+import ../../share/panel { panel_size }
+import ../../src/contest { Overview }
 import ../../src/desk { Submission }
-import ./exhibit { letters }
+import ./exhibit { Byline, letters }
 import ./layout { Field, Shell }
 
 view DeskScreen() at "/desk" in Shell {
   live status = await Server.desk.status()
   live submissions = await Server.desk.submissions()
+  live overview = await Server.contest.overview()
   live fresh = @submissions.filter(it => it.registration.sent_back is none)
   live sent_back = @submissions.filter(it => it.registration.sent_back is not none)
 
@@ -39,24 +42,48 @@ view DeskScreen() at "/desk" in Shell {
       <p class="alert warning">"The judging is paused, so nobody can vote."</p>
     }
     if @status.judges_short > 0 {
+      missing = @status.judges_short.with_noun("more student", "more students")
       <p class="alert danger">
-        "The waiting comparison needs {@status.judges_short.with_noun("more student", "more students")}, since its makers can't vote. Let someone into the class."
+        "The waiting comparison needs {missing}, since its makers can't vote. Let someone into the class."
       </p>
     }
-    <section id="to-admit">
-      <h2>"Waiting to be admitted"</h2>
-      if @fresh.is_empty() {
-        <p class="empty">"Illusions appear here as students register them."</p>
-      }
-      <Submissions items={@fresh}/>
-    </section>
-    if not @sent_back.is_empty() {
-      <section id="sent-back">
-        <h2>"Sent back to their makers"</h2>
-        <Submissions items={@sent_back}/>
-      </section>
-    }
+    <div class="with-aside">
+      <div class="stack">
+        <section id="to-admit">
+          <h2>"Waiting to be admitted"</h2>
+          if @fresh.is_empty() {
+            <p class="empty">"Illusions appear here as students register them."</p>
+          }
+          <Submissions items={@fresh}/>
+        </section>
+        if not @sent_back.is_empty() {
+          <section id="sent-back">
+            <h2>"Sent back to their makers"</h2>
+            <Submissions items={@sent_back}/>
+          </section>
+        }
+      </div>
+      <Progress overview={@overview}/>
+    </div>
   </main>
+}
+
+view Progress(overview: Overview) {
+  <aside class="card stack">
+    <h2>"On the wall"</h2>
+    if overview.waiting is some(waiting) {
+      <p class="eyebrow">"Comparison {waiting.number} · {waiting.votes} of {panel_size} votes"</p>
+      <div class="row"><Byline exhibit={waiting.newcomer}/></div>
+      <div class="row"><Byline exhibit={waiting.rival}/></div>
+    } else {
+      <p class="eyebrow">"No comparison is waiting"</p>
+    }
+    <dl class="stats">
+      <div><dt>"Ranked"</dt><dd>"{overview.ranking.size}"</dd></div>
+      <div><dt>"Up next"</dt><dd>"{overview.up_next.size}"</dd></div>
+    </dl>
+    <small class="muted">"To print an entry's label or take it out, open it by its title."</small>
+  </aside>
 }
 
 view Submissions(items: List<Submission>) {
@@ -77,6 +104,7 @@ view SubmissionRow(item: Submission) {
   }
 
   <li class="entry-row" tabindex="-1">
+    <span class="blank-tag"><Icon name={icons.file_pen}/></span>
     <div>
       <h3>{@illusion.title}</h3>
       <small>"{item.maker} · "<RelativeTime at={item.at} is_past={true}/></small>
@@ -105,17 +133,21 @@ view SubmissionRow(item: Submission) {
         </form>
       }
     </div>
-    if not @is_sending_back and item.registration.sent_back is none {
-      <button
-        class="ghost"
-        aria-label="Send back {@illusion.title}"
-        on.click={@is_sending_back = true}
-      >
-        "Send back"
-      </button>
-    }
     if not @is_sending_back {
-      <button aria-label="Admit {@illusion.title}" on.click={await admit()}>"Admit"</button>
+      <span class="row">
+        if item.registration.sent_back is none {
+          <button
+            class="ghost"
+            aria-label="Send back {@illusion.title}"
+            on.click={@is_sending_back = true}
+          >
+            "Send back"
+          </button>
+        }
+        <button class="primary" aria-label="Admit {@illusion.title}" on.click={await admit()}>
+          "Admit"
+        </button>
+      </span>
     }
   </li>
 }

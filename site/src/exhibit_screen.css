@@ -6,7 +6,7 @@
 .maker { color: var(--muted-foreground) }
 .row :global(.badge) { padding: 0.375rem 0.75rem; font-size: 1rem; font-weight: 600 }
 
-#placement ol { display: grid; gap: 1rem; margin: 0; padding: 0; list-style: none }
+#placement ol { display: grid; gap: 1rem; margin: 0 0 1rem; padding: 0; list-style: none }
 .step { margin: 0 }
 .step p { margin: 0 0 0.375rem; max-width: none; overflow-wrap: anywhere }
 

@@ -1,11 +1,13 @@
 // A student's own illusions, and the form that registers another.
 import calls
 import editing { Draft }
+import icons { Icon }
 import widgets/dialog
+import widgets/toasts
+import ../../src/exhibits
 import ../../src/registrations { Illusion, Registration }
 import ./exhibit { Byline, StandingBadge }
 import ./layout { Field, Shell }
-import ../../src/exhibits
 
 view MyEntries() at "/my-entries" in Shell {
   live registered = await Server.registrations.mine()
@@ -19,8 +21,8 @@ view MyEntries() at "/my-entries" in Shell {
         <p>"Build an illusion on paper, put it up, and register it here by its title."</p>
       </hgroup>
     </header>
-    <div class="columns">
-      <div class="wide">
+    <div class="with-aside">
+      <div>
         if @registered.is_empty() and @admitted.is_empty() {
           <p class="empty">"You haven't registered an illusion yet."</p>
         }
@@ -48,6 +50,7 @@ view RegistrationRow(registration: Registration) {
   }
 
   <li class="entry-row" tabindex="-1">
+    <span class="blank-tag"><Icon name={icons.file_pen}/></span>
     <div>
       <h3>{@title}</h3>
       if registration.sent_back is some(reason) {
@@ -61,10 +64,12 @@ view RegistrationRow(registration: Registration) {
       }
     </div>
     if not @is_editing {
-      <button class="ghost" aria-label="Withdraw {@title}" on.click={await withdraw()}>
-        "Withdraw"
-      </button>
-      <button aria-label="Edit {@title}" on.click={@is_editing = true}>"Edit"</button>
+      <span class="row">
+        <button class="ghost" aria-label="Withdraw {@title}" on.click={await withdraw()}>
+          "Withdraw"
+        </button>
+        <button aria-label="Edit {@title}" on.click={@is_editing = true}>"Edit"</button>
+      </span>
     }
   </li>
 }
@@ -98,6 +103,7 @@ view RegisterForm() {
     on.submit={
       await Server.registrations.register(form)
       form.reset()
+      toasts.show("It's registered, and waits for your instructor.", kind: :success)
     }
   >
     <h2>"Register an illusion"</h2>

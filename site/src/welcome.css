@@ -12,7 +12,7 @@ h1, p { margin: 0 }
 .pitch h1 { margin-top: 1rem; font-size: clamp(2rem, 5vw, 3rem); line-height: 1.05 }
 .pitch h1 + p { color: var(--muted-foreground); font-size: 1.125rem }
 
-.waiting-room { max-width: 34rem; min-height: 100dvh; margin-inline: auto; padding: 1.25rem; align-content: center }
+.waiting-room { max-width: 34rem; margin-inline: auto; padding: 4rem 1.25rem }
 .waiting-room h1 { margin-top: 1rem }
 
 /* The illusion needs black, white and a gray between them, whatever the color scheme. */

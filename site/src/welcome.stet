@@ -22,10 +22,6 @@ pub view WaitingRoom() {
     <p>
       "Ask your instructor to let you into the class. The contest will appear here when they do."
     </p>
-    <div class="row">
-      <a class="button" href="/account">"Your account"</a>
-      <button on.click={Server.sign_out("/")}>"Sign out"</button>
-    </div>
   </main>
 }
 

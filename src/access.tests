@@ -31,12 +31,14 @@ test "only an instructor can tell what a member's email address is" with scenari
   set_time_limit(5m)
   two_worlds.run(play, worlds => {
     (teacher, bo) = (instructor(), student("bo"))
+    _ = enter(teacher, bo, "Spiral")
     _ = worlds.secretly_either(
       owner: teacher,
       outsiders: [bo, anonymous()],
       () => teacher.post_call(Server.people.invite("Ann", "ann@example.com", :student)),
       () => teacher.post_call(Server.people.invite("Ann", "amy@example.com", :student)),
     )
+    expect bo.send(Server.desk.take_out(1)) fails e and e.kind is :forbidden
   })
 }
 

@@ -130,3 +130,23 @@ test "a vote counts once, whatever the network does" with test_tabs {
     expect not tab.has_text(css("body"), "already voted")
   })
 }
+
+test "after a loss, the ranking marks only the stretch below the winner" with test_tabs {
+  play(() => {
+    class = class_with_four_ranked()
+    _ = enter(class.teacher, class.ann, "Cube")
+    for winner in ["Cube", "Dots"] { decide_for(class, winner) }
+    _ = enter(class.teacher, class.ann, "Vase")
+    decide_for(class, "Cube")
+    tab = class.ann.open_tab("/")
+    expect tab.texts(css("#ranking h3")) == ["Grid", "Dots", "Cube", "Spiral", "Rails"]
+    expect tab.texts(css(".in-range h3")) == ["Spiral", "Rails"]
+    expect tab.texts(css("li:has(.bound) h3")) == ["Spiral", "Rails"]
+    expect tab.texts(css(".strip .strong")) == ["4", "5"]
+      and tab.texts(css(".strip .faint")) == ["6"]
+
+    // There have been seven verdicts, and this screen has room for the last four.
+    expect tab.texts(css("#latest p"))
+      == ["Cube beat Vase", "Dots beat Cube", "Cube beat Spiral", "Grid beat Dots"]
+  })
+}

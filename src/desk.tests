@@ -167,6 +167,8 @@ test "the desk says when too few students are free to judge" with test_tabs {
     wait(5s)
     expect office.count(css(".alert")) == 0
 
+    // Someone who hasn't accepted their invitation can't take Ed's seat.
+    class.teacher.send(Server.people.invite("gus", "gus@example.com", :student))
     class.judges[1].send(Server.voting.vote(1, 2))
     class.teacher.send(Server.people.set_disabled(id_of(class.teacher, "ed"), true))
     expect becomes_true(5s, () => office.has_text(css("main"), "needs 1 more student,"))
@@ -203,5 +205,15 @@ test "a maker who has only mended the paper sends it in again by saving it uncha
     tab.click("Edit Spiral")
     tab.click("Save")
     expect tab.is_visible("Waiting for your instructor to admit it")
+  })
+}
+
+test "a title is taken while its entry waits to be placed, and free once that's taken out" {
+  play(() => {
+    class = class_at_first_comparison()
+    registering = Server.registrations.register(Illusion { title: "Grid" })
+    expect class.ann.send(registering) fails e and e.field == "title"
+    class.teacher.send(Server.desk.take_out(2))
+    class.ann.send(registering)
   })
 }

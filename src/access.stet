@@ -76,6 +76,15 @@ pub fn is_maker(db: State, user_id: Str, comparison: Comparison) -> Bool {
 
 // The page is sent this too, so it offers a vote only when the server would take one.
 pub fn turn(db: State, who: Member, waiting: Comparison) -> Turn {
+  // The rules would all hold if every vote were refused, so this claims that a fair one isn't.
+  claim if who.role is :student
+      and not db.is_paused
+      and db.ballots.row((waiting.number, who.id)) is none
+      and db.entries.row(waiting.newcomer)?.maker_id != who.id
+      and db.entries.row(waiting.rival)?.maker_id != who.id {
+    result is :may_vote
+  }
+
   if is_maker(db, who.id, waiting) { return :own_work }
   if who.role is not :student { return :not_a_student }
   if own_vote(db, who, waiting.number) is some(stronger) { return :voted(stronger) }
@@ -108,9 +117,6 @@ pub fn final_tally(db: State, comparison: Comparison) -> VoteCount? {
 
   if db.ballots.count_under(comparison.number) != panel_size { return none }
   cast = db.ballots.all().under(comparison.number).values()
-  VoteCount(
-    cast.count(
-      stored => stored.read(private_rows.read_as(stored.owner))?.stronger == comparison.newcomer
-    )
-  )
+  choices = cast.map(stored => stored.read(private_rows.read_as(stored.owner))?.stronger)
+  VoteCount(choices.count(choice => choice == comparison.newcomer))
 }

@@ -64,7 +64,7 @@ export mutation admit(_: Staff, edit db: State, edit tx: Tx, seen: Seen<Registra
   }
 
   number = db.ladder.admit()
-  db.entries.insert(number, Entry { illusion: saved.illusion, maker_id, admitted_at: tx.now })
+  db.entries.insert(number, Entry { illusion: saved.illusion, maker_id })
   db.registrations.remove(seen.value.id)
   number
 }

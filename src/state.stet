@@ -35,7 +35,7 @@ pub RegistrationIndexes is store.Indexes<Text, Private<Registration>> {
 }
 
 // An illusion that has been admitted, which the whole class sees.
-pub data Entry { illusion: Illusion, maker_id: Text, admitted_at: Moment }
+pub data Entry { illusion: Illusion, maker_id: Text }
 
 pub data EntryIndexes { maker: store.Index<Text> }
 

@@ -72,9 +72,7 @@ test "only its maker can write a registration" {
   )
 }
 
-fn entry_by(maker_id: Str) -> Entry {
-  Entry { illusion: Illusion { title: "Spiral" }, maker_id, admitted_at: Moment.epoch() }
-}
+fn entry_by(maker_id: Str) -> Entry { Entry { illusion: Illusion { title: "Spiral" }, maker_id } }
 
 test "only an instructor admits an entry, and it never changes" {
   expect is_allowed("prof", instructor, db => db.entries.put(db.ladder.admit(), entry_by("ann")))

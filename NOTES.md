@@ -25,7 +25,7 @@
 | A visitor | The sign-in form | Creates an account, signs in, resets a password |
 | Someone waiting to be let in | Their own account | Changes their name and password |
 | A student | The ranking, the comparison now waiting, the queue, every verdict, and their own registrations and votes | Registers illusions, edits or withdraws them until they're admitted, and votes |
-| An instructor | What students see, every registration, and the class list with each person's address and number of votes | Lets people in, invites and disables them, gives roles, admits entries or sends them back, takes them out, and pauses the judging |
+| An instructor | What students see, every registration, and the class list with each person's address and number of votes | Lets people in, invites and disables them, gives roles, admits entries or sends them back, takes them out, pauses the judging, and downloads the ranking |
 
 ## Other rules that a user would notice
 - An entry gets its exhibit letter (A to Z, and then AA) when it's admitted. Entries are placed in that order, and a letter is never used again.
@@ -37,4 +37,4 @@
 - Taking an entry out keeps its verdicts on record. If that changes which two entries are to be compared, the waiting comparison is called off, and its votes decide nothing.
 - While the judging is paused, votes are refused, and those already cast are kept.
 - A vote that was cast stays counted if its voter is later disabled.
-- A verdict shows its score, so anyone who knows who judged a 3–0 comparison can tell how they voted.
+- A verdict shows its score. So someone who knows who judged it, as an instructor can by watching the counts of votes, can tell how they voted if it was 3–0.

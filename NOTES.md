@@ -1,6 +1,7 @@
 # Notes
 
 ## Open questions about the spec
+- **Should a verdict show its score?** The brief doesn't say. A score of 3–0 gives away all three votes to anyone who knows who judged, as the instructor does from the class list, and as everyone does in a class of five. That breaks rule 11, so the score is saved and never shown. One thing can't be hidden: a judge who was outvoted knows that the other two chose the winner. No screen tells a student who those were, but if only three were free to judge, they can work it out.
 - **Does a comparison end at two votes for one side, or at three votes?** The brief says that three classmates vote, so it always takes all three, and the majority wins.
 - **Does the instructor vote?** The brief says classmates, so no. A class therefore needs three students besides the two makers, or a comparison waits until more are let in. The instructor's desk says when that's so.
 - **Who is a classmate?** If anyone who signed up could vote, a student could vote for their own work from a second account. So the instructor lets each person into the class.
@@ -37,4 +38,4 @@
 - Taking an entry out keeps its verdicts on record. If that changes which two entries are to be compared, the waiting comparison is called off, and its votes decide nothing.
 - While the judging is paused, votes are refused, and those already cast are kept.
 - A vote that was cast stays counted if its voter is later disabled.
-- A verdict shows its score. So someone who knows who judged it, as an instructor can by watching the counts of votes, can tell how they voted if it was 3–0.
+- A verdict shows who won, and never its score.

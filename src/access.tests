@@ -7,7 +7,7 @@ import ./main { play }
 import ./people { instructor, invited, student }
 import ./registrations { Illusion }
 import ./state { Title }
-import ./voting { class_at_first_comparison, waiting_for }
+import ./voting { class_at_first_comparison, ranked_titles, waiting_for }
 
 // This fails if a user can see or change what's another's, or use what's only for staff. It finds
 // each export by itself, so keep it when you replace the example. If the app is meant to share
@@ -83,6 +83,42 @@ test "a split verdict doesn't tell anyone who dissented" with scenarios {
         cy.post_call(Server.voting.vote(1, 2))
       },
     )
+    ed.send(Server.voting.vote(1, 2))
+  })
+}
+
+// Anyone who knows who the judges were could read all three votes from a score of 3–0. The class
+// list tells the instructor that, and in a small class everyone can work it out.
+test "a unanimous verdict looks just like a split one, even to those who know who judged it"
+    with scenarios {
+  set_time_limit(5m)
+  two_worlds.run(play, worlds => {
+    class = class_at_first_comparison()
+    (cy, di, ed) = (copy class.judges[0], copy class.judges[1], copy class.judges[2])
+    _ = worlds.secretly_either(
+      owner: cy,
+      outsiders: [copy class.teacher, copy class.ann, copy di, copy ed],
+      () => cy.post_call(Server.voting.vote(1, 2)),
+      () => cy.post_call(Server.voting.vote(1, 1)),
+    )
+    for judge in [di, ed] { judge.send(Server.voting.vote(1, 2)) }
+    expect ranked_titles(class.ann) == ["Grid", "Spiral"]
+  })
+}
+
+// A judge who was outvoted knows how the other two voted, so they mustn't be told who those were.
+test "a student can't tell who else judged a comparison" with scenarios {
+  set_time_limit(5m)
+  two_worlds.run(play, worlds => {
+    class = class_at_first_comparison()
+    (cy, di, ed) = (copy class.judges[0], copy class.judges[1], copy class.judges[2])
+    _ = worlds.secretly_either(
+      owner: cy,
+      outsiders: [copy class.ann, copy di],
+      () => cy.post_call(Server.voting.vote(1, 2)),
+      () => class.judges[3].post_call(Server.voting.vote(1, 2)),
+    )
+    di.send(Server.voting.vote(1, 1))
     ed.send(Server.voting.vote(1, 2))
   })
 }

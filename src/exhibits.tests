@@ -17,8 +17,8 @@ test "an entry's page retraces its placement" with test_tabs {
       and tab.is_visible("by bo")
     expect tab.is_visible("2nd place") and tab.count(css("#challenges")) == 0
     expect tab.texts(css(".step p")) == [
-      "It beat Spiral (2nd) 2–1, and could still come 1st or 2nd.",
-      "It lost to Grid (1st) 1–2, and slotted in 2nd.",
+      "It beat Spiral (2nd), and could still come 1st or 2nd.",
+      "It lost to Grid (1st), and slotted in 2nd.",
     ]
     expect tab.texts(css(".step:nth-child(1) .strong")) == ["1", "2"]
     expect tab.texts(css(".step:nth-child(1) .faint")) == ["3", "4"]

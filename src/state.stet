@@ -55,7 +55,21 @@ pub BallotIndexes is store.Indexes<(Int, Text), Private<Ballot>> {
 pub type VoteCount = Int where 0 <= it <= panel_size
 
 // A comparison that has been decided. `range` is as it was just before.
-pub data Verdict { newcomer: Int, rival: Int, for_newcomer: VoteCount, range: Range, at: Moment }
+pub type Verdict {
+  pub readonly newcomer: Int,
+  pub readonly rival: Int,
+
+  // This is private, since a score of 3–0 tells anyone who knows the judges how each of them voted.
+  for_newcomer: VoteCount,
+  pub readonly range: Range,
+  pub readonly at: Moment,
+}
+
+pub Verdict is store.Row
+
+pub fn Verdict.new(pair: Comparison, for_newcomer: VoteCount, range: Range, at: Moment) -> Verdict {
+  Verdict { newcomer: pair.newcomer, rival: pair.rival, for_newcomer, range, at }
+}
 
 pub fn Verdict.newcomer_won(self) -> Bool {
   claim result == (@for_newcomer >= 2)

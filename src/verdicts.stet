@@ -1,13 +1,12 @@
 // The record of decided comparisons, which the whole class can read.
 import fields
 import server/backend { User }
-import ../share/panel { panel_size }
 import ./access
 import ./access { Member }
 import ./ladder { Range }
 import ./state { State }
 
-pub data Side { number: Int, title: Text, votes: Int }
+pub data Side { number: Int, title: Text }
 
 // `range` is the newcomer's, just before. `my_vote` is an exhibit number, if the reader judged it.
 pub data Verdict {
@@ -39,11 +38,10 @@ export query latest(user: User, db: State) -> List<Verdict> {
 }
 
 pub fn shown(db: State, who: Member, number: Int, saved: state.Verdict) -> Verdict {
-  majority = max(saved.for_newcomer, panel_size - saved.for_newcomer)
   Verdict {
     number,
-    winner: side(db, saved.winner(), majority),
-    loser: side(db, saved.loser(), panel_size - majority),
+    winner: side(db, saved.winner()),
+    loser: side(db, saved.loser()),
     newcomer_won: saved.newcomer_won(),
     range: saved.range,
     at: saved.at,
@@ -51,6 +49,4 @@ pub fn shown(db: State, who: Member, number: Int, saved: state.Verdict) -> Verdi
   }
 }
 
-fn side(db: State, number: Int, votes: Int) -> Side {
-  Side { number, title: db.entry(number).illusion.title, votes }
-}
+fn side(db: State, number: Int) -> Side { Side { number, title: db.entry(number).illusion.title } }

@@ -22,7 +22,7 @@ test "the first screen says what each of the latest verdicts meant for its newco
   })
 }
 
-test "the record has every verdict, its score, and the reader's own votes" {
+test "the record has every verdict, and the reader's own votes" {
   play(() => {
     // Di dissented from the first four verdicts, and now joins Flo and Cy in a unanimous one.
     class = class_with_four_ranked()
@@ -32,15 +32,15 @@ test "the record has every verdict, its score, and the reader's own votes" {
     di = class.judges[1].open_tab("/verdicts")
     expect di.texts(css("td:nth-child(2) a")) == ["Spiral", "Grid", "Dots", "Spiral", "Grid"]
     expect di.texts(css("td:nth-child(3) a")) == ["Cube", "Dots", "Spiral", "Rails", "Spiral"]
-    expect di.texts(css("td:nth-child(4)")) == ["3–0", "2–1", "2–1", "2–1", "2–1"]
+    expect di.count(css("th", text: "Score")) == 0
     expect di.texts(css("td .badge"))
       == ["Agreed", "Dissented", "Dissented", "Dissented", "Dissented"]
-    expect di.texts(css(".stats dd")) == ["5", "1", "5", "4"]
+    expect di.texts(css(".stats dd")) == ["5", "5", "4"]
     di.type("Search by title", "rails")
     expect di.texts(css("td a")) == ["Spiral", "Rails"]
 
     flo = class.judges[3].open_tab("/verdicts", browser: "flo")
-    expect flo.texts(css(".stats dd")) == ["5", "1", "1", "0"]
+    expect flo.texts(css(".stats dd")) == ["5", "1", "0"]
       and flo.texts(css("td .badge")) == ["Agreed"]
   })
 }

@@ -37,14 +37,7 @@ fn open_comparison(db: State, number: Int) -> Comparison {
 }
 
 fn decide(edit db: State, decided: Comparison, for_newcomer: VoteCount, now: Moment) {
-  verdict = Verdict {
-    newcomer: decided.newcomer,
-    rival: decided.rival,
-    for_newcomer,
-    range: db.ladder.range(),
-    at: now,
-  }
-
+  verdict = Verdict(decided, for_newcomer, db.ladder.range(), now)
   db.ladder.decide(verdict.newcomer_won())
   db.verdicts.insert(decided.number, verdict)
 }

@@ -80,10 +80,10 @@ view Progress(waiting: Waiting) {
     <span>
       match waiting.turn {
         :may_vote => "Look at both papers, and then choose."
-        :voted(_) => "You've voted. The score stays hidden until the last vote."
+        :voted(_) => "You've voted. The verdict comes with the last vote."
         :paused => "You can vote when the judging resumes."
         :own_work => "Your own work is in this one, so you sit it out."
-        :not_a_student => "Students vote. The score stays hidden until the last vote."
+        :not_a_student => "Students vote. The verdict comes with the last vote."
       }
     </span>
   </div>

@@ -79,13 +79,12 @@ view Placement(story: Story) {
 
 view Step(verdict: Verdict) {
   live rival = if verdict.newcomer_won { verdict.loser } else { verdict.winner }
-  live own = if verdict.newcomer_won { verdict.winner } else { verdict.loser }
 
   <li class="step">
     <p>
       if verdict.newcomer_won { "It beat " } else { "It lost to " }
       <SideLink side={@rival}/>
-      " ({ordinal(verdict.range.rival)}) {@own.votes}–{@rival.votes}, and {effect(verdict)}."
+      " ({ordinal(verdict.range.rival)}), and {effect(verdict)}."
     </p>
     <RangeStrip range={verdict.range} newcomer_won={verdict.newcomer_won}/>
   </li>

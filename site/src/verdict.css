@@ -1,4 +1,4 @@
-.score { flex: none; width: 2.7rem; font: 700 1.25rem var(--font-heading); text-align: center }
+li { --tag-size: 0.8rem }
 div { flex: 1; min-width: 0 }
 p { margin: 0; overflow-wrap: anywhere }
 a { font-weight: 600; overflow-wrap: anywhere }

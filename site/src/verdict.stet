@@ -1,9 +1,8 @@
 // How a verdict is put into words.
 import widgets/relative_time { RelativeTime }
 import ../../src/verdicts { Side, Verdict }
+import ./exhibit { Tag }
 import ./range_strip { places_text }
-
-pub fn score(verdict: Verdict) -> Text { "{verdict.winner.votes}–{verdict.loser.votes}" }
 
 // What the verdict meant for its newcomer, as in "slotted in 3rd".
 pub fn effect(verdict: Verdict) -> Text {
@@ -25,7 +24,7 @@ pub view VerdictRow(verdict: Verdict) {
   live newcomer = if verdict.newcomer_won { verdict.winner } else { verdict.loser }
 
   <li>
-    <span class="score">{score(verdict)}</span>
+    <Tag number={verdict.winner.number}/>
     <div>
       <p><SideLink side={verdict.winner}/>" beat "<SideLink side={verdict.loser}/></p>
       <small>

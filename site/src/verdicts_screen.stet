@@ -5,7 +5,7 @@ import ../../src/account
 import ../../src/verdicts { Side, Verdict }
 import ./exhibit { Tag }
 import ./layout { Shell }
-import ./verdict { SideLink, score }
+import ./verdict { SideLink }
 
 view VerdictsScreen() at "/verdicts" in Shell {
   live me = await Server.account.me()
@@ -14,7 +14,6 @@ view VerdictsScreen() at "/verdicts" in Shell {
     data_table.column("number", "No.", width: 72),
     data_table.column("winner.title", "Stronger", cell_class: "wrap"),
     data_table.column("loser.title", "Weaker", cell_class: "wrap"),
-    data_table.column("winner.votes", "Score", searchable: false),
     data_table.column("mine", "Your vote", hidden: @me.role is not :student, has_data: false),
     data_table.column("at", "Decided", searchable: false),
   ]
@@ -36,7 +35,6 @@ view VerdictsScreen() at "/verdicts" in Shell {
         match field {
           "winner.title" => <SideCell side={verdict.winner}/>
           "loser.title" => <SideCell side={verdict.loser}/>
-          "winner.votes" => "{score(verdict)}"
           "mine" => <MyVote verdict={verdict}/>
           "at" => <RelativeTime at={verdict.at} is_past={true}/>
           else => "{verdict.number}"
@@ -50,7 +48,6 @@ view VerdictsScreen() at "/verdicts" in Shell {
 view Totals(verdicts: List<Verdict>, is_judge: Bool) {
   <dl class="stats">
     <div><dt>"Decided"</dt><dd>"{verdicts.size}"</dd></div>
-    <div><dt>"Unanimous"</dt><dd>"{verdicts.count(it => it.loser.votes == 0)}"</dd></div>
     if is_judge {
       <div><dt>"You judged"</dt><dd>"{verdicts.count(it => it.my_vote is not none)}"</dd></div>
       <div>

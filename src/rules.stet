@@ -25,11 +25,19 @@ pub State is saved_state.Stored {
       may_change_registration(was, now, tx.user_id, is_instructor)
     })
 
-    tx.guard_rule("only its maker can write a registration", own_words)
+    kept_own_words = tx.keeps_rule("only its maker can write a registration", own_words)
+    proved require kept_own_words
 
     admitted = entries.all_changes(before.entries, (_, was, _) => was is none and is_instructor)
     kept_admitted = tx.keeps_rule("only an instructor admits an entry, and for good", admitted)
     proved require kept_admitted
+
+    credited = entries.all_changes(before.entries, (_, _, now) => {
+      now is some(entry) and uses_up_its_registration(before, after, entry)
+    })
+
+    kept_credited = tx.keeps_rule("an entry is what its maker registered", credited)
+    proved require kept_credited
 
     // ## Votes
 
@@ -53,8 +61,8 @@ pub State is saved_state.Stored {
 
     impartial = ballots.all_changes(before.ballots, ((_, voter_id), _, _) => {
       waiting is some(pair)
-        and entries.get(pair.newcomer)?.maker_id != voter_id
-        and entries.get(pair.rival)?.maker_id != voter_id
+        and after.is_by_someone_else(pair.newcomer, voter_id)
+        and after.is_by_someone_else(pair.rival, voter_id)
     })
 
     kept_impartial = tx.keeps_rule("nobody votes on their own work", impartial)
@@ -107,8 +115,9 @@ pub State is saved_state.Stored {
     in_order = keeps_order(before.ladder.ranking, after.ladder.ranking)
     tx.guard_rule("ranked entries never change their order", in_order)
 
-    // The tests that break a rule on purpose skip these two.
+    // The tests that break a rule on purpose skip these.
     if not tx.skips_proof {
+      proved require if before.has_every_entry() { after.has_every_entry() }
       proved require after.ladder.follows_from(before.ladder)
       proved require if before.honors_verdicts() { after.honors_verdicts() }
     }
@@ -120,6 +129,10 @@ pub State is saved_state.Stored {
       and after.verdicts.all_changes(before.verdicts, (_, _, _) => false)
     agrees = is_unchanged or after.ranks_winners_higher()
     checks.guard_rule("the ranking agrees with every verdict", agrees)
+
+    on_file = after.ladder.ranking.all(number => after.entries.has(number))
+      and after.ladder.queue.all(number => after.entries.has(number))
+    checks.guard_rule("every number in the contest has an entry", on_file)
   }
 }
 
@@ -136,6 +149,27 @@ fn may_change_registration(
   now.owner == was.owner and (now.owner == user_id or inside(now).illusion == inside(was).illusion)
 }
 
+// Whether this change removes a registration that has the entry's maker, title and note.
+fn uses_up_its_registration(before: State, after: State, entry: Entry) -> Bool {
+  change_in_count = after.registrations.total_change(before.registrations, stored => {
+    registered = stored.read(private_rows.read_as(entry.maker_id))?.illusion
+    if registered == entry.illusion { 1 } else { 0 }
+  })
+
+  change_in_count < 0
+}
+
+// This is false of a number that has no entry, since anyone could have made that.
+fn State.is_by_someone_else(self, number: Int, voter_id: Str) -> Bool {
+  @entries.get(number) is some(entry) and entry.maker_id != voter_id
+}
+
+spec fn State.has_every_entry(self) -> Bool {
+  every number: Int {
+    if @ladder.has(number) { @entries.row(number) is not none }
+  }
+}
+
 // Every verdict's winner is above its loser, or will be when both are ranked.
 spec fn State.honors_verdicts(self) -> Bool {
   every number: Int {
@@ -145,7 +179,9 @@ spec fn State.honors_verdicts(self) -> Bool {
   }
 }
 
-pub proof fn a_new_contest_honors_verdicts() { claim State {}.honors_verdicts() }
+pub proof fn a_new_contest_is_in_order() {
+  claim State {}.has_every_entry() and State {}.honors_verdicts()
+}
 
 // This is the part of `honors_verdicts` that shows in the ranking, in a form that can run.
 fn State.ranks_winners_higher(self) -> Bool {

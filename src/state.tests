@@ -74,11 +74,42 @@ test "only its maker can write a registration" {
 
 fn entry_by(maker_id: Str) -> Entry { Entry { illusion: Illusion { title: "Spiral" }, maker_id } }
 
+// Admits Ann's registration as this entry.
+fn force_admit(edit db: State, entry: Entry) {
+  db.entries.put(db.ladder.admit(), entry)
+  db.registrations.remove("1")
+}
+
+fn broken_by_instructor(make_edit: fn(edit State)) -> Text {
+  broken_rule(sample_state(), "prof", instructor, make_edit)
+}
+
 test "only an instructor admits an entry, and it never changes" {
-  expect is_allowed("prof", instructor, db => db.entries.put(db.ladder.admit(), entry_by("ann")))
-  expect not is_allowed("ann", db => db.entries.put(db.ladder.admit(), entry_by("ann")))
-  expect not is_allowed("prof", instructor, db => db.entries.put(1, entry_by("cy")))
-  expect not is_allowed("prof", instructor, db => db.entries.remove(1))
+  name = "only an instructor admits an entry, and for good"
+  expect is_allowed("prof", instructor, db => force_admit(edit db, entry_by("ann")))
+  expect broken_rule(sample_state(), "ann", student, db => force_admit(edit db, entry_by("ann")))
+    == name
+  expect broken_by_instructor(db => db.entries.put(1, entry_by("cy"))) == name
+  expect broken_by_instructor(db => db.entries.remove(1)) == name
+}
+
+test "an entry is what its maker registered, and uses that registration up" {
+  name = "an entry is what its maker registered"
+  for entry in [
+    entry_by("bo"),
+    Entry { illusion: Illusion { title: "Grid" }, maker_id: "ann" },
+    Entry { illusion: Illusion { title: "Spiral", note: "Squint" }, maker_id: "ann" },
+  ] {
+    expect broken_by_instructor(db => force_admit(edit db, entry)) == name
+  }
+
+  expect broken_by_instructor(db => db.entries.put(db.ladder.admit(), entry_by("ann"))) == name
+}
+
+test "every number in the ranking or the queue has an entry" {
+  name = "every number in the contest has an entry"
+  expect broken_by_instructor(db => { _ = db.ladder.admit() }) == name
+  expect broken_rule(State {}, "prof", instructor, db => { _ = db.ladder.admit() }) == name
 }
 
 test "a student votes once, in their own name, for good" {
@@ -101,6 +132,13 @@ test "a vote is only for the comparison that's waiting" {
 test "nobody votes on their own work" {
   maker = each("ann", "bo")
   expect broken_rule(sample_state(), maker, student, db => finish(edit db, maker))
+    == "nobody votes on their own work"
+}
+
+test "nobody votes on an entry whose maker isn't known" {
+  var db = sample_state()
+  db.entries.remove(each(1, 2))
+  expect broken_rule(db, "ed", student, it => finish(edit it, "ed"))
     == "nobody votes on their own work"
 }
 

@@ -114,9 +114,12 @@ pub fn own_vote(db: State, who: Member, number: Int) -> Int? {
 // can be swayed by an earlier one.
 pub fn final_tally(db: State, comparison: Comparison) -> VoteCount? {
   claim (result is not none) == (db.ballots.count_under(comparison.number) == panel_size)
+  claim if result is some(score) { db.is_score(comparison.number, comparison.newcomer, score) }
 
-  if db.ballots.count_under(comparison.number) != panel_size { return none }
-  cast = db.ballots.all().under(comparison.number).values()
-  choices = cast.map(stored => stored.read(private_rows.read_as(stored.owner))?.stronger)
-  VoteCount(choices.count(choice => choice == comparison.newcomer))
+  cast = db.ballots.keys_in(:under(comparison.number))
+  if cast.size != panel_size { return none }
+  VoteCount(cast.count(key => {
+    stored = db.ballots.get(key) else return false
+    stored.read(private_rows.read_as(stored.owner))?.stronger == comparison.newcomer
+  }))
 }

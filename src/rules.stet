@@ -86,11 +86,18 @@ pub State is saved_state.Stored {
     proved require kept_earned
 
     counted = verdicts.all_changes(before.verdicts, (number, _, now) => {
-      votes = ballots.all().under(number).values().map(stored => inside(stored).stronger)
-      now is some(verdict) and verdict.for_newcomer == votes.count(it => it == verdict.newcomer)
+      now is some(verdict) and after.has_true_score(number, verdict)
     })
 
-    tx.guard_rule("a verdict's score is a true count of its votes", counted)
+    kept_counted = tx.keeps_rule("a verdict's score is a true count of its votes", counted)
+    proved require kept_counted
+
+    as_it_stood = verdicts.all_changes(before.verdicts, (_, _, now) => {
+      now is some(verdict) and records_range(verdict, before.ladder)
+    })
+
+    kept_as_it_stood = tx.keeps_rule("a verdict records the range as it stood", as_it_stood)
+    proved require kept_as_it_stood
 
     prompt = ballots.all_changes(before.ballots, ((number, _), _, _) => {
       ballots.count_under(number) != 3 or verdicts.has(number)
@@ -162,6 +169,46 @@ fn uses_up_its_registration(before: State, after: State, entry: Entry) -> Bool {
 // This is false of a number that has no entry, since anyone could have made that.
 fn State.is_by_someone_else(self, number: Int, voter_id: Str) -> Bool {
   @entries.get(number) is some(entry) and entry.maker_id != voter_id
+}
+
+fn State.has_true_score(self, number: Int, verdict: Verdict) -> Bool {
+  claim result == @is_score(number, verdict.newcomer, verdict.for_newcomer)
+
+  [a, b, c] = @ballots.keys_in(:under(number)) else return false
+  prove a == (number, a.1) and b == (number, b.1) and c == (number, c.1)
+  (x, y, z) = (@ballots.get(a), @ballots.get(b), @ballots.get(c))
+  verdict.for_newcomer
+    == points(x, verdict.newcomer) + points(y, verdict.newcomer) + points(z, verdict.newcomer)
+}
+
+// Whether the comparison has just three votes, and `score` of them are for the entry.
+pub spec fn State.is_score(self, number: Int, entry: Int, score: Int) -> Bool {
+  @ballots.count_in(:under(number)) == 3 and every a: Text {
+    every b: Text {
+      every c: Text {
+        (x, y, z) =
+          (@ballots.row((number, a)), @ballots.row((number, b)), @ballots.row((number, c)))
+        if a != b and b != c and a != c and x is not none and y is not none and z is not none {
+          score == points(x, entry) + points(y, entry) + points(z, entry)
+        }
+      }
+    }
+  }
+}
+
+fn points(ballot: Private<Ballot>?, entry: Int) -> Int {
+  stored = ballot else return 0
+  if stored.read(private_rows.read_as(stored.owner))?.stronger == entry { 1 } else { 0 }
+}
+
+// A range counts places from 1, and the ladder counts positions from 0.
+fn records_range(verdict: Verdict, current: Ladder) -> Bool {
+  range = verdict.range
+  range.best == current.best + 1
+    and range.worst == current.worst + 1
+    and range.places == current.ranking.size + 1
+    and range.best <= range.rival < range.worst
+    and current.ranking[range.rival - 1] == verdict.rival
 }
 
 spec fn State.has_every_entry(self) -> Bool {

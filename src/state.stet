@@ -78,10 +78,14 @@ pub fn Verdict.newcomer_won(self) -> Bool {
 }
 
 pub fn Verdict.winner(self) -> Int {
+  claim result == if @for_newcomer >= 2 { @newcomer } else { @rival }
+
   if @newcomer_won() { @newcomer } else { @rival }
 }
 
 pub fn Verdict.loser(self) -> Int {
+  claim result == if @for_newcomer >= 2 { @rival } else { @newcomer }
+
   if @newcomer_won() { @rival } else { @newcomer }
 }
 

@@ -162,6 +162,37 @@ test "the third vote brings a verdict, which counts the votes truly and which th
   expect not is_allowed("ed", db => force_vote(edit db, "ed", 1))
 }
 
+test "a verdict's score leaves out the votes on other comparisons" {
+  var db = sample_state()
+  for number in [0, 2] { force_vote(edit db, "flo", 2, number: number) }
+  for for_newcomer in 0..=3 {
+    broken = broken_rule(db, "ed", student, it => {
+      force_vote(edit it, "ed", 1)
+      force_verdict(edit it, VoteCount(for_newcomer), for_newcomer >= 2)
+    })
+
+    expect broken
+      == if for_newcomer == 2 { "" } else { "a verdict's score is a true count of its votes" }
+  }
+}
+
+test "a verdict records the range as it stood" {
+  range = Range {
+    best: each(0, 1, 2),
+    worst: each(1, 2, 3),
+    rival: each(0, 1, 2),
+    places: each(1, 2, 3),
+  }
+
+  broken = broken_rule(sample_state(), "ed", student, db => {
+    finish(edit db, "ed")
+    _ = db.verdicts.update(1, verdict => { verdict.range = range })
+  })
+
+  is_right = range == Range { best: 1, worst: 2, rival: 1, places: 2 }
+  expect broken == if is_right { "" } else { "a verdict records the range as it stood" }
+}
+
 test "only a verdict or an instructor moves the contest on" {
   expect not is_allowed("bo", db => db.ladder.decide(true))
 }

@@ -9,6 +9,18 @@ fn ranked_by(count: Int, strength: fn(Int) -> Int) -> Ladder {
   ladder
 }
 
+// A ladder that no method need ever make, for the tests that break a rule on purpose.
+pub fn forged(
+  ranking: [Int],
+  queue: [Int],
+  best: Int,
+  worst: Int,
+  last_entry: Int = 9,
+  last_comparison: Int = 99,
+) -> Ladder {
+  Ladder { ranking, queue, best, worst, last_entry, last_comparison }
+}
+
 test "the first entry is ranked at once, and the second is compared with it" {
   var ladder = Ladder()
   expect ladder.admit() == 1

@@ -108,9 +108,8 @@ pub State is saved_state.Stored {
 
     // ## The ranking
 
-    has_cause = after.ladder == before.ladder
-      or is_instructor
-      or (waiting is some(decided) and verdicts.has(decided.number))
+    new_verdict = verdict_on_waiting(before, after)
+    has_cause = after.ladder == before.ladder or is_instructor or new_verdict is not none
     kept_cause = tx.keeps_rule("only a verdict or an instructor moves the contest on", has_cause)
     proved require kept_cause
 
@@ -122,10 +121,38 @@ pub State is saved_state.Stored {
     in_order = keeps_order(before.ladder.ranking, after.ladder.ranking)
     tx.guard_rule("ranked entries never change their order", in_order)
 
+    halved = if new_verdict is some(verdict) {
+      verdict.range.rival > 0
+        and narrowing.is_halved(
+          before.ladder,
+          after.ladder,
+          verdict.range.rival - 1,
+          verdict.newcomer_won(),
+        )
+    } else {
+      true
+    }
+
+    kept_halved = tx.keeps_rule("a verdict halves the range, once", halved)
+    proved require kept_halved
+
+    no_shortcut = new_verdict is not none
+      or after.ladder == before.ladder
+      or narrowing.assumes_nothing(before.ladder, after.ladder)
+    kept_no_shortcut = tx.keeps_rule("only a verdict puts one entry above another", no_shortcut)
+    proved require kept_no_shortcut
+
+    moves_on = after.ladder == before.ladder
+      or after.ladder.queue.is_empty()
+      or after.ladder.best < after.ladder.worst
+    kept_moves_on = tx.keeps_rule("a newcomer slots in when one place is left", moves_on)
+    proved require kept_moves_on
+
     // The tests that break a rule on purpose skip these.
     if not tx.skips_proof {
       proved require if before.has_every_entry() { after.has_every_entry() }
       proved require after.ladder.follows_from(before.ladder)
+      proved require new_verdict is not none or settles_nothing(before.ladder, after.ladder)
       proved require if before.honors_verdicts() { after.honors_verdicts() }
     }
   }
@@ -201,6 +228,12 @@ fn points(ballot: Private<Ballot>?, entry: Int) -> Int {
   if stored.read(private_rows.read_as(stored.owner))?.stronger == entry { 1 } else { 0 }
 }
 
+// The verdict that this change gives on the comparison that was waiting, if it gives one.
+fn verdict_on_waiting(before: State, after: State) -> Verdict? {
+  waiting = try before.ladder.comparison()
+  if before.verdicts.has(waiting.number) { none } else { after.verdicts.get(waiting.number) }
+}
+
 // A range counts places from 1, and the ladder counts positions from 0.
 fn records_range(verdict: Verdict, current: Ladder) -> Bool {
   range = verdict.range
@@ -214,6 +247,17 @@ fn records_range(verdict: Verdict, current: Ladder) -> Bool {
 spec fn State.has_every_entry(self) -> Bool {
   every number: Int {
     if @ladder.has(number) { @entries.row(number) is not none }
+  }
+}
+
+// No student's entry ends up below another's unless classmates have said so.
+spec fn settles_nothing(before: Ladder, after: Ladder) -> Bool {
+  every stronger: Int {
+    every weaker: Int {
+      if after.has(stronger) and after.has(weaker) and after.is_settled(stronger, weaker) {
+        before.is_settled(stronger, weaker)
+      }
+    }
   }
 }
 

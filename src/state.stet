@@ -8,6 +8,7 @@ import server/saved_state
 import server/store
 import ../share/panel { panel_size }
 import ./ladder { Comparison, Ladder, Range }
+import ./narrowing
 import ./roles { Role }
 
 // A form shows the message that follows each `where`.

@@ -1,5 +1,6 @@
 // These tests break each rule in `State.rules` on purpose. The mutations never do, so nothing else
 // would notice if a rule were weakened or removed. The same works for a rule that you add.
+import ./ladder { forged }
 
 const student = Role.student.rank()
 const instructor = Role.instructor.rank()
@@ -195,6 +196,58 @@ test "a verdict records the range as it stood" {
 
 test "only a verdict or an instructor moves the contest on" {
   expect not is_allowed("bo", db => db.ladder.decide(true))
+}
+
+// Exhibits 1 to 7 are ranked in that order, and exhibit 8 is being compared with exhibit 4. Cy and
+// Di have both voted for `stronger`. Exhibit 9 is next.
+fn seven_ranked(stronger: Int = 8) -> State {
+  var db = State {}
+  for _ in 0..9 { db.entries.insert(db.ladder.admit(), entry_by("ann")) }
+  while db.ladder.ranking.size < 7 { db.ladder.decide(false) }
+  for voter in ["cy", "di"] {
+    force_vote(edit db, voter, stronger, number: db.ladder.last_comparison)
+  }
+
+  db
+}
+
+test "a verdict halves the range just once" {
+  (newcomer_won, times) = (each(true, false), each(0..=4))
+  stronger = if newcomer_won { 8 } else { 4 }
+  broken = broken_rule(seven_ranked(stronger), "ed", student, db => {
+    pair = db.ladder.comparison() else panic("exhibit 8 is being placed")
+    force_vote(edit db, "ed", stronger, number: pair.number)
+    score = if newcomer_won { VoteCount(3) } else { VoteCount(0) }
+    db.verdicts.put(pair.number, Verdict(pair, score, db.ladder.range(), Moment.epoch()))
+    for _ in 0..times { db.ladder.decide(newcomer_won) }
+  })
+
+  expect broken == if times == 1 { "" } else { "a verdict halves the range, once" }
+}
+
+test "an instructor can't narrow the newcomer's range, or rank it, with no verdict" {
+  (newcomer_won, times) = (each(true, false), each(1..=4))
+  broken = broken_rule(seven_ranked(), "prof", instructor, db => {
+    for _ in 0..times { db.ladder.decide(newcomer_won) }
+  })
+
+  expect broken == "only a verdict puts one entry above another"
+}
+
+test "taking an entry out is allowed, but is no cover for narrowing the range" {
+  (number, newcomer_won) = (each(1..=9), each(true, false))
+  expect broken_rule(seven_ranked(), "prof", instructor, db => db.ladder.take_out(number)) == ""
+  broken = broken_rule(seven_ranked(), "prof", instructor, db => {
+    db.ladder.take_out(number)
+    db.ladder.decide(newcomer_won)
+  })
+
+  expect broken == "only a verdict puts one entry above another"
+}
+
+test "a newcomer with one place left isn't left waiting for a comparison that will never come" {
+  broken = broken_by_instructor(db => { db.ladder = forged([], [2], 0, 0) })
+  expect broken == "a newcomer slots in when one place is left"
 }
 
 test "ranked entries never change their order" {

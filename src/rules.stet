@@ -118,6 +118,10 @@ pub State is saved_state.Stored {
       is_instructor or has_same_entries(before.ladder, after.ladder),
     )
 
+    if not tx.skips_proof and not is_instructor {
+      proved require every entry: Int { after.ladder.has(entry) == before.ladder.has(entry) }
+    }
+
     in_order = keeps_order(before.ladder.ranking, after.ladder.ranking)
     tx.guard_rule("ranked entries never change their order", in_order)
 
@@ -148,9 +152,19 @@ pub State is saved_state.Stored {
     kept_moves_on = tx.keeps_rule("a newcomer slots in when one place is left", moves_on)
     proved require kept_moves_on
 
+    // Otherwise votes for one pair could decide another, even one with a voter's own work in it.
+    renumbered = after.ladder.last_comparison >= before.ladder.last_comparison
+      and (after.ladder.comparison() is none
+        or after.ladder.comparison() == waiting
+        or after.ladder.last_comparison > before.ladder.last_comparison)
+    kept_renumbered = tx.keeps_rule("a new comparison gets a new number", renumbered)
+    proved require kept_renumbered
+
     // The tests that break a rule on purpose skip these.
     if not tx.skips_proof {
       proved require if before.has_every_entry() { after.has_every_entry() }
+      proved require reuses_no_number(before.ladder, after.ladder)
+      proved require if takes_turns(before.ladder) { takes_turns(after.ladder) }
       proved require after.ladder.follows_from(before.ladder)
       proved require new_verdict is not none or settles_nothing(before.ladder, after.ladder)
       proved require if before.honors_verdicts() { after.honors_verdicts() }
@@ -250,6 +264,20 @@ spec fn State.has_every_entry(self) -> Bool {
   }
 }
 
+// The queue is in the order of admission, so nothing gets ahead of the newcomer.
+spec fn takes_turns(current: Ladder) -> Bool {
+  every i in 0..current.queue.size {
+    every j in 0..i { current.queue[j] < current.queue[i] }
+  }
+}
+
+// So an entry that has been taken out never comes back.
+spec fn reuses_no_number(before: Ladder, after: Ladder) -> Bool {
+  after.last_entry >= before.last_entry and every entry: Int {
+    if after.has(entry) and not before.has(entry) { entry > before.last_entry }
+  }
+}
+
 // No student's entry ends up below another's unless classmates have said so.
 spec fn settles_nothing(before: Ladder, after: Ladder) -> Bool {
   every stronger: Int {
@@ -271,7 +299,7 @@ spec fn State.honors_verdicts(self) -> Bool {
 }
 
 pub proof fn a_new_contest_is_in_order() {
-  claim State {}.has_every_entry() and State {}.honors_verdicts()
+  claim State {}.has_every_entry() and State {}.honors_verdicts() and takes_turns(State {}.ladder)
 }
 
 // This is the part of `honors_verdicts` that shows in the ranking, in a form that can run.

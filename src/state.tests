@@ -250,6 +250,22 @@ test "a newcomer with one place left isn't left waiting for a comparison that wi
   expect broken == "a newcomer slots in when one place is left"
 }
 
+test "the votes on a comparison that's called off can't pass to the next one" {
+  before = seven_ranked()
+  step = each(-1, 0, 1)
+  broken = broken_rule(before, "prof", instructor, db => {
+    number = before.ladder.last_comparison + step
+    db.ladder = forged([1, 2, 3, 5, 6, 7], [8, 9], 0, 6, last_comparison: number)
+  })
+
+  expect broken == if step == 1 { "" } else { "a new comparison gets a new number" }
+}
+
+test "a comparison's number isn't handed back while nothing is waiting" {
+  broken = broken_by_instructor(db => { db.ladder = forged([1], [], 0, 1, last_comparison: 0) })
+  expect broken == "a new comparison gets a new number"
+}
+
 test "ranked entries never change their order" {
   var (one_way, other_way) = (sample_state(), sample_state())
   one_way.ladder.decide(true)

@@ -125,18 +125,7 @@ pub State is saved_state.Stored {
     in_order = keeps_order(before.ladder.ranking, after.ladder.ranking)
     tx.guard_rule("ranked entries never change their order", in_order)
 
-    halved = if new_verdict is some(verdict) {
-      verdict.range.rival > 0
-        and narrowing.is_halved(
-          before.ladder,
-          after.ladder,
-          verdict.range.rival - 1,
-          verdict.newcomer_won(),
-        )
-    } else {
-      true
-    }
-
+    halved = new_verdict.map(verdict => halves(verdict, before.ladder, after.ladder)) else true
     kept_halved = tx.keeps_rule("a verdict halves the range, once", halved)
     proved require kept_halved
 
@@ -160,7 +149,7 @@ pub State is saved_state.Stored {
     kept_renumbered = tx.keeps_rule("a new comparison gets a new number", renumbered)
     proved require kept_renumbered
 
-    // The tests that break a rule on purpose skip these.
+    // These are in promises.stet. The tests that break a rule on purpose skip them.
     if not tx.skips_proof {
       proved require if before.has_every_entry() { after.has_every_entry() }
       proved require reuses_no_number(before.ladder, after.ladder)
@@ -222,21 +211,6 @@ fn State.has_true_score(self, number: Int, verdict: Verdict) -> Bool {
     == points(x, verdict.newcomer) + points(y, verdict.newcomer) + points(z, verdict.newcomer)
 }
 
-// Whether the comparison has just three votes, and `score` of them are for the entry.
-pub spec fn State.is_score(self, number: Int, entry: Int, score: Int) -> Bool {
-  @ballots.count_in(:under(number)) == 3 and every a: Text {
-    every b: Text {
-      every c: Text {
-        (x, y, z) =
-          (@ballots.row((number, a)), @ballots.row((number, b)), @ballots.row((number, c)))
-        if a != b and b != c and a != c and x is not none and y is not none and z is not none {
-          score == points(x, entry) + points(y, entry) + points(z, entry)
-        }
-      }
-    }
-  }
-}
-
 fn points(ballot: Private<Ballot>?, entry: Int) -> Int {
   stored = ballot else return 0
   if stored.read(private_rows.read_as(stored.owner))?.stronger == entry { 1 } else { 0 }
@@ -248,6 +222,11 @@ fn verdict_on_waiting(before: State, after: State) -> Verdict? {
   if before.verdicts.has(waiting.number) { none } else { after.verdicts.get(waiting.number) }
 }
 
+fn halves(verdict: Verdict, before: Ladder, after: Ladder) -> Bool {
+  verdict.range.rival > 0
+    and narrowing.is_halved(before, after, verdict.range.rival - 1, verdict.newcomer_won())
+}
+
 // A range counts places from 1, and the ladder counts positions from 0.
 fn records_range(verdict: Verdict, current: Ladder) -> Bool {
   range = verdict.range
@@ -256,50 +235,6 @@ fn records_range(verdict: Verdict, current: Ladder) -> Bool {
     and range.places == current.ranking.size + 1
     and range.best <= range.rival < range.worst
     and current.ranking[range.rival - 1] == verdict.rival
-}
-
-spec fn State.has_every_entry(self) -> Bool {
-  every number: Int {
-    if @ladder.has(number) { @entries.row(number) is not none }
-  }
-}
-
-// The queue is in the order of admission, so nothing gets ahead of the newcomer.
-spec fn takes_turns(current: Ladder) -> Bool {
-  every i in 0..current.queue.size {
-    every j in 0..i { current.queue[j] < current.queue[i] }
-  }
-}
-
-// So an entry that has been taken out never comes back.
-spec fn reuses_no_number(before: Ladder, after: Ladder) -> Bool {
-  after.last_entry >= before.last_entry and every entry: Int {
-    if after.has(entry) and not before.has(entry) { entry > before.last_entry }
-  }
-}
-
-// No student's entry ends up below another's unless classmates have said so.
-spec fn settles_nothing(before: Ladder, after: Ladder) -> Bool {
-  every stronger: Int {
-    every weaker: Int {
-      if after.has(stronger) and after.has(weaker) and after.is_settled(stronger, weaker) {
-        before.is_settled(stronger, weaker)
-      }
-    }
-  }
-}
-
-// Every verdict's winner is above its loser, or will be when both are ranked.
-spec fn State.honors_verdicts(self) -> Bool {
-  every number: Int {
-    if @verdicts.row(number) is some(verdict) {
-      @ladder.is_settled(verdict.winner(), verdict.loser())
-    }
-  }
-}
-
-pub proof fn a_new_contest_is_in_order() {
-  claim State {}.has_every_entry() and State {}.honors_verdicts() and takes_turns(State {}.ladder)
 }
 
 // This is the part of `honors_verdicts` that shows in the ranking, in a form that can run.

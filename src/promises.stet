@@ -26,8 +26,40 @@ spec fn State.honors_verdicts(self) -> Bool {
   }
 }
 
+spec fn State.is_fairly_judged(self) -> Bool {
+  @has_fair_verdicts() and @has_fair_panel() and @has_no_early_votes()
+}
+
+// Every verdict rests on three impartial votes, which are still on record.
+spec fn State.has_fair_verdicts(self) -> Bool {
+  every number: Int {
+    if @verdicts.row(number) is some(verdict) {
+      number <= @ladder.last_comparison
+        and @has_only_fair_votes(number, verdict.newcomer, verdict.rival)
+        and @is_score(number, verdict.newcomer, verdict.for_newcomer)
+    }
+  }
+}
+
+// The waiting comparison has only impartial votes too, and room for another.
+spec fn State.has_fair_panel(self) -> Bool {
+  if @ladder.comparison() is some(waiting) {
+    @verdicts.row(waiting.number) is none
+      and @ballots.count_in(:under(waiting.number)) < 3
+      and @has_only_fair_votes(waiting.number, waiting.newcomer, waiting.rival)
+  }
+}
+
+// So each comparison starts with no votes.
+spec fn State.has_no_early_votes(self) -> Bool {
+  every number: Int {
+    if number > @ladder.last_comparison { @has_no_votes(number) }
+  }
+}
+
 pub proof fn a_new_contest_is_in_order() {
   claim State {}.has_every_entry() and State {}.honors_verdicts() and takes_turns(State {}.ladder)
+  claim State {}.is_fairly_judged()
 }
 
 // ## True of every change
@@ -52,6 +84,29 @@ spec fn settles_nothing(before: Ladder, after: Ladder) -> Bool {
 
 // ## Votes
 
+pub spec fn State.has_vote(self, number: Int, voter_id: Text, stronger: Int) -> Bool {
+  points(@ballots.row((number, voter_id)), stronger) == 1
+}
+
+spec fn State.has_no_votes(self, number: Int) -> Bool {
+  @ballots.count_in(:under(number)) == 0
+    and every voter_id: Text { @ballots.row((number, voter_id)) is none }
+}
+
+// Each vote on this comparison is for one of its two entries, and from someone who made neither.
+spec fn State.has_only_fair_votes(self, number: Int, newcomer: Int, rival: Int) -> Bool {
+  every voter_id: Text {
+    ballot = @ballots.row((number, voter_id))
+    if ballot is not none {
+      points(ballot, newcomer) + points(ballot, rival) == 1
+        and @entries.row(newcomer) is some(one)
+        and one.maker_id != voter_id
+        and @entries.row(rival) is some(other)
+        and other.maker_id != voter_id
+    }
+  }
+}
+
 // Whether the comparison has just three votes, and `score` of them are for the entry.
 pub spec fn State.is_score(self, number: Int, entry: Int, score: Int) -> Bool {
   @ballots.count_in(:under(number)) == 3 and every a: Text {
@@ -65,4 +120,11 @@ pub spec fn State.is_score(self, number: Int, entry: Int, score: Int) -> Bool {
       }
     }
   }
+}
+
+// This checks `is_fairly_judged` against what it's meant to say: nobody loses to an entry that most
+// of the judges voted against.
+pub proof fn most_judges_chose_the_winner(db: State, number: Int, verdict: Verdict) {
+  require db.is_fairly_judged() and db.verdicts.row(number) == verdict
+  claim db.is_score(number, verdict.winner(), max(verdict.for_newcomer, 3 - verdict.for_newcomer))
 }

@@ -157,6 +157,9 @@ pub State is saved_state.Stored {
       proved require after.ladder.follows_from(before.ladder)
       proved require new_verdict is not none or settles_nothing(before.ladder, after.ladder)
       proved require if before.honors_verdicts() { after.honors_verdicts() }
+      proved require if before.is_fairly_judged() { after.has_no_early_votes() }
+      proved require if before.is_fairly_judged() { after.has_fair_panel() }
+      proved require if before.is_fairly_judged() { after.has_fair_verdicts() }
     }
   }
 

@@ -4,10 +4,16 @@ import server/backend { Tx }
 import server/private_rows { Private }
 import ./access
 import ./ladder { Comparison }
+import ./roles { Role }
 import ./state { Ballot, State, Verdict, VoteCount }
 
 // `number` is the comparison that the voter was looking at, and `stronger` is an exhibit number.
 export mutation vote(edit db: State, edit tx: Tx, number: Int, stronger: Int) {
+  // The rules can't see a request or a refusal. So this says that a vote is refused just when it
+  // has to be, and is otherwise saved as it was cast.
+  claim succeeds == is_fair_vote(old db, (old tx).user_id, (old tx).role, number, stronger)
+  claim if succeeds { db.has_vote(number, tx.user_id, stronger) }
+
   who = access.actor(tx)
   waiting = open_comparison(db, number)
   access.check_may_vote(db, who, waiting)
@@ -19,6 +25,18 @@ export mutation vote(edit db: State, edit tx: Tx, number: Int, stronger: Int) {
   if access.final_tally(db, waiting) is some(for_newcomer) {
     decide(edit db, waiting, for_newcomer, tx.now)
   }
+}
+
+spec fn is_fair_vote(db: State, voter_id: Text, rank: Int, number: Int, stronger: Int) -> Bool {
+  db.ladder.comparison() is some(waiting)
+    and waiting.number == number
+    and db.verdicts.row(number) is none
+    and (stronger == waiting.newcomer or stronger == waiting.rival)
+    and Role.student.rank() <= rank < Role.instructor.rank()
+    and not db.is_paused
+    and db.ballots.row((number, voter_id)) is none
+    and db.entries.row(waiting.newcomer)?.maker_id != voter_id
+    and db.entries.row(waiting.rival)?.maker_id != voter_id
 }
 
 fn open_comparison(db: State, number: Int) -> Comparison {

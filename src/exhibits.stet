@@ -63,12 +63,12 @@ export query mine(user: User, db: State) -> List<OwnExhibit> {
 export query story(user: User, db: State, number: Int) -> Story {
   who = access.viewer(user)
   if not db.entries.has(number) { fail calls.not_found("There's no such exhibit.") }
-  as_newcomer = db.verdicts.all_with_key(it => it.newcomer, number)
-  as_rival = db.verdicts.all_with_key(it => it.rival, number)
+  as_newcomer = db.verdicts.all_with_key(it => it.newcomer, number).to_list()
+  as_rival = db.verdicts.all_with_key(it => it.rival, number).to_list()
   Story {
     exhibit: shown(db, who, number),
     standing: standing(db.ladder, number),
-    as_newcomer: as_newcomer.map(row => verdicts.shown(db, who, row.key(), row.value())),
-    as_rival: as_rival.map(row => verdicts.shown(db, who, row.key(), row.value())),
+    as_newcomer: verdicts.all_shown(db, who, as_newcomer),
+    as_rival: verdicts.all_shown(db, who, as_rival),
   }
 }

@@ -14,8 +14,10 @@ import server/private_rows
 import server/saved_state
 import ./access
 import ./people
+import ./privacy  // so that it's proved
 import ./routes
 import ./state { database }
+import ./voting
 
 // Only these can look inside a saved registration or ballot.
 claim never uses private_rows.read_as except [
@@ -24,6 +26,9 @@ claim never uses private_rows.read_as except [
   access.final_tally,
   state.State.rules,
 ]
+
+// A tally is a score, so no query may ask for one.
+claim never uses access.final_tally except [voting.vote]
 
 fn main() {
   system.private_file_modes()  // so that this machine's other users can't read what it saves

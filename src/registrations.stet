@@ -23,6 +23,23 @@ pub fn shown(id: Str, saved: state.Registration) -> Registration {
 const max_registrations = 3
 
 export query mine(user: User, db: State) -> List<Registration> {
+  // It lists all of the caller's own registrations, and nothing else.
+  claim if succeeds {
+    every item in result {
+      db.registrations.row(item.id) is some(stored)
+        and stored.read(private_rows.read_as(user.id)) is some(saved)
+        and item == shown(item.id, saved)
+    }
+  }
+
+  claim if succeeds {
+    every id: Text {
+      if db.registrations.row(id)?.owner == user.id {
+        any item in result { item.id == id }
+      }
+    }
+  }
+
   access.own_registrations(db, access.viewer(user)).map(((id, saved)) => shown(id, saved))
 }
 

@@ -26,15 +26,17 @@ const latest_count = 4
 // Both of these give the newest first.
 export query all(user: User, db: State) -> List<Verdict> {
   who = access.viewer(user)
-  db.verdicts.all().reversed().map(row => shown(db, who, row.key(), row.value()))
+  all_shown(db, who, db.verdicts.all().reversed().to_list())
 }
 
 export query latest(user: User, db: State) -> List<Verdict> {
   who = access.viewer(user)
-  db.verdicts.all()
-    .reversed()
-    .limit(latest_count)
-    .map(row => shown(db, who, row.key(), row.value()))
+  all_shown(db, who, db.verdicts.all().reversed().limit(latest_count).to_list())
+}
+
+// This takes a list, since the proofs in privacy.stet can't follow a walk that reads the ballots.
+pub fn all_shown(db: State, who: Member, rows: [(Int, state.Verdict)]) -> List<Verdict> {
+  rows.map(((number, saved)) => shown(db, who, number, saved))
 }
 
 pub fn shown(db: State, who: Member, number: Int, saved: state.Verdict) -> Verdict {

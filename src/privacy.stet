@@ -1,0 +1,171 @@
+// Proves that no reply depends on what its reader may not see. Each proof asks for something,
+// changes a secret, and asks again. Nothing calls this code.
+import calls { Edit, Seen }
+import server/backend { Tx, User }
+import server/private_rows { Private }
+import ./access { Member }
+import ./account
+import ./contest
+import ./exhibits
+import ./ladder { Comparison, Range }
+import ./registrations
+import ./roles { Role }
+import ./state { Ballot, Illusion, Registration, State, Verdict, VoteCount }
+import ./verdicts
+import ./voting
+
+// Every query that a student may call. Add a case for each new one.
+pub type Query =
+  | me
+  | overview
+  | my_exhibits
+  | story(number: Int)
+  | all_verdicts
+  | latest_verdicts
+  | my_registrations
+
+type Reply =
+  | profile(account.Profile)
+  | overview(contest.Overview)
+  | exhibits(List<exhibits.OwnExhibit>)
+  | story(exhibits.Story)
+  | verdicts(List<verdicts.Verdict>)
+  | registrations(List<registrations.Registration>)
+
+fn reply_to(query: Query, user: User, db: State) -> Reply {
+  match query {
+    :me => :profile(account.me(user, db))
+    :overview => :overview(contest.overview(user, db))
+    :my_exhibits => :exhibits(exhibits.mine(user, db))
+    :story(number) => :story(exhibits.story(user, db, number))
+    :all_verdicts => :verdicts(verdicts.all(user, db))
+    :latest_verdicts => :verdicts(verdicts.latest(user, db))
+    :my_registrations => :registrations(registrations.mine(user, db))
+  }
+}
+
+// The mutations that name a row which may be someone else's.
+pub type Change =
+  | vote(number: Int, stronger: Int)
+  | update(id: Text, edited: Edit<Illusion>)
+  | withdraw(Seen<registrations.Registration>)
+
+// allow(lost-edit): only the reply matters.
+fn dry_run(change: Change, db: State, edit tx: Tx) -> Illusion? {
+  var scratch = copy db
+  match change {
+    :vote(number, stronger) => voting.vote(edit scratch, edit tx, number, stronger)
+    :update(id, edited) => return registrations.update(edit scratch, edit tx, id, edited)
+    :withdraw(seen) => registrations.withdraw(edit scratch, edit tx, seen)
+  }
+
+  none
+}
+
+type Outcome<T, E> = replied(T) | refused(E)
+
+fn outcome<T, E>(call: fn() -> T fails E) -> Outcome<T, E> {
+  :replied(call() catch refusal { return :refused(refusal) })
+}
+
+// ## Votes
+
+// Which way someone else voted makes no difference to any query, whether or not it's decided.
+pub fn vote_changes_no_reply(
+  edit db: State,
+  query: Query,
+  user: User,
+  number: Int,
+  voter_id: Text,
+  stronger: Int,
+) -> ProofOnly<Bool> fails nothing {
+  claim result
+
+  if voter_id == user.id or not db.ballots.has((number, voter_id)) { return proof_only(true) }
+  before = outcome(() => reply_to(query, user, db))
+  db.ballots.put((number, voter_id), Private(voter_id, Ballot { stronger }))
+  after = outcome(() => reply_to(query, user, db))
+  proof_only(identical(before, after))
+}
+
+// Nor can a judge learn it from a refusal.
+pub fn vote_changes_no_refusal(
+  edit db: State,
+  edit tx: Tx,
+  change: Change,
+  number: Int,
+  voter_id: Text,
+  stronger: Int,
+) -> ProofOnly<Bool> fails nothing {
+  claim result
+
+  if voter_id == tx.user_id or not db.ballots.has((number, voter_id)) { return proof_only(true) }
+  before = outcome(() => dry_run(change, db, edit tx))
+  db.ballots.put((number, voter_id), Private(voter_id, Ballot { stronger }))
+  after = outcome(() => dry_run(change, db, edit tx))
+  proof_only(identical(before, after))
+}
+
+// A vote also goes into its verdict's score, but a verdict is shown the same for any score that
+// has the same winner.
+pub fn score_changes_no_verdict(
+  db: State,
+  who: Member,
+  pair: Comparison,
+  range: Range,
+  at: Moment,
+  one: VoteCount,
+  other: VoteCount,
+) -> ProofOnly<Bool> fails nothing {
+  claim result
+
+  if (one >= 2) != (other >= 2) { return proof_only(true) }
+  before = verdicts.shown(db, who, pair.number, Verdict(pair, one, range, at))
+  after = verdicts.shown(db, who, pair.number, Verdict(pair, other, range, at))
+  proof_only(identical(before, after))
+}
+
+// ## Registrations
+
+// That a classmate has registered something makes no difference to a student's queries.
+pub fn registration_changes_no_reply(
+  edit db: State,
+  query: Query,
+  user: User,
+  id: Text,
+  hidden: Private<Registration>,
+) -> ProofOnly<Bool> fails nothing {
+  claim result
+
+  // This query has a claim of its own, since a proof can't compare two walks of a changed table.
+  if query is :my_registrations { return proof_only(true) }
+  if not is_hidden_from(db, user.id, user.role, id, hidden) { return proof_only(true) }
+  before = outcome(() => reply_to(query, user, db))
+  db.registrations.put(id, hidden)
+  after = outcome(() => reply_to(query, user, db))
+  proof_only(identical(before, after))
+}
+
+// Nor can a student find one by trying to edit or withdraw it.
+pub fn registration_changes_no_refusal(
+  edit db: State,
+  edit tx: Tx,
+  change: Change,
+  id: Text,
+  hidden: Private<Registration>,
+) -> ProofOnly<Bool> fails nothing {
+  claim result
+
+  if not is_hidden_from(db, tx.user_id, tx.role, id, hidden) { return proof_only(true) }
+  before = outcome(() => dry_run(change, db, edit tx))
+  db.registrations.put(id, hidden)
+  after = outcome(() => dry_run(change, db, edit tx))
+  proof_only(identical(before, after))
+}
+
+// Whether saving `row` under `id` only adds or edits something that this user may not see.
+fn is_hidden_from(db: State, user_id: Str, rank: Int, id: Str, row: Private<Registration>) -> Bool {
+  rank < Role.instructor.rank()
+    and row.owner != user_id
+    and db.registrations.get(id)?.owner != user_id
+}

@@ -25,6 +25,16 @@ pub data Overview {
 }
 
 export query overview(user: User, db: State) -> Overview {
+  // The rules are about what's saved, so this says that the class is sent just that.
+  claim if succeeds { result.ranking.map(it => it.number) == db.ladder.ranking }
+  claim if succeeds {
+    result.waiting.map(it => Comparison {
+      number: it.number,
+      newcomer: it.newcomer.number,
+      rival: it.rival.number,
+    }) == db.ladder.comparison()
+  }
+
   who = access.viewer(user)
   behind_newcomer = db.ladder.queue[min(1, db.ladder.queue.size)..]
   Overview {

@@ -40,6 +40,8 @@ pub fn all_shown(db: State, who: Member, rows: [(Int, state.Verdict)]) -> List<V
 }
 
 pub fn shown(db: State, who: Member, number: Int, saved: state.Verdict) -> Verdict {
+  claim (result.winner.number, result.loser.number) == (saved.winner(), saved.loser())
+
   Verdict {
     number,
     winner: side(db, saved.winner()),

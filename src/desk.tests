@@ -1,3 +1,4 @@
+import tasks
 import test_tabs { css }
 import server/scenarios { TestClient, becomes_true, wait }
 import ./account { joined }
@@ -54,6 +55,30 @@ test "a registration isn't admitted if it has changed since the instructor read 
     expect teacher.send(admitting) == 1
     expect teacher.send(admitting) fails e and e.message.contains("already been admitted")
     expect ann.send(editing) fails e and e.message.contains("already been admitted")
+  })
+}
+
+test "an edit that races its admission never gets unread words into the contest" {
+  play(() => {
+    (teacher, ann) = (instructor(), student("ann"))
+    seen = register_as(ann, "Spiral")
+    edited = calls.Edit.of(seen.illusion, Illusion { title: "Rude" })
+    racing = [
+      teacher.new_call(Server.desk.admit(Seen.of(seen))),
+      ann.new_call(Server.registrations.update(seen.id, edited)),
+    ]
+
+    simulate(only: [], () => {
+      replies = tasks.map_index(2, i => racing[i].send())
+      registered = ann.send(Server.registrations.mine()).map(it => Text(it.illusion.title))
+      if replies[0].status() == 200 {
+        expect replies[1].contains("already been admitted")
+        expect ranked_titles(ann) == ["Spiral"] and registered.is_empty()
+      } else {
+        expect replies[0].contains("changed_elsewhere") and replies[1].status() == 200
+        expect ranked_titles(ann).is_empty() and registered == ["Rude"]
+      }
+    })
   })
 }
 

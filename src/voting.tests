@@ -5,6 +5,7 @@ import ./contest { Waiting }
 import ./desk { enter }
 import ./main { play }
 import ./people { instructor, student }
+import ./verdicts
 
 with scenarios
 
@@ -110,6 +111,42 @@ test "four classmates vote at once, and exactly three are counted" {
       refused = replies.find_where(reply => reply.status() != 200) else panic("one was")
       expect ranked_titles(class.ann)[0] == if refused % 2 == 0 { "Grid" } else { "Spiral" }
       expect waiting_for(class.ann).votes == 0
+    })
+  })
+}
+
+test "a student who votes both ways at once is counted once" {
+  play(() => {
+    class = class_at_first_comparison()
+    cy = class.judges[0]
+    simulate(only: [], () => {
+      replies = tasks.map_index(2, i => cy.post_call(Server.voting.vote(1, 1 + i)))
+      counted = replies.find_where(reply => reply.status() == 200) else panic("one has to be")
+      expect replies[1 - counted].contains("already voted")
+      waiting = waiting_for(cy)
+      expect waiting.votes == 1 and waiting.turn == :voted(1 + counted)
+    })
+  })
+}
+
+test "the deciding vote races its rival being taken out, and never counts for the next pair" {
+  play(() => {
+    class = class_at_first_comparison()
+    _ = enter(class.teacher, class.ann, "Rails")
+    for judge in class.judges[..2] { judge.send(Server.voting.vote(1, 2)) }
+    racing = [
+      class.judges[2].new_call(Server.voting.vote(1, 2)),
+      class.teacher.new_call(Server.desk.take_out(1)),
+    ]
+
+    simulate(only: [], () => {
+      replies = tasks.map_index(2, i => racing[i].send())
+      was_counted = replies[0].status() == 200
+      expect was_counted or replies[0].contains("called off")
+      expect replies[1].status() == 200
+      expect class.ann.send(Server.verdicts.all()).size == if was_counted { 1 } else { 0 }
+      next = waiting_for(class.ann)
+      expect (next.newcomer.title, next.rival.title, next.votes) == ("Rails", "Grid", 0)
     })
   })
 }

@@ -8,12 +8,12 @@
 - **What if a paper is lost, or turns out to be copied?** The brief doesn't say, and a missing paper would stop the contest. So the instructor can take any entry out, for good.
 
 ## Rules that must always hold
-1. Nobody votes on a comparison that involves their own work.
+1. Nobody votes on a comparison that involves their own work. An entry is the work of the student who registered it.
 2. A vote on a comparison that's already decided is refused. So is one on any other but the comparison now waiting.
 3. Only students vote, each at most once on a comparison and in their own name. A vote is never changed or taken back.
 4. A comparison is decided by exactly three votes, and its verdict is what most of them said. A verdict is never changed.
 5. One entry is placed at a time, and it's always compared with one that's already ranked.
-6. Each verdict halves the range of places that are still possible. The newcomer slots in when one is left.
+6. Each verdict halves the range of places that are still possible. Nothing else narrows it, apart from taking out an entry that's inside it. The newcomer slots in when one is left.
 7. Placing a newcomer never changes the order of the others. Nor does anything else.
 8. An entry's place agrees with every verdict that it received, as a newcomer or as a rival.
 9. Only an instructor admits an entry, takes one out, or pauses the judging. An admitted entry's title, viewing note and maker never change.

@@ -14,29 +14,44 @@ Open http://127.0.0.1:8081 and sign in with those, as the instructor. Students c
     stet accept            # records the saved types, after they change
 
 ## What's proved, and what's only tested
-**Proved for every mutation,** trusting Stet's store and its sign-in:
-- No account's vote is saved on a comparison that involves that account's work.
-- A vote is saved only for the comparison that's waiting, so never for one that's decided, and not during a pause.
-- Only students vote, once each on a comparison, in their own name. A vote is never changed.
-- A comparison gets its verdict at its third vote and no sooner, and the verdict is never changed.
-- Two ranked entries never change their order.
-- Whenever a verdict's two entries are both ranked, its winner is above its loser.
-- Only an instructor admits an entry or pauses the judging, and an admitted entry's title, note and maker never change.
+The numbers are those of the rules in NOTES.md. Every proof trusts Stet's store and its sign-in, and knows people only by their accounts. That nobody has two is up to the instructor who lets them in.
 
-**Proved of the functions that decide.** That the exports call them rightly is only tested.
-- A verdict halves the newcomer's range, rounding up or down, and the newcomer is ranked just when one place is left. No entry is lost or ranked twice, and a comparison is waiting whenever an entry is.
-- A student who made neither entry and hasn't voted is offered a vote, unless the judging is paused.
-- Outside the rules, only three functions can look inside a registration or a ballot. They give a registration to its maker or an instructor, a vote to its voter, and a tally only once three votes are in.
+**Proved for every mutation,** including any that's added later:
+- (1, 10) A registration's title and note are written only by its maker. An entry has the maker, title and note of the registration that it replaces, and every number in the ranking or the queue has an entry.
+- (1) No vote is saved on a comparison that involves the voter's work. A new pair always gets a new comparison with no votes, so none carry over.
+- (2) A vote is saved only for the comparison that's waiting, so never for one that's decided, and not during a pause.
+- (3) Only students vote, once each on a comparison, in their own name. A vote is never changed.
+- (4) A comparison gets its verdict at its third vote and no sooner. The winner is the entry that most of those votes chose, the verdict records the range as it stood, and it's never changed.
+- (5) Only the first entry in the queue is compared, and with one that's ranked. The queue stays in the order of admission.
+- (6) A verdict halves the newcomer's range once, rounding up or down, and the newcomer slots in just when one place is left. Without a verdict, no change puts one entry above another, even an instructor's.
+- (7) Two ranked entries never change their order.
+- (8) Whenever a verdict's two entries are both ranked, its winner is above its loser.
+- (9) Only an instructor admits an entry, takes one out or pauses the judging. An entry that's taken out never comes back, and an admitted entry's title, note and maker never change.
 
-**Checked on every change, and not proved:** a verdict's score is a true count of its votes, only its maker writes a registration, and only an instructor takes an entry out.
+Those about the whole record are proved to be true of a new contest, and to stay true. Of data that another build saved, a start checks only that every number has an entry, and that the ranking agrees with every verdict.
 
-**Only tested:** everything that the screens show, the wording of refusals, unique titles, and that no reply gives away a registration or which way a vote went. So are simultaneous votes, lost replies, crashes and restarts. test/full_class.py places 100 entries on the built server, with eight students voting at once.
+**Proved of today's exports:**
+- A vote is refused just when rules 1 to 3 or a pause forbid it, or it names neither entry. Otherwise it's saved as it was cast.
+- A student who made neither entry and hasn't voted is offered a vote, unless the judging is paused. That's proved of the function that decides, and passing its answer on is only tested.
+- The contest screen is sent the saved ranking and the waiting pair, by their exhibit numbers.
+- (11) Changing the way that someone else voted makes no difference to the reply to any query that a student can call, or to a vote. A verdict is sent with its saved winner, and looks the same whether it was 3–0 or 2–1.
+- (10) A classmate's registration makes no difference to the reply to a student's queries, edits or withdrawals. For their own list, what's proved is that it has their registrations and no others.
 
-Votes are private on the screens, and not on the disk, so whoever runs the server could read them.
+The last two cover the calls that src/privacy.stet lists, and say nothing of how long a reply takes. For all the rest, the compiler checks that only three functions outside the rules can open a registration or a ballot, that only a vote can ask for a tally, and that a verdict's score can't be read outside the saved state's own module.
+
+**Checked on every change, and not proved:** only an instructor sets someone else's name.
+
+**Only tested:**
+- Everything that the screens show, the wording of refusals, unique titles, and that a fair registration or admission is accepted.
+- That the instructor's desk, class list and spreadsheet don't give away which way a vote went, that a student can't tell who else judged, and that registering doesn't give away a classmate's registration.
+- Simultaneous calls, lost replies, crashes and restarts. src/model.tests compares the server with a plain model on generated actions, and test/full_class.py places 100 entries on the built server, with eight students voting at once.
+
+Votes are private on the screens, and not on the disk, so whoever runs the server could read them. And a judge who was outvoted knows that the other two chose the winner, as NOTES.md explains.
 
 ## Where things are
 - src/ladder.stet is the ranking and its binary search. Start there.
 - src/state.stet is what's saved, src/rules.stet is what every change has to obey, and src/access.stet is who may see and do what.
+- src/narrowing.stet and src/promises.stet have more of those rules, and src/privacy.stet proves that replies keep secrets.
 - The other files in src/ export what the screens in site/src/ call. Each one's tests are beside it.
 
 The page uses Stet's look, data_table, dialog, menus, toasts, relative_time, avatar and icons. The ranking is a plain list and not a data_table, since it has one true order and the newcomer's range is drawn between its rows. Nor is it sortable, since nobody may reorder it by hand. There are no uploads, since judges are meant to look at the paper, and this toolchain can't strip the location from a photo.

@@ -192,6 +192,7 @@ fn may_change_registration(
 // Whether this change removes a registration that has the entry's maker, title and note.
 fn uses_up_its_registration(before: State, after: State, entry: Entry) -> Bool {
   change_in_count = after.registrations.total_change(before.registrations, stored => {
+    // This is none if the registration is someone else's.
     registered = stored.read(private_rows.read_as(entry.maker_id))?.illusion
     if registered == entry.illusion { 1 } else { 0 }
   })
@@ -214,6 +215,7 @@ fn State.has_true_score(self, number: Int, verdict: Verdict) -> Bool {
     == points(x, verdict.newcomer) + points(y, verdict.newcomer) + points(z, verdict.newcomer)
 }
 
+// This is 1 for a vote for the entry, and otherwise 0.
 fn points(ballot: Private<Ballot>?, entry: Int) -> Int {
   stored = ballot else return 0
   if stored.read(private_rows.read_as(stored.owner))?.stronger == entry { 1 } else { 0 }

@@ -1,6 +1,7 @@
 // The ranking, and the binary search that places one newcomer at a time in it. An entry is known
 // here only by its exhibit number, and a position counts from 0, which is the strongest.
 import server/store
+import ./narrowing
 
 pub data Comparison { number: Int, newcomer: Int, rival: Int }
 
@@ -101,6 +102,7 @@ pub spec fn Ladder.follows_from(self, earlier: Ladder) -> Bool {
 // Adds an entry to the end of the queue, and returns its exhibit number.
 pub fn Ladder.admit(edit self) -> Int {
   claim @follows_from(old self)
+  claim narrowing.assumes_nothing(old self, self)
   claim result == @last_entry and result == old @last_entry + 1
   claim every entry: Int { @has(entry) == ((old self).has(entry) or entry == result) }
   claim @queue.is_empty() or @comparison() is not none
@@ -146,6 +148,7 @@ pub fn Ladder.decide(edit self, newcomer_won: Bool) {
 // Removes an entry for good. The newcomer keeps all that its verdicts have shown.
 pub fn Ladder.take_out(edit self, entry: Int) {
   claim @follows_from(old self)
+  claim narrowing.assumes_nothing(old self, self)
   claim every other: Int { @has(other) == ((old self).has(other) and other != entry) }
   claim @queue.is_empty() or @comparison() is not none
 

@@ -1,6 +1,7 @@
 import test_tabs { css }
 import server/scenarios { TestClient, anonymous, kill, start }
 import ./account { joined }
+import ./desk { enter }
 import ./main { play }
 import ./people { instructor, student }
 
@@ -90,5 +91,43 @@ test "nobody but its maker can edit or withdraw a registration" {
     expect teacher.send(editing) fails e and e.kind is :forbidden
     expect teacher.send(withdrawing) fails e and e.kind is :forbidden
     expect ann.send(Server.registrations.mine()) == [seen]
+  })
+}
+
+test "a title that looks just like another entry's is refused" {
+  play(() => {
+    (teacher, ann, bo) = (instructor(), student("ann"), student("bo"))
+    twins: List<Title> = [
+      "Café  Wall",
+      "Café\u{a0}Wall",
+      "Café\nWall",
+      "Café Wall\u{200b}",
+      "Ca\u{ad}fé Wall",
+    ]
+    early = register_as(bo, twins[0])
+    _ = enter(teacher, ann, "Café Wall")
+    expect teacher.send(Server.desk.admit(Seen.of(early))) fails e
+      and e.message.contains("already has that title")
+    for title in twins {
+      registering = Server.registrations.register(Illusion { title })
+      editing = Server.registrations.update(early.id, Edit.of(early.illusion, Illusion { title }))
+      expect bo.send(registering) fails e and e.message == "Another entry already has that title."
+      expect bo.send(editing) fails e and e.message == "Another entry already has that title."
+    }
+  })
+}
+
+test "a title that can't be seen, or that turns the text after it around, is refused" {
+  play(() => {
+    ann = student("ann")
+    titles: List<Title> = ["\u{ad}", "\u{200e}", "\u{3164}", "\u{2800}", "\u{7}", "\u{202e}larips"]
+    for title in titles {
+      expect ann.send(Server.registrations.register(Illusion { title })) fails e
+        and e.field == "title"
+    }
+
+    // Emoji and Persian need their invisible joiners, so those are kept.
+    fair: List<Title> = ["❤\u{fe0f}", "👩\u{200d}🎨", "خطای\u{200c}دید"]
+    for title in fair { expect register_as(ann, title).illusion.title == title }
   })
 }

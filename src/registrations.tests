@@ -131,3 +131,70 @@ test "a title that can't be seen, or that turns the text after it around, is ref
     for title in fair { expect register_as(ann, title).illusion.title == title }
   })
 }
+
+// What a reader sees of a title. There are few of these, so that two titles often match.
+table Glyph | shown: Str {
+  plain     | "a"
+  accented  | "é"
+  gap       | " "
+}
+
+// A glyph, and one of the many ways to type it that all read the same.
+data Stroke { glyph: Glyph, is_capital: Bool, is_decomposed: Bool, blank: u8, hidden: u16? }
+type Strokes = List<Stroke> where it.size <= 4
+
+// This picks from Unicode's own lists, and not from the code's idea of what can't be seen.
+fn char_with(property: Str, choice: Int) -> Char {
+  ranges = unicode.property_ranges(property) else panic("Unicode has that property")
+  (first, last) = (ranges[choice * 2 % ranges.size], ranges[choice * 2 % ranges.size + 1])
+  Char(first + choice / ranges.size % (last - first + 1))
+}
+
+fn as_typed(strokes: [Stroke]) -> Text {
+  var title = ""
+  for stroke in strokes {
+    cased = if stroke.is_capital {
+      unicode.upper(stroke.glyph.shown)
+    } else {
+      Text(stroke.glyph.shown)
+    }
+
+    if stroke.glyph is :gap {
+      title.push_char(char_with("White_Space", stroke.blank))
+    } else {
+      title.add(if stroke.is_decomposed { unicode.nfd(cased) } else { cased })
+    }
+
+    if stroke.hidden is some(choice) {
+      title.push_char(char_with("Default_Ignorable_Code_Point", choice))
+    }
+  }
+
+  title
+}
+
+fn as_read(strokes: [Stroke]) -> Text {
+  letters = strokes.map(stroke => stroke.glyph.shown).join("")
+  letters.words().list().join(" ")
+}
+
+test "a title is accepted just when it can be read, and reads like no other in the contest" (
+  admitted: Strokes,
+  wanted: Strokes,
+) {
+  var db = State {}
+  if Title.of(as_typed(admitted)) is some(title) {
+    db.entries.insert(db.ladder.admit(), state.Entry {
+      illusion: Illusion { title },
+      maker_id: "ann",
+    })
+  }
+
+  title = Title.of(as_typed(wanted)) else return
+  is_overridden = title.contains("\u{202d}") or title.contains("\u{202e}")
+  if as_read(wanted).is_empty() or as_read(wanted) == as_read(admitted) or is_overridden {
+    expect checked(db, Illusion { title }) fails e and e.field == "title"
+  } else {
+    _ = checked(db, Illusion { title })
+  }
+}

@@ -1,12 +1,12 @@
 // Admitted entries, as the whole class sees them.
 import calls
-import unicode
 import server/backend { User }
 import ./access
 import ./access { Member }
 import ./account
 import ./ladder { Ladder }
 import ./state { State }
+import ./titles
 import ./verdicts
 import ./verdicts { Verdict }
 
@@ -47,9 +47,9 @@ fn standing(current: Ladder, number: Int) -> Standing {
 
 // Judges find a paper by its title, so no two in the contest may share one.
 pub fn is_title_taken(db: State, title: Str) -> Bool {
-  wanted = unicode.name_key(title)
+  wanted = titles.key_of(title)
   in_contest = db.ladder.ranking + db.ladder.queue
-  in_contest.any(number => unicode.name_key(db.entry(number).illusion.title) == wanted)
+  in_contest.any(number => titles.key_of(db.entry(number).illusion.title) == wanted)
 }
 
 export query mine(user: User, db: State) -> List<OwnExhibit> {

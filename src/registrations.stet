@@ -6,6 +6,7 @@ import server/private_rows { Private }
 import ./access
 import ./exhibits
 import ./state { State, Title, ViewingNote }
+import ./titles
 
 pub type Illusion = state.Illusion
 
@@ -73,10 +74,14 @@ export mutation withdraw(edit db: State, edit tx: Tx, seen: Seen<Registration>) 
   db.registrations.remove(id)
 }
 
-// Returns it as it should be saved, or fails if its title is taken.
+// Returns it as it should be saved, or fails if its title is unreadable or taken.
 fn checked(db: State, typed: Illusion) -> Illusion {
   title = Title.of(unicode.trim(typed.title)) else panic("trimming only removes blanks")
   note = ViewingNote.of(unicode.trim(typed.note)) else panic("trimming never lengthens a text")
+  if not titles.is_readable(title) {
+    fail calls.invalid("That title has hidden characters, so type it afresh.", field: "title")
+  }
+
   if exhibits.is_title_taken(db, title) {
     fail calls.invalid("Another entry already has that title.", field: "title")
   }

@@ -1,9 +1,10 @@
 import calls { Edit }
 import server/scenarios
-import ./account
-import ./contest { class_with_four_ranked }
+import ./account { UserName }
+import ./contest { class_with_four_ranked, decide_for }
 import ./desk { enter }
 import ./main { play }
+import ./voting { class_at_first_comparison }
 
 test "the instructor downloads the ranking, without entries that aren't placed yet" with scenarios {
   play(() => {
@@ -21,5 +22,24 @@ test "the spreadsheet says who won, even if a classmate has taken their name" wi
     _ = class.ann.send(Server.account.rename(Edit.of("ann", "bo")))
     lines = class.teacher.get("/ranking.csv").body.lines()
     expect lines[1].contains("bo@example.com") and lines[4].contains("ann@example.com")
+  })
+}
+
+test "each row has its maker's address, whatever the makers call themselves" (
+  anns_name: UserName,
+  bos_name: UserName,
+) with scenarios {
+  set_time_limit(2m)
+  play(() => {
+    class = class_at_first_comparison()
+    decide_for(class, "Grid")
+    _ = class.ann.send(Server.account.rename(Edit.of("ann", anns_name)))
+    _ = class.bo.send(Server.account.rename(Edit.of("bo", bos_name)))
+    var sheet = csv.named_reader(class.teacher.get("/ranking.csv").body, ',')
+    for (title, email) in [("Grid", "bo@example.com"), ("Spiral", "ann@example.com")] {
+      expect sheet.next() and sheet.get("Title") == title and sheet.get("Email") == email
+    }
+
+    expect not sheet.next()
   })
 }

@@ -39,4 +39,5 @@
 - Taking an entry out keeps its verdicts on record. If that changes which two entries are to be compared, the waiting comparison is called off, and its votes decide nothing.
 - While the judging is paused, votes are refused, and those already cast are kept.
 - A vote that was cast stays counted if its voter is later disabled.
+- Anyone can change their name, even to a classmate's, and their entries show the new one. So the instructor's spreadsheet has each maker's address too.
 - A verdict shows who won, and never its score.

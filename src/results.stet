@@ -1,4 +1,5 @@
-// The ranking as a spreadsheet, for the instructor's gradebook.
+// The ranking as a spreadsheet, for the instructor's gradebook. Each row has its maker's address,
+// since anyone can change their name to a classmate's.
 import csv
 import server/backend { Request, Staff }
 import server/http
@@ -6,15 +7,17 @@ import server/sheets
 import ./account
 import ./state { database }
 
-pub fn download(_: Staff, request: Request) -> http.Response {
-  database.read(request, db => {
-    var sheet = csv.Writer.for_people(',', [:general, :words, :words])
-    sheet.write_row(["Place", "Title", "Maker"])
-    for position, number in db.ladder.ranking {
-      entry = db.entry(number)
-      sheet.write_row(["{position + 1}", entry.illusion.title, account.name_of(db, entry.maker_id)])
-    }
+pub fn download(_: Staff, _: Request) -> http.Response {
+  db = database.state()
+  var sheet = csv.Writer.for_people(',', [:general, :words, :words, :words])
+  sheet.write_row(["Place", "Title", "Maker", "Email"])
+  for position, number in db.ladder.ranking {
+    entry = db.entry(number)
+    maker = database.members().get(entry.maker_id)
+      else panic("an account that has been used is never removed")
+    (name, email) = (account.name_of(db, maker.id), maker.name)
+    sheet.write_row(["{position + 1}", entry.illusion.title, name, email])
+  }
 
-    sheets.download("ranking.csv", sheet)
-  })
+  sheets.download("ranking.csv", sheet)
 }

@@ -4,14 +4,20 @@ import ./account { UserName }
 import ./contest { class_with_four_ranked, decide_for }
 import ./desk { enter }
 import ./main { play }
+import ./people { id_of }
 import ./voting { class_at_first_comparison }
 
 test "the instructor downloads the ranking, without entries that aren't placed yet" with scenarios {
   play(() => {
     class = class_with_four_ranked()
     _ = enter(class.teacher, class.ann, "Cube")
-    lines = class.teacher.get("/ranking.csv").body.lines()
-    expect lines[1..] == ["1,Grid,bo", "2,Dots,bo", "3,Spiral,ann", "4,Rails,ann"]
+    rows = csv.rows(class.teacher.get("/ranking.csv").body, ',')
+    expect rows[1..].map(cells => cells.join("|")) == [
+      "1|Grid|bo|bo@example.com",
+      "2|Dots|bo|bo@example.com",
+      "3|Spiral|ann|ann@example.com",
+      "4|Rails|ann|ann@example.com",
+    ]
     expect class.ann.get("/ranking.csv").status() == 403
   })
 }
@@ -20,6 +26,9 @@ test "the spreadsheet says who won, even if a classmate has taken their name" wi
   play(() => {
     class = class_with_four_ranked()
     _ = class.ann.send(Server.account.rename(Edit.of("ann", "bo")))
+
+    // A maker who has left is still credited.
+    class.teacher.send(Server.people.set_disabled(id_of(class.teacher, "bo"), true))
     lines = class.teacher.get("/ranking.csv").body.lines()
     expect lines[1].contains("bo@example.com") and lines[4].contains("ann@example.com")
   })

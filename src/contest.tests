@@ -150,3 +150,21 @@ test "after a loss, the ranking marks only the stretch below the winner" with te
       == ["Cube beat Vase", "Dots beat Cube", "Cube beat Spiral", "Grid beat Dots"]
   })
 }
+
+test "a tab that's behind another says when a vote is needed, and when it no longer is"
+    with test_tabs {
+  play(() => {
+    class = class_at_first_comparison()
+    _ = enter(class.teacher, class.ann, "Rails")
+    tab = class.bo.open_tab("/")
+    tab.hide()
+    wait(5m)
+    expect tab.title() == "Strongest Illusion Contest"
+
+    // Rails now meets Spiral, and Bo made neither.
+    decide_for(class, "Grid")
+    expect becomes_true(20s, () => tab.title() == "Your vote is needed")
+    decide_for(class, "Spiral")
+    expect becomes_true(20s, () => tab.title() == "Strongest Illusion Contest")
+  })
+}

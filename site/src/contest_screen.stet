@@ -1,4 +1,5 @@
 // The first screen, which has the comparison that's waiting and the ranking.
+import tab
 import ../../src/account
 import ../../src/contest
 import ../../src/exhibits { Exhibit }
@@ -16,6 +17,16 @@ view ContestScreen() at "/" in Shell {
   live overview = await Server.contest.overview()
   live latest = await Server.verdicts.latest()
   var choice: Choice? = none
+
+  // The layout's `follow_changes` rests while the tab is hidden, which is when the title matters.
+  task refresh_while_hidden {
+    run while not tab.visible
+
+    loop {
+      await sleep(15s)
+      Server.refresh()
+    }
+  }
 
   // Someone who has left this open in another tab can see that they're needed.
   if @overview.waiting?.turn == :may_vote { <title>"Your vote is needed"</title> }

@@ -92,3 +92,17 @@ test "someone changes their name, and signs out" with scenarios, test_tabs {
     expect tab.is_visible("Welcome back")
   })
 }
+
+test "a stranger who has only signed up can't make the server save without limit" with scenarios {
+  play(() => {
+    (mal, ann, began) = (joined("mal"), joined("ann"), Clock.now())
+    renaming = Server.account.rename(Edit.of("mal", "mal"))
+    statuses = List.filled_by(600, _ => mal.post_call(renaming).status())
+    seconds = (Clock.now() - began).ms().ceil_div(1000)
+    expect Set.of(statuses).size == 2 and statuses.has(429)
+    expect 250 <= statuses.count(status => status == 200) <= 250 + 50 * seconds
+
+    // Nobody else is held up.
+    expect ann.send(Server.account.rename(Edit.of("ann", "Ann Ames"))) == "Ann Ames"
+  })
+}

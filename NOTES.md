@@ -41,4 +41,5 @@
 - The contest screen's title says when the reader's vote is needed. In a tab that's behind another, that takes up to 15 seconds, or longer if the browser slows the tab down.
 - A vote that was cast stays counted if its voter is later disabled.
 - Anyone can change their name, even to a classmate's, and their entries show the new one. So the instructor's spreadsheet has each maker's address too.
+- An account can make 250 calls at once, and then 50 a second, which is far more than a person can. Any more are refused.
 - A verdict shows who won, and never its score.

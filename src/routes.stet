@@ -15,10 +15,12 @@ import ./state { database }
 import ./verdicts
 import ./voting
 
-// To keep one user from filling the server, add `calls_per_tenant` (`stet doc OVERLOAD`).
 pub fn config() -> http.Config {
   http.Config {
     logged_params: ["id"],  // The log shows each mutation's id, so it mustn't be a secret.
+
+    // Anyone can get an account, and each save is logged. This allows bursts of five times as many.
+    calls_per_tenant_per_second: 50,
   }
 }
 

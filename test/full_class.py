@@ -18,6 +18,7 @@ from concurrent.futures import ThreadPoolExecutor
 
 STUDENTS = 8
 ENTRIES = 100
+SECONDS_PER_CALL = 1 / 50  # the fastest that the server lets one account keep going
 PASSWORD = "a-long-password"
 URL = os.environ["URL"]
 LOG = "server.log"
@@ -83,8 +84,8 @@ def judge(student, deadline):
     counted = 0
     while waiting := student.call("contest/overview").get("waiting"):
         assert time.monotonic() < deadline, "the contest is stuck"
+        time.sleep(SECONDS_PER_CALL)
         if waiting["turn"] != "may_vote":
-            time.sleep(0.01)
             continue
         stronger = max(waiting["newcomer"], waiting["rival"], key=lambda exhibit: exhibit["title"])
         try:
@@ -92,6 +93,7 @@ def judge(student, deadline):
             counted += 1
         except Refused as refusal:
             assert "already been decided" in str(refusal), refusal
+        time.sleep(SECONDS_PER_CALL)
     return counted
 
 

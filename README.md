@@ -37,7 +37,7 @@ Those about the whole record are proved to be true of a new contest, and to stay
 - (11) Changing the way that someone else voted makes no difference to the reply to any query that a student can call, or to a vote. The function that turns a saved verdict into a reply names its winner, and gives the same reply for 3–0 as for 2–1. That the two together hide a vote from start to finish is tested.
 - (10) A classmate's registration makes no difference to the reply to a student's queries, edits or withdrawals. For their own list, what's proved is that it has their registrations and no others.
 
-The last two cover the calls that src/privacy.stet lists, and say nothing of how long a reply takes. For all the rest, the compiler checks that only three functions outside the rules can open a registration or a ballot, that only a vote can ask for a tally, and that a verdict's score can't be read outside the saved state's own module.
+The last two cover the calls that src/privacy.stet lists, and say nothing of how long a reply takes. For all the rest, the compiler checks that only three functions outside the rules can open a registration or a ballot, that only a vote can ask for a tally, and that a verdict's score is a private field. Only the mutations that save those rows can make one, so other code can't build a guess and compare it. Any code can still see who voted, and whether two saved rows are equal.
 
 **Checked on every change, and not proved:** only an instructor sets someone else's name.
 

@@ -13,8 +13,10 @@ import server/http
 import server/private_rows
 import server/saved_state
 import ./access
+import ./desk
 import ./people
 import ./privacy  // so that it's proved
+import ./registrations
 import ./routes
 import ./state { database }
 import ./voting
@@ -29,6 +31,20 @@ claim never uses private_rows.read_as except [
 
 // A tally is a score, so no query may ask for one.
 claim never uses access.final_tally except [voting.vote]
+
+// `==` can test a guess at a private row or a score, and a ballot has only two possible values. So
+// only the mutations that save them can make one.
+claim never uses private_rows.Private.new except [
+  registrations.register,
+  registrations.update,
+  desk.send_back,
+  voting.vote,
+]
+
+claim never uses state.Verdict.new except [voting.vote]
+
+// Any query can search an index.
+claim never uses private_rows.Private.read_for_index
 
 fn main() {
   system.private_file_modes()  // so that this machine's other users can't read what it saves

@@ -149,6 +149,11 @@ pub State is saved_state.Stored {
     kept_renumbered = tx.keeps_rule("a new comparison gets a new number", renumbered)
     proved require kept_renumbered
 
+    // Otherwise its votes would be thrown away, and its judges could vote again the other way.
+    stays_open = not is_restarted(waiting, after.ladder.comparison())
+    kept_stays_open = tx.keeps_rule("a comparison keeps its votes while its pair stays", stays_open)
+    proved require kept_stays_open
+
     // These are in promises.stet. The tests that break a rule on purpose skip them.
     if not tx.skips_proof {
       proved require if before.has_every_entry() { after.has_every_entry() }
@@ -225,6 +230,15 @@ fn points(ballot: Private<Ballot>?, entry: Int) -> Int {
 fn verdict_on_waiting(before: State, after: State) -> Verdict? {
   waiting = try before.ladder.comparison()
   if before.verdicts.has(waiting.number) { none } else { after.verdicts.get(waiting.number) }
+}
+
+// Whether these are the same pair under two numbers.
+fn is_restarted(before: Comparison?, after: Comparison?) -> Bool {
+  before is some(was)
+    and after is some(now)
+    and now.newcomer == was.newcomer
+    and now.rival == was.rival
+    and now.number != was.number
 }
 
 fn halves(verdict: Verdict, before: Ladder, after: Ladder) -> Bool {

@@ -261,6 +261,17 @@ test "the votes on a comparison that's called off can't pass to the next one" {
   expect broken == if step == 1 { "" } else { "a new comparison gets a new number" }
 }
 
+test "a comparison can't be started again, which would throw its votes away" {
+  before = seven_ranked()
+  step = each(0, 1)
+  broken = broken_rule(before, "prof", instructor, db => {
+    number = before.ladder.last_comparison + step
+    db.ladder = forged([1, 2, 3, 4, 5, 6, 7], [8], 0, 7, last_comparison: number)
+  })
+
+  expect broken == if step == 0 { "" } else { "a comparison keeps its votes while its pair stays" }
+}
+
 test "a comparison's number isn't handed back while nothing is waiting" {
   broken = broken_by_instructor(db => { db.ladder = forged([1], [], 0, 1, last_comparison: 0) })
   expect broken == "a new comparison gets a new number"

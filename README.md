@@ -32,7 +32,7 @@ Those about the whole record are proved to be true of a new contest, and to stay
 
 **Proved of today's exports:**
 - A vote is refused just when rules 1 to 3 or a pause forbid it, or it names neither entry. Otherwise it's saved as it was cast.
-- A student who made neither entry and hasn't voted is offered a vote, unless the judging is paused. That's proved of the function that decides, and passing its answer on is only tested.
+- A student who made neither entry and hasn't voted is offered a vote, unless the judging is paused. That's proved of the contest screen's reply. That nobody else is offered one is only tested, though their vote would be refused.
 - The contest screen is sent the saved ranking and the waiting pair, by their exhibit numbers.
 - (11) Changing the way that someone else voted makes no difference to the reply to any query that a student can call, or to a vote. The function that turns a saved verdict into a reply names its winner, and gives the same reply for 3–0 as for 2–1. That the two together hide a vote from start to finish is tested.
 - (10) A classmate's registration makes no difference to the reply to a student's queries, edits or withdrawals. For their own list, what's proved is that it has their registrations and no others.

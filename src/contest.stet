@@ -6,6 +6,7 @@ import ./exhibits
 import ./exhibits { Exhibit }
 import ./ladder { Comparison, Range }
 import ./state { State }
+import ./voting
 
 // The comparison that's waiting. `votes` is how many are in, whichever way they went.
 pub data Waiting {
@@ -33,6 +34,13 @@ export query overview(user: User, db: State) -> Overview {
       newcomer: it.newcomer.number,
       rival: it.rival.number,
     }) == db.ladder.comparison()
+  }
+
+  // A reader whose vote the server would take is offered one.
+  claim if succeeds and result.waiting is some(it) {
+    if voting.is_fair_vote(db, user.id, user.role, it.number, it.newcomer.number) {
+      it.turn is :may_vote
+    }
   }
 
   who = access.viewer(user)

@@ -27,7 +27,7 @@ export mutation vote(edit db: State, edit tx: Tx, number: Int, stronger: Int) {
   }
 }
 
-spec fn is_fair_vote(db: State, voter_id: Text, rank: Int, number: Int, stronger: Int) -> Bool {
+pub spec fn is_fair_vote(db: State, voter_id: Text, rank: Int, number: Int, stronger: Int) -> Bool {
   db.ladder.comparison() is some(waiting)
     and waiting.number == number
     and db.verdicts.row(number) is none

@@ -7,7 +7,7 @@ import ./main { play }
 import ./people
 import ./reset
 import ./roles { Role }
-import ./voting
+import ./voting { class_at_first_comparison }
 
 // The settings in `play` add this account.
 pub fn instructor() -> TestClient { signed_in("admin") }
@@ -116,5 +116,23 @@ test "the class list counts each person's entries and votes" with scenarios, tes
       == ["ann", "bo", "cy", "di", "ed", "flo", "Instructor"]
     expect office.texts(css("td:nth-child(4)")) == ["3", "1", "0", "0", "0", "0", "0"]
     expect office.texts(css("td:nth-child(5)")) == ["0", "0", "4", "5", "4", "0", "0"]
+  })
+}
+
+test "an outvoted judge who becomes an instructor isn't shown who outvoted them"
+    with scenarios, test_tabs {
+  play(() => {
+    class = class_at_first_comparison()
+    for (judge, stronger) in [(0, 1), (1, 2), (3, 2)] {
+      class.judges[judge].send(Server.voting.vote(1, stronger))
+    }
+
+    class.teacher.send(Server.people.set_role(id_of(class.teacher, "cy"), :instructor))
+    office = class.judges[0].open_tab("/class")
+    expect office.texts(css("td:nth-child(1)")).size == 7
+    expect office.count(css("th", showing: "Votes cast")) == 0
+    expect class.teacher.open_tab("/class", browser: "first")
+        .count(css("th", showing: "Votes cast"))
+      == 1
   })
 }

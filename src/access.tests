@@ -4,7 +4,7 @@ import server/two_worlds
 import ./account { joined }
 import ./desk { enter }
 import ./main { play }
-import ./people { instructor, invited, student }
+import ./people { id_of, instructor, invited, student }
 import ./registrations { Illusion }
 import ./state { Title }
 import ./voting { class_at_first_comparison, ranked_titles, waiting_for }
@@ -120,6 +120,23 @@ test "a student can't tell who else judged a comparison" with scenarios {
     )
     di.send(Server.voting.vote(1, 1))
     ed.send(Server.voting.vote(1, 2))
+  })
+}
+
+test "nor can a judge who has since been made an instructor" with scenarios {
+  set_time_limit(5m)
+  two_worlds.run(play, worlds => {
+    class = class_at_first_comparison()
+    (cy, di, ed) = (copy class.judges[0], copy class.judges[1], copy class.judges[2])
+    di.send(Server.voting.vote(1, 1))
+    class.teacher.send(Server.people.set_role(id_of(class.teacher, "di"), :instructor))
+    ed.send(Server.voting.vote(1, 2))
+    _ = worlds.secretly_either(
+      owner: cy,
+      outsiders: [copy di],
+      () => cy.post_call(Server.voting.vote(1, 2)),
+      () => class.judges[3].post_call(Server.voting.vote(1, 2)),
+    )
   })
 }
 

@@ -1,7 +1,7 @@
 # Notes
 
 ## Open questions about the spec
-- **Should a verdict show its score?** The brief doesn't say. A score of 3–0 gives away all three votes to anyone who knows who judged, as the instructor does from the class list, and as everyone does in a class of five. That breaks rule 11, so the score is saved and never shown. One thing can't be hidden: a judge who was outvoted knows that the other two chose the winner. No screen tells a student who those were, but if only three were free to judge, they can work it out.
+- **Should a verdict show its score?** The brief doesn't say. A score of 3–0 gives away all three votes to anyone who knows who judged, as the instructor does from the class list, and as everyone does in a class of five. That breaks rule 11, so the score is saved and never shown. One thing can't be hidden: a judge who was outvoted knows that the other two chose the winner. No screen tells that judge who those were, even if they're later made an instructor. But they can work it out if only three were free to judge, or if an instructor who never voted tells them.
 - **Does a comparison end at two votes for one side, or at three votes?** The brief says that three classmates vote, so it always takes all three, and the majority wins.
 - **Does the instructor vote?** The brief says classmates, so no. A class therefore needs three students besides the two makers, or a comparison waits until more are let in. The instructor's desk says when that's so.
 - **Who is a classmate?** If anyone who signed up could vote, a student could vote for their own work from a second account. So the instructor lets each person into the class.
@@ -26,7 +26,7 @@
 | A visitor | The sign-in form | Creates an account, signs in, resets a password |
 | Someone waiting to be let in | Their own account | Changes their name and password |
 | A student | The ranking, the comparison now waiting, the queue, every verdict, and their own registrations and votes | Registers illusions, edits or withdraws them until they're admitted, and votes |
-| An instructor | What students see, every registration, and the class list with each person's address and number of votes | Lets people in, invites and disables them, gives roles, admits entries or sends them back, takes them out, pauses the judging, and downloads the ranking |
+| An instructor | What students see, every registration, and the class list with each person's address and, unless they once voted themselves, number of votes | Lets people in, invites and disables them, gives roles, admits entries or sends them back, takes them out, pauses the judging, and downloads the ranking |
 
 ## Other rules that a user would notice
 - An entry gets its exhibit letter (A to Z, and then AA) when it's admitted. Entries are placed in that order, and a letter is never used again.
@@ -42,4 +42,5 @@
 - A vote that was cast stays counted if its voter is later disabled.
 - Anyone can change their name, even to a classmate's, and their entries show the new one. So the instructor's spreadsheet has each maker's address too.
 - An account can make 250 calls at once, and then 50 a second, which is far more than a person can. Any more are refused.
+- An instructor who once voted as a student doesn't see anyone's number of votes, since that could tell them who outvoted them.
 - A verdict shows who won, and never its score.

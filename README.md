@@ -43,7 +43,7 @@ The last two cover the calls that src/privacy.stet lists, and say nothing of how
 
 **Only tested:**
 - Everything that the screens show, the wording of refusals, unique titles, and that a fair registration or admission is accepted.
-- That the instructor's desk, class list and spreadsheet don't give away which way a vote went, that a student can't tell who else judged, and that registering doesn't give away a classmate's registration.
+- That the instructor's desk, class list and spreadsheet don't give away which way a vote went, that a judge can't tell who else judged, even once they're an instructor, and that registering doesn't give away a classmate's registration.
 - Simultaneous calls, lost replies, crashes and restarts. src/model.tests compares the server with a plain model on generated actions, and test/full_class.py places 100 entries on the built server, with eight students voting at once.
 
 Votes are private on the screens, and not on the disk, so whoever runs the server could read them. And a judge who was outvoted knows that the other two chose the winner, as NOTES.md explains.

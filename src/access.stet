@@ -110,6 +110,13 @@ pub fn own_vote(db: State, who: Member, number: Int) -> Int? {
   stored.read(private_rows.read_as(who.id))?.stronger
 }
 
+// How many votes this person has cast. That's none for an instructor who once voted as a student,
+// since a judge who was outvoted would learn who had voted the other way.
+pub fn votes_cast(db: State, who: Member, voter_id: Str) -> Int? {
+  if who.role is not :instructor or db.ballots.count_by(it => it.voter, who.id) > 0 { return none }
+  db.ballots.count_by(it => it.voter, voter_id)
+}
+
 // How many voted for the newcomer. That's none until the whole panel has voted, so that no judge
 // can be swayed by an earlier one.
 pub fn final_tally(db: State, comparison: Comparison) -> VoteCount? {

@@ -5,9 +5,10 @@
 // read what's private to them. People choose their own passwords, by a link that's mailed to them.
 import calls
 import fields
-import server/backend { After, Staff, Tx }
+import server/backend { After, Staff, Tx, User }
 import server/members
 import server/password_reset
+import ./access
 import ./account
 import ./account { UserName }
 import ./account_mail
@@ -33,7 +34,7 @@ pub data Person {
   email: Text,
   role: Role,
   entries: Int,  // not counting any that were taken out
-  votes: Int,
+  votes: Int?,   // none if the reader may not know
   is_invited: Bool,
   is_disabled: Bool,
   may_change: Bool,
@@ -43,6 +44,7 @@ pub Person is fields.Fields
 
 export query list(staff: Staff) -> List<Person> {
   db = database.state()
+  who = access.viewer(User.of_staff(staff))
   database.members().list().items.map(member => Person {
     id: member.id,
     name: account.name_of(db, member.id),
@@ -52,7 +54,7 @@ export query list(staff: Staff) -> List<Person> {
       .all_with_key(it => it.maker, member.id)
       .keys()
       .count(it => db.ladder.has(it)),
-    votes: db.ballots.count_by(it => it.voter, member.id),
+    votes: access.votes_cast(db, who, member.id),
     is_invited: member.invited,
     is_disabled: member.disabled,
     may_change: member.id != staff.id,

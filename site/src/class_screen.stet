@@ -81,7 +81,12 @@ view Roster(people: List<Person>) {
     data_table.column("email", "Email"),
     data_table.column("role", "Role"),
     data_table.column("entries", "Entries", searchable: false),
-    data_table.column("votes", "Votes cast", searchable: false),
+    data_table.column(
+      "votes",
+      "Votes cast",
+      hidden: people.any(it => it.votes is none),
+      searchable: false,
+    ),
     data_table.actions_column("Actions"),
   ]
   live table = data_table.table(people, person => person.id, @columns, default_sort: "name")

@@ -4,7 +4,12 @@
 - **Should a verdict show its score?** The brief doesn't say. A score of 3–0 gives away all three votes to anyone who knows who judged, as the instructor does from the class list, and as everyone does in a class of five. That breaks rule 11, so the score is saved and never shown. One thing can't be hidden: a judge who was outvoted knows that the other two chose the winner. No screen tells that judge who those were, even if they're later made an instructor. But they can work it out if only three were free to judge, or if an instructor who never voted tells them.
 - **Does a comparison end at two votes for one side, or at three votes?** The brief says that three classmates vote, so it always takes all three, and the majority wins.
 - **Does the instructor vote?** The brief says classmates, so no. A class therefore needs three students besides the two makers, or a comparison waits until more are let in. The instructor's desk says when that's so.
-- **Who is a classmate?** If anyone who signed up could vote, a student could vote for their own work from a second account. So the instructor lets each person into the class.
+- **Who is a classmate?** If anyone who signed up could vote, a student could vote for their own work from a second account. So the instructor lets each person into the class. Nothing else stops a second account: if ann+2@example.com is let in, Ann can vote for her own work. The alternative is to admit only the addresses on a class roll.
+- **Can an illusion have two makers?** The brief doesn't say. Only the student who registered it counts as its maker, so a partner may vote on it. The alternative is to name partners when registering.
+- **Should names be fixed, or unique?** The brief doesn't say, and classmates can really share one. So anyone can take any name at any time, even a classmate's or "Instructor", and the ranking and the desk show it. The alternative is that only an instructor changes a name once its owner has been let in.
+- **May a student who has an entry become an instructor?** The brief doesn't say, so they may. They can then admit their own registrations, and take out the entries above theirs. The alternative is to refuse the promotion.
+- **Should an instructor's invitations end when they're disabled or demoted?** They stay good for their week, so one who has invited another address of their own can come back by it. The class list shows each invitation, and any instructor can withdraw it. The alternative is to record who sent each one, and withdraw those too.
+- **Should votes be secret from whoever runs the server?** They're saved under the voter's id, so that each student can see their own. The alternative is to forget each vote once its comparison is decided.
 - **What if a paper is lost, or turns out to be copied?** The brief doesn't say, and a missing paper would stop the contest. So the instructor can take any entry out, for good.
 
 ## Rules that must always hold
@@ -16,7 +21,7 @@
 6. Each verdict halves the range of places that are still possible. Nothing else narrows it, apart from taking out an entry that's inside it. The newcomer slots in when one is left.
 7. Placing a newcomer never changes the order of the others. Nor does anything else.
 8. An entry's place agrees with every verdict that it received, as a newcomer or as a rival.
-9. Only an instructor admits an entry, takes one out, or pauses the judging. An admitted entry's title, viewing note and maker never change.
+9. Only an instructor admits an entry, takes one out, or pauses the judging. An admitted entry's title, viewing note and maker's account never change.
 10. Until it's admitted, a registration is seen only by its maker and the instructors, and only its maker can edit it.
 11. No screen tells anyone else which way a person voted, and nobody sees how a comparison is leaning until it's decided.
 

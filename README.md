@@ -7,7 +7,7 @@ It's written in Stet, and needs Node 22.15 or later.
 
     ADMIN_EMAIL=you@example.com ADMIN_PASSWORD=a-long-password stet run --watch
 
-Open http://127.0.0.1:8081 and sign in with those, as the instructor. Students create their own accounts, with a code that's mailed to them (`stet run` prints the mail), and you let them in on the Class screen. Voting takes three students besides the makers of the two entries. With no settings the server still starts, but has no instructor to let anyone in. Any instructor can demote or disable another.
+Open http://127.0.0.1:8081 and sign in with those, as the instructor. Students create their own accounts, with a code that's mailed to them (`stet run` prints the mail), and you let them in on the Class screen. Voting takes three students besides the makers of the two entries. With no settings the server still starts, but has no instructor to let anyone in. Any instructor can demote or disable another, and should then withdraw any invitations that the other sent.
 
     stet prove             # proves the claims
     stet test --scripts    # runs the tests, and then the built server
@@ -26,7 +26,9 @@ The numbers are those of the rules in NOTES.md. Every proof trusts Stet's store 
 - (6) A verdict halves the newcomer's range once, rounding up or down, and the newcomer slots in just when one place is left. Without a verdict, no change puts one entry above another, even an instructor's.
 - (7) Two ranked entries never change their order.
 - (8) Whenever a verdict's two entries are both ranked, its winner is above its loser.
-- (9) Only an instructor admits an entry, takes one out or pauses the judging. An entry that's taken out never comes back, and an admitted entry's title, note and maker never change.
+- (9) Only an instructor admits an entry, takes one out or pauses the judging. An entry that's taken out never comes back, and an admitted entry's title, note and maker's account never change. The name that's shown for that account can.
+
+These say what a change may do, and not that it does what was asked. That an admission queues just one entry, and that a take-out removes just the one that was named, are proved of the ladder's methods, and only tested of the mutations that call them.
 
 Those about the whole record are proved to be true of a new contest, and to stay true. Of data that another build saved, a start checks only that every number has an entry, and that the ranking agrees with every verdict.
 
@@ -42,7 +44,7 @@ The last two cover the calls that src/privacy.stet lists, and say nothing of how
 **Checked on every change, and not proved:** only an instructor sets someone else's name.
 
 **Only tested:**
-- Everything that the screens show, the wording of refusals, unique titles, and that a fair registration or admission is accepted.
+- Everything that the screens show, the wording of refusals, unique and readable titles, the addresses in the spreadsheet, the limit on an account's calls, and that a fair registration or admission is accepted.
 - That the instructor's desk, class list and spreadsheet don't give away which way a vote went, that a judge can't tell who else judged, even once they're an instructor, and that registering doesn't give away a classmate's registration.
 - Simultaneous calls, lost replies, crashes and restarts. src/model.tests compares the server with a plain model on generated actions, and test/full_class.py places 100 entries on the built server, with eight students voting at once.
 
@@ -63,5 +65,6 @@ For a hosting service, run `stet release --verify --target x86_64-linux-gnu` and
 - HOST=0.0.0.0 serves other machines, and PORT is 8080 by default. HOSTS lists the names that people call it by, separated by commas, such as notes.example.com or a router's nas.lan or nas.fritz.box. The server refuses any other, apart from an address or a local name such as localhost.
 - STET_BEHIND_PROXY=https says that a proxy in front of it handles TLS. With no proxy, as on a local network, set it to `none`. Passwords and cookies then travel unencrypted.
 - DATA is the folder that it saves in, which has to be on a disk that lasts. After the first start, set DATA_THERE=1, so that it won't start empty if that disk is missing. Back it up with `out/backup --from FOLDER --to NEW_FOLDER`, and never with cp.
+- The server logs to standard error, so have the host rotate that. Each account's calls are limited, but anyone with an email address can get an account. To stop that, set `anyone_may_join` to false in share/joining.stet, and invite the class.
 - ADMIN_EMAIL and ADMIN_PASSWORD add an instructor. Use an address that's yours, since its mail can reset the password. If no instructor can sign in, a new address adds another.
 - SMTP is the mail relay's HOST:PORT, and SMTP_LOGIN is user:password@HOST if it needs a login. MAIL_FROM is the sender's address, and SITE_URL is where a mail's links lead. Nobody can join until those are set. To try a built server with no relay, SMTP=log prints the mail.

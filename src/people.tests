@@ -1,5 +1,5 @@
 import test_tabs { css, open_tab }
-import server/scenarios { TestClient, anonymous, becomes_true, checkpoint, wait }
+import server/scenarios { TestClient, anonymous, becomes_true, checkpoint, kill, start, wait }
 import ./account { join_by_form, joined, mailed_code, signed_in }
 import ./contest { class_with_four_ranked }
 import ./desk { enter }
@@ -16,10 +16,20 @@ pub fn student(name: Str) -> TestClient { invited(name).0 }
 
 // Returns someone whom the instructor has invited, and their account's id.
 pub fn invited(name: Str, role: Role = :student) -> (TestClient, Text) {
-  (teacher, since) = (instructor(), checkpoint())
-  teacher.send(Server.people.invite(name, "{name.lower_ascii()}@example.com", role))
-  anonymous().send(Server.reset.set_password(mailed_code(name, since), "a-password"))
+  teacher = instructor()
+  accept(invitation_from(teacher, name, role))
   (signed_in(name), id_of(teacher, name))
+}
+
+// Returns the code in the link that they're mailed.
+fn invitation_from(sender: TestClient, name: Str, role: Role = :student) -> Text {
+  since = checkpoint()
+  sender.send(Server.people.invite(name, "{name.lower_ascii()}@example.com", role))
+  mailed_code(name, since)
+}
+
+fn accept(code: Str) {
+  anonymous().send(Server.reset.set_password(code, "a-password"))
 }
 
 pub fn id_of(teacher: TestClient, name: Str) -> Text {
@@ -134,5 +144,63 @@ test "an outvoted judge who becomes an instructor isn't shown who outvoted them"
     expect class.teacher.open_tab("/class", browser: "first")
         .count(css("th", showing: "Votes cast"))
       == 1
+  })
+}
+
+// ## Invitations
+
+fn listed_names(teacher: TestClient) -> List<Text> {
+  teacher.send(Server.people.list()).map(it => it.name).sorted()
+}
+
+test "a removed instructor's invitations end for good, and nobody else's do" with scenarios {
+  (is_demoted, is_restarted) = (each(false, true), each(false, true))
+  play(() => {
+    (teacher, (tam, tam_id)) = (instructor(), invited("tam", :instructor))
+    tams_links = [invitation_from(tam, "tam2", :instructor), invitation_from(tam, "cy")]
+    accept(invitation_from(tam, "di"))
+    eds_link = invitation_from(teacher, "ed")
+    if is_restarted {
+      kill()
+      start([])
+    }
+
+    (removing, restoring) = if is_demoted {
+      (Server.people.set_role(tam_id, :student), Server.people.set_role(tam_id, :instructor))
+    } else {
+      (Server.people.set_disabled(tam_id, true), Server.people.set_disabled(tam_id, false))
+    }
+
+    for change in [removing, restoring] {
+      teacher.send(change)
+      for link in tams_links { expect accept(link) fails e and e.code == "bad_code" }
+      expect listed_names(teacher) == ["Instructor", "di", "ed", "tam"]
+
+      // A link is only mailed again once the last one is ten minutes old.
+      wait(11m)
+      since = checkpoint()
+      for name in ["tam2", "cy"] {
+        anonymous().send(Server.reset.send_link("{name}@example.com"))
+      }
+
+      wait(1m)
+      expect since.outgoing_calls("MAIL").is_empty()
+    }
+
+    accept(eds_link)
+    for name in ["di", "ed"] {
+      expect signed_in(name).send(Server.account.me()).role is :student
+    }
+  })
+}
+
+test "an invitation that's sent again belongs to whoever sent it last" with scenarios {
+  play(() => {
+    (teacher, (tam, tam_id)) = (instructor(), invited("tam", :instructor))
+    _ = (invitation_from(tam, "cy"), invitation_from(teacher, "di"))
+    (cys_link, dis_link) = (invitation_from(teacher, "cy"), invitation_from(tam, "di"))
+    teacher.send(Server.people.set_disabled(tam_id, true))
+    accept(cys_link)
+    expect accept(dis_link) fails e and e.code == "bad_code"
   })
 }

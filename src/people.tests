@@ -22,13 +22,13 @@ pub fn invited(name: Str, role: Role = :student) -> (TestClient, Text) {
 }
 
 // Returns the code in the link that they're mailed.
-fn invitation_from(sender: TestClient, name: Str, role: Role = :student) -> Text {
+pub fn invitation_from(sender: TestClient, name: Str, role: Role = :student) -> Text {
   since = checkpoint()
   sender.send(Server.people.invite(name, "{name.lower_ascii()}@example.com", role))
   mailed_code(name, since)
 }
 
-fn accept(code: Str) {
+pub fn accept(code: Str) {
   anonymous().send(Server.reset.set_password(code, "a-password"))
 }
 

@@ -8,7 +8,6 @@
 - **Can an illusion have two makers?** The brief doesn't say. Only the student who registered it counts as its maker, so a partner may vote on it. The alternative is to name partners when registering.
 - **Should names be fixed, or unique?** The brief doesn't say, and classmates can really share one. So anyone can take any name at any time, even a classmate's or "Instructor", and the ranking and the desk show it. The alternative is that only an instructor changes a name once its owner has been let in.
 - **May a student who has an entry become an instructor?** The brief doesn't say, so they may. They can then admit their own registrations, and take out the entries above theirs. The alternative is to refuse the promotion.
-- **Should an instructor's invitations end when they're disabled or demoted?** They stay good for their week, so one who has invited another address of their own can come back by it. The class list shows each invitation, and any instructor can withdraw it. The alternative is to record who sent each one, and withdraw those too.
 - **Should votes be secret from whoever runs the server?** They're saved under the voter's id, so that each student can see their own. The alternative is to forget each vote once its comparison is decided.
 - **What if a paper is lost, or turns out to be copied?** The brief doesn't say, and a missing paper would stop the contest. So the instructor can take any entry out, for good.
 
@@ -24,6 +23,7 @@
 9. Only an instructor admits an entry, takes one out, or pauses the judging. An admitted entry's title, viewing note and maker's account never change.
 10. Until it's admitted, a registration is seen only by its maker and the instructors, and only its maker can edit it.
 11. No screen tells anyone else which way a person voted, and nobody sees how a comparison is leaning until it's decided.
+12. An invitation works only while its sender has remained an active instructor. Disabling or demoting an instructor withdraws every invitation of theirs that hasn't been accepted, whatever its role, and restoring them brings none back. README.md has the one exception, for old invitations.
 
 ### Who may see and do what
 | Who | Sees | Does |
@@ -46,6 +46,7 @@
 - The contest screen's title says when the reader's vote is needed. In a tab that's behind another, that takes up to 15 seconds, or longer if the browser slows the tab down.
 - A vote that was cast stays counted if its voter is later disabled.
 - Anyone can change their name, even to a classmate's, and their entries show the new one. So the instructor's spreadsheet has each maker's address too.
+- An invitation that's sent again belongs to whoever sent it last.
 - An account can make 250 calls at once, and then 50 a second, which is far more than a person can. Any more are refused.
 - An instructor who once voted as a student doesn't see anyone's number of votes, since that could tell them who outvoted them.
 - A verdict shows who won, and never its score.

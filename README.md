@@ -7,7 +7,7 @@ It's written in Stet, and needs Node 22.15 or later.
 
     ADMIN_EMAIL=you@example.com ADMIN_PASSWORD=a-long-password stet run --watch
 
-Open http://127.0.0.1:8081 and sign in with those, as the instructor. Students create their own accounts, with a code that's mailed to them (`stet run` prints the mail), and you let them in on the Class screen. Voting takes three students besides the makers of the two entries. With no settings the server still starts, but has no instructor to let anyone in. Any instructor can demote or disable another, and should then withdraw any invitations that the other sent.
+Open http://127.0.0.1:8081 and sign in with those, as the instructor. Students create their own accounts, with a code that's mailed to them (`stet run` prints the mail), and you let them in on the Class screen. Voting takes three students besides the makers of the two entries. With no settings the server still starts, but has no instructor to let anyone in. Any instructor can demote or disable another, which withdraws the other's invitations. An invitation that was saved before the app recorded senders has no known sender, so it stays. Withdraw it on the Class screen, or send it again to make it yours.
 
     stet prove             # proves the claims
     stet test --scripts    # runs the tests, and then the built server

@@ -104,7 +104,7 @@ test "a link works only while its sender has remained an active instructor" (act
       if link.works {
         accept(link.code)
       } else {
-        expect accept(link.code) fails e and e.code == "bad_code"
+        expect accept(link.code) fails e and e.code == "bad-link"
       }
     }
   })

@@ -10,6 +10,7 @@ import server/compression
 import server/config
 import server/earlier_pages
 import server/http
+import server/password_reset
 import server/private_rows
 import server/saved_state
 import ./access
@@ -45,6 +46,9 @@ claim never uses state.Verdict.new except [voting.vote]
 
 // Any query can search an index.
 claim never uses private_rows.Private.read_for_index
+
+// Any other invitation would have no sender on record, and would outlast the instructor who sent it.
+claim never uses password_reset.invite except [people.Invitation.save]
 
 fn main() {
   system.private_file_modes()  // so that this machine's other users can't read what it saves

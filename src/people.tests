@@ -1,3 +1,4 @@
+import tasks
 import test_tabs { css, open_tab }
 import server/scenarios { TestClient, anonymous, becomes_true, checkpoint, kill, start, wait }
 import ./account { join_by_form, joined, mailed_code, signed_in }
@@ -173,7 +174,7 @@ test "a removed instructor's invitations end for good, and nobody else's do" wit
 
     for change in [removing, restoring] {
       teacher.send(change)
-      for link in tams_links { expect accept(link) fails e and e.code == "bad_code" }
+      for link in tams_links { expect accept(link) fails e and e.code == "bad-link" }
       expect listed_names(teacher) == ["Instructor", "di", "ed", "tam"]
 
       // A link is only mailed again once the last one is ten minutes old.
@@ -201,6 +202,42 @@ test "an invitation that's sent again belongs to whoever sent it last" with scen
     (cys_link, dis_link) = (invitation_from(teacher, "cy"), invitation_from(tam, "di"))
     teacher.send(Server.people.set_disabled(tam_id, true))
     accept(cys_link)
-    expect accept(dis_link) fails e and e.code == "bad_code"
+    expect accept(dis_link) fails e and e.code == "bad-link"
+  })
+}
+
+test "an invitation that's on its way when its sender is removed doesn't outlast them"
+    with scenarios {
+  is_demoted = each(false, true)
+  play(() => {
+    (teacher, (tam, tam_id)) = (instructor(), invited("tam", :instructor))
+    removing = if is_demoted {
+      Server.people.set_role(tam_id, :student)
+    } else {
+      Server.people.set_disabled(tam_id, true)
+    }
+
+    inviting = Server.people.invite("tam2", "tam2@example.com", :instructor)
+    racing = [teacher.new_call(removing), tam.new_call(inviting)]
+    simulate(only: [], () => {
+      expect tasks.map_index(2, i => racing[i].send())[0].status() == 200
+      expect listed_names(teacher) == ["Instructor", "tam"]
+    })
+  })
+}
+
+test "someone who accepts just as their sender is disabled is either in or gone" with scenarios {
+  play(() => {
+    (teacher, (tam, tam_id)) = (instructor(), invited("tam", :instructor))
+    accepting = Server.reset.set_password(invitation_from(tam, "cy"), "a-password")
+    racing = [
+      teacher.new_call(Server.people.set_disabled(tam_id, true)),
+      anonymous().new_call(accepting),
+    ]
+    simulate(only: [], () => {
+      replies = tasks.map_index(2, i => racing[i].send())
+      expect replies[0].status() == 200
+      expect listed_names(teacher).has("cy") == (replies[1].status() == 200)
+    })
   })
 }

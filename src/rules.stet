@@ -11,7 +11,8 @@ pub State is saved_state.Stored {
 
   fn rules(before: State, after: State, edit tx: saved_state.Tx) {
     // A new table won't compile until it's listed here, as a reminder to give it a rule.
-    State { names, registrations, entries, ballots, verdicts, ladder: _, is_paused } = after
+    State { names, invitations, registrations, entries, ballots, verdicts, ladder: _, is_paused } =
+      after
     is_instructor = tx.role >= Role.instructor.rank()
     is_student = tx.role >= Role.student.rank() and not is_instructor
     waiting = before.ladder.comparison()
@@ -20,6 +21,22 @@ pub State is saved_state.Stored {
 
     own_name = names.all_changes(before.names, (id, _, _) => id == tx.user_id or is_instructor)
     tx.guard_rule("only an instructor can set someone else's name", own_name)
+
+    sender_known = invitations.all_changes(before.invitations, (id, _, now) => match now {
+      some(invitation) => invitation.sender_id == tx.user_id
+      none => tx.members.get(id)?.invited != true
+    })
+
+    tx.guard_rule("an open invitation names whoever sent it last", sender_known)
+
+    // A sender can be removed by a change that touches no table, so this reads every row.
+    vouched_for = invitations.all().values().all(invitation => {
+      tx.members.get(invitation.sender_id) is some(sender)
+        and sender.role >= Role.instructor.rank()
+        and not sender.disabled
+    })
+
+    tx.guard_rule("an open invitation's sender is an active instructor", vouched_for)
 
     own_words = registrations.all_changes(before.registrations, (_, was, now) => {
       may_change_registration(was, now, tx.user_id, is_instructor)

@@ -100,9 +100,21 @@ pub VerdictIndexes is store.Indexes<Int, Verdict> {
   }
 }
 
+// An invitation that hasn't been accepted. Its sender is whoever sent it last.
+pub data Invitation { sender_id: Text }
+
+pub data InvitationIndexes { sender: store.Index<Text> }
+
+pub InvitationIndexes is store.Indexes<Text, Invitation> {
+  fn add_keys(edit self, _id: Text, invitation: Invitation) { @sender.add(invitation.sender_id) }
+}
+
 pub type State {
   // By user id. Show these to others, and not email addresses.
   pub names: store.Table<Text, UserName> = store.Table(),
+
+  // By the invitee's user id. One that was sent before senders were recorded has no row.
+  pub invitations: store.Table<Text, Invitation, store.InMemory, InvitationIndexes> = store.Table(),
 
   // By id, so the oldest comes first.
   pub registrations: store.Table<Text, Private<Registration>, store.InMemory, RegistrationIndexes> =

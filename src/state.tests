@@ -19,8 +19,7 @@ fn sample_state() -> State {
 fn broken_rule(before: State, user_id: Str, role: Int, make_edit: fn(edit State)) -> Text {
   var after = copy before, tx = saved_state.fake_tx(user_id, Moment.epoch(), role)
   make_edit(edit after)
-  saved_state.run_rules(before, after, edit tx)
-  tx.broken_rule.map(rule => "{rule.text()}") else ""
+  broken_in(edit tx, before, after)
 }
 
 fn is_allowed(user_id: Str, role: Int = student, make_edit: fn(edit State)) -> Bool {
@@ -47,6 +46,41 @@ test "only an instructor can set someone else's name" {
   expect is_allowed("ann", current => current.names.put("ann", "Ann"))
   expect not is_allowed("bo", current => current.names.put("ann", "Ann"))
   expect is_allowed("bo", instructor, current => current.names.put("ann", "Ann"))
+}
+
+// Adds an account to `tx`, and returns its id.
+fn add_member(edit tx: saved_state.Tx, name: Str, role: Int) -> Text {
+  id = members.add_account(edit tx, name, members.no_password(), database).id
+  members.set_role(edit tx, id, role, members.allowed_by_app(), database)
+  copy id
+}
+
+fn broken_in(edit tx: saved_state.Tx, before: State, after: State) -> Text {
+  saved_state.run_rules(before, after, edit tx)
+  tx.broken_rule.map(rule => "{rule.text()}") else ""
+}
+
+test "no change leaves an invitation open once its sender is disabled or demoted" {
+  (role, is_disabled) = (each(Role.waiting.rank(), student, instructor), each(false, true))
+  var db = State {}, tx = saved_state.fake_tx("prof", Moment.epoch(), instructor)
+  sender_id = add_member(edit tx, "tam", role)
+  if is_disabled {
+    members.disable(edit tx, sender_id, members.allowed_by_app(), database)
+  }
+
+  db.invitations.put("cy", Invitation { sender_id })
+  is_active = role == instructor and not is_disabled
+  expect broken_in(edit tx, db, db)
+    == if is_active { "" } else { "an open invitation's sender is an active instructor" }
+}
+
+test "an open invitation can't lose its sender, or be put in another instructor's name" {
+  var before = State {}, tx = saved_state.fake_tx("prof", Moment.epoch(), instructor)
+  (tam, cy) = (add_member(edit tx, "tam", instructor), add_member(edit tx, "cy", student))
+  var after = copy before
+  edit has_row = if each(true, false) { before } else { after }
+  has_row.invitations.put(cy, Invitation { sender_id: tam })
+  expect broken_in(edit tx, before, after) == "an open invitation names whoever sent it last"
 }
 
 fn registration_by(maker: Str, title: Title) -> Private<Registration> {

@@ -87,6 +87,11 @@ export mutation withdraw(staff: Staff, edit db: State, edit tx: Tx, id: Text) {
   db.invitations.remove(id)
 }
 
+// How many invitations would end if this person were disabled or demoted.
+export query invitations_from(_: Staff, db: State, id: Text) -> Int {
+  db.invitations.count_by(it => it.sender, id)
+}
+
 // Otherwise an instructor who is removed could come back by inviting another address of their own.
 fn withdraw_all_from(staff: Staff, edit db: State, edit tx: Tx, sender_id: Str) {
   for id in db.invitations.all_with_key(it => it.sender, sender_id).keys() {

@@ -241,3 +241,27 @@ test "someone who accepts just as their sender is disabled is either in or gone"
     })
   })
 }
+
+test "the class screen says how many invitations will end, and asks first"
+    with scenarios, test_tabs {
+  (choice, consent) = each(("Disable", "Disable them"), ("Make a student", "Make student"))
+  play(() => {
+    (teacher, tam) = (instructor(), invited("tam", :instructor).0)
+    _ = (invitation_from(tam, "tam2", :instructor), invitation_from(teacher, "ed"))
+    accept(invitation_from(tam, "di"))
+
+    // Cy is counted, though the list takes two seconds to show her.
+    office = teacher.open_tab("/class")
+    _ = invitation_from(tam, "cy")
+    expect not office.is_visible("cy@example.com")
+    for answer in ["Cancel", consent] {
+      expect listed_names(teacher).size == 6 and tam.send(Server.account.me()).role is :instructor
+      office.click("Change tam@example.com")
+      office.click(choice)
+      expect office.has_text(css("dialog"), "2 invitations that they sent will end.")
+      office.click(answer)
+    }
+
+    expect office.texts(css("td:nth-child(1)")) == ["di", "ed", "Instructor", "tam"]
+  })
+}

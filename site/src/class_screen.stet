@@ -121,11 +121,9 @@ view PersonMenu(person: Person) {
     if person.role is :student {
       <menus.MenuItem on.click={await promote(person)}>"Make an instructor"</menus.MenuItem>
     } else if person.role is :instructor {
-      <menus.MenuItem on.click={await Server.people.set_role(person.id, :student)}>
-        "Make a student"
-      </menus.MenuItem>
+      <menus.MenuItem on.click={await demote(person)}>"Make a student"</menus.MenuItem>
     }
-    <menus.MenuItem on.click={await Server.people.set_disabled(person.id, not person.is_disabled)}>
+    <menus.MenuItem on.click={await set_disabled(person, not person.is_disabled)}>
       if person.is_disabled { "Enable" } else { "Disable" }
     </menus.MenuItem>
     if person.is_invited {
@@ -147,6 +145,34 @@ fn promote(person: Person) {
   ) {
     await Server.people.set_role(person.id, :instructor)
   }
+}
+
+fn demote(person: Person) {
+  if await may_end_invitations(person, "Make {person.name} a student?", "Make student") {
+    await Server.people.set_role(person.id, :student)
+  }
+}
+
+fn set_disabled(person: Person, is_disabled: Bool) {
+  if is_disabled and not await may_end_invitations(person, "Disable {person.name}?", "Disable them") {
+    return
+  }
+
+  await Server.people.set_disabled(person.id, is_disabled)
+}
+
+// This asks the server afresh, since the list may be out of date. The server isn't sent the count to
+// check, or an instructor could put off their own removal by inviting more people.
+fn may_end_invitations(sender: Person, question: Str, accept: Str) -> Bool {
+  count = await Server.people.invitations_from(sender.id)
+  if count == 0 { return true }
+  ending = count.with_noun("invitation", "invitations")
+  await dialog.confirm(
+    question,
+    detail: "{ending} that they sent will end. This can't be undone, but you can invite people again.",
+    accept: accept,
+    is_destructive: true,
+  )
 }
 
 view InviteDialog(on.close) {

@@ -1,11 +1,13 @@
+import calls { Seen }
 import tasks
 import test_tabs { css, open_tab }
 import server/scenarios { TestClient, anonymous, becomes_true, checkpoint, kill, start, wait }
 import ./account { join_by_form, joined, mailed_code, signed_in }
-import ./contest { class_with_four_ranked }
+import ./contest { class_with_four_ranked, decide_for }
 import ./desk { enter }
 import ./main { play }
 import ./people
+import ./registrations { Illusion, register_as }
 import ./reset
 import ./roles { Role }
 import ./voting { class_at_first_comparison }
@@ -263,5 +265,52 @@ test "the class screen says how many invitations will end, and asks first"
     }
 
     expect office.texts(css("td:nth-child(1)")) == ["di", "ed", "Instructor", "tam"]
+  })
+}
+
+// ## Promotions
+
+test "a contestant can't be made an instructor until her work is out of the contest"
+    with scenarios {
+  play(() => {
+    class = class_at_first_comparison()
+    decide_for(class, "Grid")
+    (teacher, ann_id) = (class.teacher, id_of(class.teacher, "ann"))
+    rails = register_as(class.ann, "Rails")
+    promoting = Server.people.set_role(ann_id, :instructor)
+    for role in [Role.waiting, Role.student] {
+      teacher.send(Server.people.set_role(ann_id, role))
+      expect teacher.send(promoting) fails e
+        and e.message
+          == "ann can't be an instructor yet. First take “Spiral” out of the contest, and have them withdraw “Rails”."
+    }
+
+    teacher.send(Server.desk.take_out(1))
+    expect teacher.send(promoting) fails e
+      and e.message == "ann can't be an instructor yet. First have them withdraw “Rails”."
+    class.ann.send(Server.registrations.withdraw(Seen.of(rails)))
+    teacher.send(promoting)
+    expect class.ann.send(Server.account.me()).role is :instructor
+  })
+}
+
+test "of a registration and its maker's promotion at the same time, exactly one succeeds"
+    with scenarios {
+  // A slow request is let in as a student's, and only saved after the promotion.
+  upload_time = each(0s, 1s)
+  play(() => {
+    (teacher, (ann, ann_id)) = (instructor(), invited("ann"))
+    registering = Server.registrations.register(Illusion { title: "Vase" })
+    racing = [
+      ann.with_slow_body(upload_time).new_call(registering),
+      teacher.new_call(Server.people.set_role(ann_id, :instructor)),
+    ]
+
+    simulate(only: [], () => {
+      statuses = tasks.map_index(2, i => racing[i].send().status())
+      is_promoted = ann.send(Server.account.me()).role is :instructor
+      expect statuses == if is_promoted { [403, 200] } else { [200, 400] }
+      expect teacher.send(Server.desk.submissions()).is_empty() == is_promoted
+    })
   })
 }

@@ -110,6 +110,12 @@ export mutation let_in(staff: Staff, edit _db: State, edit tx: Tx, ids: List<Tex
 }
 
 export mutation set_role(staff: Staff, edit db: State, edit tx: Tx, id: Text, role: Role) {
+  // An instructor could admit their own work, or take out its rivals.
+  claim if succeeds and role is :instructor {
+    (every registration_id: Text { db.registrations.row(registration_id)?.owner != id })
+      and every number: Int { if db.ladder.has(number) { db.entries.row(number)?.maker_id != id } }
+  }
+
   members.set_role(edit tx, id, role.rank(), members.as_staff(staff), database)
   if role is not :instructor { withdraw_all_from(staff, edit db, edit tx, id) }
 }

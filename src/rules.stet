@@ -38,6 +38,21 @@ pub State is saved_state.Stored {
 
     tx.guard_rule("an open invitation's sender is an active instructor", vouched_for)
 
+    // `tx.role` is from when the request began, so it can miss a promotion.
+    rank_now = tx.members.get(tx.user_id)?.role else tx.role
+    by_contestant = registrations.all_changes(before.registrations, (_, was, _) => {
+      was is not none or rank_now < Role.instructor.rank()
+    })
+
+    kept_by_contestant = tx.keeps_rule("an instructor registers nothing", by_contestant)
+    proved require kept_by_contestant
+
+    no_stake = tx.members.new_roles().all(given => {
+      given.role < Role.instructor.rank() or not after.has_work_by(given.id)
+    })
+
+    tx.guard_rule("nobody with work in the contest becomes an instructor", no_stake)
+
     own_words = registrations.all_changes(before.registrations, (_, was, now) => {
       may_change_registration(was, now, tx.user_id, is_instructor)
     })
@@ -196,6 +211,12 @@ pub State is saved_state.Stored {
       and after.ladder.queue.all(number => after.entries.has(number))
     checks.guard_rule("every number in the contest has an entry", on_file)
   }
+}
+
+// Whether they have a registration, or an entry that hasn't been taken out.
+fn State.has_work_by(self, maker_id: Str) -> Bool {
+  @registrations.count_by(it => it.maker, maker_id) > 0
+    or @entries.all_with_key(it => it.maker, maker_id).keys().any(number => @ladder.has(number))
 }
 
 // An instructor may send a registration back or remove it, but can't put words in a maker's mouth.

@@ -107,6 +107,40 @@ test "only its maker can write a registration" {
   )
 }
 
+type Work = nothing | registered | sent_back | ranked | being_placed | queued | taken_out
+
+test "nobody becomes an instructor while they have work registered or in the contest" {
+  (work, role) = (Work.all[each(0..Work.all.size)], each(student, instructor))
+  var db = State {}, tx = saved_state.fake_tx("prof", Moment.epoch(), instructor)
+  id = add_member(edit tx, "cy", role)
+  for stage in [Work.ranked, Work.being_placed, Work.queued, Work.taken_out] {
+    db.entries.insert(db.ladder.admit(), entry_by(if stage == work { id } else { "ann" }))
+  }
+
+  db.ladder.take_out(4)
+  db.registrations.insert(
+    "1",
+    Private(if work is :registered | :sent_back { id } else { "ann" }, Registration {
+      illusion: Illusion { title: "Vase" },
+      at: Moment.epoch(),
+      sent_back: if work is :sent_back { "It's torn." } else { none },
+    }),
+  )
+
+  is_fair = role == student or work is :nothing | :taken_out
+  expect broken_in(edit tx, db, db)
+    == if is_fair { "" } else { "nobody with work in the contest becomes an instructor" }
+}
+
+test "an instructor registers nothing, even by a request that began when they were a student" {
+  var earlier = saved_state.fake_tx("prof", Moment.epoch(), instructor), db = State {}
+  id = add_member(edit earlier, "ann", instructor)
+  var tx = saved_state.fake_tx(id, Moment.epoch(), student)
+  tx.members = copy earlier.members
+  db.registrations.insert("1", registration_by(id, "Vase"))
+  expect broken_in(edit tx, State {}, db) == "an instructor registers nothing"
+}
+
 fn entry_by(maker_id: Str) -> Entry { Entry { illusion: Illusion { title: "Spiral" }, maker_id } }
 
 // Admits Ann's registration as this entry.

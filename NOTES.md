@@ -7,7 +7,6 @@
 - **Who is a classmate?** If anyone who signed up could vote, a student could vote for their own work from a second account. So the instructor lets each person into the class. Nothing else stops a second account: if ann+2@example.com is let in, Ann can vote for her own work. The alternative is to admit only the addresses on a class roll.
 - **Can an illusion have two makers?** The brief doesn't say. Only the student who registered it counts as its maker, so a partner may vote on it. The alternative is to name partners when registering.
 - **Should names be fixed, or unique?** The brief doesn't say, and classmates can really share one. So anyone can take any name at any time, even a classmate's or "Instructor", and the ranking and the desk show it. The alternative is that only an instructor changes a name once its owner has been let in.
-- **May a student who has an entry become an instructor?** The brief doesn't say, so they may. They can then admit their own registrations, and take out the entries above theirs. The alternative is to refuse the promotion.
 - **Should votes be secret from whoever runs the server?** They're saved under the voter's id, so that each student can see their own. The alternative is to forget each vote once its comparison is decided.
 - **What if a paper is lost, or turns out to be copied?** The brief doesn't say, and a missing paper would stop the contest. So the instructor can take any entry out, for good.
 
@@ -24,6 +23,7 @@
 10. Until it's admitted, a registration is seen only by its maker and the instructors, and only its maker can edit it.
 11. No screen tells anyone else which way a person voted, and nobody sees how a comparison is leaning until it's decided.
 12. An invitation works only while its sender has remained an active instructor. Disabling or demoting an instructor withdraws every invitation of theirs that hasn't been accepted, whatever its role, and restoring them brings none back. README.md has the one exception, for old invitations.
+13. Nobody becomes an instructor while they have a registration, even one that's sent back, or an entry that's ranked, being placed or queued. An instructor registers nothing.
 
 ### Who may see and do what
 | Who | Sees | Does |
@@ -48,6 +48,7 @@
 - Anyone can change their name, even to a classmate's, and their entries show the new one. So the instructor's spreadsheet has each maker's address too.
 - An invitation that's sent again belongs to whoever sent it last.
 - If disabling or demoting an instructor would end any invitations, the Class screen first says how many, and asks. Any that they send while that question is open end too.
+- A promotion that's refused names the entries to take out and the registrations to withdraw. An instructor who already had work in older data keeps their role, even through being disabled and enabled, but once demoted is held to rule 13.
 - An account can make 250 calls at once, and then 50 a second, which is far more than a person can. Any more are refused.
 - An instructor who once voted as a student doesn't see anyone's number of votes, since that could tell them who outvoted them.
 - A verdict shows who won, and never its score.

@@ -28,10 +28,19 @@ fn member(id: Str, rank: Int) -> Member {
   Member { id, role }
 }
 
+// `tx.role` is from when the request began. The store refuses a change whose maker has since been
+// demoted, but not one whose maker has been promoted, so use this for what a higher role can't do.
+fn present_role(tx: Tx) -> Role {
+  account = tx.members.get(tx.user_id) else panic("an account that has been used is never removed")
+  roles.with_rank(account.role)
+}
+
 // ## Registrations
 
-pub fn check_may_register(who: Member) {
-  if who.role is not :student { fail calls.forbidden("Only students can enter the contest.") }
+pub fn check_may_register(tx: Tx) {
+  if present_role(tx) is not :student {
+    fail calls.forbidden("Only students can enter the contest.")
+  }
 }
 
 // Returns none if they may not see it.

@@ -10,6 +10,7 @@ import server/compression
 import server/config
 import server/earlier_pages
 import server/http
+import server/members
 import server/password_reset
 import server/private_rows
 import server/saved_state
@@ -49,6 +50,9 @@ claim never uses private_rows.Private.read_for_index
 
 // Any other invitation would have no sender on record, and would outlast the instructor who sent it.
 claim never uses password_reset.invite except [people.Invitation.save]
+
+// So its claim covers every role that's given.
+claim never uses members.set_role except [people.set_role]
 
 fn main() {
   system.private_file_modes()  // so that this machine's other users can't read what it saves

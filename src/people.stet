@@ -9,6 +9,7 @@ import server/backend { After, Staff, Tx, User }
 import server/members
 import server/password_reset
 import ./access
+import ./access { Member }
 import ./account
 import ./account { UserName }
 import ./account_mail
@@ -50,10 +51,7 @@ export query list(staff: Staff) -> List<Person> {
     name: account.name_of(db, member.id),
     email: member.name,
     role: roles.with_rank(member.role),
-    entries: db.entries
-      .all_with_key(it => it.maker, member.id)
-      .keys()
-      .count(it => db.ladder.has(it)),
+    entries: entries_in_contest(db, member.id).size,
     votes: access.votes_cast(db, who, member.id),
     is_invited: member.invited,
     is_disabled: member.disabled,
@@ -74,7 +72,7 @@ data Invitation { name: UserName, email: Text, role: Role }
 Invitation is backend.Change {
   fn save(self, staff: Staff, edit db: State, edit tx: Tx) {
     member = password_reset.invite(edit tx, @email, members.as_staff(staff), database)
-    members.set_role(edit tx, member.id, @role.rank(), members.as_staff(staff), database)
+    set_role(staff, edit db, edit tx, member.id, @role)
     db.names.put(member.id, @name)
     db.invitations.put(member.id, state.Invitation { sender_id: tx.user_id })
   }
@@ -100,12 +98,10 @@ fn withdraw_all_from(staff: Staff, edit db: State, edit tx: Tx, sender_id: Str) 
 }
 
 // This leaves alone anyone who is no longer waiting, so that an old screen can't demote them.
-export mutation let_in(staff: Staff, edit _db: State, edit tx: Tx, ids: List<Text>) {
+export mutation let_in(staff: Staff, edit db: State, edit tx: Tx, ids: List<Text>) {
   for id in ids {
     person = tx.members.get(id) else fail calls.not_found("That account has been deleted.")
-    if roles.with_rank(person.role) is :waiting {
-      members.set_role(edit tx, id, Role.student.rank(), members.as_staff(staff), database)
-    }
+    if roles.with_rank(person.role) is :waiting { set_role(staff, edit db, edit tx, id, :student) }
   }
 }
 
@@ -113,11 +109,40 @@ export mutation set_role(staff: Staff, edit db: State, edit tx: Tx, id: Text, ro
   // An instructor could admit their own work, or take out its rivals.
   claim if succeeds and role is :instructor {
     (every registration_id: Text { db.registrations.row(registration_id)?.owner != id })
-      and every number: Int { if db.ladder.has(number) { db.entries.row(number)?.maker_id != id } }
+      and every number: Int {
+        if db.ladder.has(number) { db.entries.row(number)?.maker_id != id }
+      }
   }
 
+  if role is :instructor { check_has_no_work(db, access.actor(tx), id) }
   members.set_role(edit tx, id, role.rank(), members.as_staff(staff), database)
   if role is not :instructor { withdraw_all_from(staff, edit db, edit tx, id) }
+}
+
+// The refusal says what has to go first.
+fn check_has_no_work(db: State, who: Member, id: Str) {
+  entered = entries_in_contest(db, id)
+  registered = db.registrations.all_with_key(it => it.maker, id).keys()
+  if entered.is_empty() and registered.is_empty() { return }
+
+  var steps = List<Text>()
+  if not entered.is_empty() {
+    titles = entered.map(number => "“{db.entry(number).illusion.title}”")
+    steps.push("take {titles.join(", ")} out of the contest")
+  }
+
+  if not registered.is_empty() {
+    titles = registered.map(key => "“{access.registration(db, who, key).1.illusion.title}”")
+    steps.push("have them withdraw {titles.join(", ")}")
+  }
+
+  name = account.name_of(db, id)
+  fail calls.invalid("{name} can't be an instructor yet. First {steps.join(", and ")}.")
+}
+
+// The exhibit numbers of their entries, apart from any that were taken out.
+fn entries_in_contest(db: State, maker_id: Str) -> List<Int> {
+  db.entries.all_with_key(it => it.maker, maker_id).keys().filter(number => db.ladder.has(number))
 }
 
 // For someone who has left. They're signed out and can't sign in, and their rows stay.

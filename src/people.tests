@@ -314,3 +314,19 @@ test "of a registration and its maker's promotion at the same time, exactly one 
     })
   })
 }
+
+test "the class screen says what stands in the way of a promotion" with scenarios, test_tabs {
+  play(() => {
+    class = class_at_first_comparison()
+    _ = enter(class.teacher, class.bo, "Dots")
+    class.teacher.send(Server.desk.send_back(Seen.of(register_as(class.bo, "Cube")), "It's torn."))
+    office = class.teacher.open_tab("/class")
+    office.click("Change bo@example.com")
+    office.click("Make an instructor")
+    office.click("Make instructor")
+    expect office.is_visible(
+      "bo can't be an instructor yet. First take “Grid”, “Dots” out of the contest, and have them withdraw “Cube”."
+    )
+    expect class.bo.send(Server.account.me()).role is :student
+  })
+}

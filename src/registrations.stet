@@ -46,7 +46,7 @@ export query mine(user: User, db: State) -> List<Registration> {
 
 export mutation register(edit db: State, edit tx: Tx, illusion: Illusion) {
   who = access.actor(tx)
-  access.check_may_register(who)
+  access.check_may_register(tx)
   if access.own_registrations(db, who).size >= max_registrations {
     fail calls.invalid(
       "You already have {max_registrations} illusions that aren't admitted yet. Withdraw one, or wait for the instructor."

@@ -1,10 +1,11 @@
 // Scenes get their users from `joined`, `signed_in` and `join_by_form`, and from people.tests.
+import tasks
 import test_tabs { BrowserTab, open_tab }
 import server/scenarios {
-  Checkpoint, Reply, TestClient, anonymous, as_user, becomes_true, checkpoint, last_as_reply,
+  Checkpoint, Reply, TestClient, anonymous, as_user, becomes_true, checkpoint, last_as_reply, wait,
 }
 import ./main { play }
-import ./people { invited }
+import ./people { id_of, instructor, invited }
 
 // `Server.FILE.NAME(…)` makes the call that the page would. A client's `send` sends it and returns
 // the result, or fails as it would on the page. `post_call` returns the whole reply.
@@ -90,6 +91,31 @@ test "someone changes their name, and signs out" with scenarios, test_tabs {
     tab.click("Account menu")
     tab.click("Sign out")
     expect tab.is_visible("Welcome back")
+  })
+}
+
+test "a student can't change their own name, though they could while they waited" with scenarios {
+  play(() => {
+    (teacher, ann) = (instructor(), joined("an"))
+    expect ann.send(Server.account.rename(Edit.of("an", "Ann"))) == "Ann"
+    teacher.send(Server.people.let_in([id_of(teacher, "an")]))
+    expect ann.send(Server.account.rename(Edit.of("Ann", "Bo"))) fails e and e.kind is :forbidden
+    expect ann.send(Server.account.me()).name == "Ann"
+    expect teacher.send(Server.account.rename(Edit.of("Instructor", "Ann"))) == "Ann"
+  })
+}
+
+test "a change of name that's held back until they've been let in is refused" with scenarios {
+  play(() => {
+    (teacher, ann) = (instructor(), joined("ann"))
+    renaming = ann.with_slow_body(5s).new_call(Server.account.rename(Edit.of("ann", "bo")))
+    letting_in = teacher.new_call(Server.people.let_in([id_of(teacher, "ann")]))
+    statuses = tasks.map_index(2, i => {
+      wait(1s * i)
+      [copy renaming, copy letting_in][i].send().status()
+    })
+
+    expect statuses == [403, 200] and ann.send(Server.account.me()).name == "ann"
   })
 }
 

@@ -17,10 +17,21 @@ pub State is saved_state.Stored {
     is_student = tx.role >= Role.student.rank() and not is_instructor
     waiting = before.ladder.comparison()
 
+    // `tx.role` is from when the request began, so it can miss a promotion.
+    rank_now = tx.members.get(tx.user_id)?.role else tx.role
+
     // ## People and entries
 
     own_name = names.all_changes(before.names, (id, _, _) => id == tx.user_id or is_instructor)
     tx.guard_rule("only an instructor can set someone else's name", own_name)
+
+    is_student_now = Role.student.rank() <= rank_now < Role.instructor.rank()
+    name_held = names.all_changes(before.names, (id, was, _) => {
+      was is none or is_instructor or (id == tx.user_id and not is_student_now)
+    })
+
+    kept_name = tx.keeps_rule("only an instructor changes a student's name", name_held)
+    proved require kept_name
 
     sender_known = invitations.all_changes(before.invitations, (id, _, now) => match now {
       some(invitation) => invitation.sender_id == tx.user_id
@@ -38,8 +49,6 @@ pub State is saved_state.Stored {
 
     tx.guard_rule("an open invitation's sender is an active instructor", vouched_for)
 
-    // `tx.role` is from when the request began, so it can miss a promotion.
-    rank_now = tx.members.get(tx.user_id)?.role else tx.role
     by_contestant = registrations.all_changes(before.registrations, (_, was, _) => {
       was is not none or rank_now < Role.instructor.rank()
     })

@@ -48,6 +48,18 @@ test "only an instructor can set someone else's name" {
   expect is_allowed("bo", instructor, current => current.names.put("ann", "Ann"))
 }
 
+test "only an instructor changes a student's name" {
+  role = each(Role.waiting.rank(), student, instructor)
+  var db = State {}
+  db.names.put("ann", "Ann")
+  broken = broken_rule(db, "ann", role, it => {
+    if each(true, false) { it.names.put("ann", "Bo") } else { it.names.remove("ann") }
+  })
+
+  expect broken == if role == student { "only an instructor changes a student's name" } else { "" }
+  expect broken_rule(db, "prof", instructor, it => it.names.put("ann", "Ann Lee")) == ""
+}
+
 // Adds an account to `tx`, and returns its id.
 fn add_member(edit tx: saved_state.Tx, name: Str, role: Int) -> Text {
   id = members.add_account(edit tx, name, members.no_password(), database).id

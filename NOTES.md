@@ -6,7 +6,6 @@
 - **Does the instructor vote?** The brief says classmates, so no. A class therefore needs three students besides the two makers, or a comparison waits until more are let in. The instructor's desk says when that's so.
 - **Who is a classmate?** If anyone who signed up could vote, a student could vote for their own work from a second account. So the instructor lets each person into the class. Nothing else stops a second account: if ann+2@example.com is let in, Ann can vote for her own work. The alternative is to admit only the addresses on a class roll.
 - **Can an illusion have two makers?** The brief doesn't say. Only the student who registered it counts as its maker, so a partner may vote on it. The alternative is to name partners when registering.
-- **Should names be fixed, or unique?** The brief doesn't say, and classmates can really share one. So anyone can take any name at any time, even a classmate's or "Instructor", and the ranking and the desk show it. The alternative is that only an instructor changes a name once its owner has been let in.
 - **Should votes be secret from whoever runs the server?** They're saved under the voter's id, so that each student can see their own. The alternative is to forget each vote once its comparison is decided.
 - **What if a paper is lost, or turns out to be copied?** The brief doesn't say, and a missing paper would stop the contest. So the instructor can take any entry out, for good.
 
@@ -24,6 +23,7 @@
 11. No screen tells anyone else which way a person voted, and nobody sees how a comparison is leaning until it's decided.
 12. An invitation works only while its sender has remained an active instructor. Disabling or demoting an instructor withdraws every invitation of theirs that hasn't been accepted, whatever its role, and restoring them brings none back. README.md has the one exception, for old invitations.
 13. Nobody becomes an instructor while they have a registration, even one that's sent back, or an entry that's ranked, being placed or queued. An instructor registers nothing.
+14. Only an instructor changes a student's name.
 
 ### Who may see and do what
 | Who | Sees | Does |
@@ -31,7 +31,7 @@
 | A visitor | The sign-in form | Creates an account, signs in, resets a password |
 | Someone waiting to be let in | Their own account | Changes their name and password |
 | A student | The ranking, the comparison now waiting, the queue, every verdict, and their own registrations and votes | Registers illusions, edits or withdraws them until they're admitted, and votes |
-| An instructor | What students see, every registration, and the class list with each person's address and, unless they once voted themselves, number of votes | Lets people in, invites and disables them, gives roles, admits entries or sends them back, takes them out, pauses the judging, and downloads the ranking |
+| An instructor | What students see, every registration, and the class list with each person's address and, unless they once voted themselves, number of votes | Lets people in, invites and disables them, gives roles, renames students, admits entries or sends them back, takes them out, pauses the judging, and downloads the ranking |
 
 ## Other rules that a user would notice
 - An entry gets its exhibit letter (A to Z, and then AA) when it's admitted. Entries are placed in that order, and a letter is never used again.
@@ -45,7 +45,8 @@
 - While the judging is paused, votes are refused, and those already cast are kept.
 - The contest screen's title says when the reader's vote is needed. In a tab that's behind another, that takes up to 15 seconds, or longer if the browser slows the tab down.
 - A vote that was cast stays counted if its voter is later disabled.
-- Anyone can change their name, even to a classmate's, and their entries show the new one. So the instructor's spreadsheet has each maker's address too.
+- An instructor changes a student's name on the Class screen, and the student's entries show the new one. The student's Account screen says whom to ask. Instructors, and people who are waiting to be let in, change their own.
+- Two people can share a name, so the instructor's spreadsheet has each maker's address too.
 - An invitation that's sent again belongs to whoever sent it last.
 - If disabling or demoting an instructor would end any invitations, the Class screen first says how many, and asks. Any that they send while that question is open end too.
 - A promotion that's refused names the entries to take out and the registrations to withdraw. An instructor who already had work in older data keeps their role, even through being disabled and enabled, but once demoted is held to rule 13.

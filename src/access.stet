@@ -35,6 +35,15 @@ fn present_role(tx: Tx) -> Role {
   roles.with_rank(account.role)
 }
 
+// ## Names
+
+// A student could otherwise pose as a classmate.
+pub fn check_may_rename_self(tx: Tx) {
+  if present_role(tx) is :student {
+    fail calls.forbidden("Only an instructor can change a student's name, so ask yours.")
+  }
+}
+
 // ## Registrations
 
 pub fn check_may_register(tx: Tx) {

@@ -149,14 +149,16 @@ const only_for_the_class =
 fn set_up_users(name: Str) -> Customer {
   (user, signed_out, teacher) = (student(name), student("old-{name}"), instructor())
   expect signed_out.post("/_calls/sign_out", "").status() == 204
+  newcomer = joined("new-{name}")  // Unlike a student, they may change their own name.
   (leaver, leaver_id) = invited("left-{name}", :instructor)
   (outsider, maker) = (joined("waiting-{name}"), student("maker-{name}"))
+  teacher.send(Server.people.set_role(invited("helper-{name}").1, :instructor))
   for title in ["Spiral {name}", "Grid {name}"] { _ = enter(teacher, maker, titled(title)) }
   waiting = waiting_for(user)
   user.send(Server.voting.vote(waiting.number, waiting.newcomer.number))
   _ = enter(teacher, user, titled("Rails {name}"))
   Customer {
-    people: [user],
+    people: [user, newcomer],
     staff: [copy teacher],  // They may see every student's data.
     staff_only: ["/_calls/people/* /_calls/desk/* /ranking.csv"],
     refused: [(signed_out, "/_calls/account/me"), (outsider, only_for_the_class)],

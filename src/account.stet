@@ -2,6 +2,7 @@
 import calls { Edit }
 import server/backend { Password, Session, Tx, User }
 import ../share/joining { anyone_may_join }
+import ./access
 import ./account_mail
 import ./roles
 import ./roles { Role }
@@ -20,8 +21,13 @@ export query me(user: User, db: State) -> Profile {
 }
 
 export mutation rename(edit db: State, edit tx: Tx, name: Edit<UserName>) -> UserName {
-  new_name = name.over(db.names.get(tx.user_id) else panic("every account is saved with a name"))
-  db.names.put(tx.user_id, new_name)
+  access.check_may_rename_self(tx)
+  change_name(edit db, tx.user_id, name)
+}
+
+pub fn change_name(edit db: State, user_id: Str, name: Edit<UserName>) -> UserName {
+  new_name = name.over(db.names.get(user_id) else panic("every account is saved with a name"))
+  db.names.put(user_id, new_name)
   new_name
 }
 

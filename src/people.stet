@@ -3,7 +3,7 @@
 //
 // Nothing here sets a password or an address, since whoever can do that can sign in as anyone, and
 // read what's private to them. People choose their own passwords, by a link that's mailed to them.
-import calls
+import calls { Edit }
 import fields
 import server/backend { After, Staff, Tx, User }
 import server/members
@@ -31,7 +31,7 @@ pub fn add_first_instructor() {
 
 pub data Person {
   key id: Text,
-  name: Text,
+  name: UserName,
   email: Text,
   role: Role,
   entries: Int,  // not counting any that were taken out
@@ -48,7 +48,7 @@ export query list(staff: Staff) -> List<Person> {
   who = access.viewer(User.of_staff(staff))
   database.members().list().items.map(member => Person {
     id: member.id,
-    name: account.name_of(db, member.id),
+    name: db.names.get(member.id) else panic("every account is saved with a name"),
     email: member.name,
     role: roles.with_rank(member.role),
     entries: entries_in_contest(db, member.id).size,
@@ -143,6 +143,22 @@ fn check_has_no_work(db: State, who: Member, id: Str) {
 // The exhibit numbers of their entries, apart from any that were taken out.
 fn entries_in_contest(db: State, maker_id: Str) -> List<Int> {
   db.entries.all_with_key(it => it.maker, maker_id).keys().filter(number => db.ladder.has(number))
+}
+
+// Everyone else changes their own name.
+export mutation rename_student(
+  _: Staff,
+  edit db: State,
+  edit tx: Tx,
+  id: Text,
+  name: Edit<UserName>,
+) -> UserName {
+  person = tx.members.get(id) else fail calls.not_found("That account has been deleted.")
+  if roles.with_rank(person.role) is not :student {
+    fail calls.forbidden("They aren't a student, so they change their own name.")
+  }
+
+  account.change_name(edit db, id, name)
 }
 
 // For someone who has left. They're signed out and can't sign in, and their rows stay.

@@ -1,4 +1,5 @@
 import calls { Seen }
+import csv
 import tasks
 import test_tabs { css, open_tab }
 import server/scenarios { TestClient, anonymous, becomes_true, checkpoint, kill, start, wait }
@@ -39,6 +40,10 @@ pub fn id_of(teacher: TestClient, name: Str) -> Text {
   everyone = teacher.send(Server.people.list())
   email: Text = "{name.lower_ascii()}@example.com"
   copy (everyone.first_where(it => it.email == email) else panic("not listed")).id
+}
+
+pub fn rename_to(teacher: TestClient, name: UserName, new_name: UserName) {
+  _ = teacher.send(Server.people.rename_student(id_of(teacher, name), Edit.of(name, new_name)))
 }
 
 test "an instructor invites another, demotes them, and disables them" with scenarios, test_tabs {
@@ -328,5 +333,51 @@ test "the class screen says what stands in the way of a promotion" with scenario
       "bo can't be an instructor yet. First take “Grid”, “Dots” out of the contest, and have them withdraw “Cube”."
     )
     expect class.bo.send(Server.account.me()).role is :student
+  })
+}
+
+// ## Names
+
+test "someone corrects their name while they wait, and after that only an instructor does"
+    with scenarios, test_tabs {
+  play(() => {
+    (teacher, ann, bo) = (instructor(), joined("an"), student("bo"))
+    tab = ann.open_tab("/", browser: "phone")
+    tab.click("Check your name")
+    tab.type("Name, as the class sees it", "Ann")
+    tab.click("Change name")
+    ann_id = id_of(teacher, "an")
+    teacher.send(Server.people.let_in([ann_id]))
+    _ = enter(teacher, ann, "Vase")
+    tab.reload()
+    expect tab.texts(css("#name h2")) == ["Ann"] and not tab.is_visible("Change name")
+    expect tab.is_visible("To change it, ask your instructor.")
+    posing = Server.people.rename_student(ann_id, Edit.of("Ann", "Bo"))
+    for poser in [ann, bo] { expect poser.send(posing) fails e and e.kind is :forbidden }
+
+    office = teacher.open_tab("/class")
+    office.click("Change an@example.com")
+    office.click("Change their name")
+    expect office.value("Name, as the class sees it") == "Ann"
+    office.type("Name, as the class sees it", "Ann Lee")
+    office.click("Change name")
+    expect office.texts(css("td:nth-child(1)")) == ["Ann Lee", "bo", "Instructor"]
+    office.visit("/")
+    expect office.texts(css("#ranking .byline small")) == ["Ann Lee"]
+    office.visit("/exhibits/1")
+    expect office.texts(css(".label .maker")) == ["by Ann Lee"]
+    expect csv.rows(teacher.get("/ranking.csv").body, ',')[1].join("|")
+      == "1|Vase|Ann Lee|an@example.com"
+  })
+}
+
+test "an instructor renames only students, and not over a newer name" with scenarios {
+  play(() => {
+    (teacher, _, _, _) = (instructor(), student("ann"), joined("bo"), invited("tam", :instructor))
+    expect rename_to(teacher, "bo", "Bob") fails e and e.kind is :forbidden
+    expect rename_to(teacher, "tam", "Tom") fails e and e.kind is :forbidden
+    rename_to(teacher, "ann", "Ann Lee")
+    expect rename_to(teacher, "ann", "Ann Ames") fails e and e.code == "changed_elsewhere"
+    expect listed_names(teacher) == ["Ann Lee", "Instructor", "bo", "tam"]
   })
 }

@@ -1,5 +1,5 @@
 // The ranking as a spreadsheet, for the instructor's gradebook. Each row has its maker's address,
-// since anyone can change their name to a classmate's.
+// since two people can share a name.
 import csv
 import server/backend { Request, Staff }
 import server/http

@@ -1,10 +1,9 @@
-import calls { Edit }
 import server/scenarios
 import ./account { UserName }
 import ./contest { class_with_four_ranked, decide_for }
 import ./desk { enter }
 import ./main { play }
-import ./people { id_of }
+import ./people { id_of, rename_to }
 import ./voting { class_at_first_comparison }
 
 test "the instructor downloads the ranking, without entries that aren't placed yet" with scenarios {
@@ -22,10 +21,10 @@ test "the instructor downloads the ranking, without entries that aren't placed y
   })
 }
 
-test "the spreadsheet says who won, even if a classmate has taken their name" with scenarios {
+test "the spreadsheet says who won, even if a classmate has the same name" with scenarios {
   play(() => {
     class = class_with_four_ranked()
-    _ = class.ann.send(Server.account.rename(Edit.of("ann", "bo")))
+    rename_to(class.teacher, "ann", "bo")
 
     // A maker who has left is still credited.
     class.teacher.send(Server.people.set_disabled(id_of(class.teacher, "bo"), true))
@@ -34,7 +33,7 @@ test "the spreadsheet says who won, even if a classmate has taken their name" wi
   })
 }
 
-test "each row has its maker's address, whatever the makers call themselves" (
+test "each row has its maker's address, whatever the makers are called" (
   anns_name: UserName,
   bos_name: UserName,
 ) with scenarios {
@@ -42,8 +41,8 @@ test "each row has its maker's address, whatever the makers call themselves" (
   play(() => {
     class = class_at_first_comparison()
     decide_for(class, "Grid")
-    _ = class.ann.send(Server.account.rename(Edit.of("ann", anns_name)))
-    _ = class.bo.send(Server.account.rename(Edit.of("bo", bos_name)))
+    rename_to(class.teacher, "ann", anns_name)
+    rename_to(class.teacher, "bo", bos_name)
     var sheet = csv.named_reader(class.teacher.get("/ranking.csv").body, ',')
     for (title, email) in [("Grid", "bo@example.com"), ("Spiral", "ann@example.com")] {
       expect sheet.next() and sheet.get("Title") == title and sheet.get("Email") == email

@@ -10,9 +10,17 @@ view AccountScreen() at "/account" in Shell {
   <title>"Your account"</title>
   <main class="flow narrow">
     <h1>"Your account"</h1>
-    <NameForm name={@me.name}/>
+    if @me.role is :student { <FixedName name={@me.name}/> } else { <NameForm name={@me.name}/> }
     <PasswordForm/>
   </main>
+}
+
+view FixedName(name: UserName) {
+  <section id="name" class="card stack">
+    <p class="eyebrow">"Name, as the class sees it"</p>
+    <h2>{name}</h2>
+    <p class="muted">"To change it, ask your instructor."</p>
+  </section>
 }
 
 view NameForm(name: UserName) {

@@ -1,5 +1,6 @@
 // The instructor's list of accounts. For anyone else the query is refused.
 import avatar { Avatar }
+import editing { Draft }
 import icons { Icon }
 import extra/data_table
 import widgets/dialog
@@ -12,6 +13,7 @@ view ClassScreen() at "/class" in Shell {
   live everyone = await Server.people.list()
   live waiting = @everyone.filter(is_at_the_door)
   var is_inviting = false
+  var renaming_id: Text? = none
 
   <title>"Class"</title>
   <main class="flow">
@@ -23,9 +25,12 @@ view ClassScreen() at "/class" in Shell {
       <button on.click={@is_inviting = true}><Icon name={icons.mail}/>"Invite by email"</button>
     </header>
     if not @waiting.is_empty() { <Door waiting={@waiting}/> }
-    <Roster people={@everyone.filter(person => not is_at_the_door(person))}/>
+    <Roster people={@everyone.filter(person => not is_at_the_door(person))} on.rename={@renaming_id = value}/>
   </main>
   if @is_inviting { <InviteDialog on.close={@is_inviting = false}/> }
+  if @everyone.first_where(it => it.id == @renaming_id) is some(person) {
+    <RenameDialog person={person} on.close={@renaming_id = none}/>
+  }
 }
 
 fn is_at_the_door(person: Person) -> Bool { person.role is :waiting and not person.is_disabled }
@@ -75,7 +80,7 @@ fn let_in_all(ids: List<Text>) {
   }
 }
 
-view Roster(people: List<Person>) {
+view Roster(people: List<Person>, on.rename: Text) {
   live columns = [
     data_table.column("name", "Name"),
     data_table.column("email", "Email"),
@@ -96,7 +101,7 @@ view Roster(people: List<Person>) {
     view cell(person, field) {
       match field {
         "role" => <RoleBadge person={person}/>
-        "actions" => if person.may_change { <PersonMenu person={person}/> }
+        "actions" => if person.may_change { <PersonMenu person={person} on.rename={on.rename(person.id)}/> }
         else => "{@table.cell_text(person, field)}"
       }
     }
@@ -115,10 +120,11 @@ view RoleBadge(person: Person) {
   }
 }
 
-view PersonMenu(person: Person) {
+view PersonMenu(person: Person, on.rename) {
   <menus.Menu class="ghost icon small" aria-label="Change {person.email}">
     view label() { <Icon name={icons.ellipsis}/> }
     if person.role is :student {
+      <menus.MenuItem on.click={on.rename()}>"Change their name"</menus.MenuItem>
       <menus.MenuItem on.click={await promote(person)}>"Make an instructor"</menus.MenuItem>
     } else if person.role is :instructor {
       <menus.MenuItem on.click={await demote(person)}>"Make a student"</menus.MenuItem>
@@ -173,6 +179,29 @@ fn may_end_invitations(sender: Person, question: Str, accept: Str) -> Bool {
     accept: accept,
     is_destructive: true,
   )
+}
+
+view RenameDialog(person: Person, on.close) {
+  var draft = Draft.of(person.name)
+
+  <dialog.Dialog aria-label="Change a student's name" on.close={on.close()}>
+    <form
+      edits={edit @draft}
+      key={person.id}
+      on.submit={
+        await Server.people.rename_student(person.id, form)
+        on.close()
+      }
+    >
+      <h2>"Change a student's name"</h2>
+      <p class="muted">{person.email}</p>
+      <Field label="Name, as the class sees it" value={edit @draft} required autocomplete="off"/>
+      <footer>
+        <button type="button" on.click={on.close()}>"Cancel"</button>
+        <button class="primary">"Change name"</button>
+      </footer>
+    </form>
+  </dialog.Dialog>
 }
 
 view InviteDialog(on.close) {

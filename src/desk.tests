@@ -118,6 +118,33 @@ test "a registration that's sent back returns to the desk when its maker saves i
   })
 }
 
+test "a save from a screen that hasn't shown a send-back is refused, and keeps what was typed"
+    with test_tabs {
+  play(() => {
+    (teacher, bo) = (instructor(), student("bo"))
+    grid = register_as(bo, "Grid", "Wall 2")
+    tab = bo.open_tab("/my-entries")
+    tab.click("Edit Grid")
+    tab.type(css("li textarea"), "Wall 3")
+    reason: Reason = "It's copied from the textbook."
+    teacher.send(Server.desk.send_back(Seen.of(grid), reason))
+    expect not tab.has_text(css("main"), reason)
+    tab.click("Save")
+    expect on_desk(teacher) == [("Wall 2", some(Text(reason)))]
+    expect tab.is_visible("Your instructor says: {reason}")
+    expect tab.value(css("li textarea")) == "Wall 3"
+
+    tab.click("Save")
+    expect on_desk(teacher) == [("Wall 3", none)]
+  })
+}
+
+// Each registration's note, and why it was sent back, if it was.
+fn on_desk(teacher: TestClient) -> List<(Text, Text?)> {
+  registered = teacher.send(Server.desk.submissions()).map(it => it.registration)
+  registered.map(it => (Text(it.illusion.note), it.sent_back))
+}
+
 test "a student can't read the desk, admit an entry or send one back" {
   play(() => {
     (ann, bo) = (student("ann"), student("bo"))

@@ -1,5 +1,5 @@
 import tasks
-import test_tabs { css }
+import test_tabs { BrowserTab, css }
 import server/scenarios { TestClient, becomes_true, wait }
 import ./account { joined }
 import ./contest { class_with_four_ranked }
@@ -137,6 +137,44 @@ test "a save from a screen that hasn't shown a send-back is refused, and keeps w
     tab.click("Save")
     expect on_desk(teacher) == [("Wall 3", none)]
   })
+}
+
+// A screen only catches up with other people's changes when time passes.
+type Step = send_back(is_copied: Bool) | catch_up | save | save_elsewhere
+type Steps = List<Step> where it.size <= 8
+
+test "a save goes through just when its screen has shown the present reason, if there is one" (
+  steps: Steps,
+) with test_tabs {
+  set_time_limit(5m)
+  play(() => {
+    (teacher, bo) = (instructor(), student("bo"))
+    _ = register_as(bo, "Grid", "Wall 2")
+    tabs = ["phone", "laptop"].map(name => bo.open_tab("/my-entries", browser: name))
+    for step in steps {
+      match step {
+        :send_back(is_copied) => {
+          seen = Seen.of(teacher.send(Server.desk.submissions())[0].registration)
+          teacher.send(Server.desk.send_back(seen, if is_copied { "Copied." } else { "Torn." }))
+        }
+        :catch_up => wait(5s)
+        :save => try_saving(teacher, tabs[0])
+        :save_elsewhere => try_saving(teacher, tabs[1])
+      }
+    }
+  })
+}
+
+fn try_saving(teacher: TestClient, tab: BrowserTab) {
+  if tab.is_visible("Edit Grid") { tab.click("Edit Grid") }
+  before = on_desk(teacher)
+  if before[0].1 is some(reason) and not tab.has_text(css("main"), reason) {
+    tab.click("Save")
+    expect on_desk(teacher) == before and tab.is_visible("Your instructor says: {reason}")
+  } else {
+    tab.click("Save")
+    expect on_desk(teacher) == [("Wall 2", none)] and not tab.is_visible("Save")
+  }
 }
 
 // Each registration's note, and why it was sent back, if it was.

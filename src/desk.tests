@@ -46,8 +46,10 @@ test "a registration isn't admitted if it has changed since the instructor read 
   play(() => {
     (teacher, ann) = (instructor(), student("ann"))
     seen = register_as(ann, "Spiral")
-    editing =
-      Server.registrations.update(seen.id, calls.Edit.of(seen.illusion, Illusion { title: "Rude" }))
+    editing = Server.registrations.update(seen.id, none, calls.Edit.of(seen.illusion, Illusion {
+      title: "Rude",
+    }))
+
     _ = ann.send(editing)
     expect teacher.send(Server.desk.admit(Seen.of(seen))) fails e and e.code == "changed_elsewhere"
 
@@ -65,7 +67,7 @@ test "an edit that races its admission never gets unread words into the contest"
     edited = calls.Edit.of(seen.illusion, Illusion { title: "Rude" })
     racing = [
       teacher.new_call(Server.desk.admit(Seen.of(seen))),
-      ann.new_call(Server.registrations.update(seen.id, edited)),
+      ann.new_call(Server.registrations.update(seen.id, none, edited)),
     ]
 
     simulate(only: [], () => {

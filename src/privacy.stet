@@ -47,7 +47,7 @@ fn reply_to(query: Query, user: User, db: State) -> Reply {
 // The mutations that name a row which may be someone else's.
 pub type Change =
   | vote(number: Int, stronger: Int)
-  | update(id: Text, edited: Edit<Illusion>)
+  | update(id: Text, shown_reason: Text?, edited: Edit<Illusion>)
   | withdraw(Seen<registrations.Registration>)
 
 // allow(lost-edit): only the reply matters.
@@ -55,7 +55,7 @@ fn dry_run(change: Change, db: State, edit tx: Tx) -> Illusion? {
   var scratch = copy db
   match change {
     :vote(number, stronger) => voting.vote(edit scratch, edit tx, number, stronger)
-    :update(id, edited) => return registrations.update(edit scratch, edit tx, id, edited)
+    :update(id, shown_reason, edited) => return registrations.update(edit scratch, edit tx, id, shown_reason, edited)
     :withdraw(seen) => registrations.withdraw(edit scratch, edit tx, seen)
   }
 

@@ -59,10 +59,29 @@ export mutation register(edit db: State, edit tx: Tx, illusion: Illusion) {
   )
 }
 
-// Saving one that was sent back returns it to the desk, even if only the paper has changed.
-export mutation update(edit db: State, edit tx: Tx, id: Text, change: Edit<Illusion>) -> Illusion {
+// Saving one that was sent back returns it to the desk, even if only the paper has changed. That
+// clears the instructor's reason, so `shown_reason` is the one on the maker's screen.
+export mutation update(
+  edit db: State,
+  edit tx: Tx,
+  id: Text,
+  shown_reason: Text?,
+  change: Edit<Illusion>,
+) -> Illusion {
+  claim if succeeds
+      and (old db).registrations.row(id) is some(stored)
+      and stored.read(private_rows.read_as(stored.owner))?.sent_back is some(reason) {
+    shown_reason == Text(reason)
+  }
+
   who = access.actor(tx)
   saved = access.own_registration(db, who, id)
+  if saved.sent_back is some(reason) and shown_reason != Text(reason) {
+    fail calls.invalid(
+      "Nothing was saved, since your instructor has just sent this back: “{reason}” Save again to send it in."
+    )
+  }
+
   illusion = checked(db, change.over(saved.illusion))
   db.registrations.put(id, Private(who.id, state.Registration { illusion, at: saved.at }))
   illusion

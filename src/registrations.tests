@@ -84,7 +84,7 @@ test "nobody but its maker can edit or withdraw a registration" {
     (ann, bo, teacher) = (student("ann"), student("bo"), instructor())
     seen = register_as(ann, "Spiral")
     editing =
-      Server.registrations.update(seen.id, Edit.of(seen.illusion, Illusion { title: "Mine" }))
+      Server.registrations.update(seen.id, none, Edit.of(seen.illusion, Illusion { title: "Mine" }))
     withdrawing = Server.registrations.withdraw(Seen.of(seen))
     expect bo.send(editing) fails e and e.kind is :not_found
     expect bo.send(withdrawing) fails e and e.kind is :not_found
@@ -110,7 +110,8 @@ test "a title that looks just like another entry's is refused" {
       and e.message.contains("already has that title")
     for title in twins {
       registering = Server.registrations.register(Illusion { title })
-      editing = Server.registrations.update(early.id, Edit.of(early.illusion, Illusion { title }))
+      editing =
+        Server.registrations.update(early.id, none, Edit.of(early.illusion, Illusion { title }))
       expect bo.send(registering) fails e and e.message == "Another entry already has that title."
       expect bo.send(editing) fails e and e.message == "Another entry already has that title."
     }

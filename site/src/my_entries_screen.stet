@@ -81,7 +81,7 @@ view EditForm(registration: Registration, on.close) {
     edits={edit @draft}
     key={registration.id}
     on.submit={
-      await Server.registrations.update(registration.id, form)
+      await Server.registrations.update(registration.id, registration.sent_back, form)
       on.close()
     }
   >

@@ -1,10 +1,13 @@
-import test_tabs { css }
+import calls { Seen }
+import test_tabs { BoundingBox, css }
 import server/scenarios
 import ./account { joined }
 import ./contest { class_with_four_ranked }
 import ./desk { enter }
 import ./main { play }
-import ./voting { class_at_first_comparison }
+import ./registrations { register_as }
+import ./state { ViewingNote }
+import ./voting { Class, class_at_first_comparison }
 
 with scenarios
 
@@ -45,5 +48,43 @@ test "an entry that isn't ranked yet says where it stands" {
     expect standings == [:being_placed, :queued(1), :queued(2)]
     expect class.ann.send(Server.exhibits.story(5)) fails e and e.kind is :not_found
     expect joined("mal").send(Server.exhibits.story(1)) fails e and e.code == "waiting"
+  })
+}
+
+// Enters an illusion with this note against Spiral, and takes it out again. Returns where the note
+// is drawn on the desk, the voting card, its page and its printed label, and where the vote buttons
+// are.
+fn layout_with(class: Class, note: ViewingNote) -> List<BoundingBox> {
+  registration = register_as(class.bo, "Vase", note)
+  expect registration.illusion.note == note
+  office = class.teacher.open_tab("/desk")
+  var boxes = office.bounding_boxes(css(".note", text: "a b"))
+  office.close()
+
+  number = class.teacher.send(Server.desk.admit(Seen.of(registration)))
+  tab = class.judges[0].open_tab("/")
+  boxes.append(tab.bounding_boxes(css(".note", text: "a b")))
+  boxes.append(tab.bounding_boxes(css(".contender button")))
+  tab.visit("/exhibits/{number}")
+  for is_printing in [false, true] {
+    tab.set_printing(is_printing)
+    boxes.append(tab.bounding_boxes(css(".note", text: "a b")))
+  }
+
+  tab.close()
+  expect class.ann.send(Server.exhibits.story(number)).exhibit.note == note
+  class.teacher.send(Server.desk.take_out(number))
+  boxes
+}
+
+test "a note of 298 line breaks takes no more room than a space, on any screen" with test_tabs {
+  set_time_limit(2m)
+  play(() => {
+    class = class_at_first_comparison()
+    class.teacher.send(Server.desk.take_out(2))
+    plain = layout_with(class, "a b")
+    expect plain.size == 6
+    note = ViewingNote.of("a{"\n".repeat(298)}b") else panic("that's 300 characters")
+    expect layout_with(class, note) == plain
   })
 }

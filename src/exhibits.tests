@@ -1,5 +1,6 @@
 import calls { Seen }
 import test_tabs { BoundingBox, css }
+import unicode
 import server/scenarios
 import ./account { joined }
 import ./contest { class_with_four_ranked }
@@ -77,14 +78,28 @@ fn layout_with(class: Class, note: ViewingNote) -> List<BoundingBox> {
   boxes
 }
 
-test "a note of 298 line breaks takes no more room than a space, on any screen" with test_tabs {
+// Everything that Unicode counts as a line break or a space. A browser only folds a few of them.
+fn every_blank() -> Text {
+  ranges = unicode.property_ranges("White_Space") else panic("Unicode has that property")
+  var blanks = ""
+  for range in ranges.chunks(2) {
+    for code in range[0]..=range[1] { blanks.push_char(Char(code)) }
+  }
+
+  blanks
+}
+
+test "a run of line breaks and spaces in a note takes the room of one space, on every screen"
+    with test_tabs {
   set_time_limit(2m)
   play(() => {
     class = class_at_first_comparison()
     class.teacher.send(Server.desk.take_out(2))
     plain = layout_with(class, "a b")
     expect plain.size == 6
-    note = ViewingNote.of("a{"\n".repeat(298)}b") else panic("that's 300 characters")
-    expect layout_with(class, note) == plain
+    for gap in [every_blank().repeat(11), "\n".repeat(298)] {
+      note = ViewingNote.of("a{gap}b") else panic("that's within 300 characters")
+      expect layout_with(class, note) == plain
+    }
   })
 }

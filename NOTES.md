@@ -41,6 +41,7 @@
 - Two entries in the contest can't share a title, whatever its case, its spacing or any invisible characters. Letters that merely look alike, such as a Latin and a Cyrillic a, are left to the instructor's eye.
 - A title is refused if none of it can be seen, or if it overrides the direction of the text.
 - A registration that's sent back carries the instructor's reason, and returns to the desk when its maker saves it again. A save from a screen that hasn't shown that reason is refused. The screen then shows it, and keeps what was typed.
+- A viewing note is shown and printed as one paragraph, with each run of line breaks and spaces as one space. The saved text keeps them.
 - Taking an entry out keeps its verdicts on record. If that changes which two entries are to be compared, the waiting comparison is called off, and its votes decide nothing.
 - While the judging is paused, votes are refused, and those already cast are kept.
 - The contest screen's title says when the reader's vote is needed. In a tab that's behind another, that takes up to 15 seconds, or longer if the browser slows the tab down.

@@ -86,7 +86,7 @@ fieldset[name=code] { display: contents }
 }
 .title-link { color: inherit; text-decoration: none }
 .title-link:hover { color: var(--primary-text); text-decoration: underline }
-.note { white-space: pre-line; overflow-wrap: anywhere }
+.note { overflow-wrap: anywhere }
 
 @media print {
   .shell > header { display: none }

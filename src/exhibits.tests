@@ -53,7 +53,7 @@ test "an entry that isn't ranked yet says where it stands" {
 }
 
 // Enters an illusion with this note against Spiral, and takes it out again. Returns where the note
-// is drawn on the desk, the voting card, its page and its printed label, and where the vote buttons
+// is drawn on the desk, the voting card, its printed label and its page, and where the vote buttons
 // are.
 fn layout_with(class: Class, note: ViewingNote) -> List<BoundingBox> {
   registration = register_as(class.bo, "Vase", note)
@@ -67,7 +67,7 @@ fn layout_with(class: Class, note: ViewingNote) -> List<BoundingBox> {
   boxes.append(tab.bounding_boxes(css(".note", text: "a b")))
   boxes.append(tab.bounding_boxes(css(".contender button")))
   tab.visit("/exhibits/{number}")
-  for is_printing in [false, true] {
+  for is_printing in [true, false] {
     tab.set_printing(is_printing)
     boxes.append(tab.bounding_boxes(css(".note", text: "a b")))
   }

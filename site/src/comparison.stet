@@ -4,7 +4,7 @@ import ../../share/panel { panel_size }
 import ../../src/access { Turn }
 import ../../src/contest { Waiting }
 import ../../src/exhibits { Exhibit }
-import ./exhibit { Tag, ordinal }
+import ./exhibit { Tag, one_paragraph, ordinal }
 import ./range_strip { RangeStrip, places_text }
 import ./vote_dialog { Choice }
 
@@ -60,7 +60,7 @@ view Contender(exhibit: Exhibit, turn: Turn, children: view(), on.choose) {
       {exhibit.maker}
       if exhibit.is_mine { " (you)" }
     </small>
-    <p class="note">{exhibit.note}</p>
+    <p class="note">{one_paragraph(exhibit.note)}</p>
     if turn is :may_vote {
       <button class="primary" aria-label="Vote for {exhibit.title}" on.click={on.choose()}>
         "Vote for this one"

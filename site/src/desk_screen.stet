@@ -6,7 +6,7 @@ import widgets/toasts
 import ../../share/panel { panel_size }
 import ../../src/contest { Overview }
 import ../../src/desk { Submission }
-import ./exhibit { Byline, letters }
+import ./exhibit { Byline, letters, one_paragraph }
 import ./layout { Field, Shell }
 
 view DeskScreen() at "/desk" in Shell {
@@ -108,7 +108,7 @@ view SubmissionRow(item: Submission) {
     <div>
       <h3>{@illusion.title}</h3>
       <small>"{item.maker} · "<RelativeTime at={item.at} is_past={true}/></small>
-      if not @illusion.note.is_empty() { <p class="note">{@illusion.note}</p> }
+      if not @illusion.note.is_empty() { <p class="note">{one_paragraph(@illusion.note)}</p> }
       if item.registration.sent_back is some(reason) {
         <p class="warning">"Sent back: {reason}"</p>
       }

@@ -1,4 +1,5 @@
 // How an entry is drawn and described, wherever it appears.
+import unicode
 import ../../src/exhibits { Exhibit, Standing }
 
 // An entry's letter, on a pattern that makes it easier to spot again.
@@ -39,6 +40,11 @@ pub view StandingBadge(standing: Standing) {
     :taken_out => <span class="badge danger">"Taken out"</span>
   }
 }
+
+// A viewing note is always shown this way, or its line breaks could push the vote buttons far down.
+pub fn one_paragraph(note: Str) -> Text { unicode.words(note).join(" ") }
+
+expect one_paragraph("Wall 2.\r\n\r\n  Stand\u{a0} back.") == "Wall 2. Stand back."
 
 // People see an exhibit's number as letters, which can't be mistaken for its place.
 pub fn letters(number: Int) -> Text {

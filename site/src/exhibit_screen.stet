@@ -5,7 +5,7 @@ import ../../src/account
 import ../../src/desk
 import ../../src/exhibits { Story }
 import ../../src/verdicts { Verdict }
-import ./exhibit { StandingBadge, Tag, letters, ordinal }
+import ./exhibit { StandingBadge, Tag, letters, one_paragraph, ordinal }
 import ./layout { Shell }
 import ./range_strip { RangeStrip }
 import ./verdict { SideLink, VerdictRow, effect }
@@ -32,7 +32,7 @@ view ExhibitScreen(number: Int) at "/exhibits/{number}" in Shell {
         <p class="eyebrow">"Exhibit {letters(number)}"</p>
         <h1>{@exhibit.title}</h1>
         <p class="maker">"by {@exhibit.maker}"</p>
-        if not @exhibit.note.is_empty() { <p class="note">{@exhibit.note}</p> }
+        if not @exhibit.note.is_empty() { <p class="note">{one_paragraph(@exhibit.note)}</p> }
       </div>
     </div>
     <div class="row">

@@ -48,7 +48,8 @@ claim never uses state.Verdict.new except [voting.vote]
 // Any query can search an index.
 claim never uses private_rows.Private.read_for_index
 
-// Any other invitation would have no sender on record, and would outlast the instructor who sent it.
+// Any other invitation would have no sender on record, and would outlast the instructor who sent
+// it.
 claim never uses password_reset.invite except [people.Invitation.save]
 
 // So its claim covers every role that's given.

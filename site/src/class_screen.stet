@@ -25,7 +25,10 @@ view ClassScreen() at "/class" in Shell {
       <button on.click={@is_inviting = true}><Icon name={icons.mail}/>"Invite by email"</button>
     </header>
     if not @waiting.is_empty() { <Door waiting={@waiting}/> }
-    <Roster people={@everyone.filter(person => not is_at_the_door(person))} on.rename={@renaming_id = value}/>
+    <Roster
+      people={@everyone.filter(person => not is_at_the_door(person))}
+      on.rename={@renaming_id = value}
+    />
   </main>
   if @is_inviting { <InviteDialog on.close={@is_inviting = false}/> }
   if @everyone.first_where(it => it.id == @renaming_id) is some(person) {
@@ -101,7 +104,9 @@ view Roster(people: List<Person>, on.rename: Text) {
     view cell(person, field) {
       match field {
         "role" => <RoleBadge person={person}/>
-        "actions" => if person.may_change { <PersonMenu person={person} on.rename={on.rename(person.id)}/> }
+        "actions" => if person.may_change {
+          <PersonMenu person={person} on.rename={on.rename(person.id)}/>
+        }
         else => "{@table.cell_text(person, field)}"
       }
     }
@@ -160,15 +165,16 @@ fn demote(person: Person) {
 }
 
 fn set_disabled(person: Person, is_disabled: Bool) {
-  if is_disabled and not await may_end_invitations(person, "Disable {person.name}?", "Disable them") {
+  if is_disabled
+      and not await may_end_invitations(person, "Disable {person.name}?", "Disable them") {
     return
   }
 
   await Server.people.set_disabled(person.id, is_disabled)
 }
 
-// This asks the server afresh, since the list may be out of date. The server isn't sent the count to
-// check, or an instructor could put off their own removal by inviting more people.
+// This asks the server afresh, since the list may be out of date. The server isn't sent the count
+// to check, or an instructor could put off their own removal by inviting more people.
 fn may_end_invitations(sender: Person, question: Str, accept: Str) -> Bool {
   count = await Server.people.invitations_from(sender.id)
   if count == 0 { return true }

@@ -22,7 +22,10 @@ pub view WaitingRoom() {
     <p>
       "Ask your instructor to let you into the class. The contest will appear here when they do."
     </p>
-    <p><a href="/account">"Check your name"</a>" now, since only an instructor can change it after that."</p>
+    <p>
+      <a href="/account">"Check your name"</a>
+      " now, since only an instructor can change it after that."
+    </p>
   </main>
 }
 

@@ -20,7 +20,7 @@
 8. An entry's place agrees with every verdict that it received, as a newcomer or as a rival.
 9. Only an instructor admits an entry, takes one out, or pauses the judging. An admitted entry's title, viewing note and maker's account never change.
 10. Until it's admitted, a registration is seen only by its maker and the instructors, and only its maker can edit it.
-11. No screen tells anyone else which way a person voted, and nobody sees how a comparison is leaning until it's decided.
+11. No screen tells anyone else which way a person voted, and nobody sees how a comparison is leaning until it's decided. No reply tells a student who else voted on a comparison. A judge who was outvoted can work out that the other two chose the winner. They can also work out who those were if only three were free to judge, or if someone who knows tells them.
 12. An invitation works only while its sender has remained an active instructor. Disabling or demoting an instructor withdraws every invitation of theirs that hasn't been accepted, whatever its role, and restoring them brings none back. README.md has the one exception, for old invitations.
 13. Nobody becomes an instructor while they have a registration, even one that's sent back, or an entry that's ranked, being placed or queued. An instructor registers nothing.
 14. Only an instructor changes a student's name.

@@ -1,5 +1,5 @@
 import server/access_test { Customer }
-import server/scenarios { anonymous }
+import server/scenarios { TestClient, anonymous }
 import server/two_worlds
 import ./account { joined }
 import ./desk { enter }
@@ -8,6 +8,7 @@ import ./people { id_of, instructor, invited, student }
 import ./registrations { Illusion }
 import ./state { Title }
 import ./voting { class_at_first_comparison, ranked_titles, waiting_for }
+import ./contest
 
 // This fails if a user can see or change what's another's, or use what's only for staff. It finds
 // each export by itself, so keep it when you replace the example. If the app is meant to share
@@ -121,6 +122,48 @@ test "a student can't tell who else judged a comparison" with scenarios {
     di.send(Server.voting.vote(1, 1))
     ed.send(Server.voting.vote(1, 2))
   })
+}
+
+// Here the judges have entries and earlier votes of their own, which a leak could be attached to.
+test "nor can they from anything that's shown of a judge's own work, after any of the votes"
+    with scenarios {
+  set_time_limit(5m)
+  later_votes = each(0, 1, 2)
+  two_worlds.run(play, worlds => {
+    (teacher, class) = (instructor(), ["ann", "cy", "di", "bo", "ed", "flo"].map(it => student(it)))
+    rank_one_entry_each(teacher, class)
+    [ann, cy, di, bo, ed, flo] = class else panic("there are six")
+    anns = enter(teacher, ann, "Vase")
+    waiting = waiting_for(ann)
+    expect waiting.rival.maker == "bo"
+    for_anns = Server.voting.vote(waiting.number, anns)
+    _ = worlds.secretly_either(
+      owner: cy,
+      outsiders: [copy ann, copy bo, copy di, copy ed],
+      () => cy.post_call(for_anns),
+      () => flo.post_call(for_anns),
+    )
+    if later_votes >= 1 {
+      di.send(Server.voting.vote(waiting.number, waiting.rival.number))
+    }
+
+    if later_votes == 2 { ed.send(for_anns) }
+  })
+}
+
+// The ranking ends up in the order of `class`, and everyone has judged.
+fn rank_one_entry_each(teacher: TestClient, class: [TestClient]) {
+  for i, maker in class { _ = enter(teacher, maker, titled("Illusion {i}")) }
+  while teacher.send(Server.contest.overview()).waiting is some(waiting) {
+    makers = [waiting.newcomer.number - 1, waiting.rival.number - 1]
+    in_turn = List.filled_by(class.size, i => (waiting.number + i) % class.size)
+    for i in in_turn.filter(it => not makers.has(it))[..3] {
+      class[i].send(Server.voting.vote(waiting.number, waiting.rival.number))
+    }
+  }
+
+  expect teacher.send(Server.people.list()).count(it => it.entries == 1 and it.votes != 0)
+    == class.size
 }
 
 test "nor can a judge who has since been made an instructor" with scenarios {

@@ -55,7 +55,8 @@ fn dry_run(change: Change, db: State, edit tx: Tx) -> Illusion? {
   var scratch = copy db
   match change {
     :vote(number, stronger) => voting.vote(edit scratch, edit tx, number, stronger)
-    :update(id, shown_reason, edited) => return registrations.update(edit scratch, edit tx, id, shown_reason, edited)
+    :update(id, shown_reason, edited) =>
+      return registrations.update(edit scratch, edit tx, id, shown_reason, edited)
     :withdraw(seen) => registrations.withdraw(edit scratch, edit tx, seen)
   }
 
@@ -104,6 +105,63 @@ pub fn vote_changes_no_refusal(
   db.ballots.put((number, voter_id), Private(voter_id, Ballot { stronger }))
   after = outcome(() => dry_run(change, db, edit tx))
   proof_only(identical(before, after))
+}
+
+// Who else voted makes no difference either, on any comparison, whether or not it's decided.
+pub fn judge_changes_no_reply(
+  db: State,
+  query: Query,
+  user: User,
+  number: Int,
+  one: Vote,
+  other: Vote,
+) -> ProofOnly<Bool> fails nothing {
+  claim result
+
+  if not could_be_either(db, user.id, number, one, other) { return proof_only(true) }
+  (with_one, with_other) = (with_vote(db, number, one), with_vote(db, number, other))
+  first = outcome(() => reply_to(query, user, with_one))
+  second = outcome(() => reply_to(query, user, with_other))
+
+  // The overview counts the votes, so the prover has to take it apart from the rest.
+  prove if query is :overview { identical(first, second) }
+  prove if query is not :overview { identical(first, second) }
+  proof_only(identical(first, second))
+}
+
+// Nor does a refusal say who.
+pub fn judge_changes_no_refusal(
+  db: State,
+  edit tx: Tx,
+  change: Change,
+  number: Int,
+  one: Vote,
+  other: Vote,
+) -> ProofOnly<Bool> fails nothing {
+  claim result
+
+  if not could_be_either(db, tx.user_id, number, one, other) { return proof_only(true) }
+  (with_one, with_other) = (with_vote(db, number, one), with_vote(db, number, other))
+  first = outcome(() => dry_run(change, with_one, edit tx))
+  second = outcome(() => dry_run(change, with_other, edit tx))
+  proof_only(identical(first, second))
+}
+
+pub data Vote { voter_id: Text, stronger: Int }
+
+fn with_vote(db: State, number: Int, vote: Vote) -> State {
+  var voted = copy db
+  ballot = Private(vote.voter_id, Ballot { stronger: vote.stronger })
+  voted.ballots.put((number, vote.voter_id), ballot)
+  voted
+}
+
+// Whether neither voter is the reader, and neither has voted on this comparison yet.
+fn could_be_either(db: State, reader_id: Str, number: Int, one: Vote, other: Vote) -> Bool {
+  one.voter_id != reader_id
+    and other.voter_id != reader_id
+    and not db.ballots.has((number, one.voter_id))
+    and not db.ballots.has((number, other.voter_id))
 }
 
 // A vote also goes into its verdict's score, but a verdict is shown the same for any score that

@@ -1,13 +1,7 @@
 # Notes
 
 ## Open questions about the spec
-- **Should a verdict show its score?** The brief doesn't say. A score of 3–0 gives away all three votes to anyone who knows who judged, as the instructor does from the class list, and as everyone does in a class of five. That breaks rule 11, so the score is saved and never shown. One thing can't be hidden: a judge who was outvoted knows that the other two chose the winner. No screen tells that judge who those were, even if they're later made an instructor. But they can work it out if only three were free to judge, or if an instructor who never voted tells them.
-- **Does a comparison end at two votes for one side, or at three votes?** The brief says that three classmates vote, so it always takes all three, and the majority wins.
-- **Does the instructor vote?** The brief says classmates, so no. A class therefore needs three students besides the two makers, or a comparison waits until more are let in. The instructor's desk says when that's so.
-- **Who is a classmate?** If anyone who signed up could vote, a student could vote for their own work from a second account. So the instructor lets each person into the class. Nothing else stops a second account: if ann+2@example.com is let in, Ann can vote for her own work. The alternative is to admit only the addresses on a class roll.
-- **Can an illusion have two makers?** The brief doesn't say. Only the student who registered it counts as its maker, so a partner may vote on it. The alternative is to name partners when registering.
-- **Should votes be secret from whoever runs the server?** They're saved under the voter's id, so that each student can see their own. The alternative is to forget each vote once its comparison is decided.
-- **What if a paper is lost, or turns out to be copied?** The brief doesn't say, and a missing paper would stop the contest. So the instructor can take any entry out, for good.
+None.
 
 ## Rules that must always hold
 1. Nobody votes on a comparison that involves their own work. An entry is the work of the student who registered it.
@@ -30,7 +24,7 @@
 |-|-|-|
 | A visitor | The sign-in form | Creates an account, signs in, resets a password |
 | Someone waiting to be let in | Their own account | Changes their name and password |
-| A student | The ranking, the comparison now waiting, the queue, every verdict, and their own registrations and votes | Registers illusions, edits or withdraws them until they're admitted, and votes |
+| A student | Their own account, the ranking, the comparison now waiting, the queue, every verdict, and their own registrations and votes | Registers illusions, edits or withdraws them until they're admitted, and votes |
 | An instructor | What students see, every registration, and the class list with each person's address and, unless they once voted themselves, number of votes | Lets people in, invites and disables them, gives roles, renames students, admits entries or sends them back, takes them out, pauses the judging, and downloads the ranking |
 
 ## Other rules that a user would notice
@@ -42,7 +36,7 @@
 - A title is refused if none of it can be seen, or if it overrides the direction of the text.
 - A registration that's sent back carries the instructor's reason, and returns to the desk when its maker saves it again. A save from a screen that hasn't shown that reason is refused. The screen then shows it, and keeps what was typed.
 - A viewing note is shown and printed as one paragraph, with each run of line breaks and spaces as one space. The saved text keeps them.
-- Taking an entry out keeps its verdicts on record. If that changes which two entries are to be compared, the waiting comparison is called off, and its votes decide nothing.
+- An instructor can take any entry out, for good, as when its paper is lost or copied. That keeps its verdicts on record. If that changes which two entries are to be compared, the waiting comparison is called off, and its votes decide nothing.
 - While the judging is paused, votes are refused, and those already cast are kept.
 - The contest screen's title says when the reader's vote is needed. In a tab that's behind another, that takes up to 15 seconds, or longer if the browser slows the tab down.
 - A vote that was cast stays counted if its voter is later disabled.
@@ -53,4 +47,8 @@
 - A promotion that's refused names the entries to take out and the registrations to withdraw. An instructor who already had work in older data keeps their role, even through being disabled and enabled, but once demoted is held to rule 13.
 - An account can make 250 calls at once, and then 50 a second, which is far more than a person can. Any more are refused.
 - An instructor who once voted as a student doesn't see anyone's number of votes, since that could tell them who outvoted them.
-- A verdict shows who won, and never its score.
+- A verdict shows who won, and never its score, since 3–0 would give away all three votes.
+- A comparison needs three students besides its two makers, and otherwise waits until more are let in. The instructor's desk says when that's so.
+- An entry has one maker, who is the student that registered it. So a partner may vote on it.
+- There's no class roll. Only the instructor's care in letting people in stops a student from voting for their own work from a second account.
+- Votes stay saved under their voters, so that each student can see their own. Whoever runs the server can read them.

@@ -7,11 +7,13 @@ It's written in Stet, and needs Node 22.15 or later.
 
     ADMIN_EMAIL=you@example.com ADMIN_PASSWORD=a-long-password stet run --watch
 
-Open http://127.0.0.1:8081 and sign in with those, as the instructor. Students create their own accounts, with a code that's mailed to them (`stet run` prints the mail), and you let them in on the Class screen. Voting takes three students besides the makers of the two entries. With no settings the server still starts, but has no instructor to let anyone in. Any instructor can demote or disable another, which withdraws the other's invitations. An invitation that was saved before the app recorded senders has no known sender, so it stays. Withdraw it on the Class screen, or send it again to make it yours.
+Open http://127.0.0.1:8081 and sign in with those, as the instructor. Students create their own accounts, with a code that's mailed to them (`stet run` prints the mail), and you let them in on the Class screen. Voting takes three students besides the makers of the two entries. With no settings the server still starts, but has no instructor to let anyone in. Any instructor can demote or disable another, which withdraws the other's invitations. An invitation that was saved before the app recorded senders has no known sender, so it stays. Withdraw it on the Class screen, or send it again to make it yours. Accounts that have been accepted stay too, so look over the class list after you remove an instructor.
 
     stet prove             # proves the claims
     stet test --scripts    # runs the tests, and then the built server
     stet accept            # records the saved types, after they change
+
+One test measures the screens, so the tests need Chromium.
 
 ## What's proved, and what's only tested
 The numbers are those of the rules in NOTES.md. Every proof trusts Stet's store and its sign-in, and knows people only by their accounts. That nobody has two is up to the instructor who lets them in.
@@ -27,6 +29,8 @@ The numbers are those of the rules in NOTES.md. Every proof trusts Stet's store 
 - (7) Two ranked entries never change their order.
 - (8) Whenever a verdict's two entries are both ranked, its winner is above its loser.
 - (9) Only an instructor admits an entry, takes one out or pauses the judging. An entry that's taken out never comes back, and an admitted entry's title, note and maker's account never change. The name that's shown for that account can.
+- (13) No registration is added for someone who is an instructor by the time that it's saved.
+- (14) A student's name is changed only by an instructor.
 
 These say what a change may do, and not that it does what was asked. That an admission queues just one entry, and that a take-out removes just the one that was named, are proved of the ladder's methods, and only tested of the mutations that call them.
 
@@ -36,19 +40,26 @@ Those about the whole record are proved to be true of a new contest, and to stay
 - A vote is refused just when rules 1 to 3 or a pause forbid it, or it names neither entry. Otherwise it's saved as it was cast.
 - A student who made neither entry and hasn't voted is offered a vote, unless the judging is paused. That's proved of the contest screen's reply. That nobody else is offered one is only tested, though their vote would be refused.
 - The contest screen is sent the saved ranking and the waiting pair, by their exhibit numbers.
+- (13) Nobody is given the instructor's role while they have a registration, or an entry in the contest. That's proved of `set_role`, and the compiler checks that the app gives roles in no other way.
+- A save clears a send-back's reason only if it quotes that reason. That the page quotes the one on its screen is tested.
 - (11) Changing the way that someone else voted makes no difference to the reply to any query that a student can call, or to a vote. The function that turns a saved verdict into a reply names its winner, and gives the same reply for 3–0 as for 2–1. That the two together hide a vote from start to finish is tested.
+- (11) If one other person cast a vote in place of another, a student gets the same reply to every query, and the same answer to a vote, an edit or a withdrawal. So none of those says who else voted.
 - (10) A classmate's registration makes no difference to the reply to a student's queries, edits or withdrawals. For their own list, what's proved is that it has their registrations and no others.
 
-The last two cover the calls that src/privacy.stet lists, and say nothing of how long a reply takes. For all the rest, the compiler checks that only three functions outside the rules can open a registration or a ballot, that only a vote can ask for a tally, and that a verdict's score is a private field. Only the mutations that save those rows can make one, so other code can't build a guess and compare it. Any code can still see who voted, and whether two saved rows are equal.
+The last three cover the calls that src/privacy.stet lists, and say nothing of how long a reply takes. For all the rest, the compiler checks that only three functions outside the rules can open a registration or a ballot, that only a vote can ask for a tally, and that a verdict's score is a private field. Only the mutations that save those rows can make one, so other code can't build a guess and compare it. Any code can still see who voted, and whether two saved rows are equal, so a query that isn't listed there is only tested for such a leak.
 
-**Checked on every change, and not proved:** only an instructor sets someone else's name.
+**Checked on every change, and not proved:**
+- Only an instructor sets someone else's name.
+- (12) An invitation's recorded sender is an active instructor, and stays on record until it's accepted or withdrawn.
+- (13) No change gives the instructor's role to someone who has work in the contest.
 
 **Only tested:**
-- Everything that the screens show, the wording of refusals, unique and readable titles, the addresses in the spreadsheet, the limit on an account's calls, and that a fair registration or admission is accepted.
-- That the instructor's desk, class list and spreadsheet don't give away which way a vote went, that a judge can't tell who else judged, even once they're an instructor, and that registering doesn't give away a classmate's registration.
+- Everything that the screens show, the wording of refusals, unique and readable titles, the addresses in the spreadsheet, the limit on an account's calls, and that a fair registration, save, admission, promotion or change of name is accepted.
+- (12) That inviting records its sender, that removing an instructor ends their links and no others, and that a withdrawn link is dead. src/invitations.tests tries every link after generated histories.
+- That the instructor's desk, class list and spreadsheet don't give away which way a vote went, that a judge who has become an instructor isn't shown who else judged, and that registering doesn't give away a classmate's registration.
 - Simultaneous calls, lost replies, crashes and restarts. src/model.tests compares the server with a plain model on generated actions, and test/full_class.py places 100 entries on the built server, with eight students voting at once.
 
-Votes are private on the screens, and not on the disk, so whoever runs the server could read them. And a judge who was outvoted knows that the other two chose the winner, as NOTES.md explains.
+Votes are private on the screens, and not on the disk, so whoever runs the server could read them. And a judge who was outvoted knows that the other two chose the winner, as rule 11 explains.
 
 ## Where things are
 - src/ladder.stet is the ranking and its binary search. Start there.

@@ -40,7 +40,7 @@ Those about the whole record are proved to be true of a new contest, and to stay
 - A vote is refused just when rules 1 to 3 or a pause forbid it, or it names neither entry. Otherwise it's saved as it was cast.
 - A student who made neither entry and hasn't voted is offered a vote, unless the judging is paused. That's proved of the contest screen's reply. That nobody else is offered one is only tested, though their vote would be refused.
 - The contest screen is sent the saved ranking and the waiting pair, by their exhibit numbers.
-- (13) Nobody is given the instructor's role while they have a registration, or an entry in the contest. That's proved of `set_role`, and the compiler checks that the app gives roles in no other way.
+- (13) Nobody is given the instructor's role while they have a registration, or an entry in the contest. That's proved of `set_role`, and the compiler checks that the app gives roles in no other way, apart from adding ADMIN_EMAIL's new account.
 - A save clears a send-back's reason only if it quotes that reason. That the page quotes the one on its screen is tested.
 - (11) Changing the way that someone else voted makes no difference to the reply to any query that a student can call, or to a vote. The function that turns a saved verdict into a reply names its winner, and gives the same reply for 3–0 as for 2–1. That the two together hide a vote from start to finish is tested.
 - (11) If one other person cast a vote in place of another, a student gets the same reply to every query, and the same answer to a vote, an edit or a withdrawal. So none of those says who else voted.

@@ -181,7 +181,7 @@ fn may_end_invitations(sender: Person, question: Str, accept: Str) -> Bool {
   ending = count.with_noun("invitation", "invitations")
   await dialog.confirm(
     question,
-    detail: "{ending} that they sent will end. This can't be undone, but you can invite people again.",
+    detail: "{ending} that they sent will end. You can invite people again afterward.",
     accept: accept,
     is_destructive: true,
   )

@@ -18,14 +18,20 @@ None.
 12. An invitation works only while its sender has remained an active instructor. Disabling or demoting an instructor withdraws every invitation of theirs that hasn't been accepted, whatever its role, and restoring them brings none back. README.md has the one exception, for old invitations.
 13. Nobody becomes an instructor while they have a registration, even one that's sent back, or an entry that's ranked, being placed or queued. An instructor registers nothing.
 14. Only an instructor changes a student's name.
+15. Only an instructor turns calling on or off. While it's on, a vote is taken only from a student who's called, and votes and open calls together never exceed three. While it's off, no call is open.
+16. While calling is on and the judging isn't paused, no comparison is short of a judge while a student is free. A student is free if they're here, made neither entry, and haven't voted on this comparison, passed it, or got an open call to it. Nobody else is called.
+17. Calls go in rounds. Each is drawn at random from the free students who haven't had a turn in this round. When a judge is needed and some are free, but all of those have had theirs, a new round starts for everyone. A call uses the turn however it ends, and nothing else gives one back.
+18. A call ends only when its student votes, passes or is marked away, when it lapses, or when the comparison is called off or calling is turned off. It lapses two minutes after it's made, or up to five seconds later, which marks the student away. During a pause nobody new is called and no call lapses, and on resuming each open call gets two fresh minutes.
+19. Only an active student is ever here, so being disabled or ceasing to be a student marks someone away. Apart from a lapse, only they or an instructor mark them here or away.
+20. No reply tells a student who else is here, was called or has passed. The contest screen never names a judge, even to an instructor.
 
 ### Who may see and do what
 | Who | Sees | Does |
 |-|-|-|
 | A visitor | The sign-in form | Creates an account, signs in, resets a password |
 | Someone waiting to be let in | Their own account | Changes their name and password |
-| A student | Their own account, the ranking, the comparison now waiting, the queue, every verdict, and their own registrations and votes | Registers illusions, edits or withdraws them until they're admitted, and votes |
-| An instructor | What students see, every registration, and the class list with each person's address and, unless they once voted themselves, number of votes | Lets people in, invites and disables them, gives roles, renames students, admits entries or sends them back, takes them out, pauses the judging, and downloads the ranking |
+| A student | Their own account, the ranking, the comparison now waiting, the queue, every verdict, and their own registrations, votes and call, and whether they're here | Registers illusions, edits or withdraws them until they're admitted, and votes. While calling is on, marks themselves here or away, and passes when called |
+| An instructor | What students see, every registration, and the class list with each person's address, whether they're here and, unless they once voted themselves, number of votes. Unless they voted on the waiting comparison, its open calls and how many more judges it needs | Lets people in, invites and disables them, gives roles, renames students, admits entries or sends them back, takes them out, pauses the judging, turns calling on and off, marks students here or away, and downloads the ranking |
 
 ## Other rules that a user would notice
 - An entry gets its exhibit letter (A to Z, and then AA) when it's admitted. Entries are placed in that order, and a letter is never used again.
@@ -38,7 +44,14 @@ None.
 - A viewing note is shown and printed as one paragraph, with each run of line breaks and spaces as one space. The saved text keeps them.
 - An instructor can take any entry out, for good, as when its paper is lost or copied. That keeps its verdicts on record. If that changes which two entries are to be compared, the waiting comparison is called off, and its votes decide nothing.
 - While the judging is paused, votes are refused, and those already cast are kept.
-- The contest screen's title says when the reader's vote is needed. In a tab that's behind another, that takes up to 15 seconds, or longer if the browser slows the tab down.
+- Calling starts off and everyone starts away, in old data too. While it's off, any student may vote, even one who is away or has passed. Switching it keeps the votes, who's here, the round and the passes, and so does a restart.
+- An instructor can mark students here or away while calling is off. A student can't.
+- A student who passes stays here, and is never called to that comparison again. A pass is refused from anyone who isn't called to the comparison that it names. One who is called can pass during a pause.
+- A student whose call ended in any other way but a vote can be called to the same comparison again.
+- A restart keeps each call's deadline, so one that fell due meanwhile lapses at once. A vote or a pass that arrives after the deadline is refused.
+- A called student is told on every screen and in the tab's title, with the time left by the server's clock. After a lapse, every screen says so and offers to mark them here, until they're next marked here or away.
+- While calling is on, students who aren't called see the pair and the number of votes, with no vote buttons. A vote from one is refused, and they're told why.
+- The contest screen's title says when the reader's vote is needed. In a tab that's behind another, that or a call takes up to 15 seconds, or longer if the browser slows the tab down.
 - A vote that was cast stays counted if its voter is later disabled.
 - An instructor changes a student's name on the Class screen, and the student's entries show the new one. The student's Account screen says whom to ask. Instructors, and people who are waiting to be let in, change their own.
 - Two people can share a name, so the instructor's spreadsheet has each maker's address too.
@@ -48,7 +61,7 @@ None.
 - An account can make 250 calls at once, and then 50 a second, which is far more than a person can. Any more are refused.
 - An instructor who once voted as a student doesn't see anyone's number of votes, since that could tell them who outvoted them.
 - A verdict shows who won, and never its score, since 3–0 would give away all three votes.
-- A comparison needs three students besides its two makers, and otherwise waits until more are let in. The instructor's desk says when that's so.
+- A comparison needs three students besides its two makers, and otherwise waits until more are let in. The instructor's desk says when that's so, except while calling is on to an instructor who voted on it.
 - An entry has one maker, who is the student that registered it. So a partner may vote on it.
 - There's no class roll. Only the instructor's care in letting people in stops a student from voting for their own work from a second account.
 - Votes stay saved under their voters, so that each student can see their own. Whoever runs the server can read them.

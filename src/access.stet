@@ -2,6 +2,7 @@
 // test the user themselves.
 import calls
 import server/backend { Tx, User }
+import server/members
 import server/private_rows { Private }
 import ../share/panel { panel_size }
 import ./ladder { Comparison }
@@ -80,6 +81,13 @@ pub fn own_registration(db: State, who: Member, id: Str) -> Registration {
 pub fn own_registrations(db: State, who: Member) -> List<(Text, Registration)> {
   rows = db.registrations.all_with_key(it => it.maker, who.id).to_list()
   rows.filter_map(((id, stored)) => (id, try read_registration(who, stored)))
+}
+
+// ## Who's here
+
+// A student who has accepted any invitation, and isn't disabled.
+pub fn is_active_student(account: members.Member) -> Bool {
+  roles.with_rank(account.role) is :student and not account.disabled and not account.invited
 }
 
 // ## Votes

@@ -34,8 +34,9 @@ pub data Person {
   name: UserName,
   email: Text,
   role: Role,
-  entries: Int,  // not counting any that were taken out
-  votes: Int?,   // none if the reader may not know
+  entries: Int,    // not counting any that were taken out
+  votes: Int?,     // none if the reader may not know
+  is_here: Bool?,  // none for anyone but an active student
   is_invited: Bool,
   is_disabled: Bool,
   may_change: Bool,
@@ -53,6 +54,7 @@ export query list(staff: Staff) -> List<Person> {
     role: roles.with_rank(member.role),
     entries: entries_in_contest(db, member.id).size,
     votes: access.votes_cast(db, who, member.id),
+    is_here: if access.is_active_student(member) { db.bench.is_here(member.id) } else { none },
     is_invited: member.invited,
     is_disabled: member.disabled,
     may_change: member.id != staff.id,
@@ -117,6 +119,7 @@ export mutation set_role(staff: Staff, edit db: State, edit tx: Tx, id: Text, ro
   if role is :instructor { check_has_no_work(db, access.actor(tx), id) }
   members.set_role(edit tx, id, role.rank(), members.as_staff(staff), database)
   if role is not :instructor { withdraw_all_from(staff, edit db, edit tx, id) }
+  if role is not :student { db.bench.set_here(id, false) }
 }
 
 // The refusal says what has to go first.
@@ -161,6 +164,17 @@ export mutation rename_student(
   account.change_name(edit db, id, name)
 }
 
+export mutation set_here(_: Staff, edit db: State, edit tx: Tx, id: Text, is_here: Bool) {
+  person = tx.members.get(id) else fail calls.not_found("That account has been deleted.")
+  if not access.is_active_student(person) {
+    fail calls.invalid("Only an active student can be marked here or away.")
+  }
+
+  db.bench.set_here(id, is_here)
+}
+
+export mutation mark_everyone_away(_: Staff, edit db: State) { db.bench.mark_everyone_away() }
+
 // For someone who has left. They're signed out and can't sign in, and their rows stay.
 export mutation set_disabled(
   staff: Staff,
@@ -172,6 +186,7 @@ export mutation set_disabled(
   if is_disabled {
     members.disable(edit tx, id, members.as_staff(staff), database)
     withdraw_all_from(staff, edit db, edit tx, id)
+    db.bench.set_here(id, false)
   } else {
     members.enable(edit tx, id, members.as_staff(staff), database)
   }

@@ -381,3 +381,60 @@ test "an instructor renames only students, and not over a newer name" with scena
     expect listed_names(teacher) == ["Ann Lee", "Instructor", "bo", "tam"]
   })
 }
+
+// ## Who's here
+
+pub fn names_here(teacher: TestClient) -> List<Text> {
+  teacher.send(Server.people.list()).filter(it => it.is_here == true).map(it => it.name).sorted()
+}
+
+test "the class screen shows who's here, and marks one student or everyone"
+    with scenarios, test_tabs {
+  play(() => {
+    class = class_at_first_comparison()
+    office = class.teacher.open_tab("/class")
+    expect office.count(css("td input")) == 6 and names_here(class.teacher).is_empty()
+    for name in ["cy", "di", "ed", "di"] { office.click("{name}@example.com is here") }
+    expect names_here(class.teacher) == ["cy", "ed"]
+
+    class.teacher.send(Server.people.set_here(id_of(class.teacher, "flo"), true))
+    expect becomes_true(5s, () => office.is_checked("flo@example.com is here"))
+    expect office.is_checked("cy@example.com is here")
+      and not office.is_checked("di@example.com is here")
+
+    office.click("Mark everyone away")
+    office.click("Mark them away")
+    expect names_here(class.teacher).is_empty() and not office.is_checked("cy@example.com is here")
+  })
+}
+
+test "being disabled or ceasing to be a student marks someone away, and coming back doesn't undo it"
+    with scenarios {
+  play(() => {
+    (teacher, (_, id)) = (instructor(), invited("ann"))
+    teacher.send(Server.people.set_here(id, true))
+    teacher.send(Server.people.set_role(id, :student))
+    expect names_here(teacher) == ["ann"]
+
+    teacher.send(
+      each(
+        Server.people.set_disabled(id, true),
+        Server.people.set_role(id, :instructor),
+        Server.people.set_role(id, :waiting),
+      )
+    )
+    expect teacher.send(Server.people.set_here(id, true)) fails e and e.kind is :invalid
+    teacher.send(Server.people.set_disabled(id, false))
+    teacher.send(Server.people.set_role(id, :student))
+    expect names_here(teacher).is_empty()
+  })
+}
+
+test "someone who hasn't accepted their invitation can't be marked here" with scenarios {
+  play(() => {
+    teacher = instructor()
+    _ = invitation_from(teacher, "ann")
+    expect teacher.send(Server.people.set_here(id_of(teacher, "ann"), true)) fails e
+      and e.message == "Only an active student can be marked here or away."
+  })
+}

@@ -11,8 +11,18 @@ pub State is saved_state.Stored {
 
   fn rules(before: State, after: State, edit tx: saved_state.Tx) {
     // A new table won't compile until it's listed here, as a reminder to give it a rule.
-    State { names, invitations, registrations, entries, ballots, verdicts, ladder: _, is_paused } =
-      after
+    State {
+      names,
+      invitations,
+      registrations,
+      entries,
+      ballots,
+      verdicts,
+      ladder: _,
+      is_paused,
+      bench: _,
+    } = after
+
     is_instructor = tx.role >= Role.instructor.rank()
     is_student = tx.role >= Role.student.rank() and not is_instructor
     waiting = before.ladder.comparison()
@@ -194,6 +204,8 @@ pub State is saved_state.Stored {
     stays_open = not is_restarted(waiting, after.ladder.comparison())
     kept_stays_open = tx.keeps_rule("a comparison keeps its votes while its pair stays", stays_open)
     proved require kept_stays_open
+
+    check_calling(before, after, edit tx)
 
     // These are in promises.stet. The tests that break a rule on purpose skip them.
     if not tx.skips_proof {

@@ -1,5 +1,6 @@
 // What the server saves. Rows are held in memory, and each change is synced to a log on disk before
 // the reply is sent.
+part calling_rules
 part promises
 part rules
 
@@ -8,6 +9,7 @@ import server/private_rows { Private }
 import server/saved_state
 import server/store
 import ../share/panel { panel_size }
+import ./bench { Bench }
 import ./ladder { Comparison, Ladder, Range }
 import ./narrowing
 import ./roles { Role }
@@ -128,6 +130,8 @@ pub type State {
 
   // The instructor pauses the judging when the papers aren't on show.
   pub is_paused: Bool = false,
+
+  pub bench: Bench = Bench(),
 
   // By comparison number and voter.
   pub ballots: store.Table<(Int, Text), Private<Ballot>, store.InMemory, BallotIndexes> =

@@ -382,3 +382,33 @@ test "only an instructor pauses, and then nobody votes" {
   expect broken_rule(paused, "ed", student, db => finish(edit db, "ed"))
     == "only an instructor pauses, and then nobody votes"
 }
+
+// ## Calling judges
+
+const only_active = "only an active student is here"
+
+// Like `broken_rule`, for a state in which someone is here. A fake `tx` has no accounts, so this
+// lets off the rule about those, which comes last.
+fn broken_calling(before: State, user_id: Str, role: Int, make_edit: fn(edit State)) -> Text {
+  broken = broken_rule(before, user_id, role, make_edit)
+  if broken == only_active { "" } else { broken }
+}
+
+test "only an instructor marks someone else here or away" {
+  is_here = each(true, false)
+  var db = sample_state()
+  db.bench.set_here("ed", not is_here)
+  for (user_id, role) in [("ed", student), ("prof", instructor)] {
+    expect broken_calling(db, user_id, role, it => it.bench.set_here("ed", is_here)) == ""
+  }
+
+  expect broken_calling(db, "flo", student, it => it.bench.set_here("ed", is_here))
+    == "only an instructor marks someone else here or away"
+}
+
+test "no change leaves someone here who isn't an active student" {
+  var db = State {}, tx = saved_state.fake_tx("prof", Moment.epoch(), instructor)
+  invitee = add_member(edit tx, "ann", each(Role.waiting.rank(), student, instructor))
+  db.bench.set_here(each(copy invitee, "nobody"), true)
+  expect broken_in(edit tx, db, db) == only_active
+}

@@ -22,6 +22,7 @@ view ClassScreen() at "/class" in Shell {
         <h1>"Class"</h1>
         <p>"Students create an account at this site's address, and you let them in here."</p>
       </hgroup>
+      <button class="ghost" on.click={await mark_everyone_away()}>"Mark everyone away"</button>
       <button on.click={@is_inviting = true}><Icon name={icons.mail}/>"Invite by email"</button>
     </header>
     if not @waiting.is_empty() { <Door waiting={@waiting}/> }
@@ -95,6 +96,7 @@ view Roster(people: List<Person>, on.rename: Text) {
       hidden: people.any(it => it.votes is none),
       searchable: false,
     ),
+    data_table.column("is_here", "Here", searchable: false),
     data_table.actions_column("Actions"),
   ]
   live table = data_table.table(people, person => person.id, @columns, default_sort: "name")
@@ -104,6 +106,9 @@ view Roster(people: List<Person>, on.rename: Text) {
     view cell(person, field) {
       match field {
         "role" => <RoleBadge person={person}/>
+        "is_here" => if person.is_here is some(is_here) {
+          <HereSwitch person={person} is_here={is_here}/>
+        }
         "actions" => if person.may_change {
           <PersonMenu person={person} on.rename={on.rename(person.id)}/>
         }
@@ -122,6 +127,28 @@ view RoleBadge(person: Person) {
       if person.role is :instructor { "Instructor" } else { "Student" }
       if person.is_invited { ", invited" }
     </span>
+  }
+}
+
+view HereSwitch(person: Person, is_here: Bool) {
+  live shown = Server.people.set_here.pending_for(person.id)?.is_here else is_here
+
+  <input
+    type="checkbox"
+    role="switch"
+    aria-label="{person.email} is here"
+    checked={@shown}
+    on.change={Server.people.set_here(person.id, checked)}
+  />
+}
+
+fn mark_everyone_away() {
+  if await dialog.confirm(
+    "Mark everyone away?",
+    detail: "That ends any open calls, and nobody is called until they're marked here again.",
+    accept: "Mark them away",
+  ) {
+    await Server.people.mark_everyone_away()
   }
 }
 

@@ -83,17 +83,22 @@ pub fn own_registrations(db: State, who: Member) -> List<(Text, Registration)> {
   rows.filter_map(((id, stored)) => (id, try read_registration(who, stored)))
 }
 
-// ## Who's here
+// ## Calling judges
 
 // A student who has accepted any invitation, and isn't disabled.
 pub fn is_active_student(account: members.Member) -> Bool {
   roles.with_rank(account.role) is :student and not account.disabled and not account.invited
 }
 
+// An instructor who voted on this comparison as a student would learn who the other judges are.
+pub fn may_see_calls(db: State, who: Member, waiting: Comparison) -> Bool {
+  who.role is :instructor and not db.ballots.has((waiting.number, who.id))
+}
+
 // ## Votes
 
 // Where someone stands on the comparison that's waiting.
-pub type Turn = may_vote | voted(stronger: Int) | paused | own_work | not_a_student
+pub type Turn = may_vote | voted(stronger: Int) | paused | not_called | own_work | not_a_student
 
 pub fn is_maker(db: State, user_id: Str, comparison: Comparison) -> Bool {
   user_id == db.entry(comparison.newcomer).maker_id
@@ -105,6 +110,7 @@ pub fn turn(db: State, who: Member, waiting: Comparison) -> Turn {
   // The rules would all hold if every vote were refused, so this claims that a fair one isn't.
   claim if who.role is :student
       and not db.is_paused
+      and (not db.bench.is_calling or db.bench.calls.row((waiting.number, who.id)) is not none)
       and db.ballots.row((waiting.number, who.id)) is none
       and db.entries.row(waiting.newcomer)?.maker_id != who.id
       and db.entries.row(waiting.rival)?.maker_id != who.id {
@@ -114,6 +120,7 @@ pub fn turn(db: State, who: Member, waiting: Comparison) -> Turn {
   if is_maker(db, who.id, waiting) { return :own_work }
   if who.role is not :student { return :not_a_student }
   if own_vote(db, who, waiting.number) is some(stronger) { return :voted(stronger) }
+  if db.bench.is_calling and not db.bench.calls.has((waiting.number, who.id)) { return :not_called }
   if db.is_paused { :paused } else { :may_vote }
 }
 
@@ -123,6 +130,8 @@ pub fn check_may_vote(db: State, who: Member, waiting: Comparison) {
     :voted(_) => fail calls.invalid("You've already voted on this comparison.")
     :paused =>
       fail calls.invalid("The instructor has paused the judging, so your vote wasn't counted.")
+    :not_called =>
+      fail calls.invalid("You aren't called to judge this comparison, so your vote wasn't counted.")
     :own_work => fail calls.forbidden("You can't vote on a comparison that involves your own work.")
     :not_a_student => fail calls.forbidden("Only students vote.")
   }

@@ -4,6 +4,7 @@ import server/backend { Staff, Tx, User }
 import server/private_rows { Private }
 import ../share/panel { panel_size }
 import ./access
+import ./access { Member }
 import ./account
 import ./exhibits
 import ./registrations { Registration }
@@ -24,13 +25,14 @@ export query status(staff: Staff) -> Status {
   Status {
     to_admit: every_submission(db, staff).count(it => it.registration.sent_back is none),
     at_the_door: active.count(it => roles.with_rank(it.role) is :waiting),
-    judges_short: judges_short(db, students.map(it => it.id)),
+    judges_short: judges_short(db, access.viewer(User.of_staff(staff)), students.map(it => it.id)),
     is_paused: db.is_paused,
   }
 }
 
-fn judges_short(db: State, student_ids: [Text]) -> Int {
+fn judges_short(db: State, who: Member, student_ids: [Text]) -> Int {
   waiting = db.ladder.comparison() else return 0
+  if db.bench.is_calling and not access.may_see_calls(db, who, waiting) { return 0 }
   still_free = student_ids.count(
     id => not access.is_maker(db, id, waiting) and not db.ballots.has((waiting.number, id))
   )
@@ -38,6 +40,27 @@ fn judges_short(db: State, student_ids: [Text]) -> Int {
 }
 
 export mutation set_paused(_: Staff, edit db: State, is_paused: Bool) { db.is_paused = is_paused }
+
+export mutation set_calling(_: Staff, edit db: State, is_calling: Bool) {
+  db.bench.set_calling(is_calling)
+}
+
+pub data OpenCall { key id: Text, name: Text }
+
+// `needed` is how many more judges would have to be called to make three.
+pub type Judges = off | no_comparison | hidden | called(open: List<OpenCall>, needed: Int)
+
+// This isn't part of `status`, since the contest screen asks for that too.
+export query judges(staff: Staff, db: State) -> Judges {
+  who = access.viewer(User.of_staff(staff))
+  if not db.bench.is_calling { return :off }
+  waiting = db.ladder.comparison() else return :no_comparison
+  if not access.may_see_calls(db, who, waiting) { return :hidden }
+  open = db.bench.calls.keys_in(:under(waiting.number))
+    .map(((_, id)) => OpenCall { id, name: account.name_of(db, id) })
+
+  :called(open, panel_size - db.ballots.count_under(waiting.number) - open.size)
+}
 
 // Every registration, oldest first, including those that have been sent back.
 export query submissions(staff: Staff, db: State) -> List<Submission> {

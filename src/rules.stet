@@ -9,6 +9,12 @@ pub State is saved_state.Stored {
   keeps_jobs = true
   staff_role = Role.instructor.rank()  // The lowest rank for an export that takes `Staff`.
 
+  // Almost any change can end a call or make room for one, so each is followed by this.
+  fn add_to_change(_before: State, edit after: State, edit _tx: saved_state.Tx) {
+    waiting = after.panel()
+    after.bench.update_calls(waiting, after.is_paused)
+  }
+
   fn rules(before: State, after: State, edit tx: saved_state.Tx) {
     // A new table won't compile until it's listed here, as a reminder to give it a rule.
     State {

@@ -9,7 +9,7 @@ import server/private_rows { Private }
 import server/saved_state
 import server/store
 import ../share/panel { panel_size }
-import ./bench { Bench }
+import ./bench { Bench, Panel }
 import ./ladder { Comparison, Ladder, Range }
 import ./narrowing
 import ./roles { Role }
@@ -146,6 +146,17 @@ pub State is store.Tables
 // For a number that has come from saved data, and not from a caller.
 pub fn State.entry(self, number: Int) -> Entry {
   @entries.get(number) else panic("admitting an entry saves it, and it's never removed")
+}
+
+// This runs before the rules, so it leaves a number that has no entry for them to refuse.
+fn State.panel(self) -> Panel? {
+  waiting = try @ladder.comparison()
+  (newcomer, rival) = (try @entries.get(waiting.newcomer), try @entries.get(waiting.rival))
+  Panel {
+    comparison: waiting.number,
+    makers: (newcomer.maker_id, rival.maker_id),
+    voters: @ballots.keys_in(:under(waiting.number)).map(key => key.1),
+  }
 }
 
 pub const database = saved_state.Database<State>.new()

@@ -1,5 +1,6 @@
 // These tests break each rule in `State.rules` on purpose. The mutations never do, so nothing else
 // would notice if a rule were weakened or removed. The same works for a rule that you add.
+import ./bench { force_call, force_end }
 import ./ladder { forged }
 
 const student = Role.student.rank()
@@ -387,10 +388,13 @@ test "only an instructor pauses, and then nobody votes" {
 
 const only_active = "only an active student is here"
 
-// Like `broken_rule`, for a state in which someone is here. A fake `tx` has no accounts, so this
-// lets off the rule about those, which comes last.
+// Like `broken_rule`, but without `add_to_change`, which would put the calls right. A fake `tx` has
+// no accounts, so this lets off the rule about those, which comes last.
 fn broken_calling(before: State, user_id: Str, role: Int, make_edit: fn(edit State)) -> Text {
-  broken = broken_rule(before, user_id, role, make_edit)
+  var after = copy before, tx = saved_state.fake_tx(user_id, Moment.epoch(), role)
+  make_edit(edit after)
+  check_calling(before, after, edit tx)
+  broken = tx.broken_rule.map(rule => "{rule.text()}") else ""
   if broken == only_active { "" } else { broken }
 }
 
@@ -411,4 +415,51 @@ test "no change leaves someone here who isn't an active student" {
   invitee = add_member(edit tx, "ann", each(Role.waiting.rank(), student, instructor))
   db.bench.set_here(each(copy invitee, "nobody"), true)
   expect broken_in(edit tx, db, db) == only_active
+}
+
+// Cy and Di have voted, Ed is called, and Flo and the makers are here too.
+fn calling_state() -> State {
+  var db = sample_state()
+  db.bench.set_calling(true)
+  for id in ["ann", "bo", "cy", "ed", "flo"] { db.bench.set_here(id, true) }
+  force_call(edit db.bench, (1, "ed"))
+  db
+}
+
+test "only an instructor turns calling on or off" {
+  expect is_allowed("prof", instructor, db => db.bench.set_calling(true))
+  expect not is_allowed("ed", db => db.bench.set_calling(true))
+}
+
+test "while calling is on, only a called student votes" {
+  voter_id = each("ed", "flo", "gus")
+  broken = broken_calling(calling_state(), voter_id, student, db => {
+    finish(edit db, voter_id)
+    force_end(edit db.bench, (1, "ed"))
+  })
+
+  expect broken
+    == if voter_id == "ed" { "" } else { "while calling is on, only a called student votes" }
+}
+
+test "a call is only to a student who could judge" {
+  name = "a call is only to a student who could judge"
+  for key in [(1, "ann"), (1, "bo"), (1, "cy"), (1, "gus"), (2, "flo")] {
+    expect broken_calling(calling_state(), "prof", instructor, db => force_call(edit db.bench, key))
+      == name
+  }
+
+  expect broken_calling(calling_state(), "prof", instructor, db => db.bench.set_calling(false))
+    == name
+}
+
+test "votes and open calls make three, and no more, while anyone is free" {
+  expect broken_calling(calling_state(), "ed", student, db => force_call(edit db.bench, (1, "flo")))
+    == "votes and open calls never exceed three"
+  broken = broken_calling(calling_state(), "ed", student, db => {
+    db.bench.set_here("ed", false)
+    force_end(edit db.bench, (1, "ed"))
+  })
+
+  expect broken == "no comparison is short of a judge while one is free"
 }

@@ -34,6 +34,7 @@ pub spec fn is_fair_vote(db: State, voter_id: Text, rank: Int, number: Int, stro
     and (stronger == waiting.newcomer or stronger == waiting.rival)
     and Role.student.rank() <= rank < Role.instructor.rank()
     and not db.is_paused
+    and (not db.bench.is_calling or db.bench.calls.row((number, voter_id)) is not none)
     and db.ballots.row((number, voter_id)) is none
     and db.entries.row(waiting.newcomer)?.maker_id != voter_id
     and db.entries.row(waiting.rival)?.maker_id != voter_id

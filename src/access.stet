@@ -90,6 +90,32 @@ pub fn is_active_student(account: members.Member) -> Bool {
   roles.with_rank(account.role) is :student and not account.disabled and not account.invited
 }
 
+pub fn check_may_attend(tx: Tx) {
+  if present_role(tx) is not :student { fail calls.forbidden("Only students are called to judge.") }
+}
+
+// What a student's screens say about their own part. It's `off` for everyone else. A call has no
+// deadline during a pause.
+pub type Duty = off | away | ran_out | here | called(deadline: Moment?)
+
+pub fn duty(db: State, who: Member) -> Duty {
+  if not db.bench.is_calling or who.role is not :student { return :off }
+  if db.ladder.comparison() is some(waiting) and db.bench.calls.get((waiting.number, who.id)) is some(call) {
+    return :called(call.deadline)
+  }
+
+  match db.bench.attendance.get(who.id) {
+    some(:here) => :here
+    some(:ran_out) => :ran_out
+    none => :away
+  }
+}
+
+// A call can still be on record after its deadline, as when the server has only just started.
+pub fn is_too_late(db: State, who: Member, number: Int, now: Moment) -> Bool {
+  db.bench.calls.get((number, who.id)) is some(call) and call.is_overdue(now)
+}
+
 // An instructor who voted on this comparison as a student would learn who the other judges are.
 pub fn may_see_calls(db: State, who: Member, waiting: Comparison) -> Bool {
   who.role is :instructor and not db.ballots.has((waiting.number, who.id))
@@ -97,8 +123,17 @@ pub fn may_see_calls(db: State, who: Member, waiting: Comparison) -> Bool {
 
 // ## Votes
 
+// Why a student has no call. If they're `spare`, others have the places, or it's paused.
+pub type WhyNot = passed | away | ran_out | spare
+
 // Where someone stands on the comparison that's waiting.
-pub type Turn = may_vote | voted(stronger: Int) | paused | not_called | own_work | not_a_student
+pub type Turn =
+  | may_vote
+  | voted(stronger: Int)
+  | paused
+  | not_called(WhyNot)
+  | own_work
+  | not_a_student
 
 pub fn is_maker(db: State, user_id: Str, comparison: Comparison) -> Bool {
   user_id == db.entry(comparison.newcomer).maker_id
@@ -120,18 +155,36 @@ pub fn turn(db: State, who: Member, waiting: Comparison) -> Turn {
   if is_maker(db, who.id, waiting) { return :own_work }
   if who.role is not :student { return :not_a_student }
   if own_vote(db, who, waiting.number) is some(stronger) { return :voted(stronger) }
-  if db.bench.is_calling and not db.bench.calls.has((waiting.number, who.id)) { return :not_called }
+  if db.bench.is_calling and not db.bench.calls.has((waiting.number, who.id)) {
+    return :not_called(why_not_called(db, who, waiting))
+  }
+
   if db.is_paused { :paused } else { :may_vote }
 }
 
-pub fn check_may_vote(db: State, who: Member, waiting: Comparison) {
+fn why_not_called(db: State, who: Member, waiting: Comparison) -> WhyNot {
+  if db.bench.passes.has((waiting.number, who.id)) { return :passed }
+  match db.bench.attendance.get(who.id) {
+    some(:here) => :spare
+    some(:ran_out) => :ran_out
+    none => :away
+  }
+}
+
+table refusal_for(why: WhyNot) -> Str {
+  :passed  => "You passed on this comparison, so your vote wasn't counted."
+  :away    => "You're marked away and aren't called, so your vote wasn't counted."
+  :ran_out => "Your call ran out, so your vote wasn't counted."
+  :spare   => "You aren't called to judge this comparison, so your vote wasn't counted."
+}
+
+pub fn check_may_vote(db: State, who: Member, waiting: Comparison, now: Moment) {
   match turn(db, who, waiting) {
-    :may_vote => return
+    :may_vote => if is_too_late(db, who, waiting.number, now) { fail calls.invalid(refusal_for(:ran_out)) }
     :voted(_) => fail calls.invalid("You've already voted on this comparison.")
     :paused =>
       fail calls.invalid("The instructor has paused the judging, so your vote wasn't counted.")
-    :not_called =>
-      fail calls.invalid("You aren't called to judge this comparison, so your vote wasn't counted.")
+    :not_called(why) => fail calls.invalid(refusal_for(why))
     :own_work => fail calls.forbidden("You can't vote on a comparison that involves your own work.")
     :not_a_student => fail calls.forbidden("Only students vote.")
   }

@@ -9,6 +9,7 @@ import ./registrations { Illusion }
 import ./state { Title }
 import ./voting { class_at_first_comparison, ranked_titles, waiting_for }
 import ./contest
+import ./calling
 
 // This fails if a user can see or change what's another's, or use what's only for staff. It finds
 // each export by itself, so keep it when you replace the example. If the app is meant to share
@@ -198,6 +199,10 @@ fn set_up_users(name: Str) -> Customer {
   teacher.send(Server.people.set_role(invited("helper-{name}").1, :instructor))
   for title in ["Spiral {name}", "Grid {name}"] { _ = enter(teacher, maker, titled(title)) }
   waiting = waiting_for(user)
+  teacher.send(Server.desk.set_calling(true))
+  user.send(Server.calling.set_here(true))
+  user.send(Server.calling.pass(waiting.number))
+  teacher.send(Server.desk.set_calling(false))
   user.send(Server.voting.vote(waiting.number, waiting.newcomer.number))
   _ = enter(teacher, user, titled("Rails {name}"))
   Customer {

@@ -1,6 +1,8 @@
 // Calls, as the server makes them. The numbered cases are those of the ticket that asked for them.
 import tasks
 import server/scenarios { TestClient }
+import ./access { Duty }
+import ./calling
 import ./desk { enter }
 import ./main { play }
 import ./people { instructor, invited, names_here }
@@ -11,7 +13,10 @@ import ./contest
 with scenarios
 
 // These two are for the tests that break a rule on purpose.
-pub fn force_call(edit bench: Bench, key: (Int, Text)) { bench.calls.put(key, ()) }
+pub fn force_call(edit bench: Bench, key: (Int, Text), deadline: Moment? = Moment.epoch() + 1m) {
+  bench.calls.put(key, Call { deadline })
+}
+
 pub fn force_end(edit bench: Bench, key: (Int, Text)) { bench.calls.remove(key) }
 
 pub data Lesson { teacher: TestClient, students: Map<Text, (TestClient, Text)> }
@@ -49,6 +54,14 @@ pub fn Lesson.mark_here(self, names: [Str], is_here: Bool = true) {
 pub fn Lesson.vote(self, name: Str, stronger: Int = vase) {
   @student(name).send(Server.voting.vote(1, stronger))
 }
+
+pub fn Lesson.pass(self, name: Str) { @student(name).send(Server.calling.pass(1)) }
+
+pub fn Lesson.mark_self(self, name: Str, is_here: Bool) {
+  @student(name).send(Server.calling.set_here(is_here))
+}
+
+pub fn Lesson.duty(self, name: Str) -> Duty { @student(name).send(Server.calling.duty()) }
 
 pub fn Lesson.called(self) -> List<Text> {
   :called(open, _) = @teacher.send(Server.desk.judges()) else return []
@@ -91,6 +104,8 @@ test "case 5: a judge who leaves the class is replaced, unless they've voted" {
     teacher.send(Server.desk.take_out(vase))
     expect teacher.send(Server.desk.judges()) is :no_comparison
     expect lesson.vote("flo") fails e and e.message.contains("called off")
+    expect lesson.pass("flo") fails e and e.message.contains("nothing to pass")
+    expect lesson.duty("flo") is :here and lesson.duty("gus") is :here
   })
 }
 
@@ -118,7 +133,7 @@ test "case 6: everyone judges as often as anyone else, even if they go away and 
       for i, name in lesson.called() {
         lesson.student(name).send(Server.voting.vote(waiting.number, waiting.rival.number))
         if i == 0 and steps_out {
-          for is_here in [false, true] { lesson.mark_here([name], is_here) }
+          for is_here in [false, true] { lesson.mark_self(name, is_here) }
         }
       }
 
@@ -133,12 +148,14 @@ test "case 6: everyone judges as often as anyone else, even if they go away and 
   })
 }
 
+const first_panel = Panel { comparison: 1, makers: ("ann", "bo"), voters: [] }
+
 test "case 6: the first three who are called can be any three of the nine" {
   var panels = Set<List<(Int, Text)>>()
   for _ in 0..2000 {
     var bench = Bench { is_calling: true }
     for i in 0..9 { bench.set_here("{i}", true) }
-    bench.update_calls(Panel { comparison: 1, makers: ("ann", "bo"), voters: [] }, false)
+    bench.update_calls(first_panel, false, Moment.epoch())
     _ = panels.add(bench.calls.all().keys())
   }
 
@@ -173,4 +190,15 @@ test "the whole class votes at once, and just the three who are called are count
       expect ranked_titles(lesson.teacher) == ["Vase", "Spiral"]
     })
   })
+}
+
+test "an overdue call lapses with whatever change comes first, even one that would have ended it" {
+  var bench = Bench { is_calling: true }
+  for id in ["cy", "di"] { bench.set_here(id, true) }
+  bench.update_calls(first_panel, false, Moment.epoch())
+  bench.set_here("di", false)
+  bench.set_calling(each(true, false))
+  bench.update_calls(first_panel, each(true, false), Moment.epoch() + 2m)
+  expect bench.calls.size() == 0
+  expect bench.attendance.get("cy") == :ran_out and bench.attendance.get("di") is none
 }

@@ -13,11 +13,18 @@ fn check_calling(before: State, after: State, edit tx: saved_state.Tx) {
   // ## Calls
 
   was_called = after.ballots.all_changes(before.ballots, (key, _, _) => {
-    not before.bench.is_calling or before.bench.calls.has(key)
+    not before.bench.is_calling or before.has_live_call(key, tx.now)
   })
 
   kept_was_called = tx.keeps_rule("while calling is on, only a called student votes", was_called)
   proved require kept_was_called
+
+  own_pass = after.bench.passes.all_changes(before.bench.passes, (key, _, now) => {
+    now is not none and key.1 == tx.user_id and before.has_live_call(key, tx.now)
+  })
+
+  kept_own_pass = tx.keeps_rule("only a called student passes, and for good", own_pass)
+  proved require kept_own_pass
 
   fit = calls.all().keys().all(((number, id)) => after.could_judge(number, id))
   kept_fit = tx.keeps_rule("a call is only to a student who could judge", fit)
@@ -29,13 +36,37 @@ fn check_calling(before: State, after: State, edit tx: saved_state.Tx) {
   kept_prompt = tx.keeps_rule("no comparison is short of a judge while one is free", prompt)
   proved require kept_prompt
 
-  // ## Who's here
-
-  own_mark = attendance.all_changes(before.bench.attendance, (id, _, _) => {
-    id == tx.user_id or is_instructor
+  has_cause = calls.all_changes(before.bench.calls, ((number, id), _, now) => {
+    now is not none or not after.could_judge(number, id)
   })
 
-  kept_own_mark = tx.keeps_rule("only an instructor marks someone else here or away", own_mark)
+  kept_cause = tx.keeps_rule("a call stays open while its student could judge", has_cause)
+  proved require kept_cause
+
+  timed = calls.all_changes(before.bench.calls, (_, was, now) => {
+    call = now else return true
+    if after.is_paused { return was is not none and call.deadline is none }
+    was?.deadline is none and call.deadline == tx.now + 2m
+  })
+
+  kept_timed = tx.keeps_rule("a call gets two minutes, from its start or a pause's end", timed)
+  proved require kept_timed
+
+  stopped = calls.all().values().all(call => (call.deadline is none) == after.is_paused)
+  kept_stopped = tx.keeps_rule("a call's clock stops for a pause, and only then", stopped)
+  proved require kept_stopped
+
+  // ## Who's here
+
+  own_mark = attendance.all_changes(before.bench.attendance, (id, _, now) => {
+    if now == :ran_out {
+      before.has_overdue_call(id, tx.now)
+    } else {
+      id == tx.user_id or is_instructor
+    }
+  })
+
+  kept_own_mark = tx.keeps_rule("only an instructor or a lapse marks someone else", own_mark)
   proved require kept_own_mark
 
   // Someone can be removed by a change that touches no table, so this reads every row.
@@ -58,6 +89,15 @@ fn State.could_judge(self, number: Int, id: Str) -> Bool {
     and @is_by_someone_else(waiting.newcomer, id)
     and @is_by_someone_else(waiting.rival, id)
     and not @ballots.has((number, id))
+    and not @bench.passes.has((number, id))
+}
+
+fn State.has_live_call(self, key: (Int, Text), now: Moment) -> Bool {
+  @bench.calls.get(key) is some(call) and not (call.deadline is some(at) and at <= now)
+}
+
+fn State.has_overdue_call(self, id: Str, now: Moment) -> Bool {
+  @bench.calls.all().keys().any(key => key.1 == id and not @has_live_call(key, now))
 }
 
 fn State.seats_taken(self, number: Int) -> Int {

@@ -45,7 +45,8 @@ export mutation set_calling(_: Staff, edit db: State, is_calling: Bool) {
   db.bench.set_calling(is_calling)
 }
 
-pub data OpenCall { key id: Text, name: Text }
+// A call has no deadline during a pause.
+pub data OpenCall { key id: Text, name: Text, deadline: Moment? }
 
 // `needed` is how many more judges would have to be called to make three.
 pub type Judges = off | no_comparison | hidden | called(open: List<OpenCall>, needed: Int)
@@ -56,8 +57,11 @@ export query judges(staff: Staff, db: State) -> Judges {
   if not db.bench.is_calling { return :off }
   waiting = db.ladder.comparison() else return :no_comparison
   if not access.may_see_calls(db, who, waiting) { return :hidden }
-  open = db.bench.calls.keys_in(:under(waiting.number))
-    .map(((_, id)) => OpenCall { id, name: account.name_of(db, id) })
+  open = db.bench.calls.all().under(waiting.number).to_list().map((((_, id), call)) => OpenCall {
+    id,
+    name: account.name_of(db, id),
+    deadline: call.deadline,
+  })
 
   :called(open, panel_size - db.ballots.count_under(waiting.number) - open.size)
 }

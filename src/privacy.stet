@@ -1,10 +1,11 @@
 // Proves that no reply depends on what its reader may not see. Each proof asks for something,
 // changes a secret, and asks again. Nothing calls this code.
 import calls { Edit, Seen }
-import server/backend { Tx, User }
+import server/backend { Now, Tx, User }
 import server/private_rows { Private }
-import ./access { Member }
+import ./access { Duty, Member }
 import ./account
+import ./calling
 import ./contest
 import ./exhibits
 import ./ladder { Comparison, Range }
@@ -23,6 +24,8 @@ pub type Query =
   | all_verdicts
   | latest_verdicts
   | my_registrations
+  | my_duty
+  | server_time(Now)
 
 type Reply =
   | profile(account.Profile)
@@ -31,6 +34,8 @@ type Reply =
   | story(exhibits.Story)
   | verdicts(List<verdicts.Verdict>)
   | registrations(List<registrations.Registration>)
+  | duty(Duty)
+  | time(Moment)
 
 fn reply_to(query: Query, user: User, db: State) -> Reply {
   match query {
@@ -41,14 +46,18 @@ fn reply_to(query: Query, user: User, db: State) -> Reply {
     :all_verdicts => :verdicts(verdicts.all(user, db))
     :latest_verdicts => :verdicts(verdicts.latest(user, db))
     :my_registrations => :registrations(registrations.mine(user, db))
+    :my_duty => :duty(calling.duty(user, db))
+    :server_time(now) => :time(calling.server_time(user, now))
   }
 }
 
-// The mutations that name a row which may be someone else's.
+// The mutations whose answers could depend on someone else's rows.
 pub type Change =
   | vote(number: Int, stronger: Int)
   | update(id: Text, shown_reason: Text?, edited: Edit<Illusion>)
   | withdraw(Seen<registrations.Registration>)
+  | pass(number: Int)
+  | set_here(Bool)
 
 // allow(lost-edit): only the reply matters.
 fn dry_run(change: Change, db: State, edit tx: Tx) -> Illusion? {
@@ -58,6 +67,8 @@ fn dry_run(change: Change, db: State, edit tx: Tx) -> Illusion? {
     :update(id, shown_reason, edited) =>
       return registrations.update(edit scratch, edit tx, id, shown_reason, edited)
     :withdraw(seen) => registrations.withdraw(edit scratch, edit tx, seen)
+    :pass(number) => calling.pass(edit scratch, edit tx, number)
+    :set_here(is_here) => calling.set_here(edit scratch, edit tx, is_here)
   }
 
   none

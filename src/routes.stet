@@ -4,6 +4,7 @@ import server/http
 import server/verbs { Verbs }
 import ./account
 import ./account_mail
+import ./calling
 import ./contest
 import ./desk
 import ./exhibits
@@ -27,6 +28,7 @@ pub fn config() -> http.Config {
 // A file's add_routes serves its queries and mutations.
 pub fn add(edit router: backend.Router) {
   account.add_routes(edit router)
+  calling.add_routes(edit router)
   contest.add_routes(edit router)
   desk.add_routes(edit router)
   exhibits.add_routes(edit router)
@@ -37,6 +39,7 @@ pub fn add(edit router: backend.Router) {
   voting.add_routes(edit router)
   router.read("GET /ranking.csv", results.download)
   backend.add_sign_out(edit router, database)
+  router.background(() => calling.lapse_calls_on_time())
   router.background(() => account_mail.send_codes(database))
   router.background(() => account_mail.send_links(database))
 }

@@ -10,9 +10,9 @@ pub State is saved_state.Stored {
   staff_role = Role.instructor.rank()  // The lowest rank for an export that takes `Staff`.
 
   // Almost any change can end a call or make room for one, so each is followed by this.
-  fn add_to_change(_before: State, edit after: State, edit _tx: saved_state.Tx) {
+  fn add_to_change(_before: State, edit after: State, edit tx: saved_state.Tx) {
     waiting = after.panel()
-    after.bench.update_calls(waiting, after.is_paused)
+    after.bench.update_calls(waiting, after.is_paused, tx.now)
   }
 
   fn rules(before: State, after: State, edit tx: saved_state.Tx) {

@@ -407,7 +407,7 @@ test "only an instructor marks someone else here or away" {
   }
 
   expect broken_calling(db, "flo", student, it => it.bench.set_here("ed", is_here))
-    == "only an instructor marks someone else here or away"
+    == "only an instructor or a lapse marks someone else"
 }
 
 test "no change leaves someone here who isn't an active student" {
@@ -462,4 +462,50 @@ test "votes and open calls make three, and no more, while anyone is free" {
   })
 
   expect broken == "no comparison is short of a judge while one is free"
+}
+
+test "only a called student passes, and for good" {
+  (user_id, id) = (each("ed", "flo"), each("ed", "flo"))
+  broken = broken_rule(calling_state(), user_id, student, db => db.bench.pass(1, id))
+  expect (broken == "only a called student passes, and for good") == (user_id != "ed" or id != "ed")
+
+  var passed = sample_state()
+  passed.bench.pass(1, "ed")
+  expect broken_rule(passed, "ed", student, db => { db.bench = Bench() })
+    == "only a called student passes, and for good"
+}
+
+test "a vote or a pass isn't saved once its call is overdue" {
+  var db = calling_state()
+  force_call(edit db.bench, (1, "ed"), deadline: Moment.epoch())
+  expect broken_calling(db, "ed", student, it => finish(edit it, "ed"))
+    == "while calling is on, only a called student votes"
+  expect broken_calling(db, "ed", student, it => it.bench.pass(1, "ed"))
+    == "only a called student passes, and for good"
+}
+
+test "a call isn't ended early, or given more time, or made during a pause" {
+  var db = calling_state()
+  db.bench.set_here("flo", false)
+  expect broken_calling(db, "", 0, it => it.bench.lapse_if_overdue((1, "ed"), Moment.epoch() + 1h))
+    == "only an instructor or a lapse marks someone else"
+
+  timed = "a call gets two minutes, from its start or a pause's end"
+  expect broken_calling(db, "prof", instructor, it => {
+    force_call(edit it.bench, (1, "ed"), deadline: Moment.epoch() + 2m)
+  }) == timed
+
+  expect broken_calling(db, "prof", instructor, it => { it.is_paused = true })
+    == "a call's clock stops for a pause, and only then"
+
+  db.is_paused = true
+  expect broken_calling(db, "prof", instructor, it => force_end(edit it.bench, (1, "ed")))
+    == "a call stays open while its student could judge"
+  force_end(edit db.bench, (1, "ed"))
+  expect broken_calling(
+    db,
+    "prof",
+    instructor,
+    it => force_call(edit it.bench, (1, "ed"), deadline: none),
+  ) == timed
 }

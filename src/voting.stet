@@ -11,12 +11,14 @@ import ./state { Ballot, State, Verdict, VoteCount }
 export mutation vote(edit db: State, edit tx: Tx, number: Int, stronger: Int) {
   // The rules can't see a request or a refusal. So this says that a vote is refused just when it
   // has to be, and is otherwise saved as it was cast.
-  claim succeeds == is_fair_vote(old db, (old tx).user_id, (old tx).role, number, stronger)
+  spec deadline = (old db).bench.calls.row((number, (old tx).user_id))?.deadline
+  claim succeeds == (is_fair_vote(old db, (old tx).user_id, (old tx).role, number, stronger)
+    and not (deadline is some(at) and at <= (old tx).now))
   claim if succeeds { db.has_vote(number, tx.user_id, stronger) }
 
   who = access.actor(tx)
   waiting = open_comparison(db, number)
-  access.check_may_vote(db, who, waiting)
+  access.check_may_vote(db, who, waiting, tx.now)
   if stronger != waiting.newcomer and stronger != waiting.rival {
     fail calls.invalid("That entry isn't in this comparison.")
   }

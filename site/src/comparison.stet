@@ -82,7 +82,8 @@ view Progress(waiting: Waiting) {
         :may_vote => "Look at both papers, and then choose."
         :voted(_) => "You've voted. The verdict comes with the last vote."
         :paused => "You can vote when the judging resumes."
-        :not_called => "Only those who are called vote on this one."
+        :not_called(:passed) => "You passed on this one."
+        :not_called(_) => "Only those who are called vote on this one."
         :own_work => "Your own work is in this one, so you sit it out."
         :not_a_student => "Students vote. The verdict comes with the last vote."
       }

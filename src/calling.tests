@@ -1,6 +1,7 @@
 // A student's side of the calls. The numbered cases are those of the ticket that asked for them.
 import tasks
-import server/scenarios { kill, move_clock, start, stored_rows, wait }
+import test_tabs { BrowserTab, css, role }
+import server/scenarios { becomes_true, kill, move_clock, start, stored_rows, wait }
 import ./bench { Lesson, lesson_after, lesson_with, spiral, vase }
 import ./main { play }
 import ./people { names_here }
@@ -188,5 +189,162 @@ test "a vote is refused after its deadline, even before the lapse has been saved
     move_clock(2m)
     expect lesson.vote("cy") fails e and e.message.contains("Your call ran out")
     expect lesson.pass("cy") fails e and e.message.contains("nothing to pass")
+  })
+}
+
+// ## The screens
+
+const called = "You're called to judge"
+
+fn phone(lesson: Lesson, name: Str, address: Str = "/") -> BrowserTab {
+  lesson.student(name).open_tab(address, browser: name)
+}
+
+fn vote_in(tab: BrowserTab, title: Str) {
+  tab.click("Vote for {title}")
+  tab.click("Cast my vote")
+}
+
+test "case 1: students come, and three are called, told wherever they are, and vote"
+    with test_tabs {
+  play(() => {
+    lesson = lesson_after(["ann", "bo", "di"])
+    cy = phone(lesson, "cy", "/verdicts")
+    expect cy.title() == "Verdicts"
+    lesson.mark_here(["cy"])
+    expect lesson.called() == ["cy", "di"] and lesson.needed() == 1
+    expect becomes_true(3s, () => cy.is_visible(called)) and cy.title() == called
+
+    (ed, flo) = (phone(lesson, "ed"), phone(lesson, "flo"))
+    expect ed.is_visible("You're away.") and ed.count(css(".contender button")) == 0
+    ed.click("I'm here")
+    expect ed.is_visible(called) and ed.title() == called
+    flo.click("I'm here")
+    expect flo.is_visible("You're here.") and not flo.is_visible(called)
+    expect flo.texts(css(".contender h2")) == ["Vase", "Spiral"] and flo.is_visible("0 of 3 votes")
+    expect flo.count(css("#comparison button")) == 0 and flo.title() == "Strongest Illusion Contest"
+    expect lesson.vote("flo") fails e and e.message.contains("You aren't called")
+
+    cy.click("See the pair")
+    vote_in(cy, "Vase")
+    expect not cy.is_visible(called) and cy.title() == "Strongest Illusion Contest"
+    lesson.vote("di")
+    vote_in(ed, "Spiral")
+    expect ed.texts(css("#ranking h3")) == ["Vase", "Spiral"]
+    ed.click("Mark me away")
+    expect ed.is_visible("You're away.") and not names_here(lesson.teacher).has("ed")
+  })
+}
+
+test "every screen tells a student of their call, and so does a tab that's behind another"
+    with test_tabs {
+  address = each("/", "/verdicts", "/my-entries", "/exhibits/1", "/account", "/nowhere", "/desk")
+  play(() => {
+    lesson = lesson_after([])
+    tab = phone(lesson, "cy", address)
+    tab.hide()
+    lesson.mark_here(["cy"])
+    expect becomes_true(16s, () => tab.title() == called)
+    tab.show()
+    expect tab.is_visible(called)
+  })
+}
+
+test "the time left counts down by the server's clock, and a lapse says why" with test_tabs {
+  (skew, address) = each((0s, "/"), (1h, "/verdicts"), (-1h, "/"))
+  play(() => {
+    lesson = lesson_after([])
+    move_clock(skew)
+    lesson.mark_here(["cy"])
+    tab = phone(lesson, "cy", address)
+    wait(30_500ms)
+    expect tab.texts(role(:timer)) == ["1:29 left"]
+
+    lesson.teacher.send(Server.desk.set_paused(true))
+    wait(3m)
+    expect tab.is_visible(called) and tab.texts(role(:timer)) == ["Paused"]
+    lesson.teacher.send(Server.desk.set_paused(false))
+    wait(115_500ms)
+    expect tab.texts(role(:timer)) == ["0:04 left"]
+
+    wait(10s)
+    expect tab.is_visible("Your call ran out, so you've been marked away.")
+    expect not tab.is_visible(called) and tab.title() != called
+    tab.click("I'm here")
+    expect tab.is_visible(called) and tab.count(css("#ran-out")) == 0
+  })
+}
+
+test "a student passes on the comparison that they were looking at, and no other" with test_tabs {
+  is_replaced = each(false, true)
+  play(() => {
+    lesson = lesson_after(["cy"])
+    _ = desk.enter(lesson.teacher, lesson.student("ann"), "Grid")
+    tab = phone(lesson, "cy")
+    tab.click("Pass on this one")
+    if is_replaced { lesson.teacher.send(Server.desk.take_out(vase)) }
+    wait(5s)
+    tab.click("Pass")
+    expect tab.is_visible(called) == is_replaced
+    expect tab.is_visible("You passed on this one.") != is_replaced
+    expect tab.has_text(css("body"), "nothing to pass") == is_replaced
+  })
+}
+
+test "while calling is off, the contest screen says nothing of it" with test_tabs {
+  play(() => {
+    lesson = lesson_after(["cy"])
+    lesson.set_calling(false)
+    tab = phone(lesson, each("cy", "di"))
+    expect tab.count(css("#attendance, .notice, .pass")) == 0 and tab.is_visible("Vote for Vase")
+  })
+}
+
+test "a call reaches a screen that has been through an outage, or a new sign-in" with test_tabs {
+  is_outage = each(true, false)
+  play(() => {
+    lesson = lesson_after([])
+    tab = phone(lesson, "cy", "/verdicts")
+    if is_outage {
+      tab.set_network(:offline)
+      tab.hide()
+      wait(2m)
+      tab.show()
+      tab.set_network(:ok)
+    } else {
+      for is_disabled in [true, false] {
+        lesson.teacher.send(Server.people.set_disabled(lesson.id("cy"), is_disabled))
+        wait(10s)
+      }
+
+      tab.type("Email", "cy@example.com")
+      tab.type("Password", "a-password")
+      tab.click("Sign in")
+    }
+
+    wait(1m)
+    lesson.mark_here(["cy"])
+    expect becomes_true(3s, () => tab.is_visible(called))
+  })
+}
+
+test "on a phone, a call spans the top however far down they are, and the card's tags are small"
+    with test_tabs {
+  set_time_limit(2m)
+  play(() => {
+    lesson = lesson_after(["cy"])
+    tab = phone(lesson, "cy")
+    for width in [1280, 390] {
+      tab.resize(width, 600)
+      tags = tab.bounding_boxes(css(".contender .tag"))
+      expect tags.size == 2
+        and tags.all(it => it.width <= tab.bounding_box(css("#ranking .tag")).width)
+    }
+
+    tab.scroll_by(css("main"), 0.0, 2000.0)
+    wait(1s)
+    notice = tab.bounding_box(css("#call"))
+    expect tab.bounding_box(css("#attendance")).y < 0.0
+    expect notice.y == 0.0 and notice.width >= 370.0 and notice.height >= 48.0
   })
 }

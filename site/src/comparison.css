@@ -5,7 +5,7 @@ h1 { font-size: clamp(1.5rem, 3vw, 2.125rem) }
 /* The two sides share their rows, so that titles and buttons line up whatever their lengths. */
 .pair { position: relative; display: grid; grid-template-columns: repeat(2, minmax(0, 1fr)); gap: 0 clamp(0.5rem, 2vw, 1rem) }
 .contender {
-  --tag-size: clamp(1.6rem, 3.4vw, 2.6rem);
+  --tag-size: 0.8rem;
   display: grid;
   grid-row: span 6;
   grid-template-rows: subgrid;
@@ -28,7 +28,7 @@ h1 { font-size: clamp(1.5rem, 3vw, 2.125rem) }
 
 .versus {
   position: absolute;
-  top: clamp(3.75rem, 8vw, 6rem);
+  top: clamp(2.5rem, 5vw, 3.125rem);
   left: 50%;
   display: grid;
   place-items: center;
@@ -39,6 +39,8 @@ h1 { font-size: clamp(1.5rem, 3vw, 2.125rem) }
   background: var(--card);
   font: italic 1.125rem var(--font-heading);
 }
+
+.pass { justify-self: center; margin: 0 }
 
 .progress { display: flex; flex-wrap: wrap; gap: 0.25rem 0.75rem; align-items: center; justify-content: center; text-align: center }
 .progress b + span { color: var(--muted-foreground) }

@@ -1,14 +1,16 @@
 // The comparison that's waiting, with the two entries side by side.
 import icons { Icon }
+import widgets/dialog
 import ../../share/panel { panel_size }
 import ../../src/access { Turn }
+import ../../src/calling
 import ../../src/contest { Waiting }
 import ../../src/exhibits { Exhibit }
 import ./exhibit { Tag, one_paragraph, ordinal }
 import ./range_strip { RangeStrip, places_text }
 import ./vote_dialog { Choice }
 
-pub view Comparison(waiting: Waiting, on.choose: Choice) {
+pub view Comparison(waiting: Waiting, is_called: Bool, on.choose: Choice) {
   live range = waiting.range
 
   fn choose(stronger: Exhibit, weaker: Exhibit) {
@@ -37,6 +39,9 @@ pub view Comparison(waiting: Waiting, on.choose: Choice) {
         <p class="eyebrow">"Ranked {ordinal(@range.rival)}"</p>
       </Contender>
     </div>
+    if is_called {
+      <button class="pass" on.click={await pass(waiting.number)}>"Pass on this one"</button>
+    }
     <Progress waiting={waiting}/>
     <div class="stakes">
       <h2>"“{waiting.newcomer.title}” can still come {places_text(@range.best, @range.worst)}"</h2>
@@ -47,6 +52,17 @@ pub view Comparison(waiting: Waiting, on.choose: Choice) {
       </div>
     </div>
   </section>
+}
+
+// The pair can change while the question is open, so this keeps the comparison that it was about.
+fn pass(number: Int) {
+  if await dialog.confirm(
+    "Pass on this comparison?",
+    detail: "Pass if you can't see the effect, for instance. You'll stay here, and won't be called to this comparison again.",
+    accept: "Pass",
+  ) {
+    await Server.calling.pass(number)
+  }
 }
 
 view Contender(exhibit: Exhibit, turn: Turn, children: view(), on.choose) {

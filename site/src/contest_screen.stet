@@ -1,11 +1,12 @@
 // The first screen, which has the comparison that's waiting and the ranking.
-import tab
 import ../../src/account
+import ../../src/calling
 import ../../src/contest
 import ../../src/exhibits { Exhibit }
 import ../../src/roles { Role }
 import ../../src/verdicts { Verdict }
 import ./comparison { Comparison }
+import ./duty { Attendance }
 import ./exhibit { Byline, Tag }
 import ./layout { Shell }
 import ./ranking { Ranking }
@@ -16,17 +17,8 @@ view ContestScreen() at "/" in Shell {
   live me = await Server.account.me()
   live overview = await Server.contest.overview()
   live latest = await Server.verdicts.latest()
+  live duty = await Server.calling.duty()
   var choice: Choice? = none
-
-  // The layout's `follow_changes` rests while the tab is hidden, which is when the title matters.
-  task refresh_while_hidden {
-    run while not tab.visible
-
-    loop {
-      await sleep(15s)
-      Server.refresh()
-    }
-  }
 
   // Someone who has left this open in another tab can see that they're needed.
   if @overview.waiting?.turn == :may_vote { <title>"Your vote is needed"</title> }
@@ -37,8 +29,9 @@ view ContestScreen() at "/" in Shell {
           "The instructor has paused the judging. Votes already cast are kept."
         </p>
       }
+      <Attendance duty={@duty}/>
       if @overview.waiting is some(waiting) {
-        <Comparison waiting={waiting} on.choose={@choice = value}/>
+        <Comparison waiting={waiting} is_called={@duty is :called(_)} on.choose={@choice = value}/>
       } else {
         <Lull leader={@overview.ranking.first()} role={@me.role}/>
       }

@@ -6,29 +6,44 @@ import widgets/dialog
 import widgets/menus
 import widgets/toasts
 import ../../src/account
+import ../../src/calling
 import ../../src/desk
+import ./duty { DutyNotice }
 import ./sign_in { SignInAgain }
 
 // Goes around every screen, including those for visitors.
 pub view Layout(children: view()) {
+  live me = Server.account.me()
+
+  // This is none for a visitor, and for anyone who hasn't been let in.
+  live duty = Server.calling.duty()
+
+  // Every screen shows other people's votes and admissions as they happen, and any call.
+  task live {
+    run while @me is not none
+
+    await Server.follow_changes()
+  }
+
   <title>"Strongest Illusion Contest"</title>
   if Server.session_ended { <SignInAgain/> }
 
   // An invisible screen keeps its typing and its scroll position.
-  <div class.signed-out={Server.session_ended}>children()</div>
+  <div class.signed-out={Server.session_ended}>
+    if @me?.role == :student { <DutyNotice duty={@duty else :off}/> }
+    children()
+  </div>
   <dialog.ConfirmDialog/>
   <toasts.ToastList/>
 
   // The last title wins, and the screen's may be private.
+  if @duty is some(:called(_)) { <title>"You're called to judge"</title> }
   if Server.session_ended { <title>"Sign in again"</title> }
 }
 
 // Goes around the screens that need an account.
 pub view Shell(children: view()) in Layout {
   live me = await Server.account.me()
-
-  // Every screen shows other people's votes and admissions as they happen.
-  task live { await Server.follow_changes() }
 
   <div class="shell">
     <header>

@@ -100,7 +100,8 @@ pub type Duty = off | away | ran_out | here | called(deadline: Moment?)
 
 pub fn duty(db: State, who: Member) -> Duty {
   if not db.bench.is_calling or who.role is not :student { return :off }
-  if db.ladder.comparison() is some(waiting) and db.bench.calls.get((waiting.number, who.id)) is some(call) {
+  if db.ladder.comparison() is some(waiting)
+      and db.bench.calls.get((waiting.number, who.id)) is some(call) {
     return :called(call.deadline)
   }
 
@@ -180,7 +181,9 @@ table refusal_for(why: WhyNot) -> Str {
 
 pub fn check_may_vote(db: State, who: Member, waiting: Comparison, now: Moment) {
   match turn(db, who, waiting) {
-    :may_vote => if is_too_late(db, who, waiting.number, now) { fail calls.invalid(refusal_for(:ran_out)) }
+    :may_vote => if is_too_late(db, who, waiting.number, now) {
+      fail calls.invalid(refusal_for(:ran_out))
+    }
     :voted(_) => fail calls.invalid("You've already voted on this comparison.")
     :paused =>
       fail calls.invalid("The instructor has paused the judging, so your vote wasn't counted.")

@@ -1,10 +1,11 @@
 import tasks
-import test_tabs { BrowserTab, css }
+import test_tabs { BrowserTab, css, role }
 import server/scenarios { TestClient, becomes_true, wait }
 import ./account { joined }
+import ./bench { lesson_after, lesson_with, spiral, vase }
 import ./contest { class_with_four_ranked }
 import ./main { play }
-import ./people { id_of, instructor, student }
+import ./people { id_of, instructor, names_here, student }
 import ./registrations { Illusion, register_as }
 import ./state { Title, ViewingNote }
 import ./voting { class_at_first_comparison, ranked_titles, waiting_for }
@@ -307,5 +308,84 @@ test "a title is taken while its entry waits to be placed, and free once that's 
     expect class.ann.send(registering) fails e and e.field == "title"
     class.teacher.send(Server.desk.take_out(2))
     class.ann.send(registering)
+  })
+}
+
+// ## Calling judges
+
+test "the desk switches calling, names the open calls and says how many more are needed"
+    with test_tabs {
+  play(() => {
+    lesson = lesson_with()
+    lesson.mark_here(["ann", "bo", "cy"])
+    office = lesson.teacher.open_tab("/desk")
+    expect not office.is_checked("Call judges") and office.count(css("#judges li")) == 0
+    office.click("Call judges")
+    expect office.is_visible("2 more judges are needed.")
+    wait(30s)
+    lesson.mark_here(["di"])
+    wait(10_200ms)
+    expect office.texts(css("#judges li > div")) == ["cy", "di"]
+    expect office.texts(role(:timer)) == ["1:19 left", "1:49 left"]
+    expect office.is_visible("1 more judge is needed.")
+
+    lesson.vote("cy")
+    lesson.mark_here(["ed"])
+    office.click("Pause judging")
+    expect office.texts(css("#judges li > div")) == ["di", "ed"]
+    expect office.texts(role(:timer)) == ["Paused", "Paused"]
+    expect office.is_visible("No more judges are needed.")
+
+    office.click("Call judges")
+    expect office.count(css("#judges li")) == 0 and lesson.duty("di") is :off
+    expect office.is_visible("Comparison 1 · 1 of 3 votes")
+  })
+}
+
+// test/old_data.py does this on data that the earlier build really saved.
+test "case 7: a vote from before calling was turned on keeps its seat" with test_tabs {
+  play(() => {
+    lesson = lesson_with()
+    lesson.vote("cy")
+    lesson.mark_here(["cy", "di", "ed", "flo"])
+    lesson.set_calling(true)
+    called = lesson.called()
+    expect called.size == 2 and not called.has("cy") and waiting_for(lesson.teacher).votes == 1
+
+    di = lesson.student("di")
+    for call in [
+      Server.desk.set_calling(false),
+      Server.people.set_here(lesson.id("ed"), false),
+      Server.people.mark_everyone_away(),
+    ] {
+      expect di.send(call) fails e and e.kind is :forbidden
+    }
+
+    expect lesson.called() == called and names_here(lesson.teacher).size == 4
+    lesson.teacher.send(Server.people.mark_everyone_away())
+    office = lesson.teacher.open_tab("/desk")
+    expect office.count(css("#judges li")) == 0 and office.is_visible("2 more judges are needed.")
+  })
+}
+
+test "case 8: an instructor who voted isn't told who's called or how many are needed, until the next"
+    with test_tabs {
+  play(() => {
+    lesson = lesson_after(["cy", "di"])
+    _ = enter(lesson.teacher, lesson.student("ann"), "Grid")
+    lesson.vote("cy", spiral)
+    lesson.teacher.send(Server.people.set_role(lesson.id("cy"), :instructor))
+    for name in ["ed", "flo", "gus"] {
+      lesson.teacher.send(Server.people.set_disabled(lesson.id(name), true))
+    }
+
+    expect lesson.needed() == 1 and lesson.teacher.send(Server.desk.status()).judges_short == 1
+    expect lesson.student("cy").send(Server.desk.judges()) is :hidden
+    office = lesson.student("cy").open_tab("/desk")
+    expect office.is_visible("You voted on this comparison, so its calls aren't shown.")
+    expect office.count(css("#judges li")) == 0 and not office.has_text(css("main"), "need")
+
+    lesson.teacher.send(Server.desk.take_out(vase))
+    expect becomes_true(5s, () => office.texts(css("#judges li > div")) == ["di"])
   })
 }

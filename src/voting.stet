@@ -12,8 +12,9 @@ export mutation vote(edit db: State, edit tx: Tx, number: Int, stronger: Int) {
   // The rules can't see a request or a refusal. So this says that a vote is refused just when it
   // has to be, and is otherwise saved as it was cast.
   spec deadline = (old db).bench.calls.row((number, (old tx).user_id))?.deadline
-  claim succeeds == (is_fair_vote(old db, (old tx).user_id, (old tx).role, number, stronger)
-    and not (deadline is some(at) and at <= (old tx).now))
+  claim succeeds
+    == (is_fair_vote(old db, (old tx).user_id, (old tx).role, number, stronger)
+      and not (deadline is some(at) and at <= (old tx).now))
   claim if succeeds { db.has_vote(number, tx.user_id, stronger) }
 
   who = access.actor(tx)

@@ -7,12 +7,14 @@ import ../../share/panel { panel_size }
 import ../../src/contest { Overview }
 import ../../src/desk { Submission }
 import ./exhibit { Byline, letters, one_paragraph }
+import ./judges { JudgesCard }
 import ./layout { Field, Shell }
 
 view DeskScreen() at "/desk" in Shell {
   live status = await Server.desk.status()
   live submissions = await Server.desk.submissions()
   live overview = await Server.contest.overview()
+  live judges = await Server.desk.judges()
   live fresh = @submissions.filter(it => it.registration.sent_back is none)
   live sent_back = @submissions.filter(it => it.registration.sent_back is not none)
 
@@ -63,7 +65,11 @@ view DeskScreen() at "/desk" in Shell {
           </section>
         }
       </div>
-      <Progress overview={@overview}/>
+      // Calls come and go by themselves, so above the list they'd move its Admit buttons.
+      <div class="stack">
+        <JudgesCard judges={@judges} is_paused={@status.is_paused}/>
+        <Progress overview={@overview}/>
+      </div>
     </div>
   </main>
 }

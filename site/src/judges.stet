@@ -1,0 +1,54 @@
+// The desk's switch for calling judges, and the calls that are open.
+import ../../src/desk { Judges }
+import ./countdown { Countdown }
+
+pub view JudgesCard(judges: Judges, is_paused: Bool) {
+  live is_calling =
+    Server.desk.set_calling.pending.last()?.args.is_calling else (judges is not :off)
+
+  <section id="judges" class="card stack">
+    <label>
+      <input
+        type="checkbox"
+        role="switch"
+        checked={@is_calling}
+        on.change={Server.desk.set_calling(checked)}
+      />
+      "Call judges"
+    </label>
+    match judges {
+      :off => <p class="muted">"Any student may vote, and the first three decide."</p>
+      :no_comparison => <p class="muted">"Judges will be called when a comparison is waiting."</p>
+      :hidden => <p class="muted">"You voted on this comparison, so its calls aren't shown."</p>
+      :called(open, needed) => {
+        if not open.is_empty() {
+          <ul class="list">
+            for call in open {
+              <li>
+                <div>{call.name}</div>
+                <Countdown deadline={call.deadline}/>
+              </li>
+            }
+          </ul>
+        }
+        <Shortage needed={needed} is_paused={is_paused}/>
+      }
+    }
+  </section>
+}
+
+view Shortage(needed: Int, is_paused: Bool) {
+  <p role="status">
+    if needed == 0 {
+      <span class="muted">"No more judges are needed."</span>
+    } else {
+      <b class="warning">"{needed.with_noun("more judge is", "more judges are")} needed."</b>
+      if is_paused {
+        " Nobody new is called until you resume."
+      } else {
+        " Nobody else who's here is free. "
+        <a href="/class">"See who's here"</a>
+      }
+    }
+  </p>
+}

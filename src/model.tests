@@ -1,17 +1,19 @@
 // Runs generated actions on the server and on a plain model of NOTES.md, and compares what a member
 // of the class is sent after each one. This covers the way from a request to a reply, which no
 // proof does.
-import server/scenarios { TestClient, kill, start }
+import server/scenarios { TestClient, kill, start, wait }
+import ./account { signed_in }
+import ./calling
 import ./desk { enter }
 import ./main { play }
-import ./people { instructor, student }
+import ./people { id_of, instructor, names_here, student }
 import ./state { Title }
 import ./voting
 import ./contest
 import ./verdicts
 
-// With five, three are always free to judge.
-type Student = ann | bo | cy | di | ed
+// With seven, there's a choice of judges whoever the makers are.
+type Student = ann | bo | cy | di | ed | flo | gus
 
 type Action =
   | enter(Student)
@@ -35,6 +37,12 @@ data Model {
   votes: List<(Student, Int)> = [],
   verdicts: List<(Int, Int)> = [],
   is_paused: Bool = false,
+  is_calling: Bool = false,
+  here: List<Student> = [],
+  ran_out: List<Student> = [],
+  had_turn: List<Student> = [],
+  passed: List<Student> = [],
+  calls: Map<Student, Moment?> = Map(),
 }
 
 fn Model.ranking(self) -> List<Int> { @above + @open + @below }
@@ -50,6 +58,8 @@ fn Model.settle(edit self, earlier_pair: (Int, Int)?) {
 
   if @pair() != earlier_pair {
     @votes.clear()
+    @passed.clear()
+    @calls.clear()
     if @pair() is not none { @comparison += 1 }
   }
 }
@@ -74,9 +84,12 @@ fn Model.take_out(edit self, entry: Int) {
 }
 
 fn Model.may_vote(self, voter: Student) -> Bool {
+  not @is_paused and @is_impartial(voter) and (not @is_calling or @calls.has(voter))
+}
+
+fn Model.is_impartial(self, voter: Student) -> Bool {
   (newcomer, rival) = @pair() else return false
-  not @is_paused
-    and @makers[newcomer - 1] != voter
+  @makers[newcomer - 1] != voter
     and @makers[rival - 1] != voter
     and not @votes.any(vote => vote.0 == voter)
 }
@@ -84,6 +97,7 @@ fn Model.may_vote(self, voter: Student) -> Bool {
 fn Model.vote(edit self, voter: Student, stronger: Int) {
   (newcomer, rival) = @pair() else panic("may_vote was asked first")
   @votes.push((voter, stronger))
+  _ = @calls.swap_remove(voter)
   if @votes.size < 3 { return }
   at = @open.size / 2
   if @votes.count(vote => vote.1 == newcomer) >= 2 {
@@ -161,17 +175,187 @@ fn Scene.compare(self, reader: Student) {
   expect record == model.verdicts.reversed()
 }
 
+// This start leaves a few entries ranked, and more to place.
+fn opening_scene() -> Scene {
+  var scene = Scene { teacher: instructor(), students: Student.all.map(it => student(it.name)) }
+  for maker in Student.all[..5] + Student.all[..2] { scene.act(:enter(maker)) }
+  for for_newcomer in [true, false, true] { scene.act(:everyone_votes(for_newcomer)) }
+  scene
+}
+
 test "the server agrees with a plain model of the contest" (actions: Actions) with scenarios {
   set_time_limit(5m)
   play(() => {
-    var scene = Scene { teacher: instructor(), students: Student.all.map(it => student(it.name)) }
-
-    // This start leaves a few entries ranked, and more to place.
-    for maker in Student.all + Student.all[..2] { scene.act(:enter(maker)) }
-    for for_newcomer in [true, false, true] { scene.act(:everyone_votes(for_newcomer)) }
+    var scene = opening_scene()
     for step, action in actions {
       scene.act(action)
-      scene.compare(Student.all[step % 5])
+      scene.compare(Student.all[step % Student.all.size])
+    }
+  })
+}
+
+// ## Calling judges
+
+type Step =
+  | act(Action)
+  | switch
+  | come(Student)
+  | go(Student)
+  | everyone(is_here: Bool)
+  | suspend(Student)
+  | pass(Student)
+  | judge_votes(u8, for_newcomer: Bool)
+  | judge_passes(u8)
+  | wait
+
+type Steps = List<Step> where it.size <= 24
+
+fn Model.mark(edit self, who: Student, is_here: Bool) {
+  @here.retain(it => it != who)
+  @ran_out.retain(it => it != who)
+  if is_here { @here.push(who) } else { _ = @calls.swap_remove(who) }
+}
+
+fn Model.is_free(self, who: Student) -> Bool {
+  @here.has(who) and @is_impartial(who) and not @passed.has(who) and not @calls.has(who)
+}
+
+// The draw is random, so the model checks that the server's was one that the rules allow.
+fn Model.accept_draw(edit self, drawn: [Student]) {
+  free = Student.all.filter(it => @is_free(it))
+  seats = if @is_calling and not @is_paused { 3 - @votes.size - @calls.size } else { 0 }
+  expect drawn.size == min(seats, free.size) and drawn.all(it => free.has(it))
+
+  due = free.filter(it => not @had_turn.has(it))
+  if drawn.size <= due.size {
+    expect drawn.all(it => due.has(it))
+    @had_turn.extend(drawn)
+  } else {
+    expect due.all(it => drawn.has(it))
+    @had_turn = drawn.filter(it => not due.has(it))
+  }
+}
+
+fn Scene.now(self) -> Moment { @teacher.send(Server.calling.server_time()) }
+
+fn Scene.take_step(edit self, step: Step) {
+  judges = @model.calls.keys()
+  match step {
+    :act(:everyone_votes(for_newcomer)) => for voter in Student.all {
+      @step(:act(:vote(voter, for_newcomer)))
+    }
+    :act(action) => @act(action)
+    :switch => {
+      @model.is_calling = not @model.is_calling
+      @model.calls.clear()
+      @teacher.send(Server.desk.set_calling(@model.is_calling))
+    }
+    :come(who) => @mark(who, true)
+    :go(who) => @mark(who, false)
+    :everyone(true) => for who in Student.all { @step(:come(who)) }
+    :everyone(false) => {
+      @teacher.send(Server.people.mark_everyone_away())
+      for who in Student.all { @model.mark(who, false) }
+    }
+    :suspend(who) => {
+      id = id_of(@teacher, who.name)
+      for is_disabled in [true, false] {
+        @teacher.send(Server.people.set_disabled(id, is_disabled))
+      }
+
+      @students[Int(who)] = signed_in(who.name)
+      @model.mark(who, false)
+    }
+    :pass(who) => {
+      reply = @students[Int(who)].post_call(Server.calling.pass(@model.comparison))
+      expect reply.status() == if judges.has(who) { 200 } else { 400 }
+      if @model.calls.swap_remove(who) is not none { @model.passed.push(who) }
+    }
+    :judge_votes(choice, for_newcomer) => if not judges.is_empty() {
+      @vote(judges[Int(choice) % judges.size], for_newcomer)
+    }
+    :judge_passes(choice) => if not judges.is_empty() {
+      @take_step(:pass(judges[Int(choice) % judges.size]))
+    }
+    :wait => @wait()
+  }
+}
+
+fn Scene.mark(edit self, who: Student, is_here: Bool) {
+  if @model.is_calling {
+    @students[Int(who)].send(Server.calling.set_here(is_here))
+  } else {
+    @teacher.send(Server.people.set_here(id_of(@teacher, who.name), is_here))
+  }
+
+  @model.mark(who, is_here)
+}
+
+// This ends well clear of any deadline, since a lapse may be up to five seconds late.
+fn Scene.wait(edit self) {
+  wait(70s)
+  deadlines = @model.calls.values().filter_map(it => it)
+  while deadlines.any(at => @now() - 5s < at < @now() + 5s) { wait(5s) }
+  for who, deadline in copy @model.calls {
+    if deadline is some(at) and at <= @now() {
+      @model.mark(who, false)
+      @model.ran_out.push(who)
+    }
+  }
+}
+
+// Takes a step, and then checks the calls that the server has ended, kept and made.
+fn Scene.step(edit self, step: Step) {
+  began = @now()
+  @take_step(step)
+  var open = Map<Student, Moment?>()
+  if @teacher.send(Server.desk.judges()) is :called(calls, needed) {
+    expect needed == 3 - @model.votes.size - calls.size
+    for call in calls {
+      open[Student.from_name(call.name) else panic("who?")] = call.deadline
+    }
+  }
+
+  expect @model.calls.keys().all(who => open.has(who))
+  @model.accept_draw(open.keys().filter(who => not @model.calls.has(who)))
+  for who, deadline in open {
+    if @model.is_paused {
+      expect deadline is none
+    } else if @model.calls.get(who) is some(some(earlier)) {
+      expect deadline == earlier
+    } else {
+      expect deadline is some(at) and began + 2m - 1ms <= at <= @now() + 2m
+    }
+  }
+
+  @model.calls = open
+}
+
+fn Scene.compare_duty(self, reader: Student) {
+  expect names_here(@teacher) == @model.here.map(it => Text(it.name)).sorted()
+  duty = @students[Int(reader)].send(Server.calling.duty())
+  if not @model.is_calling {
+    expect duty is :off
+  } else if @model.calls.get(reader) is some(deadline) {
+    expect duty == :called(deadline)
+  } else if @model.here.has(reader) {
+    expect duty is :here
+  } else {
+    expect duty == if @model.ran_out.has(reader) { :ran_out } else { :away }
+  }
+}
+
+test "the server calls judges as a plain model says it may" (steps: Steps) with scenarios {
+  set_time_limit(5m)
+  play(() => {
+    var scene = opening_scene()
+    scene.step(:everyone(true))
+    scene.step(:switch)
+    for i, step in steps {
+      scene.step(step)
+      reader = Student.all[i % Student.all.size]
+      scene.compare(reader)
+      scene.compare_duty(reader)
     }
   })
 }

@@ -1,5 +1,6 @@
+import test_tabs { css }
 import server/access_test { Customer }
-import server/scenarios { TestClient, anonymous }
+import server/scenarios { TestClient, anonymous, wait }
 import server/two_worlds
 import ./account { joined }
 import ./desk { enter }
@@ -9,7 +10,9 @@ import ./registrations { Illusion }
 import ./state { Title }
 import ./voting { class_at_first_comparison, ranked_titles, waiting_for }
 import ./contest
+import ./bench { Lesson, lesson_after, lesson_with, spiral, vase }
 import ./calling
+import ./verdicts
 
 // This fails if a user can see or change what's another's, or use what's only for staff. It finds
 // each export by itself, so keep it when you replace the example. If the app is meant to share
@@ -181,6 +184,104 @@ test "nor can a judge who has since been made an instructor" with scenarios {
       () => cy.post_call(Server.voting.vote(1, 2)),
       () => class.judges[3].post_call(Server.voting.vote(1, 2)),
     )
+  })
+}
+
+// Case 8's votes, as far as `count`. Only one of Ed and Flo is called, so the other is refused.
+fn cast_votes(lesson: Lesson, count: Int) {
+  if count >= 1 { lesson.vote("cy", spiral) }
+  if count >= 2 {
+    for name in ["ed", "flo"] {
+      _ = lesson.student(name).post_call(Server.voting.vote(1, vase))
+    }
+  }
+
+  if count == 3 { lesson.vote("di") }
+}
+
+test "case 8: no student can tell who the third judge is, before or after any vote" with scenarios {
+  set_time_limit(5m)
+  votes = each(0..=3)
+  two_worlds.run(play, worlds => {
+    lesson = lesson_after(["cy", "di"])
+    coming = Server.calling.set_here(true)
+    _ = worlds.secretly_either(
+      owner: lesson.student("ed"),
+      outsiders: ["ann", "bo", "cy", "di"].map(name => lesson.student(name)),
+      () => lesson.student("ed").post_call(coming),
+      () => lesson.student("flo").post_call(coming),
+    )
+    cast_votes(lesson, votes)
+  })
+}
+
+test "case 8: the instructor's contest screen is sent the same whoever the third judge is"
+    with scenarios {
+  var runs = List<List<Text>>()
+  for third in ["ed", "flo"] {
+    play(() => {
+      lesson = lesson_after(["cy", "di", third])
+      var sent = sent_to_contest_screen(lesson.teacher)
+      for (name, stronger) in [("cy", spiral), (third, vase), ("di", vase)] {
+        lesson.vote(name, stronger)
+        sent.append(sent_to_contest_screen(lesson.teacher))
+      }
+
+      runs.push(sent)
+    })
+  }
+
+  expect runs.size == 2 and runs[0] == runs[1]
+}
+
+// A verdict's time is left out, since two runs' network delays differ by a few milliseconds.
+fn sent_to_contest_screen(teacher: TestClient) -> List<Text> {
+  latest = teacher.post_call(Server.verdicts.latest())
+  [
+    teacher.post_call(Server.account.me()).body,
+    teacher.post_call(Server.calling.duty()).body,
+    teacher.post_call(Server.contest.overview()).body,
+    teacher.post_call(Server.desk.status()).body,
+    if latest.body == "[]" { latest.body } else { latest.body.replace(latest.text_at("0.at"), "") },
+  ]
+}
+
+test "nothing that reaches that screen has a judge's name or id" with scenarios, test_tabs {
+  play(() => {
+    judges: [Str] = ["Cyril", "Dinah", "Edgar"]
+    lesson = lesson_with(judges)
+    projector = lesson.teacher.open_tab("/")
+    lesson.set_calling(true)
+    lesson.mark_here(judges)
+    for name in judges {
+      wait(5s)
+      lesson.vote(name)
+    }
+
+    wait(5s)
+    expect projector.texts(css("#ranking h3")) == ["Vase", "Spiral"]
+    received = projector.received_text()
+    expect received.contains("Vase")
+    expect judges.all(
+      name => not received.contains(name) and not received.contains(lesson.id(name))
+    )
+  })
+}
+
+test "nor can a student tell that a classmate came, was called and passed" with scenarios {
+  set_time_limit(5m)
+  two_worlds.run(play, worlds => {
+    lesson = lesson_after(["cy", "di"])
+    (di, ed) = (lesson.student("di"), lesson.student("ed"))
+    _ = worlds.secretly(
+      owner: ed,
+      outsiders: [lesson.student("ann"), lesson.student("cy"), copy di],
+      () => {
+        lesson.mark_self("ed", true)
+        ed.post_call(Server.calling.pass(1))
+      },
+    )
+    lesson.pass("di")
   })
 }
 

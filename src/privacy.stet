@@ -5,6 +5,7 @@ import server/backend { Now, Tx, User }
 import server/private_rows { Private }
 import ./access { Duty, Member }
 import ./account
+import ./bench { Bench }
 import ./calling
 import ./contest
 import ./exhibits
@@ -192,6 +193,51 @@ pub fn score_changes_no_verdict(
   before = verdicts.shown(db, who, pair.number, Verdict(pair, one, range, at))
   after = verdicts.shown(db, who, pair.number, Verdict(pair, other, range, at))
   proof_only(identical(before, after))
+}
+
+// ## Calls
+
+// Who else is here, is called, has passed or has had a turn makes no difference to any query. That
+// goes for an instructor's contest screen too.
+pub fn bench_changes_no_reply(
+  edit db: State,
+  query: Query,
+  user: User,
+  other: Bench,
+) -> ProofOnly<Bool> fails nothing {
+  proved require is_same_for(user.id, db.bench, other)
+  claim result
+
+  before = outcome(() => reply_to(query, user, db))
+  db.bench = copy other
+  after = outcome(() => reply_to(query, user, db))
+  proof_only(identical(before, after))
+}
+
+// Nor to whether a vote, a pass or anything else is refused, or why.
+pub fn bench_changes_no_refusal(
+  edit db: State,
+  edit tx: Tx,
+  change: Change,
+  other: Bench,
+) -> ProofOnly<Bool> fails nothing {
+  proved require is_same_for(tx.user_id, db.bench, other)
+  claim result
+
+  before = outcome(() => dry_run(change, db, edit tx))
+  db.bench = copy other
+  after = outcome(() => dry_run(change, db, edit tx))
+  proof_only(identical(before, after))
+}
+
+// Whether the two agree on the switch and on this reader's own rows, whatever else they have.
+spec fn is_same_for(reader_id: Text, one: Bench, other: Bench) -> Bool {
+  one.is_calling == other.is_calling
+    and one.attendance.row(reader_id) == other.attendance.row(reader_id)
+    and every number: Int {
+      one.calls.row((number, reader_id)) == other.calls.row((number, reader_id))
+        and one.passes.row((number, reader_id)) == other.passes.row((number, reader_id))
+    }
 }
 
 // ## Registrations

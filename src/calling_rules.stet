@@ -26,7 +26,7 @@ fn check_calling(before: State, after: State, edit tx: saved_state.Tx) {
   kept_own_pass = tx.keeps_rule("only a called student passes, and for good", own_pass)
   proved require kept_own_pass
 
-  fit = calls.all().keys().all(((number, id)) => after.could_judge(number, id))
+  fit = after.has_only_fit_calls()
   kept_fit = tx.keeps_rule("a call is only to a student who could judge", fit)
   proved require kept_fit
 
@@ -40,8 +40,7 @@ fn check_calling(before: State, after: State, edit tx: saved_state.Tx) {
     now is not none or not after.could_judge(number, id)
   })
 
-  kept_cause = tx.keeps_rule("a call stays open while its student could judge", has_cause)
-  proved require kept_cause
+  tx.guard_rule("a call stays open while its student could judge", has_cause)
 
   timed = calls.all_changes(before.bench.calls, (_, was, now) => {
     call = now else return true
@@ -49,10 +48,9 @@ fn check_calling(before: State, after: State, edit tx: saved_state.Tx) {
     was?.deadline is none and call.deadline == tx.now + 2m
   })
 
-  kept_timed = tx.keeps_rule("a call gets two minutes, from its start or a pause's end", timed)
-  proved require kept_timed
+  tx.guard_rule("a call gets two minutes, from its start or a pause's end", timed)
 
-  stopped = calls.all().values().all(call => (call.deadline is none) == after.is_paused)
+  stopped = after.has_clocks_in_step()
   kept_stopped = tx.keeps_rule("a call's clock stops for a pause, and only then", stopped)
   proved require kept_stopped
 
@@ -66,8 +64,7 @@ fn check_calling(before: State, after: State, edit tx: saved_state.Tx) {
     }
   })
 
-  kept_own_mark = tx.keeps_rule("only an instructor or a lapse marks someone else", own_mark)
-  proved require kept_own_mark
+  tx.guard_rule("only an instructor or a lapse marks someone else", own_mark)
 
   // Someone can be removed by a change that touches no table, so this reads every row.
   in_class = attendance.all().keys().all(id => {
@@ -92,6 +89,22 @@ fn State.could_judge(self, number: Int, id: Str) -> Bool {
     and not @bench.passes.has((number, id))
 }
 
+fn State.has_only_fit_calls(self) -> Bool {
+  claim result == every key: (Int, Text) {
+    if @bench.calls.has(key) { @could_judge(key.0, key.1) }
+  }
+
+  @bench.calls.all().keys().all(key => @could_judge(key.0, key.1))
+}
+
+fn State.has_clocks_in_step(self) -> Bool {
+  claim result == every key: (Int, Text) {
+    if @bench.calls.row(key) is some(call) { (call.deadline is none) == @is_paused }
+  }
+
+  @bench.calls.all().keys().all(key => (@bench.calls.get(key)?.deadline is none) == @is_paused)
+}
+
 fn State.has_live_call(self, key: (Int, Text), now: Moment) -> Bool {
   @bench.calls.get(key) is some(call) and not (call.deadline is some(at) and at <= now)
 }
@@ -110,6 +123,13 @@ fn State.has_no_spare_judge(self) -> Bool {
 }
 
 fn State.overlooks_a_free_student(self) -> Bool {
+  claim result
+    == (@ladder.comparison() is some(waiting)
+      and @seats_taken(waiting.number) < 3
+      and any id: Text {
+        @could_judge(waiting.number, id) and not @bench.calls.has((waiting.number, id))
+      })
+
   number = @ladder.comparison()?.number else return false
   @seats_taken(number) < 3 and @bench.attendance.all().keys().any(id => {
     @could_judge(number, id) and not @bench.calls.has((number, id))

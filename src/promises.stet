@@ -57,9 +57,24 @@ spec fn State.has_no_early_votes(self) -> Bool {
   }
 }
 
+// While a comparison has an open call, its votes and calls make three at most. Without one,
+// `has_fair_panel` says the same of its votes.
+spec fn State.has_a_seat_for_each_call(self) -> Bool {
+  every key: (Int, Text) {
+    if @bench.calls.row(key) is not none {
+      @ballots.count_in(:under(key.0)) + @bench.calls.count_in(:under(key.0)) <= 3
+    }
+  }
+}
+
+spec fn State.has_no_calls_while_off(self) -> Bool {
+  @bench.is_calling or every key: (Int, Text) { @bench.calls.row(key) is none }
+}
+
 pub proof fn a_new_contest_is_in_order() {
   claim State {}.has_every_entry() and State {}.honors_verdicts() and takes_turns(State {}.ladder)
   claim State {}.is_fairly_judged()
+  claim State {}.has_a_seat_for_each_call() and State {}.has_no_calls_while_off()
 }
 
 // ## True of every change

@@ -11,8 +11,7 @@ pub State is saved_state.Stored {
 
   // Almost any change can end a call or make room for one, so each is followed by this.
   fn add_to_change(_before: State, edit after: State, edit tx: saved_state.Tx) {
-    waiting = after.panel()
-    after.bench.update_calls(waiting, after.is_paused, tx.now)
+    after.update_calls(tx.now)
   }
 
   fn rules(before: State, after: State, edit tx: saved_state.Tx) {
@@ -211,8 +210,6 @@ pub State is saved_state.Stored {
     kept_stays_open = tx.keeps_rule("a comparison keeps its votes while its pair stays", stays_open)
     proved require kept_stays_open
 
-    check_calling(before, after, edit tx)
-
     // These are in promises.stet. The tests that break a rule on purpose skip them.
     if not tx.skips_proof {
       proved require if before.has_every_entry() { after.has_every_entry() }
@@ -224,7 +221,13 @@ pub State is saved_state.Stored {
       proved require if before.is_fairly_judged() { after.has_no_early_votes() }
       proved require if before.is_fairly_judged() { after.has_fair_panel() }
       proved require if before.is_fairly_judged() { after.has_fair_verdicts() }
+      proved require after.has_no_calls_while_off()
+      proved require if before.has_a_seat_for_each_call() and before.has_no_calls_while_off() {
+        after.has_a_seat_for_each_call()
+      }
     }
+
+    check_calling(before, after, edit tx)
   }
 
   // A release also tests this on the rows that it starts with.

@@ -148,8 +148,49 @@ pub fn State.entry(self, number: Int) -> Entry {
   @entries.get(number) else panic("admitting an entry saves it, and it's never removed")
 }
 
+// The claims are what the rules need, so that they're proved here and not again for each mutation.
+fn State.update_calls(edit self, now: Moment) {
+  claim identical(self, State { ..old self, bench: @bench })
+  claim @bench.is_calling == (old @bench).is_calling
+    and identical(@bench.passes, (old @bench).passes)
+  claim @has_only_fit_calls()
+  claim @has_no_calls_while_off()
+  claim @is_paused or not @overlooks_a_free_student()
+  claim @has_clocks_in_step()
+  claim if (old self).has_a_seat_for_each_call() { @has_a_seat_for_each_call() }
+
+  waiting = @panel()
+  @bench.update_calls(waiting, @is_paused, now)
+
+  // The bench and the rules mean the same by someone who could judge.
+  prove every key: (Int, Text) {
+    if @bench.stands(key, waiting) { @could_judge(key.0, key.1) }
+  }
+
+  prove every key: (Int, Text) {
+    if @could_judge(key.0, key.1) { @bench.stands(key, waiting) }
+  }
+
+  prove if waiting is some(found) { @bench.seats_taken(found) == @seats_taken(found.comparison) }
+  prove if waiting is some(found) {
+    (old @bench).seats_taken(found) == (old self).seats_taken(found.comparison)
+  }
+}
+
 // This runs before the rules, so it leaves a number that has no entry for them to refuse.
 fn State.panel(self) -> Panel? {
+  claim match (result, @ladder.comparison()) {
+    (some(found), some(pair)) => found.comparison == pair.number
+      and @entries.row(pair.newcomer)?.maker_id == found.makers.0
+      and @entries.row(pair.rival)?.maker_id == found.makers.1
+      and found.voters.size == @ballots.count_in(:under(pair.number))
+      and every id: Text {
+        found.voters.has(id) == (@ballots.row((pair.number, id)) is not none)
+      }
+    (none, some(pair)) => @entries.row(pair.newcomer) is none or @entries.row(pair.rival) is none
+    (found, none) => found is none
+  }
+
   waiting = try @ladder.comparison()
   (newcomer, rival) = (try @entries.get(waiting.newcomer), try @entries.get(waiting.rival))
   Panel {

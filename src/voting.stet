@@ -25,6 +25,7 @@ export mutation vote(edit db: State, edit tx: Tx, number: Int, stronger: Int) {
   }
 
   db.ballots.insert((number, who.id), Private(who.id, Ballot { stronger }))
+  db.bench.end_call(number, who.id)
   if access.final_tally(db, waiting) is some(for_newcomer) {
     decide(edit db, waiting, for_newcomer, tx.now)
   }

@@ -4,79 +4,14 @@
 The judges all agree on how strong each illusion is, so the ranking has to come out sorted. The
 server is then killed, and has to come back with the same ranking.
 """
-import http.cookiejar
-import json
-import os
 import random
-import re
-import subprocess
 import time
-import urllib.error
-import urllib.request
-import uuid
 from concurrent.futures import ThreadPoolExecutor
+
+from helpers.classroom import SECONDS_PER_CALL, Person, Refused, enter, invite, ranked_titles, start_server, wait_for
 
 STUDENTS = 8
 ENTRIES = 100
-SECONDS_PER_CALL = 1 / 50  # the fastest that the server lets one account keep going
-PASSWORD = "a-long-password"
-URL = os.environ["URL"]
-LOG = "server.log"
-
-
-class Refused(Exception):
-    pass
-
-
-class Person:
-    def __init__(self, name):
-        self.email = f"{name}@example.com"
-        cookies = urllib.request.HTTPCookieProcessor(http.cookiejar.CookieJar())
-        self.browser = urllib.request.build_opener(urllib.request.ProxyHandler({}), cookies)
-
-    def call(self, export, **arguments):
-        headers = {"Content-Type": "application/json", "Idempotency-Key": str(uuid.uuid4()), "Origin": URL}
-        request = urllib.request.Request(f"{URL}/_calls/{export}", json.dumps(arguments).encode(), headers)
-        try:
-            with self.browser.open(request, timeout=30) as reply:
-                return json.load(reply)
-        except urllib.error.HTTPError as error:
-            raise Refused(error.read().decode()) from None
-
-    def sign_in(self):
-        self.call("account/sign_in", email=self.email, password=PASSWORD)
-        return self
-
-
-def wait_for(find):
-    for _ in range(300):
-        try:
-            if found := find():
-                return found
-        except OSError:
-            pass
-        time.sleep(0.1)
-    raise TimeoutError(open(LOG).read()[-2000:])
-
-
-def start_server():
-    settings = {"SMTP": "log", "ADMIN_EMAIL": "instructor@example.com", "ADMIN_PASSWORD": PASSWORD}
-    log = open(LOG, "a")
-    return subprocess.Popen([os.environ["PROGRAM"]], env=os.environ | settings, stdout=log, stderr=log)
-
-
-def invite(instructor, name):
-    """With SMTP=log, the server prints each invitation's link in its log."""
-    student, log_size = Person(name), os.path.getsize(LOG)
-    instructor.call("people/invite", name=name, email=student.email, role="student")
-    link = wait_for(lambda: re.search(rb"/reset#([\w-]+)", open(LOG, "rb").read()[log_size:]))
-    student.call("reset/set_password", code=link[1].decode(), password=PASSWORD)
-    return student.sign_in()
-
-
-def enter(instructor, maker, title):
-    maker.call("registrations/register", illusion={"title": title, "note": "n" * 300})
-    instructor.call("desk/admit", seen=maker.call("registrations/mine")[0])
 
 
 def judge(student, deadline):
@@ -95,10 +30,6 @@ def judge(student, deadline):
             assert "already been decided" in str(refusal), refusal
         time.sleep(SECONDS_PER_CALL)
     return counted
-
-
-def ranked_titles(person):
-    return [exhibit["title"] for exhibit in person.call("contest/overview")["ranking"]]
 
 
 server = start_server()

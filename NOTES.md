@@ -1,7 +1,7 @@
 # Notes
 
 ## Open questions about the spec
-None.
+- Should the Class screen hide who's here from an instructor who voted on the waiting comparison? Their desk hides the calls, but if only three students were free, who's here tells them who the other judges are. For now it's shown, since the ticket hides only the desk's part, and rule 11 allows for that case.
 
 ## Rules that must always hold
 1. Nobody votes on a comparison that involves their own work. An entry is the work of the student who registered it.
@@ -47,7 +47,9 @@ None.
 - Calling starts off and everyone starts away, in old data too. While it's off, any student may vote, even one who is away or has passed. Switching it keeps the votes, who's here, the round and the passes, and so does a restart.
 - An instructor can mark students here or away while calling is off. A student can't.
 - A student who passes stays here, and is never called to that comparison again. A pass is refused from anyone who isn't called to the comparison that it names. One who is called can pass during a pause.
-- A student whose call ended in any other way but a vote can be called to the same comparison again.
+- A student whose call ended without a vote or a pass can be called to the same comparison again.
+- If too many of those who are here have passed, the comparison waits until others come or calling is turned off.
+- Passing, and marking everyone away, both ask first.
 - A restart keeps each call's deadline, so one that fell due meanwhile lapses at once. A vote or a pass that arrives after the deadline is refused.
 - A called student is told on every screen and in the tab's title, with the time left by the server's clock. After a lapse, every screen says so and offers to mark them here, until they're next marked here or away.
 - While calling is on, students who aren't called see the pair and the number of votes, with no vote buttons. A vote from one is refused, and they're told why.

@@ -2,6 +2,8 @@
 
 A perception class's illusion contest. Students build optical illusions on paper and register them by title, and the instructor admits them. The app then places one entry at a time: it names a ranked illusion to compare it with, three classmates vote for the stronger, and each verdict halves the places that are still possible. Everyone follows the ranking and the waiting comparison live, and each entry has a page that retraces its placement and prints its label. NOTES.md has the rules.
 
+At first any student may vote, and the first three decide. Turn on "Call judges" at the desk, and the app instead calls three of the students who have marked themselves here, in fair turns, and gives each two minutes to vote or pass.
+
 ## Starting it
 It's written in Stet, and needs Node 22.15 or later.
 
@@ -13,7 +15,7 @@ Open http://127.0.0.1:8081 and sign in with those, as the instructor. Students c
     stet test --scripts    # runs the tests, and then the built server
     stet accept            # records the saved types, after they change
 
-One test measures the screens, so the tests need Chromium.
+Two tests measure the screens, so the tests need Chromium.
 
 ## What's proved, and what's only tested
 The numbers are those of the rules in NOTES.md. Every proof trusts Stet's store and its sign-in, and knows people only by their accounts. That nobody has two is up to the instructor who lets them in.
@@ -31,43 +33,54 @@ The numbers are those of the rules in NOTES.md. Every proof trusts Stet's store 
 - (9) Only an instructor admits an entry, takes one out or pauses the judging. An entry that's taken out never comes back, and an admitted entry's title, note and maker's account never change. The name that's shown for that account can.
 - (13) No registration is added for someone who is an instructor by the time that it's saved.
 - (14) A student's name is changed only by an instructor.
+- (15) Only an instructor turns calling on or off. While it's on, a vote is saved only from a student whose call is open and not overdue, and so is a pass, which is never taken back. While a comparison has an open call, its votes and calls make three at most. While calling is off, no call is open.
+- (16) An open call is to the waiting comparison, and to someone who's here, made neither entry, and hasn't voted on it or passed it. While calling is on and the judging isn't paused, no such student is left uncalled while votes and calls make fewer than three.
+- (18) An open call has a deadline just when the judging isn't paused.
 
 These say what a change may do, and not that it does what was asked. That an admission queues just one entry, and that a take-out removes just the one that was named, are proved of the ladder's methods, and only tested of the mutations that call them.
 
 Those about the whole record are proved to be true of a new contest, and to stay true. Of data that another build saved, a start checks only that every number has an entry, and that the ranking agrees with every verdict.
 
 **Proved of today's exports:**
-- A vote is refused just when rules 1 to 3 or a pause forbid it, or it names neither entry. Otherwise it's saved as it was cast.
-- A student who made neither entry and hasn't voted is offered a vote, unless the judging is paused. That's proved of the contest screen's reply. That nobody else is offered one is only tested, though their vote would be refused.
+- A vote is refused just when rules 1 to 3 or a pause forbid it, or it names neither entry, or calling is on and the voter has no call or an overdue one. Otherwise it's saved as it was cast.
+- A student who made neither entry and hasn't voted is offered a vote, unless the judging is paused, or calling is on and they aren't called. That's proved of the contest screen's reply. That nobody else is offered one is only tested, though their vote would be refused.
 - The contest screen is sent the saved ranking and the waiting pair, by their exhibit numbers.
 - (13) Nobody is given the instructor's role while they have a registration, or an entry in the contest. That's proved of `set_role`, and the compiler checks that the app gives roles in no other way, apart from adding ADMIN_EMAIL's new account.
 - A save clears a send-back's reason only if it quotes that reason. That the page quotes the one on its screen is tested.
+- (17) A draw picks a free student who hasn't had a turn in this round, and uses their turn. Only if every free student has had one does it start a new round, and for everyone. That's proved of the function that draws. That every call comes from it, that nothing else gives a turn back, and that the draw is random are tested.
 - (11) Changing the way that someone else voted makes no difference to the reply to any query that a student can call, or to a vote. The function that turns a saved verdict into a reply names its winner, and gives the same reply for 3–0 as for 2–1. That the two together hide a vote from start to finish is tested.
 - (11) If one other person cast a vote in place of another, a student gets the same reply to every query, and the same answer to a vote, an edit or a withdrawal. So none of those says who else voted.
+- (20) Who else is here, is called, has passed or has had a turn makes no difference to the reply to a student's queries, or to the answer to their vote, pass, or marking themselves. Their own call still depends on the others, so a student who is here and isn't called can tell that the places are taken.
 - (10) A classmate's registration makes no difference to the reply to a student's queries, edits or withdrawals. For their own list, what's proved is that it has their registrations and no others.
 
-The last three cover the calls that src/privacy.stet lists, and say nothing of how long a reply takes. For all the rest, the compiler checks that only three functions outside the rules can open a registration or a ballot, that only a vote can ask for a tally, and that a verdict's score is a private field. Only the mutations that save those rows can make one, so other code can't build a guess and compare it. Any code can still see who voted, and whether two saved rows are equal, so a query that isn't listed there is only tested for such a leak.
+The last four cover the calls that src/privacy.stet lists, and say nothing of how long a reply takes. For all the rest, the compiler checks that only three functions outside the rules can open a registration or a ballot, that only a vote can ask for a tally, and that a verdict's score is a private field. Only the mutations that save those rows can make one, so other code can't build a guess and compare it. Any code can still see who voted, and whether two saved rows are equal, so a query that isn't listed there is only tested for such a leak.
 
 **Checked on every change, and not proved:**
 - Only an instructor sets someone else's name.
 - (12) An invitation's recorded sender is an active instructor, and stays on record until it's accepted or withdrawn.
 - (13) No change gives the instructor's role to someone who has work in the contest.
+- (18) A call stays open while its student could still judge. It gets two minutes when it's made and when a pause ends, and no more, and none is made during a pause.
+- (19) Only an active student is here. Only they or an instructor mark them here or away, unless their call is overdue.
 
 **Only tested:**
-- Everything that the screens show, the wording of refusals, unique and readable titles, the addresses in the spreadsheet, the limit on an account's calls, and that a fair registration, save, admission, promotion or change of name is accepted.
+- Everything that the screens show, the wording of refusals, unique and readable titles, the addresses in the spreadsheet, the limit on an account's calls, and that a fair registration, save, admission, promotion, change of name, pass or marking is accepted.
 - (12) That inviting records its sender, that removing an instructor ends their links and no others, and that a withdrawn link is dead. src/invitations.tests tries every link after generated histories.
 - That the instructor's desk, class list and spreadsheet don't give away which way a vote went, that a judge who has become an instructor isn't shown who else judged, and that registering doesn't give away a classmate's registration.
-- Simultaneous calls, lost replies, crashes and restarts. src/model.tests compares the server with a plain model on generated actions, and test/full_class.py places 100 entries on the built server, with eight students voting at once.
+- (18) That a call lapses on time with no screen open, and what a restart keeps.
+- (20) That the instructor's contest screen is sent no judge's name, and that the desk hides the calls from an instructor who voted.
+- That data from before judges were called opens with calling off and everyone away. test/old_data.py starts the built server on a small store that the earlier build saved.
+- Simultaneous requests, lost replies, crashes and restarts. src/model.tests compares the server with a plain model on generated actions, and test/full_class.py places 100 entries on the built server, with eight students voting at once. test/called_class.py runs a lesson of 30 there with calling on.
 
 Votes are private on the screens, and not on the disk, so whoever runs the server could read them. And a judge who was outvoted knows that the other two chose the winner, as rule 11 explains.
 
 ## Where things are
 - src/ladder.stet is the ranking and its binary search. Start there.
 - src/state.stet is what's saved, src/rules.stet is what every change has to obey, and src/access.stet is who may see and do what.
-- src/narrowing.stet and src/promises.stet have more of those rules, and src/privacy.stet proves that replies keep secrets.
+- src/bench.stet is who's here, who's called and whose turn it is. Its `update_calls` runs at the end of every change, and is the only place where calls are made.
+- src/calling_rules.stet, src/narrowing.stet and src/promises.stet have more of the rules, and src/privacy.stet proves that replies keep secrets.
 - The other files in src/ export what the screens in site/src/ call. Each one's tests are beside it.
 
-The page uses Stet's look, data_table, dialog, menus, toasts, relative_time, avatar and icons. The ranking is a plain list and not a data_table, since it has one true order and the newcomer's range is drawn between its rows. Nor is it sortable, since nobody may reorder it by hand. There are no uploads, since judges are meant to look at the paper, and this toolchain can't strip the location from a photo.
+The page uses Stet's look, data_table, dialog, menus, toasts, relative_time, avatar and icons. The ranking is a plain list and not a data_table, since it has one true order and the newcomer's range is drawn between its rows. Nor is it sortable, since nobody may reorder it by hand. The desk's open calls are a plain list too, since there are three at most. A call is a bar of its own and not a toast, since it has to stay until it's answered, and its countdown isn't relative_time, since that goes by the device's clock. There are no uploads, since judges are meant to look at the paper, and this toolchain can't strip the location from a photo.
 
 ## Putting it online
 Stet's pages are experimental, and `stet doc KNOWN.pages` lists their known bugs.

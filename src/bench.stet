@@ -126,7 +126,8 @@ spec fn Bench.has_only_lapsed(self, earlier: Bench, now: Moment) -> Bool {
     }
 }
 
-// A pause stops a call's clock, and resuming starts it afresh.
+// Ends each call that no longer stands. For the rest, a pause stops the clock, and resuming starts
+// it afresh.
 fn Bench.review_calls(edit self, waiting: Panel?, is_paused: Bool, now: Moment) {
   claim @has_no_more_calls(old self)
   claim every key: (Int, Text) {
@@ -171,6 +172,7 @@ spec fn Bench.reviewed(
   Call { deadline: if is_paused { none } else { call.deadline else now + time_to_answer } }
 }
 
+// Whether a call with this key may stay open.
 pub fn Bench.stands(self, key: (Int, Text), waiting: Panel?) -> Bool {
   @is_calling and waiting is some(panel) and panel.comparison == key.0 and @may_judge(panel, key.1)
 }
@@ -215,7 +217,7 @@ spec fn Bench.has_only_called(self, earlier: Bench, panel: Panel, now: Moment) -
     }
 }
 
-// Chooses one of the free students, which uses their turn.
+// Chooses one of the free students, which uses their turn. Returns none if nobody is free.
 fn Bench.draw(edit self, panel: Panel) -> Text? {
   claim match result {
     some(id) => (old self).is_free(panel, id)

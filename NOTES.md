@@ -1,10 +1,10 @@
 # Notes
 
 ## Open questions about the spec
-- Should the Class screen hide who's here from an instructor who voted on the waiting comparison? Their desk hides the calls, but if only three students were free, who's here tells them who the other judges are. For now it's shown, since the ticket hides only the desk's part, and rule 11 allows for that case.
+- Should a student who has already judged an entry be creditable as its partner? The ticket wants partners added after the ranking, but the verdicts have to stay, and one would then rest on a vote on the voter's own work. So rule 1 wins, and that choice is refused (rule 22). A real partner who voted gets no row in the spreadsheet. If you'd rather credit them and let the verdict stand, rule 1 needs that exception.
 
 ## Rules that must always hold
-1. Nobody votes on a comparison that involves their own work. An entry is the work of the student who registered it.
+1. Nobody votes on a comparison that involves their own work. An entry is the work of its maker, who is the student that registered it, and of its partner if it has one.
 2. A vote on a comparison that's already decided is refused. So is one on any other but the comparison now waiting.
 3. Only students vote, each at most once on a comparison and in their own name. A vote is never changed or taken back.
 4. A comparison is decided by exactly three votes, and its verdict is what most of them said. A verdict is never changed.
@@ -16,14 +16,16 @@
 10. Until it's admitted, a registration is seen only by its maker and the instructors, and only its maker can edit it.
 11. No screen tells anyone else which way a person voted, and nobody sees how a comparison is leaning until it's decided. No reply tells a student who else voted on a comparison. A judge who was outvoted can work out that the other two chose the winner. They can also work out who those were if only three were free to judge, or if someone who knows tells them.
 12. An invitation works only while its sender has remained an active instructor. Disabling or demoting an instructor withdraws every invitation of theirs that hasn't been accepted, whatever its role, and restoring them brings none back. README.md has the one exception, for old invitations.
-13. Nobody becomes an instructor while they have a registration, even one that's sent back, or an entry that's ranked, being placed or queued. An instructor registers nothing.
+13. Nobody becomes an instructor while they have a registration, even one that's sent back, or are the maker or partner of an entry that's ranked, being placed or queued. An instructor registers nothing.
 14. Only an instructor changes a student's name.
 15. Only an instructor turns calling on or off. While it's on, a vote is taken only from a student who's called, and votes and open calls together never exceed three. While it's off, no call is open.
-16. While calling is on and the judging isn't paused, no comparison is short of a judge while a student is free. A student is free if they're here, made neither entry, and haven't voted on this comparison, passed it, or got an open call to it. Nobody else is called.
+16. While calling is on and the judging isn't paused, no comparison is short of a judge while a student is free. A student is free if they're here, are the maker or partner of neither entry, and haven't voted on this comparison, passed it, or got an open call to it. Nobody else is called.
 17. Calls go in rounds. Each is drawn at random from the free students who haven't had a turn in this round. When a judge is needed and some are free, but all of those have had theirs, a new round starts for everyone. A call uses the turn however it ends, and nothing else gives one back.
-18. A call ends only when its student votes, passes or is marked away, when it lapses, or when the comparison is called off or calling is turned off. It lapses two minutes after it's made, or up to five seconds later, which marks the student away. During a pause nobody new is called and no call lapses, and on resuming each open call gets two fresh minutes.
+18. A call ends only when its student votes, passes, is marked away or becomes the partner on either entry, when it lapses, or when the comparison is called off or calling is turned off. It lapses two minutes after it's made, or up to five seconds later, which marks the student away. During a pause nobody new is called and no call lapses, and on resuming each open call gets two fresh minutes.
 19. Only an active student is ever here, so being disabled or ceasing to be a student marks someone away. Apart from a lapse, only they or an instructor mark them here or away.
 20. No reply tells a student who else is here, was called or has passed. The contest screen never names a judge, even to an instructor.
+21. Only an instructor sets, replaces or removes a partner, and only while the entry is ranked, being placed or queued. An entry starts with none and has one at most, who is never its maker, and who was an active student when they were chosen. Changing a partner leaves the ranking, the queue, every vote and every verdict as they were.
+22. Nobody becomes the partner on an entry that they've judged, which means voting on a comparison of it that's waiting or decided. That refusal names a judge, so for rule 11 an instructor who judged the entry as a student can't choose its partner at all. They can remove one.
 
 ### Who may see and do what
 | Who | Sees | Does |
@@ -31,7 +33,7 @@
 | A visitor | The sign-in form | Creates an account, signs in, resets a password |
 | Someone waiting to be let in | Their own account | Changes their name and password |
 | A student | Their own account, the ranking, the comparison now waiting, the queue, every verdict, and their own registrations, votes and call, and whether they're here | Registers illusions, edits or withdraws them until they're admitted, and votes. While calling is on, marks themselves here or away, and passes when called |
-| An instructor | What students see, every registration, and the class list with each person's address, whether they're here and, unless they once voted themselves, number of votes. Unless they voted on the waiting comparison, its open calls and how many more judges it needs | Lets people in, invites and disables them, gives roles, renames students, admits entries or sends them back, takes them out, pauses the judging, turns calling on and off, marks students here or away, and downloads the ranking |
+| An instructor | What students see, every registration, and the class list with each person's address, whether they're here and, unless they once voted themselves, number of votes. Unless they voted on the waiting comparison, its open calls and how many more judges it needs | Lets people in, invites and disables them, gives roles, renames students, admits entries or sends them back, takes them out, sets their partners, pauses the judging, turns calling on and off, marks students here or away, and downloads the ranking |
 
 ## Other rules that a user would notice
 - An entry gets its exhibit letter (A to Z, and then AA) when it's admitted. Entries are placed in that order, and a letter is never used again.
@@ -56,14 +58,19 @@
 - The contest screen's title says when the reader's vote is needed. In a tab that's behind another, that or a call takes up to 15 seconds, or longer if the browser slows the tab down.
 - A vote that was cast stays counted if its voter is later disabled.
 - An instructor changes a student's name on the Class screen, and the student's entries show the new one. The student's Account screen says whom to ask. Instructors, and people who are waiting to be let in, change their own.
-- Two people can share a name, so the instructor's spreadsheet has each maker's address too.
+- Two people can share a name, so the instructor's spreadsheet has each maker's and partner's address too, and so does the choice of partners.
 - An invitation that's sent again belongs to whoever sent it last.
 - If disabling or demoting an instructor would end any invitations, the Class screen first says how many, and asks. Any that they send while that question is open end too.
-- A promotion that's refused names the entries to take out and the registrations to withdraw. An instructor who already had work in older data keeps their role, even through being disabled and enabled, but once demoted is held to rule 13.
+- A promotion that's refused names the entries to take out, those to remove them from as partner, and the registrations to withdraw. An instructor who already had work in older data keeps their role, even through being disabled and enabled, but once demoted is held to rule 13.
 - An account can make 250 calls at once, and then 50 a second, which is far more than a person can. Any more are refused.
 - An instructor who once voted as a student doesn't see anyone's number of votes, since that could tell them who outvoted them.
 - A verdict shows who won, and never its score, since 3–0 would give away all three votes.
-- A comparison needs three students besides its two makers, and otherwise waits until more are let in. The instructor's desk says when that's so, except while calling is on to an instructor who voted on it.
-- An entry has one maker, who is the student that registered it. So a partner may vote on it.
+- A comparison needs three students besides its makers and their partners, and otherwise waits until more are let in. The instructor's desk says when that's so, except while calling is on to an instructor who voted on it.
+- An entry with a partner reads "Ann and Flo" wherever its maker is named, maker first, by their present names. For both of them it's marked "(you)", is in My entries, and counts on the Class screen. In the spreadsheet, the partner's row follows the maker's.
+- A student can be the partner on any number of entries. They stay credited if they're disabled, or if the entry is taken out.
+- A partner who is replaced or removed may judge that entry from then on. A vote on a comparison that was called off decided nothing, so it doesn't stop its voter from becoming a partner.
+- If another instructor has changed a partner since the screen showed it, the change isn't saved until that has been shown.
+- The Class screen shows every instructor who's here, even one who voted on the waiting comparison, since they need that to run the room.
+- On a phone 320 px wide, nothing spills out of the two cards, however long the names.
 - There's no class roll. Only the instructor's care in letting people in stops a student from voting for their own work from a second account.
 - Votes stay saved under their voters, so that each student can see their own. Whoever runs the server can read them.

@@ -2,7 +2,8 @@ import test_tabs { BrowserTab, css }
 import server/scenarios { becomes_true, wait }
 import ./desk { enter }
 import ./main { play }
-import ./people { student }
+import ./people { rename_to, student }
+import ./state { Title, UserName }
 import ./voting { Class, class_at_first_comparison, waiting_for }
 
 with scenarios
@@ -166,5 +167,38 @@ test "a tab that's behind another says when a vote is needed, and when it no lon
     expect becomes_true(20s, () => tab.title() == "Your vote is needed")
     decide_for(class, "Spiral")
     expect becomes_true(20s, () => tab.title() == "Strongest Illusion Contest")
+  })
+}
+
+// Checks both cards at the width of a small phone.
+pub fn expect_cards_to_fit(tab: BrowserTab) {
+  tab.resize(320, 640)
+  for side in ["first-of-type", "last-of-type"] {
+    card = tab.bounding_box(css(".contender:{side}"))
+    for part in tab.bounding_boxes(css(".contender:{side} *")) {
+      expect card.x <= part.x and part.x + part.width <= card.x + card.width
+      expect card.y <= part.y and part.y + part.height <= card.y + card.height
+    }
+  }
+
+  expect not tab.overflows_horizontally(css("html, .contender, .contender > *"))
+}
+
+test "on a small phone nothing spills out of the cards, before a vote or after it" with test_tabs {
+  set_time_limit(2m)
+  play(() => {
+    class = class_at_first_comparison()
+    tab = class.judges[0].open_tab("/")
+    expect_cards_to_fit(tab)
+
+    class.teacher.send(Server.desk.take_out(2))
+    title = Title.of("W".repeat(80)) else panic("that's the longest title")
+    _ = enter(class.teacher, class.bo, title)
+    rename_to(class.teacher, "bo", UserName.of("W".repeat(100)) else panic("and the longest name"))
+    expect becomes_true(5s, () => tab.is_visible("W".repeat(100)))
+    expect_cards_to_fit(tab)
+    vote_in(tab, title)
+    expect tab.is_visible("Your vote")
+    expect_cards_to_fit(tab)
   })
 }

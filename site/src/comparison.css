@@ -9,6 +9,7 @@ h1 { font-size: clamp(1.5rem, 3vw, 2.125rem) }
   display: grid;
   grid-row: span 6;
   grid-template-rows: subgrid;
+  grid-template-columns: minmax(0, 1fr);
   gap: 0;
   justify-items: center;
   padding: clamp(0.625rem, 2vw, 1.25rem);
@@ -23,6 +24,7 @@ h1 { font-size: clamp(1.5rem, 3vw, 2.125rem) }
 .contender small { color: var(--muted-foreground); overflow-wrap: anywhere }
 .contender .note { margin-top: 0.5rem; font-size: 0.875rem }
 .contender button, .my-vote { justify-self: stretch; width: auto; min-height: 2.75rem; margin: 1rem 0 0 }
+.contender button { height: auto; padding-block: 0.375rem; white-space: normal }
 .contender.chosen { border-color: var(--foreground) }
 .my-vote { display: flex; gap: 0.375rem; align-items: center; justify-content: center; font-weight: 600 }
 

@@ -1,3 +1,4 @@
+import calls { Edit }
 import test_tabs { css }
 import server/access_test { Customer }
 import server/scenarios { TestClient, anonymous, wait }
@@ -12,6 +13,7 @@ import ./voting { class_at_first_comparison, ranked_titles, waiting_for }
 import ./contest
 import ./bench { Lesson, lesson_after, lesson_with, spiral, vase }
 import ./calling
+import ./partners
 import ./verdicts
 
 // This fails if a user can see or change what's another's, or use what's only for staff. It finds
@@ -305,11 +307,12 @@ fn set_up_users(name: Str) -> Customer {
   user.send(Server.calling.pass(waiting.number))
   teacher.send(Server.desk.set_calling(false))
   user.send(Server.voting.vote(waiting.number, waiting.newcomer.number))
-  _ = enter(teacher, user, titled("Rails {name}"))
+  rails = enter(teacher, user, titled("Rails {name}"))
+  _ = teacher.send(Server.partners.set(rails, Edit.of(none, id_of(teacher, "maker-{name}"))))
   Customer {
     people: [user, newcomer],
     staff: [copy teacher],  // They may see every student's data.
-    staff_only: ["/_calls/people/* /_calls/desk/* /ranking.csv"],
+    staff_only: ["/_calls/people/* /_calls/desk/* /_calls/partners/* /ranking.csv"],
     refused: [(signed_out, "/_calls/account/me"), (outsider, only_for_the_class)],
     leavers: [(leaver, teacher.new_call(Server.people.set_disabled(leaver_id, true)))],
   }

@@ -10,6 +10,7 @@ import ./titles
 import ./verdicts
 import ./verdicts { Verdict }
 
+// `maker` names any partner too, as in "Ann and Flo".
 pub data Exhibit { key number: Int, title: Text, note: Text, maker: Text, is_mine: Bool }
 
 // A place counts from 1. `ahead` is how many entries will be placed first.
@@ -31,8 +32,8 @@ pub fn shown(db: State, who: Member, number: Int) -> Exhibit {
     number,
     title: entry.illusion.title,
     note: entry.illusion.note,
-    maker: account.name_of(db, entry.maker_id),
-    is_mine: entry.maker_id == who.id,
+    maker: entry.credited_ids().map(id => account.name_of(db, id)).join(" and "),
+    is_mine: entry.credits(who.id),
   }
 }
 
@@ -54,7 +55,7 @@ pub fn is_title_taken(db: State, title: Str) -> Bool {
 
 export query mine(user: User, db: State) -> List<OwnExhibit> {
   who = access.viewer(user)
-  db.entries.all_with_key(it => it.maker, who.id).keys().map(number => OwnExhibit {
+  db.entries.all_with_key(it => it.credited, who.id).keys().map(number => OwnExhibit {
     exhibit: shown(db, who, number),
     standing: standing(db.ladder, number),
   })

@@ -143,9 +143,9 @@ fn check_has_no_work(db: State, who: Member, id: Str) {
   fail calls.invalid("{name} can't be an instructor yet. First {steps.join(", and ")}.")
 }
 
-// The exhibit numbers of their entries, apart from any that were taken out.
-fn entries_in_contest(db: State, maker_id: Str) -> List<Int> {
-  db.entries.all_with_key(it => it.maker, maker_id).keys().filter(number => db.ladder.has(number))
+// The exhibit numbers of their entries, as maker or partner, apart from any that were taken out.
+fn entries_in_contest(db: State, id: Str) -> List<Int> {
+  db.entries.all_with_key(it => it.credited, id).keys().filter(number => db.ladder.has(number))
 }
 
 // Everyone else changes their own name.

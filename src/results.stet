@@ -1,5 +1,5 @@
-// The ranking as a spreadsheet, for the instructor's gradebook. Each row has its maker's address,
-// since two people can share a name.
+// The ranking as a spreadsheet, for the instructor's gradebook. A maker and a partner get a row
+// each, with their address, since two people can share a name.
 import csv
 import server/backend { Request, Staff }
 import server/http
@@ -13,10 +13,12 @@ pub fn download(_: Staff, _: Request) -> http.Response {
   sheet.write_row(["Place", "Title", "Maker", "Email"])
   for position, number in db.ladder.ranking {
     entry = db.entry(number)
-    maker = database.members().get(entry.maker_id)
-      else panic("an account that has been used is never removed")
-    (name, email) = (account.name_of(db, maker.id), maker.name)
-    sheet.write_row(["{position + 1}", entry.illusion.title, name, email])
+    for id in entry.credited_ids() {
+      person =
+        database.members().get(id) else panic("an account that has been used is never removed")
+      (name, email) = (account.name_of(db, id), person.name)
+      sheet.write_row(["{position + 1}", entry.illusion.title, name, email])
+    }
   }
 
   sheets.download("ranking.csv", sheet)

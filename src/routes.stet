@@ -8,6 +8,7 @@ import ./calling
 import ./contest
 import ./desk
 import ./exhibits
+import ./partners
 import ./people
 import ./registrations
 import ./reset
@@ -32,6 +33,7 @@ pub fn add(edit router: backend.Router) {
   contest.add_routes(edit router)
   desk.add_routes(edit router)
   exhibits.add_routes(edit router)
+  partners.add_routes(edit router)
   people.add_routes(edit router)
   registrations.add_routes(edit router)
   reset.add_routes(edit router)

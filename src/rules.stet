@@ -84,16 +84,21 @@ pub State is saved_state.Stored {
     kept_own_words = tx.keeps_rule("only its maker can write a registration", own_words)
     proved require kept_own_words
 
-    admitted = entries.all_changes(before.entries, (_, was, _) => was is none and is_instructor)
+    admitted = entries.all_changes(before.entries, (_, was, now) => {
+      if was is none { is_instructor } else { differ_only_in_partner(was, now) }
+    })
+
     kept_admitted = tx.keeps_rule("only an instructor admits an entry, and for good", admitted)
     proved require kept_admitted
 
-    credited = entries.all_changes(before.entries, (_, _, now) => {
-      now is some(entry) and uses_up_its_registration(before, after, entry)
+    credited = entries.all_changes(before.entries, (_, was, now) => {
+      was is not none or (now is some(entry) and uses_up_its_registration(before, after, entry))
     })
 
     kept_credited = tx.keeps_rule("an entry is what its maker registered", credited)
     proved require kept_credited
+
+    check_partners(before, after, edit tx)
 
     // ## Votes
 
@@ -244,9 +249,9 @@ pub State is saved_state.Stored {
 }
 
 // Whether they have a registration, or an entry that hasn't been taken out.
-fn State.has_work_by(self, maker_id: Str) -> Bool {
-  @registrations.count_by(it => it.maker, maker_id) > 0
-    or @entries.all_with_key(it => it.maker, maker_id).keys().any(number => @ladder.has(number))
+fn State.has_work_by(self, id: Str) -> Bool {
+  @registrations.count_by(it => it.maker, id) > 0
+    or @entries.all_with_key(it => it.credited, id).keys().any(number => @ladder.has(number))
 }
 
 // An instructor may send a registration back or remove it, but can't put words in a maker's mouth.
@@ -260,6 +265,10 @@ fn may_change_registration(
   if was.owner != user_id and not is_instructor { return false }
   now = new_row else return true
   now.owner == was.owner and (now.owner == user_id or inside(now).illusion == inside(was).illusion)
+}
+
+fn differ_only_in_partner(old_row: Entry?, new_row: Entry?) -> Bool {
+  old_row is some(was) and new_row == Entry { ..was, partner_id: new_row?.partner_id }
 }
 
 // Whether this change removes a registration that has the entry's maker, title and note.

@@ -1,6 +1,7 @@
 // What the server saves. Rows are held in memory, and each change is synced to a log on disk before
 // the reply is sent.
 part calling_rules
+part partner_rules
 part promises
 part rules
 
@@ -39,12 +40,22 @@ pub RegistrationIndexes is store.Indexes<Text, Private<Registration>> {
 }
 
 // An illusion that has been admitted, which the whole class sees.
-pub data Entry { illusion: Illusion, maker_id: Text }
+pub data Entry { illusion: Illusion, maker_id: Text, partner_id: Text? = none }
 
-pub data EntryIndexes { maker: store.Index<Text> }
+// Those whose work it is, with its maker first.
+pub fn Entry.credited_ids(self) -> List<Text> {
+  if @partner_id is some(id) { [@maker_id, id] } else { [@maker_id] }
+}
+
+pub fn Entry.credits(self, user_id: Str) -> Bool { @maker_id == user_id or @partner_id == user_id }
+
+pub data EntryIndexes { credited: store.Index<Text> }
 
 pub EntryIndexes is store.Indexes<Int, Entry> {
-  fn add_keys(edit self, _number: Int, entry: Entry) { @maker.add(entry.maker_id) }
+  fn add_keys(edit self, _number: Int, entry: Entry) {
+    @credited.add(entry.maker_id)
+    if entry.partner_id is some(id) { @credited.add(id) }
+  }
 }
 
 // The row's owner is its voter, and `stronger` is an exhibit number.

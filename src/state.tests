@@ -188,6 +188,74 @@ test "an entry is what its maker registered, and uses that registration up" {
   expect broken_by_instructor(db => db.entries.put(db.ladder.admit(), entry_by("ann"))) == name
 }
 
+fn force_partner(edit db: State, number: Int, partner_id: Text?) {
+  _ = db.entries.update(number, entry => { entry.partner_id = partner_id })
+}
+
+// Flo is the partner on exhibit 1.
+fn partnered_state() -> State {
+  var db = sample_state()
+  force_partner(edit db, 1, "flo")
+  db
+}
+
+test "only an instructor changes a partner, and only on an entry that's in the contest" {
+  name = "only an instructor changes a partner, on an entry in the contest"
+  var db = partnered_state()
+  expect broken_rule(db, "prof", instructor, it => force_partner(edit it, 1, none)) == ""
+  expect broken_by_instructor(it => force_admit(edit it, Entry {
+    ..entry_by("ann"),
+    partner_id: "flo",
+  })) == name
+
+  partner_id = each(some("gus"), none).map(it => Text(it))
+  for user_id in ["ann", "flo", "gus"] {
+    expect broken_rule(db, user_id, student, it => force_partner(edit it, 1, partner_id)) == name
+  }
+
+  db.ladder.take_out(1)
+  expect broken_rule(db, "prof", instructor, it => force_partner(edit it, 1, partner_id)) == name
+}
+
+test "a new partner is an active student, and not the maker" {
+  expect broken_by_instructor(db => force_partner(edit db, 1, "ann")) == "a partner isn't the maker"
+
+  var db = sample_state(), tx = saved_state.fake_tx("prof", Moment.epoch(), instructor)
+  invitee = add_member(edit tx, "flo", each(Role.waiting.rank(), student))
+  force_partner(edit db, 1, each(copy invitee, "nobody"))
+  expect broken_in(edit tx, sample_state(), db) == "a new partner is an active student"
+}
+
+test "a partner doesn't become an instructor while the entry is in the contest" {
+  is_taken_out = each(false, true)
+  var db = sample_state(), tx = saved_state.fake_tx("prof", Moment.epoch(), instructor)
+  force_partner(edit db, 1, add_member(edit tx, "flo", instructor))
+  if is_taken_out { db.ladder.take_out(1) }
+  expect broken_in(edit tx, db, db)
+    == if is_taken_out { "" } else { "nobody with work in the contest becomes an instructor" }
+}
+
+test "changing a partner is no cover for changing anything else" {
+  broken = broken_rule(partnered_state(), "prof", instructor, db => {
+    force_partner(edit db, 1, none)
+    match each(0..3) {
+      0 => db.ladder.take_out(2)
+      1 => db.ballots.remove((1, "cy"))
+      else => db.verdicts.put(
+        1,
+        Verdict(
+          Comparison { number: 1, newcomer: 2, rival: 1 },
+          3,
+          db.ladder.range(),
+          Moment.epoch(),
+        ),
+      )
+    }
+  })
+
+  expect broken == "changing a partner leaves the contest as it was"
+}
+
 test "every number in the ranking or the queue has an entry" {
   name = "every number in the contest has an entry"
   expect broken_by_instructor(db => { _ = db.ladder.admit() }) == name

@@ -1,0 +1,33 @@
+// Crediting a second student on an entry.
+import calls { Edit }
+import server/backend { Staff, Tx }
+import ./access
+import ./state { Entry, State }
+
+// `partner` is a user id, or none for no partner.
+export mutation set(
+  _: Staff,
+  edit db: State,
+  edit tx: Tx,
+  number: Int,
+  partner: Edit<Text?>,
+) -> Text? {
+  entry = db.entries.get(number) else fail calls.not_found("There's no such exhibit.")
+  if not db.ladder.has(number) {
+    fail calls.invalid("That entry has been taken out, so its partner can't be changed.")
+  }
+
+  partner_id = partner.over(entry.partner_id)
+  if partner_id is some(id) {
+    if id == entry.maker_id {
+      fail calls.invalid("An entry's maker can't be its partner too.")
+    }
+
+    if not (tx.members.get(id) is some(person) and access.is_active_student(person)) {
+      fail calls.invalid("Only an active student can be a partner.")
+    }
+  }
+
+  db.entries.put(number, Entry { ..entry, partner_id })
+  partner_id
+}

@@ -1,0 +1,223 @@
+// The numbered cases are those of the ticket that asked for partners.
+import csv
+import test_tabs { BrowserTab, css }
+import server/scenarios { becomes_true, kill, start }
+import ./account { joined }
+import ./bench { Lesson }
+import ./desk { enter }
+import ./main { play }
+import ./people { id_of, instructor, invitation_from, invited, rename_to }
+import ./voting { ranked_titles }
+import ./contest
+import ./exhibits
+import ./verdicts
+
+with scenarios
+
+const vase = 1
+const spiral = 2
+
+// Ann's Vase is ranked, and Bo's Spiral is being compared with it.
+fn before_the_verdict() -> Lesson {
+  var lesson = Lesson { teacher: instructor(), students: Map() }
+  for name in ["Ann", "Bo", "Cy", "Di", "Ed", "Flo", "Gus"] {
+    lesson.students[name] = invited(name)
+  }
+
+  _ = enter(lesson.teacher, lesson.student("Ann"), "Vase")
+  _ = enter(lesson.teacher, lesson.student("Bo"), "Spiral")
+  lesson
+}
+
+// Where each case starts: Vase is first and Spiral second, as Cy, Di and Ed decided.
+fn both_ranked() -> Lesson {
+  lesson = before_the_verdict()
+  for (name, stronger) in [("Cy", vase), ("Di", spiral), ("Ed", vase)] {
+    lesson.vote(name, stronger)
+  }
+
+  lesson
+}
+
+fn crediting(lesson: Lesson, name: Str?, instead_of: Str? = none) -> Edit<Text?> {
+  Edit.of(instead_of.map(it => lesson.id(it)), name.map(it => lesson.id(it)))
+}
+
+fn credit(lesson: Lesson, number: Int, name: Str?, instead_of: Str? = none) {
+  change = crediting(lesson, name, instead_of: instead_of)
+  _ = lesson.teacher.send(Server.partners.set(number, change))
+}
+
+fn byline(lesson: Lesson, number: Int) -> Text {
+  copy lesson.student("Bo").send(Server.exhibits.story(number)).exhibit.maker
+}
+
+fn phone(lesson: Lesson, name: Str, address: Str = "/") -> BrowserTab {
+  lesson.student(name).open_tab(address, browser: name)
+}
+
+// Each row of their My entries screen.
+fn my_entries(lesson: Lesson, name: Str) -> List<Text> {
+  tab = phone(lesson, name, "/my-entries")
+  (titles, standings) = (tab.texts(css(".list h3")), tab.texts(css(".list .badge")))
+  tab.close()
+  List.filled_by(titles.size, i => "{titles[i]}: {standings[i]}")
+}
+
+// Those who have any entries on the Class screen.
+fn entry_counts(lesson: Lesson) -> List<Text> {
+  everyone = lesson.teacher.send(Server.people.list())
+  everyone.filter(it => it.entries > 0).map(it => "{it.name} {it.entries}").sorted()
+}
+
+fn spreadsheet(lesson: Lesson) -> List<Text> {
+  rows = csv.rows(lesson.teacher.get("/ranking.csv").body, ',').map(cells => cells.join(","))
+  expect rows[0] == "Place,Title,Maker,Email"
+  rows[1..]
+}
+
+test "case 1: a partner is named beside the maker, and the entry is theirs too" with test_tabs {
+  play(() => {
+    lesson = both_ranked()
+    flo = phone(lesson, "Flo")
+    record = lesson.teacher.send(Server.verdicts.all())
+    credit(lesson, vase, "Flo")
+    expect becomes_true(5s, () => flo.texts(css("#ranking small")).has("Ann and Flo (you)"))
+
+    bo = phone(lesson, "Bo")
+    expect bo.texts(css("#ranking .byline small")) == ["Ann and Flo", "Bo (you)"]
+    expect bo.is_visible("by Ann and Flo")
+    bo.visit("/exhibits/{vase}")
+    expect bo.texts(css(".label .maker")) == ["by Ann and Flo"]
+    bo.set_printing(true)
+    expect bo.is_visible("by Ann and Flo")
+
+    for name in ["Ann", "Flo"] { expect my_entries(lesson, name) == ["Vase: 1st place"] }
+    expect entry_counts(lesson) == ["Ann 1", "Bo 1", "Flo 1"]
+    expect ranked_titles(lesson.teacher) == ["Vase", "Spiral"]
+    expect record.size == 1 and lesson.teacher.send(Server.verdicts.all()) == record
+  })
+}
+
+test "case 2: a partner's row follows each maker's in the spreadsheet, after a restart too" {
+  play(() => {
+    lesson = both_ranked()
+    for number in [vase, spiral] { credit(lesson, number, "Flo") }
+    for _ in 0..2 {
+      expect spreadsheet(lesson) == [
+        "1,Vase,Ann,ann@example.com",
+        "1,Vase,Flo,flo@example.com",
+        "2,Spiral,Bo,bo@example.com",
+        "2,Spiral,Flo,flo@example.com",
+      ]
+      expect entry_counts(lesson) == ["Ann 1", "Bo 1", "Flo 2"]
+      kill()
+      start([])
+    }
+  })
+}
+
+test "case 3: a partner is replaced, renamed and removed" with test_tabs {
+  play(() => {
+    lesson = both_ranked()
+    credit(lesson, vase, "Flo")
+    credit(lesson, vase, "Gus", instead_of: "Flo")
+    expect byline(lesson, vase) == "Ann and Gus" and my_entries(lesson, "Flo").is_empty()
+    rename_to(lesson.teacher, "Gus", "Gus Lee")
+    expect byline(lesson, vase) == "Ann and Gus Lee"
+    credit(lesson, vase, none, instead_of: "Gus")
+    expect byline(lesson, vase) == "Ann"
+    expect spreadsheet(lesson) == ["1,Vase,Ann,ann@example.com", "2,Spiral,Bo,bo@example.com"]
+  })
+}
+
+test "case 4: only an instructor chooses, and only an active student who isn't the maker" {
+  play(() => {
+    lesson = both_ranked()
+    teacher = lesson.teacher
+    credit(lesson, vase, "Flo")
+    for (caller, name) in [("Ann", some("Gus")), ("Flo", none)] {
+      setting = Server.partners.set(vase, crediting(lesson, name, instead_of: "Flo"))
+      expect lesson.student(caller).send(setting) fails e
+        and e.kind is :forbidden
+        and e.message == "You don't have permission to do that."
+    }
+
+    expect credit(lesson, vase, "Ann", instead_of: "Flo") fails e
+      and e.message == "An entry's maker can't be its partner too."
+
+    _ = (joined("hal"), invitation_from(teacher, "ivy"))
+    teacher.send(Server.people.set_disabled(lesson.id("Gus"), true))
+    for id in ["admin", "hal", "ivy", "Gus"].map(name => id_of(teacher, name)) + ["nobody"] {
+      expect teacher.send(Server.partners.set(vase, Edit.of(some(lesson.id("Flo")), id))) fails e
+        and e.message == "Only an active student can be a partner."
+    }
+
+    expect credit(lesson, 3, "Flo") fails e and e.message == "There's no such exhibit."
+    expect byline(lesson, vase) == "Ann and Flo"
+  })
+}
+
+test "case 5: a partner stays credited when they're disabled, or the entry is taken out"
+    with test_tabs {
+  play(() => {
+    var lesson = both_ranked()
+    credit(lesson, vase, "Flo")
+    lesson.teacher.send(Server.people.set_disabled(lesson.id("Flo"), true))
+    expect byline(lesson, vase) == "Ann and Flo"
+    expect spreadsheet(lesson)[1] == "1,Vase,Flo,flo@example.com"
+
+    lesson.teacher.send(Server.people.set_disabled(lesson.id("Flo"), false))
+    lesson.students["Flo"] = (account.signed_in("Flo"), lesson.id("Flo"))
+    lesson.teacher.send(Server.desk.take_out(vase))
+    for name in [some("Gus"), none] {
+      expect credit(lesson, vase, name, instead_of: "Flo") fails e
+        and e.message == "That entry has been taken out, so its partner can't be changed."
+    }
+
+    expect phone(lesson, "Bo", "/exhibits/{vase}").is_visible("by Ann and Flo")
+    expect my_entries(lesson, "Flo") == ["Vase: Taken out"] and entry_counts(lesson) == ["Bo 1"]
+    expect spreadsheet(lesson) == ["1,Spiral,Bo,bo@example.com"]
+  })
+}
+
+test "case 6: entries that aren't ranked yet keep their turns, and long names fit" with test_tabs {
+  set_time_limit(2m)
+  play(() => {
+    lesson = both_ranked()
+    teacher = lesson.teacher
+    grid = enter(teacher, lesson.student("Ann"), "Grid")
+    rails = enter(teacher, lesson.student("Bo"), "Rails")
+    was = voting.waiting_for(teacher)
+    for number in [grid, rails] { credit(lesson, number, "Gus") }
+    now = voting.waiting_for(teacher)
+    expect (now.number, now.newcomer.title, now.rival) == (was.number, "Grid", was.rival)
+
+    (cy, office) = (phone(lesson, "Cy"), teacher.open_tab("/desk"))
+    expect cy.texts(css(".contender small")) == ["Ann and Gus", "Bo"]
+    expect cy.texts(css("#queue h3")) == ["Rails"]
+      and cy.texts(css("#queue small")) == ["Bo and Gus"]
+    expect office.texts(css(".byline small")) == ["Ann and Gus", "Bo"]
+    expect my_entries(lesson, "Gus") == ["Grid: Being placed", "Rails: In the queue, 1 ahead"]
+
+    long_name = state.UserName.of("W".repeat(40)) else panic("that's a fair name")
+    rename_to(teacher, "Ann", long_name)
+    rename_to(teacher, "Gus", long_name)
+    office.visit("/")
+    for tab in [cy, office] {
+      expect becomes_true(5s, () => tab.is_visible("{long_name} and {long_name}"))
+      contest.expect_cards_to_fit(tab)
+    }
+  })
+}
+
+test "a screen that hasn't shown another instructor's choice doesn't undo it" {
+  play(() => {
+    lesson = both_ranked()
+    credit(lesson, vase, "Flo")
+    expect credit(lesson, vase, "Gus") fails e and e.message.contains("has changed since")
+    expect credit(lesson, vase, none, instead_of: "Gus") fails e
+      and e.message.contains("has changed since")
+    expect byline(lesson, vase) == "Ann and Flo"
+  })
+}

@@ -136,9 +136,8 @@ pub type Turn =
   | own_work
   | not_a_student
 
-pub fn is_maker(db: State, user_id: Str, comparison: Comparison) -> Bool {
-  user_id == db.entry(comparison.newcomer).maker_id
-    or user_id == db.entry(comparison.rival).maker_id
+pub fn is_own_work(db: State, user_id: Str, comparison: Comparison) -> Bool {
+  db.entry(comparison.newcomer).credits(user_id) or db.entry(comparison.rival).credits(user_id)
 }
 
 // The page is sent this too, so it offers a vote only when the server would take one.
@@ -148,12 +147,12 @@ pub fn turn(db: State, who: Member, waiting: Comparison) -> Turn {
       and not db.is_paused
       and (not db.bench.is_calling or db.bench.calls.row((waiting.number, who.id)) is not none)
       and db.ballots.row((waiting.number, who.id)) is none
-      and db.entries.row(waiting.newcomer)?.maker_id != who.id
-      and db.entries.row(waiting.rival)?.maker_id != who.id {
+      and not db.is_work_of(waiting.newcomer, who.id)
+      and not db.is_work_of(waiting.rival, who.id) {
     result is :may_vote
   }
 
-  if is_maker(db, who.id, waiting) { return :own_work }
+  if is_own_work(db, who.id, waiting) { return :own_work }
   if who.role is not :student { return :not_a_student }
   if own_vote(db, who, waiting.number) is some(stronger) { return :voted(stronger) }
   if db.bench.is_calling and not db.bench.calls.has((waiting.number, who.id)) {

@@ -20,7 +20,12 @@ pub CallIndexes is store.Indexes<(Int, Text), Call> {
 }
 
 // The comparison that's waiting, and who has a part in it already.
-pub data Panel { comparison: Int, makers: (Text, Text), voters: List<Text> }
+pub data Panel {
+  comparison: Int,
+  makers: (Text, Text),
+  partners: (Text?, Text?),
+  voters: List<Text>,
+}
 
 pub type Bench {
   // While this is false, any student may vote.
@@ -181,6 +186,8 @@ fn Bench.may_judge(self, panel: Panel, id: Str) -> Bool {
   @is_here(id)
     and id != panel.makers.0
     and id != panel.makers.1
+    and panel.partners.0 != id
+    and panel.partners.1 != id
     and not panel.voters.has(id)
     and not @passes.has((panel.comparison, id))
 }

@@ -148,7 +148,12 @@ test "case 6: everyone judges as often as anyone else, even if they go away and 
   })
 }
 
-const first_panel = Panel { comparison: 1, makers: ("ann", "bo"), voters: [] }
+const first_panel = Panel {
+  comparison: 1,
+  makers: ("ann", "bo"),
+  partners: (none, none),
+  voters: [],
+}
 
 test "case 6: the first three who are called can be any three of the nine" {
   var panels = Set<List<(Int, Text)>>()

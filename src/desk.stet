@@ -34,7 +34,7 @@ fn judges_short(db: State, who: Member, student_ids: [Text]) -> Int {
   waiting = db.ladder.comparison() else return 0
   if db.bench.is_calling and not access.may_see_calls(db, who, waiting) { return 0 }
   still_free = student_ids.count(
-    id => not access.is_maker(db, id, waiting) and not db.ballots.has((waiting.number, id))
+    id => not access.is_own_work(db, id, waiting) and not db.ballots.has((waiting.number, id))
   )
   max(0, panel_size - db.ballots.count_under(waiting.number) - still_free)
 }

@@ -1,5 +1,6 @@
 // The numbered cases are those of the ticket that asked for partners.
 import csv
+import tasks
 import test_tabs { BrowserTab, css }
 import server/scenarios { becomes_true, kill, start }
 import ./account { joined }
@@ -7,7 +8,7 @@ import ./bench { Lesson }
 import ./desk { enter }
 import ./main { play }
 import ./people { id_of, instructor, invitation_from, invited, rename_to }
-import ./voting { ranked_titles }
+import ./voting { ranked_titles, waiting_for }
 import ./contest
 import ./exhibits
 import ./verdicts
@@ -188,9 +189,9 @@ test "case 6: entries that aren't ranked yet keep their turns, and long names fi
     teacher = lesson.teacher
     grid = enter(teacher, lesson.student("Ann"), "Grid")
     rails = enter(teacher, lesson.student("Bo"), "Rails")
-    was = voting.waiting_for(teacher)
+    was = waiting_for(teacher)
     for number in [grid, rails] { credit(lesson, number, "Gus") }
-    now = voting.waiting_for(teacher)
+    now = waiting_for(teacher)
     expect (now.number, now.newcomer.title, now.rival) == (was.number, "Grid", was.rival)
 
     (cy, office) = (phone(lesson, "Cy"), teacher.open_tab("/desk"))
@@ -219,5 +220,91 @@ test "a screen that hasn't shown another instructor's choice doesn't undo it" {
     expect credit(lesson, vase, none, instead_of: "Gus") fails e
       and e.message.contains("has changed since")
     expect byline(lesson, vase) == "Ann and Flo"
+  })
+}
+
+// ## A partner's own work
+
+test "a partner sits out the entry's comparisons, until they're removed" with test_tabs {
+  number = each(vase, spiral)
+  play(() => {
+    lesson = before_the_verdict()
+    flo = phone(lesson, "Flo")
+    flo.click("Vote for Vase")
+    credit(lesson, number, "Flo")
+    flo.click("Cast my vote")
+    expect flo.is_visible("You can't vote on a comparison that involves your own work.")
+    flo.click("Cancel")
+    expect becomes_true(
+      5s,
+      () => flo.is_visible("Your own work is in this one, so you sit it out."),
+    )
+    expect flo.count(css(".contender button")) == 0 and waiting_for(lesson.teacher).votes == 0
+
+    credit(lesson, number, none, instead_of: "Flo")
+    lesson.vote("Flo")
+    expect waiting_for(lesson.teacher).votes == 1
+  })
+}
+
+test "crediting a called student ends their call, and removing them frees them to be called" {
+  number = each(vase, spiral)
+  play(() => {
+    lesson = before_the_verdict()
+    lesson.set_calling(true)
+    lesson.mark_here(["Cy", "Di", "Flo", "Gus"])
+    credit(lesson, number, "Flo")
+    expect lesson.called() == ["Cy", "Di", "Gus"] and lesson.duty("Flo") is :here
+    lesson.pass("Cy")
+    expect lesson.called() == ["Di", "Gus"] and lesson.needed() == 1
+    credit(lesson, number, "Gus", instead_of: "Flo")
+    expect lesson.called() == ["Di", "Flo"]
+  })
+}
+
+test "the desk doesn't count a partner among those who could judge" {
+  play(() => {
+    lesson = before_the_verdict()
+    lesson.teacher.send(Server.people.set_disabled(lesson.id("Ed"), true))
+    credit(lesson, vase, "Flo")
+    expect lesson.teacher.send(Server.desk.status()).judges_short == 0
+    credit(lesson, spiral, "Gus")
+    expect lesson.teacher.send(Server.desk.status()).judges_short == 1
+  })
+}
+
+test "a partner can't be made an instructor while the entry is theirs and in the contest" {
+  play(() => {
+    lesson = both_ranked()
+    credit(lesson, spiral, "Ann")
+    promoting = Server.people.set_role(lesson.id("Ann"), :instructor)
+    expect lesson.teacher.send(promoting) fails e
+      and e.message
+        == "Ann can't be an instructor yet. First take “Vase” out of the contest, and remove them as the partner on “Spiral”."
+
+    lesson.teacher.send(Server.desk.take_out(vase))
+    expect lesson.teacher.send(promoting) fails e and e.message.contains("First remove them")
+    if each(true, false) {
+      credit(lesson, spiral, none, instead_of: "Ann")
+    } else {
+      lesson.teacher.send(Server.desk.take_out(spiral))
+    }
+
+    lesson.teacher.send(promoting)
+  })
+}
+
+test "of crediting a student and promoting them at the same time, exactly one succeeds" {
+  play(() => {
+    lesson = both_ranked()
+    racing = [
+      lesson.teacher.new_call(Server.partners.set(vase, crediting(lesson, "Flo"))),
+      lesson.teacher.new_call(Server.people.set_role(lesson.id("Flo"), :instructor)),
+    ]
+
+    simulate(only: [], () => {
+      statuses = tasks.map_index(2, i => racing[i].send().status())
+      expect statuses == if byline(lesson, vase) == "Ann" { [400, 200] } else { [200, 400] }
+    })
   })
 }

@@ -112,7 +112,7 @@ export mutation set_role(staff: Staff, edit db: State, edit tx: Tx, id: Text, ro
   claim if succeeds and role is :instructor {
     (every registration_id: Text { db.registrations.row(registration_id)?.owner != id })
       and every number: Int {
-        if db.ladder.has(number) { db.entries.row(number)?.maker_id != id }
+        if db.ladder.has(number) { not db.is_work_of(number, id) }
       }
   }
 
@@ -129,9 +129,14 @@ fn check_has_no_work(db: State, who: Member, id: Str) {
   if entered.is_empty() and registered.is_empty() { return }
 
   var steps = List<Text>()
-  if not entered.is_empty() {
-    titles = entered.map(number => "“{db.entry(number).illusion.title}”")
-    steps.push("take {titles.join(", ")} out of the contest")
+  made = entered.filter(number => db.entry(number).maker_id == id)
+  partnered = entered.filter(number => not made.has(number))
+  if not made.is_empty() {
+    steps.push("take {quoted_titles(db, made)} out of the contest")
+  }
+
+  if not partnered.is_empty() {
+    steps.push("remove them as the partner on {quoted_titles(db, partnered)}")
   }
 
   if not registered.is_empty() {
@@ -141,6 +146,10 @@ fn check_has_no_work(db: State, who: Member, id: Str) {
 
   name = account.name_of(db, id)
   fail calls.invalid("{name} can't be an instructor yet. First {steps.join(", and ")}.")
+}
+
+fn quoted_titles(db: State, numbers: [Int]) -> Text {
+  numbers.map(number => "“{db.entry(number).illusion.title}”").join(", ")
 }
 
 // The exhibit numbers of their entries, as maker or partner, apart from any that were taken out.

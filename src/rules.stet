@@ -284,7 +284,9 @@ fn uses_up_its_registration(before: State, after: State, entry: Entry) -> Bool {
 
 // This is false of a number that has no entry, since anyone could have made that.
 fn State.is_by_someone_else(self, number: Int, voter_id: Str) -> Bool {
-  @entries.get(number) is some(entry) and entry.maker_id != voter_id
+  @entries.get(number) is some(entry)
+    and entry.maker_id != voter_id
+    and entry.partner_id != voter_id
 }
 
 fn State.has_true_score(self, number: Int, verdict: Verdict) -> Bool {

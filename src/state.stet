@@ -194,6 +194,8 @@ fn State.panel(self) -> Panel? {
     (some(found), some(pair)) => found.comparison == pair.number
       and @entries.row(pair.newcomer)?.maker_id == found.makers.0
       and @entries.row(pair.rival)?.maker_id == found.makers.1
+      and @entries.row(pair.newcomer)?.partner_id == found.partners.0
+      and @entries.row(pair.rival)?.partner_id == found.partners.1
       and found.voters.size == @ballots.count_in(:under(pair.number))
       and every id: Text {
         found.voters.has(id) == (@ballots.row((pair.number, id)) is not none)
@@ -207,6 +209,7 @@ fn State.panel(self) -> Panel? {
   Panel {
     comparison: waiting.number,
     makers: (newcomer.maker_id, rival.maker_id),
+    partners: (newcomer.partner_id, rival.partner_id),
     voters: @ballots.keys_in(:under(waiting.number)).map(key => key.1),
   }
 }

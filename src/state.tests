@@ -285,6 +285,15 @@ test "nobody votes on their own work" {
     == "nobody votes on their own work"
 }
 
+test "nor does a partner, on either entry, and nor are they called to it" {
+  var db = calling_state()
+  force_partner(edit db, each(1, 2), "ed")
+  expect broken_calling(db, "prof", instructor, _ => {})
+    == "a call is only to a student who could judge"
+  expect broken_rule(db, "ed", student, it => finish(edit it, "ed"))
+    == "nobody votes on their own work"
+}
+
 test "nobody votes on an entry whose maker isn't known" {
   var db = sample_state()
   db.entries.remove(each(1, 2))

@@ -40,8 +40,8 @@ pub spec fn is_fair_vote(db: State, voter_id: Text, rank: Int, number: Int, stro
     and not db.is_paused
     and (not db.bench.is_calling or db.bench.calls.row((number, voter_id)) is not none)
     and db.ballots.row((number, voter_id)) is none
-    and db.entries.row(waiting.newcomer)?.maker_id != voter_id
-    and db.entries.row(waiting.rival)?.maker_id != voter_id
+    and not db.is_work_of(waiting.newcomer, voter_id)
+    and not db.is_work_of(waiting.rival, voter_id)
 }
 
 fn open_comparison(db: State, number: Int) -> Comparison {

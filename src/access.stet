@@ -122,6 +122,38 @@ pub fn may_see_calls(db: State, who: Member, waiting: Comparison) -> Bool {
   who.role is :instructor and not db.ballots.has((waiting.number, who.id))
 }
 
+// ## Partners
+
+// Verdicts are final, so crediting one of an entry's judges would leave a vote on their own work.
+pub fn check_may_credit(db: State, who: Member, number: Int, partner_id: Str) {
+  // A judge who was outvoted could otherwise try each student, and learn who voted the other way.
+  if has_judged(db, who.id, number) {
+    fail calls.forbidden(
+      "You judged this entry as a student, so another instructor has to choose its partner."
+    )
+  }
+
+  if has_judged(db, partner_id, number) {
+    fail calls.invalid(
+      "They have already judged this entry, so they can't be its partner. Nobody votes on their own work."
+    )
+  }
+}
+
+// Whether they voted on a comparison of this entry that's waiting or decided.
+fn has_judged(db: State, user_id: Str, number: Int) -> Bool {
+  if db.ladder.comparison() is some(waiting)
+      and (waiting.newcomer == number or waiting.rival == number)
+      and db.ballots.has((waiting.number, user_id)) {
+    return true
+  }
+
+  as_newcomer = db.verdicts.all_with_key(it => it.newcomer, number).keys()
+  as_rival = db.verdicts.all_with_key(it => it.rival, number).keys()
+  as_newcomer.any(decided => db.ballots.has((decided, user_id)))
+    or as_rival.any(decided => db.ballots.has((decided, user_id)))
+}
+
 // ## Votes
 
 // Why a student has no call. If they're `spare`, others have the places, or it's paused.

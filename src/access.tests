@@ -189,6 +189,28 @@ test "nor can a judge who has since been made an instructor" with scenarios {
   })
 }
 
+test "nor by trying each student as the partner on an entry that they judged" with scenarios {
+  set_time_limit(5m)
+  is_decided = each(false, true)
+  two_worlds.run(play, worlds => {
+    class = class_at_first_comparison()
+    (cy, di, ed) = (copy class.judges[0], copy class.judges[1], copy class.judges[2])
+    di.send(Server.voting.vote(1, 1))
+    class.teacher.send(Server.people.set_role(id_of(class.teacher, "di"), :instructor))
+    if is_decided { ed.send(Server.voting.vote(1, 2)) }
+    _ = worlds.secretly_either(
+      owner: cy,
+      outsiders: [copy di],
+      () => cy.post_call(Server.voting.vote(1, 2)),
+      () => class.judges[3].post_call(Server.voting.vote(1, 2)),
+    )
+    for number in [1, 2] {
+      expect di.send(Server.partners.set(number, Edit.of(none, id_of(di, "cy")))) fails e
+        and e.message.starts_with("You judged this entry as a student")
+    }
+  })
+}
+
 // Case 8's votes, as far as `count`. Only one of Ed and Flo is called, so the other is refused.
 fn cast_votes(lesson: Lesson, count: Int) {
   if count >= 1 { lesson.vote("cy", spiral) }

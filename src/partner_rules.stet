@@ -21,6 +21,14 @@ fn check_partners(before: State, after: State, edit tx: saved_state.Tx) {
   kept_distinct = tx.keeps_rule("a partner isn't the maker", distinct)
   proved require kept_distinct
 
+  impartial = entries.all_changes(before.entries, (number, _, now) => {
+    id = now?.partner_id else return true
+    not after.has_voted_on(number, id)
+  })
+
+  kept_impartial = tx.keeps_rule("a partner hasn't judged the entry", impartial)
+  proved require kept_impartial
+
   in_class = entries.all_changes(before.entries, (_, _, now) => {
     id = now?.partner_id else return true
     tx.members.get(id) is some(person)
@@ -41,4 +49,20 @@ fn check_partners(before: State, after: State, edit tx: saved_state.Tx) {
 
   kept_harmless = tx.keeps_rule("changing a partner leaves the contest as it was", harmless)
   proved require kept_harmless
+}
+
+// A vote on a comparison that was called off doesn't count here, since it decided nothing.
+fn State.has_voted_on(self, entry: Int, voter_id: Str) -> Bool {
+  @ballots
+    .all_with_key(it => it.voter, voter_id)
+    .keys()
+    .any(key => { key.1 == voter_id and @compares(key.0, entry) })
+}
+
+// Whether the comparison with this number is waiting or decided, and has the entry in it.
+fn State.compares(self, number: Int, entry: Int) -> Bool {
+  (@verdicts.get(number) is some(verdict) and (verdict.newcomer == entry or verdict.rival == entry))
+    or (@ladder.comparison() is some(waiting)
+      and waiting.number == number
+      and (waiting.newcomer == entry or waiting.rival == entry))
 }

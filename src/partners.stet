@@ -26,6 +26,8 @@ export mutation set(
     if not (tx.members.get(id) is some(person) and access.is_active_student(person)) {
       fail calls.invalid("Only an active student can be a partner.")
     }
+
+    access.check_may_credit(db, access.actor(tx), number, id)
   }
 
   db.entries.put(number, Entry { ..entry, partner_id })

@@ -308,3 +308,69 @@ test "of crediting a student and promoting them at the same time, exactly one su
     })
   })
 }
+
+// ## Those who have already judged
+
+test "someone who has judged an entry can't be its partner, whether or not that's decided" {
+  (number, voters) = (each(vase, spiral), each(1, 3))
+  play(() => {
+    lesson = before_the_verdict()
+    credit(lesson, number, "Flo")
+    for name in ["Cy", "Di", "Ed"][..voters] { lesson.vote(name) }
+    shown = lesson.teacher.send(Server.contest.overview())
+    expect credit(lesson, number, "Cy", instead_of: "Flo") fails e
+      and e.message.starts_with("They have already judged this entry")
+    expect lesson.teacher.send(Server.contest.overview()) == shown
+
+    // The votes that are in stay in.
+    credit(lesson, number, "Gus", instead_of: "Flo")
+    expect lesson.teacher.send(Server.contest.overview()).waiting?.votes == shown.waiting?.votes
+  })
+}
+
+test "a vote on other entries is no bar, and nor is one on a comparison that was called off" {
+  play(() => {
+    lesson = before_the_verdict()
+    grid = enter(lesson.teacher, lesson.student("Bo"), "Grid")
+    lesson.vote("Cy", vase)
+    credit(lesson, grid, "Cy")
+    lesson.teacher.send(Server.desk.take_out(spiral))
+    credit(lesson, vase, "Cy")
+    expect byline(lesson, grid) == "Bo and Cy" and byline(lesson, vase) == "Ann and Cy"
+  })
+}
+
+test "of a student's vote and their being credited at the same time, exactly one is taken" {
+  earlier_votes = each(0, 2)
+  play(() => {
+    lesson = before_the_verdict()
+    for name in ["Cy", "Di"][..earlier_votes] { lesson.vote(name) }
+    racing = [
+      lesson.student("Flo").new_call(Server.voting.vote(1, vase)),
+      lesson.teacher.new_call(Server.partners.set(vase, crediting(lesson, "Flo"))),
+    ]
+
+    simulate(only: [], () => {
+      statuses = tasks.map_index(2, i => racing[i].send().status())
+      expect statuses == if byline(lesson, vase) == "Ann" { [200, 400] } else { [403, 200] }
+    })
+  })
+}
+
+test "an instructor who judged an entry can remove its partner, and choose one for other entries" {
+  play(() => {
+    var lesson = both_ranked()
+    credit(lesson, vase, "Flo")
+    lesson.teacher.send(Server.people.set_role(lesson.id("Di"), :instructor))
+    grid = enter(lesson.teacher, lesson.student("Ann"), "Grid")
+    lesson.teacher = lesson.student("Di")
+    for name in ["Cy", "Gus"] {
+      expect credit(lesson, vase, name, instead_of: "Flo") fails e
+        and e.message.starts_with("You judged this entry as a student")
+    }
+
+    credit(lesson, vase, none, instead_of: "Flo")
+    credit(lesson, grid, "Cy")
+    expect byline(lesson, vase) == "Ann" and byline(lesson, grid) == "Ann and Cy"
+  })
+}

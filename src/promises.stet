@@ -112,7 +112,8 @@ spec fn State.has_no_votes(self, number: Int) -> Bool {
     and every voter_id: Text { @ballots.row((number, voter_id)) is none }
 }
 
-// Each vote on this comparison is for one of its two entries, and from someone who made neither.
+// Each vote on this comparison is for one of its two entries, and from someone who is the maker or
+// partner of neither.
 spec fn State.has_only_fair_votes(self, number: Int, newcomer: Int, rival: Int) -> Bool {
   every voter_id: Text {
     ballot = @ballots.row((number, voter_id))
@@ -120,8 +121,10 @@ spec fn State.has_only_fair_votes(self, number: Int, newcomer: Int, rival: Int) 
       points(ballot, newcomer) + points(ballot, rival) == 1
         and @entries.row(newcomer) is some(one)
         and one.maker_id != voter_id
+        and one.partner_id != voter_id
         and @entries.row(rival) is some(other)
         and other.maker_id != voter_id
+        and other.partner_id != voter_id
     }
   }
 }

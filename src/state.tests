@@ -235,6 +235,13 @@ test "a partner doesn't become an instructor while the entry is in the contest" 
     == if is_taken_out { "" } else { "nobody with work in the contest becomes an instructor" }
 }
 
+test "nobody becomes the partner on an entry that they've judged" {
+  var db = sample_state()
+  if each(false, true) { finish(edit db, "ed") }
+  expect broken_rule(db, "prof", instructor, it => force_partner(edit it, each(1, 2), "cy"))
+    == "a partner hasn't judged the entry"
+}
+
 test "changing a partner is no cover for changing anything else" {
   broken = broken_rule(partnered_state(), "prof", instructor, db => {
     force_partner(edit db, 1, none)

@@ -1,8 +1,30 @@
 // Crediting a second student on an entry.
 import calls { Edit }
 import server/backend { Staff, Tx }
+import server/members
 import ./access
-import ./state { Entry, State }
+import ./account
+import ./state { database, Entry, State }
+
+pub data Student { id: Text, name: Text, email: Text }
+
+// `partner` is the present one, even if they've been disabled. `students` includes those who have
+// judged the entry, since leaving them out would say who they are.
+pub data Choices { partner: Student?, students: List<Student> }
+
+export query choices(_: Staff, number: Int) -> Choices {
+  (db, everyone) = (database.state(), database.members().list().items)
+  entry = db.entries.get(number) else fail calls.not_found("There's no such exhibit.")
+  others = everyone.filter(it => access.is_active_student(it) and it.id != entry.maker_id)
+  Choices {
+    partner: everyone.first_where(it => entry.partner_id == it.id).map(it => shown(db, it)),
+    students: others.map(it => shown(db, it)),
+  }
+}
+
+fn shown(db: State, person: members.Member) -> Student {
+  Student { id: person.id, name: account.name_of(db, person.id), email: person.name }
+}
 
 // `partner` is a user id, or none for no partner.
 export mutation set(

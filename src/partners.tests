@@ -1,7 +1,7 @@
 // The numbered cases are those of the ticket that asked for partners.
 import csv
 import tasks
-import test_tabs { BrowserTab, css }
+import test_tabs { BrowserTab, css, role }
 import server/scenarios { becomes_true, kill, start }
 import ./account { joined }
 import ./bench { Lesson }
@@ -372,5 +372,121 @@ test "an instructor who judged an entry can remove its partner, and choose one f
     credit(lesson, vase, none, instead_of: "Flo")
     credit(lesson, grid, "Cy")
     expect byline(lesson, vase) == "Ann" and byline(lesson, grid) == "Ann and Cy"
+  })
+}
+
+// ## The entry's page
+
+fn partner_dialog(lesson: Lesson) -> BrowserTab {
+  office = lesson.teacher.open_tab("/exhibits/{vase}")
+  office.click("Choose partner")
+  office
+}
+
+fn pick(office: BrowserTab, search: Str, option: Str) {
+  office.type("New partner", search)
+  office.click(css("[role=option]", text: option))
+}
+
+test "an instructor chooses a partner on the entry's page, replaces them and removes them"
+    with test_tabs {
+  play(() => {
+    lesson = both_ranked()
+    office = partner_dialog(lesson)
+    expect not office.is_visible("Remove partner")
+    pick(office, "fl", "Flo (flo@example.com)")
+    office.click("Save")
+    expect office.is_visible("by Ann and Flo") and office.count(role(:dialog)) == 0
+
+    office.click("Choose partner")
+    expect office.is_visible("It's now Flo (flo@example.com).")
+    pick(office, "cy", "Cy (cy@example.com)")
+    office.click("Save")
+    expect office.has_text(role(:dialog), "They have already judged this entry")
+    pick(office, "gus@", "Gus (gus@example.com)")
+    office.click("Save")
+    expect office.is_visible("by Ann and Gus")
+
+    lesson.teacher.send(Server.people.set_disabled(lesson.id("Gus"), true))
+    office.click("Choose partner")
+    expect office.is_visible("It's now Gus (gus@example.com).")
+    office.click("Remove partner")
+    expect office.is_visible("by Ann") and office.count(role(:dialog)) == 0
+  })
+}
+
+test "the dialog shows another instructor's choice, and a blank Save doesn't remove it"
+    with test_tabs {
+  play(() => {
+    lesson = both_ranked()
+    office = partner_dialog(lesson)
+    credit(lesson, vase, "Gus")
+    expect becomes_true(5s, () => office.is_visible("It's now Gus (gus@example.com)."))
+    office.click("Save")
+    expect byline(lesson, vase) == "Ann and Gus"
+    pick(office, "flo", "Flo (flo@example.com)")
+    office.click("Save")
+    expect office.is_visible("by Ann and Flo")
+  })
+}
+
+test "the choice is of the other active students, and only an instructor is offered it"
+    with test_tabs {
+  play(() => {
+    lesson = both_ranked()
+    _ = (joined("hal"), invitation_from(lesson.teacher, "ivy"))
+    lesson.teacher.send(Server.people.set_disabled(lesson.id("Gus"), true))
+    office = partner_dialog(lesson)
+    office.press_in("New partner", "down")
+    expect office.texts(role(:option)).map(it => Text(it.cut(' ').0))
+      == ["Bo", "Cy", "Di", "Ed", "Flo"]
+    expect not phone(lesson, "Ann", "/exhibits/{vase}").is_visible("Choose partner")
+
+    lesson.teacher.send(Server.desk.take_out(vase))
+    office.reload()
+    expect office.is_visible("Taken out") and not office.is_visible("Choose partner")
+  })
+}
+
+test "case 7: two students of one name are told apart by addresses that no classmate is sent"
+    with test_tabs {
+  play(() => {
+    lesson = both_ranked()
+    rename_to(lesson.teacher, "Gus", "Flo")
+    office = partner_dialog(lesson)
+    office.type("New partner", "Flo")
+    expect office.texts(role(:option)) == ["Flo (flo@example.com)", "Flo (gus@example.com)"]
+    office.click(css("[role=option]", text: "Flo (gus@example.com)"))
+    office.click("Save")
+    expect my_entries(lesson, "Gus") == ["Vase: 1st place"] and my_entries(lesson, "Flo").is_empty()
+
+    for name in ["Ann", "Bo"] {
+      tab = phone(lesson, name)
+      for address in ["/exhibits/{vase}", "/my-entries", "/verdicts"] { tab.visit(address) }
+      received = tab.received_text()
+      expect received.contains("Ann and Flo")
+      expect not received.contains("flo@") and not received.contains("gus@")
+      expect lesson.student(name).send(Server.partners.choices(vase)) fails e
+        and e.kind is :forbidden
+    }
+  })
+}
+
+test "two long names fit wherever else they're shown on a small phone" with test_tabs {
+  set_time_limit(2m)
+  play(() => {
+    lesson = both_ranked()
+    credit(lesson, vase, "Flo")
+    long_name = state.UserName.of("W".repeat(100)) else panic("that's the longest name")
+    rename_to(lesson.teacher, "Ann", long_name)
+    rename_to(lesson.teacher, "Flo", long_name)
+    tab = lesson.teacher.open_tab("/")
+    tab.resize(320, 640)
+    expect not tab.overflows_horizontally(css("html, #lull, .rung"))
+    tab.visit("/exhibits/{vase}")
+    expect not tab.overflows_horizontally(css("html, .label"))
+    tab.click("Choose partner")
+    tab.type("New partner", "W")
+    expect not tab.overflows_horizontally(css("html, dialog, [role=listbox]"))
   })
 }

@@ -7,6 +7,7 @@ import ../../src/exhibits { Story }
 import ../../src/verdicts { Verdict }
 import ./exhibit { StandingBadge, Tag, letters, one_paragraph, ordinal }
 import ./layout { Shell }
+import ./partner_dialog { PartnerDialog }
 import ./range_strip { RangeStrip }
 import ./verdict { SideLink, VerdictRow, effect }
 
@@ -14,6 +15,7 @@ view ExhibitScreen(number: Int) at "/exhibits/{number}" in Shell {
   live me = await Server.account.me()
   live story = await Server.exhibits.story(number)
   live exhibit = @story.exhibit
+  var is_choosing_partner = false
 
   fn take_out() {
     question: Text = "Take “{@exhibit.title}” out of the contest?"
@@ -41,6 +43,9 @@ view ExhibitScreen(number: Int) at "/exhibits/{number}" in Shell {
         <Icon name={icons.printer}/>"Print its label"
       </button>
       if @me.role is :instructor and @story.standing is not :taken_out {
+        <button on.click={@is_choosing_partner = true}>
+          <Icon name={icons.users}/>"Choose partner"
+        </button>
         <button class="danger" on.click={await take_out()}>"Take out"</button>
       }
     </div>
@@ -54,6 +59,9 @@ view ExhibitScreen(number: Int) at "/exhibits/{number}" in Shell {
       </section>
     }
   </main>
+  if @is_choosing_partner {
+    <PartnerDialog number={number} title={@exhibit.title} on.close={@is_choosing_partner = false}/>
+  }
 }
 
 view Placement(story: Story) {

@@ -1,6 +1,7 @@
 // Runs generated actions on the server and on a plain model of NOTES.md, and compares what a member
 // of the class is sent after each one. This covers the way from a request to a reply, which no
 // proof does.
+import calls { Edit }
 import server/scenarios { TestClient, kill, start, wait }
 import ./account { signed_in }
 import ./calling
@@ -10,6 +11,8 @@ import ./people { id_of, instructor, names_here, student }
 import ./state { Title }
 import ./voting
 import ./contest
+import ./exhibits
+import ./partners
 import ./verdicts
 
 // With seven, there's a choice of judges whoever the makers are.
@@ -21,6 +24,8 @@ type Action =
   | everyone_votes(for_newcomer: Bool)
   | late_vote(Student)
   | take_out(u8)
+  | credit(u8, Student?)
+  | credit_on_pair(is_newcomer: Bool, Student?)
   | pause
   | crash
 
@@ -29,6 +34,7 @@ type Actions = List<Action> where it.size <= 16
 // The ranking is `above`, `open` and `below`, where `open` is what the newcomer may yet meet.
 data Model {
   makers: List<Student> = [],
+  partners: Map<Int, Student> = Map(),
   above: List<Int> = [],
   open: List<Int> = [],
   below: List<Int> = [],
@@ -36,6 +42,7 @@ data Model {
   comparison: Int = 0,
   votes: List<(Student, Int)> = [],
   verdicts: List<(Int, Int)> = [],
+  judged: List<(Student, Int)> = [],  // each judge of a verdict, with each of its entries
   is_paused: Bool = false,
   is_calling: Bool = false,
   here: List<Student> = [],
@@ -89,9 +96,35 @@ fn Model.may_vote(self, voter: Student) -> Bool {
 
 fn Model.is_impartial(self, voter: Student) -> Bool {
   (newcomer, rival) = @pair() else return false
-  @makers[newcomer - 1] != voter
-    and @makers[rival - 1] != voter
+  not @is_work_of(newcomer, voter)
+    and not @is_work_of(rival, voter)
     and not @votes.any(vote => vote.0 == voter)
+}
+
+fn Model.is_work_of(self, entry: Int, who: Student) -> Bool {
+  @makers[entry - 1] == who or @partners.get(entry) == who
+}
+
+fn Model.byline(self, entry: Int) -> Text {
+  maker = @makers[entry - 1].name
+  if @partners.get(entry) is some(partner) { "{maker} and {partner.name}" } else { maker }
+}
+
+fn Model.is_in_pair(self, entry: Int) -> Bool { @pair()?.0 == entry or @pair()?.1 == entry }
+
+fn Model.may_credit(self, entry: Int, partner: Student?) -> Bool {
+  if not @ranking().has(entry) and not @queue.has(entry) { return false }
+  who = partner else return true
+  @makers[entry - 1] != who
+    and not @judged.has((who, entry))
+    and not (@is_in_pair(entry) and @votes.any(vote => vote.0 == who))
+}
+
+fn Model.credit(edit self, entry: Int, partner: Student?) {
+  _ = @partners.swap_remove(entry)
+  who = partner else return
+  @partners[entry] = who
+  if @is_in_pair(entry) { _ = @calls.swap_remove(who) }
 }
 
 fn Model.vote(edit self, voter: Student, stronger: Int) {
@@ -99,6 +132,7 @@ fn Model.vote(edit self, voter: Student, stronger: Int) {
   @votes.push((voter, stronger))
   _ = @calls.swap_remove(voter)
   if @votes.size < 3 { return }
+  for (judge, _) in @votes { @judged.extend([(judge, newcomer), (judge, rival)]) }
   at = @open.size / 2
   if @votes.count(vote => vote.1 == newcomer) >= 2 {
     @verdicts.push((newcomer, rival))
@@ -134,6 +168,10 @@ fn Scene.act(edit self, action: Action) {
       expect (@teacher.post_call(Server.desk.take_out(entry)).status() == 200) == is_in
       @model.take_out(entry)
     }
+    :credit(choice, partner) => @credit(1 + Int(choice) % @model.makers.size, partner)
+    :credit_on_pair(is_newcomer, partner) => if @model.pair() is some((newcomer, rival)) {
+      @credit(if is_newcomer { newcomer } else { rival }, partner)
+    }
     :pause => {
       @model.is_paused = not @model.is_paused
       @teacher.send(Server.desk.set_paused(@model.is_paused))
@@ -157,11 +195,23 @@ fn Scene.vote(edit self, voter: Student, for_newcomer: Bool) {
   }
 }
 
+fn Scene.credit(edit self, entry: Int, partner: Student?) {
+  was = @model.partners.get(entry).map(it => id_of(@teacher, it.name))
+  change = Edit.of(was, partner.map(it => id_of(@teacher, it.name)))
+  status = @teacher.post_call(Server.partners.set(entry, change)).status()
+  expect status == if @model.may_credit(entry, partner) { 200 } else { 400 }
+  if status == 200 { @model.credit(entry, partner) }
+}
+
 fn Scene.compare(self, reader: Student) {
   (client, model) = (@students[Int(reader)], @model)
   overview = client.send(Server.contest.overview())
   expect overview.ranking.map(it => it.number) == model.ranking()
-  expect overview.ranking.all(it => it.maker == model.makers[it.number - 1].name)
+  expect overview.ranking.all(it => it.maker == model.byline(it.number))
+  expect overview.ranking.all(it => it.is_mine == model.is_work_of(it.number, reader))
+  every_entry = List.filled_by(model.makers.size, i => i + 1)
+  expect client.send(Server.exhibits.mine()).map(it => it.exhibit.number)
+    == every_entry.filter(it => model.is_work_of(it, reader))
   expect overview.up_next.map(it => it.number) == model.queue[min(1, model.queue.size)..]
   expect overview.waiting.map(it => (it.newcomer.number, it.rival.number)) == model.pair()
   if overview.waiting is some(waiting) {

@@ -20,13 +20,13 @@ view PartnerForm(number: Int, title: Str, choices: Choices, on.close) {
   var search = ""
   live options = choices.students.map(option_for).sorted_by(it => unicode.lower(it.label))
 
-  // This isn't a form that `edits`, since that would describe another instructor's choice by its
-  // id.
   fn save(partner_id: Text?) {
     _ = await Server.partners.set(number, Edit.of(choices.partner?.id, partner_id))
     await on.close()
   }
 
+  // A form that `edits` would describe another instructor's choice by its id.
+  // allow(unchecked-edit): the field starts blank, and `save` sends the partner that's shown.
   <form on.submit={await save(form)}>
     <h2>"Partner on “{title}”"</h2>
     if choices.partner is some(partner) {

@@ -142,6 +142,8 @@ pub fn check_may_credit(db: State, who: Member, number: Int, partner_id: Str) {
 
 // Whether they voted on a comparison of this entry that's waiting or decided.
 fn has_judged(db: State, user_id: Str, number: Int) -> Bool {
+  claim result == db.is_judge_of(number, user_id)
+
   if db.ladder.comparison() is some(waiting)
       and (waiting.newcomer == number or waiting.rival == number)
       and db.ballots.has((waiting.number, user_id)) {

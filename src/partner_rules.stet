@@ -53,6 +53,8 @@ fn check_partners(before: State, after: State, edit tx: saved_state.Tx) {
 
 // A vote on a comparison that was called off doesn't count here, since it decided nothing.
 fn State.has_voted_on(self, entry: Int, voter_id: Str) -> Bool {
+  claim if result { @is_judge_of(entry, voter_id) }
+
   @ballots
     .all_with_key(it => it.voter, voter_id)
     .keys()

@@ -34,6 +34,11 @@ export mutation set(
   number: Int,
   partner: Edit<Text?>,
 ) -> Text? {
+  claim identical(db, State { ..old db, entries: db.entries })
+  claim every other: Int {
+    if fails or other != number { db.entries.row(other) == (old db).entries.row(other) }
+  }
+
   entry = db.entries.get(number) else fail calls.not_found("There's no such exhibit.")
   if not db.ladder.has(number) {
     fail calls.invalid("That entry has been taken out, so its partner can't be changed.")

@@ -1,7 +1,7 @@
 // Proves that no reply depends on what its reader may not see. Each proof asks for something,
 // changes a secret, and asks again. Nothing calls this code.
 import calls { Edit, Seen }
-import server/backend { Now, Tx, User }
+import server/backend { Now, Staff, Tx, User }
 import server/private_rows { Private }
 import ./access { Duty, Member }
 import ./account
@@ -10,6 +10,7 @@ import ./calling
 import ./contest
 import ./exhibits
 import ./ladder { Comparison, Range }
+import ./partners
 import ./registrations
 import ./roles { Role }
 import ./state { Ballot, Illusion, Registration, State, Verdict, VoteCount }
@@ -157,6 +158,39 @@ pub fn judge_changes_no_refusal(
   first = outcome(() => dry_run(change, with_one, edit tx))
   second = outcome(() => dry_run(change, with_other, edit tx))
   proof_only(identical(first, second))
+}
+
+// Nor can a judge who has become an instructor find out by choosing a partner.
+pub fn judge_changes_no_partner_refusal(
+  staff: Staff,
+  db: State,
+  edit tx: Tx,
+  entry: Int,
+  partner: Edit<Text?>,
+  number: Int,
+  one: Vote,
+  other: Vote,
+) -> ProofOnly<Bool> fails nothing {
+  claim result
+
+  if not db.ballots.has((number, tx.user_id)) { return proof_only(true) }
+  if not could_be_either(db, tx.user_id, number, one, other) { return proof_only(true) }
+  (with_one, with_other) = (with_vote(db, number, one), with_vote(db, number, other))
+  first = outcome(() => dry_run_partner(staff, with_one, edit tx, entry, partner))
+  second = outcome(() => dry_run_partner(staff, with_other, edit tx, entry, partner))
+  proof_only(identical(first, second))
+}
+
+// allow(lost-edit): only the reply matters.
+fn dry_run_partner(
+  staff: Staff,
+  db: State,
+  edit tx: Tx,
+  entry: Int,
+  partner: Edit<Text?>,
+) -> Text? {
+  var scratch = copy db
+  partners.set(staff, edit scratch, edit tx, entry, partner)
 }
 
 pub data Vote { voter_id: Text, stronger: Int }

@@ -103,6 +103,12 @@ pub spec fn State.is_work_of(self, number: Int, user_id: Text) -> Bool {
   @entries.row(number) is some(entry) and (entry.maker_id == user_id or entry.partner_id == user_id)
 }
 
+pub spec fn State.is_judge_of(self, entry: Int, voter_id: Text) -> Bool {
+  any number: Int {
+    @ballots.row((number, voter_id)) is not none and @compares(number, entry)
+  }
+}
+
 pub spec fn State.has_vote(self, number: Int, voter_id: Text, stronger: Int) -> Bool {
   points(@ballots.row((number, voter_id)), stronger) == 1
 }

@@ -320,7 +320,7 @@ fn set_up_users(name: Str) -> Customer {
   expect signed_out.post("/_calls/sign_out", "").status() == 204
   newcomer = joined("new-{name}")  // Unlike a student, they may change their own name.
   (leaver, leaver_id) = invited("left-{name}", :instructor)
-  (outsider, maker) = (joined("waiting-{name}"), student("maker-{name}"))
+  (outsider, (maker, maker_id)) = (joined("waiting-{name}"), invited("maker-{name}"))
   teacher.send(Server.people.set_role(invited("helper-{name}").1, :instructor))
   for title in ["Spiral {name}", "Grid {name}"] { _ = enter(teacher, maker, titled(title)) }
   waiting = waiting_for(user)
@@ -330,7 +330,7 @@ fn set_up_users(name: Str) -> Customer {
   teacher.send(Server.desk.set_calling(false))
   user.send(Server.voting.vote(waiting.number, waiting.newcomer.number))
   rails = enter(teacher, user, titled("Rails {name}"))
-  _ = teacher.send(Server.partners.set(rails, Edit.of(none, id_of(teacher, "maker-{name}"))))
+  _ = teacher.send(Server.partners.set(rails, Edit.of(none, maker_id)))
   Customer {
     people: [user, newcomer],
     staff: [copy teacher],  // They may see every student's data.

@@ -2,13 +2,13 @@
 """Runs a large contest on the built server, with every student voting at the same time.
 
 The judges all agree on how strong each illusion is, so the ranking has to come out sorted. The
-server is then killed, and has to come back with the same ranking.
+server is then killed, and has to come back with the same ranking. Every third entry has a partner.
 """
 import random
 import time
 from concurrent.futures import ThreadPoolExecutor
 
-from helpers.classroom import SECONDS_PER_CALL, Person, Refused, enter, invite, ranked_titles, start_server, wait_for
+from helpers.classroom import SECONDS_PER_CALL, Person, Refused, credit, enter, invite, ranked_titles, start_server, wait_for
 
 STUDENTS = 8
 ENTRIES = 100
@@ -39,6 +39,9 @@ try:
     titles = [f"Strength {strength:03}" for strength in random.Random(1).sample(range(1000), ENTRIES)]
     for i, title in enumerate(titles):
         enter(instructor, students[i % STUDENTS], title)
+    for i in range(0, ENTRIES, 3):
+        credit(instructor, i + 1, f"student{(i + 1) % STUDENTS}")
+        time.sleep(2 * SECONDS_PER_CALL)
 
     deadline = time.monotonic() + 300
     with ThreadPoolExecutor(STUDENTS) as pool:
@@ -52,6 +55,8 @@ try:
     server.wait()
     server = start_server()
     assert wait_for(lambda: ranked_titles(instructor)) == sorted(titles, reverse=True)
+    rows = instructor.download("/ranking.csv").splitlines()[1:]
+    assert len(rows) == ENTRIES + len(range(0, ENTRIES, 3))
     print(f"{ENTRIES} entries were placed by {verdicts} verdicts.")
 finally:
     server.kill()

@@ -34,6 +34,10 @@ class Person:
         except urllib.error.HTTPError as error:
             raise Refused(error.read().decode()) from None
 
+    def download(self, path):
+        with self.browser.open(URL + path, timeout=30) as reply:
+            return reply.read()
+
     def sign_in(self):
         self.call("account/sign_in", email=self.email, password=PASSWORD)
         return self
@@ -68,6 +72,13 @@ def invite(instructor, name):
 def enter(instructor, maker, title):
     maker.call("registrations/register", illusion={"title": title, "note": "n" * 300})
     instructor.call("desk/admit", seen=maker.call("registrations/mine")[0])
+
+
+def credit(instructor, number, name):
+    """Gives a partner to an entry that has none."""
+    students = instructor.call("partners/choices", number=number)["students"]
+    [partner] = [student["id"] for student in students if student["name"] == name]
+    instructor.call("partners/set", number=number, partner={"was": None, "now": partner})
 
 
 def ranked_titles(person):

@@ -6,7 +6,7 @@ import ./access
 import ./account
 import ./state { database, Entry, State }
 
-pub data Student { id: Text, name: Text, email: Text }
+pub data Student { user_id: Text, name: Text, email: Text }
 
 // `partner` is the present one, even if they've been disabled. `students` includes those who have
 // judged the entry, since leaving them out would say who they are.
@@ -23,7 +23,7 @@ export query choices(_: Staff, number: Int) -> Choices {
 }
 
 fn shown(db: State, person: members.Member) -> Student {
-  Student { id: person.id, name: account.name_of(db, person.id), email: person.name }
+  Student { user_id: person.id, name: account.name_of(db, person.id), email: person.name }
 }
 
 // `partner` is a user id, or none for no partner.

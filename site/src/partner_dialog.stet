@@ -21,7 +21,7 @@ view PartnerForm(number: Int, title: Str, choices: Choices, on.close) {
   live options = choices.students.map(option_for).sorted_by(it => unicode.lower(it.label))
 
   fn save(partner_id: Text?) {
-    _ = await Server.partners.set(number, Edit.of(choices.partner?.id, partner_id))
+    _ = await Server.partners.set(number, Edit.of(choices.partner?.user_id, partner_id))
     await on.close()
   }
 
@@ -60,5 +60,5 @@ view PartnerForm(number: Int, title: Str, choices: Choices, on.close) {
 
 // Two students can share a name.
 fn option_for(student: Student) -> combobox.Option {
-  combobox.Option { value: student.id, label: "{student.name} ({student.email})" }
+  combobox.Option { value: student.user_id, label: "{student.name} ({student.email})" }
 }

@@ -77,7 +77,7 @@ def enter(instructor, maker, title):
 def credit(instructor, number, name):
     """Gives a partner to an entry that has none."""
     students = instructor.call("partners/choices", number=number)["students"]
-    [partner] = [student["id"] for student in students if student["name"] == name]
+    [partner] = [student["user_id"] for student in students if student["name"] == name]
     instructor.call("partners/set", number=number, partner={"was": None, "now": partner})
 
 

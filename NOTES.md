@@ -69,7 +69,8 @@
 - An entry with a partner reads "Ann and Flo" wherever its maker is named, maker first, by their present names. For both of them it's marked "(you)", is in My entries, and counts on the Class screen. In the spreadsheet, the partner's row follows the maker's.
 - A student can be the partner on any number of entries. They stay credited if they're disabled, or if the entry is taken out.
 - A partner who is replaced or removed may judge that entry from then on. A vote on a comparison that was called off decided nothing, so it doesn't stop its voter from becoming a partner.
-- If another instructor has changed a partner since the screen showed it, the change isn't saved until that has been shown.
+- The choice of partners lists every other active student, even one who has judged the entry and would be refused.
+- A change of partner is refused if its screen hasn't yet shown another instructor's.
 - The Class screen shows every instructor who's here, even one who voted on the waiting comparison, since they need that to run the room.
 - On a phone 320 px wide, nothing spills out of the two cards, however long the names.
 - There's no class roll. Only the instructor's care in letting people in stops a student from voting for their own work from a second account.

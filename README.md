@@ -2,6 +2,8 @@
 
 A perception class's illusion contest. Students build optical illusions on paper and register them by title, and the instructor admits them. The app then places one entry at a time: it names a ranked illusion to compare it with, three classmates vote for the stronger, and each verdict halves the places that are still possible. Everyone follows the ranking and the waiting comparison live, and each entry has a page that retraces its placement and prints its label. NOTES.md has the rules.
 
+If two students built an entry, choose its partner on its page. It's then their work too: they're named beside the maker, get a row in the spreadsheet, and don't judge it. Someone who has already judged it can't be chosen.
+
 At first any student may vote, and the first three decide. Turn on "Call judges" at the desk, and the app instead calls three of the students who have marked themselves here, in fair turns, and gives each two minutes to vote or pass.
 
 ## Starting it
@@ -9,20 +11,20 @@ It's written in Stet, and needs Node 22.15 or later.
 
     ADMIN_EMAIL=you@example.com ADMIN_PASSWORD=a-long-password stet run --watch
 
-Open http://127.0.0.1:8081 and sign in with those, as the instructor. Students create their own accounts, with a code that's mailed to them (`stet run` prints the mail), and you let them in on the Class screen. Voting takes three students besides the makers of the two entries. With no settings the server still starts, but has no instructor to let anyone in. Any instructor can demote or disable another, which withdraws the other's invitations. An invitation that was saved before the app recorded senders has no known sender, so it stays. Withdraw it on the Class screen, or send it again to make it yours. Accounts that have been accepted stay too, so look over the class list after you remove an instructor.
+Open http://127.0.0.1:8081 and sign in with those, as the instructor. Students create their own accounts, with a code that's mailed to them (`stet run` prints the mail), and you let them in on the Class screen. Voting takes three students besides the makers of the two entries and their partners. With no settings the server still starts, but has no instructor to let anyone in. Any instructor can demote or disable another, which withdraws the other's invitations. An invitation that was saved before the app recorded senders has no known sender, so it stays. Withdraw it on the Class screen, or send it again to make it yours. Accounts that have been accepted stay too, so look over the class list after you remove an instructor.
 
     stet prove             # proves the claims
     stet test --scripts    # runs the tests, and then the built server
     stet accept            # records the saved types, after they change
 
-Two tests measure the screens, so the tests need Chromium.
+Several tests measure the screens, so the tests need Chromium.
 
 ## What's proved, and what's only tested
 The numbers are those of the rules in NOTES.md. Every proof trusts Stet's store and its sign-in, and knows people only by their accounts. That nobody has two is up to the instructor who lets them in.
 
 **Proved for every mutation,** including any that's added later:
 - (1, 10) A registration's title and note are written only by its maker. An entry has the maker, title and note of the registration that it replaces, and every number in the ranking or the queue has an entry.
-- (1) No vote is saved on a comparison that involves the voter's work. A new pair always gets a new comparison with no votes, so none carry over.
+- (1) No vote is saved on a comparison that involves the voter's work, as maker or as partner. A new pair always gets a new comparison with no votes, so none carry over.
 - (2) A vote is saved only for the comparison that's waiting, so never for one that's decided, and not during a pause.
 - (3) Only students vote, once each on a comparison, in their own name. A vote is never changed, and a comparison isn't started again while its pair stays the same.
 - (4) A comparison gets its verdict at its third vote and no sooner. The winner is the entry that most of those votes chose, the verdict records the range as it stood, and it's never changed.
@@ -34,8 +36,10 @@ The numbers are those of the rules in NOTES.md. Every proof trusts Stet's store 
 - (13) No registration is added for someone who is an instructor by the time that it's saved.
 - (14) A student's name is changed only by an instructor.
 - (15) Only an instructor turns calling on or off. While it's on, a vote is saved only from a student whose call is open and not overdue, and so is a pass, which is never taken back. While a comparison has an open call, its votes and calls make three at most. While calling is off, no call is open.
-- (16) An open call is to the waiting comparison, and to someone who's here, made neither entry, and hasn't voted on it or passed it. While calling is on and the judging isn't paused, no such student is left uncalled while votes and calls make fewer than three.
+- (16) An open call is to the waiting comparison, and to someone who's here, is the maker or partner of neither entry, and hasn't voted on it or passed it. While calling is on and the judging isn't paused, no such student is left uncalled while votes and calls make fewer than three.
 - (18) An open call has a deadline just when the judging isn't paused.
+- (21) Only an instructor changes a partner, and only on an entry that's ranked, being placed or queued. An entry starts with none. A new partner is an active student and isn't the maker, and the change leaves the ranking, the queue, the votes and the verdicts as they were.
+- (1, 22) Nobody becomes the partner on an entry after voting on a comparison of it that's waiting or decided. So no verdict ever rests on a vote from the maker or the present partner of either entry.
 
 These say what a change may do, and not that it does what was asked. That an admission queues just one entry, and that a take-out removes just the one that was named, are proved of the ladder's methods, and only tested of the mutations that call them.
 
@@ -43,9 +47,11 @@ Those about the whole record are proved to be true of a new contest, and to stay
 
 **Proved of today's exports:**
 - A vote is refused just when rules 1 to 3 or a pause forbid it, or it names neither entry, or calling is on and the voter has no call or an overdue one. Otherwise it's saved as it was cast.
-- A student who made neither entry and hasn't voted is offered a vote, unless the judging is paused, or calling is on and they aren't called. That's proved of the contest screen's reply. That nobody else is offered one is only tested, though their vote would be refused.
+- A student who is the maker or partner of neither entry and hasn't voted is offered a vote, unless the judging is paused, or calling is on and they aren't called. That's proved of the contest screen's reply. That nobody else is offered one is only tested, though their vote would be refused.
 - The contest screen is sent the saved ranking and the waiting pair, by their exhibit numbers.
-- (13) Nobody is given the instructor's role while they have a registration, or an entry in the contest. That's proved of `set_role`, and the compiler checks that the app gives roles in no other way, apart from adding ADMIN_EMAIL's new account.
+- (13) Nobody is given the instructor's role while they have a registration, or are the maker or partner of an entry in the contest. That's proved of `set_role`, and the compiler checks that the app gives roles in no other way, apart from adding ADMIN_EMAIL's new account.
+- Setting a partner changes no other entry, and a refusal changes none. That the student who was chosen is the one who's saved is tested.
+- (11) If an instructor voted on a comparison, who else voted on it makes no difference to the answer when they set a partner.
 - A save clears a send-back's reason only if it quotes that reason. That the page quotes the one on its screen is tested.
 - (17) A draw picks a free student who hasn't had a turn in this round, and uses their turn. Only if every free student has had one does it start a new round, and for everyone. That's proved of the function that draws. That every call comes from it, that nothing else gives a turn back, and that the draw is random are tested.
 - (11) Changing the way that someone else voted makes no difference to the reply to any query that a student can call, or to a vote. The function that turns a saved verdict into a reply names its winner, and gives the same reply for 3–0 as for 2–1. That the two together hide a vote from start to finish is tested.
@@ -63,24 +69,25 @@ The last four cover the calls that src/privacy.stet lists, and say nothing of ho
 - (19) Only an active student is here. Only they or an instructor mark them here or away, unless their call is overdue.
 
 **Only tested:**
-- Everything that the screens show, the wording of refusals, unique and readable titles, the addresses in the spreadsheet, the limit on an account's calls, and that a fair registration, save, admission, promotion, change of name, pass or marking is accepted.
+- Everything that the screens show, the wording of refusals, unique and readable titles, the addresses in the spreadsheet, the limit on an account's calls, and that a fair registration, save, admission, promotion, change of name, choice of partner, pass or marking is accepted.
+- That a partner is named, listed, counted and put in the spreadsheet, that students aren't sent their address, and that the cards fit a phone 320 px wide.
 - (12) That inviting records its sender, that removing an instructor ends their links and no others, and that a withdrawn link is dead. src/invitations.tests tries every link after generated histories.
 - That the instructor's desk, class list and spreadsheet don't give away which way a vote went, that a judge who has become an instructor isn't shown who else judged, and that registering doesn't give away a classmate's registration.
 - (18) That a call lapses on time with no screen open, and what a restart keeps.
 - (20) That the instructor's contest screen is sent no judge's name, and that the desk hides the calls from an instructor who voted.
-- That data from before judges were called opens with calling off and everyone away. test/old_data.py starts the built server on a small store that the earlier build saved.
+- That data from before judges were called opens with calling off and everyone away. test/old_data.py starts the built server on a small store that the earlier build saved. test/old_data_partners.py does the same for data from before partners.
 - Simultaneous requests, lost replies, crashes and restarts. src/model.tests compares the server with a plain model on generated actions, and test/full_class.py places 100 entries on the built server, with eight students voting at once. test/called_class.py runs a lesson of 30 there with calling on.
 
-Votes are private on the screens, and not on the disk, so whoever runs the server could read them. And a judge who was outvoted knows that the other two chose the winner, as rule 11 explains.
+Votes are private on the screens, and not on the disk, so whoever runs the server could read them. And a judge who was outvoted knows that the other two chose the winner, as rule 11 explains. Anyone can tell that an entry's partner wasn't one of its judges, and an instructor who is refused a partner learns that they were.
 
 ## Where things are
 - src/ladder.stet is the ranking and its binary search. Start there.
 - src/state.stet is what's saved, src/rules.stet is what every change has to obey, and src/access.stet is who may see and do what.
 - src/bench.stet is who's here, who's called and whose turn it is. Its `update_calls` runs at the end of every change, and is the only place where calls are made.
-- src/calling_rules.stet, src/narrowing.stet and src/promises.stet have more of the rules, and src/privacy.stet proves that replies keep secrets.
+- src/calling_rules.stet, src/partner_rules.stet, src/narrowing.stet and src/promises.stet have more of the rules, and src/privacy.stet proves that replies keep secrets.
 - The other files in src/ export what the screens in site/src/ call. Each one's tests are beside it.
 
-The page uses Stet's look, data_table, dialog, menus, toasts, relative_time, avatar and icons. The ranking is a plain list and not a data_table, since it has one true order and the newcomer's range is drawn between its rows. Nor is it sortable, since nobody may reorder it by hand. The desk's open calls are a plain list too, since there are three at most. A call is a bar of its own and not a toast, since it has to stay until it's answered, and its countdown isn't relative_time, since that goes by the device's clock. There are no uploads, since judges are meant to look at the paper, and this toolchain can't strip the location from a photo.
+The page uses Stet's look, data_table, combobox, dialog, menus, toasts, relative_time, avatar and icons. The ranking is a plain list and not a data_table, since it has one true order and the newcomer's range is drawn between its rows. Nor is it sortable, since nobody may reorder it by hand. The desk's open calls are a plain list too, since there are three at most. A call is a bar of its own and not a toast, since it has to stay until it's answered, and its countdown isn't relative_time, since that goes by the device's clock. There are no uploads, since judges are meant to look at the paper, and this toolchain can't strip the location from a photo.
 
 ## Putting it online
 Stet's pages are experimental, and `stet doc KNOWN.pages` lists their known bugs.

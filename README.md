@@ -22,11 +22,11 @@ Several tests measure the screens, so the tests need Chromium.
 ## What's proved, and what's only tested
 The numbers are those of the rules in NOTES.md. Every proof trusts Stet's store and its sign-in, and knows people only by their accounts. That nobody has two is up to the instructor who lets them in.
 
-**Proved for every mutation,** including any that's added later:
+**Proved of every change to the saved data,** including any kind that's added later:
 - (1, 10) A registration's title and note are written only by its maker. An entry has the maker, title and note of the registration that it replaces, and every number in the ranking or the queue has an entry.
 - (1) No vote is saved on a comparison that involves the voter's work, as maker or as partner. A new pair always gets a new comparison with no votes, so none carry over.
 - (2) A vote is saved only for the comparison that's waiting, so never for one that's decided, and not during a pause.
-- (3) Only students vote, once each on a comparison, in their own name. A vote is never changed, and a comparison isn't started again while its pair stays the same.
+- (3) A vote is saved only from someone who was a student when they sent it, so one that's on its way when they're made an instructor can still count. Each votes once on a comparison, in their own name. A vote is never changed, and a comparison isn't started again while its pair stays the same.
 - (4) A comparison gets its verdict at its third vote and no sooner. The winner is the entry that most of those votes chose, the verdict records the range as it stood, and it's never changed.
 - (5) Only the first entry in the queue is compared, and with one that's ranked. The queue stays in the order of admission.
 - (6) A verdict halves the newcomer's range once, rounding up or down, and the newcomer slots in just when one place is left. Without a verdict, no change puts one entry above another, even an instructor's.
@@ -41,11 +41,11 @@ The numbers are those of the rules in NOTES.md. Every proof trusts Stet's store 
 - (21) Only an instructor changes a partner, and only on an entry that's ranked, being placed or queued. An entry starts with none. A new partner is an active student and isn't the maker, and the change leaves the ranking, the queue, the votes and the verdicts as they were.
 - (1, 22) Nobody becomes the partner on an entry after voting on a comparison of it that's waiting or decided. So no verdict ever rests on a vote from the maker or the present partner of either entry.
 
-These say what a change may do, and not that it does what was asked. That an admission queues just one entry, and that a take-out removes just the one that was named, are proved of the ladder's methods, and only tested of the mutations that call them.
+These say what a change may do, and not that it does what was asked. The code that keeps the ranking is proved to add just one entry on an admission, and to remove just the named one on a take-out. That Admit and Take out use it properly is only tested.
 
-Those about the whole record are proved to be true of a new contest, and to stay true. Of data that another build saved, a start checks only that every number has an entry, and that the ranking agrees with every verdict.
+The rules that span the contest's history, such as 8 and 22, are proved to hold in a new contest and to go on holding. When the server starts on data that another build saved, it checks only that every number has an entry, and that the ranking agrees with every verdict.
 
-**Proved of today's exports:**
+**Proved of the requests that the server has today:**
 - A vote is refused just when rules 1 to 3 or a pause forbid it, or it names neither entry, or calling is on and the voter has no call or an overdue one. Otherwise it's saved as it was cast.
 - A student who is the maker or partner of neither entry and hasn't voted is offered a vote, unless the judging is paused, or calling is on and they aren't called. That's proved of the contest screen's reply. That nobody else is offered one is only tested, though their vote would be refused.
 - The contest screen is sent the saved ranking and the waiting pair, by their exhibit numbers.
@@ -54,12 +54,12 @@ Those about the whole record are proved to be true of a new contest, and to stay
 - (11) If an instructor voted on a comparison, who else voted on it makes no difference to the answer when they set a partner.
 - A save clears a send-back's reason only if it quotes that reason. That the page quotes the one on its screen is tested.
 - (17) A draw picks a free student who hasn't had a turn in this round, and uses their turn. Only if every free student has had one does it start a new round, and for everyone. That's proved of the function that draws. That every call comes from it, that nothing else gives a turn back, and that the draw is random are tested.
-- (11) Changing the way that someone else voted makes no difference to the reply to any query that a student can call, or to a vote. The function that turns a saved verdict into a reply names its winner, and gives the same reply for 3–0 as for 2–1. That the two together hide a vote from start to finish is tested.
+- (11) Apart from who won, nothing that a student can read, and no answer to their vote, depends on which way someone else voted. That's proved in two parts: a classmate's saved vote changes no reply, and a verdict is shown the same for 3–0 as for 2–1. That the two together hide a vote from start to finish is tested.
 - (11) If one other person cast a vote in place of another, a student gets the same reply to every query, and the same answer to a vote, an edit or a withdrawal. So none of those says who else voted.
 - (20) Who else is here, is called, has passed or has had a turn makes no difference to the reply to a student's queries, or to the answer to their vote, pass, or marking themselves. Their own call still depends on the others, so a student who is here and isn't called can tell that the places are taken.
 - (10) A classmate's registration makes no difference to the reply to a student's queries, edits or withdrawals. For their own list, what's proved is that it has their registrations and no others.
 
-The last four cover the calls that src/privacy.stet lists, and say nothing of how long a reply takes. For all the rest, the compiler checks that only three functions outside the rules can open a registration or a ballot, that only a vote can ask for a tally, and that a verdict's score is a private field. Only the mutations that save those rows can make one, so other code can't build a guess and compare it. Any code can still see who voted, and whether two saved rows are equal, so a query that isn't listed there is only tested for such a leak.
+The last four cover the students' requests that src/privacy.stet lists. They don't cover the instructor's desk, class list or spreadsheet, or how long a reply takes. For all other code, the compiler limits which functions can read or make up a registration, a vote or a verdict's score. But any code can see who voted, and whether two saved rows are equal, so a request that isn't listed there is only tested for such a leak.
 
 **Checked on every change, and not proved:**
 - Only an instructor sets someone else's name.
@@ -72,13 +72,13 @@ The last four cover the calls that src/privacy.stet lists, and say nothing of ho
 - Everything that the screens show, the wording of refusals, unique and readable titles, the addresses in the spreadsheet, the limit on an account's calls, and that a fair registration, save, admission, promotion, change of name, choice of partner, pass or marking is accepted.
 - That a partner is named, listed, counted and put in the spreadsheet, that students aren't sent their address, and that the cards fit a phone 320 px wide.
 - (12) That inviting records its sender, that removing an instructor ends their links and no others, and that a withdrawn link is dead. src/invitations.tests tries every link after generated histories.
-- That the instructor's desk, class list and spreadsheet don't give away which way a vote went, that a judge who has become an instructor isn't shown who else judged, and that registering doesn't give away a classmate's registration.
+- That the instructor's desk, class list and spreadsheet don't show which way a vote went, that they don't name the other judges to a judge who has become an instructor, and that registering doesn't give away a classmate's registration.
 - (18) That a call lapses on time with no screen open, and what a restart keeps.
 - (20) That the instructor's contest screen is sent no judge's name, and that the desk hides the calls from an instructor who voted.
 - That data from before judges were called opens with calling off and everyone away. test/old_data.py starts the built server on a small store that the earlier build saved. test/old_data_partners.py does the same for data from before partners.
 - Simultaneous requests, lost replies, crashes and restarts. src/model.tests compares the server with a plain model on generated actions, and test/full_class.py places 100 entries on the built server, with eight students voting at once. test/called_class.py runs a lesson of 30 there with calling on.
 
-Votes are private on the screens, and not on the disk, so whoever runs the server could read them. And a judge who was outvoted knows that the other two chose the winner, as rule 11 explains. Anyone can tell that an entry's partner wasn't one of its judges, and an instructor who is refused a partner learns that they were.
+Votes are private on the screens, and not on the disk, so whoever runs the server could read them. And a judge who was outvoted knows that the other two chose the winner, as rule 11 explains. If that judge is then made an instructor, they can work out from the desk who those two were, as REVIEWS.md shows. Anyone can tell that an entry's partner wasn't one of its judges, and an instructor who is refused a partner learns that they were.
 
 ## Where things are
 - src/ladder.stet is the ranking and its binary search. Start there.

@@ -35,3 +35,33 @@ I didn't try invitations from before senders were recorded, or reading votes off
 - **A student with two accounts can vote for their own work,** as NOTES.md says. Ann joined again as "Zoe", was let in, and cast the deciding vote for Vase.
 - **Titles that only look alike are admitted with no warning,** as NOTES.md says. "Vаse", with a Cyrillic а, joined "Vase" in the contest.
 - **In a small class, an outvoted judge knows how two classmates voted,** as rule 11 says. Their own record shows that they dissented, and if only three were free they know who the others were.
+
+## 2027-01-09, a second look at the same code (d23c3bd)
+I looked where the review above didn't, and found one bug. It loses no data, and changes no ranking, vote or spreadsheet. The code hasn't changed, so that review's three bugs are still open.
+
+**What I tried,** on the built server and in Chromium, apart from the disabled invitation, which ran as a scene:
+- A class of 150 with 600 entries, 88 of which were taken out during the judging. After 4,491 verdicts the ranking and the spreadsheet were right, and the slowest three votes at once took 33 ms.
+- Upgrading data that 5460e45 saved, with invitations that have no sender, an instructor who has work, and titles that are now refused.
+- A shared computer, a session that ends under an open dialog or a half-typed form, changing and resetting a password, and a change of role with a screen open.
+- One registration edited in two tabs, sent back or admitted meanwhile. Back during a take-out, double taps, and two instructors who demote each other at once.
+- A stranger who saved about 40 times a second with four screens open, a vote sent from another site, and a request repeated by its sender and by a classmate.
+- A mail relay that refuses, defers or hangs on one address among good ones, or is down across a restart.
+- A store that's cut short, emptied or has a bit flipped, and two servers on one folder. Each was refused or logged.
+- Titles that look like formulas, dates or numbers in the spreadsheet, names of 100 letters at 320 px, and the sign-in screens on a phone.
+
+I couldn't try backups or the Dockerfile, since `stet deploy docker` needs a tool that this copy of Stet lacks. For a like reason, `stet release --verify` built a release but didn't verify it.
+
+### Bugs
+**1. On a phone, the instructor can't read the address of someone who's waiting to be let in.**
+- *Input.* Maria Garcia signs up as maria.garcia@students.example.edu. Someone else signs up with her name, as maria.garcia@students.example.com. The instructor opens the Class screen on a phone 390 px wide.
+- *The right answer* is both addresses in full. NOTES.md says that an instructor sees each person's address, that two people can share a name, and that only their care in letting people in keeps out a second account. The address is all that the app has checked about a newcomer.
+- *What happened.* The two rows were identical: "Maria Garcia" over "maria.garcia@stu…". The address was cut off at every width that I tried from 320 to 480 px, and whole at 600 px. It has no tooltip, and "Let everyone in" asks only "Let 2 people in?". The class list showed both in full once they were in, when each could already vote.
+
+### For the owner to decide
+- **Crediting partners can tell an outvoted student how two classmates voted.** README.md names this gap, and rule 11 doesn't allow for it. In the ticket's class of seven, Cy was outvoted on Vase against Spiral, with five free to judge. I then credited Flo on Vase and Gus on Spiral. Cy's ranking names both, and a partner can't have judged, so Di and Ed did, and both chose Vase.
+- **Someone can be let in under a name that the instructor didn't approve.** While "Let 7 people in?" was open, Zed renamed himself "Ann". The question didn't change, and the class then had two students called Ann. Rule 14 is meant to stop that, but it only starts once they're in.
+- **A disabled student's registration can't be removed, and can still be admitted.** Only its maker can withdraw it, and they can't sign in. The desk doesn't say that they're disabled, and I admitted one with no warning. Sending it back leaves it on the desk too.
+- **Disabling an invited student and enabling them again ends their link, with no sign of it.** The link was refused an hour later, and "Forgot your password?" mailed nothing. Nor is the instructor told when the relay refuses an invitation for good. Only the server's log says so.
+- **On a phone held sideways, the vote's confirmation hides the entry that was chosen.** At 667 by 300 px, "Vote for Vase" opened a dialog that was scrolled to its foot, so the only title above "Cast my vote" was "is stronger than Spiral". It can be scrolled back.
+- **Old data keeps what later rules forbid,** mostly as NOTES.md and README.md say. After the upgrade, I disabled an instructor, and the address that they had invited still joined as an instructor. Another, who had work from before rule 13, admitted his own registration and took out the leader. An old registration whose title has U+202E was admitted too, which neither file mentions.
+- **Votes can be read off the disk,** as NOTES.md says. Each is beside its voter's id in data/state.1, unencrypted. The server's log also has the account id of everyone who votes, though not their choice, so whoever hosts the log can see who judged.

@@ -43,3 +43,30 @@ test "case 1: on a phone, every letter of a waiting person's name and address ca
     expect people.map(role_of) == [:student, :waiting, :waiting]
   })
 }
+
+// A name is words of one width of letter, and an address has no place to break.
+data Newcomer { word_size: u8, name_size: u8, is_wide: Bool, mailbox_size: u8, domain_parts: u8 }
+type Newcomers = List<Newcomer> where 1 <= it.size <= 3
+
+fn Newcomer.name(self) -> Text {
+  word = (if @is_wide { "W" } else { "i" }).repeat(1 + Int(@word_size) % 100)
+  "{word} ".repeat(100).first_bytes(100 - Int(@name_size) % 100).trim()
+}
+
+fn Newcomer.email(self, position: Int) -> Text {
+  domain = "{"m".repeat(50)}.".repeat(Int(@domain_parts) % 4)
+  "{position}{"w".repeat(63 - Int(@mailbox_size) % 64)}@{domain}example.com"
+}
+
+test "whoever is waiting, their whole name and address are shown at any width from 320 px" (
+  newcomers: Newcomers,
+  extra_width: u16,
+) {
+  set_time_limit(5m)
+  play(() => {
+    waiting = List.filled_by(newcomers.size, i => (newcomers[i].name(), newcomers[i].email(i)))
+    for (name, email) in waiting { _ = joined_as(name, email) }
+    office = instructor().open_tab("/class")
+    for width in [320, 320 + Int(extra_width) % 1000] { expect_whole_rows(office, width, waiting) }
+  })
+}

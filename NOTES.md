@@ -73,5 +73,6 @@
 - A change of partner is refused if its screen hasn't yet shown another instructor's.
 - The Class screen shows every instructor who's here, even one who voted on the waiting comparison, since they need that to run the room.
 - On a phone 320 px wide, nothing spills out of the two cards, however long the names.
+- From 320 px up, the Class screen shows the whole name and address of each person who's waiting, with no hovering or sideways scrolling.
 - There's no class roll. Only the instructor's care in letting people in stops a student from voting for their own work from a second account.
 - Votes stay saved under their voters, so that each student can see their own. Whoever runs the server can read them.

@@ -41,6 +41,12 @@ test "case 1: on a phone, every letter of a waiting person's name and address ca
 
     office.click("Let in maria.garcia@students.example.edu")
     expect people.map(role_of) == [:student, :waiting, :waiting]
+
+    office.click("Let in {waiting[2].1}")
+    office.click("Change {waiting[2].1}")
+    office.click("Change their name")
+    expect office.has_text(css("dialog"), waiting[2].1)
+    expect not office.overflows_horizontally(css("html, dialog, dialog p"))
   })
 }
 

@@ -51,22 +51,24 @@ view Door(waiting: List<Person>) {
     </div>
     <ul class="list">
       for person in waiting {
-        <li>
+        <li class="arrival">
           <Avatar name={person.name}/>
-          <div>{person.name}<small>{person.email}</small></div>
-          <button
-            class="ghost"
-            aria-label="Turn away {person.email}"
-            on.click={await Server.people.set_disabled(person.id, true)}
-          >
-            "Turn away"
-          </button>
-          <button
-            aria-label="Let in {person.email}"
-            on.click={await Server.people.let_in([person.id])}
-          >
-            "Let in"
-          </button>
+          <div>{person.name}<small class="address">{person.email}</small></div>
+          <span class="row">
+            <button
+              class="ghost"
+              aria-label="Turn away {person.email}"
+              on.click={await Server.people.set_disabled(person.id, true)}
+            >
+              "Turn away"
+            </button>
+            <button
+              aria-label="Let in {person.email}"
+              on.click={await Server.people.let_in([person.id])}
+            >
+              "Let in"
+            </button>
+          </span>
         </li>
       }
     </ul>
@@ -227,7 +229,7 @@ view RenameDialog(person: Person, on.close) {
       }
     >
       <h2>"Change a student's name"</h2>
-      <p class="muted">{person.email}</p>
+      <p class="muted address">{person.email}</p>
       <Field label="Name, as the class sees it" value={edit @draft} required autocomplete="off"/>
       <footer>
         <button type="button" on.click={on.close()}>"Cancel"</button>

@@ -50,29 +50,21 @@ test "case 1: on a phone, every letter of a waiting person's name and address ca
   })
 }
 
-// A name is words of one width of letter, and an address has no place to break.
-data Newcomer { word_size: u8, name_size: u8, is_wide: Bool, mailbox_size: u8, domain_parts: u8 }
-type Newcomers = List<Newcomer> where 1 <= it.size <= 3
-
-fn Newcomer.name(self) -> Text {
-  word = (if @is_wide { "W" } else { "i" }).repeat(1 + Int(@word_size) % 100)
-  "{word} ".repeat(100).first_bytes(100 - Int(@name_size) % 100).trim()
-}
-
-fn Newcomer.email(self, position: Int) -> Text {
-  domain = "{"m".repeat(50)}.".repeat(Int(@domain_parts) % 4)
-  "{position}{"w".repeat(63 - Int(@mailbox_size) % 64)}@{domain}example.com"
-}
-
-test "whoever is waiting, their whole name and address are shown at any width from 320 px" (
-  newcomers: Newcomers,
-  extra_width: u16,
-) {
+// The longest name has 100 characters, and the longest mailbox 64.
+test "whoever is waiting, their whole name and address are shown at any width from 320 px" {
   set_time_limit(5m)
   play(() => {
-    waiting = List.filled_by(newcomers.size, i => (newcomers[i].name(), newcomers[i].email(i)))
-    for (name, email) in waiting { _ = joined_as(name, email) }
+    var waiting = List<(Text, Text)>()
+    for name in ["i", "Maria Garcia ".repeat(7).trim(), "W".repeat(25), "W".repeat(100)] {
+      for (mailbox_size, domain_parts) in [(0, 0), (20, 0), (62, 0), (62, 3)] {
+        domain = "{"m".repeat(50)}.".repeat(domain_parts)
+        email: Text = "{waiting.size.zero_pad(2)}{"w".repeat(mailbox_size)}@{domain}example.com"
+        _ = joined_as(name, email)
+        waiting.push((name, email))
+      }
+    }
+
     office = instructor().open_tab("/class")
-    for width in [320, 320 + Int(extra_width) % 1000] { expect_whole_rows(office, width, waiting) }
+    for width in 320..=1280 by 40 { expect_whole_rows(office, width, waiting) }
   })
 }

@@ -1,8 +1,8 @@
 import tasks
 import test_tabs { BrowserTab, css, role }
-import server/scenarios { TestClient, becomes_true, wait }
+import server/scenarios { TestClient, becomes_true, kill, start, wait }
 import ./account { joined }
-import ./bench { lesson_after, lesson_with, spiral, vase }
+import ./bench { Lesson, lesson_after, lesson_with, spiral, vase }
 import ./contest { class_with_four_ranked }
 import ./main { play }
 import ./people { id_of, instructor, names_here, student }
@@ -387,5 +387,89 @@ test "case 8: an instructor who voted isn't told who's called or how many are ne
 
     lesson.teacher.send(Server.desk.take_out(vase))
     expect becomes_true(5s, () => office.texts(css("#judges li > div")) == ["di"])
+  })
+}
+
+// ## An instructor who once voted
+// The numbered cases here are those of the ticket about five faults.
+
+const why_hidden = "You once voted as a student, so the calls are hidden from you."
+
+fn sent_to_desk(teacher: TestClient) -> List<Text> {
+  [
+    teacher.post_call(Server.desk.status()).body,
+    teacher.post_call(Server.desk.submissions()).body,
+    teacher.post_call(Server.contest.overview()).body,
+    teacher.post_call(Server.desk.judges()).body,
+  ]
+}
+
+fn promote(lesson: Lesson, name: Str) -> TestClient {
+  lesson.teacher.send(Server.people.set_role(lesson.id(name), :instructor))
+  lesson.student(name)
+}
+
+test "case 2: a judge who was outvoted isn't shown who's called to the next comparison"
+    with test_tabs {
+  play(() => {
+    class: [Str] = ["Cyril", "Dinah", "Edgar", "Flora", "Gustav", "Hallie"]
+    lesson = lesson_with(class)
+    grid = enter(lesson.teacher, lesson.student("ann"), "Grid")
+    lesson.mark_here(class)
+    lesson.set_calling(true)
+    first = lesson.called()
+    for i, name in first {
+      lesson.vote(name, if i == 0 { spiral } else { vase })
+    }
+
+    outvoted = promote(lesson, first[0])
+    second = class.filter(name => not first.has(name)).map(name => Text(name))
+
+    for _ in 0..2 {
+      office = lesson.teacher.open_tab("/desk")
+      expect office.texts(css("#judges li > div")).sorted() == second
+      expect office.is_visible("No more judges are needed.") and not office.is_visible(why_hidden)
+      hers = outvoted.open_tab("/desk", browser: "hers")
+      expect hers.count(css("#judges li")) == 0 and not hers.has_text(css("main"), "need")
+      expect hers.is_visible(why_hidden) and hers.is_checked("Call judges")
+      received = hers.received_text()
+      expect second.all(it => not received.contains(it) and not received.contains(lesson.id(it)))
+      for tab in [office, hers] { tab.close() }
+      kill()
+      start([])
+    }
+
+    for name in second { lesson.student(name).send(Server.voting.vote(2, grid)) }
+    expect waiting_for(outvoted).number == 3
+  })
+}
+
+test "case 3: nor does enabling one student at a time show them who else voted" with test_tabs {
+  play(() => {
+    lesson = lesson_with()
+    lesson.vote("di", spiral)
+    lesson.vote("cy", vase)
+    di = promote(lesson, "di")
+    (office, hers) = (lesson.teacher.open_tab("/desk"), di.open_tab("/desk", browser: "hers"))
+    (drawn, sent) = (hers.screen(), sent_to_desk(di))
+    students: [Str] = ["cy", "ed", "flo", "gus"]
+    for enabled in students {
+      for name in students {
+        di.send(Server.people.set_disabled(lesson.id(name), name != enabled))
+      }
+
+      wait(5s)
+      expect office.has_text(css("main"), "needs 1 more student,") == (enabled == "cy")
+      expect office.count(css(".alert")) == if enabled == "cy" { 1 } else { 0 }
+      expect hers.count(css(".alert")) == 0
+      expect hers.screen() == drawn and sent_to_desk(di) == sent
+    }
+
+    expect hers.is_visible(why_hidden) and not hers.is_checked("Call judges")
+    for is_on in [true, false] {
+      hers.click("Call judges")
+      expect hers.is_checked("Call judges") == is_on and hers.is_visible(why_hidden)
+      expect (lesson.teacher.send(Server.desk.judges()) is :off) != is_on
+    }
   })
 }

@@ -1,6 +1,7 @@
 // What the instructor does to run the contest.
 import calls { Seen }
 import server/backend { Staff, Tx, User }
+import server/members
 import server/private_rows { Private }
 import ../share/panel { panel_size }
 import ./access
@@ -19,8 +20,11 @@ pub data Submission { registration: Registration, maker: Text, at: Moment }
 pub data Status { to_admit: Int, at_the_door: Int, judges_short: Int, is_paused: Bool }
 
 export query status(staff: Staff) -> Status {
-  db = database.state()
-  active = database.members().list().items.filter(it => not it.disabled and not it.invited)
+  status_of(staff, database.state(), database.members().list().items)
+}
+
+pub fn status_of(staff: Staff, db: State, everyone: [members.Member]) -> Status {
+  active = everyone.filter(it => not it.disabled and not it.invited)
   students = active.filter(it => roles.with_rank(it.role) is :student)
   Status {
     to_admit: every_submission(db, staff).count(it => it.registration.sent_back is none),

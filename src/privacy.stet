@@ -2,12 +2,14 @@
 // changes a secret, and asks again. Nothing calls this code.
 import calls { Edit, Seen }
 import server/backend { Now, Staff, Tx, User }
+import server/members
 import server/private_rows { Private }
 import ./access { Duty, Member }
 import ./account
 import ./bench { Bench }
 import ./calling
 import ./contest
+import ./desk
 import ./exhibits
 import ./ladder { Comparison, Range }
 import ./partners
@@ -272,6 +274,38 @@ spec fn is_same_for(reader_id: Text, one: Bench, other: Bench) -> Bool {
       one.calls.row((number, reader_id)) == other.calls.row((number, reader_id))
         and one.passes.row((number, reader_id)) == other.passes.row((number, reader_id))
     }
+}
+
+// ## The desk
+
+// All that the desk asks for, apart from the overview, which is a `Query`. Add any new query here.
+fn desk_replies(
+  staff: Staff,
+  db: State,
+  everyone: [members.Member],
+) -> (desk.Status, List<desk.Submission>, desk.Judges) {
+  (desk.status_of(staff, db, everyone), desk.submissions(staff, db), desk.judges(staff, db))
+}
+
+// If an instructor has a vote on any comparison, their desk is the same whatever other votes there
+// are, and whoever is here, is called, has passed or has had a turn. `other` supplies all of those.
+pub fn judges_change_no_former_judges_desk(
+  edit db: State,
+  staff: Staff,
+  everyone: [members.Member],
+  number: Int,
+  other: State,
+) -> ProofOnly<Bool> fails nothing {
+  proved require db.ballots.row((number, staff.id))?.owner == staff.id
+  proved require other.ballots.row((number, staff.id))?.owner == staff.id
+  proved require other.bench.is_calling == db.bench.is_calling
+  claim result
+
+  before = outcome(() => desk_replies(staff, db, everyone))
+  db.ballots = copy other.ballots
+  db.bench = copy other.bench
+  after = outcome(() => desk_replies(staff, db, everyone))
+  proof_only(identical(before, after))
 }
 
 // ## Registrations

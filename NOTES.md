@@ -26,6 +26,7 @@
 20. No reply tells a student who else is here, was called or has passed. The contest screen never names a judge, even to an instructor.
 21. Only an instructor sets, replaces or removes a partner, and only while the entry is ranked, being placed or queued. An entry starts with none and has one at most, who is never its maker, and who was an active student when they were chosen. Changing a partner leaves the ranking, the queue, every vote and every verdict as they were.
 22. Nobody becomes the partner on an entry that they've judged, which means voting on a comparison of it that's waiting or decided. That refusal names a judge, so for rule 11 an instructor who judged the entry as a student can't choose its partner at all. They can remove one.
+23. Nothing on the desk of an instructor who once voted as a student depends on who else voted or is called. They're sent no open calls and no count of the judges or students still needed, on any comparison, with calling on or off.
 
 ### Who may see and do what
 | Who | Sees | Does |
@@ -33,7 +34,7 @@
 | A visitor | The sign-in form | Creates an account, signs in, resets a password |
 | Someone waiting to be let in | Their own account | Changes their name and password |
 | A student | Their own account, the ranking, the comparison now waiting, the queue, every verdict, and their own registrations, votes and call, and whether they're here | Registers illusions, edits or withdraws them until they're admitted, and votes. While calling is on, marks themselves here or away, and passes when called |
-| An instructor | What students see, every registration, and the class list with each person's address, whether they're here and, unless they once voted themselves, number of votes. Unless they voted on the waiting comparison, its open calls and how many more judges it needs | Lets people in, invites and disables them, gives roles, renames students, admits entries or sends them back, takes them out, sets their partners, pauses the judging, turns calling on and off, marks students here or away, and downloads the ranking |
+| An instructor | What students see, every registration, and the class list with each person's address and whether they're here. Unless they once voted themselves, each person's number of votes, the open calls, and how many more judges are needed | Lets people in, invites and disables them, gives roles, renames students, admits entries or sends them back, takes them out, sets their partners, pauses the judging, turns calling on and off, marks students here or away, and downloads the ranking |
 
 ## Other rules that a user would notice
 - An entry gets its exhibit letter (A to Z, and then AA) when it's admitted. Entries are placed in that order, and a letter is never used again.
@@ -63,15 +64,15 @@
 - If disabling or demoting an instructor would end any invitations, the Class screen first says how many, and asks. Any that they send while that question is open end too.
 - A promotion that's refused names the entries to take out, those to remove them from as partner, and the registrations to withdraw. An instructor who already had work in older data keeps their role, even through being disabled and enabled, but once demoted is held to rule 13.
 - An account can make 250 calls at once, and then 50 a second, which is far more than a person can. Any more are refused.
-- An instructor who once voted as a student doesn't see anyone's number of votes, since that could tell them who outvoted them.
+- An instructor who once voted as a student doesn't see anyone's number of votes, since that could tell them who outvoted them. Their desk says why the calls are hidden, with calling on or off, and they can still work the switch. A vote on a comparison that was called off counts for this too.
 - A verdict shows who won, and never its score, since 3–0 would give away all three votes.
-- A comparison needs three students besides its makers and their partners, and otherwise waits until more are let in. The instructor's desk says when that's so, except while calling is on to an instructor who voted on it.
+- A comparison needs three students besides its makers and their partners, and otherwise waits until more are let in. The instructor's desk says when that's so, except to one who once voted.
 - An entry with a partner reads "Ann and Flo" wherever its maker is named, maker first, by their present names. For both of them it's marked "(you)", is in My entries, and counts on the Class screen. In the spreadsheet, the partner's row follows the maker's.
 - A student can be the partner on any number of entries. They stay credited if they're disabled, or if the entry is taken out.
 - A partner who is replaced or removed may judge that entry from then on. A vote on a comparison that was called off decided nothing, so it doesn't stop its voter from becoming a partner.
 - The choice of partners lists every other active student, even one who has judged the entry and would be refused.
 - A change of partner is refused if its screen hasn't yet shown another instructor's.
-- The Class screen shows every instructor who's here, even one who voted on the waiting comparison, since they need that to run the room.
+- The Class screen shows every instructor who's here, even one who once voted, since they need that to run the room.
 - On a phone 320 px wide, nothing spills out of the two cards, however long the names.
 - From 320 px up, the Class screen shows the whole name and address of each person who's waiting, with no hovering or sideways scrolling.
 - There's no class roll. Only the instructor's care in letting people in stops a student from voting for their own work from a second account.

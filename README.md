@@ -58,8 +58,9 @@ The rules that span the contest's history, such as 8 and 22, are proved to hold 
 - (11) If one other person cast a vote in place of another, a student gets the same reply to every query, and the same answer to a vote, an edit or a withdrawal. So none of those says who else voted.
 - (20) Who else is here, is called, has passed or has had a turn makes no difference to the reply to a student's queries, or to the answer to their vote, pass, or marking themselves. Their own call still depends on the others, so a student who is here and isn't called can tell that the places are taken.
 - (10) A classmate's registration makes no difference to the reply to a student's queries, edits or withdrawals. For their own list, what's proved is that it has their registrations and no others.
+- (23) If an instructor has ever voted, the status, the registrations and the calls that their desk is sent are the same whatever other votes there are, and whoever is here, is called, has passed or has had a turn. The desk's summary of the contest is the reply that students get, which has the number of votes and not who cast them.
 
-The last four cover the students' requests that src/privacy.stet lists. They don't cover the instructor's desk, class list or spreadsheet, or how long a reply takes. For all other code, the compiler limits which functions can read or make up a registration, a vote or a verdict's score. But any code can see who voted, and whether two saved rows are equal, so a request that isn't listed there is only tested for such a leak.
+The four before the last cover the students' requests that src/privacy.stet lists, and the last covers the desk's queries that it lists. None covers the class list or the spreadsheet, the desk of an instructor who never voted, or how long a reply takes. For all other code, the compiler limits which functions can read or make up a registration, a vote or a verdict's score. But any code can see who voted, and whether two saved rows are equal, so a request that isn't listed there is only tested for such a leak.
 
 **Checked on every change, and not proved:**
 - Only an instructor sets someone else's name.
@@ -75,11 +76,13 @@ The last four cover the students' requests that src/privacy.stet lists. They don
 - (12) That inviting records its sender, that removing an instructor ends their links and no others, and that a withdrawn link is dead. src/invitations.tests tries every link after generated histories.
 - That the instructor's desk, class list and spreadsheet don't show which way a vote went, that they don't name the other judges to a judge who has become an instructor, and that registering doesn't give away a classmate's registration.
 - (18) That a call lapses on time with no screen open, and what a restart keeps.
-- (20) That the instructor's contest screen is sent no judge's name, and that the desk hides the calls from an instructor who voted.
+- (20) That the instructor's contest screen is sent no judge's name. (23) That the desk says why its calls are hidden, and shows them to an instructor who never voted.
 - That data from before judges were called opens with calling off and everyone away. test/old_data.py starts the built server on a small store that the earlier build saved. test/old_data_partners.py does the same for data from before partners.
 - Simultaneous requests, lost replies, crashes and restarts. src/model.tests compares the server with a plain model on generated actions, and test/full_class.py places 100 entries on the built server, with eight students voting at once. test/called_class.py runs a lesson of 30 there with calling on.
 
-Votes are private on the screens, and not on the disk, so whoever runs the server could read them. And a judge who was outvoted knows that the other two chose the winner, as rule 11 explains. If that judge is then made an instructor, they can work out from the desk who those two were, as REVIEWS.md shows. Anyone can tell that an entry's partner wasn't one of its judges, and an instructor who is refused a partner learns that they were.
+Votes are private on the screens, and not on the disk, so whoever runs the server could read them. And a judge who was outvoted knows that the other two chose the winner, as rule 11 explains. Anyone can tell that an entry's partner wasn't one of its judges, and an instructor who is refused a partner learns that they were.
+
+A judge who is made an instructor is sent no calls, and no count of votes by person or of the judges still needed. That has limits. They still see who's here, so in a small lesson they can narrow down who judged, and they can mark people away or here and watch who then votes. They could also invite another address of their own as an instructor, and that account, which never voted, sees everything. And on an entry that they didn't judge, they can try each student as its partner. So promote a former judge only if you'd trust them with the votes.
 
 ## Where things are
 - src/ladder.stet is the ranking and its binary search. Start there.

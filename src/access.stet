@@ -117,9 +117,11 @@ pub fn is_too_late(db: State, who: Member, number: Int, now: Moment) -> Bool {
   db.bench.calls.get((number, who.id)) is some(call) and call.is_overdue(now)
 }
 
-// An instructor who voted on this comparison as a student would learn who the other judges are.
-pub fn may_see_calls(db: State, who: Member, waiting: Comparison) -> Bool {
-  who.role is :instructor and not db.ballots.has((waiting.number, who.id))
+// Whether they may be sent calls, or any count that depends on who has voted. An instructor who
+// once voted as a student could work out from those who outvoted them. That goes for every
+// comparison, since those who are called to one are those who haven't had their turn on another.
+pub fn may_know_judges(db: State, who: Member) -> Bool {
+  who.role is :instructor and db.ballots.count_by(it => it.voter, who.id) == 0
 }
 
 // ## Partners
@@ -234,10 +236,9 @@ pub fn own_vote(db: State, who: Member, number: Int) -> Int? {
   stored.read(private_rows.read_as(who.id))?.stronger
 }
 
-// How many votes this person has cast. That's none for an instructor who once voted as a student,
-// since a judge who was outvoted would learn who had voted the other way.
+// How many votes this person has cast, if the reader may know.
 pub fn votes_cast(db: State, who: Member, voter_id: Str) -> Int? {
-  if who.role is not :instructor or db.ballots.count_by(it => it.voter, who.id) > 0 { return none }
+  if not may_know_judges(db, who) { return none }
   db.ballots.count_by(it => it.voter, voter_id)
 }
 

@@ -17,7 +17,8 @@ pub type Reason = state.Reason
 pub data Submission { registration: Registration, maker: Text, at: Moment }
 
 // `judges_short` is how many more students the waiting comparison needs before it can be decided.
-pub data Status { to_admit: Int, at_the_door: Int, judges_short: Int, is_paused: Bool }
+// It's none if the reader may not know.
+pub data Status { to_admit: Int, at_the_door: Int, judges_short: Int?, is_paused: Bool }
 
 export query status(staff: Staff) -> Status {
   status_of(staff, database.state(), database.members().list().items)
@@ -34,9 +35,9 @@ pub fn status_of(staff: Staff, db: State, everyone: [members.Member]) -> Status 
   }
 }
 
-fn judges_short(db: State, who: Member, student_ids: [Text]) -> Int {
+fn judges_short(db: State, who: Member, student_ids: [Text]) -> Int? {
+  if not access.may_know_judges(db, who) { return none }
   waiting = db.ladder.comparison() else return 0
-  if db.bench.is_calling and not access.may_see_calls(db, who, waiting) { return 0 }
   still_free = student_ids.count(
     id => not access.is_own_work(db, id, waiting) and not db.ballots.has((waiting.number, id))
   )
@@ -53,14 +54,18 @@ export mutation set_calling(_: Staff, edit db: State, is_calling: Bool) {
 pub data OpenCall { key id: Text, name: Text, deadline: Moment? }
 
 // `needed` is how many more judges would have to be called to make three.
-pub type Judges = off | no_comparison | hidden | called(open: List<OpenCall>, needed: Int)
+pub type Judges =
+  | off
+  | no_comparison
+  | hidden(is_calling: Bool)
+  | called(open: List<OpenCall>, needed: Int)
 
 // This isn't part of `status`, since the contest screen asks for that too.
 export query judges(staff: Staff, db: State) -> Judges {
   who = access.viewer(User.of_staff(staff))
+  if not access.may_know_judges(db, who) { return :hidden(db.bench.is_calling) }
   if not db.bench.is_calling { return :off }
   waiting = db.ladder.comparison() else return :no_comparison
-  if not access.may_see_calls(db, who, waiting) { return :hidden }
   open = db.bench.calls.all().under(waiting.number).to_list().map((((_, id), call)) => OpenCall {
     id,
     name: account.name_of(db, id),

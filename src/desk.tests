@@ -368,7 +368,7 @@ test "case 7: a vote from before calling was turned on keeps its seat" with test
   })
 }
 
-test "case 8: an instructor who voted isn't told who's called or how many are needed, until the next"
+test "case 8: an instructor who voted isn't told who's called or how many are needed, even later"
     with test_tabs {
   play(() => {
     lesson = lesson_after(["cy", "di"])
@@ -380,13 +380,15 @@ test "case 8: an instructor who voted isn't told who's called or how many are ne
     }
 
     expect lesson.needed() == 1 and lesson.teacher.send(Server.desk.status()).judges_short == 1
-    expect lesson.student("cy").send(Server.desk.judges()) is :hidden
+    expect lesson.student("cy").send(Server.desk.judges()) is :hidden(true)
     office = lesson.student("cy").open_tab("/desk")
-    expect office.is_visible("You voted on this comparison, so its calls aren't shown.")
+    expect office.is_visible(why_hidden)
     expect office.count(css("#judges li")) == 0 and not office.has_text(css("main"), "need")
 
     lesson.teacher.send(Server.desk.take_out(vase))
-    expect becomes_true(5s, () => office.texts(css("#judges li > div")) == ["di"])
+    expect becomes_true(5s, () => office.is_visible("Comparison 2 · 0 of 3 votes"))
+    expect lesson.called() == ["di"] and office.count(css("#judges li")) == 0
+    expect office.is_visible(why_hidden) and not office.has_text(css("main"), "need")
   })
 }
 

@@ -296,8 +296,8 @@ pub fn judges_change_no_former_judges_desk(
   number: Int,
   other: State,
 ) -> ProofOnly<Bool> fails nothing {
-  proved require db.ballots.row((number, staff.id))?.owner == staff.id
-  proved require other.ballots.row((number, staff.id))?.owner == staff.id
+  proved require has_vote_by(db, User.of_staff(staff), number)
+  proved require has_vote_by(other, User.of_staff(staff), number)
   proved require other.bench.is_calling == db.bench.is_calling
   claim result
 
@@ -306,6 +306,10 @@ pub fn judges_change_no_former_judges_desk(
   db.bench = copy other.bench
   after = outcome(() => desk_replies(staff, db, everyone))
   proof_only(identical(before, after))
+}
+
+spec fn has_vote_by(db: State, user: User, number: Int) -> Bool {
+  db.ballots.row((number, user.id))?.owner == user.id
 }
 
 // ## Registrations

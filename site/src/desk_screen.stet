@@ -43,8 +43,8 @@ view DeskScreen() at "/desk" in Shell {
     if @status.is_paused {
       <p class="alert warning">"The judging is paused, so nobody can vote."</p>
     }
-    if @status.judges_short > 0 {
-      missing = @status.judges_short.with_noun("more student", "more students")
+    if @status.judges_short is some(short) and short > 0 {
+      missing = short.with_noun("more student", "more students")
       <p class="alert danger">
         "The waiting comparison needs {missing}, since its makers can't vote. Let someone into the class."
       </p>

@@ -2,9 +2,11 @@
 import ../../src/desk { Judges }
 import ./countdown { Countdown }
 
+const while_off = "Any student may vote, and the first three decide."
+
 pub view JudgesCard(judges: Judges, is_paused: Bool) {
-  live is_calling =
-    Server.desk.set_calling.pending.last()?.args.is_calling else (judges is not :off)
+  live is_calling = Server.desk.set_calling.pending.last()?.args.is_calling
+    else (judges is not :off | :hidden(false))
 
   <section id="judges" class="card stack">
     <label>
@@ -17,9 +19,12 @@ pub view JudgesCard(judges: Judges, is_paused: Bool) {
       "Call judges"
     </label>
     match judges {
-      :off => <p class="muted">"Any student may vote, and the first three decide."</p>
+      :off => <p class="muted">{while_off}</p>
       :no_comparison => <p class="muted">"Judges will be called when a comparison is waiting."</p>
-      :hidden => <p class="muted">"You voted on this comparison, so its calls aren't shown."</p>
+      :hidden(is_on) => {
+        if not is_on { <p class="muted">{while_off}</p> }
+        <p class="muted">"You once voted as a student, so the calls are hidden from you."</p>
+      }
       :called(open, needed) => {
         if not open.is_empty() {
           <ul class="list">

@@ -22,7 +22,8 @@ class Refused(Exception):
 class Person:
     def __init__(self, name):
         self.email = f"{name}@example.com"
-        cookies = urllib.request.HTTPCookieProcessor(http.cookiejar.CookieJar())
+        self.cookies = http.cookiejar.CookieJar()
+        cookies = urllib.request.HTTPCookieProcessor(self.cookies)
         self.browser = urllib.request.build_opener(urllib.request.ProxyHandler({}), cookies)
 
     def call(self, export, **arguments):

@@ -1,0 +1,112 @@
+// Titles and names that could turn a sentence around. The numbered case is that of the ticket about
+// five faults. test/old_data_direction.py has case 5, which needs data from an earlier build.
+import calls { Edit }
+import test_tabs { BrowserTab, css, open_tab }
+import server/scenarios { anonymous, checkpoint, wait }
+import ./account { joined }
+import ./bench { Lesson }
+import ./desk { enter }
+import ./main { play }
+import ./people { id_of, instructor, invited, rename_to, student }
+import ./registrations { Illusion, register_as }
+import ./exhibits
+
+with scenarios
+
+const controls = "\u{202a}\u{202b}\u{202c}\u{202d}\u{202e}\u{2066}\u{2067}\u{2068}\u{2069}"
+const why = "has a hidden character that changes the direction of text, so type it afresh."
+
+test "case 4: a title or a name with a direction control is refused, however it's entered" {
+  set_time_limit(2m)
+  play(() => {
+    (teacher, ann, zed) = (instructor(), student("ann"), joined("zed"))
+    (vase, ann_id) = (register_as(ann, "Vase"), id_of(teacher, "ann"))
+    (class, since) = (teacher.send(Server.people.list()), checkpoint())
+    for control in controls.chars {
+      for text in ["{control}Bob", "B{control}ob", "Bob{control}"] {
+        illusion = Illusion { title: text }
+        editing = Server.registrations.update(vase.id, none, Edit.of(vase.illusion, illusion))
+        for reply in [
+          ann.post_call(Server.registrations.register(illusion)),
+          ann.post_call(editing),
+        ] {
+          expect reply.status() == 400 and reply.contains("That title {why}")
+        }
+
+        for reply in [
+          anonymous().post_call(Server.account.join(text, "bob@example.com", "a-password", none)),
+          teacher.post_call(Server.people.invite(text, "bob@example.com", :student)),
+          zed.post_call(Server.account.rename(Edit.of("zed", text))),
+          teacher.post_call(Server.account.rename(Edit.of("Instructor", text))),
+          teacher.post_call(Server.people.rename_student(ann_id, Edit.of("ann", text))),
+        ] {
+          expect reply.status() == 400 and reply.contains("That name {why}")
+        }
+
+        wait(1m)
+      }
+    }
+
+    expect ann.send(Server.registrations.mine()) == [vase]
+    expect teacher.send(Server.people.list()) == class and since.outgoing_calls("MAIL").is_empty()
+  })
+}
+
+fn expect_refusal(tab: BrowserTab, field: Str, button: Str, noun: Str) {
+  tab.type(field, "Bob\u{202e}")
+  tab.click(button)
+  expect tab.texts(css("label + .field-error")) == ["That {noun} {why}"]
+  expect tab.attribute(field, "aria-invalid") == "true"
+}
+
+test "case 4: each form says why beside its field" with test_tabs {
+  name_field = "Name, as the class sees it"
+  play(() => {
+    ann = student("ann")
+    _ = register_as(ann, "Vase")
+    tab = ann.open_tab("/my-entries", browser: "ann")
+    expect_refusal(tab, "Title", "Register", "title")
+    tab.reload()
+    tab.click("Edit Vase")
+    expect_refusal(tab, css("li input"), "Save", "title")
+
+    visitor = open_tab("/", browser: "visitor")
+    visitor.click("Create an account")
+    visitor.type("Email", "bob@example.com")
+    visitor.type("Password", "a-password")
+    expect_refusal(visitor, "Name", "Join", "name")
+    zed = joined("zed").open_tab("/account", browser: "zed")
+    expect_refusal(zed, name_field, "Change name", "name")
+
+    office = instructor().open_tab("/account")
+    expect_refusal(office, name_field, "Change name", "name")
+    office.visit("/class")
+    office.click("Invite by email")
+    office.type("Their email", "bob@example.com")
+    expect_refusal(office, "Their name", "Invite", "name")
+    office.click("Cancel")
+    office.click("Change ann@example.com")
+    office.click("Change their name")
+    expect_refusal(office, name_field, "Change name", "name")
+  })
+}
+
+test "case 4: Hebrew, marks and joiners are accepted, and the winner is drawn first"
+    with test_tabs {
+  set_time_limit(2m)
+  winner = each("אגרטל", "Vase\u{200f}")
+  play(() => {
+    var lesson = Lesson { teacher: instructor(), students: Map() }
+    for name in ["ann", "bo", "cy", "di", "ed"] { lesson.students[name] = invited(name) }
+    rename_to(lesson.teacher, "ann", "نیک\u{200c}نام")
+    _ = enter(lesson.teacher, lesson.student("ann"), winner)
+    _ = enter(lesson.teacher, lesson.student("bo"), "ספירלה")
+    for name in ["cy", "di", "ed"] { lesson.vote(name, 1) }
+    expect lesson.teacher.send(Server.exhibits.story(1)).exhibit.title == winner
+
+    tab = lesson.teacher.open_tab("/")
+    [left, right] = [1, 2].map(it => tab.bounding_box(css("#latest a[href='/exhibits/{it}']")))
+      else panic("there are two")
+    expect left.x + left.width < right.x
+  })
+}

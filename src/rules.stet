@@ -48,6 +48,21 @@ pub State is saved_state.Stored {
     kept_name = tx.keeps_rule("only an instructor changes a student's name", name_held)
     proved require kept_name
 
+    // Older rows may have these, so UserName and Title can't rule them out.
+    plain_names =
+      names.all_new_values(before.names, name => name, name => not direction.has_controls(name))
+    kept_plain_names = tx.keeps_rule("a new name has no direction control", plain_names)
+    proved require kept_plain_names
+
+    plain_titles = registrations.all_new_values(
+      before.registrations,
+      stored => inside(stored).illusion.title,
+      title => not direction.has_controls(title),
+    )
+
+    kept_plain_titles = tx.keeps_rule("a new title has no direction control", plain_titles)
+    proved require kept_plain_titles
+
     sender_known = invitations.all_changes(before.invitations, (id, _, now) => match now {
       some(invitation) => invitation.sender_id == tx.user_id
       none => tx.members.get(id)?.invited != true

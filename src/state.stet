@@ -9,6 +9,7 @@ import server/members
 import server/private_rows { Private }
 import server/saved_state
 import server/store
+import ../share/direction
 import ../share/panel { panel_size }
 import ./bench { Bench, Panel }
 import ./ladder { Comparison, Ladder, Range }

@@ -120,6 +120,21 @@ test "only its maker can write a registration" {
   )
 }
 
+test "no change saves a new name or title that has a direction control, but an old one may stay" {
+  expect broken_by_instructor(db => db.names.put("ann", "Ann\u{202e}"))
+    == "a new name has no direction control"
+
+  var db = sample_state()
+  turned = registration_by("ann", "\u{2067}Vase")
+  expect broken_rule(db, "ann", student, it => it.registrations.put(each("1", "2"), turned))
+    == "a new title has no direction control"
+
+  db.names.put("ann", "Ann\u{202e}")
+  db.registrations.put("1", turned)
+  sent_back = Private("ann", Registration { ..inside(turned), sent_back: "Retype it." })
+  expect broken_rule(db, "prof", instructor, it => it.registrations.put("1", sent_back)) == ""
+}
+
 type Work = nothing | registered | sent_back | ranked | being_placed | queued | taken_out
 
 test "nobody becomes an instructor while they have work registered or in the contest" {

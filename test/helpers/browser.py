@@ -2,12 +2,15 @@
 where each letter of a sentence is drawn."""
 import json
 import os
+import select
 import shutil
 import subprocess
 import sys
 import time
 
 from helpers.classroom import URL
+
+PATIENCE = 60  # seconds
 
 # For each line of text that shows, its letters in the page's order, each with how far left it is.
 LINES = """(() => {
@@ -33,6 +36,16 @@ LINES = """(() => {
   return lines;
 })()"""
 
+# Where to press a control, once it has stopped moving and nothing covers it.
+CENTER_OF = """(label => {
+  const control = [...document.querySelectorAll("button")].findLast(it =>
+    it.checkVisibility() && (it.ariaLabel ?? it.innerText).trim().startsWith(label));
+  if (!control || document.getAnimations().some(it => it.playState == "running")) return null;
+  control.scrollIntoView({block: "nearest"});
+  const box = control.getBoundingClientRect(), x = box.left + box.width / 2, y = box.top + box.height / 2;
+  return control.contains(document.elementFromPoint(x, y)) && [x, y];
+})"""
+
 
 class Browser:
     def __init__(self):
@@ -44,11 +57,9 @@ class Browser:
 
         # Chromium reads commands from descriptor 3, and replies on 4.
         command = ["sh", "-c", 'exec "$@" 3<&0 4>&1 </dev/null >/dev/null', "sh", program, "--headless", "--no-sandbox"]
-        command += ["--remote-debugging-pipe", "--no-proxy-server", "--user-data-dir=chromium", "--window-size=1400,1000"]
+        command += ["--remote-debugging-pipe", "--no-proxy-server", "--user-data-dir=chromium", "--window-size=1400,2400", "--force-prefers-reduced-motion"]
         self.process = subprocess.Popen(command, stdin=subprocess.PIPE, stdout=subprocess.PIPE, stderr=subprocess.DEVNULL)
-        self.unread, self.last_id, self.session = b"", 0, {}
-        tab = self.send("Target.createTarget", url="about:blank")["targetId"]
-        self.session = {"sessionId": self.send("Target.attachToTarget", targetId=tab, flatten=True)["sessionId"]}
+        self.unread, self.last_id, self.tab, self.session = b"", 0, None, {}
 
     def __enter__(self):
         return self
@@ -63,7 +74,8 @@ class Browser:
         self.process.stdin.flush()
         while True:
             while b"\0" not in self.unread:
-                self.unread += self.process.stdout.read1() or sys.exit("Chromium has stopped")
+                assert select.select([self.process.stdout], [], [], PATIENCE)[0], f"no reply to {method}"
+                self.unread += os.read(self.process.stdout.fileno(), 1 << 20) or sys.exit("Chromium has stopped")
             message, self.unread = self.unread.split(b"\0", 1)
             if (reply := json.loads(message)).get("id") == self.last_id:
                 return reply.get("result", {})
@@ -72,18 +84,22 @@ class Browser:
         return self.send("Runtime.evaluate", expression=script, returnByValue=True).get("result", {}).get("value")
 
     def wait_until(self, script):
-        deadline = time.monotonic() + 60
-        while not self.run(script):
+        deadline = time.monotonic() + PATIENCE
+        while not (found := self.run(script)):
             assert time.monotonic() < deadline, (script, self.run("document.body.innerText"))
             time.sleep(0.02)
+        return found
 
     def wait_for(self, words):
-        self.wait_until(f"!window.isLeaving && document.body.innerText.includes({json.dumps(words)})")
+        self.wait_until(f"document.body?.innerText.includes({json.dumps(words)})")
 
     def visit(self, person, path, words):
-        """Opens a screen as this person, and waits until it shows these words."""
-        self.run("window.isLeaving = true")
-        self.send("Page.navigate", url="about:blank")
+        """Opens a screen as this person in a new tab, and waits until it shows these words."""
+        self.session = {}
+        if self.tab:
+            self.send("Target.closeTarget", targetId=self.tab)
+        self.tab = self.send("Target.createTarget", url="about:blank")["targetId"]
+        self.session = {"sessionId": self.send("Target.attachToTarget", targetId=self.tab, flatten=True)["sessionId"]}
         for cookie in person.cookies:
             self.send("Network.setCookie", url=URL, name=cookie.name, value=cookie.value, secure=bool(cookie.secure))
         self.send("Page.navigate", url=URL + path)
@@ -91,9 +107,9 @@ class Browser:
 
     def click(self, label, words):
         """Presses the last control whose label starts so, and waits until the page shows these words."""
-        self.wait_until(f"""(control => (control?.click(), !!control))(
-          [...document.querySelectorAll("button, [role=menuitem]")].findLast(it =>
-            it.checkVisibility() && (it.ariaLabel ?? it.innerText).trim().startsWith({json.dumps(label)})))""")
+        x, y = self.wait_until(f"{CENTER_OF}({json.dumps(label)})")
+        for kind in ["mousePressed", "mouseReleased"]:
+            self.send("Input.dispatchMouseEvent", type=kind, x=x, y=y, button="left", clickCount=1)
         self.wait_for(words)
 
     def lines(self):

@@ -61,10 +61,10 @@ def start_server():
     return subprocess.Popen([os.environ["PROGRAM"]], env=os.environ | settings, stdout=log, stderr=log)
 
 
-def invite(instructor, name):
+def invite(instructor, name, shown_as=None):
     """With SMTP=log, the server prints each invitation's link in its log."""
     student, log_size = Person(name), os.path.getsize(LOG)
-    instructor.call("people/invite", name=name, email=student.email, role="student")
+    instructor.call("people/invite", name=shown_as or name, email=student.email, role="student")
     link = wait_for(lambda: re.search(rb"/reset#([\w-]+)", open(LOG, "rb").read()[log_size:]))
     student.call("reset/set_password", code=link[1].decode(), password=PASSWORD)
     return student.sign_in()

@@ -7,3 +7,7 @@ fn is_control(character: Char) -> Bool {
 }
 
 pub fn has_controls(text: Str) -> Bool { text.chars.any(is_control) }
+
+// Completes "That name …" or "That title …".
+pub const why_refused =
+  "has a hidden character that changes the direction of text, so type it afresh."

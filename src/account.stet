@@ -1,6 +1,7 @@
 // Joining, signing in, and a user's own account.
 import calls { Edit }
 import server/backend { Password, Session, Tx, User }
+import ../share/direction
 import ../share/joining { anyone_may_join }
 import ./access
 import ./account_mail
@@ -11,6 +12,12 @@ import ./state { database, State }
 pub type UserName = state.UserName
 
 pub fn name_of(db: State, user_id: Str) -> Text { db.names.get(user_id) else "" }
+
+pub fn check_new_name(name: Str) {
+  if direction.has_controls(name) {
+    fail calls.invalid("That name {direction.why_refused}", field: "name")
+  }
+}
 
 pub data Profile { name: UserName, role: Role }
 
@@ -27,6 +34,7 @@ export mutation rename(edit db: State, edit tx: Tx, name: Edit<UserName>) -> Use
 
 pub fn change_name(edit db: State, user_id: Str, name: Edit<UserName>) -> UserName {
   new_name = name.over(db.names.get(user_id) else panic("every account is saved with a name"))
+  check_new_name(new_name)
   db.names.put(user_id, new_name)
   new_name
 }
@@ -45,6 +53,7 @@ export mutation join(
   safe to repeat
 
   if not anyone_may_join { fail calls.forbidden("You need an invitation to join.") }
+  check_new_name(name)
   account_mail.check_can_send()
   backend.sign_up_with_code(edit session, email, password, code, database, (draft, user) => {
     draft.state.names.insert(user.id, name)

@@ -3,17 +3,17 @@
 import calls { Edit }
 import test_tabs { BrowserTab, css, open_tab }
 import server/scenarios { anonymous, checkpoint, wait }
+import ../share/direction
 import ./account { joined }
 import ./bench { Lesson }
 import ./desk { enter }
 import ./main { play }
 import ./people { id_of, instructor, invited, rename_to, student }
-import ./registrations { Illusion, register_as }
+import ./registrations { Illusion, direction_controls, register_as }
 import ./exhibits
 
 with scenarios
 
-const controls = "\u{202a}\u{202b}\u{202c}\u{202d}\u{202e}\u{2066}\u{2067}\u{2068}\u{2069}"
 const why = "has a hidden character that changes the direction of text, so type it afresh."
 
 test "case 4: a title or a name with a direction control is refused, however it's entered" {
@@ -22,7 +22,7 @@ test "case 4: a title or a name with a direction control is refused, however it'
     (teacher, ann, zed) = (instructor(), student("ann"), joined("zed"))
     (vase, ann_id) = (register_as(ann, "Vase"), id_of(teacher, "ann"))
     (class, since) = (teacher.send(Server.people.list()), checkpoint())
-    for control in controls.chars {
+    for control in direction_controls.chars {
       for text in ["{control}Bob", "B{control}ob", "Bob{control}"] {
         illusion = Illusion { title: text }
         editing = Server.registrations.update(vase.id, none, Edit.of(vase.illusion, illusion))
@@ -50,6 +50,13 @@ test "case 4: a title or a name with a direction control is refused, however it'
     expect ann.send(Server.registrations.mine()) == [vase]
     expect teacher.send(Server.people.list()) == class and since.outgoing_calls("MAIL").is_empty()
   })
+}
+
+test "no other character is taken for a direction control" {
+  for code in 0..0x110000 {
+    character = Char.of(code) else continue
+    expect direction.has_controls("{character}") == direction_controls.contains("{character}")
+  }
 }
 
 fn expect_refusal(tab: BrowserTab, field: Str, button: Str, noun: Str) {

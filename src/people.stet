@@ -73,6 +73,7 @@ data Invitation { name: UserName, email: Text, role: Role }
 
 Invitation is backend.Change {
   fn save(self, staff: Staff, edit db: State, edit tx: Tx) {
+    account.check_new_name(@name)
     member = password_reset.invite(edit tx, @email, members.as_staff(staff), database)
     set_role(staff, edit db, edit tx, member.id, @role)
     db.names.put(member.id, @name)

@@ -3,6 +3,7 @@ import calls { Edit, Seen }
 import unicode
 import server/backend { Tx, User }
 import server/private_rows { Private }
+import ../share/direction
 import ./access
 import ./exhibits
 import ./state { State, Title, ViewingNote }
@@ -97,6 +98,10 @@ export mutation withdraw(edit db: State, edit tx: Tx, seen: Seen<Registration>) 
 fn checked(db: State, typed: Illusion) -> Illusion {
   title = Title.of(unicode.trim(typed.title)) else panic("trimming only removes blanks")
   note = ViewingNote.of(unicode.trim(typed.note)) else panic("trimming never lengthens a text")
+  if direction.has_controls(title) {
+    fail calls.invalid("That title {direction.why_refused}", field: "title")
+  }
+
   if not titles.is_readable(title) {
     fail calls.invalid("That title has hidden characters, so type it afresh.", field: "title")
   }

@@ -7,6 +7,9 @@ import ./people { instructor, student }
 
 with scenarios
 
+pub const direction_controls =
+  "\u{202a}\u{202b}\u{202c}\u{202d}\u{202e}\u{2066}\u{2067}\u{2068}\u{2069}"
+
 pub fn register_as(maker: TestClient, title: Title, note: ViewingNote = "") -> Registration {
   maker.send(Server.registrations.register(Illusion { title, note }))
   copy maker.send(Server.registrations.mine()).last() else panic("it has just been added")
@@ -192,8 +195,8 @@ test "a title is accepted just when it can be read, and reads like no other in t
   }
 
   title = Title.of(as_typed(wanted)) else return
-  is_overridden = title.contains("\u{202d}") or title.contains("\u{202e}")
-  if as_read(wanted).is_empty() or as_read(wanted) == as_read(admitted) or is_overridden {
+  has_control = direction_controls.chars.any(control => title.contains("{control}"))
+  if as_read(wanted).is_empty() or as_read(wanted) == as_read(admitted) or has_control {
     expect checked(db, Illusion { title }) fails e and e.field == "title"
   } else {
     _ = checked(db, Illusion { title })

@@ -16,10 +16,7 @@ pub fn key_of(title: Str) -> Text {
   unicode.name_key(unicode.words(visible).join(" "))
 }
 
-// A direction override would show the title backwards, and the sentence that it's in.
-pub fn is_readable(title: Str) -> Bool {
-  not (key_of(title).is_empty() or title.contains("\u{202d}") or title.contains("\u{202e}"))
-}
+pub fn is_readable(title: Str) -> Bool { not key_of(title).is_empty() }
 
 // Unicode counts this as a symbol, but it's drawn as a space.
 const braille_blank: Char = '\u{2800}'

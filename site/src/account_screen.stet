@@ -1,6 +1,7 @@
 // A user's own account.
 import editing { Draft }
 import widgets/toasts
+import ../../share/direction
 import ../../src/account { UserName }
 import ./layout { Field, Shell }
 
@@ -35,9 +36,21 @@ view NameForm(name: UserName) {
       toasts.show("Your name has been changed.", kind: :success)
     }
   >
-    <Field label="Name, as the class sees it" value={edit @draft} required autocomplete="name"/>
+    <NameField name={edit @draft} autocomplete="name"/>
     <footer><button>"Change name"</button></footer>
   </form>
+}
+
+// The server refuses the same names. But its refusal can't name a field that's the whole draft, so
+// it would be shown at the form's end.
+pub view NameField(edit name: Draft<UserName>, autocomplete: Literal) {
+  <Field
+    label="Name, as the class sees it"
+    value={edit @name}
+    required
+    autocomplete={autocomplete}
+    form-problem={if direction.has_controls(@name.text()) { "That name {direction.why_refused}" }}
+  />
 }
 
 view PasswordForm() {

@@ -7,6 +7,7 @@ import widgets/dialog
 import widgets/menus
 import widgets/toasts
 import ../../src/people { Person }
+import ./account_screen { NameField }
 import ./layout { Field, Shell }
 
 view ClassScreen() at "/class" in Shell {
@@ -230,7 +231,7 @@ view RenameDialog(person: Person, on.close) {
     >
       <h2>"Change a student's name"</h2>
       <p class="muted address">{person.email}</p>
-      <Field label="Name, as the class sees it" value={edit @draft} required autocomplete="off"/>
+      <NameField name={edit @draft} autocomplete="off"/>
       <footer>
         <button type="button" on.click={on.close()}>"Cancel"</button>
         <button class="primary">"Change name"</button>

@@ -28,6 +28,7 @@
 22. Nobody becomes the partner on an entry that they've judged, which means voting on a comparison of it that's waiting or decided. That refusal names a judge, so for rule 11 an instructor who judged the entry as a student can't choose its partner at all. They can remove one.
 23. Nothing on the desk of an instructor who once voted as a student depends on who else voted or is called. They're sent no open calls and no count of the judges or students still needed, on any comparison, with calling on or off.
 24. No new title or name has a direction control, which is any of U+202A to U+202E or U+2066 to U+2069. Those that were saved with one stay as they were saved.
+25. No title or name reorders the words around it, on a screen or a label. So a verdict reads winner first, and a credit reads maker first.
 
 ### Who may see and do what
 | Who | Sees | Does |
@@ -45,6 +46,7 @@
 - Two entries in the contest can't share a title, whatever its case, its spacing or any invisible characters. Letters that merely look alike, such as a Latin and a Cyrillic a, are left to the instructor's eye.
 - A title is refused if none of it can be seen.
 - A title or a name that's refused for a direction control says why beside its field. An old registration that has one can still be admitted or sent back, but its maker has to retype the title to save an edit.
+- An old title or name is shown without its direction controls wherever it shares a line with other words. The spreadsheet has it as it was saved.
 - A registration that's sent back carries the instructor's reason, and returns to the desk when its maker saves it again. A save from a screen that hasn't shown that reason is refused. The screen then shows it, and keeps what was typed.
 - A viewing note is shown and printed as one paragraph, with each run of line breaks and spaces as one space. The saved text keeps them.
 - An instructor can take any entry out, for good, as when its paper is lost or copied. That keeps its verdicts on record. If that changes which two entries are to be compared, the waiting comparison is called off, and its votes decide nothing.

@@ -74,6 +74,7 @@ The four before the last cover the students' requests that src/privacy.stet list
 - Everything that the screens show, the wording of refusals, unique and readable titles, the addresses in the spreadsheet, the limit on an account's calls, and that a fair registration, save, admission, promotion, change of name, choice of partner, pass or marking is accepted.
 - That a partner is named, listed, counted and put in the spreadsheet, that students aren't sent their address, and that the cards fit a phone 320 px wide.
 - That the whole name and address of someone who's waiting are shown from 320 px up.
+- (25) That titles and names leave the words around them in order. test/reading_order.py puts odd ones in each sentence and measures every letter in Chromium, and test/old_data_direction.py opens data that has direction controls.
 - (12) That inviting records its sender, that removing an instructor ends their links and no others, and that a withdrawn link is dead. src/invitations.tests tries every link after generated histories.
 - That the instructor's desk, class list and spreadsheet don't show which way a vote went, that they don't name the other judges to a judge who has become an instructor, and that registering doesn't give away a classmate's registration.
 - (18) That a call lapses on time with no screen open, and what a restart keeps.
@@ -90,6 +91,7 @@ A judge who is made an instructor is sent no calls, and no count of votes by per
 - src/state.stet is what's saved, src/rules.stet is what every change has to obey, and src/access.stet is who may see and do what.
 - src/bench.stet is who's here, who's called and whose turn it is. Its `update_calls` runs at the end of every change, and is the only place where calls are made.
 - src/calling_rules.stet, src/partner_rules.stet, src/narrowing.stet and src/promises.stet have more of the rules, and src/privacy.stet proves that replies keep secrets.
+- share/direction.stet keeps a title or a name from turning a sentence around.
 - The other files in src/ export what the screens in site/src/ call. Each one's tests are beside it.
 
 The page uses Stet's look, data_table, combobox, dialog, menus, toasts, relative_time, avatar and icons. The ranking is a plain list and not a data_table, since it has one true order and the newcomer's range is drawn between its rows. Nor is it sortable, since nobody may reorder it by hand. The desk's open calls are a plain list too, since there are three at most. A call is a bar of its own and not a toast, since it has to stay until it's answered, and its countdown isn't relative_time, since that goes by the device's clock. There are no uploads, since judges are meant to look at the paper, and this toolchain can't strip the location from a photo.

@@ -59,6 +59,13 @@ test "no other character is taken for a direction control" {
   }
 }
 
+test direction.in_sentence {
+  "Café Wall"            => "Café Wall"
+  "Ann\u{202e}"          => "Ann"
+  "\u{2067}Vase\u{200f}" => "Vase\u{200f}\u{200e}"
+  "نیک\u{200c}نام"       => "نیک\u{200c}نام\u{200e}"
+}
+
 fn expect_refusal(tab: BrowserTab, field: Str, button: Str, noun: Str) {
   tab.type(field, "Bob\u{202e}")
   tab.click(button)

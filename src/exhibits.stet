@@ -1,6 +1,7 @@
 // Admitted entries, as the whole class sees them.
 import calls
 import server/backend { User }
+import ../share/direction { in_sentence }
 import ./access
 import ./access { Member }
 import ./account
@@ -10,7 +11,7 @@ import ./titles
 import ./verdicts
 import ./verdicts { Verdict }
 
-// `maker` names any partner too, as in "Ann and Flo".
+// `maker` names any partner too, as in "Ann and Flo", and is ready to go in a sentence.
 pub data Exhibit { key number: Int, title: Text, note: Text, maker: Text, is_mine: Bool }
 
 // A place counts from 1. `ahead` is how many entries will be placed first.
@@ -32,7 +33,7 @@ pub fn shown(db: State, who: Member, number: Int) -> Exhibit {
     number,
     title: entry.illusion.title,
     note: entry.illusion.note,
-    maker: entry.credited_ids().map(id => account.name_of(db, id)).join(" and "),
+    maker: entry.credited_ids().map(id => in_sentence(account.name_of(db, id))).join(" and "),
     is_mine: entry.credits(who.id),
   }
 }

@@ -8,6 +8,7 @@ import fields
 import server/backend { After, Staff, Tx, User }
 import server/members
 import server/password_reset
+import ../share/direction { in_sentence }
 import ./access
 import ./access { Member }
 import ./account
@@ -141,17 +142,19 @@ fn check_has_no_work(db: State, who: Member, id: Str) {
   }
 
   if not registered.is_empty() {
-    titles = registered.map(key => "“{access.registration(db, who, key).1.illusion.title}”")
+    titles = registered.map(key => quoted(access.registration(db, who, key).1.illusion.title))
     steps.push("have them withdraw {titles.join(", ")}")
   }
 
-  name = account.name_of(db, id)
+  name = in_sentence(account.name_of(db, id))
   fail calls.invalid("{name} can't be an instructor yet. First {steps.join(", and ")}.")
 }
 
 fn quoted_titles(db: State, numbers: [Int]) -> Text {
-  numbers.map(number => "“{db.entry(number).illusion.title}”").join(", ")
+  numbers.map(number => quoted(db.entry(number).illusion.title)).join(", ")
 }
+
+fn quoted(title: Str) -> Text { "“{in_sentence(title)}”" }
 
 // The exhibit numbers of their entries, as maker or partner, apart from any that were taken out.
 fn entries_in_contest(db: State, id: Str) -> List<Int> {

@@ -6,6 +6,7 @@ import extra/data_table
 import widgets/dialog
 import widgets/menus
 import widgets/toasts
+import ../../share/direction { in_sentence }
 import ../../src/people { Person }
 import ./account_screen { NameField }
 import ./layout { Field, Shell }
@@ -180,7 +181,7 @@ const instructor_warning =
 
 fn promote(person: Person) {
   if await dialog.confirm(
-    "Make {person.name} an instructor?",
+    "Make {in_sentence(person.name)} an instructor?",
     detail: instructor_warning,
     accept: "Make instructor",
   ) {
@@ -189,17 +190,15 @@ fn promote(person: Person) {
 }
 
 fn demote(person: Person) {
-  if await may_end_invitations(person, "Make {person.name} a student?", "Make student") {
+  question: Text = "Make {in_sentence(person.name)} a student?"
+  if await may_end_invitations(person, question, "Make student") {
     await Server.people.set_role(person.id, :student)
   }
 }
 
 fn set_disabled(person: Person, is_disabled: Bool) {
-  if is_disabled
-      and not await may_end_invitations(person, "Disable {person.name}?", "Disable them") {
-    return
-  }
-
+  question: Text = "Disable {in_sentence(person.name)}?"
+  if is_disabled and not await may_end_invitations(person, question, "Disable them") { return }
   await Server.people.set_disabled(person.id, is_disabled)
 }
 

@@ -1,6 +1,7 @@
 // The comparison that's waiting, with the two entries side by side.
 import icons { Icon }
 import widgets/dialog
+import ../../share/direction { in_sentence }
 import ../../share/panel { panel_size }
 import ../../src/access { Turn }
 import ../../src/calling
@@ -44,7 +45,9 @@ pub view Comparison(waiting: Waiting, is_called: Bool, on.choose: Choice) {
     }
     <Progress waiting={waiting}/>
     <div class="stakes">
-      <h2>"“{waiting.newcomer.title}” can still come {places_text(@range.best, @range.worst)}"</h2>
+      <h2>
+        "“{in_sentence(waiting.newcomer.title)}” can still come {places_text(@range.best, @range.worst)}"
+      </h2>
       <RangeStrip range={@range}/>
       <div class="outcomes">
         <p class="if-won">"If it wins: {places_text(@range.best, @range.rival)}"</p>

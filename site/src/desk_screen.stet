@@ -3,6 +3,7 @@ import calls
 import icons { Icon }
 import widgets/relative_time { RelativeTime }
 import widgets/toasts
+import ../../share/direction { in_sentence }
 import ../../share/panel { panel_size }
 import ../../src/contest { Overview }
 import ../../src/desk { Submission }
@@ -104,7 +105,7 @@ view SubmissionRow(item: Submission) {
   var is_sending_back = false
 
   fn admit() {
-    title = @illusion.title
+    title = in_sentence(@illusion.title)
     number = await Server.desk.admit(@decision.seen)
     toasts.show("“{title}” is exhibit {letters(number)}.", kind: :success)
   }
@@ -113,7 +114,7 @@ view SubmissionRow(item: Submission) {
     <span class="blank-tag"><Icon name={icons.file_pen}/></span>
     <div>
       <h3>{@illusion.title}</h3>
-      <small>"{item.maker} · "<RelativeTime at={item.at} is_past={true}/></small>
+      <small>"{in_sentence(item.maker)} · "<RelativeTime at={item.at} is_past={true}/></small>
       if not @illusion.note.is_empty() { <p class="note">{one_paragraph(@illusion.note)}</p> }
       if item.registration.sent_back is some(reason) {
         <p class="warning">"Sent back: {reason}"</p>
@@ -126,7 +127,7 @@ view SubmissionRow(item: Submission) {
           }
         >
           <Field
-            label="What should {item.maker} change?"
+            label="What should {in_sentence(item.maker)} change?"
             name="reason"
             required
             autofocus

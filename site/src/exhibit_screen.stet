@@ -1,6 +1,7 @@
 // One entry, and the verdicts that put it where it is.
 import icons { Icon }
 import widgets/dialog
+import ../../share/direction { in_sentence }
 import ../../src/account
 import ../../src/desk
 import ../../src/exhibits { Story }
@@ -18,7 +19,7 @@ view ExhibitScreen(number: Int) at "/exhibits/{number}" in Shell {
   var is_choosing_partner = false
 
   fn take_out() {
-    question: Text = "Take “{@exhibit.title}” out of the contest?"
+    question: Text = "Take “{in_sentence(@exhibit.title)}” out of the contest?"
     detail = "This can't be undone. The others keep their order, but the waiting comparison may be called off."
     if await dialog.confirm(question, detail: detail, accept: "Take it out", is_destructive: true) {
       await Server.desk.take_out(number)

@@ -4,6 +4,7 @@ import editing { Draft }
 import icons { Icon }
 import widgets/dialog
 import widgets/toasts
+import ../../share/direction { in_sentence }
 import ../../src/exhibits
 import ../../src/registrations { Illusion, Registration }
 import ./exhibit { Byline, StandingBadge }
@@ -44,7 +45,8 @@ view RegistrationRow(registration: Registration) {
   var is_editing = false
 
   fn withdraw() {
-    if await dialog.confirm("Withdraw “{@title}”?", accept: "Withdraw it", is_destructive: true) {
+    question: Text = "Withdraw “{in_sentence(@title)}”?"
+    if await dialog.confirm(question, accept: "Withdraw it", is_destructive: true) {
       await Server.registrations.withdraw(@decision.seen)
     }
   }

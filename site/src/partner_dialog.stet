@@ -4,6 +4,7 @@ import text_search
 import unicode
 import widgets/combobox
 import widgets/dialog
+import ../../share/direction { in_sentence }
 import ../../src/partners { Choices, Student }
 
 pub view PartnerDialog(number: Int, title: Str, on.close) {
@@ -28,7 +29,7 @@ view PartnerForm(number: Int, title: Str, choices: Choices, on.close) {
   // A form that `edits` would describe another instructor's choice by its id.
   // allow(unchecked-edit): the field starts blank, and `save` sends the partner that's shown.
   <form on.submit={await save(form)}>
-    <h2>"Partner on “{title}”"</h2>
+    <h2>"Partner on “{in_sentence(title)}”"</h2>
     if choices.partner is some(partner) {
       <p id="present-partner">"It's now {option_for(partner).label}."</p>
     }
@@ -60,5 +61,5 @@ view PartnerForm(number: Int, title: Str, choices: Choices, on.close) {
 
 // Two students can share a name.
 fn option_for(student: Student) -> combobox.Option {
-  combobox.Option { value: student.user_id, label: "{student.name} ({student.email})" }
+  combobox.Option { value: student.user_id, label: "{in_sentence(student.name)} ({student.email})" }
 }

@@ -1,5 +1,6 @@
 // The ranking, strongest first, with the stretch that the newcomer will land in.
 import icons { Icon }
+import ../../share/direction { in_sentence }
 import ../../src/contest { Waiting }
 import ../../src/exhibits { Exhibit }
 import ./exhibit { Byline }
@@ -28,7 +29,7 @@ view Rung(place: Int, exhibit: Exhibit, waiting: Waiting?) {
   <li class.in-range={@is_in_range}>
     if waiting is some(it) and place == it.range.best {
       <p class="bound">
-        <Icon name={icons.arrow_down}/>"“{it.newcomer.title}” lands between here…"
+        <Icon name={icons.arrow_down}/>"“{in_sentence(it.newcomer.title)}” lands between here…"
       </p>
     }
     <div class="rung">

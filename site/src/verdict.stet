@@ -1,5 +1,6 @@
 // How a verdict is put into words.
 import widgets/relative_time { RelativeTime }
+import ../../share/direction { in_sentence }
 import ../../src/verdicts { Side, Verdict }
 import ./exhibit { Tag }
 import ./range_strip { places_text }
@@ -28,7 +29,7 @@ pub view VerdictRow(verdict: Verdict) {
     <div>
       <p><SideLink side={verdict.winner}/>" beat "<SideLink side={verdict.loser}/></p>
       <small>
-        <span class="effect">"“{@newcomer.title}” {effect(verdict)}"</span>
+        <span class="effect">"“{in_sentence(@newcomer.title)}” {effect(verdict)}"</span>
         " · "
         <RelativeTime at={verdict.at} is_past={true}/>
       </small>
@@ -37,5 +38,5 @@ pub view VerdictRow(verdict: Verdict) {
 }
 
 pub view SideLink(side: Side) {
-  <a class="title-link" href="/exhibits/{side.number}">{side.title}</a>
+  <a class="title-link" href="/exhibits/{side.number}">{in_sentence(side.title)}</a>
 }

@@ -1,6 +1,7 @@
 // Asks a judge to confirm their vote.
 import widgets/dialog
 import widgets/toasts
+import ../../share/direction { in_sentence }
 import ../../src/exhibits { Exhibit }
 import ../../src/voting
 import ./exhibit { Byline }
@@ -14,7 +15,7 @@ pub view VoteDialog(choice: Choice, on.close) {
     <form
       on.submit={
         await Server.voting.vote(choice.comparison, choice.stronger.number)
-        toasts.show("Your vote for “{choice.stronger.title}” is in.", kind: :success)
+        toasts.show("Your vote for “{in_sentence(choice.stronger.title)}” is in.", kind: :success)
         on.close()
       }
     >

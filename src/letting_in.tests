@@ -1,11 +1,14 @@
 // The list of people who are waiting, on the Class screen. The numbered cases are those of the
 // ticket about five faults.
+import calls { Edit }
 import test_tabs { BrowserTab, css }
-import server/scenarios { TestClient }
+import server/scenarios { TestClient, becomes_true, wait }
 import ./account { UserName, joined_as }
+import ./bench { lesson_with, vase }
 import ./main { play }
 import ./people { instructor }
 import ./roles { Role }
+import ./voting
 
 with scenarios, test_tabs
 
@@ -66,5 +69,58 @@ test "whoever is waiting, their whole name and address are shown at any width fr
 
     office = instructor().open_tab("/class")
     for width in 320..=1280 by 40 { expect_whole_rows(office, width, waiting) }
+  })
+}
+
+// ## Under the name that was shown
+
+fn rename(person: TestClient, name: UserName) {
+  _ = person.send(Server.account.rename(Edit.of(person.send(Server.account.me()).name, name)))
+}
+
+fn standing(person: TestClient) -> (Text, Role) {
+  me = person.send(Server.account.me())
+  (me.name, me.role)
+}
+
+const zed_was_held = "zed@example.com wasn't let in, because their name changed."
+
+test "case 6: someone who renames himself while the question is open stays waiting" {
+  play(() => {
+    lesson = lesson_with()
+    (yan, zed) = (joined_as("Yan", "yan@example.com"), joined_as("Zed", "zed@example.com"))
+    office = lesson.teacher.open_tab("/class")
+    office.click("Let everyone in")
+    rename(zed, "Ann")
+
+    // It makes no difference whether the list behind the question has caught up.
+    wait(each(0s, 5s))
+    office.click("Let them in")
+    expect [standing(yan), standing(zed)] == [("Yan", :student), ("Ann", :waiting)]
+    wait(1m)
+    expect office.is_visible(zed_was_held)
+    expect office.texts(css(".list li > div")) == ["Ann zed@example.com"]
+    expect zed.send(Server.voting.vote(1, vase)) fails e and e.code == "waiting"
+
+    rename(zed, "Zed")
+    expect becomes_true(5s, () => office.texts(css(".list li > div")) == ["Zed zed@example.com"])
+    office.click("Let in zed@example.com")
+    expect standing(zed) == ("Zed", :student)
+  })
+}
+
+test "case 7: so does someone who renames himself while the press is on its way" {
+  play(() => {
+    zed = joined_as("Zed", "zed@example.com")
+    office = instructor().open_tab("/class")
+    office.set_network(:late_request(3s))
+    office.click("Let in zed@example.com")
+    rename(zed, "Ann")
+    wait(5s)
+    expect standing(zed) == ("Ann", :waiting) and office.is_visible(zed_was_held)
+
+    expect office.texts(css(".list li > div")) == ["Ann zed@example.com"]
+    office.click("Let in zed@example.com")
+    expect standing(zed) == ("Ann", :student)
   })
 }

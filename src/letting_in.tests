@@ -6,7 +6,7 @@ import server/scenarios { TestClient, becomes_true, wait }
 import ./account { UserName, joined_as }
 import ./bench { lesson_with, vase }
 import ./main { play }
-import ./people { instructor }
+import ./people { id_of, instructor }
 import ./roles { Role }
 import ./voting
 
@@ -122,5 +122,73 @@ test "case 7: so does someone who renames himself while the press is on its way"
     expect office.texts(css(".list li > div")) == ["Ann zed@example.com"]
     office.click("Let in zed@example.com")
     expect standing(zed) == ("Ann", :student)
+  })
+}
+
+type Guest = xi | yan | zed
+type Alias = ann | bo
+data Renaming { guest: Guest, alias: Alias }
+type Renamings = List<Renaming> where it.size <= 2
+
+// The instructor's screen only catches up when time passes. A press with no guest is "Let everyone
+// in", and `meanwhile` comes between the press and its arrival.
+type Step =
+  | rename(Renaming)
+  | catch_up
+  | press(Guest?, meanwhile: Renamings)
+  | give_role(Guest, Role)
+
+type Steps = List<Step> where it.size <= 6
+
+data Door { teacher: TestClient, office: BrowserTab, guests: List<TestClient> }
+
+fn Door.rename(self, renaming: Renaming) {
+  guest = @guests[Int(renaming.guest)]
+  if role_of(guest) is :waiting { rename(guest, renaming.alias.name) }
+}
+
+// Takes a step, and returns each row that the instructor approved in it, as their screen had it.
+fn Door.take_step(self, step: Step) -> List<Text> {
+  rows = @office.texts(css(".list li > div"))
+  match step {
+    :rename(renaming) => @rename(renaming)
+    :catch_up => wait(5s)
+    :give_role(guest, role) => if role_of(@guests[Int(guest)]) is :waiting {
+      _ = @teacher.post_call(Server.people.set_role(id_of(@teacher, guest.name), role))
+    }
+    :press(guest, meanwhile) => {
+      button: Text = guest.map(it => "Let in {it.name}@example.com") else "Let everyone in"
+      if not @office.is_visible(button) { return [] }
+      @office.set_network(:late_request(3s))
+      @office.click(button)
+      for renaming in meanwhile { @rename(renaming) }
+      if guest is none { @office.click("Let them in") }
+      wait(5s)
+      return rows.filter(row => guest is none or button.ends_with(row.cut(' ').1 else ""))
+    }
+  }
+
+  []
+}
+
+test "someone gets in just when the instructor presses on a row that has their present name" (
+  steps: Steps,
+) {
+  set_time_limit(5m)
+  play(() => {
+    guests = Guest.all.map(it => joined_as("ann", "{it.name}@example.com"))
+    teacher = instructor()
+    door = Door { teacher, office: teacher.open_tab("/class"), guests }
+    for step in steps {
+      roles = guests.map(role_of)
+      approved = door.take_step(step)
+      for i, guest in Guest.all {
+        ((name, role), email) = (standing(guests[i]), "{guest.name}@example.com")
+        expect role == if approved.has("{name} {email}") { :student } else { roles[i] }
+        if role is :waiting and approved.any(row => row.ends_with(email)) {
+          expect door.office.count(css("[data-kind=warning]", showing: email)) > 0
+        }
+      }
+    }
   })
 }

@@ -29,6 +29,7 @@
 23. Nothing on the desk of an instructor who once voted as a student depends on who else voted or is called. They're sent no open calls and no count of the judges or students still needed, on any comparison, with calling on or off.
 24. No new title or name has a direction control, which is any of U+202A to U+202E or U+2066 to U+2069. Those that were saved with one stay as they were saved.
 25. No title or name reorders the words around it, on a screen or a label. So a verdict reads winner first, and a credit reads maker first.
+26. Nobody is let in under a name that the instructor wasn't shown. That's the name on the screen when "Let in" or "Let everyone in" was pressed.
 
 ### Who may see and do what
 | Who | Sees | Does |
@@ -78,6 +79,7 @@
 - A change of partner is refused if its screen hasn't yet shown another instructor's.
 - The Class screen shows every instructor who's here, even one who once voted, since they need that to run the room.
 - On a phone 320 px wide, nothing spills out of the two cards, however long the names.
+- Someone whose name has changed since the press stays waiting, and their row says why. The others are still let in. Someone who's waiting gets no role in any other way.
 - From 320 px up, the Class screen shows the whole name and address of each person who's waiting, with no hovering or sideways scrolling.
 - There's no class roll. Only the instructor's care in letting people in stops a student from voting for their own work from a second account.
 - Votes stay saved under their voters, so that each student can see their own. Whoever runs the server can read them.

@@ -50,7 +50,8 @@ The rules that span the contest's history, such as 8 and 22, are proved to hold 
 - A vote is refused just when rules 1 to 3 or a pause forbid it, or it names neither entry, or calling is on and the voter has no call or an overdue one. Otherwise it's saved as it was cast.
 - A student who is the maker or partner of neither entry and hasn't voted is offered a vote, unless the judging is paused, or calling is on and they aren't called. That's proved of the contest screen's reply. That nobody else is offered one is only tested, though their vote would be refused.
 - The contest screen is sent the saved ranking and the waiting pair, by their exhibit numbers.
-- (13) Nobody is given the instructor's role while they have a registration, or are the maker or partner of an entry in the contest. That's proved of `set_role`, and the compiler checks that the app gives roles in no other way, apart from adding ADMIN_EMAIL's new account.
+- (13) Nobody is given the instructor's role while they have a registration, or are the maker or partner of an entry in the contest. That's proved of `give_role`, and the compiler checks that the app gives roles in no other way, apart from adding ADMIN_EMAIL's new account.
+- (26) Letting in gives a role only to someone whose saved name is one that the request sent with their id. That the page sends the name that it showed, that those whose names match do get in, and that no other request lets in someone who's waiting are tested.
 - Setting a partner changes no other entry, and a refusal changes none. That the student who was chosen is the one who's saved is tested.
 - (11) If an instructor voted on a comparison, who else voted on it makes no difference to the answer when they set a partner.
 - A save clears a send-back's reason only if it quotes that reason. That the page quotes the one on its screen is tested.

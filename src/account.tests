@@ -5,7 +5,7 @@ import server/scenarios {
   Checkpoint, Reply, TestClient, anonymous, as_user, becomes_true, checkpoint, last_as_reply, wait,
 }
 import ./main { play }
-import ./people { id_of, instructor, invited }
+import ./people { as_listed, id_of, instructor, invited }
 
 // `Server.FILE.NAME(…)` makes the call that the page would. A client's `send` sends it and returns
 // the result, or fails as it would on the page. `post_call` returns the whole reply.
@@ -107,7 +107,7 @@ test "a student can't change their own name, though they could while they waited
   play(() => {
     (teacher, ann) = (instructor(), joined("an"))
     expect ann.send(Server.account.rename(Edit.of("an", "Ann"))) == "Ann"
-    teacher.send(Server.people.let_in([id_of(teacher, "an")]))
+    _ = teacher.send(Server.people.let_in(as_listed(teacher, id_of(teacher, "an"))))
     expect ann.send(Server.account.rename(Edit.of("Ann", "Bo"))) fails e and e.kind is :forbidden
     expect ann.send(Server.account.me()).name == "Ann"
     expect teacher.send(Server.account.rename(Edit.of("Instructor", "Ann"))) == "Ann"
@@ -118,7 +118,7 @@ test "a change of name that's held back until they've been let in is refused" wi
   play(() => {
     (teacher, ann) = (instructor(), joined("ann"))
     renaming = ann.with_slow_body(5s).new_call(Server.account.rename(Edit.of("ann", "bo")))
-    letting_in = teacher.new_call(Server.people.let_in([id_of(teacher, "ann")]))
+    letting_in = teacher.new_call(Server.people.let_in(as_listed(teacher, id_of(teacher, "ann"))))
     statuses = tasks.map_index(2, i => {
       wait(1s * i)
       [copy renaming, copy letting_in][i].send().status()

@@ -4,7 +4,7 @@
 import server/scenarios { TestClient, kill, start }
 import ./account { signed_in }
 import ./main { play }
-import ./people { accept, id_of, instructor, invitation_from, invited }
+import ./people { accept, as_listed, id_of, instructor, invitation_from, invited }
 import ./roles { Role }
 
 type Sender = tam | uma
@@ -62,7 +62,9 @@ fn Scene.act(edit self, action: Action) {
       @end_links(link => link.guest == guest)
     }
     :set_role(sender, role) => {
-      @teacher.send(Server.people.set_role(id_of(@teacher, sender.name), role))
+      id = id_of(@teacher, sender.name)
+      _ = @teacher.send(Server.people.let_in(as_listed(@teacher, id)))
+      @teacher.send(Server.people.set_role(id, role))
       @standings[Int(sender)].role = role
     }
     :set_disabled(sender, is_disabled) => {

@@ -1,12 +1,13 @@
 // The list of people who are waiting, on the Class screen. The numbered cases are those of the
 // ticket about five faults.
 import calls { Edit }
+import tasks
 import test_tabs { BrowserTab, css }
 import server/scenarios { TestClient, becomes_true, wait }
 import ./account { UserName, joined_as }
 import ./bench { lesson_with, vase }
 import ./main { play }
-import ./people { id_of, instructor }
+import ./people { as_listed, id_of, instructor }
 import ./roles { Role }
 import ./voting
 
@@ -105,7 +106,7 @@ test "case 6: someone who renames himself while the question is open stays waiti
     rename(zed, "Zed")
     expect becomes_true(5s, () => office.texts(css(".list li > div")) == ["Zed zed@example.com"])
     office.click("Let in zed@example.com")
-    expect standing(zed) == ("Zed", :student)
+    expect standing(zed) == ("Zed", :student) and not office.is_visible(zed_was_held)
   })
 }
 
@@ -186,9 +187,51 @@ test "someone gets in just when the instructor presses on a row that has their p
         ((name, role), email) = (standing(guests[i]), "{guest.name}@example.com")
         expect role == if approved.has("{name} {email}") { :student } else { roles[i] }
         if role is :waiting and approved.any(row => row.ends_with(email)) {
-          expect door.office.count(css("[data-kind=warning]", showing: email)) > 0
+          expect door.office.count(css(".list .alert", showing: email)) == 1
         }
       }
     }
+  })
+}
+
+test "of a rename and a letting in at the same time, exactly one goes through" {
+  play(() => {
+    (teacher, zed) = (instructor(), joined_as("Zed", "zed@example.com"))
+    zed_id = id_of(teacher, "zed")
+    racing = [
+      teacher.new_call(Server.people.let_in(as_listed(teacher, zed_id))),
+      zed.new_call(Server.account.rename(Edit.of("Zed", "Ann"))),
+    ]
+
+    simulate(only: [], () => {
+      replies = tasks.map_index(2, i => racing[i].send())
+      is_renamed = replies[1].status() == 200
+      expect replies[0].status() == 200 and replies[0].contains(zed_id) == is_renamed
+      expect standing(zed) == if is_renamed { ("Ann", :waiting) } else { ("Zed", :student) }
+    })
+  })
+}
+
+test "inviting the address of someone who's waiting doesn't let them in" {
+  play(() => {
+    zed = joined_as("Zed", "zed@example.com")
+    expect instructor().send(Server.people.invite("Ann", "zed@example.com", :student)) fails _
+    expect standing(zed) == ("Zed", :waiting)
+  })
+}
+
+test "everyone who was held back is named, and that fits a phone" {
+  set_time_limit(2m)
+  play(() => {
+    emails = ["{"w".repeat(48)}@example.com", "zed@example.com"]
+    guests = emails.map(email => joined_as("Zed", email))
+    office = instructor().open_tab("/class")
+    office.resize(320, 640)
+    office.click("Let everyone in")
+    for guest in guests { rename(guest, "Ann") }
+    office.click("Let them in")
+    expect office.texts(css(".list .alert"))
+      == emails.map(email => "{email} wasn't let in, because their name changed.")
+    expect not office.overflows_horizontally(css("html, .list .alert"))
   })
 }

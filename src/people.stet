@@ -76,7 +76,7 @@ Invitation is backend.Change {
   fn save(self, staff: Staff, edit db: State, edit tx: Tx) {
     account.check_new_name(@name)
     member = password_reset.invite(edit tx, @email, members.as_staff(staff), database)
-    set_role(staff, edit db, edit tx, member.id, @role)
+    give_role(staff, edit db, edit tx, member.id, @role)
     db.names.put(member.id, @name)
     db.invitations.put(member.id, state.Invitation { sender_id: tx.user_id })
   }
@@ -101,15 +101,48 @@ fn withdraw_all_from(staff: Staff, edit db: State, edit tx: Tx, sender_id: Str) 
   }
 }
 
-// This leaves alone anyone who is no longer waiting, so that an old screen can't demote them.
-export mutation let_in(staff: Staff, edit db: State, edit tx: Tx, ids: List<Text>) {
-  for id in ids {
-    person = tx.members.get(id) else fail calls.not_found("That account has been deleted.")
-    if roles.with_rank(person.role) is :waiting { set_role(staff, edit db, edit tx, id, :student) }
+// Someone who's waiting, with the name that the instructor's screen showed for them.
+pub data Applicant { id: Text, name: Text }
+
+// Returns the ids of those who stay waiting, since their names have changed. This leaves
+// alone anyone who is no longer waiting, so that an old screen can't demote them.
+export mutation let_in(
+  staff: Staff,
+  edit db: State,
+  edit tx: Tx,
+  shown: List<Applicant>,
+) -> List<Text> {
+  claim before give_role(_, saved, _, id, _) {
+    any applicant in shown { applicant.id == id and saved.names.row(id) == applicant.name }
   }
+
+  var renamed = List<Text>()
+  for applicant in shown {
+    person =
+      tx.members.get(applicant.id) else fail calls.not_found("That account has been deleted.")
+    if roles.with_rank(person.role) is not :waiting { continue }
+    if db.names.get(applicant.id) == applicant.name {
+      give_role(staff, edit db, edit tx, applicant.id, :student)
+    } else {
+      renamed.push(applicant.id)
+    }
+  }
+
+  renamed
 }
 
 export mutation set_role(staff: Staff, edit db: State, edit tx: Tx, id: Text, role: Role) {
+  // This isn't sent a name, and someone who's waiting can change theirs at any moment.
+  if role is not :waiting
+      and tx.members.get(id) is some(person)
+      and roles.with_rank(person.role) is :waiting {
+    fail calls.invalid("They're still waiting, so let them in first.")
+  }
+
+  give_role(staff, edit db, edit tx, id, role)
+}
+
+pub fn give_role(staff: Staff, edit db: State, edit tx: Tx, id: Text, role: Role) {
   // An instructor could admit their own work, or take out its rivals.
   claim if succeeds and role is :instructor {
     (every registration_id: Text { db.registrations.row(registration_id)?.owner != id })

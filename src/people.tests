@@ -42,6 +42,12 @@ pub fn id_of(teacher: TestClient, name: Str) -> Text {
   copy (everyone.first_where(it => it.email == email) else panic("not listed")).id
 }
 
+// What a screen that shows their present name sends to let them in.
+pub fn as_listed(teacher: TestClient, id: Str) -> List<Applicant> {
+  everyone = teacher.send(Server.people.list())
+  everyone.filter(it => it.id == id).map(it => Applicant { id, name: it.name })
+}
+
 pub fn rename_to(teacher: TestClient, name: UserName, new_name: UserName) {
   _ = teacher.send(Server.people.rename_student(id_of(teacher, name), Edit.of(name, new_name)))
 }
@@ -70,11 +76,11 @@ test "an instructor invites another, demotes them, and disables them" with scena
 test "someone who signs up waits until an instructor lets them in" with scenarios {
   play(() => {
     (teacher, ann, mal) = (instructor(), student("ann"), joined("mal"))
-    letting_in = Server.people.let_in([id_of(teacher, "mal")])
+    letting_in = Server.people.let_in(as_listed(teacher, id_of(teacher, "mal")))
     expect mal.send(letting_in) fails e and e.kind is :forbidden
     expect ann.send(letting_in) fails e and e.kind is :forbidden
     expect mal.send(Server.account.me()).role is :waiting
-    teacher.send(letting_in)
+    expect teacher.send(letting_in).is_empty()
     expect mal.send(Server.account.me()).role is :student
   })
 }
@@ -82,7 +88,8 @@ test "someone who signs up waits until an instructor lets them in" with scenario
 test "letting someone in from an old screen doesn't demote them" with scenarios {
   play(() => {
     (ann, ann_id) = invited("ann", :instructor)
-    instructor().send(Server.people.let_in([ann_id]))
+    shown = Applicant { id: ann_id, name: each("ann", "an earlier name") }
+    expect instructor().send(Server.people.let_in([shown])).is_empty()
     expect ann.send(Server.account.me()).role is :instructor
   })
 }
@@ -283,12 +290,13 @@ test "a contestant can't be made an instructor until her work is out of the cont
     (teacher, ann_id) = (class.teacher, id_of(class.teacher, "ann"))
     rails = register_as(class.ann, "Rails")
     promoting = Server.people.set_role(ann_id, :instructor)
-    for role in [Role.waiting, Role.student] {
-      teacher.send(Server.people.set_role(ann_id, role))
-      expect teacher.send(promoting) fails e
-        and e.message
-          == "ann can't be an instructor yet. First take “Spiral” out of the contest, and have them withdraw “Rails”."
-    }
+    teacher.send(Server.people.set_role(ann_id, :waiting))
+    expect teacher.send(promoting) fails e
+      and e.message == "They're still waiting, so let them in first."
+    _ = teacher.send(Server.people.let_in(as_listed(teacher, ann_id)))
+    expect teacher.send(promoting) fails e
+      and e.message
+        == "ann can't be an instructor yet. First take “Spiral” out of the contest, and have them withdraw “Rails”."
 
     teacher.send(Server.desk.take_out(1))
     expect teacher.send(promoting) fails e
@@ -347,7 +355,7 @@ test "someone corrects their name while they wait, and after that only an instru
     tab.type("Name, as the class sees it", "Ann")
     tab.click("Change name")
     ann_id = id_of(teacher, "an")
-    teacher.send(Server.people.let_in([ann_id]))
+    _ = teacher.send(Server.people.let_in(as_listed(teacher, ann_id)))
     _ = enter(teacher, ann, "Vase")
     tab.reload()
     expect tab.texts(css("#name h2")) == ["Ann"] and not tab.is_visible("Change name")
@@ -425,6 +433,7 @@ test "being disabled or ceasing to be a student marks someone away, and coming b
     )
     expect teacher.send(Server.people.set_here(id, true)) fails e and e.kind is :invalid
     teacher.send(Server.people.set_disabled(id, false))
+    _ = teacher.send(Server.people.let_in(as_listed(teacher, id)))
     teacher.send(Server.people.set_role(id, :student))
     expect names_here(teacher).is_empty()
   })

@@ -7,7 +7,7 @@ import widgets/dialog
 import widgets/menus
 import widgets/toasts
 import ../../share/direction { in_sentence }
-import ../../src/people { Person }
+import ../../src/people { Applicant, Person }
 import ./account_screen { NameField }
 import ./layout { Field, Shell }
 
@@ -41,12 +41,15 @@ view ClassScreen() at "/class" in Shell {
 
 fn is_at_the_door(person: Person) -> Bool { person.role is :waiting and not person.is_disabled }
 
+// The ids of those whom the last press on them didn't let in.
+var held_back = Set<Text>()
+
 view Door(waiting: List<Person>) {
   <section class="card stack">
     <div class="row">
       <h2>"Waiting to be let in"</h2>
       if waiting.size > 1 {
-        <button class="primary end" on.click={await let_in_all(waiting.map(person => person.id))}>
+        <button class="primary end" on.click={await let_in_all(waiting.map(as_shown))}>
           "Let everyone in"
         </button>
       }
@@ -66,26 +69,40 @@ view Door(waiting: List<Person>) {
             </button>
             <button
               aria-label="Let in {person.email}"
-              on.click={await Server.people.let_in([person.id])}
+              on.click={await let_in([as_shown(person)])}
             >
               "Let in"
             </button>
           </span>
+          if @held_back.has(person.id) {
+            <p class="alert warning address" role="alert">
+              "{person.email} wasn't let in, because their name changed."
+            </p>
+          }
         </li>
       }
     </ul>
   </section>
 }
 
-// Anyone who signs up while the question is open isn't in `ids`, so they aren't let in unseen.
-fn let_in_all(ids: List<Text>) {
+fn as_shown(person: Person) -> Applicant { Applicant { id: person.id, name: person.name } }
+
+// `shown` is the list as it was at the press, so nobody who signs up or takes another name while the
+// question is open is let in unseen.
+fn let_in_all(shown: List<Applicant>) {
   if await dialog.confirm(
-    "Let {ids.size} people in?",
+    "Let {shown.size} people in?",
     detail: "Each of them will be able to vote.",
     accept: "Let them in",
   ) {
-    await Server.people.let_in(ids)
+    await let_in(shown)
   }
+}
+
+fn let_in(shown: List<Applicant>) {
+  for applicant in shown { _ = @held_back.swap_remove(applicant.id) }
+  renamed = await Server.people.let_in(shown)
+  for id in renamed { @held_back.add(id) }
 }
 
 view Roster(people: List<Person>, on.rename: Text) {

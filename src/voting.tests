@@ -1,6 +1,7 @@
 import tasks
-import server/scenarios { TestClient, anonymous, kill, start }
+import server/scenarios { TestClient, anonymous, kill, start, wait }
 import ./account { joined }
+import ./bench { lesson_with, spiral, vase }
 import ./contest { Waiting }
 import ./desk { enter }
 import ./main { play }
@@ -164,5 +165,31 @@ test "the deciding vote counts once, even if the server crashes or its disk fail
     start([])
     expect ranked_titles(class.ann) == ["Grid", "Spiral"]
     expect (waiting_for(class.ann).number, waiting_for(class.ann).votes) == (2, 0)
+  })
+}
+
+// This is case 8 of the ticket about five faults.
+test "a vote that arrives after its voter's promotion is refused, and an earlier one stays" {
+  play(() => {
+    lesson = lesson_with()
+    racing = [
+      lesson.student("cy").with_slow_body(5s).new_call(Server.voting.vote(1, vase)),
+      lesson.teacher.new_call(Server.people.set_role(lesson.id("cy"), :instructor)),
+    ]
+
+    replies = tasks.map_index(2, i => {
+      wait(1s * i)
+      racing[i].send()
+    })
+
+    expect replies.map(it => it.status()) == [403, 200]
+    expect replies[0].contains("Only students vote.") and waiting_for(lesson.teacher).votes == 0
+
+    lesson.vote("di", spiral)
+    lesson.teacher.send(Server.people.set_role(lesson.id("di"), :instructor))
+    expect waiting_for(lesson.teacher).votes == 1
+    lesson.vote("ed", spiral)
+    lesson.vote("flo", vase)
+    expect ranked_titles(lesson.teacher) == ["Spiral", "Vase"]
   })
 }

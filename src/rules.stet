@@ -29,20 +29,19 @@ pub State is saved_state.Stored {
     } = after
 
     is_instructor = tx.role >= Role.instructor.rank()
-    is_student = tx.role >= Role.student.rank() and not is_instructor
     waiting = before.ladder.comparison()
 
     // `tx.role` is from when the request began, so it can miss a promotion.
     rank_now = tx.members.get(tx.user_id)?.role else tx.role
+    is_student = Role.student.rank() <= rank_now < Role.instructor.rank()
 
     // ## People and entries
 
     own_name = names.all_changes(before.names, (id, _, _) => id == tx.user_id or is_instructor)
     tx.guard_rule("only an instructor can set someone else's name", own_name)
 
-    is_student_now = Role.student.rank() <= rank_now < Role.instructor.rank()
     name_held = names.all_changes(before.names, (id, was, _) => {
-      was is none or is_instructor or (id == tx.user_id and not is_student_now)
+      was is none or is_instructor or (id == tx.user_id and not is_student)
     })
 
     kept_name = tx.keeps_rule("only an instructor changes a student's name", name_held)

@@ -292,6 +292,17 @@ test "a student votes once, in their own name, for good" {
   expect not is_allowed("cy", db => db.ballots.remove((1, "cy")))
 }
 
+test "a vote is saved only from someone who is a student by then, whatever they were at first" {
+  role = each(Role.waiting.rank(), student, instructor)
+  var earlier = saved_state.fake_tx("prof", Moment.epoch(), instructor), db = sample_state()
+  id = add_member(edit earlier, "ed", role)
+  var tx = saved_state.fake_tx(id, Moment.epoch(), student)
+  tx.members = copy earlier.members
+  finish(edit db, id)
+  expect broken_in(edit tx, sample_state(), db)
+    == if role == student { "" } else { "a student votes once, in their own name, for good" }
+}
+
 test "a vote is only for the comparison that's waiting" {
   var decided = sample_state()
   finish(edit decided, "ed")

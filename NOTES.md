@@ -6,7 +6,7 @@
 ## Rules that must always hold
 1. Nobody votes on a comparison that involves their own work. An entry is the work of its maker, who is the student that registered it, and of its partner if it has one.
 2. A vote on a comparison that's already decided is refused. So is one on any other but the comparison now waiting.
-3. Only students vote, each at most once on a comparison and in their own name. A vote is never changed or taken back.
+3. Only students vote, each at most once on a comparison and in their own name. A vote is saved only from someone who is a student at that moment. It's never changed or taken back.
 4. A comparison is decided by exactly three votes, and its verdict is what most of them said. A verdict is never changed.
 5. One entry is placed at a time, and it's always compared with one that's already ranked.
 6. Each verdict halves the range of places that are still possible. Nothing else narrows it, apart from taking out an entry that's inside it. The newcomer slots in when one is left.
@@ -62,7 +62,7 @@
 - A called student is told on every screen and in the tab's title, with the time left by the server's clock. After a lapse, every screen says so and offers to mark them here, until they're next marked here or away.
 - While calling is on, students who aren't called see the pair and the number of votes, with no vote buttons. A vote from one is refused, and they're told why.
 - The contest screen's title says when the reader's vote is needed. In a tab that's behind another, that or a call takes up to 15 seconds, or longer if the browser slows the tab down.
-- A vote that was cast stays counted if its voter is later disabled.
+- A vote that was cast stays counted if its voter is later disabled or made an instructor.
 - An instructor changes a student's name on the Class screen, and the student's entries show the new one. The student's Account screen says whom to ask. Instructors, and people who are waiting to be let in, change their own.
 - Two people can share a name, so the instructor's spreadsheet has each maker's and partner's address too, and so does the choice of partners.
 - An invitation that's sent again belongs to whoever sent it last.

@@ -26,7 +26,7 @@ The numbers are those of the rules in NOTES.md. Every proof trusts Stet's store 
 - (1, 10) A registration's title and note are written only by its maker. An entry has the maker, title and note of the registration that it replaces, and every number in the ranking or the queue has an entry.
 - (1) No vote is saved on a comparison that involves the voter's work, as maker or as partner. A new pair always gets a new comparison with no votes, so none carry over.
 - (2) A vote is saved only for the comparison that's waiting, so never for one that's decided, and not during a pause.
-- (3) A vote is saved only from someone who was a student when they sent it, so one that's on its way when they're made an instructor can still count. Each votes once on a comparison, in their own name. A vote is never changed, and a comparison isn't started again while its pair stays the same.
+- (3) A vote is saved only from someone whose role is student at that moment, whatever it was when they sent it. Each votes once on a comparison, in their own name. A vote is never changed, and a comparison isn't started again while its pair stays the same.
 - (4) A comparison gets its verdict at its third vote and no sooner. The winner is the entry that most of those votes chose, the verdict records the range as it stood, and it's never changed.
 - (5) Only the first entry in the queue is compared, and with one that's ranked. The queue stays in the order of admission.
 - (6) A verdict halves the newcomer's range once, rounding up or down, and the newcomer slots in just when one place is left. Without a verdict, no change puts one entry above another, even an instructor's.

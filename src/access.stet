@@ -18,7 +18,7 @@ pub check Member { pub readonly id: Text, role: Role }
 pub fn viewer(user: User) -> Member { member(user.id, user.role) }
 
 // Who is making a change. This reads `tx`, as `State.rules` does, so that proofs can match the two.
-pub fn actor(tx: Tx) -> Member { member(tx.user_id, tx.role) }
+pub fn actor(tx: Tx) -> Member { member(tx.user_id, present_rank(tx)) }
 
 fn member(id: Str, rank: Int) -> Member {
   role = roles.with_rank(rank)
@@ -30,25 +30,25 @@ fn member(id: Str, rank: Int) -> Member {
 }
 
 // `tx.role` is from when the request began. The store refuses a change whose maker has since been
-// demoted, but not one whose maker has been promoted, so use this for what a higher role can't do.
-fn present_role(tx: Tx) -> Role {
+// demoted, but not one whose maker has been promoted, and a higher role can't do everything.
+fn present_rank(tx: Tx) -> Int {
   account = tx.members.get(tx.user_id) else panic("an account that has been used is never removed")
-  roles.with_rank(account.role)
+  account.role
 }
 
 // ## Names
 
 // A student could otherwise pose as a classmate.
 pub fn check_may_rename_self(tx: Tx) {
-  if present_role(tx) is :student {
+  if roles.with_rank(present_rank(tx)) is :student {
     fail calls.forbidden("Only an instructor can change a student's name, so ask yours.")
   }
 }
 
 // ## Registrations
 
-pub fn check_may_register(tx: Tx) {
-  if present_role(tx) is not :student {
+pub fn check_may_register(who: Member) {
+  if who.role is not :student {
     fail calls.forbidden("Only students can enter the contest.")
   }
 }
@@ -90,8 +90,8 @@ pub fn is_active_student(account: members.Member) -> Bool {
   roles.with_rank(account.role) is :student and not account.disabled and not account.invited
 }
 
-pub fn check_may_attend(tx: Tx) {
-  if present_role(tx) is not :student { fail calls.forbidden("Only students are called to judge.") }
+pub fn check_may_attend(who: Member) {
+  if who.role is not :student { fail calls.forbidden("Only students are called to judge.") }
 }
 
 // What a student's screens say about their own part. It's `off` for everyone else. A call has no

@@ -16,7 +16,7 @@ export query server_time(user: User, now: Now) -> Moment {
 
 export mutation set_here(edit db: State, edit tx: Tx, is_here: Bool) {
   who = access.actor(tx)
-  access.check_may_attend(tx)
+  access.check_may_attend(who)
   if not db.bench.is_calling {
     fail calls.invalid("The instructor isn't calling judges now.")
   }

@@ -343,7 +343,8 @@ pub fn registration_changes_no_refusal(
 ) -> ProofOnly<Bool> fails nothing {
   claim result
 
-  if not is_hidden_from(db, tx.user_id, tx.role, id, hidden) { return proof_only(true) }
+  rank = tx.members.get(tx.user_id)?.role else tx.role
+  if not is_hidden_from(db, tx.user_id, rank, id, hidden) { return proof_only(true) }
   before = outcome(() => dry_run(change, db, edit tx))
   db.registrations.put(id, hidden)
   after = outcome(() => dry_run(change, db, edit tx))

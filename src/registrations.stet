@@ -47,7 +47,7 @@ export query mine(user: User, db: State) -> List<Registration> {
 
 export mutation register(edit db: State, edit tx: Tx, illusion: Illusion) {
   who = access.actor(tx)
-  access.check_may_register(tx)
+  access.check_may_register(who)
   if access.own_registrations(db, who).size >= max_registrations {
     fail calls.invalid(
       "You already have {max_registrations} illusions that aren't admitted yet. Withdraw one, or wait for the instructor."

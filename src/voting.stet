@@ -12,8 +12,10 @@ export mutation vote(edit db: State, edit tx: Tx, number: Int, stronger: Int) {
   // The rules can't see a request or a refusal. So this says that a vote is refused just when it
   // has to be, and is otherwise saved as it was cast.
   spec deadline = (old db).bench.calls.row((number, (old tx).user_id))?.deadline
+  spec account = (old tx).members.get((old tx).user_id)
   claim succeeds
-    == (is_fair_vote(old db, (old tx).user_id, (old tx).role, number, stronger)
+    == (account is some(voter)
+      and is_fair_vote(old db, (old tx).user_id, voter.role, number, stronger)
       and not (deadline is some(at) and at <= (old tx).now))
   claim if succeeds { db.has_vote(number, tx.user_id, stronger) }
 

@@ -168,6 +168,34 @@ test "the deciding vote counts once, even if the server crashes or its disk fail
   })
 }
 
+test "a vote that's on its way is counted just when its voter is an active student as it arrives" {
+  (role, is_disabled, is_calling) =
+    (each(Role.waiting, Role.student, Role.instructor), each(false, true), each(false, true))
+  play(() => {
+    lesson = lesson_with(["cy"])
+    lesson.mark_here(["cy"])
+    lesson.set_calling(is_calling)
+    voting = lesson.student("cy").with_slow_body(5s).new_call(Server.voting.vote(1, vase))
+    statuses = tasks.map_index(2, i => {
+      if i == 0 { return voting.send().status() }
+      wait(1s)
+      lesson.teacher.send(Server.people.set_role(lesson.id("cy"), role))
+      lesson.teacher.post_call(Server.people.set_disabled(lesson.id("cy"), is_disabled)).status()
+    })
+
+    // The store itself turns back a write whose maker has lost access, and asks for it again.
+    has_lost_access = is_disabled or role is :waiting
+    expected = if has_lost_access { 503 } else if role is :student { 200 } else { 403 }
+    expect statuses == [expected, 200]
+    if has_lost_access {
+      expect lesson.vote("cy") fails e
+        and e.kind == if is_disabled { :signed_out } else { :forbidden }
+    }
+
+    expect waiting_for(lesson.teacher).votes == if expected == 200 { 1 } else { 0 }
+  })
+}
+
 // This is case 8 of the ticket about five faults.
 test "a vote that arrives after its voter's promotion is refused, and an earlier one stays" {
   play(() => {

@@ -1,10 +1,11 @@
 # Notes
 
 ## Open questions about the spec
-- Should a student who has already judged an entry be creditable as its partner? The ticket wants partners added after the ranking, but the verdicts have to stay, and one would then rest on a vote on the voter's own work. So rule 1 wins, and that choice is refused (rule 22). A real partner who voted gets no row in the spreadsheet. If you'd rather credit them and let the verdict stand, rule 1 needs that exception.
+- Should an instructor who once voted be kept from choosing any partner? Rule 22 only stops them on entries that they judged. On another entry they can try each student, and the refusals say who judged it. With calling on, that narrows down who judged beside them, as the desk's calls did. The ticket names only the desk, and accepts that a credit shows who wasn't a judge, so this stays.
+- Should making an instructor a student check their name, as letting someone in does (rule 26)? An instructor changes their own name, so they could take a classmate's just before they're demoted. They're already in the class, so for now the name isn't checked.
 
 ## Rules that must always hold
-1. Nobody votes on a comparison that involves their own work. An entry is the work of its maker, who is the student that registered it, and of its partner if it has one.
+1. Nobody votes on a comparison that involves their own work, without exception. An entry is the work of its maker, who is the student that registered it, and of its partner if it has one.
 2. A vote on a comparison that's already decided is refused. So is one on any other but the comparison now waiting.
 3. Only students vote, each at most once on a comparison and in their own name. A vote is saved only from someone who is a student at that moment. It's never changed or taken back.
 4. A comparison is decided by exactly three votes, and its verdict is what most of them said. A verdict is never changed.
@@ -14,7 +15,7 @@
 8. An entry's place agrees with every verdict that it received, as a newcomer or as a rival.
 9. Only an instructor admits an entry, takes one out, or pauses the judging. An admitted entry's title, viewing note and maker's account never change.
 10. Until it's admitted, a registration is seen only by its maker and the instructors, and only its maker can edit it.
-11. No screen tells anyone else which way a person voted, and nobody sees how a comparison is leaning until it's decided. No reply tells a student who else voted on a comparison. A judge who was outvoted can work out that the other two chose the winner. They can also work out who those were if only three were free to judge, or if someone who knows tells them.
+11. No screen tells anyone else which way a person voted, and nobody sees how a comparison is leaning until it's decided. No reply tells a student who else voted on a comparison, though crediting a partner shows everyone that they weren't a judge of that entry. A judge who was outvoted can work out that the other two chose the winner. They can also work out who those were if only three were free to judge, or only three of those haven't since been credited on either entry, or if someone who knows tells them.
 12. An invitation works only while its sender has remained an active instructor. Disabling or demoting an instructor withdraws every invitation of theirs that hasn't been accepted, whatever its role, and restoring them brings none back. README.md has the one exception, for old invitations.
 13. Nobody becomes an instructor while they have a registration, even one that's sent back, or are the maker or partner of an entry that's ranked, being placed or queued. An instructor registers nothing.
 14. Only an instructor changes a student's name.

@@ -17,7 +17,7 @@ Open http://127.0.0.1:8081 and sign in with those, as the instructor. Students c
     stet test --scripts    # runs the tests, and then the built server
     stet accept            # records the saved types, after they change
 
-Several tests measure the screens, so the tests need Chromium.
+Several tests and scripts measure the screens, so they need Chromium.
 
 ## What's proved, and what's only tested
 The numbers are those of the rules in NOTES.md. Every proof trusts Stet's store and its sign-in, and knows people only by their accounts. That nobody has two is up to the instructor who lets them in.
@@ -83,9 +83,9 @@ The four before the last cover the students' requests that src/privacy.stet list
 - That data from before judges were called opens with calling off and everyone away. test/old_data.py starts the built server on a small store that the earlier build saved. test/old_data_partners.py does the same for data from before partners.
 - Simultaneous requests, lost replies, crashes and restarts. src/model.tests compares the server with a plain model on generated actions, and test/full_class.py places 100 entries on the built server, with eight students voting at once. test/called_class.py runs a lesson of 30 there with calling on.
 
-Votes are private on the screens, and not on the disk, so whoever runs the server could read them. And a judge who was outvoted knows that the other two chose the winner, as rule 11 explains. Anyone can tell that an entry's partner wasn't one of its judges, and an instructor who is refused a partner learns that they were.
+Votes are private on the screens, and not on the disk, so whoever runs the server could read them. And a judge who was outvoted knows that the other two chose the winner, as rule 11 explains. As that rule also says, anyone can tell that an entry's partner wasn't one of its judges, and an instructor who is refused a partner learns that they were.
 
-A judge who is made an instructor is sent no calls, and no count of votes by person or of the judges still needed. That has limits. They still see who's here, so in a small lesson they can narrow down who judged, and they can mark people away or here and watch who then votes. They could also invite another address of their own as an instructor, and that account, which never voted, sees everything. And on an entry that they didn't judge, they can try each student as its partner. So promote a former judge only if you'd trust them with the votes.
+A judge who is made an instructor is sent no calls, and no count of votes by person or of the judges still needed. That has limits. They still see who's here, which in a small lesson narrows down who judged, and shows whose call has run out. They could also invite another address of their own as an instructor, and that account, which never voted, sees everything. And on an entry that they didn't judge, they can try each student as its partner. So promote a former judge only if you'd trust them with the votes.
 
 ## Where things are
 - src/ladder.stet is the ranking and its binary search. Start there.
@@ -95,7 +95,7 @@ A judge who is made an instructor is sent no calls, and no count of votes by per
 - share/direction.stet keeps a title or a name from turning a sentence around.
 - The other files in src/ export what the screens in site/src/ call. Each one's tests are beside it.
 
-The page uses Stet's look, data_table, combobox, dialog, menus, toasts, relative_time, avatar and icons. The ranking is a plain list and not a data_table, since it has one true order and the newcomer's range is drawn between its rows. Nor is it sortable, since nobody may reorder it by hand. The desk's open calls are a plain list too, since there are three at most. A call is a bar of its own and not a toast, since it has to stay until it's answered, and its countdown isn't relative_time, since that goes by the device's clock. There are no uploads, since judges are meant to look at the paper, and this toolchain can't strip the location from a photo.
+The page uses Stet's look, data_table, combobox, dialog, menus, toasts, relative_time, avatar and icons. The ranking is a plain list and not a data_table, since it has one true order and the newcomer's range is drawn between its rows. Nor is it sortable, since nobody may reorder it by hand. The desk's open calls are a plain list too, since there are three at most. That someone wasn't let in is said in their row and not in a toast, which would cover a phone's buttons and outlast their being let in. A call is a bar of its own and not a toast, since it has to stay until it's answered, and its countdown isn't relative_time, since that goes by the device's clock. There are no uploads, since judges are meant to look at the paper, and this toolchain can't strip the location from a photo.
 
 ## Putting it online
 Stet's pages are experimental, and `stet doc KNOWN.pages` lists their known bugs.

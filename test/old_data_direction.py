@@ -41,7 +41,8 @@ try:
 
         browser.visit(instructor, "/class", "Waiting to be let in")
         browser.click("Let in zed@example.com", "Class")
-        wait_for(lambda: people["zed"].call("account/me") == {"name": "Zed\u202e", "role": "student"})
+        browser.wait_until("!document.querySelector('.arrival')")
+        assert people["zed"].call("account/me") == {"name": "Zed\u202e", "role": "student"}
         browser.click("Change ann@example.com", "Change their name")
         browser.click("Change their name", "Change a student's name")
         browser.run("document.querySelector('dialog input').select()")

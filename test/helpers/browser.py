@@ -36,6 +36,13 @@ LINES = """(() => {
   return lines;
 })()"""
 
+# A screen that the server drew may drop a press until the page's script has taken over. The layout
+# starts to follow changes once it has.
+NOTE_TAKEOVER = """window.fetch = (send => (to, ...rest) => {
+  window.isTakenOver ||= String(to.url ?? to).includes("/_calls/live");
+  return send(to, ...rest);
+})(window.fetch.bind(window))"""
+
 # Where to press a control, once it has stopped moving and nothing covers it.
 CENTER_OF = """(label => {
   const control = [...document.querySelectorAll("button")].findLast(it =>
@@ -102,7 +109,10 @@ class Browser:
         self.session = {"sessionId": self.send("Target.attachToTarget", targetId=self.tab, flatten=True)["sessionId"]}
         for cookie in person.cookies:
             self.send("Network.setCookie", url=URL, name=cookie.name, value=cookie.value, secure=bool(cookie.secure))
+        self.send("Page.enable")
+        self.send("Page.addScriptToEvaluateOnNewDocument", source=NOTE_TAKEOVER)
         self.send("Page.navigate", url=URL + path)
+        self.wait_until("window.isTakenOver")
         self.wait_for(words)
 
     def click(self, label, words):

@@ -39,7 +39,7 @@ The numbers are those of the rules in NOTES.md. Every proof trusts Stet's store 
 - (16) An open call is to the waiting comparison, and to someone who's here, is the maker or partner of neither entry, and hasn't voted on it or passed it. While calling is on and the judging isn't paused, no such student is left uncalled while votes and calls make fewer than three.
 - (18) An open call has a deadline just when the judging isn't paused.
 - (21) Only an instructor changes a partner, and only on an entry that's ranked, being placed or queued. An entry starts with none. A new partner is an active student and isn't the maker, and the change leaves the ranking, the queue, the votes and the verdicts as they were.
-- (24) No name or title is saved with a direction control, unless its row had that same text already. An entry takes its registration's title, so one that was registered by an earlier build may still have one.
+- (24) No name or title is saved with a direction control, unless its row had that same text already. An entry takes its registration's title, so one that was registered by an earlier build may still have one. That the check knows just those nine characters is tested, on every character.
 - (1, 22) Nobody becomes the partner on an entry after voting on a comparison of it that's waiting or decided. So no verdict ever rests on a vote from the maker or the present partner of either entry.
 
 These say what a change may do, and not that it does what was asked. The code that keeps the ranking is proved to add just one entry on an admission, and to remove just the named one on a take-out. That Admit and Take out use it properly is only tested.

@@ -48,9 +48,7 @@ pub fn check_may_rename_self(tx: Tx) {
 // ## Registrations
 
 pub fn check_may_register(who: Member) {
-  if who.role is not :student {
-    fail calls.forbidden("Only students can enter the contest.")
-  }
+  if who.role is not :student { fail calls.forbidden("Only students can enter the contest.") }
 }
 
 // Returns none if they may not see it.

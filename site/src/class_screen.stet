@@ -67,10 +67,7 @@ view Door(waiting: List<Person>) {
             >
               "Turn away"
             </button>
-            <button
-              aria-label="Let in {person.email}"
-              on.click={await let_in([as_shown(person)])}
-            >
+            <button aria-label="Let in {person.email}" on.click={await let_in([as_shown(person)])}>
               "Let in"
             </button>
           </span>
@@ -87,8 +84,8 @@ view Door(waiting: List<Person>) {
 
 fn as_shown(person: Person) -> Applicant { Applicant { id: person.id, name: person.name } }
 
-// `shown` is the list as it was at the press, so nobody who signs up or takes another name while the
-// question is open is let in unseen.
+// `shown` is the list as it was at the press, so nobody who signs up or takes another name while
+// the question is open is let in unseen.
 fn let_in_all(shown: List<Applicant>) {
   if await dialog.confirm(
     "Let {shown.size} people in?",

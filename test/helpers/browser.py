@@ -62,8 +62,9 @@ class Browser:
                 reason.write("it needs Chromium")
             sys.exit(0)
 
-        # Chromium reads commands from descriptor 3, and replies on 4.
-        command = ["sh", "-c", 'exec "$@" 3<&0 4>&1 </dev/null >/dev/null', "sh", program, "--headless", "--no-sandbox"]
+        # Chromium reads commands from descriptor 3, and replies on 4. It gives way to test/play.sh,
+        # which can fail to clean up after its own Chromium if that's slow to exit.
+        command = ["sh", "-c", 'exec nice -n 19 "$@" 3<&0 4>&1 </dev/null >/dev/null', "sh", program, "--headless", "--no-sandbox"]
         command += ["--remote-debugging-pipe", "--no-proxy-server", "--user-data-dir=chromium", "--window-size=1400,2400", "--force-prefers-reduced-motion"]
         self.process = subprocess.Popen(command, stdin=subprocess.PIPE, stdout=subprocess.PIPE, stderr=subprocess.DEVNULL)
         self.unread, self.last_id, self.tab, self.session = b"", 0, None, {}
@@ -112,12 +113,11 @@ class Browser:
         self.send("Page.enable")
         self.send("Page.addScriptToEvaluateOnNewDocument", source=NOTE_TAKEOVER)
         self.send("Page.navigate", url=URL + path)
-        self.wait_until("window.isTakenOver")
         self.wait_for(words)
 
     def click(self, label, words):
         """Presses the last control whose label starts so, and waits until the page shows these words."""
-        x, y = self.wait_until(f"{CENTER_OF}({json.dumps(label)})")
+        x, y = self.wait_until(f"window.isTakenOver && {CENTER_OF}({json.dumps(label)})")
         for kind in ["mousePressed", "mouseReleased"]:
             self.send("Input.dispatchMouseEvent", type=kind, x=x, y=y, button="left", clickCount=1)
         self.wait_for(words)

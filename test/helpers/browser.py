@@ -62,9 +62,8 @@ class Browser:
                 reason.write("it needs Chromium")
             sys.exit(0)
 
-        # Chromium reads commands from descriptor 3, and replies on 4. It gives way to test/play.sh,
-        # which can fail to clean up after its own Chromium if that's slow to exit.
-        command = ["sh", "-c", 'exec nice -n 19 "$@" 3<&0 4>&1 </dev/null >/dev/null', "sh", program, "--headless", "--no-sandbox"]
+        # Chromium reads commands from descriptor 3, and replies on 4.
+        command = ["sh", "-c", 'exec "$@" 3<&0 4>&1 </dev/null >/dev/null', "sh", program, "--headless", "--no-sandbox"]
         command += ["--remote-debugging-pipe", "--no-proxy-server", "--user-data-dir=chromium", "--window-size=1400,2400", "--force-prefers-reduced-motion"]
         self.process = subprocess.Popen(command, stdin=subprocess.PIPE, stdout=subprocess.PIPE, stderr=subprocess.DEVNULL)
         self.unread, self.last_id, self.tab, self.session = b"", 0, None, {}

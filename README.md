@@ -75,7 +75,7 @@ The four before the last cover the students' requests that src/privacy.stet list
 - Everything that the screens show, the wording of refusals, unique and readable titles, the addresses in the spreadsheet, the limit on an account's calls, and that a fair registration, save, admission, promotion, change of name, choice of partner, pass or marking is accepted.
 - That a partner is named, listed, counted and put in the spreadsheet, that students aren't sent their address, and that the cards fit a phone 320 px wide.
 - That the whole name and address of someone who's waiting are shown from 320 px up.
-- (25) That titles and names leave the words around them in order. test/reading_order.py puts odd ones in each sentence and measures every letter in Chromium, and test/old_data_direction.py opens data that has direction controls.
+- (25) That titles and names leave the words around them in order. test/reading_order_old.py and test/reading_order_new.py put odd ones in each sentence and measure every letter in Chromium, and test/old_data_direction.py opens data that has direction controls.
 - (12) That inviting records its sender, that removing an instructor ends their links and no others, and that a withdrawn link is dead. src/invitations.tests tries every link after generated histories.
 - That the instructor's desk, class list and spreadsheet don't show which way a vote went, that they don't name the other judges to a judge who has become an instructor, and that registering doesn't give away a classmate's registration.
 - (18) That a call lapses on time with no screen open, and what a restart keeps.

@@ -2,7 +2,7 @@
 """Opens data that was saved by the last build before direction controls were refused.
 
 In it, Ann's name ends in U+202E, Flo is her partner, and her title has beaten Bo's Spiral. Zed, who
-is waiting, has a name like hers. The other students in it are for test/reading_order.py.
+is waiting, has a name like hers. The other students in it are for helpers/reading_order.py.
 """
 import pathlib
 import tarfile

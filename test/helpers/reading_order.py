@@ -1,4 +1,3 @@
-#!/usr/bin/env python3
 """Puts odd titles and names in each of the app's sentences, and measures where Chromium draws them.
 
 A title or a name may be drawn in any order within itself, but everything else has to be drawn in
@@ -20,6 +19,7 @@ NAMES_AND_TITLES = [
     ("﴾ש\u2029ﻻ", "\U0001e900\u0085\U00010900"),
 ]
 OLD_STUDENTS = 6
+ALL_STUDENTS = OLD_STUDENTS + len(NAMES_AND_TITLES)
 ODD = re.compile(r"[^ -~“”·…]+")
 
 misread = set()
@@ -43,14 +43,14 @@ def look(browser, person, path, words, *presses):
         check(browser)
 
 
-def go_through_the_contest(browser, maker, partner):
+def go_through_the_contest(browser, instructor, judges, maker, partner_id):
     """The maker's registration is admitted, credited, and judged until it is in first place."""
     look(browser, maker, "/my-entries", "Waiting for your", ("Withdraw", "Withdraw it"))
     [registration] = maker.call("registrations/mine")
     title = registration["illusion"]["title"]
     look(browser, instructor, "/desk", "Send back", ("Send back " + title, "What should"), ("Cancel", "Desk"), ("Admit " + title, "is exhibit"))
     number = maker.call("exhibits/mine")[-1]["exhibit"]["number"]
-    instructor.call("partners/set", number=number, partner={"was": None, "now": ids[partner.email]})
+    instructor.call("partners/set", number=number, partner={"was": None, "now": partner_id})
 
     # Two titles in a row are only separated by punctuation.
     for twin in ["א", "ב"]:
@@ -69,32 +69,34 @@ def go_through_the_contest(browser, maker, partner):
     look(browser, instructor, f"/exhibits/{number}", "It beat", ("Choose partner", "It's now"), ("Cancel", "It beat"), ("Take out", "can't be undone"))
 
 
-with tarfile.open(pathlib.Path(__file__).parent / "helpers/before_direction.tar.gz") as saved:
-    saved.extractall()
+def check_sentences(students):
+    """Takes the entry of each of these students, who are given by number, through the contest."""
+    with tarfile.open(pathlib.Path(__file__).parent / "before_direction.tar.gz") as saved:
+        saved.extractall()
 
-server = start_server()
-try:
-    instructor = wait_for(Person("instructor").sign_in)
-    judges = [Person(name).sign_in() for name in ["cy", "di", "ed"]]
+    server = start_server()
+    try:
+        instructor = wait_for(Person("instructor").sign_in)
+        judges = [Person(name).sign_in() for name in ["cy", "di", "ed"]]
 
-    # Each address starts with a digit, since right-to-left text draws a number after it to its left.
-    makers = [Person(i).sign_in() for i in range(OLD_STUDENTS)]
-    for name, title in NAMES_AND_TITLES:
-        makers.append(invite(instructor, len(makers), name))
-        makers[-1].call("registrations/register", illusion={"title": title, "note": ""})
-    ids = {person["email"]: person["id"] for person in instructor.call("people/list")}
+        # Each address starts with a digit, since right-to-left text draws a number after it to its left.
+        makers = [Person(i).sign_in() for i in range(OLD_STUDENTS)]
+        for name, title in NAMES_AND_TITLES:
+            makers.append(invite(instructor, len(makers), name))
+            makers[-1].call("registrations/register", illusion={"title": title, "note": ""})
+        ids = {person["email"]: person["id"] for person in instructor.call("people/list")}
 
-    with Browser() as browser:
-        for i, maker in enumerate(makers):
-            go_through_the_contest(browser, maker, makers[i - 1])
+        with Browser() as browser:
+            for i in students:
+                go_through_the_contest(browser, instructor, judges, makers[i], ids[makers[i - 1].email])
 
-        # These two questions are only asked about an instructor who has invited someone.
-        instructor.call("desk/take_out", number=1)
-        instructor.call("people/set_role", id=ids["ann@example.com"], role="instructor")
-        Person("ann").sign_in().call("people/invite", name="Xi", email="xi@example.com", role="student")
-        for choice in ["Disable", "Make a student"]:
-            look(browser, instructor, "/class", "Invite by email", ("Change ann@example.com", "Disable"), (choice, "will end"))
-    assert not misread, "\n".join(f"{written!a} is drawn as {drawn!a}" for written, drawn in sorted(misread))
-finally:
-    server.kill()
-    server.wait()
+            # These two questions are only asked about an instructor who has invited someone.
+            instructor.call("desk/take_out", number=1)
+            instructor.call("people/set_role", id=ids["ann@example.com"], role="instructor")
+            Person("ann").sign_in().call("people/invite", name="Xi", email="xi@example.com", role="student")
+            for choice in ["Disable", "Make a student"]:
+                look(browser, instructor, "/class", "Invite by email", ("Change ann@example.com", "Disable"), (choice, "will end"))
+        assert not misread, "\n".join(f"{written!a} is drawn as {drawn!a}" for written, drawn in sorted(misread))
+    finally:
+        server.kill()
+        server.wait()

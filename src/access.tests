@@ -3,13 +3,15 @@ import test_tabs { css }
 import server/access_test { Customer }
 import server/scenarios { TestClient, anonymous, wait }
 import server/two_worlds
-import ./account { joined }
-import ./desk { enter }
+import ./account
+import ./desk
+import ./helpers {
+  enter, id_of, instructor, invited, joined, ranked_titles, student, titled, waiting_for,
+}
 import ./main { play }
-import ./people { id_of, instructor, invited, student }
+import ./people
 import ./registrations { Illusion }
-import ./state { Title }
-import ./voting { class_at_first_comparison, ranked_titles, waiting_for }
+import ./voting { class_at_first_comparison }
 import ./contest
 import ./bench { Lesson, lesson_after, lesson_with, spiral, vase }
 import ./calling
@@ -339,5 +341,3 @@ fn set_up_users(name: Str) -> Customer {
     leavers: [(leaver, teacher.new_call(Server.people.set_disabled(leaver_id, true)))],
   }
 }
-
-fn titled(text: Str) -> Title { Title.of(text) else panic("that's a fair title") }

@@ -3,11 +3,11 @@ import tasks
 import server/scenarios { TestClient }
 import ./access { Duty }
 import ./calling
-import ./desk { enter }
+import ./desk
+import ./helpers { enter, instructor, invited, names_here, ranked_titles, titled, waiting_for }
 import ./main { play }
-import ./people { instructor, invited, names_here }
-import ./state { Title }
-import ./voting { ranked_titles, waiting_for }
+import ./people
+import ./voting
 import ./contest
 
 with scenarios
@@ -114,7 +114,7 @@ fn long_lesson(class_size: Int) -> Lesson {
   names = List.filled_by(class_size, i => "judge{i}")
   lesson = lesson_with(names.map(it => it[..]))
   for i in 3..=12 {
-    title = Title.of("Illusion {i}") else panic("that's a fair title")
+    title = titled("Illusion {i}")
     _ = enter(lesson.teacher, lesson.student(if i % 2 == 0 { "ann" } else { "bo" }), title)
   }
 

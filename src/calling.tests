@@ -3,9 +3,10 @@ import tasks
 import test_tabs { BrowserTab, css, role }
 import server/scenarios { becomes_true, kill, move_clock, start, stored_rows, wait }
 import ./bench { Lesson, lesson_after, lesson_with, spiral, vase }
+import ./helpers { enter, names_here, ranked_titles, vote_in, waiting_for }
 import ./main { play }
-import ./people { names_here }
-import ./voting { ranked_titles, waiting_for }
+import ./people
+import ./voting
 import ./desk
 
 with scenarios
@@ -48,7 +49,7 @@ test "a pass is refused unless it names the comparison that the student is calle
 test "a pass outlasts the switch, but not its comparison" {
   play(() => {
     lesson = lesson_after(["cy"])
-    _ = desk.enter(lesson.teacher, lesson.student("ann"), "Grid")
+    _ = enter(lesson.teacher, lesson.student("ann"), "Grid")
     lesson.pass("cy")
     for is_on in [false, true] { lesson.set_calling(is_on) }
     expect lesson.called().is_empty()
@@ -200,11 +201,6 @@ fn phone(lesson: Lesson, name: Str, address: Str = "/") -> BrowserTab {
   lesson.student(name).open_tab(address, browser: name)
 }
 
-fn vote_in(tab: BrowserTab, title: Str) {
-  tab.click("Vote for {title}")
-  tab.click("Cast my vote")
-}
-
 test "case 1: students come, and three are called, told wherever they are, and vote"
     with test_tabs {
   play(() => {
@@ -279,7 +275,7 @@ test "a student passes on the comparison that they were looking at, and no other
   is_replaced = each(false, true)
   play(() => {
     lesson = lesson_after(["cy"])
-    _ = desk.enter(lesson.teacher, lesson.student("ann"), "Grid")
+    _ = enter(lesson.teacher, lesson.student("ann"), "Grid")
     tab = phone(lesson, "cy")
     tab.click("Pass on this one")
     if is_replaced { lesson.teacher.send(Server.desk.take_out(vase)) }

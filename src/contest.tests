@@ -1,10 +1,10 @@
 import test_tabs { BrowserTab, css }
 import server/scenarios { becomes_true, wait }
-import ./desk { enter }
+import ./desk
+import ./helpers { enter, expect_cards_to_fit, rename_to, student, vote_in, waiting_for }
 import ./main { play }
-import ./people { rename_to, student }
 import ./state { Title, UserName }
-import ./voting { Class, class_at_first_comparison, waiting_for }
+import ./voting { Class, class_at_first_comparison }
 
 with scenarios
 
@@ -29,11 +29,6 @@ pub fn class_with_four_ranked() -> Class {
   _ = (enter(class.teacher, class.ann, "Rails"), enter(class.teacher, class.bo, "Dots"))
   for winner in ["Grid", "Spiral", "Dots", "Grid"] { decide_for(class, winner) }
   class
-}
-
-fn vote_in(tab: BrowserTab, title: Str) {
-  tab.click("Vote for {title}")
-  tab.click("Cast my vote")
 }
 
 test "an empty contest says how it works" with test_tabs {
@@ -168,20 +163,6 @@ test "a tab that's behind another says when a vote is needed, and when it no lon
     decide_for(class, "Spiral")
     expect becomes_true(20s, () => tab.title() == "Strongest Illusion Contest")
   })
-}
-
-// Checks both cards at the width of a small phone.
-pub fn expect_cards_to_fit(tab: BrowserTab) {
-  tab.resize(320, 640)
-  for side in ["first-of-type", "last-of-type"] {
-    card = tab.bounding_box(css(".contender:{side}"))
-    for part in tab.bounding_boxes(css(".contender:{side} *")) {
-      expect card.x <= part.x and part.x + part.width <= card.x + card.width
-      expect card.y <= part.y and part.y + part.height <= card.y + card.height
-    }
-  }
-
-  expect not tab.overflows_horizontally(css("html, .contender, .contender > *"))
 }
 
 test "on a small phone nothing spills out of the cards, before a vote or after it" with test_tabs {

@@ -1,21 +1,17 @@
 import tasks
 import test_tabs { BrowserTab, css, role }
 import server/scenarios { TestClient, becomes_true, kill, start, wait }
-import ./account { joined }
 import ./bench { Lesson, lesson_after, lesson_with, spiral, vase }
 import ./contest { class_with_four_ranked }
+import ./helpers {
+  enter, id_of, instructor, joined, names_here, ranked_titles, register_as, student, waiting_for,
+}
 import ./main { play }
-import ./people { id_of, instructor, names_here, student }
-import ./registrations { Illusion, register_as }
-import ./state { Title, ViewingNote }
-import ./voting { class_at_first_comparison, ranked_titles, waiting_for }
+import ./people
+import ./registrations { Illusion }
+import ./voting { class_at_first_comparison }
 
 with scenarios
-
-// Registers an illusion and has it admitted. Returns its exhibit number.
-pub fn enter(teacher: TestClient, maker: TestClient, title: Title, note: ViewingNote = "") -> Int {
-  teacher.send(Server.desk.admit(Seen.of(register_as(maker, title, note))))
-}
 
 test "the first entry admitted is ranked, and the rest queue in the order of admission"
     with test_tabs {

@@ -4,12 +4,14 @@ import calls { Edit }
 import test_tabs { BrowserTab, css, open_tab }
 import server/scenarios { anonymous, checkpoint, wait }
 import ../share/direction
-import ./account { joined }
+import ./account
 import ./bench { Lesson }
-import ./desk { enter }
+import ./helpers {
+  direction_controls, enter, id_of, instructor, invited, joined, register_as, rename_to, student,
+}
 import ./main { play }
-import ./people { id_of, instructor, invited, rename_to, student }
-import ./registrations { Illusion, direction_controls, register_as }
+import ./people
+import ./registrations { Illusion }
 import ./exhibits
 
 with scenarios

@@ -2,11 +2,10 @@ import calls { Seen }
 import test_tabs { BoundingBox, css }
 import unicode
 import server/scenarios
-import ./account { joined }
 import ./contest { class_with_four_ranked }
-import ./desk { enter }
+import ./desk
+import ./helpers { enter, joined, register_as }
 import ./main { play }
-import ./registrations { register_as }
 import ./state { ViewingNote }
 import ./voting { Class, class_at_first_comparison }
 

@@ -2,9 +2,9 @@
 // works just while it's the newest for its address, and its sender has remained an active
 // instructor.
 import server/scenarios { TestClient, kill, start }
-import ./account { signed_in }
+import ./helpers { accept, as_listed, id_of, instructor, invitation_from, invited, signed_in }
 import ./main { play }
-import ./people { accept, as_listed, id_of, instructor, invitation_from, invited }
+import ./people
 import ./roles { Role }
 
 type Sender = tam | uma

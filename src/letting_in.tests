@@ -4,10 +4,11 @@ import calls { Edit }
 import tasks
 import test_tabs { BrowserTab, css }
 import server/scenarios { TestClient, becomes_true, wait }
-import ./account { UserName, joined_as }
+import ./account { UserName }
 import ./bench { lesson_with, vase }
+import ./helpers { as_listed, id_of, instructor, joined_as }
 import ./main { play }
-import ./people { as_listed, id_of, instructor }
+import ./people
 import ./roles { Role }
 import ./voting
 

@@ -3,12 +3,11 @@
 // proof does.
 import calls { Edit }
 import server/scenarios { TestClient, kill, start, wait }
-import ./account { signed_in }
 import ./calling
-import ./desk { enter }
+import ./desk
+import ./helpers { enter, id_of, instructor, names_here, signed_in, student, titled }
 import ./main { play }
-import ./people { id_of, instructor, names_here, student }
-import ./state { Title }
+import ./people
 import ./voting
 import ./contest
 import ./exhibits
@@ -152,7 +151,7 @@ data Scene { teacher: TestClient, students: List<TestClient>, model: Model = Mod
 fn Scene.act(edit self, action: Action) {
   match action {
     :enter(maker) => {
-      title = Title.of("Illusion {@model.makers.size}") else panic("that's a fair title")
+      title = titled("Illusion {@model.makers.size}")
       @model.admit(maker)
       expect enter(@teacher, @students[Int(maker)], title) == @model.makers.size
     }

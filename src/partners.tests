@@ -3,12 +3,15 @@ import csv
 import tasks
 import test_tabs { BrowserTab, css, role }
 import server/scenarios { becomes_true, kill, start }
-import ./account { joined }
 import ./bench { Lesson }
-import ./desk { enter }
+import ./desk
+import ./helpers {
+  enter, expect_cards_to_fit, id_of, instructor, invitation_from, invited, joined, ranked_titles,
+  rename_to, signed_in, waiting_for,
+}
 import ./main { play }
-import ./people { id_of, instructor, invitation_from, invited, rename_to }
-import ./voting { ranked_titles, waiting_for }
+import ./people
+import ./voting
 import ./contest
 import ./exhibits
 import ./verdicts
@@ -169,7 +172,7 @@ test "case 5: a partner stays credited when they're disabled, or the entry is ta
     expect spreadsheet(lesson)[1] == "1,Vase,Flo,flo@example.com"
 
     lesson.teacher.send(Server.people.set_disabled(lesson.id("Flo"), false))
-    lesson.students["Flo"] = (account.signed_in("Flo"), lesson.id("Flo"))
+    lesson.students["Flo"] = (signed_in("Flo"), lesson.id("Flo"))
     lesson.teacher.send(Server.desk.take_out(vase))
     for name in [some("Gus"), none] {
       expect credit(lesson, vase, name, instead_of: "Flo") fails e
@@ -207,7 +210,7 @@ test "case 6: entries that aren't ranked yet keep their turns, and long names fi
     office.visit("/")
     for tab in [cy, office] {
       expect becomes_true(5s, () => tab.is_visible("{long_name} and {long_name}"))
-      contest.expect_cards_to_fit(tab)
+      expect_cards_to_fit(tab)
     }
   })
 }

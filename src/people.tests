@@ -3,54 +3,18 @@ import csv
 import tasks
 import test_tabs { css, open_tab }
 import server/scenarios { TestClient, anonymous, becomes_true, checkpoint, kill, start, wait }
-import ./account { join_by_form, joined, mailed_code, signed_in }
+import ./account
 import ./contest { class_with_four_ranked, decide_for }
-import ./desk { enter }
+import ./desk
+import ./helpers {
+  accept, as_listed, enter, id_of, instructor, invitation_from, invited, join_by_form, joined,
+  listed_names, mailed_code, names_here, register_as, rename_to, signed_in, student,
+}
 import ./main { play }
 import ./people
-import ./registrations { Illusion, register_as }
+import ./registrations { Illusion }
 import ./reset
-import ./roles { Role }
 import ./voting { class_at_first_comparison }
-
-// The settings in `play` add this account.
-pub fn instructor() -> TestClient { signed_in("admin") }
-
-pub fn student(name: Str) -> TestClient { invited(name).0 }
-
-// Returns someone whom the instructor has invited, and their account's id.
-pub fn invited(name: Str, role: Role = :student) -> (TestClient, Text) {
-  teacher = instructor()
-  accept(invitation_from(teacher, name, role))
-  (signed_in(name), id_of(teacher, name))
-}
-
-// Returns the code in the link that they're mailed.
-pub fn invitation_from(sender: TestClient, name: Str, role: Role = :student) -> Text {
-  since = checkpoint()
-  sender.send(Server.people.invite(name, "{name.lower_ascii()}@example.com", role))
-  mailed_code(name, since)
-}
-
-pub fn accept(code: Str) {
-  anonymous().send(Server.reset.set_password(code, "a-password"))
-}
-
-pub fn id_of(teacher: TestClient, name: Str) -> Text {
-  everyone = teacher.send(Server.people.list())
-  email: Text = "{name.lower_ascii()}@example.com"
-  copy (everyone.first_where(it => it.email == email) else panic("not listed")).id
-}
-
-// What a screen that shows their present name sends to let them in.
-pub fn as_listed(teacher: TestClient, id: Str) -> List<Applicant> {
-  everyone = teacher.send(Server.people.list())
-  everyone.filter(it => it.id == id).map(it => Applicant { id, name: it.name })
-}
-
-pub fn rename_to(teacher: TestClient, name: UserName, new_name: UserName) {
-  _ = teacher.send(Server.people.rename_student(id_of(teacher, name), Edit.of(name, new_name)))
-}
 
 test "an instructor invites another, demotes them, and disables them" with scenarios, test_tabs {
   play(() => {
@@ -163,10 +127,6 @@ test "an outvoted judge who becomes an instructor isn't shown who outvoted them"
 }
 
 // ## Invitations
-
-fn listed_names(teacher: TestClient) -> List<Text> {
-  teacher.send(Server.people.list()).map(it => it.name).sorted()
-}
 
 test "a removed instructor's invitations end for good, and nobody else's do" with scenarios {
   (is_demoted, is_restarted) = (each(false, true), each(false, true))
@@ -391,10 +351,6 @@ test "an instructor renames only students, and not over a newer name" with scena
 }
 
 // ## Who's here
-
-pub fn names_here(teacher: TestClient) -> List<Text> {
-  teacher.send(Server.people.list()).filter(it => it.is_here == true).map(it => it.name).sorted()
-}
 
 test "the class screen shows who's here, and marks one student or everyone"
     with scenarios, test_tabs {

@@ -1,19 +1,10 @@
 import test_tabs { css }
 import server/scenarios { TestClient, anonymous, kill, start }
-import ./account { joined }
-import ./desk { enter }
+import ./desk
+import ./helpers { direction_controls, enter, instructor, joined, register_as, student }
 import ./main { play }
-import ./people { instructor, student }
 
 with scenarios
-
-pub const direction_controls =
-  "\u{202a}\u{202b}\u{202c}\u{202d}\u{202e}\u{2066}\u{2067}\u{2068}\u{2069}"
-
-pub fn register_as(maker: TestClient, title: Title, note: ViewingNote = "") -> Registration {
-  maker.send(Server.registrations.register(Illusion { title, note }))
-  copy maker.send(Server.registrations.mine()).last() else panic("it has just been added")
-}
 
 test "a student registers an illusion, but not with a blank title" with test_tabs {
   play(() => {

@@ -1,9 +1,9 @@
 import server/scenarios
 import ./account { UserName }
 import ./contest { class_with_four_ranked, decide_for }
-import ./desk { enter }
+import ./helpers { enter, id_of, rename_to }
 import ./main { play }
-import ./people { id_of, rename_to }
+import ./people
 import ./voting { class_at_first_comparison }
 
 test "the instructor downloads the ranking, without entries that aren't placed yet" with scenarios {

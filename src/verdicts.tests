@@ -1,9 +1,8 @@
 import test_tabs { css }
 import server/scenarios
 import ./contest { class_with_four_ranked }
-import ./desk { enter }
+import ./helpers { enter, student }
 import ./main { play }
-import ./people { student }
 import ./voting
 
 with scenarios, test_tabs

@@ -1,11 +1,10 @@
 import tasks
 import server/scenarios { TestClient, anonymous, kill, start, wait }
-import ./account { joined }
 import ./bench { lesson_with, spiral, vase }
-import ./contest { Waiting }
-import ./desk { enter }
+import ./desk
+import ./helpers { enter, instructor, joined, ranked_titles, student, waiting_for }
 import ./main { play }
-import ./people { instructor, student }
+import ./people
 import ./verdicts
 
 with scenarios
@@ -20,14 +19,6 @@ pub fn class_at_first_comparison() -> Class {
   _ = enter(class.teacher, class.ann, "Spiral", "By the window.")
   _ = enter(class.teacher, class.bo, "Grid")
   class
-}
-
-pub fn waiting_for(member: TestClient) -> Waiting {
-  member.send(Server.contest.overview()).waiting else panic("no comparison is waiting")
-}
-
-pub fn ranked_titles(member: TestClient) -> List<Text> {
-  member.send(Server.contest.overview()).ranking.map(it => it.title)
 }
 
 test "it takes three votes to decide, and the majority wins" {

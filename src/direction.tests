@@ -5,10 +5,8 @@ import test_tabs { BrowserTab, css, open_tab }
 import server/scenarios { anonymous, checkpoint, wait }
 import ../share/direction
 import ./account
-import ./bench { Lesson }
-import ./helpers {
-  direction_controls, enter, id_of, instructor, invited, joined, register_as, rename_to, student,
-}
+import ./classroom { class_of }
+import ./helpers { direction_controls, id_of, instructor, joined, register_as, rename_to, student }
 import ./main { play }
 import ./people
 import ./registrations { Illusion }
@@ -21,13 +19,13 @@ const why = "has a hidden character that changes the direction of text, so type 
 test "case 4: a title or a name with a direction control is refused, however it's entered" {
   set_time_limit(2m)
   play(() => {
-    (teacher, ann, zed) = (instructor(), student("ann"), joined("zed"))
-    (vase, ann_id) = (register_as(ann, "Vase"), id_of(teacher, "ann"))
-    (class, since) = (teacher.send(Server.people.list()), checkpoint())
+    (teacher, ann, zed) = (instructor(), student("Ann"), joined("Zed"))
+    (saved, ann_id) = (register_as(ann, "Vase"), id_of(teacher, "Ann"))
+    (listed, since) = (teacher.send(Server.people.list()), checkpoint())
     for control in direction_controls.chars {
       for text in ["{control}Bob", "B{control}ob", "Bob{control}"] {
         illusion = Illusion { title: text }
-        editing = Server.registrations.update(vase.id, none, Edit.of(vase.illusion, illusion))
+        editing = Server.registrations.update(saved.id, none, Edit.of(saved.illusion, illusion))
         for reply in [
           ann.post_call(Server.registrations.register(illusion)),
           ann.post_call(editing),
@@ -38,9 +36,9 @@ test "case 4: a title or a name with a direction control is refused, however it'
         for reply in [
           anonymous().post_call(Server.account.join(text, "bob@example.com", "a-password", none)),
           teacher.post_call(Server.people.invite(text, "bob@example.com", :student)),
-          zed.post_call(Server.account.rename(Edit.of("zed", text))),
+          zed.post_call(Server.account.rename(Edit.of("Zed", text))),
           teacher.post_call(Server.account.rename(Edit.of("Instructor", text))),
-          teacher.post_call(Server.people.rename_student(ann_id, Edit.of("ann", text))),
+          teacher.post_call(Server.people.rename_student(ann_id, Edit.of("Ann", text))),
         ] {
           expect reply.status() == 400 and reply.contains("That name {why}")
         }
@@ -49,8 +47,8 @@ test "case 4: a title or a name with a direction control is refused, however it'
       }
     }
 
-    expect ann.send(Server.registrations.mine()) == [vase]
-    expect teacher.send(Server.people.list()) == class and since.outgoing_calls("MAIL").is_empty()
+    expect ann.send(Server.registrations.mine()) == [saved]
+    expect teacher.send(Server.people.list()) == listed and since.outgoing_calls("MAIL").is_empty()
   })
 }
 
@@ -78,9 +76,9 @@ fn expect_refusal(tab: BrowserTab, field: Str, button: Str, noun: Str) {
 test "case 4: each form says why beside its field" with test_tabs {
   name_field = "Name, as the class sees it"
   play(() => {
-    ann = student("ann")
+    ann = student("Ann")
     _ = register_as(ann, "Vase")
-    tab = ann.open_tab("/my-entries", browser: "ann")
+    tab = ann.open_tab("/my-entries", browser: "Ann")
     expect_refusal(tab, "Title", "Register", "title")
     tab.reload()
     tab.click("Edit Vase")
@@ -91,7 +89,7 @@ test "case 4: each form says why beside its field" with test_tabs {
     visitor.type("Email", "bob@example.com")
     visitor.type("Password", "a-password")
     expect_refusal(visitor, "Name", "Join", "name")
-    zed = joined("zed").open_tab("/account", browser: "zed")
+    zed = joined("Zed").open_tab("/account", browser: "Zed")
     expect_refusal(zed, name_field, "Change name", "name")
 
     office = instructor().open_tab("/account")
@@ -112,15 +110,14 @@ test "case 4: Hebrew, marks and joiners are accepted, and the winner is drawn fi
   set_time_limit(2m)
   winner = each("אגרטל", "Vase\u{200f}")
   play(() => {
-    var lesson = Lesson { teacher: instructor(), students: Map() }
-    for name in ["ann", "bo", "cy", "di", "ed"] { lesson.students[name] = invited(name) }
-    rename_to(lesson.teacher, "ann", "نیک\u{200c}نام")
-    _ = enter(lesson.teacher, lesson.student("ann"), winner)
-    _ = enter(lesson.teacher, lesson.student("bo"), "ספירלה")
-    for name in ["cy", "di", "ed"] { lesson.vote(name, 1) }
-    expect lesson.teacher.send(Server.exhibits.story(1)).exhibit.title == winner
+    class = class_of(["Ann", "Bo", "Cy", "Di", "Ed"])
+    rename_to(class.teacher, "Ann", "نیک\u{200c}نام")
+    _ = class.enter("Ann", winner)
+    _ = class.enter("Bo", "ספירלה")
+    for name in ["Cy", "Di", "Ed"] { class.vote(name, 1) }
+    expect class.teacher.send(Server.exhibits.story(1)).exhibit.title == winner
 
-    tab = lesson.teacher.open_tab("/")
+    tab = class.teacher.open_tab("/")
     [left, right] = [1, 2].map(it => tab.bounding_box(css("#latest a[href='/exhibits/{it}']")))
       else panic("there are two")
     expect left.x + left.width < right.x

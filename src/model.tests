@@ -4,8 +4,9 @@
 import calls { Edit }
 import server/scenarios { TestClient, kill, start, wait }
 import ./calling
+import ./classroom { Class, class_of }
 import ./desk
-import ./helpers { enter, id_of, instructor, names_here, signed_in, student, titled }
+import ./helpers { enter, names_here, titled }
 import ./main { play }
 import ./people
 import ./voting
@@ -146,25 +147,25 @@ fn Model.vote(edit self, voter: Student, stronger: Int) {
   @settle((newcomer, rival))
 }
 
-data Scene { teacher: TestClient, students: List<TestClient>, model: Model = Model {} }
+data Scene { class: Class, model: Model = Model {} }
 
 fn Scene.act(edit self, action: Action) {
   match action {
     :enter(maker) => {
       title = titled("Illusion {@model.makers.size}")
       @model.admit(maker)
-      expect enter(@teacher, @students[Int(maker)], title) == @model.makers.size
+      expect @class.enter(maker.name, title) == @model.makers.size
     }
     :vote(voter, for_newcomer) => @vote(voter, for_newcomer)
     :everyone_votes(for_newcomer) => for voter in Student.all { @vote(voter, for_newcomer) }
     :late_vote(voter) => {
       voting = Server.voting.vote(@model.comparison - 1, @model.queue.first() else 1)
-      expect @students[Int(voter)].send(voting) fails e and e.kind is :invalid | :not_found
+      expect @class.student(voter.name).send(voting) fails e and e.kind is :invalid | :not_found
     }
     :take_out(choice) => {
       entry = 1 + Int(choice) % @model.makers.size
       is_in = @model.ranking().has(entry) or @model.queue.has(entry)
-      expect (@teacher.post_call(Server.desk.take_out(entry)).status() == 200) == is_in
+      expect (@class.teacher.post_call(Server.desk.take_out(entry)).status() == 200) == is_in
       @model.take_out(entry)
     }
     :credit(choice, partner) => @credit(1 + Int(choice) % @model.makers.size, partner)
@@ -173,7 +174,7 @@ fn Scene.act(edit self, action: Action) {
     }
     :pause => {
       @model.is_paused = not @model.is_paused
-      @teacher.send(Server.desk.set_paused(@model.is_paused))
+      @class.teacher.send(Server.desk.set_paused(@model.is_paused))
     }
     :crash => {
       kill()
@@ -185,7 +186,7 @@ fn Scene.act(edit self, action: Action) {
 fn Scene.vote(edit self, voter: Student, for_newcomer: Bool) {
   (newcomer, rival) = @model.pair() else (1, 1)
   stronger = if for_newcomer { newcomer } else { rival }
-  (client, voting) = (copy @students[Int(voter)], Server.voting.vote(@model.comparison, stronger))
+  (client, voting) = (@class.student(voter.name), Server.voting.vote(@model.comparison, stronger))
   if @model.may_vote(voter) {
     client.send(voting)
     @model.vote(voter, stronger)
@@ -195,15 +196,15 @@ fn Scene.vote(edit self, voter: Student, for_newcomer: Bool) {
 }
 
 fn Scene.credit(edit self, entry: Int, partner: Student?) {
-  was = @model.partners.get(entry).map(it => id_of(@teacher, it.name))
-  change = Edit.of(was, partner.map(it => id_of(@teacher, it.name)))
-  status = @teacher.post_call(Server.partners.set(entry, change)).status()
+  was = @model.partners.get(entry).map(it => @class.id(it.name))
+  change = Edit.of(was, partner.map(it => @class.id(it.name)))
+  status = @class.teacher.post_call(Server.partners.set(entry, change)).status()
   expect status == if @model.may_credit(entry, partner) { 200 } else { 400 }
   if status == 200 { @model.credit(entry, partner) }
 }
 
 fn Scene.compare(self, reader: Student) {
-  (client, model) = (@students[Int(reader)], @model)
+  (client, model) = (@class.student(reader.name), @model)
   overview = client.send(Server.contest.overview())
   expect overview.ranking.map(it => it.number) == model.ranking()
   expect overview.ranking.all(it => it.maker == model.byline(it.number))
@@ -226,7 +227,7 @@ fn Scene.compare(self, reader: Student) {
 
 // This start leaves a few entries ranked, and more to place.
 fn opening_scene() -> Scene {
-  var scene = Scene { teacher: instructor(), students: Student.all.map(it => student(it.name)) }
+  var scene = Scene { class: class_of(Student.all.map(it => it.name)) }
   for maker in Student.all[..5] + Student.all[..2] { scene.act(:enter(maker)) }
   for for_newcomer in [true, false, true] { scene.act(:everyone_votes(for_newcomer)) }
   scene
@@ -285,7 +286,7 @@ fn Model.accept_draw(edit self, drawn: [Student]) {
   }
 }
 
-fn Scene.now(self) -> Moment { @teacher.send(Server.calling.server_time()) }
+fn Scene.now(self) -> Moment { @class.teacher.send(Server.calling.server_time()) }
 
 fn Scene.take_step(edit self, step: Step) {
   judges = @model.calls.keys()
@@ -297,26 +298,22 @@ fn Scene.take_step(edit self, step: Step) {
     :switch => {
       @model.is_calling = not @model.is_calling
       @model.calls.clear()
-      @teacher.send(Server.desk.set_calling(@model.is_calling))
+      @class.set_calling(@model.is_calling)
     }
     :come(who) => @mark(who, true)
     :go(who) => @mark(who, false)
     :everyone(true) => for who in Student.all { @step(:come(who)) }
     :everyone(false) => {
-      @teacher.send(Server.people.mark_everyone_away())
+      @class.teacher.send(Server.people.mark_everyone_away())
       for who in Student.all { @model.mark(who, false) }
     }
     :suspend(who) => {
-      id = id_of(@teacher, who.name)
-      for is_disabled in [true, false] {
-        @teacher.send(Server.people.set_disabled(id, is_disabled))
-      }
-
-      @students[Int(who)] = signed_in(who.name)
+      for is_disabled in [true, false] { @class.set_disabled(who.name, is_disabled) }
+      @class.sign_in_again(who.name)
       @model.mark(who, false)
     }
     :pass(who) => {
-      reply = @students[Int(who)].post_call(Server.calling.pass(@model.comparison))
+      reply = @class.student(who.name).post_call(Server.calling.pass(@model.comparison))
       expect reply.status() == if judges.has(who) { 200 } else { 400 }
       if @model.calls.swap_remove(who) is not none { @model.passed.push(who) }
     }
@@ -332,9 +329,9 @@ fn Scene.take_step(edit self, step: Step) {
 
 fn Scene.mark(edit self, who: Student, is_here: Bool) {
   if @model.is_calling {
-    @students[Int(who)].send(Server.calling.set_here(is_here))
+    @class.mark_self(who.name, is_here)
   } else {
-    @teacher.send(Server.people.set_here(id_of(@teacher, who.name), is_here))
+    @class.mark_here([who.name], is_here)
   }
 
   @model.mark(who, is_here)
@@ -358,7 +355,7 @@ fn Scene.step(edit self, step: Step) {
   began = @now()
   @take_step(step)
   var open = Map<Student, Moment?>()
-  if @teacher.send(Server.desk.judges()) is :called(calls, needed) {
+  if @class.teacher.send(Server.desk.judges()) is :called(calls, needed) {
     expect needed == 3 - @model.votes.size - calls.size
     for call in calls {
       open[Student.from_name(call.name) else panic("who?")] = call.deadline
@@ -381,8 +378,8 @@ fn Scene.step(edit self, step: Step) {
 }
 
 fn Scene.compare_duty(self, reader: Student) {
-  expect names_here(@teacher) == @model.here.map(it => Text(it.name)).sorted()
-  duty = @students[Int(reader)].send(Server.calling.duty())
+  expect names_here(@class.teacher) == @model.here.map(it => Text(it.name)).sorted()
+  duty = @class.duty(reader.name)
   if not @model.is_calling {
     expect duty is :off
   } else if @model.calls.get(reader) is some(deadline) {

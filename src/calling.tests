@@ -2,8 +2,8 @@
 import tasks
 import test_tabs { BrowserTab, css, role }
 import server/scenarios { becomes_true, kill, move_clock, start, stored_rows, wait }
-import ./bench { Lesson, lesson_after, lesson_with, spiral, vase }
-import ./helpers { enter, names_here, ranked_titles, vote_in, waiting_for }
+import ./classroom { Class, class_at_first_comparison, class_with_calling_on, spiral, vase }
+import ./helpers { names_here, ranked_titles, vote_in, waiting_for }
 import ./main { play }
 import ./people
 import ./voting
@@ -13,61 +13,61 @@ with scenarios
 
 test "case 2: someone who passes stays here, and isn't called to that comparison again" {
   play(() => {
-    lesson = lesson_after(["cy", "di", "ed", "flo"])
-    lesson.pass("cy")
-    expect lesson.called() == ["di", "ed", "flo"] and lesson.duty("cy") is :here
-    expect lesson.vote("cy") fails e and e.message.contains("You passed on this comparison")
-    lesson.pass("di")
-    expect lesson.needed() == 1
-    for is_here in [false, true] { lesson.mark_self("cy", is_here) }
-    expect lesson.called() == ["ed", "flo"] and lesson.needed() == 1
+    class = class_with_calling_on(["Cy", "Di", "Ed", "Flo"])
+    class.pass("Cy")
+    expect class.called() == ["Di", "Ed", "Flo"] and class.duty("Cy") is :here
+    expect class.vote("Cy", spiral) fails e and e.message.contains("You passed on this comparison")
+    class.pass("Di")
+    expect class.needed() == 1
+    for is_here in [false, true] { class.mark_self("Cy", is_here) }
+    expect class.called() == ["Ed", "Flo"] and class.needed() == 1
 
-    lesson.vote("ed", spiral)
-    lesson.set_calling(false)
-    expect lesson.duty("flo") is :off and lesson.pass("flo") fails _
-    for name in ["cy", "gus"] { lesson.vote(name) }
-    expect ranked_titles(lesson.teacher) == ["Vase", "Spiral"]
+    class.vote("Ed", vase)
+    class.set_calling(false)
+    expect class.duty("Flo") is :off and class.pass("Flo") fails _
+    for name in ["Cy", "Gus"] { class.vote(name, spiral) }
+    expect ranked_titles(class.teacher) == ["Spiral", "Vase"]
   })
 }
 
 test "a pass is refused unless it names the comparison that the student is called to" {
   play(() => {
-    lesson = lesson_after(["ann", "cy", "di", "ed", "flo"])
-    lesson.vote("di")
-    for name in ["ann", "di", "flo", "gus"] {
-      expect lesson.pass(name) fails e and e.message.contains("nothing to pass")
+    class = class_with_calling_on(["Ann", "Cy", "Di", "Ed", "Flo"])
+    class.vote("Di", spiral)
+    for name in ["Ann", "Di", "Flo", "Gus"] {
+      expect class.pass(name) fails e and e.message.contains("nothing to pass")
     }
 
     for number in [0, 2] {
-      expect lesson.student("cy").send(Server.calling.pass(number)) fails e and e.kind is :invalid
+      expect class.student("Cy").send(Server.calling.pass(number)) fails e and e.kind is :invalid
     }
 
-    expect lesson.called() == ["cy", "ed"]
+    expect class.called() == ["Cy", "Ed"]
   })
 }
 
 test "a pass outlasts the switch, but not its comparison" {
   play(() => {
-    lesson = lesson_after(["cy"])
-    _ = enter(lesson.teacher, lesson.student("ann"), "Grid")
-    lesson.pass("cy")
-    for is_on in [false, true] { lesson.set_calling(is_on) }
-    expect lesson.called().is_empty()
-    lesson.teacher.send(Server.desk.take_out(vase))
-    expect lesson.called() == ["cy"]
+    class = class_with_calling_on(["Cy"])
+    _ = class.enter("Bo", "Grid")
+    class.pass("Cy")
+    for is_on in [false, true] { class.set_calling(is_on) }
+    expect class.called().is_empty()
+    class.teacher.send(Server.desk.take_out(spiral))
+    expect class.called() == ["Cy"]
   })
 }
 
 test "only a student marks themselves, and only while calling is on" {
   play(() => {
-    lesson = lesson_with(["cy"])
-    expect lesson.mark_self("cy", true) fails e and e.message.contains("isn't calling judges")
-    lesson.set_calling(true)
-    expect lesson.teacher.send(Server.calling.set_here(true)) fails e and e.kind is :forbidden
-    expect lesson.duty("cy") is :away
-    expect lesson.vote("cy") fails e and e.message.contains("You're marked away")
-    lesson.mark_self("cy", true)
-    expect lesson.called() == ["cy"]
+    class = class_at_first_comparison(["Cy"])
+    expect class.mark_self("Cy", true) fails e and e.message.contains("isn't calling judges")
+    class.set_calling(true)
+    expect class.teacher.send(Server.calling.set_here(true)) fails e and e.kind is :forbidden
+    expect class.duty("Cy") is :away
+    expect class.vote("Cy", spiral) fails e and e.message.contains("You're marked away")
+    class.mark_self("Cy", true)
+    expect class.called() == ["Cy"]
   })
 }
 
@@ -75,37 +75,37 @@ test "someone who marks themselves here just as they're promoted or disabled end
   // A slow request is let in as a student's, and only saved after the instructor's.
   (upload_time, is_promoted) = (each(0s, 1s), each(true, false))
   play(() => {
-    lesson = lesson_after([])
+    class = class_with_calling_on([])
     removing = if is_promoted {
-      Server.people.set_role(lesson.id("cy"), :instructor)
+      Server.people.set_role(class.id("Cy"), :instructor)
     } else {
-      Server.people.set_disabled(lesson.id("cy"), true)
+      Server.people.set_disabled(class.id("Cy"), true)
     }
 
     racing = [
-      lesson.student("cy").with_slow_body(upload_time).new_call(Server.calling.set_here(true)),
-      lesson.teacher.new_call(removing),
+      class.student("Cy").with_slow_body(upload_time).new_call(Server.calling.set_here(true)),
+      class.teacher.new_call(removing),
     ]
 
     simulate(only: [], () => {
       statuses = tasks.map_index(2, i => racing[i].send().status())
       expect statuses == [200, 200] or statuses == [if is_promoted { 403 } else { 401 }, 200]
-      expect names_here(lesson.teacher).is_empty() and lesson.needed() == 3
+      expect names_here(class.teacher).is_empty() and class.needed() == 3
     })
   })
 }
 
 test "of a judge's vote and their pass at the same time, exactly one is taken" {
   play(() => {
-    lesson = lesson_after(["cy", "di", "ed", "flo"])
-    cy = lesson.student("cy")
-    racing = [cy.new_call(Server.voting.vote(1, vase)), cy.new_call(Server.calling.pass(1))]
+    class = class_with_calling_on(["Cy", "Di", "Ed", "Flo"])
+    cy = class.student("Cy")
+    racing = [cy.new_call(Server.voting.vote(1, spiral)), cy.new_call(Server.calling.pass(1))]
     simulate(only: [], () => {
       statuses = tasks.map_index(2, i => racing[i].send().status())
       if waiting_for(cy).votes == 1 {
-        expect statuses == [200, 400] and lesson.called() == ["di", "ed"]
+        expect statuses == [200, 400] and class.called() == ["Di", "Ed"]
       } else {
-        expect statuses == [400, 200] and lesson.called() == ["di", "ed", "flo"]
+        expect statuses == [400, 200] and class.called() == ["Di", "Ed", "Flo"]
       }
     })
   })
@@ -113,16 +113,16 @@ test "of a judge's vote and their pass at the same time, exactly one is taken" {
 
 // ## Time
 
-fn seconds_left(lesson: Lesson, name: Str) -> Int? {
-  :called(some(deadline)) = lesson.duty(name) else return none
-  (deadline - lesson.teacher.send(Server.calling.server_time())).ms().ceil_div(1000)
+fn seconds_left(class: Class, name: Str) -> Int? {
+  :called(some(deadline)) = class.duty(name) else return none
+  (deadline - class.teacher.send(Server.calling.server_time())).ms().ceil_div(1000)
 }
 
 test "case 3: a call lapses after two minutes with no screen open, even across a restart" {
   restarts = each(false, true)
   play(() => {
-    lesson = lesson_after(["cy", "di", "ed", "flo"])
-    for name in ["cy", "di"] { lesson.vote(name) }
+    class = class_with_calling_on(["Cy", "Di", "Ed", "Flo"])
+    for name in ["Cy", "Di"] { class.vote(name, spiral) }
     wait(1m)
     if restarts {
       kill()
@@ -130,66 +130,66 @@ test "case 3: a call lapses after two minutes with no screen open, even across a
     }
 
     wait(55s)
-    expect seconds_left(lesson, "ed") == 5
+    expect seconds_left(class, "Ed") == 5
 
     // This reads the disk, since a request might be what set off the lapse.
     wait(10s)
     expect stored_rows().count(row => row.value.contains("ran_out")) == 1
-    expect names_here(lesson.teacher) == ["cy", "di", "flo"] and lesson.called() == ["flo"]
-    expect lesson.duty("ed") is :ran_out
-    expect lesson.vote("ed") fails e and e.message.contains("Your call ran out")
-    expect lesson.pass("ed") fails e and e.message.contains("nothing to pass")
-    lesson.mark_self("ed", true)
-    expect lesson.duty("ed") is :here and lesson.called() == ["flo"]
-    lesson.vote("flo")
-    expect ranked_titles(lesson.teacher) == ["Vase", "Spiral"]
+    expect names_here(class.teacher) == ["Cy", "Di", "Flo"] and class.called() == ["Flo"]
+    expect class.duty("Ed") is :ran_out
+    expect class.vote("Ed", spiral) fails e and e.message.contains("Your call ran out")
+    expect class.pass("Ed") fails e and e.message.contains("nothing to pass")
+    class.mark_self("Ed", true)
+    expect class.duty("Ed") is :here and class.called() == ["Flo"]
+    class.vote("Flo", spiral)
+    expect ranked_titles(class.teacher) == ["Spiral", "Vase"]
   })
 }
 
 test "case 4: a pause stops the clocks and the calling, and resuming gives two fresh minutes" {
   play(() => {
-    lesson = lesson_after(["cy", "di", "ed", "flo"])
+    class = class_with_calling_on(["Cy", "Di", "Ed", "Flo"])
     wait(1m)
-    lesson.teacher.send(Server.desk.set_paused(true))
-    lesson.mark_self("ed", false)
+    class.teacher.send(Server.desk.set_paused(true))
+    class.mark_self("Ed", false)
     wait(29m)
-    expect lesson.called() == ["cy", "di"] and lesson.duty("cy") == :called(none)
-    expect lesson.vote("cy") fails e and e.message.contains("paused")
+    expect class.called() == ["Cy", "Di"] and class.duty("Cy") == :called(none)
+    expect class.vote("Cy", spiral) fails e and e.message.contains("paused")
 
-    lesson.teacher.send(Server.desk.set_paused(false))
-    for name in ["cy", "di", "flo"] { expect seconds_left(lesson, name) == 120 }
+    class.teacher.send(Server.desk.set_paused(false))
+    for name in ["Cy", "Di", "Flo"] { expect seconds_left(class, name) == 120 }
 
     // A second press, as from another screen, gives no more time.
     wait(115s)
-    lesson.teacher.send(Server.desk.set_paused(false))
-    lesson.set_calling(true)
-    expect lesson.called() == ["cy", "di", "flo"]
+    class.teacher.send(Server.desk.set_paused(false))
+    class.set_calling(true)
+    expect class.called() == ["Cy", "Di", "Flo"]
     wait(10s)
-    expect names_here(lesson.teacher).is_empty() and lesson.needed() == 3
+    expect names_here(class.teacher).is_empty() and class.needed() == 3
   })
 }
 
 test "a restart keeps the round and the passes, and calls that fell due meanwhile lapse" {
   play(() => {
-    lesson = lesson_after(["cy", "di", "ed", "flo"])
-    lesson.pass("cy")
-    lesson.mark_self("di", false)
-    lesson.mark_here(["gus", "di"])
+    class = class_with_calling_on(["Cy", "Di", "Ed", "Flo"])
+    class.pass("Cy")
+    class.mark_self("Di", false)
+    class.mark_here(["Gus", "Di"])
     kill()
     wait(1h)
     start([])
-    expect lesson.vote("ed") fails e and e.message.contains("Your call ran out")
+    expect class.vote("Ed", spiral) fails e and e.message.contains("Your call ran out")
     wait(5s)
-    expect names_here(lesson.teacher) == ["cy", "di"] and lesson.called() == ["di"]
+    expect names_here(class.teacher) == ["Cy", "Di"] and class.called() == ["Di"]
   })
 }
 
 test "a vote is refused after its deadline, even before the lapse has been saved" {
   play(() => {
-    lesson = lesson_after(["cy"])
+    class = class_with_calling_on(["Cy"])
     move_clock(2m)
-    expect lesson.vote("cy") fails e and e.message.contains("Your call ran out")
-    expect lesson.pass("cy") fails e and e.message.contains("nothing to pass")
+    expect class.vote("Cy", spiral) fails e and e.message.contains("Your call ran out")
+    expect class.pass("Cy") fails e and e.message.contains("nothing to pass")
   })
 }
 
@@ -197,38 +197,34 @@ test "a vote is refused after its deadline, even before the lapse has been saved
 
 const called = "You're called to judge"
 
-fn phone(lesson: Lesson, name: Str, address: Str = "/") -> BrowserTab {
-  lesson.student(name).open_tab(address, browser: name)
-}
-
 test "case 1: students come, and three are called, told wherever they are, and vote"
     with test_tabs {
   play(() => {
-    lesson = lesson_after(["ann", "bo", "di"])
-    cy = phone(lesson, "cy", "/verdicts")
+    class = class_with_calling_on(["Ann", "Bo", "Di"])
+    cy = class.phone("Cy", "/verdicts")
     expect cy.title() == "Verdicts"
-    lesson.mark_here(["cy"])
-    expect lesson.called() == ["cy", "di"] and lesson.needed() == 1
+    class.mark_here(["Cy"])
+    expect class.called() == ["Cy", "Di"] and class.needed() == 1
     expect becomes_true(3s, () => cy.is_visible(called)) and cy.title() == called
 
-    (ed, flo) = (phone(lesson, "ed"), phone(lesson, "flo"))
+    (ed, flo) = (class.phone("Ed"), class.phone("Flo"))
     expect ed.is_visible("You're away.") and ed.count(css(".contender button")) == 0
     ed.click("I'm here")
     expect ed.is_visible(called) and ed.title() == called
     flo.click("I'm here")
     expect flo.is_visible("You're here.") and not flo.is_visible(called)
-    expect flo.texts(css(".contender h2")) == ["Vase", "Spiral"] and flo.is_visible("0 of 3 votes")
+    expect flo.texts(css(".contender h2")) == ["Spiral", "Vase"] and flo.is_visible("0 of 3 votes")
     expect flo.count(css("#comparison button")) == 0 and flo.title() == "Strongest Illusion Contest"
-    expect lesson.vote("flo") fails e and e.message.contains("You aren't called")
+    expect class.vote("Flo", spiral) fails e and e.message.contains("You aren't called")
 
     cy.click("See the pair")
-    vote_in(cy, "Vase")
+    vote_in(cy, "Spiral")
     expect not cy.is_visible(called) and cy.title() == "Strongest Illusion Contest"
-    lesson.vote("di")
-    vote_in(ed, "Spiral")
-    expect ed.texts(css("#ranking h3")) == ["Vase", "Spiral"]
+    class.vote("Di", spiral)
+    vote_in(ed, "Vase")
+    expect ed.texts(css("#ranking h3")) == ["Spiral", "Vase"]
     ed.click("Mark me away")
-    expect ed.is_visible("You're away.") and not names_here(lesson.teacher).has("ed")
+    expect ed.is_visible("You're away.") and not names_here(class.teacher).has("Ed")
   })
 }
 
@@ -236,10 +232,10 @@ test "every screen tells a student of their call, and so does a tab that's behin
     with test_tabs {
   address = each("/", "/verdicts", "/my-entries", "/exhibits/1", "/account", "/nowhere", "/desk")
   play(() => {
-    lesson = lesson_after([])
-    tab = phone(lesson, "cy", address)
+    class = class_with_calling_on([])
+    tab = class.phone("Cy", address)
     tab.hide()
-    lesson.mark_here(["cy"])
+    class.mark_here(["Cy"])
     expect becomes_true(16s, () => tab.title() == called)
     tab.show()
     expect tab.is_visible(called)
@@ -249,17 +245,17 @@ test "every screen tells a student of their call, and so does a tab that's behin
 test "the time left counts down by the server's clock, and a lapse says why" with test_tabs {
   (skew, address) = each((0s, "/"), (1h, "/verdicts"), (-1h, "/"))
   play(() => {
-    lesson = lesson_after([])
+    class = class_with_calling_on([])
     move_clock(skew)
-    lesson.mark_here(["cy"])
-    tab = phone(lesson, "cy", address)
+    class.mark_here(["Cy"])
+    tab = class.phone("Cy", address)
     wait(30_500ms)
     expect tab.texts(role(:timer)) == ["1:29 left"]
 
-    lesson.teacher.send(Server.desk.set_paused(true))
+    class.teacher.send(Server.desk.set_paused(true))
     wait(3m)
     expect tab.is_visible(called) and tab.texts(role(:timer)) == ["Paused"]
-    lesson.teacher.send(Server.desk.set_paused(false))
+    class.teacher.send(Server.desk.set_paused(false))
     wait(115_500ms)
     expect tab.texts(role(:timer)) == ["0:04 left"]
 
@@ -274,11 +270,11 @@ test "the time left counts down by the server's clock, and a lapse says why" wit
 test "a student passes on the comparison that they were looking at, and no other" with test_tabs {
   is_replaced = each(false, true)
   play(() => {
-    lesson = lesson_after(["cy"])
-    _ = enter(lesson.teacher, lesson.student("ann"), "Grid")
-    tab = phone(lesson, "cy")
+    class = class_with_calling_on(["Cy"])
+    _ = class.enter("Bo", "Grid")
+    tab = class.phone("Cy")
     tab.click("Pass on this one")
-    if is_replaced { lesson.teacher.send(Server.desk.take_out(vase)) }
+    if is_replaced { class.teacher.send(Server.desk.take_out(spiral)) }
     wait(5s)
     tab.click("Pass")
     expect tab.is_visible(called) == is_replaced
@@ -289,18 +285,18 @@ test "a student passes on the comparison that they were looking at, and no other
 
 test "while calling is off, the contest screen says nothing of it" with test_tabs {
   play(() => {
-    lesson = lesson_after(["cy"])
-    lesson.set_calling(false)
-    tab = phone(lesson, each("cy", "di"))
-    expect tab.count(css("#attendance, .notice, .pass")) == 0 and tab.is_visible("Vote for Vase")
+    class = class_with_calling_on(["Cy"])
+    class.set_calling(false)
+    tab = class.phone(each("Cy", "Di"))
+    expect tab.count(css("#attendance, .notice, .pass")) == 0 and tab.is_visible("Vote for Spiral")
   })
 }
 
 test "a call reaches a screen that has been through an outage, or a new sign-in" with test_tabs {
   is_outage = each(true, false)
   play(() => {
-    lesson = lesson_after([])
-    tab = phone(lesson, "cy", "/verdicts")
+    class = class_with_calling_on([])
+    tab = class.phone("Cy", "/verdicts")
     if is_outage {
       tab.set_network(:offline)
       tab.hide()
@@ -309,7 +305,7 @@ test "a call reaches a screen that has been through an outage, or a new sign-in"
       tab.set_network(:ok)
     } else {
       for is_disabled in [true, false] {
-        lesson.teacher.send(Server.people.set_disabled(lesson.id("cy"), is_disabled))
+        class.set_disabled("Cy", is_disabled)
         wait(10s)
       }
 
@@ -319,7 +315,7 @@ test "a call reaches a screen that has been through an outage, or a new sign-in"
     }
 
     wait(1m)
-    lesson.mark_here(["cy"])
+    class.mark_here(["Cy"])
     expect becomes_true(3s, () => tab.is_visible(called))
   })
 }
@@ -328,8 +324,8 @@ test "on a phone, a call spans the top however far down they are, and the card's
     with test_tabs {
   set_time_limit(2m)
   play(() => {
-    lesson = lesson_after(["cy"])
-    tab = phone(lesson, "cy")
+    class = class_with_calling_on(["Cy"])
+    tab = class.phone("Cy")
     for width in [1280, 390] {
       tab.resize(width, 600)
       tags = tab.bounding_boxes(css(".contender .tag"))

@@ -75,7 +75,9 @@ pub fn Class.sign_in_again(edit self, name: Str) { @students[name] = (signed_in(
 // ## Entries and votes
 
 // Returns its exhibit number.
-pub fn Class.enter(self, maker: Str, title: Title) -> Int { enter(@teacher, @student(maker), title) }
+pub fn Class.enter(self, maker: Str, title: Title) -> Int {
+  enter(@teacher, @student(maker), title)
+}
 
 pub fn Class.vote(self, name: Str, stronger: Int, comparison: Int = 1) {
   @student(name).send(Server.voting.vote(comparison, stronger))

@@ -5,7 +5,7 @@ import tasks
 import test_tabs { BrowserTab, css }
 import server/scenarios { TestClient, becomes_true, wait }
 import ./account { UserName }
-import ./bench { lesson_with, vase }
+import ./classroom { class_at_first_comparison, spiral }
 import ./helpers { as_listed, id_of, instructor, joined_as }
 import ./main { play }
 import ./people
@@ -89,9 +89,9 @@ const zed_was_held = "zed@example.com wasn't let in, because their name changed.
 
 test "case 6: someone who renames himself while the question is open stays waiting" {
   play(() => {
-    lesson = lesson_with()
+    class = class_at_first_comparison()
     (yan, zed) = (joined_as("Yan", "yan@example.com"), joined_as("Zed", "zed@example.com"))
-    office = lesson.teacher.open_tab("/class")
+    office = class.teacher.open_tab("/class")
     office.click("Let everyone in")
     rename(zed, "Ann")
 
@@ -102,7 +102,7 @@ test "case 6: someone who renames himself while the question is open stays waiti
     wait(1m)
     expect office.is_visible(zed_was_held)
     expect office.texts(css(".list li > div")) == ["Ann zed@example.com"]
-    expect zed.send(Server.voting.vote(1, vase)) fails e and e.code == "waiting"
+    expect zed.send(Server.voting.vote(1, spiral)) fails e and e.code == "waiting"
 
     rename(zed, "Zed")
     expect becomes_true(5s, () => office.texts(css(".list li > div")) == ["Zed zed@example.com"])
@@ -178,7 +178,7 @@ test "someone gets in just when the instructor presses on a row that has their p
 ) {
   set_time_limit(5m)
   play(() => {
-    guests = Guest.all.map(it => joined_as("ann", "{it.name}@example.com"))
+    guests = Guest.all.map(it => joined_as(Alias.ann.name, "{it.name}@example.com"))
     teacher = instructor()
     door = Door { teacher, office: teacher.open_tab("/class"), guests }
     for step in steps {
@@ -198,7 +198,7 @@ test "someone gets in just when the instructor presses on a row that has their p
 test "of a rename and a letting in at the same time, exactly one goes through" {
   play(() => {
     (teacher, zed) = (instructor(), joined_as("Zed", "zed@example.com"))
-    zed_id = id_of(teacher, "zed")
+    zed_id = id_of(teacher, "Zed")
     racing = [
       teacher.new_call(Server.people.let_in(as_listed(teacher, zed_id))),
       zed.new_call(Server.account.rename(Edit.of("Zed", "Ann"))),

@@ -4,6 +4,9 @@ import server/access_test { Customer }
 import server/scenarios { TestClient, anonymous, wait }
 import server/two_worlds
 import ./account
+import ./classroom {
+  Class, class_at_first_comparison, class_of, class_with_calling_on, spiral, vase,
+}
 import ./desk
 import ./helpers {
   enter, id_of, instructor, invited, joined, ranked_titles, student, titled, waiting_for,
@@ -11,9 +14,8 @@ import ./helpers {
 import ./main { play }
 import ./people
 import ./registrations { Illusion }
-import ./voting { class_at_first_comparison }
+import ./voting
 import ./contest
-import ./bench { Lesson, lesson_after, lesson_with, spiral, vase }
 import ./calling
 import ./partners
 import ./verdicts
@@ -39,7 +41,7 @@ test "each route keeps users apart" with scenarios {
 test "only an instructor can tell what a member's email address is" with scenarios {
   set_time_limit(5m)
   two_worlds.run(play, worlds => {
-    (teacher, bo) = (instructor(), student("bo"))
+    (teacher, bo) = (instructor(), student("Bo"))
     _ = enter(teacher, bo, "Spiral")
     _ = worlds.secretly_either(
       owner: teacher,
@@ -54,8 +56,8 @@ test "only an instructor can tell what a member's email address is" with scenari
 test "a classmate can't tell that an illusion has been registered" with scenarios {
   set_time_limit(5m)
   two_worlds.run(play, worlds => {
-    (ann, bo) = (student("ann"), student("bo"))
-    registering = Server.registrations.register(Illusion { title: "Spiral", note: "Squint" })
+    (ann, bo) = (student("Ann"), student("Bo"))
+    registering = Server.registrations.register(Illusion { title: "Vase", note: "Squint" })
     _ = worlds.secretly(owner: ann, outsiders: [bo, anonymous()], () => ann.post_call(registering))
   })
 }
@@ -64,14 +66,14 @@ test "nobody else can tell which way a vote went while the comparison is waiting
   set_time_limit(5m)
   two_worlds.run(play, worlds => {
     class = class_at_first_comparison()
-    (cy, di) = (copy class.judges[0], copy class.judges[1])
+    (cy, di) = (class.student("Cy"), class.student("Di"))
     _ = worlds.secretly_either(
       owner: cy,
-      outsiders: [copy class.teacher, copy class.ann, copy di],
-      () => cy.post_call(Server.voting.vote(1, 1)),
-      () => cy.post_call(Server.voting.vote(1, 2)),
+      outsiders: [copy class.teacher, class.student("Ann"), copy di],
+      () => cy.post_call(Server.voting.vote(1, vase)),
+      () => cy.post_call(Server.voting.vote(1, spiral)),
     )
-    di.send(Server.voting.vote(1, 2))
+    di.send(Server.voting.vote(1, spiral))
   })
 }
 
@@ -79,20 +81,20 @@ test "a split verdict doesn't tell anyone who dissented" with scenarios {
   set_time_limit(5m)
   two_worlds.run(play, worlds => {
     class = class_at_first_comparison()
-    (cy, di, ed) = (copy class.judges[0], copy class.judges[1], copy class.judges[2])
+    (cy, di, ed) = (class.student("Cy"), class.student("Di"), class.student("Ed"))
     _ = worlds.secretly_either(
       owner: cy,
-      outsiders: [copy class.teacher, copy class.ann, copy ed],
+      outsiders: [copy class.teacher, class.student("Ann"), copy ed],
       () => {
-        di.send(Server.voting.vote(1, 2))
-        cy.post_call(Server.voting.vote(1, 1))
+        di.send(Server.voting.vote(1, spiral))
+        cy.post_call(Server.voting.vote(1, vase))
       },
       () => {
-        di.send(Server.voting.vote(1, 1))
-        cy.post_call(Server.voting.vote(1, 2))
+        di.send(Server.voting.vote(1, vase))
+        cy.post_call(Server.voting.vote(1, spiral))
       },
     )
-    ed.send(Server.voting.vote(1, 2))
+    ed.send(Server.voting.vote(1, spiral))
   })
 }
 
@@ -103,15 +105,15 @@ test "a unanimous verdict looks just like a split one, even to those who know wh
   set_time_limit(5m)
   two_worlds.run(play, worlds => {
     class = class_at_first_comparison()
-    (cy, di, ed) = (copy class.judges[0], copy class.judges[1], copy class.judges[2])
+    (cy, di, ed) = (class.student("Cy"), class.student("Di"), class.student("Ed"))
     _ = worlds.secretly_either(
       owner: cy,
-      outsiders: [copy class.teacher, copy class.ann, copy di, copy ed],
-      () => cy.post_call(Server.voting.vote(1, 2)),
-      () => cy.post_call(Server.voting.vote(1, 1)),
+      outsiders: [copy class.teacher, class.student("Ann"), copy di, copy ed],
+      () => cy.post_call(Server.voting.vote(1, spiral)),
+      () => cy.post_call(Server.voting.vote(1, vase)),
     )
-    for judge in [di, ed] { judge.send(Server.voting.vote(1, 2)) }
-    expect ranked_titles(class.ann) == ["Grid", "Spiral"]
+    for judge in [di, ed] { judge.send(Server.voting.vote(1, spiral)) }
+    expect ranked_titles(class.student("Ann")) == ["Spiral", "Vase"]
   })
 }
 
@@ -120,15 +122,15 @@ test "a student can't tell who else judged a comparison" with scenarios {
   set_time_limit(5m)
   two_worlds.run(play, worlds => {
     class = class_at_first_comparison()
-    (cy, di, ed) = (copy class.judges[0], copy class.judges[1], copy class.judges[2])
+    (cy, di, ed) = (class.student("Cy"), class.student("Di"), class.student("Ed"))
     _ = worlds.secretly_either(
       owner: cy,
-      outsiders: [copy class.ann, copy di],
-      () => cy.post_call(Server.voting.vote(1, 2)),
-      () => class.judges[3].post_call(Server.voting.vote(1, 2)),
+      outsiders: [class.student("Ann"), copy di],
+      () => cy.post_call(Server.voting.vote(1, spiral)),
+      () => class.student("Flo").post_call(Server.voting.vote(1, spiral)),
     )
-    di.send(Server.voting.vote(1, 1))
-    ed.send(Server.voting.vote(1, 2))
+    di.send(Server.voting.vote(1, vase))
+    ed.send(Server.voting.vote(1, spiral))
   })
 }
 
@@ -138,12 +140,13 @@ test "nor can they from anything that's shown of a judge's own work, after any o
   set_time_limit(5m)
   later_votes = each(0, 1, 2)
   two_worlds.run(play, worlds => {
-    (teacher, class) = (instructor(), ["ann", "cy", "di", "bo", "ed", "flo"].map(it => student(it)))
-    rank_one_entry_each(teacher, class)
-    [ann, cy, di, bo, ed, flo] = class else panic("there are six")
-    anns = enter(teacher, ann, "Vase")
+    names: [Str] = ["Ann", "Cy", "Di", "Bo", "Ed", "Flo"]
+    class = class_of(names)
+    rank_one_entry_each(class, names)
+    [ann, cy, di, bo, ed, flo] = names.map(it => class.student(it)) else panic("there are six")
+    anns = class.enter("Ann", "Vase")
     waiting = waiting_for(ann)
-    expect waiting.rival.maker == "bo"
+    expect waiting.rival.maker == "Bo"
     for_anns = Server.voting.vote(waiting.number, anns)
     _ = worlds.secretly_either(
       owner: cy,
@@ -159,34 +162,34 @@ test "nor can they from anything that's shown of a judge's own work, after any o
   })
 }
 
-// The ranking ends up in the order of `class`, and everyone has judged.
-fn rank_one_entry_each(teacher: TestClient, class: [TestClient]) {
-  for i, maker in class { _ = enter(teacher, maker, titled("Illusion {i}")) }
-  while teacher.send(Server.contest.overview()).waiting is some(waiting) {
+// The ranking ends up in the order of `names`, and everyone has judged.
+fn rank_one_entry_each(class: Class, names: [Str]) {
+  for i, name in names { _ = class.enter(name, titled("Illusion {i}")) }
+  while class.teacher.send(Server.contest.overview()).waiting is some(waiting) {
     makers = [waiting.newcomer.number - 1, waiting.rival.number - 1]
-    in_turn = List.filled_by(class.size, i => (waiting.number + i) % class.size)
+    in_turn = List.filled_by(names.size, i => (waiting.number + i) % names.size)
     for i in in_turn.filter(it => not makers.has(it))[..3] {
-      class[i].send(Server.voting.vote(waiting.number, waiting.rival.number))
+      class.vote(names[i], waiting.rival.number, comparison: waiting.number)
     }
   }
 
-  expect teacher.send(Server.people.list()).count(it => it.entries == 1 and it.votes != 0)
-    == class.size
+  expect class.teacher.send(Server.people.list()).count(it => it.entries == 1 and it.votes != 0)
+    == names.size
 }
 
 test "nor can a judge who has since been made an instructor" with scenarios {
   set_time_limit(5m)
   two_worlds.run(play, worlds => {
     class = class_at_first_comparison()
-    (cy, di, ed) = (copy class.judges[0], copy class.judges[1], copy class.judges[2])
-    di.send(Server.voting.vote(1, 1))
-    class.teacher.send(Server.people.set_role(id_of(class.teacher, "di"), :instructor))
-    ed.send(Server.voting.vote(1, 2))
+    (cy, di, ed) = (class.student("Cy"), class.student("Di"), class.student("Ed"))
+    di.send(Server.voting.vote(1, vase))
+    class.promote("Di")
+    ed.send(Server.voting.vote(1, spiral))
     _ = worlds.secretly_either(
       owner: cy,
       outsiders: [copy di],
-      () => cy.post_call(Server.voting.vote(1, 2)),
-      () => class.judges[3].post_call(Server.voting.vote(1, 2)),
+      () => cy.post_call(Server.voting.vote(1, spiral)),
+      () => class.student("Flo").post_call(Server.voting.vote(1, spiral)),
     )
   })
 }
@@ -196,61 +199,61 @@ test "nor by trying each student as the partner on an entry that they judged" wi
   is_decided = each(false, true)
   two_worlds.run(play, worlds => {
     class = class_at_first_comparison()
-    (cy, di, ed) = (copy class.judges[0], copy class.judges[1], copy class.judges[2])
-    di.send(Server.voting.vote(1, 1))
-    class.teacher.send(Server.people.set_role(id_of(class.teacher, "di"), :instructor))
-    if is_decided { ed.send(Server.voting.vote(1, 2)) }
+    (cy, di, ed) = (class.student("Cy"), class.student("Di"), class.student("Ed"))
+    di.send(Server.voting.vote(1, vase))
+    class.promote("Di")
+    if is_decided { ed.send(Server.voting.vote(1, spiral)) }
     _ = worlds.secretly_either(
       owner: cy,
       outsiders: [copy di],
-      () => cy.post_call(Server.voting.vote(1, 2)),
-      () => class.judges[3].post_call(Server.voting.vote(1, 2)),
+      () => cy.post_call(Server.voting.vote(1, spiral)),
+      () => class.student("Flo").post_call(Server.voting.vote(1, spiral)),
     )
-    for number in [1, 2] {
-      expect di.send(Server.partners.set(number, Edit.of(none, id_of(di, "cy")))) fails e
+    for number in [vase, spiral] {
+      expect di.send(Server.partners.set(number, Edit.of(none, id_of(di, "Cy")))) fails e
         and e.message.starts_with("You judged this entry as a student")
     }
   })
 }
 
-// Case 8's votes, as far as `count`. Only one of Ed and Flo is called, so the other is refused.
-fn cast_votes(lesson: Lesson, count: Int) {
-  if count >= 1 { lesson.vote("cy", spiral) }
+// The three votes, as far as `count`. Only one of Ed and Flo is called, so the other is refused.
+fn cast_votes(class: Class, count: Int) {
+  if count >= 1 { class.vote("Cy", vase) }
   if count >= 2 {
-    for name in ["ed", "flo"] {
-      _ = lesson.student(name).post_call(Server.voting.vote(1, vase))
+    for name in ["Ed", "Flo"] {
+      _ = class.student(name).post_call(Server.voting.vote(1, spiral))
     }
   }
 
-  if count == 3 { lesson.vote("di") }
+  if count == 3 { class.vote("Di", spiral) }
 }
 
 test "case 8: no student can tell who the third judge is, before or after any vote" with scenarios {
   set_time_limit(5m)
   votes = each(0..=3)
   two_worlds.run(play, worlds => {
-    lesson = lesson_after(["cy", "di"])
+    class = class_with_calling_on(["Cy", "Di"])
     coming = Server.calling.set_here(true)
     _ = worlds.secretly_either(
-      owner: lesson.student("ed"),
-      outsiders: ["ann", "bo", "cy", "di"].map(name => lesson.student(name)),
-      () => lesson.student("ed").post_call(coming),
-      () => lesson.student("flo").post_call(coming),
+      owner: class.student("Ed"),
+      outsiders: ["Ann", "Bo", "Cy", "Di"].map(name => class.student(name)),
+      () => class.student("Ed").post_call(coming),
+      () => class.student("Flo").post_call(coming),
     )
-    cast_votes(lesson, votes)
+    cast_votes(class, votes)
   })
 }
 
 test "case 8: the instructor's contest screen is sent the same whoever the third judge is"
     with scenarios {
   var runs = List<List<Text>>()
-  for third in ["ed", "flo"] {
+  for third in ["Ed", "Flo"] {
     play(() => {
-      lesson = lesson_after(["cy", "di", third])
-      var sent = sent_to_contest_screen(lesson.teacher)
-      for (name, stronger) in [("cy", spiral), (third, vase), ("di", vase)] {
-        lesson.vote(name, stronger)
-        sent.append(sent_to_contest_screen(lesson.teacher))
+      class = class_with_calling_on(["Cy", "Di", third])
+      var sent = sent_to_contest_screen(class.teacher)
+      for (name, stronger) in [("Cy", vase), (third, spiral), ("Di", spiral)] {
+        class.vote(name, stronger)
+        sent.append(sent_to_contest_screen(class.teacher))
       }
 
       runs.push(sent)
@@ -275,39 +278,37 @@ fn sent_to_contest_screen(teacher: TestClient) -> List<Text> {
 test "nothing that reaches that screen has a judge's name or id" with scenarios, test_tabs {
   play(() => {
     judges: [Str] = ["Cyril", "Dinah", "Edgar"]
-    lesson = lesson_with(judges)
-    projector = lesson.teacher.open_tab("/")
-    lesson.set_calling(true)
-    lesson.mark_here(judges)
+    class = class_at_first_comparison(judges)
+    projector = class.teacher.open_tab("/")
+    class.set_calling(true)
+    class.mark_here(judges)
     for name in judges {
       wait(5s)
-      lesson.vote(name)
+      class.vote(name, spiral)
     }
 
     wait(5s)
-    expect projector.texts(css("#ranking h3")) == ["Vase", "Spiral"]
+    expect projector.texts(css("#ranking h3")) == ["Spiral", "Vase"]
     received = projector.received_text()
-    expect received.contains("Vase")
-    expect judges.all(
-      name => not received.contains(name) and not received.contains(lesson.id(name))
-    )
+    expect received.contains("Spiral")
+    expect judges.all(name => not received.contains(name) and not received.contains(class.id(name)))
   })
 }
 
 test "nor can a student tell that a classmate came, was called and passed" with scenarios {
   set_time_limit(5m)
   two_worlds.run(play, worlds => {
-    lesson = lesson_after(["cy", "di"])
-    (di, ed) = (lesson.student("di"), lesson.student("ed"))
+    class = class_with_calling_on(["Cy", "Di"])
+    (di, ed) = (class.student("Di"), class.student("Ed"))
     _ = worlds.secretly(
       owner: ed,
-      outsiders: [lesson.student("ann"), lesson.student("cy"), copy di],
+      outsiders: [class.student("Ann"), class.student("Cy"), copy di],
       () => {
-        lesson.mark_self("ed", true)
+        class.mark_self("Ed", true)
         ed.post_call(Server.calling.pass(1))
       },
     )
-    lesson.pass("di")
+    class.pass("Di")
   })
 }
 

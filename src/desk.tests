@@ -1,48 +1,50 @@
 import tasks
 import test_tabs { BrowserTab, css, role }
 import server/scenarios { TestClient, becomes_true, kill, start, wait }
-import ./bench { Lesson, lesson_after, lesson_with, spiral, vase }
-import ./contest { class_with_four_ranked }
+import ./classroom {
+  class_at_first_comparison, class_with_calling_on, class_with_four_ranked, spiral, vase,
+}
+import ./contest
 import ./helpers {
-  enter, id_of, instructor, joined, names_here, ranked_titles, register_as, student, waiting_for,
+  enter, instructor, joined, names_here, ranked_titles, register_as, student, waiting_for,
 }
 import ./main { play }
 import ./people
 import ./registrations { Illusion }
-import ./voting { class_at_first_comparison }
+import ./voting
 
 with scenarios
 
 test "the first entry admitted is ranked, and the rest queue in the order of admission"
     with test_tabs {
   play(() => {
-    (ann, bo) = (student("ann"), student("bo"))
+    (ann, bo) = (student("Ann"), student("Bo"))
     _ = (
-      register_as(ann, "Spiral"),
+      register_as(ann, "Vase"),
       register_as(ann, "Grid"),
       register_as(bo, "Rails"),
       register_as(ann, "Dots"),
     )
     office = instructor().open_tab("/desk")
-    expect office.texts(css("#to-admit h3")) == ["Spiral", "Grid", "Rails", "Dots"]
-    for title in ["Grid", "Rails", "Spiral"] { office.click("Admit {title}") }
-    expect office.is_visible("“Spiral” is exhibit C.")
+    expect office.texts(css("#to-admit h3")) == ["Vase", "Grid", "Rails", "Dots"]
+    for title in ["Grid", "Rails", "Vase"] { office.click("Admit {title}") }
+    expect office.is_visible("“Vase” is exhibit C.")
       and office.texts(css("#to-admit h3")) == ["Dots"]
 
     tab = ann.open_tab("/", browser: "phone")
     expect tab.texts(css("#ranking h3")) == ["Grid"]
       and tab.texts(css(".contender:has(.newcomer) h2")) == ["Rails"]
-      and tab.texts(css("#queue h3")) == ["Spiral"]
+      and tab.texts(css("#queue h3")) == ["Vase"]
     tab.click("My entries")
-    expect tab.texts(css("li h3")) == ["Grid", "Spiral", "Dots"]
+    expect tab.texts(css("li h3")) == ["Grid", "Vase", "Dots"]
     expect tab.texts(css("li .badge")) == ["1st place", "In the queue, 1 ahead"]
   })
 }
 
 test "a registration isn't admitted if it has changed since the instructor read it, or twice" {
   play(() => {
-    (teacher, ann) = (instructor(), student("ann"))
-    seen = register_as(ann, "Spiral")
+    (teacher, ann) = (instructor(), student("Ann"))
+    seen = register_as(ann, "Vase")
     editing = Server.registrations.update(seen.id, none, calls.Edit.of(seen.illusion, Illusion {
       title: "Rude",
     }))
@@ -59,8 +61,8 @@ test "a registration isn't admitted if it has changed since the instructor read 
 
 test "an edit that races its admission never gets unread words into the contest" {
   play(() => {
-    (teacher, ann) = (instructor(), student("ann"))
-    seen = register_as(ann, "Spiral")
+    (teacher, ann) = (instructor(), student("Ann"))
+    seen = register_as(ann, "Vase")
     edited = calls.Edit.of(seen.illusion, Illusion { title: "Rude" })
     racing = [
       teacher.new_call(Server.desk.admit(Seen.of(seen))),
@@ -72,7 +74,7 @@ test "an edit that races its admission never gets unread words into the contest"
       registered = ann.send(Server.registrations.mine()).map(it => Text(it.illusion.title))
       if replies[0].status() == 200 {
         expect replies[1].contains("already been admitted")
-        expect ranked_titles(ann) == ["Spiral"] and registered.is_empty()
+        expect ranked_titles(ann) == ["Vase"] and registered.is_empty()
       } else {
         expect replies[0].contains("changed_elsewhere") and replies[1].status() == 200
         expect ranked_titles(ann).is_empty() and registered == ["Rude"]
@@ -84,7 +86,7 @@ test "an edit that races its admission never gets unread words into the contest"
 test "two entries can't share a title, even if both were registered before either was admitted"
     with test_tabs {
   play(() => {
-    (teacher, ann, bo) = (instructor(), student("ann"), student("bo"))
+    (teacher, ann, bo) = (instructor(), student("Ann"), student("Bo"))
     twin = register_as(bo, "CAFÉ WALL")
     _ = enter(teacher, ann, "Café Wall")
     expect teacher.send(Server.desk.admit(Seen.of(twin))) fails e
@@ -99,11 +101,11 @@ test "two entries can't share a title, even if both were registered before eithe
 
 test "a registration that's sent back returns to the desk when its maker saves it" with test_tabs {
   play(() => {
-    ann = student("ann")
+    ann = student("Ann")
     _ = register_as(ann, "Untitled")
     (office, tab) = (instructor().open_tab("/desk"), ann.open_tab("/my-entries", browser: "phone"))
     office.click("Send back Untitled")
-    office.type("What should ann change?", "Give it a real title.")
+    office.type("What should Ann change?", "Give it a real title.")
     office.click("Send back")
     expect office.texts(css("#sent-back h3")) == ["Untitled"]
       and office.count(css("#to-admit h3")) == 0
@@ -120,7 +122,7 @@ test "a registration that's sent back returns to the desk when its maker saves i
 test "a save from a screen that hasn't shown a send-back is refused, and keeps what was typed"
     with test_tabs {
   play(() => {
-    (teacher, bo) = (instructor(), student("bo"))
+    (teacher, bo) = (instructor(), student("Bo"))
     grid = register_as(bo, "Grid", "Wall 2")
     tab = bo.open_tab("/my-entries")
     tab.click("Edit Grid")
@@ -147,7 +149,7 @@ test "a save goes through just when its screen has shown the present reason, if 
 ) with test_tabs {
   set_time_limit(5m)
   play(() => {
-    (teacher, bo) = (instructor(), student("bo"))
+    (teacher, bo) = (instructor(), student("Bo"))
     _ = register_as(bo, "Grid", "Wall 2")
     tabs = ["phone", "laptop"].map(name => bo.open_tab("/my-entries", browser: name))
     for step in steps {
@@ -184,8 +186,8 @@ fn on_desk(teacher: TestClient) -> List<(Text, Text?)> {
 
 test "a student can't read the desk, admit an entry or send one back" {
   play(() => {
-    (ann, bo) = (student("ann"), student("bo"))
-    seen = Seen.of(register_as(ann, "Spiral"))
+    (ann, bo) = (student("Ann"), student("Bo"))
+    seen = Seen.of(register_as(ann, "Vase"))
     expect bo.send(Server.desk.submissions()) fails e and e.kind is :forbidden
     expect ann.send(Server.desk.admit(seen)) fails e and e.kind is :forbidden
     expect bo.send(Server.desk.send_back(seen, "No.")) fails e and e.kind is :forbidden
@@ -196,21 +198,20 @@ test "taking out the rival calls its comparison off, and its votes don't carry o
     with test_tabs {
   play(() => {
     class = class_with_four_ranked()
-    _ = enter(class.teacher, class.ann, "Cube")
-    for judge in class.judges[..2] { judge.send(Server.voting.vote(5, 5)) }
+    _ = class.enter("Ann", "Cube")
+    for name in ["Cy", "Di"] { class.vote(name, 5, comparison: 5) }
     office = class.teacher.open_tab("/")
-    office.click(css(".contender a", text: "Spiral"))
+    office.click(css(".contender a", text: "Vase"))
     office.click("Take out")
     office.click("Take it out")
     expect office.is_visible("Taken out") and not office.is_visible("Take out")
     expect office.count(css("#challenges li")) == 3
 
-    expect class.judges[2].send(Server.voting.vote(5, 5)) fails e
-      and e.message.contains("called off")
-    next = waiting_for(class.judges[0])
+    expect class.vote("Ed", 5, comparison: 5) fails e and e.message.contains("called off")
+    next = waiting_for(class.student("Cy"))
     expect (next.rival.title, next.votes, next.turn) == ("Dots", 0, :may_vote)
-    expect ranked_titles(class.ann) == ["Grid", "Dots", "Rails"]
-    expect class.teacher.send(Server.desk.take_out(1)) fails e
+    expect ranked_titles(class.student("Ann")) == ["Spiral", "Dots", "Rails"]
+    expect class.teacher.send(Server.desk.take_out(vase)) fails e
       and e.message.contains("isn't in the contest")
   })
 }
@@ -218,56 +219,55 @@ test "taking out the rival calls its comparison off, and its votes don't carry o
 test "a maker can't take their own entry out" with test_tabs {
   play(() => {
     class = class_at_first_comparison()
-    expect not class.bo.open_tab("/exhibits/2").is_visible("Take out")
-    expect class.bo.send(Server.desk.take_out(2)) fails e and e.kind is :forbidden
+    expect not class.phone("Bo", "/exhibits/{spiral}").is_visible("Take out")
+    expect class.student("Bo").send(Server.desk.take_out(spiral)) fails e and e.kind is :forbidden
   })
 }
 
 test "a pause stops the voting, and keeps the votes that are in" with test_tabs {
   play(() => {
     class = class_at_first_comparison()
-    class.judges[0].send(Server.voting.vote(1, 2))
-    (office, di) = (class.teacher.open_tab("/desk"), class.judges[1].open_tab("/", browser: "di"))
-    di.click("Vote for Grid")
+    class.vote("Cy", spiral)
+    (office, di) = (class.teacher.open_tab("/desk"), class.phone("Di"))
+    di.click("Vote for Spiral")
     office.click("Pause judging")
     di.click("Cast my vote")
     expect di.is_visible("The instructor has paused the judging, so your vote wasn't counted.")
     di.click("Cancel")
     expect becomes_true(5s, () => di.is_visible("You can vote when the judging resumes."))
     expect di.count(css(".contender button")) == 0
-    expect class.judges[1].send(Server.desk.set_paused(false)) fails e and e.kind is :forbidden
+    expect class.student("Di").send(Server.desk.set_paused(false)) fails e and e.kind is :forbidden
 
     office.click("Resume judging")
-    expect becomes_true(5s, () => di.is_visible("Vote for Grid")) and di.is_visible("1 of 3 votes")
+    expect becomes_true(5s, () => di.is_visible("Vote for Spiral"))
+      and di.is_visible("1 of 3 votes")
   })
 }
 
 test "the desk says when too few students are free to judge" with test_tabs {
   play(() => {
-    class = class_at_first_comparison()
-    class.judges[0].send(Server.voting.vote(1, 2))
+    class = class_at_first_comparison(["Cy", "Di", "Ed", "Flo"])
+    class.vote("Cy", spiral)
     office = class.teacher.open_tab("/desk")
 
     // Cy's vote stays counted, so Di and Ed are enough.
-    for name in ["cy", "flo"] {
-      class.teacher.send(Server.people.set_disabled(id_of(class.teacher, name), true))
-    }
+    for name in ["Cy", "Flo"] { class.set_disabled(name, true) }
 
     wait(5s)
     expect office.count(css(".alert")) == 0
 
     // Someone who hasn't accepted their invitation can't take Ed's seat.
-    class.teacher.send(Server.people.invite("gus", "gus@example.com", :student))
-    class.judges[1].send(Server.voting.vote(1, 2))
-    class.teacher.send(Server.people.set_disabled(id_of(class.teacher, "ed"), true))
+    class.teacher.send(Server.people.invite("Gus", "gus@example.com", :student))
+    class.vote("Di", spiral)
+    class.set_disabled("Ed", true)
     expect becomes_true(5s, () => office.has_text(css("main"), "needs 1 more student,"))
   })
 }
 
 test "the instructor's links count what's waiting for them" with test_tabs {
   play(() => {
-    (teacher, ann, _) = (instructor(), student("ann"), joined("bo"))
-    _ = (register_as(ann, "Spiral"), register_as(ann, "Grid"))
+    (teacher, ann, _) = (instructor(), student("Ann"), joined("Bo"))
+    _ = (register_as(ann, "Vase"), register_as(ann, "Grid"))
     teacher.send(Server.desk.send_back(Seen.of(register_as(ann, "Untitled")), "Name it."))
     expect teacher.open_tab("/").texts(css("nav .count")) == ["2", "1"]
   })
@@ -276,11 +276,11 @@ test "the instructor's links count what's waiting for them" with test_tabs {
 test "the desk sums up the contest" with test_tabs {
   play(() => {
     class = class_with_four_ranked()
-    _ = (enter(class.teacher, class.ann, "Cube"), enter(class.teacher, class.ann, "Vase"))
-    for judge in class.judges[..2] { judge.send(Server.voting.vote(5, 5)) }
+    _ = (class.enter("Ann", "Cube"), class.enter("Ann", "Grid"))
+    for name in ["Cy", "Di"] { class.vote(name, 5, comparison: 5) }
     office = class.teacher.open_tab("/desk")
     expect office.is_visible("Comparison 5 · 2 of 3 votes")
-    expect office.texts(css("aside h3")) == ["Cube", "Spiral"]
+    expect office.texts(css("aside h3")) == ["Cube", "Vase"]
       and office.texts(css("aside dd")) == ["4", "1"]
   })
 }
@@ -288,10 +288,10 @@ test "the desk sums up the contest" with test_tabs {
 test "a maker who has only mended the paper sends it in again by saving it unchanged"
     with test_tabs {
   play(() => {
-    ann = student("ann")
-    instructor().send(Server.desk.send_back(Seen.of(register_as(ann, "Spiral")), "It's torn."))
+    ann = student("Ann")
+    instructor().send(Server.desk.send_back(Seen.of(register_as(ann, "Vase")), "It's torn."))
     tab = ann.open_tab("/my-entries")
-    tab.click("Edit Spiral")
+    tab.click("Edit Vase")
     tab.click("Save")
     expect tab.is_visible("Waiting for your instructor to admit it")
   })
@@ -300,10 +300,10 @@ test "a maker who has only mended the paper sends it in again by saving it uncha
 test "a title is taken while its entry waits to be placed, and free once that's taken out" {
   play(() => {
     class = class_at_first_comparison()
-    registering = Server.registrations.register(Illusion { title: "Grid" })
-    expect class.ann.send(registering) fails e and e.field == "title"
-    class.teacher.send(Server.desk.take_out(2))
-    class.ann.send(registering)
+    registering = Server.registrations.register(Illusion { title: "Spiral" })
+    expect class.student("Ann").send(registering) fails e and e.field == "title"
+    class.teacher.send(Server.desk.take_out(spiral))
+    class.student("Ann").send(registering)
   })
 }
 
@@ -312,28 +312,28 @@ test "a title is taken while its entry waits to be placed, and free once that's 
 test "the desk switches calling, names the open calls and says how many more are needed"
     with test_tabs {
   play(() => {
-    lesson = lesson_with()
-    lesson.mark_here(["ann", "bo", "cy"])
-    office = lesson.teacher.open_tab("/desk")
+    class = class_at_first_comparison()
+    class.mark_here(["Ann", "Bo", "Cy"])
+    office = class.teacher.open_tab("/desk")
     expect not office.is_checked("Call judges") and office.count(css("#judges li")) == 0
     office.click("Call judges")
     expect office.is_visible("2 more judges are needed.")
     wait(30s)
-    lesson.mark_here(["di"])
+    class.mark_here(["Di"])
     wait(10_200ms)
-    expect office.texts(css("#judges li > div")) == ["cy", "di"]
+    expect office.texts(css("#judges li > div")) == ["Cy", "Di"]
     expect office.texts(role(:timer)) == ["1:19 left", "1:49 left"]
     expect office.is_visible("1 more judge is needed.")
 
-    lesson.vote("cy")
-    lesson.mark_here(["ed"])
+    class.vote("Cy", spiral)
+    class.mark_here(["Ed"])
     office.click("Pause judging")
-    expect office.texts(css("#judges li > div")) == ["di", "ed"]
+    expect office.texts(css("#judges li > div")) == ["Di", "Ed"]
     expect office.texts(role(:timer)) == ["Paused", "Paused"]
     expect office.is_visible("No more judges are needed.")
 
     office.click("Call judges")
-    expect office.count(css("#judges li")) == 0 and lesson.duty("di") is :off
+    expect office.count(css("#judges li")) == 0 and class.duty("Di") is :off
     expect office.is_visible("Comparison 1 · 1 of 3 votes")
   })
 }
@@ -341,25 +341,25 @@ test "the desk switches calling, names the open calls and says how many more are
 // test/old_data.py does this on data that the earlier build really saved.
 test "case 7: a vote from before calling was turned on keeps its seat" with test_tabs {
   play(() => {
-    lesson = lesson_with()
-    lesson.vote("cy")
-    lesson.mark_here(["cy", "di", "ed", "flo"])
-    lesson.set_calling(true)
-    called = lesson.called()
-    expect called.size == 2 and not called.has("cy") and waiting_for(lesson.teacher).votes == 1
+    class = class_at_first_comparison()
+    class.vote("Cy", spiral)
+    class.mark_here(["Cy", "Di", "Ed", "Flo"])
+    class.set_calling(true)
+    called = class.called()
+    expect called.size == 2 and not called.has("Cy") and waiting_for(class.teacher).votes == 1
 
-    di = lesson.student("di")
+    di = class.student("Di")
     for call in [
       Server.desk.set_calling(false),
-      Server.people.set_here(lesson.id("ed"), false),
+      Server.people.set_here(class.id("Ed"), false),
       Server.people.mark_everyone_away(),
     ] {
       expect di.send(call) fails e and e.kind is :forbidden
     }
 
-    expect lesson.called() == called and names_here(lesson.teacher).size == 4
-    lesson.teacher.send(Server.people.mark_everyone_away())
-    office = lesson.teacher.open_tab("/desk")
+    expect class.called() == called and names_here(class.teacher).size == 4
+    class.teacher.send(Server.people.mark_everyone_away())
+    office = class.teacher.open_tab("/desk")
     expect office.count(css("#judges li")) == 0 and office.is_visible("2 more judges are needed.")
   })
 }
@@ -367,23 +367,21 @@ test "case 7: a vote from before calling was turned on keeps its seat" with test
 test "case 8: an instructor who voted isn't told who's called or how many are needed, even later"
     with test_tabs {
   play(() => {
-    lesson = lesson_after(["cy", "di"])
-    _ = enter(lesson.teacher, lesson.student("ann"), "Grid")
-    lesson.vote("cy", spiral)
-    lesson.teacher.send(Server.people.set_role(lesson.id("cy"), :instructor))
-    for name in ["ed", "flo", "gus"] {
-      lesson.teacher.send(Server.people.set_disabled(lesson.id(name), true))
-    }
+    class = class_with_calling_on(["Cy", "Di"])
+    _ = class.enter("Bo", "Grid")
+    class.vote("Cy", vase)
+    class.promote("Cy")
+    for name in ["Ed", "Flo", "Gus"] { class.set_disabled(name, true) }
 
-    expect lesson.needed() == 1 and lesson.teacher.send(Server.desk.status()).judges_short == 1
-    expect lesson.student("cy").send(Server.desk.judges()) is :hidden(true)
-    office = lesson.student("cy").open_tab("/desk")
+    expect class.needed() == 1 and class.teacher.send(Server.desk.status()).judges_short == 1
+    expect class.student("Cy").send(Server.desk.judges()) is :hidden(true)
+    office = class.phone("Cy", "/desk")
     expect office.is_visible(why_hidden)
     expect office.count(css("#judges li")) == 0 and not office.has_text(css("main"), "need")
 
-    lesson.teacher.send(Server.desk.take_out(vase))
+    class.teacher.send(Server.desk.take_out(spiral))
     expect becomes_true(5s, () => office.is_visible("Comparison 2 · 0 of 3 votes"))
-    expect lesson.called() == ["di"] and office.count(css("#judges li")) == 0
+    expect class.called() == ["Di"] and office.count(css("#judges li")) == 0
     expect office.is_visible(why_hidden) and not office.has_text(css("main"), "need")
   })
 }
@@ -402,63 +400,60 @@ fn sent_to_desk(teacher: TestClient) -> List<Text> {
   ]
 }
 
-fn promote(lesson: Lesson, name: Str) -> TestClient {
-  lesson.teacher.send(Server.people.set_role(lesson.id(name), :instructor))
-  lesson.student(name)
-}
-
 test "case 2: a judge who was outvoted isn't shown who's called to the next comparison"
     with test_tabs {
   play(() => {
-    class: [Str] = ["Cyril", "Dinah", "Edgar", "Flora", "Gustav", "Hallie"]
-    lesson = lesson_with(class)
-    grid = enter(lesson.teacher, lesson.student("ann"), "Grid")
-    lesson.mark_here(class)
-    lesson.set_calling(true)
-    first = lesson.called()
+    judges: [Str] = ["Cyril", "Dinah", "Edgar", "Flora", "Gustav", "Hallie"]
+    class = class_at_first_comparison(judges)
+    grid = class.enter("Bo", "Grid")
+    class.mark_here(judges)
+    class.set_calling(true)
+    first = class.called()
     for i, name in first {
-      lesson.vote(name, if i == 0 { spiral } else { vase })
+      class.vote(name, if i == 0 { vase } else { spiral })
     }
 
-    outvoted = promote(lesson, first[0])
-    second = class.filter(name => not first.has(name)).map(name => Text(name))
+    class.promote(first[0])
+    outvoted = class.student(first[0])
+    second = judges.filter(name => not first.has(name)).map(name => Text(name))
 
     for _ in 0..2 {
-      office = lesson.teacher.open_tab("/desk")
+      office = class.teacher.open_tab("/desk")
       expect office.texts(css("#judges li > div")).sorted() == second
       expect office.is_visible("No more judges are needed.") and not office.is_visible(why_hidden)
       hers = outvoted.open_tab("/desk", browser: "hers")
       expect hers.count(css("#judges li")) == 0 and not hers.has_text(css("main"), "need")
       expect hers.is_visible(why_hidden) and hers.is_checked("Call judges")
       received = hers.received_text()
-      expect second.all(it => not received.contains(it) and not received.contains(lesson.id(it)))
+      expect second.all(it => not received.contains(it) and not received.contains(class.id(it)))
       for tab in [office, hers] { tab.close() }
       kill()
       start([])
     }
 
-    for name in second { lesson.student(name).send(Server.voting.vote(2, grid)) }
+    for name in second { class.vote(name, grid, comparison: 2) }
     expect waiting_for(outvoted).number == 3
   })
 }
 
 test "case 3: nor does enabling one student at a time show them who else voted" with test_tabs {
   play(() => {
-    lesson = lesson_with()
-    lesson.vote("di", spiral)
-    lesson.vote("cy", vase)
-    di = promote(lesson, "di")
-    (office, hers) = (lesson.teacher.open_tab("/desk"), di.open_tab("/desk", browser: "hers"))
+    class = class_at_first_comparison()
+    class.vote("Di", vase)
+    class.vote("Cy", spiral)
+    class.promote("Di")
+    di = class.student("Di")
+    (office, hers) = (class.teacher.open_tab("/desk"), di.open_tab("/desk", browser: "hers"))
     (drawn, sent) = (hers.screen(), sent_to_desk(di))
-    students: [Str] = ["cy", "ed", "flo", "gus"]
+    students: [Str] = ["Cy", "Ed", "Flo", "Gus"]
     for enabled in students {
       for name in students {
-        di.send(Server.people.set_disabled(lesson.id(name), name != enabled))
+        di.send(Server.people.set_disabled(class.id(name), name != enabled))
       }
 
       wait(5s)
-      expect office.has_text(css("main"), "needs 1 more student,") == (enabled == "cy")
-      expect office.count(css(".alert")) == if enabled == "cy" { 1 } else { 0 }
+      expect office.has_text(css("main"), "needs 1 more student,") == (enabled == "Cy")
+      expect office.count(css(".alert")) == if enabled == "Cy" { 1 } else { 0 }
       expect hers.count(css(".alert")) == 0
       expect hers.screen() == drawn and sent_to_desk(di) == sent
     }
@@ -467,7 +462,7 @@ test "case 3: nor does enabling one student at a time show them who else voted" 
     for is_on in [true, false] {
       hers.click("Call judges")
       expect hers.is_checked("Call judges") == is_on and hers.is_visible(why_hidden)
-      expect (lesson.teacher.send(Server.desk.judges()) is :off) != is_on
+      expect (class.teacher.send(Server.desk.judges()) is :off) != is_on
     }
   })
 }

@@ -4,29 +4,30 @@ import tasks
 import test_tabs { css, open_tab }
 import server/scenarios { TestClient, anonymous, becomes_true, checkpoint, kill, start, wait }
 import ./account
-import ./contest { class_with_four_ranked, decide_for }
+import ./classroom { class_at_first_comparison, class_of, class_with_four_ranked, spiral, vase }
+import ./contest
 import ./desk
 import ./helpers {
-  accept, as_listed, enter, id_of, instructor, invitation_from, invited, join_by_form, joined,
-  listed_names, mailed_code, names_here, register_as, rename_to, signed_in, student,
+  accept, address_of, as_listed, enter, id_of, instructor, invitation_from, invited, join_by_form,
+  joined, listed_names, mailed_code, names_here, register_as, rename_to, signed_in, student,
 }
 import ./main { play }
 import ./people
 import ./registrations { Illusion }
 import ./reset
-import ./voting { class_at_first_comparison }
+import ./voting
 
 test "an instructor invites another, demotes them, and disables them" with scenarios, test_tabs {
   play(() => {
     (office, since) = (instructor().open_tab("/class"), checkpoint())
     office.click("Invite by email")
-    office.type("Their name", "ann")
+    office.type("Their name", "Ann")
     office.type("Their email", "ann@example.com")
     office.type("Their role", "Instructor")
     office.click("Invite")
-    anonymous().send(Server.reset.set_password(mailed_code("ann", since), "a-password"))
+    anonymous().send(Server.reset.set_password(mailed_code("Ann", since), "a-password"))
 
-    ann = signed_in("ann")
+    ann = signed_in("Ann")
     expect ann.send(Server.people.list()).size == 2
     office.click("Change ann@example.com")
     office.click("Make a student")
@@ -39,8 +40,8 @@ test "an instructor invites another, demotes them, and disables them" with scena
 
 test "someone who signs up waits until an instructor lets them in" with scenarios {
   play(() => {
-    (teacher, ann, mal) = (instructor(), student("ann"), joined("mal"))
-    letting_in = Server.people.let_in(as_listed(teacher, id_of(teacher, "mal")))
+    (teacher, ann, mal) = (instructor(), student("Ann"), joined("Mal"))
+    letting_in = Server.people.let_in(as_listed(teacher, id_of(teacher, "Mal")))
     expect mal.send(letting_in) fails e and e.kind is :forbidden
     expect ann.send(letting_in) fails e and e.kind is :forbidden
     expect mal.send(Server.account.me()).role is :waiting
@@ -51,8 +52,8 @@ test "someone who signs up waits until an instructor lets them in" with scenario
 
 test "letting someone in from an old screen doesn't demote them" with scenarios {
   play(() => {
-    (ann, ann_id) = invited("ann", :instructor)
-    shown = Applicant { id: ann_id, name: each("ann", "an earlier name") }
+    (ann, ann_id) = invited("Ann", :instructor)
+    shown = Applicant { id: ann_id, name: each("Ann", "an earlier name") }
     expect instructor().send(Server.people.let_in([shown])).is_empty()
     expect ann.send(Server.account.me()).role is :instructor
   })
@@ -60,7 +61,7 @@ test "letting someone in from an old screen doesn't demote them" with scenarios 
 
 test "an instructor can disable another, even the first, but not themselves" with scenarios {
   play(() => {
-    ((ann, ann_id), first) = (invited("ann", :instructor), instructor())
+    ((ann, ann_id), first) = (invited("Ann", :instructor), instructor())
     ann.send(Server.people.set_disabled(id_of(ann, "admin"), true))
     expect first.send(Server.people.list()) fails e and e.kind is :signed_out
     expect ann.send(Server.people.set_disabled(ann_id, true)) fails e and e.kind is :forbidden
@@ -70,7 +71,7 @@ test "an instructor can disable another, even the first, but not themselves" wit
 test "a newcomer's page opens by itself once they're let in" with scenarios, test_tabs {
   play(() => {
     tab = open_tab("/")
-    join_by_form(tab, "ann")
+    join_by_form(tab, "Ann")
     expect tab.is_visible("You're on the list")
     instructor().open_tab("/class", browser: "office").click("Let in ann@example.com")
     expect becomes_true(15s, () => tab.is_visible("The wall is still empty"))
@@ -80,12 +81,12 @@ test "a newcomer's page opens by itself once they're let in" with scenarios, tes
 test "letting everyone in leaves out someone who was turned away, or came late"
     with scenarios, test_tabs {
   play(() => {
-    (ann, bo, mal) = (joined("ann"), joined("bo"), joined("mal"))
+    (ann, bo, mal) = (joined("Ann"), joined("Bo"), joined("Mal"))
     office = instructor().open_tab("/class")
     office.click("Turn away mal@example.com")
     office.click("Let everyone in")
     expect office.is_visible("Let 2 people in?")
-    late = joined("cy")
+    late = joined("Cy")
     wait(5s)
     office.click("Let them in")
     expect [ann, bo, late].map(it => it.send(Server.account.me()).role)
@@ -97,14 +98,21 @@ test "letting everyone in leaves out someone who was turned away, or came late"
 test "the class list counts each person's entries and votes" with scenarios, test_tabs {
   play(() => {
     class = class_with_four_ranked()
-    _ = enter(class.teacher, class.ann, "Cube")
-    class.judges[1].send(Server.voting.vote(5, 5))
+    _ = class.enter("Ann", "Cube")
+    class.vote("Di", 5, comparison: 5)
     class.teacher.send(Server.desk.take_out(4))
     office = class.teacher.open_tab("/class")
     expect office.texts(css("td:nth-child(1)"))
-      == ["ann", "bo", "cy", "di", "ed", "flo", "Instructor"]
-    expect office.texts(css("td:nth-child(4)")) == ["3", "1", "0", "0", "0", "0", "0"]
-    expect office.texts(css("td:nth-child(5)")) == ["0", "0", "4", "5", "4", "0", "0"]
+      == ["Ann", "Bo", "Cy", "Di", "Ed", "Flo", "Gus", "Instructor"]
+    expect office.texts(css("td:nth-child(4)")) == ["3", "1", "0", "0", "0", "0", "0", "0"]
+    expect office.texts(css("td:nth-child(5)")) == ["0", "0", "4", "5", "4", "0", "0", "0"]
+  })
+}
+
+test "the class list is in order of name, whatever its case" with scenarios, test_tabs {
+  play(() => {
+    office = class_of(["Ed", "di", "Ann"]).teacher.open_tab("/class")
+    expect office.texts(css("td:nth-child(1)")) == ["Ann", "di", "Ed", "Instructor"]
   })
 }
 
@@ -112,13 +120,13 @@ test "an outvoted judge who becomes an instructor isn't shown who outvoted them"
     with scenarios, test_tabs {
   play(() => {
     class = class_at_first_comparison()
-    for (judge, stronger) in [(0, 1), (1, 2), (3, 2)] {
-      class.judges[judge].send(Server.voting.vote(1, stronger))
+    for (name, stronger) in [("Cy", vase), ("Di", spiral), ("Flo", spiral)] {
+      class.vote(name, stronger)
     }
 
-    class.teacher.send(Server.people.set_role(id_of(class.teacher, "cy"), :instructor))
-    office = class.judges[0].open_tab("/class")
-    expect office.texts(css("td:nth-child(1)")).size == 7
+    class.promote("Cy")
+    office = class.phone("Cy", "/class")
+    expect office.texts(css("td:nth-child(1)")).size == 8
     expect office.count(css("th", showing: "Votes cast")) == 0
     expect class.teacher.open_tab("/class", browser: "first")
         .count(css("th", showing: "Votes cast"))
@@ -131,10 +139,10 @@ test "an outvoted judge who becomes an instructor isn't shown who outvoted them"
 test "a removed instructor's invitations end for good, and nobody else's do" with scenarios {
   (is_demoted, is_restarted) = (each(false, true), each(false, true))
   play(() => {
-    (teacher, (tam, tam_id)) = (instructor(), invited("tam", :instructor))
-    tams_links = [invitation_from(tam, "tam2", :instructor), invitation_from(tam, "cy")]
-    accept(invitation_from(tam, "di"))
-    eds_link = invitation_from(teacher, "ed")
+    (teacher, (tam, tam_id)) = (instructor(), invited("Tam", :instructor))
+    tams_links = [invitation_from(tam, "Tam2", :instructor), invitation_from(tam, "Cy")]
+    accept(invitation_from(tam, "Di"))
+    eds_link = invitation_from(teacher, "Ed")
     if is_restarted {
       kill()
       start([])
@@ -149,21 +157,19 @@ test "a removed instructor's invitations end for good, and nobody else's do" wit
     for change in [removing, restoring] {
       teacher.send(change)
       for link in tams_links { expect accept(link) fails e and e.code == "bad-link" }
-      expect listed_names(teacher) == ["Instructor", "di", "ed", "tam"]
+      expect listed_names(teacher) == ["Di", "Ed", "Instructor", "Tam"]
 
       // A link is only mailed again once the last one is ten minutes old.
       wait(11m)
       since = checkpoint()
-      for name in ["tam2", "cy"] {
-        anonymous().send(Server.reset.send_link("{name}@example.com"))
-      }
+      for name in ["Tam2", "Cy"] { anonymous().send(Server.reset.send_link(address_of(name))) }
 
       wait(1m)
       expect since.outgoing_calls("MAIL").is_empty()
     }
 
     accept(eds_link)
-    for name in ["di", "ed"] {
+    for name in ["Di", "Ed"] {
       expect signed_in(name).send(Server.account.me()).role is :student
     }
   })
@@ -171,9 +177,9 @@ test "a removed instructor's invitations end for good, and nobody else's do" wit
 
 test "an invitation that's sent again belongs to whoever sent it last" with scenarios {
   play(() => {
-    (teacher, (tam, tam_id)) = (instructor(), invited("tam", :instructor))
-    _ = (invitation_from(tam, "cy"), invitation_from(teacher, "di"))
-    (cys_link, dis_link) = (invitation_from(teacher, "cy"), invitation_from(tam, "di"))
+    (teacher, (tam, tam_id)) = (instructor(), invited("Tam", :instructor))
+    _ = (invitation_from(tam, "Cy"), invitation_from(teacher, "Di"))
+    (cys_link, dis_link) = (invitation_from(teacher, "Cy"), invitation_from(tam, "Di"))
     teacher.send(Server.people.set_disabled(tam_id, true))
     accept(cys_link)
     expect accept(dis_link) fails e and e.code == "bad-link"
@@ -184,26 +190,26 @@ test "an invitation that's on its way when its sender is removed doesn't outlast
     with scenarios {
   is_demoted = each(false, true)
   play(() => {
-    (teacher, (tam, tam_id)) = (instructor(), invited("tam", :instructor))
+    (teacher, (tam, tam_id)) = (instructor(), invited("Tam", :instructor))
     removing = if is_demoted {
       Server.people.set_role(tam_id, :student)
     } else {
       Server.people.set_disabled(tam_id, true)
     }
 
-    inviting = Server.people.invite("tam2", "tam2@example.com", :instructor)
+    inviting = Server.people.invite("Tam2", "tam2@example.com", :instructor)
     racing = [teacher.new_call(removing), tam.new_call(inviting)]
     simulate(only: [], () => {
       expect tasks.map_index(2, i => racing[i].send())[0].status() == 200
-      expect listed_names(teacher) == ["Instructor", "tam"]
+      expect listed_names(teacher) == ["Instructor", "Tam"]
     })
   })
 }
 
 test "someone who accepts just as their sender is disabled is either in or gone" with scenarios {
   play(() => {
-    (teacher, (tam, tam_id)) = (instructor(), invited("tam", :instructor))
-    accepting = Server.reset.set_password(invitation_from(tam, "cy"), "a-password")
+    (teacher, (tam, tam_id)) = (instructor(), invited("Tam", :instructor))
+    accepting = Server.reset.set_password(invitation_from(tam, "Cy"), "a-password")
     racing = [
       teacher.new_call(Server.people.set_disabled(tam_id, true)),
       anonymous().new_call(accepting),
@@ -211,7 +217,7 @@ test "someone who accepts just as their sender is disabled is either in or gone"
     simulate(only: [], () => {
       replies = tasks.map_index(2, i => racing[i].send())
       expect replies[0].status() == 200
-      expect listed_names(teacher).has("cy") == (replies[1].status() == 200)
+      expect listed_names(teacher).has("Cy") == (replies[1].status() == 200)
     })
   })
 }
@@ -220,13 +226,13 @@ test "the class screen says how many invitations will end, and asks first"
     with scenarios, test_tabs {
   (choice, consent) = each(("Disable", "Disable them"), ("Make a student", "Make student"))
   play(() => {
-    (teacher, tam) = (instructor(), invited("tam", :instructor).0)
-    _ = (invitation_from(tam, "tam2", :instructor), invitation_from(teacher, "ed"))
-    accept(invitation_from(tam, "di"))
+    (teacher, tam) = (instructor(), invited("Tam", :instructor).0)
+    _ = (invitation_from(tam, "Tam2", :instructor), invitation_from(teacher, "Ed"))
+    accept(invitation_from(tam, "Di"))
 
     // Cy is counted, though the list takes two seconds to show her.
     office = teacher.open_tab("/class")
-    _ = invitation_from(tam, "cy")
+    _ = invitation_from(tam, "Cy")
     expect not office.is_visible("cy@example.com")
     for answer in ["Cancel", consent] {
       expect listed_names(teacher).size == 6 and tam.send(Server.account.me()).role is :instructor
@@ -236,7 +242,7 @@ test "the class screen says how many invitations will end, and asks first"
       office.click(answer)
     }
 
-    expect office.texts(css("td:nth-child(1)")) == ["di", "ed", "Instructor", "tam"]
+    expect office.texts(css("td:nth-child(1)")) == ["Di", "Ed", "Instructor", "Tam"]
   })
 }
 
@@ -246,9 +252,9 @@ test "a contestant can't be made an instructor until her work is out of the cont
     with scenarios {
   play(() => {
     class = class_at_first_comparison()
-    decide_for(class, "Grid")
-    (teacher, ann_id) = (class.teacher, id_of(class.teacher, "ann"))
-    rails = register_as(class.ann, "Rails")
+    class.decide_for("Spiral")
+    (teacher, ann_id) = (class.teacher, class.id("Ann"))
+    rails = register_as(class.student("Ann"), "Rails")
     promoting = Server.people.set_role(ann_id, :instructor)
     teacher.send(Server.people.set_role(ann_id, :waiting))
     expect teacher.send(promoting) fails e
@@ -256,14 +262,14 @@ test "a contestant can't be made an instructor until her work is out of the cont
     _ = teacher.send(Server.people.let_in(as_listed(teacher, ann_id)))
     expect teacher.send(promoting) fails e
       and e.message
-        == "ann can't be an instructor yet. First take “Spiral” out of the contest, and have them withdraw “Rails”."
+        == "Ann can't be an instructor yet. First take “Vase” out of the contest, and have them withdraw “Rails”."
 
-    teacher.send(Server.desk.take_out(1))
+    teacher.send(Server.desk.take_out(vase))
     expect teacher.send(promoting) fails e
-      and e.message == "ann can't be an instructor yet. First have them withdraw “Rails”."
-    class.ann.send(Server.registrations.withdraw(Seen.of(rails)))
+      and e.message == "Ann can't be an instructor yet. First have them withdraw “Rails”."
+    class.student("Ann").send(Server.registrations.withdraw(Seen.of(rails)))
     teacher.send(promoting)
-    expect class.ann.send(Server.account.me()).role is :instructor
+    expect class.student("Ann").send(Server.account.me()).role is :instructor
   })
 }
 
@@ -272,7 +278,7 @@ test "of a registration and its maker's promotion at the same time, exactly one 
   // A slow request is let in as a student's, and only saved after the promotion.
   upload_time = each(0s, 1s)
   play(() => {
-    (teacher, (ann, ann_id)) = (instructor(), invited("ann"))
+    (teacher, (ann, ann_id)) = (instructor(), invited("Ann"))
     registering = Server.registrations.register(Illusion { title: "Vase" })
     racing = [
       ann.with_slow_body(upload_time).new_call(registering),
@@ -291,16 +297,18 @@ test "of a registration and its maker's promotion at the same time, exactly one 
 test "the class screen says what stands in the way of a promotion" with scenarios, test_tabs {
   play(() => {
     class = class_at_first_comparison()
-    _ = enter(class.teacher, class.bo, "Dots")
-    class.teacher.send(Server.desk.send_back(Seen.of(register_as(class.bo, "Cube")), "It's torn."))
+    _ = class.enter("Bo", "Dots")
+    class.teacher.send(
+      Server.desk.send_back(Seen.of(register_as(class.student("Bo"), "Cube")), "It's torn.")
+    )
     office = class.teacher.open_tab("/class")
     office.click("Change bo@example.com")
     office.click("Make an instructor")
     office.click("Make instructor")
     expect office.is_visible(
-      "bo can't be an instructor yet. First take “Grid”, “Dots” out of the contest, and have them withdraw “Cube”."
+      "Bo can't be an instructor yet. First take “Spiral”, “Dots” out of the contest, and have them withdraw “Cube”."
     )
-    expect class.bo.send(Server.account.me()).role is :student
+    expect class.student("Bo").send(Server.account.me()).role is :student
   })
 }
 
@@ -309,12 +317,12 @@ test "the class screen says what stands in the way of a promotion" with scenario
 test "someone corrects their name while they wait, and after that only an instructor does"
     with scenarios, test_tabs {
   play(() => {
-    (teacher, ann, bo) = (instructor(), joined("an"), student("bo"))
+    (teacher, ann, bo) = (instructor(), joined("An"), student("Bo"))
     tab = ann.open_tab("/", browser: "phone")
     tab.click("Check your name")
     tab.type("Name, as the class sees it", "Ann")
     tab.click("Change name")
-    ann_id = id_of(teacher, "an")
+    ann_id = id_of(teacher, "An")
     _ = teacher.send(Server.people.let_in(as_listed(teacher, ann_id)))
     _ = enter(teacher, ann, "Vase")
     tab.reload()
@@ -329,7 +337,7 @@ test "someone corrects their name while they wait, and after that only an instru
     expect office.value("Name, as the class sees it") == "Ann"
     office.type("Name, as the class sees it", "Ann Lee")
     office.click("Change name")
-    expect office.texts(css("td:nth-child(1)")) == ["Ann Lee", "bo", "Instructor"]
+    expect office.texts(css("td:nth-child(1)")) == ["Ann Lee", "Bo", "Instructor"]
     office.visit("/")
     expect office.texts(css("#ranking .byline small")) == ["Ann Lee"]
     office.visit("/exhibits/1")
@@ -341,12 +349,12 @@ test "someone corrects their name while they wait, and after that only an instru
 
 test "an instructor renames only students, and not over a newer name" with scenarios {
   play(() => {
-    (teacher, _, _, _) = (instructor(), student("ann"), joined("bo"), invited("tam", :instructor))
-    expect rename_to(teacher, "bo", "Bob") fails e and e.kind is :forbidden
-    expect rename_to(teacher, "tam", "Tom") fails e and e.kind is :forbidden
-    rename_to(teacher, "ann", "Ann Lee")
-    expect rename_to(teacher, "ann", "Ann Ames") fails e and e.code == "changed_elsewhere"
-    expect listed_names(teacher) == ["Ann Lee", "Instructor", "bo", "tam"]
+    (teacher, _, _, _) = (instructor(), student("Ann"), joined("Bo"), invited("Tam", :instructor))
+    expect rename_to(teacher, "Bo", "Bob") fails e and e.kind is :forbidden
+    expect rename_to(teacher, "Tam", "Tom") fails e and e.kind is :forbidden
+    rename_to(teacher, "Ann", "Ann Lee")
+    expect rename_to(teacher, "Ann", "Ann Ames") fails e and e.code == "changed_elsewhere"
+    expect listed_names(teacher) == ["Ann Lee", "Bo", "Instructor", "Tam"]
   })
 }
 
@@ -357,11 +365,11 @@ test "the class screen shows who's here, and marks one student or everyone"
   play(() => {
     class = class_at_first_comparison()
     office = class.teacher.open_tab("/class")
-    expect office.count(css("td input")) == 6 and names_here(class.teacher).is_empty()
-    for name in ["cy", "di", "ed", "di"] { office.click("{name}@example.com is here") }
-    expect names_here(class.teacher) == ["cy", "ed"]
+    expect office.count(css("td input")) == 7 and names_here(class.teacher).is_empty()
+    for name in ["Cy", "Di", "Ed", "Di"] { office.click("{address_of(name)} is here") }
+    expect names_here(class.teacher) == ["Cy", "Ed"]
 
-    class.teacher.send(Server.people.set_here(id_of(class.teacher, "flo"), true))
+    class.mark_here(["Flo"])
     expect becomes_true(5s, () => office.is_checked("flo@example.com is here"))
     expect office.is_checked("cy@example.com is here")
       and not office.is_checked("di@example.com is here")
@@ -375,10 +383,10 @@ test "the class screen shows who's here, and marks one student or everyone"
 test "being disabled or ceasing to be a student marks someone away, and coming back doesn't undo it"
     with scenarios {
   play(() => {
-    (teacher, (_, id)) = (instructor(), invited("ann"))
+    (teacher, (_, id)) = (instructor(), invited("Ann"))
     teacher.send(Server.people.set_here(id, true))
     teacher.send(Server.people.set_role(id, :student))
-    expect names_here(teacher) == ["ann"]
+    expect names_here(teacher) == ["Ann"]
 
     teacher.send(
       each(
@@ -398,8 +406,8 @@ test "being disabled or ceasing to be a student marks someone away, and coming b
 test "someone who hasn't accepted their invitation can't be marked here" with scenarios {
   play(() => {
     teacher = instructor()
-    _ = invitation_from(teacher, "ann")
-    expect teacher.send(Server.people.set_here(id_of(teacher, "ann"), true)) fails e
+    _ = invitation_from(teacher, "Ann")
+    expect teacher.send(Server.people.set_here(id_of(teacher, "Ann"), true)) fails e
       and e.message == "Only an active student can be marked here or away."
   })
 }

@@ -3,20 +3,20 @@ import test_tabs { BrowserTab, open_tab }
 import server/scenarios {
   Checkpoint, Reply, TestClient, anonymous, as_user, becomes_true, checkpoint, last_as_reply, wait,
 }
-import ./helpers { as_listed, id_of, instructor, joined, mailed_code, sign_in_by_form }
+import ./helpers { address_of, as_listed, id_of, instructor, joined, mailed_code, sign_in_by_form }
 import ./main { play }
 import ./people
 
 fn post_join(name: Str, code: Text?) -> Reply {
-  anonymous().post_call(Server.account.join(name, "{name}@example.com", "a-password", code))
+  anonymous().post_call(Server.account.join(name, address_of(name), "a-password", code))
 }
 
 test "signing in takes the right password, which its owner can change" with scenarios, test_tabs {
   play(() => {
-    (_, tab) = (joined("ann"), open_tab("/"))
-    sign_in_by_form(tab, "ann", "a-wrong-one")
+    (_, tab) = (joined("Ann"), open_tab("/"))
+    sign_in_by_form(tab, "Ann", "a-wrong-one")
     expect tab.is_visible("Those details don't match an account.")
-    sign_in_by_form(tab, "ann", "a-password")
+    sign_in_by_form(tab, "Ann", "a-password")
     tab.visit("/account")
     tab.type("Current password", "a-password")
     tab.type("New password", "another-password")
@@ -28,17 +28,17 @@ test "signing in takes the right password, which its owner can change" with scen
 test "nobody joins without the code that was mailed to their address" with scenarios {
   play(() => {
     since = checkpoint()
-    _ = post_join("ann", none)
-    code = if anyone_may_join { mailed_code("ann", since) } else { "" }
+    _ = post_join("Ann", none)
+    code = if anyone_may_join { mailed_code("Ann", since) } else { "" }
     refusal = if anyone_may_join { "That code is wrong" } else { "You need an invitation" }
-    expect post_join("bo", code).contains(refusal)
+    expect post_join("Bo", code).contains(refusal)
     expect anonymous().send(Server.account.sign_in("bo@example.com", "a-password")) fails _
   })
 }
 
 test "someone changes their name, and signs out" with scenarios, test_tabs {
   play(() => {
-    tab = joined("ann").open_tab("/account")
+    tab = joined("Ann").open_tab("/account")
     tab.type("Name, as the class sees it", "Ann Ames")
     tab.click("Change name")
     expect tab.has_text("Account menu", "Ann Ames")
@@ -50,9 +50,9 @@ test "someone changes their name, and signs out" with scenarios, test_tabs {
 
 test "a student can't change their own name, though they could while they waited" with scenarios {
   play(() => {
-    (teacher, ann) = (instructor(), joined("an"))
-    expect ann.send(Server.account.rename(Edit.of("an", "Ann"))) == "Ann"
-    _ = teacher.send(Server.people.let_in(as_listed(teacher, id_of(teacher, "an"))))
+    (teacher, ann) = (instructor(), joined("An"))
+    expect ann.send(Server.account.rename(Edit.of("An", "Ann"))) == "Ann"
+    _ = teacher.send(Server.people.let_in(as_listed(teacher, id_of(teacher, "An"))))
     expect ann.send(Server.account.rename(Edit.of("Ann", "Bo"))) fails e and e.kind is :forbidden
     expect ann.send(Server.account.me()).name == "Ann"
     expect teacher.send(Server.account.rename(Edit.of("Instructor", "Ann"))) == "Ann"
@@ -61,28 +61,28 @@ test "a student can't change their own name, though they could while they waited
 
 test "a change of name that's held back until they've been let in is refused" with scenarios {
   play(() => {
-    (teacher, ann) = (instructor(), joined("ann"))
-    renaming = ann.with_slow_body(5s).new_call(Server.account.rename(Edit.of("ann", "bo")))
-    letting_in = teacher.new_call(Server.people.let_in(as_listed(teacher, id_of(teacher, "ann"))))
+    (teacher, ann) = (instructor(), joined("Ann"))
+    renaming = ann.with_slow_body(5s).new_call(Server.account.rename(Edit.of("Ann", "Bo")))
+    letting_in = teacher.new_call(Server.people.let_in(as_listed(teacher, id_of(teacher, "Ann"))))
     statuses = tasks.map_index(2, i => {
       wait(1s * i)
       [copy renaming, copy letting_in][i].send().status()
     })
 
-    expect statuses == [403, 200] and ann.send(Server.account.me()).name == "ann"
+    expect statuses == [403, 200] and ann.send(Server.account.me()).name == "Ann"
   })
 }
 
 test "a stranger who has only signed up can't make the server save without limit" with scenarios {
   play(() => {
-    (mal, ann, began) = (joined("mal"), joined("ann"), Clock.now())
-    renaming = Server.account.rename(Edit.of("mal", "mal"))
+    (mal, ann, began) = (joined("Mal"), joined("Ann"), Clock.now())
+    renaming = Server.account.rename(Edit.of("Mal", "Mal"))
     statuses = List.filled_by(600, _ => mal.post_call(renaming).status())
     seconds = (Clock.now() - began).ms().ceil_div(1000)
     expect Set.of(statuses).size == 2 and statuses.has(429)
     expect 250 <= statuses.count(status => status == 200) <= 250 + 50 * seconds
 
     // Nobody else is held up.
-    expect ann.send(Server.account.rename(Edit.of("ann", "Ann Ames"))) == "Ann Ames"
+    expect ann.send(Server.account.rename(Edit.of("Ann", "Ann Ames"))) == "Ann Ames"
   })
 }

@@ -11,7 +11,6 @@ import ./helpers {
 import ./main { play }
 import ./people
 import ./registrations { Illusion }
-import ./voting
 
 with scenarios
 

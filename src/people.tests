@@ -5,7 +5,6 @@ import test_tabs { css, open_tab }
 import server/scenarios { TestClient, anonymous, becomes_true, checkpoint, kill, start, wait }
 import ./account
 import ./classroom { class_at_first_comparison, class_of, class_with_four_ranked, spiral, vase }
-import ./contest
 import ./desk
 import ./helpers {
   accept, address_of, as_listed, enter, id_of, instructor, invitation_from, invited, join_by_form,
@@ -15,7 +14,6 @@ import ./main { play }
 import ./people
 import ./registrations { Illusion }
 import ./reset
-import ./voting
 
 test "an instructor invites another, demotes them, and disables them" with scenarios, test_tabs {
   play(() => {

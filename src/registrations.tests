@@ -8,7 +8,7 @@ with scenarios
 
 test "a student registers an illusion, but not with a blank title" with test_tabs {
   play(() => {
-    tab = student("ann").open_tab("/my-entries")
+    tab = student("Ann").open_tab("/my-entries")
     tab.type("Title", " ")
     tab.click("Register")
     expect tab.is_visible("Enter a title of up to 80 characters.")
@@ -20,17 +20,17 @@ test "a student registers an illusion, but not with a blank title" with test_tab
 
 test "a title is saved without the spaces around it" {
   play(() => {
-    ann = student("ann")
-    ann.send(Server.registrations.register(Illusion { title: "  Spiral ", note: " Squint.\n" }))
+    ann = student("Ann")
+    ann.send(Server.registrations.register(Illusion { title: "  Vase ", note: " Squint.\n" }))
     saved = ann.send(Server.registrations.mine()).map(it => it.illusion)
-    expect saved == [Illusion { title: "Spiral", note: "Squint." }]
+    expect saved == [Illusion { title: "Vase", note: "Squint." }]
   })
 }
 
 test "a student can have three registrations waiting, and no more" {
   play(() => {
-    (ann, bo) = (student("ann"), student("bo"))
-    registering = Server.registrations.register(Illusion { title: "Spiral" })
+    (ann, bo) = (student("Ann"), student("Bo"))
+    registering = Server.registrations.register(Illusion { title: "Vase" })
     for _ in 0..3 { ann.send(registering) }
     expect ann.send(registering) fails e and e.message.contains("You already have 3 illusions")
     bo.send(registering)
@@ -39,12 +39,12 @@ test "a student can have three registrations waiting, and no more" {
 
 test "an illusion is registered once, even if it's sent again after the server is killed" {
   play(() => {
-    ann = student("ann")
+    ann = student("Ann")
     same_call = ann.with_header("idempotency-key", "k1")
-    same_call.send(Server.registrations.register(Illusion { title: "Spiral" }))
+    same_call.send(Server.registrations.register(Illusion { title: "Vase" }))
     kill()
     start([])
-    same_call.send(Server.registrations.register(Illusion { title: "Spiral" }))
+    same_call.send(Server.registrations.register(Illusion { title: "Vase" }))
     expect ann.send(Server.registrations.mine()).size == 1
     expect anonymous().send(Server.registrations.mine()) fails e and e.kind is :signed_out
   })
@@ -52,22 +52,22 @@ test "an illusion is registered once, even if it's sent again after the server i
 
 test "only a student can register an illusion" {
   play(() => {
-    registering = Server.registrations.register(Illusion { title: "Spiral" })
+    registering = Server.registrations.register(Illusion { title: "Vase" })
     expect instructor().send(registering) fails e
       and e.message == "Only students can enter the contest."
-    expect joined("mal").send(registering) fails e and e.code == "waiting"
+    expect joined("Mal").send(registering) fails e and e.code == "waiting"
   })
 }
 
 test "a student withdraws a registration, after being asked" with test_tabs {
   play(() => {
-    ann = student("ann")
-    _ = (register_as(ann, "Spiral"), register_as(ann, "Grid"))
+    ann = student("Ann")
+    _ = (register_as(ann, "Vase"), register_as(ann, "Grid"))
     tab = ann.open_tab("/my-entries")
-    tab.click("Withdraw Spiral")
+    tab.click("Withdraw Vase")
     tab.click("Cancel")
-    expect tab.texts(css("li h3")) == ["Spiral", "Grid"]
-    tab.click("Withdraw Spiral")
+    expect tab.texts(css("li h3")) == ["Vase", "Grid"]
+    tab.click("Withdraw Vase")
     tab.click("Withdraw it")
     expect tab.texts(css("li h3")) == ["Grid"]
   })
@@ -75,8 +75,8 @@ test "a student withdraws a registration, after being asked" with test_tabs {
 
 test "nobody but its maker can edit or withdraw a registration" {
   play(() => {
-    (ann, bo, teacher) = (student("ann"), student("bo"), instructor())
-    seen = register_as(ann, "Spiral")
+    (ann, bo, teacher) = (student("Ann"), student("Bo"), instructor())
+    seen = register_as(ann, "Vase")
     editing =
       Server.registrations.update(seen.id, none, Edit.of(seen.illusion, Illusion { title: "Mine" }))
     withdrawing = Server.registrations.withdraw(Seen.of(seen))
@@ -90,7 +90,7 @@ test "nobody but its maker can edit or withdraw a registration" {
 
 test "a title that looks just like another entry's is refused" {
   play(() => {
-    (teacher, ann, bo) = (instructor(), student("ann"), student("bo"))
+    (teacher, ann, bo) = (instructor(), student("Ann"), student("Bo"))
     twins: List<Title> = [
       "Café  Wall",
       "Café\u{a0}Wall",
@@ -114,7 +114,7 @@ test "a title that looks just like another entry's is refused" {
 
 test "a title that can't be seen, or that turns the text after it around, is refused" {
   play(() => {
-    ann = student("ann")
+    ann = student("Ann")
     titles: List<Title> = ["\u{ad}", "\u{200e}", "\u{3164}", "\u{2800}", "\u{7}", "\u{202e}larips"]
     for title in titles {
       expect ann.send(Server.registrations.register(Illusion { title })) fails e

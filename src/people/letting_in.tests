@@ -1,20 +1,82 @@
-// The list of people who are waiting, on the Class screen. The numbered cases are those of the
-// ticket about five faults.
 import calls { Edit }
 import tasks
-import test_tabs { BrowserTab, css }
+import test_tabs { BrowserTab, css, open_tab }
 import server/scenarios { TestClient, becomes_true, wait }
-import ./account { UserName }
-import ./classroom { class_at_first_comparison, spiral }
-import ./helpers { as_listed, id_of, instructor, joined_as }
-import ./main { play }
-import ./people
-import ./roles { Role }
-import ./voting
+import ../account { UserName }
+import ../classroom { class_at_first_comparison, spiral }
+import ../helpers {
+  as_listed, id_of, instructor, invited, join_by_form, joined, joined_as, student,
+}
+import ../main { play }
+import ../people
+import ../roles { Role }
+import ../voting
 
 with scenarios, test_tabs
 
 fn role_of(person: TestClient) -> Role { person.send(Server.account.me()).role }
+
+fn standing(person: TestClient) -> (Text, Role) {
+  me = person.send(Server.account.me())
+  (me.name, me.role)
+}
+
+test "someone who signs up waits until an instructor lets them in" {
+  play(() => {
+    (teacher, ann, mal) = (instructor(), student("Ann"), joined("Mal"))
+    letting_in = Server.people.let_in(as_listed(teacher, id_of(teacher, "Mal")))
+    expect mal.send(letting_in) fails e and e.kind is :forbidden
+    expect ann.send(letting_in) fails e and e.kind is :forbidden
+    expect mal.send(Server.account.me()).role is :waiting
+    expect teacher.send(letting_in).is_empty()
+    expect mal.send(Server.account.me()).role is :student
+  })
+}
+
+test "letting someone in from an old screen doesn't demote them" {
+  play(() => {
+    (ann, ann_id) = invited("Ann", :instructor)
+    shown = people.Applicant { id: ann_id, name: each("Ann", "an earlier name") }
+    expect instructor().send(Server.people.let_in([shown])).is_empty()
+    expect ann.send(Server.account.me()).role is :instructor
+  })
+}
+
+test "a newcomer's page opens by itself once they're let in" {
+  play(() => {
+    tab = open_tab("/")
+    join_by_form(tab, "Ann")
+    expect tab.is_visible("You're on the list")
+    instructor().open_tab("/class", browser: "office").click("Let in ann@example.com")
+    expect becomes_true(15s, () => tab.is_visible("The wall is still empty"))
+  })
+}
+
+test "letting everyone in leaves out someone who was turned away, or came late" {
+  play(() => {
+    (ann, bo, mal) = (joined("Ann"), joined("Bo"), joined("Mal"))
+    office = instructor().open_tab("/class")
+    office.click("Turn away mal@example.com")
+    office.click("Let everyone in")
+    expect office.is_visible("Let 2 people in?")
+    late = joined("Cy")
+    wait(5s)
+    office.click("Let them in")
+    expect [ann, bo, late].map(it => it.send(Server.account.me()).role)
+      == [:student, :student, :waiting]
+    expect mal.send(Server.account.me()) fails e and e.kind is :signed_out
+  })
+}
+
+test "inviting the address of someone who's waiting doesn't let them in" {
+  play(() => {
+    zed = joined_as("Zed", "zed@example.com")
+    expect instructor().send(Server.people.invite("Ann", "zed@example.com", :student)) fails _
+    expect standing(zed) == ("Zed", :waiting)
+  })
+}
+
+// ## On a phone
 
 // Each row has its whole name and address, and its two buttons are on the screen and clear of them.
 fn expect_whole_rows(office: BrowserTab, width: Int, waiting: [(Text, Text)]) {
@@ -78,11 +140,6 @@ test "whoever is waiting, their whole name and address are shown at any width fr
 
 fn rename(person: TestClient, name: UserName) {
   _ = person.send(Server.account.rename(Edit.of(person.send(Server.account.me()).name, name)))
-}
-
-fn standing(person: TestClient) -> (Text, Role) {
-  me = person.send(Server.account.me())
-  (me.name, me.role)
 }
 
 const zed_was_held = "zed@example.com wasn't let in, because their name changed."
@@ -210,14 +267,6 @@ test "of a rename and a letting in at the same time, exactly one goes through" {
       expect replies[0].status() == 200 and replies[0].contains(zed_id) == is_renamed
       expect standing(zed) == if is_renamed { ("Ann", :waiting) } else { ("Zed", :student) }
     })
-  })
-}
-
-test "inviting the address of someone who's waiting doesn't let them in" {
-  play(() => {
-    zed = joined_as("Zed", "zed@example.com")
-    expect instructor().send(Server.people.invite("Ann", "zed@example.com", :student)) fails _
-    expect standing(zed) == ("Zed", :waiting)
   })
 }
 

@@ -4,25 +4,24 @@ import server/access_test { Customer }
 import server/scenarios { TestClient, anonymous, wait }
 import server/two_worlds
 import ./account
+import ./calling
 import ./classroom {
   Class, class_at_first_comparison, class_of, class_with_calling_on, spiral, vase,
 }
+import ./contest
 import ./desk
 import ./helpers {
   enter, id_of, instructor, invited, joined, ranked_titles, student, titled, waiting_for,
 }
 import ./main { play }
+import ./partners
 import ./people
 import ./registrations { Illusion }
-import ./voting
-import ./contest
-import ./calling
-import ./partners
 import ./verdicts
+import ./voting
 
 // This fails if a user can see or change what's another's, or use what's only for staff. It finds
-// each export by itself, so keep it when you replace the example. If the app is meant to share
-// something, list that here.
+// each export by itself, so a new one is covered too. What everyone is meant to share is listed.
 test "each route keeps users apart" with scenarios {
   set_time_limit(5m)
   access_test.run(play, set_up_users, [
@@ -35,9 +34,42 @@ test "each route keeps users apart" with scenarios {
   ])
 }
 
-// The test above lets a `:shared` route send anything. This one plays a scene twice, changing only
-// a secret, and fails if any route then sends an outsider something different. Copy it for each
-// thing that your app hides, such as a private title or a bid.
+// This lists what someone who is waiting may use, so a route that's added later is refused too.
+const only_for_the_class =
+  "/* except /_calls/account/* /_calls/reset/* /_calls/session /_calls/sign_out"
+
+// This is called for each of two students, on one server. If the test can't make an export work, it
+// prints a line to add here, and a release waits for that.
+fn set_up_users(name: Str) -> Customer {
+  (user, signed_out, teacher) = (student(name), student("old-{name}"), instructor())
+  expect signed_out.post("/_calls/sign_out", "").status() == 204
+  newcomer = joined("new-{name}")  // Unlike a student, they may change their own name.
+  (leaver, leaver_id) = invited("left-{name}", :instructor)
+  (outsider, (maker, maker_id)) = (joined("waiting-{name}"), invited("maker-{name}"))
+  teacher.send(Server.people.set_role(invited("helper-{name}").1, :instructor))
+  for title in ["Spiral {name}", "Grid {name}"] { _ = enter(teacher, maker, titled(title)) }
+  waiting = waiting_for(user)
+  teacher.send(Server.desk.set_calling(true))
+  user.send(Server.calling.set_here(true))
+  user.send(Server.calling.pass(waiting.number))
+  teacher.send(Server.desk.set_calling(false))
+  user.send(Server.voting.vote(waiting.number, waiting.newcomer.number))
+  rails = enter(teacher, user, titled("Rails {name}"))
+  _ = teacher.send(Server.partners.set(rails, Edit.of(none, maker_id)))
+  Customer {
+    people: [user, newcomer],
+    staff: [copy teacher],  // They may see every student's data.
+    staff_only: ["/_calls/people/* /_calls/desk/* /_calls/partners/* /ranking.csv"],
+    refused: [(signed_out, "/_calls/account/me"), (outsider, only_for_the_class)],
+    leavers: [(leaver, teacher.new_call(Server.people.set_disabled(leaver_id, true)))],
+  }
+}
+
+// ## Addresses and registrations
+
+// The first test lets a `:shared` route send anything. This one plays a scene twice, changing only
+// a secret, and fails if any route then sends an outsider something different. Those below do the
+// same for each of the app's other secrets.
 test "only an instructor can tell what a member's email address is" with scenarios {
   set_time_limit(5m)
   two_worlds.run(play, worlds => {
@@ -61,6 +93,8 @@ test "a classmate can't tell that an illusion has been registered" with scenario
     _ = worlds.secretly(owner: ann, outsiders: [bo, anonymous()], () => ann.post_call(registering))
   })
 }
+
+// ## Which way a vote went
 
 test "nobody else can tell which way a vote went while the comparison is waiting" with scenarios {
   set_time_limit(5m)
@@ -117,6 +151,8 @@ test "a unanimous verdict looks just like a split one, even to those who know wh
   })
 }
 
+// ## Who judged
+
 // A judge who was outvoted knows how the other two voted, so they mustn't be told who those were.
 test "a student can't tell who else judged a comparison" with scenarios {
   set_time_limit(5m)
@@ -135,8 +171,7 @@ test "a student can't tell who else judged a comparison" with scenarios {
 }
 
 // Here the judges have entries and earlier votes of their own, which a leak could be attached to.
-test "nor can they from anything that's shown of a judge's own work, after any of the votes"
-    with scenarios {
+test "nothing that's shown of a judge's own work tells a student that they voted" with scenarios {
   set_time_limit(5m)
   later_votes = each(0, 1, 2)
   two_worlds.run(play, worlds => {
@@ -177,7 +212,7 @@ fn rank_one_entry_each(class: Class, names: [Str]) {
     == names.size
 }
 
-test "nor can a judge who has since been made an instructor" with scenarios {
+test "a judge who has since been made an instructor can't tell who else judged" with scenarios {
   set_time_limit(5m)
   two_worlds.run(play, worlds => {
     class = class_at_first_comparison()
@@ -194,7 +229,8 @@ test "nor can a judge who has since been made an instructor" with scenarios {
   })
 }
 
-test "nor by trying each student as the partner on an entry that they judged" with scenarios {
+test "a former judge can't learn who else judged an entry by trying each student as its partner"
+    with scenarios {
   set_time_limit(5m)
   is_decided = each(false, true)
   two_worlds.run(play, worlds => {
@@ -216,6 +252,8 @@ test "nor by trying each student as the partner on an entry that they judged" wi
   })
 }
 
+// ## Who's here, and who's called
+
 // The three votes, as far as `count`. Only one of Ed and Flo is called, so the other is refused.
 fn cast_votes(class: Class, count: Int) {
   if count >= 1 { class.vote("Cy", vase) }
@@ -228,7 +266,7 @@ fn cast_votes(class: Class, count: Int) {
   if count == 3 { class.vote("Di", spiral) }
 }
 
-test "case 8: no student can tell who the third judge is, before or after any vote" with scenarios {
+test "no student can tell who the third judge is, before or after any vote" with scenarios {
   set_time_limit(5m)
   votes = each(0..=3)
   two_worlds.run(play, worlds => {
@@ -244,8 +282,7 @@ test "case 8: no student can tell who the third judge is, before or after any vo
   })
 }
 
-test "case 8: the instructor's contest screen is sent the same whoever the third judge is"
-    with scenarios {
+test "the instructor's contest screen is sent the same whoever the third judge is" with scenarios {
   var runs = List<List<Text>>()
   for third in ["Ed", "Flo"] {
     play(() => {
@@ -275,7 +312,8 @@ fn sent_to_contest_screen(teacher: TestClient) -> List<Text> {
   ]
 }
 
-test "nothing that reaches that screen has a judge's name or id" with scenarios, test_tabs {
+test "nothing that reaches the instructor's contest screen has a judge's name or id"
+    with scenarios, test_tabs {
   play(() => {
     judges: [Str] = ["Cyril", "Dinah", "Edgar"]
     class = class_at_first_comparison(judges)
@@ -295,7 +333,7 @@ test "nothing that reaches that screen has a judge's name or id" with scenarios,
   })
 }
 
-test "nor can a student tell that a classmate came, was called and passed" with scenarios {
+test "a student can't tell that a classmate came, was called and passed" with scenarios {
   set_time_limit(5m)
   two_worlds.run(play, worlds => {
     class = class_with_calling_on(["Cy", "Di"])
@@ -310,35 +348,4 @@ test "nor can a student tell that a classmate came, was called and passed" with 
     )
     class.pass("Di")
   })
-}
-
-// This lists what someone who is waiting may use, so a route that's added later is refused too.
-const only_for_the_class =
-  "/* except /_calls/account/* /_calls/reset/* /_calls/session /_calls/sign_out"
-
-// This is called for each of two students, on one server. If the test can't make an export work, it
-// prints a line to add here, and a release waits for that.
-fn set_up_users(name: Str) -> Customer {
-  (user, signed_out, teacher) = (student(name), student("old-{name}"), instructor())
-  expect signed_out.post("/_calls/sign_out", "").status() == 204
-  newcomer = joined("new-{name}")  // Unlike a student, they may change their own name.
-  (leaver, leaver_id) = invited("left-{name}", :instructor)
-  (outsider, (maker, maker_id)) = (joined("waiting-{name}"), invited("maker-{name}"))
-  teacher.send(Server.people.set_role(invited("helper-{name}").1, :instructor))
-  for title in ["Spiral {name}", "Grid {name}"] { _ = enter(teacher, maker, titled(title)) }
-  waiting = waiting_for(user)
-  teacher.send(Server.desk.set_calling(true))
-  user.send(Server.calling.set_here(true))
-  user.send(Server.calling.pass(waiting.number))
-  teacher.send(Server.desk.set_calling(false))
-  user.send(Server.voting.vote(waiting.number, waiting.newcomer.number))
-  rails = enter(teacher, user, titled("Rails {name}"))
-  _ = teacher.send(Server.partners.set(rails, Edit.of(none, maker_id)))
-  Customer {
-    people: [user, newcomer],
-    staff: [copy teacher],  // They may see every student's data.
-    staff_only: ["/_calls/people/* /_calls/desk/* /_calls/partners/* /ranking.csv"],
-    refused: [(signed_out, "/_calls/account/me"), (outsider, only_for_the_class)],
-    leavers: [(leaver, teacher.new_call(Server.people.set_disabled(leaver_id, true)))],
-  }
 }

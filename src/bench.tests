@@ -1,13 +1,13 @@
-// Calls, as the server makes them. The numbered cases are those of the ticket that asked for them.
+// Calls, as the server makes them.
 import tasks
 import server/scenarios { TestClient }
 import ./classroom { Class, class_at_first_comparison, class_with_calling_on, spiral, vase }
+import ./contest
 import ./desk
 import ./helpers { names_here, ranked_titles, titled, waiting_for }
 import ./main { play }
 import ./people
 import ./voting
-import ./contest
 
 with scenarios
 
@@ -18,7 +18,7 @@ pub fn force_call(edit bench: Bench, key: (Int, Text), deadline: Moment? = Momen
 
 pub fn force_end(edit bench: Bench, key: (Int, Text)) { bench.calls.remove(key) }
 
-test "too few are free, so the rest are called as they come, and nobody else may vote" {
+test "when too few are free, the rest are called as they come, and nobody else may vote" {
   play(() => {
     class = class_with_calling_on(["Ann", "Bo", "Cy", "Di"])
     expect class.called() == ["Cy", "Di"] and class.needed() == 1
@@ -32,7 +32,7 @@ test "too few are free, so the rest are called as they come, and nobody else may
   })
 }
 
-test "case 5: a judge who leaves the class is replaced, unless they've voted" {
+test "a judge who leaves the class is replaced, unless they've voted" {
   play(() => {
     class = class_with_calling_on(["Cy", "Di", "Ed", "Flo", "Gus"])
     teacher = class.teacher
@@ -68,7 +68,7 @@ fn class_with_twelve_entries(judge_count: Int) -> Class {
   class
 }
 
-test "case 6: everyone judges as often as anyone else, even if they go away and come back" {
+test "everyone judges as often as anyone else, even if they go away and come back" {
   set_time_limit(2m)
   (judge_count, steps_out) = (each(9, 10), each(false, true))
   play(() => {
@@ -132,7 +132,7 @@ const first_panel = Panel {
   voters: [],
 }
 
-test "case 6: the first three who are called can be any three of the nine" {
+test "with nine students here, the first three who are called can be any three" {
   var panels = Set<List<(Int, Text)>>()
   for _ in 0..2000 {
     var bench = Bench { is_calling: true }

@@ -1,17 +1,19 @@
-// A student's side of the calls. The numbered cases are those of the ticket that asked for them.
+// A student's side of the calls.
 import tasks
 import test_tabs { BrowserTab, css, role }
 import server/scenarios { becomes_true, kill, move_clock, start, stored_rows, wait }
 import ./classroom { Class, class_at_first_comparison, class_with_calling_on, spiral, vase }
+import ./desk
 import ./helpers { names_here, ranked_titles, vote_in, waiting_for }
 import ./main { play }
 import ./people
 import ./voting
-import ./desk
 
 with scenarios
 
-test "case 2: someone who passes stays here, and isn't called to that comparison again" {
+// ## Passing, coming and going
+
+test "someone who passes stays here, and isn't called to that comparison again" {
   play(() => {
     class = class_with_calling_on(["Cy", "Di", "Ed", "Flo"])
     class.pass("Cy")
@@ -118,7 +120,7 @@ fn seconds_left(class: Class, name: Str) -> Int? {
   (deadline - class.teacher.send(Server.calling.server_time())).ms().ceil_div(1000)
 }
 
-test "case 3: a call lapses after two minutes with no screen open, even across a restart" {
+test "a call lapses after two minutes with no screen open, even across a restart" {
   restarts = each(false, true)
   play(() => {
     class = class_with_calling_on(["Cy", "Di", "Ed", "Flo"])
@@ -146,7 +148,7 @@ test "case 3: a call lapses after two minutes with no screen open, even across a
   })
 }
 
-test "case 4: a pause stops the clocks and the calling, and resuming gives two fresh minutes" {
+test "a pause stops the clocks and the calling, and resuming gives two fresh minutes" {
   play(() => {
     class = class_with_calling_on(["Cy", "Di", "Ed", "Flo"])
     wait(1m)
@@ -197,8 +199,7 @@ test "a vote is refused after its deadline, even before the lapse has been saved
 
 const called = "You're called to judge"
 
-test "case 1: students come, and three are called, told wherever they are, and vote"
-    with test_tabs {
+test "students come, and three are called, told wherever they are, and vote" with test_tabs {
   play(() => {
     class = class_with_calling_on(["Ann", "Bo", "Di"])
     cy = class.phone("Cy", "/verdicts")

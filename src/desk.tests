@@ -14,6 +14,8 @@ import ./registrations { Illusion }
 
 with scenarios
 
+// ## Admitting
+
 test "the first entry admitted is ranked, and the rest queue in the order of admission"
     with test_tabs {
   play(() => {
@@ -98,91 +100,6 @@ test "two entries can't share a title, even if both were registered before eithe
   })
 }
 
-test "a registration that's sent back returns to the desk when its maker saves it" with test_tabs {
-  play(() => {
-    ann = student("Ann")
-    _ = register_as(ann, "Untitled")
-    (office, tab) = (instructor().open_tab("/desk"), ann.open_tab("/my-entries", browser: "phone"))
-    office.click("Send back Untitled")
-    office.type("What should Ann change?", "Give it a real title.")
-    office.click("Send back")
-    expect office.texts(css("#sent-back h3")) == ["Untitled"]
-      and office.count(css("#to-admit h3")) == 0
-
-    expect becomes_true(15s, () => tab.is_visible("Your instructor says: Give it a real title."))
-    tab.click("Edit Untitled")
-    tab.type(css("li input"), "Bent Rails")
-    tab.click("Save")
-    expect becomes_true(15s, () => office.texts(css("#to-admit h3")) == ["Bent Rails"])
-    expect office.count(css("#sent-back")) == 0
-  })
-}
-
-test "a save from a screen that hasn't shown a send-back is refused, and keeps what was typed"
-    with test_tabs {
-  play(() => {
-    (teacher, bo) = (instructor(), student("Bo"))
-    grid = register_as(bo, "Grid", "Wall 2")
-    tab = bo.open_tab("/my-entries")
-    tab.click("Edit Grid")
-    tab.type(css("li textarea"), "Wall 3")
-    reason: Reason = "It's copied from the textbook."
-    teacher.send(Server.desk.send_back(Seen.of(grid), reason))
-    expect not tab.has_text(css("main"), reason)
-    tab.click("Save")
-    expect on_desk(teacher) == [("Wall 2", some(Text(reason)))]
-    expect tab.is_visible("Your instructor says: {reason}")
-    expect tab.value(css("li textarea")) == "Wall 3"
-
-    tab.click("Save")
-    expect on_desk(teacher) == [("Wall 3", none)]
-  })
-}
-
-// A screen only catches up with other people's changes when time passes.
-type Step = send_back(is_copied: Bool) | catch_up | save | save_elsewhere
-type Steps = List<Step> where it.size <= 8
-
-test "a save goes through just when its screen has shown the present reason, if there is one" (
-  steps: Steps,
-) with test_tabs {
-  set_time_limit(5m)
-  play(() => {
-    (teacher, bo) = (instructor(), student("Bo"))
-    _ = register_as(bo, "Grid", "Wall 2")
-    tabs = ["phone", "laptop"].map(name => bo.open_tab("/my-entries", browser: name))
-    for step in steps {
-      match step {
-        :send_back(is_copied) => {
-          seen = Seen.of(teacher.send(Server.desk.submissions())[0].registration)
-          teacher.send(Server.desk.send_back(seen, if is_copied { "Copied." } else { "Torn." }))
-        }
-        :catch_up => wait(5s)
-        :save => try_saving(teacher, tabs[0])
-        :save_elsewhere => try_saving(teacher, tabs[1])
-      }
-    }
-  })
-}
-
-fn try_saving(teacher: TestClient, tab: BrowserTab) {
-  if tab.is_visible("Edit Grid") { tab.click("Edit Grid") }
-  before = on_desk(teacher)
-  if before[0].1 is some(reason) and not tab.has_text(css("main"), reason) {
-    tab.click("Save")
-    expect on_desk(teacher) == before and tab.is_visible("Your instructor says: {reason}")
-  } else {
-    tab.click("Save")
-    expect on_desk(teacher) == [("Wall 2", none)] and not tab.is_visible("Save")
-  }
-}
-
-// Each registration's note, and why it was sent back, if it was.
-fn on_desk(teacher: TestClient) -> List<(Text, Text?)> {
-  registered = teacher.send(Server.desk.submissions()).map(it => it.registration)
-  registered.map(it => (Text(it.illusion.note), it.sent_back))
-}
-
 test "a student can't read the desk, admit an entry or send one back" {
   play(() => {
     (ann, bo) = (student("Ann"), student("Bo"))
@@ -192,6 +109,8 @@ test "a student can't read the desk, admit an entry or send one back" {
     expect bo.send(Server.desk.send_back(seen, "No.")) fails e and e.kind is :forbidden
   })
 }
+
+// ## Taking out and pausing
 
 test "taking out the rival calls its comparison off, and its votes don't carry over"
     with test_tabs {
@@ -243,6 +162,8 @@ test "a pause stops the voting, and keeps the votes that are in" with test_tabs 
   })
 }
 
+// ## What the desk sums up
+
 test "the desk says when too few students are free to judge" with test_tabs {
   play(() => {
     class = class_at_first_comparison(["Cy", "Di", "Ed", "Flo"])
@@ -284,28 +205,6 @@ test "the desk sums up the contest" with test_tabs {
   })
 }
 
-test "a maker who has only mended the paper sends it in again by saving it unchanged"
-    with test_tabs {
-  play(() => {
-    ann = student("Ann")
-    instructor().send(Server.desk.send_back(Seen.of(register_as(ann, "Vase")), "It's torn."))
-    tab = ann.open_tab("/my-entries")
-    tab.click("Edit Vase")
-    tab.click("Save")
-    expect tab.is_visible("Waiting for your instructor to admit it")
-  })
-}
-
-test "a title is taken while its entry waits to be placed, and free once that's taken out" {
-  play(() => {
-    class = class_at_first_comparison()
-    registering = Server.registrations.register(Illusion { title: "Spiral" })
-    expect class.student("Ann").send(registering) fails e and e.field == "title"
-    class.teacher.send(Server.desk.take_out(spiral))
-    class.student("Ann").send(registering)
-  })
-}
-
 // ## Calling judges
 
 test "the desk switches calling, names the open calls and says how many more are needed"
@@ -338,7 +237,7 @@ test "the desk switches calling, names the open calls and says how many more are
 }
 
 // test/old_data.py does this on data that the earlier build really saved.
-test "case 7: a vote from before calling was turned on keeps its seat" with test_tabs {
+test "a vote from before calling was turned on keeps its seat" with test_tabs {
   play(() => {
     class = class_at_first_comparison()
     class.vote("Cy", spiral)
@@ -363,7 +262,20 @@ test "case 7: a vote from before calling was turned on keeps its seat" with test
   })
 }
 
-test "case 8: an instructor who voted isn't told who's called or how many are needed, even later"
+// ## An instructor who once voted
+
+const why_hidden = "You once voted as a student, so the calls are hidden from you."
+
+fn sent_to_desk(teacher: TestClient) -> List<Text> {
+  [
+    teacher.post_call(Server.desk.status()).body,
+    teacher.post_call(Server.desk.submissions()).body,
+    teacher.post_call(Server.contest.overview()).body,
+    teacher.post_call(Server.desk.judges()).body,
+  ]
+}
+
+test "an instructor who voted isn't told who's called or how many are needed, even later"
     with test_tabs {
   play(() => {
     class = class_with_calling_on(["Cy", "Di"])
@@ -385,21 +297,7 @@ test "case 8: an instructor who voted isn't told who's called or how many are ne
   })
 }
 
-// ## An instructor who once voted
-// The numbered cases here are those of the ticket about five faults.
-
-const why_hidden = "You once voted as a student, so the calls are hidden from you."
-
-fn sent_to_desk(teacher: TestClient) -> List<Text> {
-  [
-    teacher.post_call(Server.desk.status()).body,
-    teacher.post_call(Server.desk.submissions()).body,
-    teacher.post_call(Server.contest.overview()).body,
-    teacher.post_call(Server.desk.judges()).body,
-  ]
-}
-
-test "case 2: a judge who was outvoted isn't shown who's called to the next comparison"
+test "a former judge who was outvoted isn't shown who's called to the next comparison"
     with test_tabs {
   play(() => {
     judges: [Str] = ["Cyril", "Dinah", "Edgar", "Flora", "Gustav", "Hallie"]
@@ -435,7 +333,7 @@ test "case 2: a judge who was outvoted isn't shown who's called to the next comp
   })
 }
 
-test "case 3: nor does enabling one student at a time show them who else voted" with test_tabs {
+test "enabling one student at a time doesn't show a former judge who else voted" with test_tabs {
   play(() => {
     class = class_at_first_comparison()
     class.vote("Di", vase)

@@ -1,22 +1,22 @@
-// Titles and names that could turn a sentence around. The numbered case is that of the ticket about
-// five faults. test/old_data_direction.py has case 5, which needs data from an earlier build.
+// Titles and names that could turn a sentence around. test/old_data_direction.py tries those that
+// an earlier build saved.
 import calls { Edit }
 import test_tabs { BrowserTab, css, open_tab }
 import server/scenarios { anonymous, checkpoint, wait }
 import ../share/direction
 import ./account
 import ./classroom { class_of }
+import ./exhibits
 import ./helpers { direction_controls, id_of, instructor, joined, register_as, rename_to, student }
 import ./main { play }
 import ./people
 import ./registrations { Illusion }
-import ./exhibits
 
 with scenarios
 
 const why = "has a hidden character that changes the direction of text, so type it afresh."
 
-test "case 4: a title or a name with a direction control is refused, however it's entered" {
+test "a title or a name with a direction control is refused, however it's entered" {
   set_time_limit(2m)
   play(() => {
     (teacher, ann, zed) = (instructor(), student("Ann"), joined("Zed"))
@@ -52,7 +52,7 @@ test "case 4: a title or a name with a direction control is refused, however it'
   })
 }
 
-test "no other character is taken for a direction control" {
+test "just the nine direction controls are taken for one" {
   for code in 0..0x110000 {
     character = Char.of(code) else continue
     expect direction.has_controls("{character}") == direction_controls.contains("{character}")
@@ -73,7 +73,7 @@ fn expect_refusal(tab: BrowserTab, field: Str, button: Str, noun: Str) {
   expect tab.attribute(field, "aria-invalid") == "true"
 }
 
-test "case 4: each form says why beside its field" with test_tabs {
+test "each form that refuses a direction control says why beside its field" with test_tabs {
   name_field = "Name, as the class sees it"
   play(() => {
     ann = student("Ann")
@@ -105,8 +105,7 @@ test "case 4: each form says why beside its field" with test_tabs {
   })
 }
 
-test "case 4: Hebrew, marks and joiners are accepted, and the winner is drawn first"
-    with test_tabs {
+test "Hebrew, marks and joiners are accepted, and the winner is drawn first" with test_tabs {
   set_time_limit(2m)
   winner = each("אגרטל", "Vase\u{200f}")
   play(() => {

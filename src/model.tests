@@ -5,15 +5,15 @@ import calls { Edit }
 import server/scenarios { TestClient, kill, start, wait }
 import ./calling
 import ./classroom { Class, class_of }
+import ./contest
 import ./desk
+import ./exhibits
 import ./helpers { enter, names_here, titled }
 import ./main { play }
-import ./people
-import ./voting
-import ./contest
-import ./exhibits
 import ./partners
+import ./people
 import ./verdicts
+import ./voting
 
 // With seven, there's a choice of judges whoever the makers are.
 type Student = ann | bo | cy | di | ed | flo | gus

@@ -1,20 +1,19 @@
-// The numbered cases are those of the ticket that asked for partners.
 import csv
 import tasks
 import test_tabs { BrowserTab, css, role }
 import server/scenarios { becomes_true, kill, start }
 import ./classroom { Class, class_at_first_comparison, spiral, vase }
+import ./contest
 import ./desk
+import ./exhibits
 import ./helpers {
   expect_cards_to_fit, id_of, invitation_from, joined, ranked_titles, rename_to, signed_in,
   waiting_for,
 }
 import ./main { play }
 import ./people
-import ./voting
-import ./contest
-import ./exhibits
 import ./verdicts
+import ./voting
 
 with scenarios
 
@@ -58,7 +57,9 @@ fn spreadsheet(class: Class) -> List<Text> {
   rows[1..]
 }
 
-test "case 1: a partner is named beside the maker, and the entry is theirs too" with test_tabs {
+// ## Giving credit
+
+test "a partner is named beside the maker, and the entry is theirs too" with test_tabs {
   play(() => {
     class = both_ranked()
     flo = class.phone("Flo")
@@ -81,7 +82,7 @@ test "case 1: a partner is named beside the maker, and the entry is theirs too" 
   })
 }
 
-test "case 2: a partner's row follows each maker's in the spreadsheet, after a restart too" {
+test "a partner's row follows each maker's in the spreadsheet, after a restart too" {
   play(() => {
     class = both_ranked()
     for number in [vase, spiral] { credit(class, number, "Flo") }
@@ -99,7 +100,7 @@ test "case 2: a partner's row follows each maker's in the spreadsheet, after a r
   })
 }
 
-test "case 3: a partner is replaced, renamed and removed" with test_tabs {
+test "a partner is replaced, renamed and removed" with test_tabs {
   play(() => {
     class = both_ranked()
     credit(class, vase, "Flo")
@@ -113,7 +114,7 @@ test "case 3: a partner is replaced, renamed and removed" with test_tabs {
   })
 }
 
-test "case 4: only an instructor chooses, and only an active student who isn't the maker" {
+test "only an instructor chooses a partner, and only an active student who isn't the maker" {
   play(() => {
     class = both_ranked()
     teacher = class.teacher
@@ -140,8 +141,7 @@ test "case 4: only an instructor chooses, and only an active student who isn't t
   })
 }
 
-test "case 5: a partner stays credited when they're disabled, or the entry is taken out"
-    with test_tabs {
+test "a partner stays credited when they're disabled, or the entry is taken out" with test_tabs {
   play(() => {
     var class = both_ranked()
     credit(class, vase, "Flo")
@@ -163,7 +163,8 @@ test "case 5: a partner stays credited when they're disabled, or the entry is ta
   })
 }
 
-test "case 6: entries that aren't ranked yet keep their turns, and long names fit" with test_tabs {
+test "entries that get a partner before they're ranked keep their turns, and long names fit"
+    with test_tabs {
   set_time_limit(2m)
   play(() => {
     class = both_ranked()
@@ -193,7 +194,7 @@ test "case 6: entries that aren't ranked yet keep their turns, and long names fi
   })
 }
 
-test "a screen that hasn't shown another instructor's choice doesn't undo it" {
+test "a screen that hasn't shown another instructor's choice of partner doesn't undo it" {
   play(() => {
     class = both_ranked()
     credit(class, vase, "Flo")
@@ -309,7 +310,7 @@ test "someone who has judged an entry can't be its partner, whether or not that'
   })
 }
 
-test "a vote on other entries is no bar, and nor is one on a comparison that was called off" {
+test "a vote on other entries, or on a comparison that was called off, doesn't bar a partner" {
   play(() => {
     class = class_at_first_comparison()
     grid = class.enter("Bo", "Grid")
@@ -411,7 +412,7 @@ test "the dialog shows another instructor's choice, and a blank Save doesn't rem
   })
 }
 
-test "the choice is of the other active students, and only an instructor is offered it"
+test "the choice of partners is the other active students, and only an instructor is offered it"
     with test_tabs {
   play(() => {
     class = both_ranked()
@@ -429,7 +430,7 @@ test "the choice is of the other active students, and only an instructor is offe
   })
 }
 
-test "case 7: two students of one name are told apart by addresses that no classmate is sent"
+test "two students of one name are told apart by addresses that no classmate is sent"
     with test_tabs {
   play(() => {
     class = both_ranked()
@@ -453,7 +454,8 @@ test "case 7: two students of one name are told apart by addresses that no class
   })
 }
 
-test "two long names fit wherever else they're shown on a small phone" with test_tabs {
+test "a long credit fits the ranking, the label and the partner's dialog on a small phone"
+    with test_tabs {
   set_time_limit(2m)
   play(() => {
     class = both_ranked()

@@ -3,7 +3,6 @@ import csv
 import tasks
 import test_tabs { css, open_tab }
 import server/scenarios { TestClient, anonymous, becomes_true, checkpoint, kill, start, wait }
-import ./account
 import ./classroom { class_at_first_comparison, class_of, class_with_four_ranked, spiral, vase }
 import ./desk
 import ./helpers {
@@ -11,7 +10,6 @@ import ./helpers {
   signed_in, student,
 }
 import ./main { play }
-import ./registrations { Illusion }
 import ./reset
 
 with scenarios
@@ -71,7 +69,8 @@ test "the class list is in order of name, whatever its case" with test_tabs {
   })
 }
 
-test "an outvoted judge who becomes an instructor isn't shown who outvoted them" with test_tabs {
+test "the class list hides its vote counts from a judge who has become an instructor"
+    with test_tabs {
   play(() => {
     class = class_at_first_comparison()
     for (name, stronger) in [("Cy", vase), ("Di", spiral), ("Flo", spiral)] {

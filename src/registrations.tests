@@ -1,6 +1,7 @@
-import test_tabs { css }
-import server/scenarios { TestClient, anonymous, kill, start }
-import ./desk
+import test_tabs { BrowserTab, css }
+import server/scenarios { TestClient, anonymous, becomes_true, kill, start, wait }
+import ./classroom { class_at_first_comparison, spiral }
+import ./desk { Reason }
 import ./helpers { direction_controls, enter, instructor, joined, register_as, student }
 import ./main { play }
 
@@ -15,15 +16,6 @@ test "a student registers an illusion, but not with a blank title" with test_tab
     tab.type("Title", "Bent Rails")
     tab.click("Register")
     expect tab.texts(css("li h3")) == ["Bent Rails"] and tab.value("Title") == ""
-  })
-}
-
-test "a title is saved without the spaces around it" {
-  play(() => {
-    ann = student("Ann")
-    ann.send(Server.registrations.register(Illusion { title: "  Vase ", note: " Squint.\n" }))
-    saved = ann.send(Server.registrations.mine()).map(it => it.illusion)
-    expect saved == [Illusion { title: "Vase", note: "Squint." }]
   })
 }
 
@@ -85,6 +77,126 @@ test "nobody but its maker can edit or withdraw a registration" {
     expect teacher.send(editing) fails e and e.kind is :forbidden
     expect teacher.send(withdrawing) fails e and e.kind is :forbidden
     expect ann.send(Server.registrations.mine()) == [seen]
+  })
+}
+
+// ## Saving one that was sent back
+
+test "a registration that's sent back returns to the desk when its maker saves it" with test_tabs {
+  play(() => {
+    ann = student("Ann")
+    _ = register_as(ann, "Untitled")
+    (office, tab) = (instructor().open_tab("/desk"), ann.open_tab("/my-entries", browser: "phone"))
+    office.click("Send back Untitled")
+    office.type("What should Ann change?", "Give it a real title.")
+    office.click("Send back")
+    expect office.texts(css("#sent-back h3")) == ["Untitled"]
+      and office.count(css("#to-admit h3")) == 0
+
+    expect becomes_true(15s, () => tab.is_visible("Your instructor says: Give it a real title."))
+    tab.click("Edit Untitled")
+    tab.type(css("li input"), "Bent Rails")
+    tab.click("Save")
+    expect becomes_true(15s, () => office.texts(css("#to-admit h3")) == ["Bent Rails"])
+    expect office.count(css("#sent-back")) == 0
+  })
+}
+
+test "a maker who has only mended the paper sends it in again by saving it unchanged"
+    with test_tabs {
+  play(() => {
+    ann = student("Ann")
+    instructor().send(Server.desk.send_back(Seen.of(register_as(ann, "Vase")), "It's torn."))
+    tab = ann.open_tab("/my-entries")
+    tab.click("Edit Vase")
+    tab.click("Save")
+    expect tab.is_visible("Waiting for your instructor to admit it")
+  })
+}
+
+test "a save from a screen that hasn't shown a send-back is refused, and keeps what was typed"
+    with test_tabs {
+  play(() => {
+    (teacher, bo) = (instructor(), student("Bo"))
+    grid = register_as(bo, "Grid", "Wall 2")
+    tab = bo.open_tab("/my-entries")
+    tab.click("Edit Grid")
+    tab.type(css("li textarea"), "Wall 3")
+    reason: Reason = "It's copied from the textbook."
+    teacher.send(Server.desk.send_back(Seen.of(grid), reason))
+    expect not tab.has_text(css("main"), reason)
+    tab.click("Save")
+    expect on_desk(teacher) == [("Wall 2", some(Text(reason)))]
+    expect tab.is_visible("Your instructor says: {reason}")
+    expect tab.value(css("li textarea")) == "Wall 3"
+
+    tab.click("Save")
+    expect on_desk(teacher) == [("Wall 3", none)]
+  })
+}
+
+// A screen only catches up with other people's changes when time passes.
+type Step = send_back(is_copied: Bool) | catch_up | save | save_elsewhere
+type Steps = List<Step> where it.size <= 8
+
+test "a save goes through just when its screen has shown the present reason, if there is one" (
+  steps: Steps,
+) with test_tabs {
+  set_time_limit(5m)
+  play(() => {
+    (teacher, bo) = (instructor(), student("Bo"))
+    _ = register_as(bo, "Grid", "Wall 2")
+    tabs = ["phone", "laptop"].map(name => bo.open_tab("/my-entries", browser: name))
+    for step in steps {
+      match step {
+        :send_back(is_copied) => {
+          seen = Seen.of(teacher.send(Server.desk.submissions())[0].registration)
+          teacher.send(Server.desk.send_back(seen, if is_copied { "Copied." } else { "Torn." }))
+        }
+        :catch_up => wait(5s)
+        :save => try_saving(teacher, tabs[0])
+        :save_elsewhere => try_saving(teacher, tabs[1])
+      }
+    }
+  })
+}
+
+fn try_saving(teacher: TestClient, tab: BrowserTab) {
+  if tab.is_visible("Edit Grid") { tab.click("Edit Grid") }
+  before = on_desk(teacher)
+  if before[0].1 is some(reason) and not tab.has_text(css("main"), reason) {
+    tab.click("Save")
+    expect on_desk(teacher) == before and tab.is_visible("Your instructor says: {reason}")
+  } else {
+    tab.click("Save")
+    expect on_desk(teacher) == [("Wall 2", none)] and not tab.is_visible("Save")
+  }
+}
+
+// Each registration's note, and why it was sent back, if it was.
+fn on_desk(teacher: TestClient) -> List<(Text, Text?)> {
+  registered = teacher.send(Server.desk.submissions()).map(it => it.registration)
+  registered.map(it => (Text(it.illusion.note), it.sent_back))
+}
+
+// ## Titles
+
+test "a title is saved without the spaces around it" {
+  play(() => {
+    ann = student("Ann")
+    ann.send(Server.registrations.register(Illusion { title: "  Vase ", note: " Squint.\n" }))
+    saved = ann.send(Server.registrations.mine()).map(it => it.illusion)
+    expect saved == [Illusion { title: "Vase", note: "Squint." }]
+  })
+}
+
+test "a title is taken while its entry waits to be placed, and free once that's taken out" {
+  play(() => {
+    class = class_at_first_comparison()
+    registering = Server.registrations.register(Illusion { title: "Spiral" })
+    expect class.student("Ann").send(registering) fails e and e.field == "title"
+    class.teacher.send(Server.desk.take_out(spiral))
+    class.student("Ann").send(registering)
   })
 }
 

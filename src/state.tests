@@ -318,7 +318,7 @@ test "nobody votes on their own work" {
     == "nobody votes on their own work"
 }
 
-test "nor does a partner, on either entry, and nor are they called to it" {
+test "a partner on either entry neither votes on the comparison nor is called to it" {
   var db = calling_state()
   force_partner(edit db, each(1, 2), "ed")
   expect broken_calling(db, "prof", instructor, _ => {})

@@ -182,7 +182,6 @@ test "a vote that's on its way is counted just when its voter is an active stude
   })
 }
 
-// This is case 8 of the ticket about five faults.
 test "a vote that arrives after its voter's promotion is refused, and an earlier one stays" {
   play(() => {
     class = class_at_first_comparison()

@@ -94,7 +94,7 @@ fn expect_whole_rows(office: BrowserTab, width: Int, waiting: [(Text, Text)]) {
   }
 }
 
-test "case 1: on a phone, every letter of a waiting person's name and address can be seen" {
+test "on a phone, every letter of a waiting person's name and address can be seen" {
   set_time_limit(2m)
   play(() => {
     waiting: List<(Text, Text)> = [
@@ -144,7 +144,7 @@ fn rename(person: TestClient, name: UserName) {
 
 const zed_was_held = "zed@example.com wasn't let in, because their name changed."
 
-test "case 6: someone who renames himself while the question is open stays waiting" {
+test "someone who renames himself while the question about letting everyone in is open stays out" {
   play(() => {
     class = class_at_first_comparison()
     (yan, zed) = (joined_as("Yan", "yan@example.com"), joined_as("Zed", "zed@example.com"))
@@ -168,7 +168,7 @@ test "case 6: someone who renames himself while the question is open stays waiti
   })
 }
 
-test "case 7: so does someone who renames himself while the press is on its way" {
+test "someone who renames himself while the press is on its way stays waiting" {
   play(() => {
     zed = joined_as("Zed", "zed@example.com")
     office = instructor().open_tab("/class")

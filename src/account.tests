@@ -1,8 +1,7 @@
 import tasks
-import test_tabs { BrowserTab, open_tab }
-import server/scenarios {
-  Checkpoint, Reply, TestClient, anonymous, as_user, becomes_true, checkpoint, last_as_reply, wait,
-}
+import test_tabs { css, open_tab }
+import server/scenarios { Reply, anonymous, becomes_true, checkpoint, wait }
+import ./classroom { class_of }
 import ./helpers { address_of, as_listed, id_of, instructor, joined, mailed_code, sign_in_by_form }
 import ./main { play }
 import ./people
@@ -45,6 +44,28 @@ test "someone changes their name, and signs out" with scenarios, test_tabs {
     tab.click("Account menu")
     tab.click("Sign out")
     expect tab.is_visible("Welcome back")
+  })
+}
+
+test "a session that ends hides the screen, and signing in there brings back what was typed"
+    with scenarios, test_tabs {
+  play(() => {
+    class = class_of(["Ann"])
+    tab = class.phone("Ann", "/my-entries")
+    tab.type("Title", "Vase")
+    class.set_disabled("Ann", true)
+    expect becomes_true(15s, () => tab.is_visible("Your session has ended."))
+    expect tab.count(css(".signed-out main")) == 1 and tab.title() == "Sign in again"
+
+    // Only a real browser applies the style that hides it.
+    tab.resize(390, 800)
+    expect not tab.is_visible("Register")
+
+    class.set_disabled("Ann", false)
+    sign_in_by_form(tab, "Ann", "a-password")
+    expect tab.value("Title") == "Vase"
+    tab.click("Register")
+    expect class.teacher.open_tab("/desk").texts(css("#to-admit h3")) == ["Vase"]
   })
 }
 

@@ -2,7 +2,7 @@ import tasks
 import test_tabs { BrowserTab, css, role }
 import server/scenarios { TestClient, becomes_true, kill, start, wait }
 import ./classroom {
-  class_at_first_comparison, class_with_calling_on, class_with_four_ranked, spiral, vase,
+  class_at_first_comparison, class_of, class_with_calling_on, class_with_four_ranked, spiral, vase,
 }
 import ./contest
 import ./helpers {
@@ -233,6 +233,30 @@ test "the desk switches calling, names the open calls and says how many more are
     office.click("Call judges")
     expect office.count(css("#judges li")) == 0 and class.duty("Di") is :off
     expect office.is_visible("Comparison 1 · 1 of 3 votes")
+  })
+}
+
+test "the desk says why nobody is called, with no comparison, in a pause, or with nobody free"
+    with test_tabs {
+  play(() => {
+    class = class_of(["Ann", "Bo", "Cy", "Di", "Ed"])
+    class.set_calling(true)
+    class.mark_here(["Cy"])
+    office = class.teacher.open_tab("/desk")
+    expect office.is_checked("Call judges")
+    expect office.texts(css("#judges p")) == ["Judges will be called when a comparison is waiting."]
+
+    office.click("Pause judging")
+    _ = (class.enter("Ann", "Vase"), class.enter("Bo", "Spiral"))
+    wait(5s)
+    expect office.count(css("#judges li")) == 0
+    expect office.texts(css("#judges p"))
+      == ["3 more judges are needed. Nobody new is called until you resume."]
+
+    office.click("Resume judging")
+    expect office.texts(css("#judges li > div")) == ["Cy"]
+    expect office.texts(css("#judges p"))
+      == ["2 more judges are needed. Nobody else who's here is free. See who's here"]
   })
 }
 

@@ -2,9 +2,9 @@ import calls { Seen }
 import test_tabs { BoundingBox, css }
 import unicode
 import server/scenarios
-import ./classroom { Class, class_at_first_comparison, class_with_four_ranked, spiral }
+import ./classroom { Class, class_at_first_comparison, class_of, class_with_four_ranked, spiral }
 import ./desk
-import ./helpers { joined, register_as }
+import ./helpers { joined, register_as, titled }
 import ./main { play }
 import ./state { ViewingNote }
 
@@ -48,6 +48,30 @@ test "an entry that isn't ranked yet says where it stands" {
     expect standings == [:being_placed, :queued(1), :queued(2)]
     expect class.student("Ann").send(Server.exhibits.story(5)) fails e and e.kind is :not_found
     expect joined("Mal").send(Server.exhibits.story(1)) fails e and e.code == "waiting"
+  })
+}
+
+test "a letter isn't used again, and an unranked entry's page says what it's waiting for"
+    with test_tabs {
+  play(() => {
+    class = class_of(["Ann"])
+    for number in 1..=26 { _ = class.enter("Ann", titled("Illusion {number}")) }
+    class.teacher.send(Server.desk.take_out(26))
+    expect class.enter("Ann", "Illusion 26") == 27
+    for (number, letter, standing, why) in [
+      (
+        27,
+        "AA",
+        "In the queue, 24 ahead",
+        "Its comparisons begin when those ahead of it are placed.",
+      ),
+      (2, "B", "Being placed", "It's in the comparison that's waiting now."),
+      (26, "Z", "Taken out", "The instructor has taken it out of the contest."),
+    ] {
+      tab = class.teacher.open_tab("/exhibits/{number}")
+      expect tab.is_visible("Exhibit {letter}") and tab.texts(css(".badge")) == [standing]
+      expect tab.texts(css("#placement p")) == [why]
+    }
   })
 }
 

@@ -6,8 +6,8 @@ import server/scenarios { TestClient, anonymous, becomes_true, checkpoint, kill,
 import ./classroom { class_at_first_comparison, class_of, class_with_four_ranked, spiral, vase }
 import ./desk
 import ./helpers {
-  as_listed, enter, id_of, instructor, invited, joined, listed_names, mailed_code, rename_to,
-  signed_in, student,
+  as_listed, enter, id_of, instructor, invitation_from, invited, joined, listed_names, mailed_code,
+  rename_to, signed_in, student,
 }
 import ./main { play }
 import ./reset
@@ -43,6 +43,22 @@ test "an instructor can disable another, even the first, but not themselves" {
     ann.send(Server.people.set_disabled(id_of(ann, "admin"), true))
     expect first.send(Server.people.list()) fails e and e.kind is :signed_out
     expect ann.send(Server.people.set_disabled(ann_id, true)) fails e and e.kind is :forbidden
+  })
+}
+
+test "letting in, renaming or marking an account that's gone is refused, and says so" {
+  play(() => {
+    teacher = instructor()
+    _ = invitation_from(teacher, "Ivy")
+    id = id_of(teacher, "Ivy")
+    teacher.send(Server.people.withdraw(id))
+    for reply in [
+      teacher.post_call(Server.people.let_in([Applicant { id, name: "Ivy" }])),
+      teacher.post_call(Server.people.rename_student(id, Edit.of("Ivy", "Ivy Lee"))),
+      teacher.post_call(Server.people.set_here(id, true)),
+    ] {
+      expect reply.status() == 404 and reply.contains("That account has been deleted.")
+    }
   })
 }
 
@@ -130,5 +146,17 @@ test "an instructor renames only students, and not over a newer name" {
     rename_to(teacher, "Ann", "Ann Lee")
     expect rename_to(teacher, "Ann", "Ann Ames") fails e and e.code == "changed_elsewhere"
     expect listed_names(teacher) == ["Ann Lee", "Bo", "Instructor", "Tam"]
+  })
+}
+
+test "an instructor who is made a student keeps the name that they chose, and can't change it" {
+  play(() => {
+    (teacher, _, (tam, tam_id)) = (instructor(), student("Ann"), invited("Tam", :instructor))
+    _ = tam.send(Server.account.rename(Edit.of("Tam", "Ann")))
+    teacher.send(Server.people.set_role(tam_id, :student))
+    expect tam.send(Server.account.me()) == account.Profile { name: "Ann", role: :student }
+    expect tam.send(Server.account.rename(Edit.of("Ann", "Tam"))) fails e and e.kind is :forbidden
+    _ = teacher.send(Server.people.rename_student(tam_id, Edit.of("Ann", "Tam")))
+    expect tam.send(Server.account.me()).name == "Tam"
   })
 }

@@ -19,6 +19,38 @@ test "a student registers an illusion, but not with a blank title" with test_tab
   })
 }
 
+test "the limits on a title, a note and a reason count characters, and not bytes" with test_tabs {
+  play(() => {
+    ann = student("Ann")
+    tab = ann.open_tab("/my-entries", browser: "phone")
+    title = "é".repeat(80)
+    tab.type("Title", "{title}é")
+    tab.click("Register")
+    expect tab.is_visible("Enter a title of up to 80 characters.")
+    tab.type("Title", title)
+    tab.type("Viewing note (optional)", "é".repeat(301))
+    tab.click("Register")
+    expect tab.is_visible("Keep the note to 300 characters.")
+    tab.type("Viewing note (optional)", "é".repeat(300))
+    tab.click("Register")
+    expect tab.texts(css("li h3")) == [title]
+
+    teacher = instructor()
+    office = teacher.open_tab("/desk")
+    office.click("Send back {title}")
+    for reason in ["é".repeat(301), " "] {
+      office.type("What should Ann change?", reason)
+      office.click("Send back")
+      expect office.is_visible("Give a reason of up to 300 characters.")
+      expect on_desk(teacher) == [("é".repeat(300), none)]
+    }
+
+    office.type("What should Ann change?", "é".repeat(300))
+    office.click("Send back")
+    expect on_desk(teacher) == [("é".repeat(300), some("é".repeat(300)))]
+  })
+}
+
 test "a student can have three registrations waiting, and no more" {
   play(() => {
     (ann, bo) = (student("Ann"), student("Bo"))

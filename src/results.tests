@@ -1,6 +1,6 @@
 import server/scenarios
 import ./account { UserName }
-import ./classroom { class_at_first_comparison, class_with_four_ranked }
+import ./classroom { class_at_first_comparison, class_of, class_with_four_ranked }
 import ./helpers { rename_to }
 import ./main { play }
 
@@ -16,6 +16,23 @@ test "the instructor downloads the ranking, without entries that aren't placed y
       "4|Rails|Ann|ann@example.com",
     ]
     expect class.student("Ann").get("/ranking.csv").status() == 403
+  })
+}
+
+test "the spreadsheet starts as just its heading, and a title can't break a row or be a formula"
+    with scenarios {
+  play(() => {
+    class = class_of(["Ann", "Bo", "Cy", "Di", "Ed"])
+    heading = "Place,Title,Maker,Email"
+    expect class.teacher.get("/ranking.csv").body.lines() == [heading]
+    _ = class.enter("Ann", "=1+1")
+    bos = class.enter("Bo", `Café, "Wall"`)
+    for name in ["Cy", "Di", "Ed"] { class.vote(name, bos) }
+    expect class.teacher.get("/ranking.csv").body.lines() == [
+      heading,
+      `"1","Café, ""Wall""","Bo","bo@example.com"`,
+      `"2","'=1+1","Ann","ann@example.com"`,
+    ]
   })
 }
 

@@ -13,6 +13,22 @@ import ../roles { Role }
 
 with scenarios
 
+test "withdrawing an invitation ends its link, and frees its address for another" with test_tabs {
+  play(() => {
+    teacher = instructor()
+    link = invitation_from(teacher, "Ivy")
+    office = teacher.open_tab("/class")
+    expect office.texts(css("td .badge")) == ["Instructor", "Student, invited"]
+    office.click("Change ivy@example.com")
+    office.click("Withdraw the invitation")
+    expect office.texts(css("td:nth-child(1)")) == ["Instructor"]
+    expect accept(link) fails e and e.message == "This link has been used or has expired."
+
+    accept(invitation_from(teacher, "Ivy"))
+    expect signed_in("Ivy").send(Server.account.me()).role is :student
+  })
+}
+
 test "a removed instructor's invitations end for good, and nobody else's do" {
   (is_demoted, is_restarted) = (each(false, true), each(false, true))
   play(() => {

@@ -1,11 +1,12 @@
 import calls { Edit }
 import tasks
 import test_tabs { BrowserTab, css, open_tab }
-import server/scenarios { TestClient, becomes_true, wait }
+import server/scenarios { TestClient, anonymous, becomes_true, wait }
 import ../account { UserName }
 import ../classroom { class_at_first_comparison, spiral }
+import ../contest
 import ../helpers {
-  as_listed, id_of, instructor, invited, join_by_form, joined, joined_as, student,
+  as_listed, id_of, instructor, invited, join_by_form, joined, joined_as, signed_in, student,
 }
 import ../main { play }
 import ../people
@@ -65,6 +66,26 @@ test "letting everyone in leaves out someone who was turned away, or came late" 
     expect [ann, bo, late].map(it => it.send(Server.account.me()).role)
       == [:student, :student, :waiting]
     expect mal.send(Server.account.me()) fails e and e.kind is :signed_out
+  })
+}
+
+test "someone who was turned away can't sign in, and goes back to waiting if they're enabled" {
+  play(() => {
+    _ = joined("Mal")
+    office = instructor().open_tab("/class")
+    office.click("Turn away mal@example.com")
+    expect not office.is_visible("Waiting to be let in")
+    expect office.texts(css("td .badge")) == ["Instructor", "Disabled"]
+    expect anonymous().send(Server.account.sign_in("mal@example.com", "a-password")) fails e
+      and e.message == "That account has been disabled."
+
+    office.click("Change mal@example.com")
+    office.click("Enable")
+    expect office.texts(css(".list li > div")) == ["Mal mal@example.com"]
+    expect office.texts(css("td .badge")) == ["Instructor"]
+    mal = signed_in("Mal")
+    expect role_of(mal) is :waiting
+    expect mal.send(Server.contest.overview()) fails e and e.code == "waiting"
   })
 }
 
@@ -181,6 +202,19 @@ test "someone who renames himself while the press is on its way stays waiting" {
     expect office.texts(css(".list li > div")) == ["Ann zed@example.com"]
     office.click("Let in zed@example.com")
     expect standing(zed) == ("Ann", :student)
+  })
+}
+
+test "a row still says why someone wasn't let in after a visit to another screen" {
+  play(() => {
+    zed = joined("Zed")
+    office = instructor().open_tab("/class")
+    rename(zed, "Ann")
+    office.click("Let in zed@example.com")
+    office.click(css("nav a", text: "Verdicts"))
+    expect not office.is_visible(zed_was_held)
+    office.back()
+    expect office.is_visible(zed_was_held)
   })
 }
 

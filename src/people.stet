@@ -3,6 +3,15 @@
 //
 // Nothing here sets a password or an address, since whoever can do that can sign in as anyone, and
 // read what's private to them. People choose their own passwords, by a link that's mailed to them.
+//
+// This file lists, renames and disables people. The files in people/ are parts of this module, and
+// not modules of their own, so that each call keeps its address, as in `Server.people.let_in`.
+part people/attendance
+part people/changing_roles
+part people/invitations
+part people/letting_in
+part people/promotions
+
 import calls { Edit }
 import fields
 import server/backend { After, Staff, Tx, User }
@@ -62,133 +71,6 @@ export query list(staff: Staff) -> List<Person> {
   })
 }
 
-// Adds a member, and mails them a link. Until they've used it, inviting them again sends a new one.
-// Checking the mail settings needs a port, which a transaction can't use. So this returns `After`,
-// and Invitation's `save` is the transaction.
-export mutation invite(_: Staff, name: UserName, email: Text, role: Role) -> After<Invitation, ()> {
-  account_mail.check_can_send()
-  After(Invitation { name, email, role })
-}
-
-data Invitation { name: UserName, email: Text, role: Role }
-
-Invitation is backend.Change {
-  fn save(self, staff: Staff, edit db: State, edit tx: Tx) {
-    account.check_new_name(@name)
-    member = password_reset.invite(edit tx, @email, members.as_staff(staff), database)
-    give_role(staff, edit db, edit tx, member.id, @role)
-    db.names.put(member.id, @name)
-    db.invitations.put(member.id, state.Invitation { sender_id: tx.user_id })
-  }
-}
-
-// Removes someone who hasn't accepted, which ends their link and frees their address.
-export mutation withdraw(staff: Staff, edit db: State, edit tx: Tx, id: Text) {
-  members.withdraw_invitation(edit tx, id, members.as_staff(staff), database)
-  db.names.remove(id)
-  db.invitations.remove(id)
-}
-
-// How many invitations would end if this person were disabled or demoted.
-export query invitations_from(_: Staff, db: State, id: Text) -> Int {
-  db.invitations.count_by(it => it.sender, id)
-}
-
-// Otherwise an instructor who is removed could come back by inviting another address of their own.
-fn withdraw_all_from(staff: Staff, edit db: State, edit tx: Tx, sender_id: Str) {
-  for id in db.invitations.all_with_key(it => it.sender, sender_id).keys() {
-    withdraw(staff, edit db, edit tx, id)
-  }
-}
-
-// Someone who's waiting, with the name that the instructor's screen showed for them.
-pub data Applicant { id: Text, name: Text }
-
-// Returns the ids of those who stay waiting, since their names have changed. This leaves
-// alone anyone who is no longer waiting, so that an old screen can't demote them.
-export mutation let_in(
-  staff: Staff,
-  edit db: State,
-  edit tx: Tx,
-  shown: List<Applicant>,
-) -> List<Text> {
-  claim before give_role(_, saved, _, id, _) {
-    any applicant in shown { applicant.id == id and saved.names.row(id) == applicant.name }
-  }
-
-  var renamed = List<Text>()
-  for applicant in shown {
-    person =
-      tx.members.get(applicant.id) else fail calls.not_found("That account has been deleted.")
-    if roles.with_rank(person.role) is not :waiting { continue }
-    if db.names.get(applicant.id) == applicant.name {
-      give_role(staff, edit db, edit tx, applicant.id, :student)
-    } else {
-      renamed.push(applicant.id)
-    }
-  }
-
-  renamed
-}
-
-export mutation set_role(staff: Staff, edit db: State, edit tx: Tx, id: Text, role: Role) {
-  // This isn't sent a name, and someone who's waiting can change theirs at any moment.
-  if role is not :waiting
-      and tx.members.get(id) is some(person)
-      and roles.with_rank(person.role) is :waiting {
-    fail calls.invalid("They're still waiting, so let them in first.")
-  }
-
-  give_role(staff, edit db, edit tx, id, role)
-}
-
-pub fn give_role(staff: Staff, edit db: State, edit tx: Tx, id: Text, role: Role) {
-  // An instructor could admit their own work, or take out its rivals.
-  claim if succeeds and role is :instructor {
-    (every registration_id: Text { db.registrations.row(registration_id)?.owner != id })
-      and every number: Int {
-        if db.ladder.has(number) { not db.is_work_of(number, id) }
-      }
-  }
-
-  if role is :instructor { check_has_no_work(db, access.actor(tx), id) }
-  members.set_role(edit tx, id, role.rank(), members.as_staff(staff), database)
-  if role is not :instructor { withdraw_all_from(staff, edit db, edit tx, id) }
-  if role is not :student { db.bench.set_here(id, false) }
-}
-
-// The refusal says what has to go first.
-fn check_has_no_work(db: State, who: Member, id: Str) {
-  entered = entries_in_contest(db, id)
-  registered = db.registrations.all_with_key(it => it.maker, id).keys()
-  if entered.is_empty() and registered.is_empty() { return }
-
-  var steps = List<Text>()
-  made = entered.filter(number => db.entry(number).maker_id == id)
-  partnered = entered.filter(number => not made.has(number))
-  if not made.is_empty() {
-    steps.push("take {quoted_titles(db, made)} out of the contest")
-  }
-
-  if not partnered.is_empty() {
-    steps.push("remove them as the partner on {quoted_titles(db, partnered)}")
-  }
-
-  if not registered.is_empty() {
-    titles = registered.map(key => quoted(access.registration(db, who, key).1.illusion.title))
-    steps.push("have them withdraw {titles.join(", ")}")
-  }
-
-  name = in_sentence(account.name_of(db, id))
-  fail calls.invalid("{name} can't be an instructor yet. First {steps.join(", and ")}.")
-}
-
-fn quoted_titles(db: State, numbers: [Int]) -> Text {
-  numbers.map(number => quoted(db.entry(number).illusion.title)).join(", ")
-}
-
-fn quoted(title: Str) -> Text { "“{in_sentence(title)}”" }
-
 // The exhibit numbers of their entries, as maker or partner, apart from any that were taken out.
 fn entries_in_contest(db: State, id: Str) -> List<Int> {
   db.entries.all_with_key(it => it.credited, id).keys().filter(number => db.ladder.has(number))
@@ -209,17 +91,6 @@ export mutation rename_student(
 
   account.change_name(edit db, id, name)
 }
-
-export mutation set_here(_: Staff, edit db: State, edit tx: Tx, id: Text, is_here: Bool) {
-  person = tx.members.get(id) else fail calls.not_found("That account has been deleted.")
-  if not access.is_active_student(person) {
-    fail calls.invalid("Only an active student can be marked here or away.")
-  }
-
-  db.bench.set_here(id, is_here)
-}
-
-export mutation mark_everyone_away(_: Staff, edit db: State) { db.bench.mark_everyone_away() }
 
 // For someone who has left. They're signed out and can't sign in, and their rows stay.
 export mutation set_disabled(

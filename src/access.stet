@@ -36,6 +36,20 @@ fn present_rank(tx: Tx) -> Int {
   account.role
 }
 
+// ## Accounts
+
+// They've accepted any invitation, and aren't disabled.
+fn is_active(account: members.Member) -> Bool { not account.disabled and not account.invited }
+
+pub fn is_active_student(account: members.Member) -> Bool {
+  roles.with_rank(account.role) is :student and is_active(account)
+}
+
+// They're waiting to be let in, and haven't been turned away.
+pub fn is_at_the_door(account: members.Member) -> Bool {
+  roles.with_rank(account.role) is :waiting and is_active(account)
+}
+
 // ## Names
 
 // A student could otherwise pose as a classmate.
@@ -82,11 +96,6 @@ pub fn own_registrations(db: State, who: Member) -> List<(Text, Registration)> {
 }
 
 // ## Calling judges
-
-// A student who has accepted any invitation, and isn't disabled.
-pub fn is_active_student(account: members.Member) -> Bool {
-  roles.with_rank(account.role) is :student and not account.disabled and not account.invited
-}
 
 pub fn check_may_attend(who: Member) {
   if who.role is not :student { fail calls.forbidden("Only students are called to judge.") }

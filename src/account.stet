@@ -11,7 +11,10 @@ import ./state { database, State }
 
 pub type UserName = state.UserName
 
-pub fn name_of(db: State, user_id: Str) -> Text { db.names.get(user_id) else "" }
+// A name is saved in the change that adds its account, and removed only with that.
+pub fn name_of(db: State, user_id: Str) -> UserName {
+  db.names.get(user_id) else panic("every account is saved with a name")
+}
 
 pub fn check_new_name(name: Str) {
   if direction.has_controls(name) {
@@ -23,8 +26,7 @@ pub data Profile { name: UserName, role: Role }
 
 // This is all that someone may see while they wait to be let in.
 export query me(user: User, db: State) -> Profile {
-  name = db.names.get(user.id) else panic("every account is saved with a name")
-  Profile { name, role: roles.with_rank(user.role) }
+  Profile { name: name_of(db, user.id), role: roles.with_rank(user.role) }
 }
 
 export mutation rename(edit db: State, edit tx: Tx, name: Edit<UserName>) -> UserName {
@@ -33,7 +35,7 @@ export mutation rename(edit db: State, edit tx: Tx, name: Edit<UserName>) -> Use
 }
 
 pub fn change_name(edit db: State, user_id: Str, name: Edit<UserName>) -> UserName {
-  new_name = name.over(db.names.get(user_id) else panic("every account is saved with a name"))
+  new_name = name.over(name_of(db, user_id))
   check_new_name(new_name)
   db.names.put(user_id, new_name)
   new_name

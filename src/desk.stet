@@ -9,7 +9,6 @@ import ./access { Member }
 import ./account
 import ./exhibits
 import ./registrations { Registration }
-import ./roles
 import ./state { database, Entry, State }
 
 pub type Reason = state.Reason
@@ -25,11 +24,10 @@ export query status(staff: Staff) -> Status {
 }
 
 pub fn status_of(staff: Staff, db: State, everyone: [members.Member]) -> Status {
-  active = everyone.filter(it => not it.disabled and not it.invited)
-  students = active.filter(it => roles.with_rank(it.role) is :student)
+  students = everyone.filter(access.is_active_student)
   Status {
     to_admit: every_submission(db, staff).count(it => it.registration.sent_back is none),
-    at_the_door: active.count(it => roles.with_rank(it.role) is :waiting),
+    at_the_door: everyone.count(access.is_at_the_door),
     judges_short: judges_short(db, access.viewer(User.of_staff(staff)), students.map(it => it.id)),
     is_paused: db.is_paused,
   }

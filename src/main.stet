@@ -53,10 +53,10 @@ claim never uses private_rows.Private.read_for_index
 claim never uses password_reset.invite except [people.Invitation.save]
 
 // So its claim covers every role that's given.
-claim never uses members.set_role except [people.give_role]
+claim never uses members.set_role except [people.appoint]
 
 // Any other caller could let someone in under a name that no instructor has seen.
-claim never uses people.give_role except [people.let_in, people.set_role, people.Invitation.save]
+claim never uses people.appoint except [people.let_in, people.set_role, people.Invitation.save]
 
 fn main() {
   system.private_file_modes()  // so that this machine's other users can't read what it saves

@@ -39,6 +39,11 @@ pub fn add_first_instructor() {
   )
 }
 
+// For an id that has come from a screen, which may be older than the withdrawal of an invitation.
+fn account_of(tx: Tx, id: Str) -> members.Member {
+  tx.members.get(id) else fail calls.not_found("That account has been deleted.")
+}
+
 pub data Person {
   key id: Text,
   name: UserName,
@@ -59,7 +64,7 @@ export query list(staff: Staff) -> List<Person> {
   who = access.viewer(User.of_staff(staff))
   database.members().list().items.map(member => Person {
     id: member.id,
-    name: db.names.get(member.id) else panic("every account is saved with a name"),
+    name: account.name_of(db, member.id),
     email: member.name,
     role: roles.with_rank(member.role),
     entries: entries_in_contest(db, member.id).size,
@@ -84,8 +89,7 @@ export mutation rename_student(
   id: Text,
   name: Edit<UserName>,
 ) -> UserName {
-  person = tx.members.get(id) else fail calls.not_found("That account has been deleted.")
-  if roles.with_rank(person.role) is not :student {
+  if roles.with_rank(account_of(tx, id).role) is not :student {
     fail calls.forbidden("They aren't a student, so they change their own name.")
   }
 

@@ -2,8 +2,7 @@
 part of people
 
 export mutation set_here(_: Staff, edit db: State, edit tx: Tx, id: Text, is_here: Bool) {
-  person = tx.members.get(id) else fail calls.not_found("That account has been deleted.")
-  if not access.is_active_student(person) {
+  if not access.is_active_student(account_of(tx, id)) {
     fail calls.invalid("Only an active student can be marked here or away.")
   }
 

@@ -2,17 +2,22 @@
 part of people
 
 export mutation set_role(staff: Staff, edit db: State, edit tx: Tx, id: Text, role: Role) {
-  // This isn't sent a name, and someone who's waiting can change theirs at any moment.
-  if role is not :waiting
+  check_lets_nobody_in(tx, id, role)
+  appoint(staff, edit db, edit tx, id, role)
+}
+
+// Someone who's waiting can change their name at any moment, and only `let_in` checks it.
+fn check_lets_nobody_in(tx: Tx, id: Str, new_role: Role) {
+  if new_role is not :waiting
       and tx.members.get(id) is some(person)
       and roles.with_rank(person.role) is :waiting {
     fail calls.invalid("They're still waiting, so let them in first.")
   }
-
-  give_role(staff, edit db, edit tx, id, role)
 }
 
-pub fn give_role(staff: Staff, edit db: State, edit tx: Tx, id: Text, role: Role) {
+// Saves a role, and ends whatever someone in that role can't have. Inviting, letting in and
+// `set_role` each decide who may get one, and then call this. The claims in main.stet keep it so.
+pub fn appoint(staff: Staff, edit db: State, edit tx: Tx, id: Text, role: Role) {
   // An instructor could admit their own work, or take out its rivals.
   claim if succeeds and role is :instructor {
     (every registration_id: Text { db.registrations.row(registration_id)?.owner != id })

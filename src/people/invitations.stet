@@ -15,7 +15,7 @@ Invitation is backend.Change {
   fn save(self, staff: Staff, edit db: State, edit tx: Tx) {
     account.check_new_name(@name)
     member = password_reset.invite(edit tx, @email, members.as_staff(staff), database)
-    give_role(staff, edit db, edit tx, member.id, @role)
+    appoint(staff, edit db, edit tx, member.id, @role)
     db.names.put(member.id, @name)
     db.invitations.put(member.id, state.Invitation { sender_id: tx.user_id })
   }

@@ -12,17 +12,15 @@ export mutation let_in(
   edit tx: Tx,
   shown: List<Applicant>,
 ) -> List<Text> {
-  claim before give_role(_, saved, _, id, _) {
+  claim before appoint(_, saved, _, id, _) {
     any applicant in shown { applicant.id == id and saved.names.row(id) == applicant.name }
   }
 
   var renamed = List<Text>()
   for applicant in shown {
-    person =
-      tx.members.get(applicant.id) else fail calls.not_found("That account has been deleted.")
-    if roles.with_rank(person.role) is not :waiting { continue }
+    if roles.with_rank(account_of(tx, applicant.id).role) is not :waiting { continue }
     if db.names.get(applicant.id) == applicant.name {
-      give_role(staff, edit db, edit tx, applicant.id, :student)
+      appoint(staff, edit db, edit tx, applicant.id, :student)
     } else {
       renamed.push(applicant.id)
     }

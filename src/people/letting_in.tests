@@ -229,7 +229,7 @@ type Step =
   | rename(Renaming)
   | catch_up
   | press(Guest?, meanwhile: Renamings)
-  | give_role(Guest, Role)
+  | set_role(Guest, Role)
 
 type Steps = List<Step> where it.size <= 6
 
@@ -246,7 +246,7 @@ fn Door.take_step(self, step: Step) -> List<Text> {
   match step {
     :rename(renaming) => @rename(renaming)
     :catch_up => wait(5s)
-    :give_role(guest, role) => if role_of(@guests[Int(guest)]) is :waiting {
+    :set_role(guest, role) => if role_of(@guests[Int(guest)]) is :waiting {
       _ = @teacher.post_call(Server.people.set_role(id_of(@teacher, guest.name), role))
     }
     :press(guest, meanwhile) => {

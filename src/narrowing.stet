@@ -1,4 +1,4 @@
-// How far one change may narrow the newcomer's range, for the rules in rules.stet. These read a
+// How far one change may narrow the newcomer's range, for rules/ranking.stet. These read a
 // ladder's fields and call none of its methods, since a mistake there would then be here too.
 import ./ladder { Ladder }
 

@@ -1,9 +1,13 @@
 // What the server saves. Rows are held in memory, and each change is synced to a log on disk before
 // the reply is sent.
-part calling_rules
-part partner_rules
-part promises
 part rules
+part rules/calling
+part rules/entries
+part rules/partners
+part rules/people
+part rules/promises
+part rules/ranking
+part rules/votes
 
 import server/members
 import server/private_rows { Private }

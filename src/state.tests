@@ -1,5 +1,5 @@
-// These tests break each rule in `State.rules` on purpose. The mutations never do, so nothing else
-// would notice if a rule were weakened or removed. The same works for a rule that you add.
+// These tests break each rule in rules/ on purpose. The mutations never do, so nothing else would
+// notice if a rule were weakened or removed. The same works for a rule that you add.
 import ./bench { force_call, force_end }
 import ./ladder { forged }
 
@@ -42,6 +42,8 @@ fn finish(edit db: State, voter_id: Str) {
   force_vote(edit db, voter_id, 2)
   force_verdict(edit db, 3, true)
 }
+
+// ## Names, invitations and promotions
 
 test "only an instructor can set someone else's name" {
   expect is_allowed("ann", current => current.names.put("ann", "Ann"))
@@ -96,6 +98,42 @@ test "an open invitation can't lose its sender, or be put in another instructor'
   expect broken_in(edit tx, before, after) == "an open invitation names whoever sent it last"
 }
 
+type Work = nothing | registered | sent_back | ranked | being_placed | queued | taken_out
+
+test "nobody becomes an instructor while they have work registered or in the contest" {
+  (work, role) = (Work.all[each(0..Work.all.size)], each(student, instructor))
+  var db = State {}, tx = saved_state.fake_tx("prof", Moment.epoch(), instructor)
+  id = add_member(edit tx, "cy", role)
+  for stage in [Work.ranked, Work.being_placed, Work.queued, Work.taken_out] {
+    db.entries.insert(db.ladder.admit(), entry_by(if stage == work { id } else { "ann" }))
+  }
+
+  db.ladder.take_out(4)
+  db.registrations.insert(
+    "1",
+    Private(if work is :registered | :sent_back { id } else { "ann" }, Registration {
+      illusion: Illusion { title: "Vase" },
+      at: Moment.epoch(),
+      sent_back: if work is :sent_back { "It's torn." } else { none },
+    }),
+  )
+
+  is_fair = role == student or work is :nothing | :taken_out
+  expect broken_in(edit tx, db, db)
+    == if is_fair { "" } else { "nobody with work in the contest becomes an instructor" }
+}
+
+test "a partner doesn't become an instructor while the entry is in the contest" {
+  is_taken_out = each(false, true)
+  var db = sample_state(), tx = saved_state.fake_tx("prof", Moment.epoch(), instructor)
+  force_partner(edit db, 1, add_member(edit tx, "flo", instructor))
+  if is_taken_out { db.ladder.take_out(1) }
+  expect broken_in(edit tx, db, db)
+    == if is_taken_out { "" } else { "nobody with work in the contest becomes an instructor" }
+}
+
+// ## Registrations and entries
+
 fn registration_by(maker: Str, title: Title) -> Private<Registration> {
   Private(maker, Registration { illusion: Illusion { title }, at: Moment.epoch() })
 }
@@ -133,31 +171,6 @@ test "no change saves a new name or title that has a direction control, but an o
   db.registrations.put("1", turned)
   sent_back = Private("ann", Registration { ..inside(turned), sent_back: "Retype it." })
   expect broken_rule(db, "prof", instructor, it => it.registrations.put("1", sent_back)) == ""
-}
-
-type Work = nothing | registered | sent_back | ranked | being_placed | queued | taken_out
-
-test "nobody becomes an instructor while they have work registered or in the contest" {
-  (work, role) = (Work.all[each(0..Work.all.size)], each(student, instructor))
-  var db = State {}, tx = saved_state.fake_tx("prof", Moment.epoch(), instructor)
-  id = add_member(edit tx, "cy", role)
-  for stage in [Work.ranked, Work.being_placed, Work.queued, Work.taken_out] {
-    db.entries.insert(db.ladder.admit(), entry_by(if stage == work { id } else { "ann" }))
-  }
-
-  db.ladder.take_out(4)
-  db.registrations.insert(
-    "1",
-    Private(if work is :registered | :sent_back { id } else { "ann" }, Registration {
-      illusion: Illusion { title: "Vase" },
-      at: Moment.epoch(),
-      sent_back: if work is :sent_back { "It's torn." } else { none },
-    }),
-  )
-
-  is_fair = role == student or work is :nothing | :taken_out
-  expect broken_in(edit tx, db, db)
-    == if is_fair { "" } else { "nobody with work in the contest becomes an instructor" }
 }
 
 test "an instructor registers nothing, even by a request that began when they were a student" {
@@ -203,6 +216,8 @@ test "an entry is what its maker registered, and uses that registration up" {
   expect broken_by_instructor(db => db.entries.put(db.ladder.admit(), entry_by("ann"))) == name
 }
 
+// ## Partners
+
 fn force_partner(edit db: State, number: Int, partner_id: Text?) {
   _ = db.entries.update(number, entry => { entry.partner_id = partner_id })
 }
@@ -241,15 +256,6 @@ test "a new partner is an active student, and not the maker" {
   expect broken_in(edit tx, sample_state(), db) == "a new partner is an active student"
 }
 
-test "a partner doesn't become an instructor while the entry is in the contest" {
-  is_taken_out = each(false, true)
-  var db = sample_state(), tx = saved_state.fake_tx("prof", Moment.epoch(), instructor)
-  force_partner(edit db, 1, add_member(edit tx, "flo", instructor))
-  if is_taken_out { db.ladder.take_out(1) }
-  expect broken_in(edit tx, db, db)
-    == if is_taken_out { "" } else { "nobody with work in the contest becomes an instructor" }
-}
-
 test "nobody becomes the partner on an entry that they've judged" {
   var db = sample_state()
   if each(false, true) { finish(edit db, "ed") }
@@ -278,11 +284,7 @@ test "changing a partner is no cover for changing anything else" {
   expect broken == "changing a partner leaves the contest as it was"
 }
 
-test "every number in the ranking or the queue has an entry" {
-  name = "every number in the contest has an entry"
-  expect broken_by_instructor(db => { _ = db.ladder.admit() }) == name
-  expect broken_rule(State {}, "prof", instructor, db => { _ = db.ladder.admit() }) == name
-}
+// ## Votes
 
 test "a student votes once, in their own name, for good" {
   expect is_allowed("ed", db => finish(edit db, "ed"))
@@ -334,6 +336,18 @@ test "nobody votes on an entry whose maker isn't known" {
     == "nobody votes on their own work"
 }
 
+test "only an instructor pauses, and then nobody votes" {
+  expect is_allowed("prof", instructor, db => { db.is_paused = true })
+  expect not is_allowed("bo", db => { db.is_paused = true })
+
+  var paused = sample_state()
+  paused.is_paused = true
+  expect broken_rule(paused, "ed", student, db => finish(edit db, "ed"))
+    == "only an instructor pauses, and then nobody votes"
+}
+
+// ## Verdicts
+
 test "a verdict takes three votes, and is final" {
   expect not is_allowed("prof", instructor, db => force_verdict(edit db, 2, true))
 
@@ -384,6 +398,8 @@ test "a verdict records the range as it stood" {
   is_right = range == Range { best: 1, worst: 2, rival: 1, places: 2 }
   expect broken == if is_right { "" } else { "a verdict records the range as it stood" }
 }
+
+// ## The ranking
 
 test "only a verdict or an instructor moves the contest on" {
   expect not is_allowed("bo", db => db.ladder.decide(true))
@@ -484,14 +500,10 @@ test "only an instructor adds an entry to the contest or takes one out" {
   })
 }
 
-test "only an instructor pauses, and then nobody votes" {
-  expect is_allowed("prof", instructor, db => { db.is_paused = true })
-  expect not is_allowed("bo", db => { db.is_paused = true })
-
-  var paused = sample_state()
-  paused.is_paused = true
-  expect broken_rule(paused, "ed", student, db => finish(edit db, "ed"))
-    == "only an instructor pauses, and then nobody votes"
+test "every number in the ranking or the queue has an entry" {
+  name = "every number in the contest has an entry"
+  expect broken_by_instructor(db => { _ = db.ladder.admit() }) == name
+  expect broken_rule(State {}, "prof", instructor, db => { _ = db.ladder.admit() }) == name
 }
 
 // ## Calling judges

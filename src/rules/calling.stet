@@ -1,12 +1,11 @@
-// The rules about calling judges, which `State.rules` applies to every change. They read the
-// bench's tables and call none of its methods, since a mistake there would then be here too.
+// The rules about calling judges. They read the bench's tables and call none of its methods, since
+// a mistake there would then be here too.
 part of state
 
 fn check_calling(before: State, after: State, edit tx: saved_state.Tx) {
   (attendance, calls) = (after.bench.attendance, after.bench.calls)
-  is_instructor = tx.role >= Role.instructor.rank()
 
-  switched = after.bench.is_calling == before.bench.is_calling or is_instructor
+  switched = after.bench.is_calling == before.bench.is_calling or is_by_instructor(tx)
   kept_switched = tx.keeps_rule("only an instructor turns calling on or off", switched)
   proved require kept_switched
 
@@ -60,19 +59,14 @@ fn check_calling(before: State, after: State, edit tx: saved_state.Tx) {
     if now == :ran_out {
       before.has_overdue_call(id, tx.now)
     } else {
-      id == tx.user_id or is_instructor
+      id == tx.user_id or is_by_instructor(tx)
     }
   })
 
   tx.guard_rule("only an instructor or a lapse marks someone else", own_mark)
 
   // Someone can be removed by a change that touches no table, so this reads every row.
-  in_class = attendance.all().keys().all(id => {
-    tx.members.get(id) is some(person)
-      and Role.student.rank() <= person.role < Role.instructor.rank()
-      and not person.disabled
-      and not person.invited
-  })
+  in_class = attendance.all().keys().all(id => is_active_student(tx, id))
 
   tx.guard_rule("only an active student is here", in_class)
 }

@@ -1,4 +1,4 @@
-// The rules about partners, which `State.rules` applies to every change.
+// The rules about partners.
 part of state
 
 fn check_partners(before: State, after: State, edit tx: saved_state.Tx) {
@@ -7,7 +7,7 @@ fn check_partners(before: State, after: State, edit tx: saved_state.Tx) {
   // A new entry wasn't in the contest before, so this also says that it starts with no partner.
   allowed = entries.all_changes(before.entries, (number, was, now) => {
     now?.partner_id == was?.partner_id
-      or (tx.role >= Role.instructor.rank() and was is not none and before.ladder.has(number))
+      or (is_by_instructor(tx) and was is not none and before.ladder.has(number))
   })
 
   kept_allowed =
@@ -31,10 +31,7 @@ fn check_partners(before: State, after: State, edit tx: saved_state.Tx) {
 
   in_class = entries.all_changes(before.entries, (_, _, now) => {
     id = now?.partner_id else return true
-    tx.members.get(id) is some(person)
-      and Role.student.rank() <= person.role < Role.instructor.rank()
-      and not person.disabled
-      and not person.invited
+    is_active_student(tx, id)
   })
 
   kept_in_class = tx.keeps_rule("a new partner is an active student", in_class)

@@ -63,6 +63,9 @@ h1, h2, h3 { overflow-wrap: anywhere }
 .sign-in-again::backdrop { background: var(--background) }
 fieldset[name=code] { display: contents }
 
+/* An address is all that tells two people of one name apart, so none of it is cut off. */
+.address { overflow-wrap: anywhere; white-space: normal }
+
 /* Entries, wherever they're listed */
 .entry-row { flex-wrap: wrap }
 .entry-row > div { display: grid; flex: 1 1 14rem; gap: 0.125rem; min-width: 0 }

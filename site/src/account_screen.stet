@@ -1,9 +1,9 @@
 // A user's own account.
 import editing { Draft }
 import widgets/toasts
-import ../../share/direction
 import ../../src/account { UserName }
 import ./layout { Field, Shell }
+import ./name_field { NameField }
 
 view AccountScreen() at "/account" in Shell {
   live me = await Server.account.me()
@@ -39,18 +39,6 @@ view NameForm(name: UserName) {
     <NameField name={edit @draft} autocomplete="name"/>
     <footer><button>"Change name"</button></footer>
   </form>
-}
-
-// The server refuses the same names. But its refusal can't name a field that's the whole draft, so
-// it would be shown at the form's end.
-pub view NameField(edit name: Draft<UserName>, autocomplete: Literal) {
-  <Field
-    label="Name, as the class sees it"
-    value={edit @name}
-    required
-    autocomplete={autocomplete}
-    form-problem={if direction.has_controls(@name.text()) { "That name {direction.why_refused}" }}
-  />
 }
 
 view PasswordForm() {

@@ -1,6 +1,3 @@
-/* An address is all that tells two people of one name apart, so none of it is cut off. */
-.address { overflow-wrap: anywhere; white-space: normal }
-
 /* On a phone, the buttons go below the name and address. */
 .arrival { flex-wrap: wrap }
 .arrival > div { flex: 1 1 12rem }

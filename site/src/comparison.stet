@@ -7,7 +7,7 @@ import ../../src/access { Turn }
 import ../../src/calling
 import ../../src/contest { Waiting }
 import ../../src/exhibits { Exhibit }
-import ./exhibit { Tag, one_paragraph, ordinal }
+import ./exhibit { Tag, credit, one_paragraph, ordinal }
 import ./range_strip { RangeStrip, places_text }
 import ./vote_dialog { Choice }
 
@@ -43,7 +43,7 @@ pub view Comparison(waiting: Waiting, is_called: Bool, on.choose: Choice) {
     if is_called {
       <button class="pass" on.click={await pass(waiting.number)}>"Pass on this one"</button>
     }
-    <Progress waiting={waiting}/>
+    <VotesSoFar waiting={waiting}/>
     <div class="stakes">
       <h2>
         "“{in_sentence(waiting.newcomer.title)}” can still come {places_text(@range.best, @range.worst)}"
@@ -75,10 +75,7 @@ view Contender(exhibit: Exhibit, turn: Turn, children: view(), on.choose) {
     children()
     <Tag number={exhibit.number}/>
     <h2><a class="title-link" href="/exhibits/{exhibit.number}">{exhibit.title}</a></h2>
-    <small>
-      {exhibit.maker}
-      if exhibit.is_mine { " (you)" }
-    </small>
+    <small>{credit(exhibit)}</small>
     <p class="note">{one_paragraph(exhibit.note)}</p>
     if turn is :may_vote {
       <button class="primary" aria-label="Vote for {exhibit.title}" on.click={on.choose()}>
@@ -90,7 +87,7 @@ view Contender(exhibit: Exhibit, turn: Turn, children: view(), on.choose) {
   </article>
 }
 
-view Progress(waiting: Waiting) {
+view VotesSoFar(waiting: Waiting) {
   <div class="progress" role="status">
     <span class="seats" aria-hidden="true">
       for seat in 0..panel_size { <i class.taken={seat < waiting.votes}></i> }

@@ -69,13 +69,13 @@ view DeskScreen() at "/desk" in Shell {
       // Calls come and go by themselves, so above the list they'd move its Admit buttons.
       <div class="stack">
         <JudgesCard judges={@judges} is_paused={@status.is_paused}/>
-        <Progress overview={@overview}/>
+        <ContestSummary overview={@overview}/>
       </div>
     </div>
   </main>
 }
 
-view Progress(overview: Overview) {
+view ContestSummary(overview: Overview) {
   <aside class="card stack">
     <h2>"On the wall"</h2>
     if overview.waiting is some(waiting) {

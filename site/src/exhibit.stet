@@ -25,11 +25,13 @@ pub view Byline(exhibit: Exhibit, is_linked: Bool = true) {
         "{exhibit.title}"
       }
     </h3>
-    <small>
-      {exhibit.maker}
-      if exhibit.is_mine { " (you)" }
-    </small>
+    <small>{credit(exhibit)}</small>
   </div>
+}
+
+// Whose work it is, as in "Ann and Flo (you)".
+pub fn credit(exhibit: Exhibit) -> Text {
+  if exhibit.is_mine { "{exhibit.maker} (you)" } else { exhibit.maker }
 }
 
 pub view StandingBadge(standing: Standing) {

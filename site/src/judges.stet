@@ -5,8 +5,8 @@ import ./countdown { Countdown }
 const while_off = "Any student may vote, and the first three decide."
 
 pub view JudgesCard(judges: Judges, is_paused: Bool) {
-  live is_calling = Server.desk.set_calling.pending.last()?.args.is_calling
-    else (judges is not :off | :hidden(false))
+  // The switch moves at once, without waiting for the server.
+  live is_calling = Server.desk.set_calling.pending.last()?.args.is_calling else is_calling_on(judges)
 
   <section id="judges" class="card stack">
     <label>
@@ -40,6 +40,14 @@ pub view JudgesCard(judges: Judges, is_paused: Bool) {
       }
     }
   </section>
+}
+
+fn is_calling_on(judges: Judges) -> Bool {
+  match judges {
+    :off => false
+    :no_comparison | :called(_, _) => true
+    :hidden(is_on) => is_on
+  }
 }
 
 view Shortage(needed: Int, is_paused: Bool) {

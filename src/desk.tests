@@ -260,7 +260,7 @@ test "the desk says why nobody is called, with no comparison, in a pause, or wit
   })
 }
 
-// test/old_data.py does this on data that the earlier build really saved.
+// test/old_data_calling.py does this on data that the earlier build really saved.
 test "a vote from before calling was turned on keeps its seat" with test_tabs {
   play(() => {
     class = class_at_first_comparison()

@@ -3,11 +3,10 @@
 
 No vote from a called student may be refused, and nobody may judge twice more than anyone else.
 """
-import random
 import time
 from concurrent.futures import ThreadPoolExecutor
 
-from helpers.classroom import SECONDS_PER_CALL, Person, enter, invite, ranked_titles, start_server, wait_for
+from helpers.classroom import SECONDS_PER_CALL, enter_by_strength, invite, ranked_titles, running_server, vote_for_stronger
 
 JUDGES = 28  # Two more students make the entries, and stay away.
 ENTRIES = 30
@@ -19,21 +18,17 @@ def judge(student, deadline):
     while waiting := student.call("contest/overview").get("waiting"):
         assert time.monotonic() < deadline, "the contest is stuck"
         if waiting["turn"] == "may_vote":
-            stronger = max(waiting["newcomer"], waiting["rival"], key=lambda exhibit: exhibit["title"])
-            student.call("voting/vote", number=waiting["number"], stronger=stronger["number"])
+            vote_for_stronger(student, waiting)
             votes += 1
         time.sleep(2 * SECONDS_PER_CALL)
     return votes
 
 
-server = start_server()
-try:
-    instructor = wait_for(Person("instructor").sign_in)
+with running_server() as server:
+    instructor = server.instructor
     makers = [invite(instructor, name) for name in ["ann", "bo"]]
     judges = [invite(instructor, f"student{i}") for i in range(JUDGES)]
-    titles = [f"Strength {strength:03}" for strength in random.Random(1).sample(range(1000), ENTRIES)]
-    for i, title in enumerate(titles):
-        enter(instructor, makers[i % 2], title)
+    strongest_first = enter_by_strength(instructor, makers, ENTRIES)
 
     instructor.call("desk/set_calling", is_calling=True)
     deadline = time.monotonic() + 300
@@ -43,8 +38,5 @@ try:
 
     verdicts = len(instructor.call("verdicts/all"))
     assert sum(votes) == 3 * verdicts and max(votes) - min(votes) <= 1, (votes, verdicts)
-    assert ranked_titles(instructor) == sorted(titles, reverse=True)
+    assert ranked_titles(instructor) == strongest_first
     print(f"{verdicts} verdicts took {min(votes)} to {max(votes)} votes from each judge.")
-finally:
-    server.kill()
-    server.wait()

@@ -4,11 +4,10 @@
 The judges all agree on how strong each illusion is, so the ranking has to come out sorted. The
 server is then killed, and has to come back with the same ranking. Every third entry has a partner.
 """
-import random
 import time
 from concurrent.futures import ThreadPoolExecutor
 
-from helpers.classroom import SECONDS_PER_CALL, Person, Refused, credit, enter, invite, ranked_titles, start_server, wait_for
+from helpers.classroom import SECONDS_PER_CALL, Refused, credit, enter_by_strength, invite, ranked_titles, running_server, vote_for_stronger
 
 STUDENTS = 8
 ENTRIES = 100
@@ -22,9 +21,8 @@ def judge(student, deadline):
         time.sleep(SECONDS_PER_CALL)
         if waiting["turn"] != "may_vote":
             continue
-        stronger = max(waiting["newcomer"], waiting["rival"], key=lambda exhibit: exhibit["title"])
         try:
-            student.call("voting/vote", number=waiting["number"], stronger=stronger["number"])
+            vote_for_stronger(student, waiting)
             counted += 1
         except Refused as refusal:
             assert "already been decided" in str(refusal), refusal
@@ -32,13 +30,10 @@ def judge(student, deadline):
     return counted
 
 
-server = start_server()
-try:
-    instructor = wait_for(Person("instructor").sign_in)
+with running_server() as server:
+    instructor = server.instructor
     students = [invite(instructor, f"student{i}") for i in range(STUDENTS)]
-    titles = [f"Strength {strength:03}" for strength in random.Random(1).sample(range(1000), ENTRIES)]
-    for i, title in enumerate(titles):
-        enter(instructor, students[i % STUDENTS], title)
+    strongest_first = enter_by_strength(instructor, students, ENTRIES)
     for i in range(0, ENTRIES, 3):
         credit(instructor, i + 1, f"student{(i + 1) % STUDENTS}")
         time.sleep(2 * SECONDS_PER_CALL)
@@ -49,15 +44,10 @@ try:
 
     verdicts = len(instructor.call("verdicts/all"))
     assert votes == 3 * verdicts, (votes, verdicts)
-    assert ranked_titles(instructor) == sorted(titles, reverse=True)
+    assert ranked_titles(instructor) == strongest_first
 
-    server.kill()
-    server.wait()
-    server = start_server()
-    assert wait_for(lambda: ranked_titles(instructor)) == sorted(titles, reverse=True)
+    server.restart()
+    assert ranked_titles(instructor) == strongest_first
     rows = instructor.download("/ranking.csv").splitlines()[1:]
     assert len(rows) == ENTRIES + len(range(0, ENTRIES, 3))
     print(f"{ENTRIES} entries were placed by {verdicts} verdicts.")
-finally:
-    server.kill()
-    server.wait()

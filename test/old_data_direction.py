@@ -4,11 +4,8 @@
 In it, Ann's name ends in U+202E, Flo is her partner, and her title has beaten Bo's Spiral. Zed, who
 is waiting, has a name like hers. The other students in it are for helpers/reading_order.py.
 """
-import pathlib
-import tarfile
-
 from helpers.browser import Browser
-from helpers.classroom import Person, start_server, wait_for
+from helpers.classroom import Person, running_server, wait_for
 
 # This is what that build gave, byte for byte.
 SPREADSHEET = (
@@ -18,12 +15,8 @@ SPREADSHEET = (
     '"2","Spiral","Bo","bo@example.com"\r\n'
 ).encode()
 
-with tarfile.open(pathlib.Path(__file__).parent / "helpers/before_direction.tar.gz") as saved:
-    saved.extractall()
-
-server = start_server()
-try:
-    instructor = wait_for(Person("instructor").sign_in)
+with running_server(archive="before_direction") as server:
+    instructor = server.instructor
     people = {name: Person(name).sign_in() for name in ["ann", "bo", "cy", "di", "ed", "flo", "gus", "zed"]}
     with Browser() as browser:
         browser.visit(people["gus"], "/", "Latest verdicts")
@@ -49,6 +42,3 @@ try:
         browser.send("Input.insertText", text="Ann")
         browser.click("Change name", "Class")
         wait_for(lambda: people["ann"].call("account/me")["name"] == "Ann")
-finally:
-    server.kill()
-    server.wait()

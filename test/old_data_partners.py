@@ -3,10 +3,7 @@
 
 In it, Ann's Vase is first and Bo's Spiral is second, as Cy, Di and Ed decided.
 """
-import pathlib
-import tarfile
-
-from helpers.classroom import Person, Refused, credit, start_server, wait_for
+from helpers.classroom import Person, Refused, credit, running_server
 
 # This is what that build gave, byte for byte.
 HEADING = b"\xef\xbb\xbfPlace,Title,Maker,Email\r\n"
@@ -24,12 +21,8 @@ def own_entries(name):
     return [(own["exhibit"]["title"], own["standing"]) for own in Person(name).sign_in().call("exhibits/mine")]
 
 
-with tarfile.open(pathlib.Path(__file__).parent / "helpers/before_partners.tar.gz") as saved:
-    saved.extractall()
-
-server = start_server()
-try:
-    instructor = wait_for(Person("instructor").sign_in)
+with running_server(archive="before_partners") as server:
+    instructor = server.instructor
     assert bylines(instructor) == ["ann", "bo"]
     assert instructor.download("/ranking.csv") == HEADING + ANN + BO
     verdicts = instructor.call("verdicts/all")
@@ -41,15 +34,10 @@ try:
         assert "already judged" in str(refusal), refusal
     credit(instructor, 1, "flo")
 
-    server.kill()
-    server.wait()
-    server = start_server()
-    assert wait_for(lambda: bylines(instructor)) == ["ann and flo", "bo"]
+    server.restart()
+    assert bylines(instructor) == ["ann and flo", "bo"]
     assert instructor.download("/ranking.csv") == HEADING + ANN + FLO + BO
     assert own_entries("ann") == own_entries("flo") == [("Vase", {"ranked": 1})]
     counts = {person["name"]: person["entries"] for person in instructor.call("people/list") if person["entries"]}
     assert counts == {"ann": 1, "bo": 1, "flo": 1}
     assert len(verdicts) == 1 and instructor.call("verdicts/all") == verdicts
-finally:
-    server.kill()
-    server.wait()

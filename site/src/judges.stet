@@ -6,7 +6,8 @@ const while_off = "Any student may vote, and the first three decide."
 
 pub view JudgesCard(judges: Judges, is_paused: Bool) {
   // The switch moves at once, without waiting for the server.
-  live is_calling = Server.desk.set_calling.pending.last()?.args.is_calling else is_calling_on(judges)
+  live is_calling =
+    Server.desk.set_calling.pending.last()?.args.is_calling else is_calling_on(judges)
 
   <section id="judges" class="card stack">
     <label>

@@ -1,13 +1,17 @@
 """What the scripts share: starting the built server, and calling it as a person's browser would."""
+import contextlib
 import http.cookiejar
 import json
 import os
+import random
 import re
 import subprocess
 import time
 import urllib.error
 import urllib.request
 import uuid
+
+from helpers.archives import unpack
 
 SECONDS_PER_CALL = 1 / 50  # the fastest that the server lets one account keep going
 PASSWORD = "a-long-password"
@@ -55,10 +59,38 @@ def wait_for(find):
     raise TimeoutError(open(LOG).read()[-2000:])
 
 
-def start_server():
-    settings = {"SMTP": "log", "ADMIN_EMAIL": "instructor@example.com", "ADMIN_PASSWORD": PASSWORD}
-    log = open(LOG, "a")
-    return subprocess.Popen([os.environ["PROGRAM"]], env=os.environ | settings, stdout=log, stderr=log)
+class Server:
+    def __init__(self):
+        self.instructor = Person("instructor")
+        self.start()
+
+    def start(self):
+        settings = {"SMTP": "log", "ADMIN_EMAIL": self.instructor.email, "ADMIN_PASSWORD": PASSWORD}
+        with open(LOG, "a") as log:
+            self.process = subprocess.Popen([os.environ["PROGRAM"]], env=os.environ | settings, stdout=log, stderr=log)
+
+    def kill(self):
+        self.process.kill()
+        self.process.wait()
+
+    def restart(self):
+        """Kills it with no warning, and waits until it answers the instructor's old session again."""
+        self.kill()
+        self.start()
+        wait_for(lambda: self.instructor.call("account/me"))
+
+
+@contextlib.contextmanager
+def running_server(archive=None):
+    """Runs the built server, on no data or on one of those in archives.py, with its instructor signed in."""
+    if archive:
+        unpack(archive)
+    server = Server()
+    try:
+        wait_for(server.instructor.sign_in)
+        yield server
+    finally:
+        server.kill()
 
 
 def invite(instructor, name, shown_as=None):
@@ -73,6 +105,21 @@ def invite(instructor, name, shown_as=None):
 def enter(instructor, maker, title):
     maker.call("registrations/register", illusion={"title": title, "note": "n" * 300})
     instructor.call("desk/admit", seen=maker.call("registrations/mine")[0])
+
+
+def enter_by_strength(instructor, makers, count):
+    """The makers take turns to enter illusions whose titles say how strong they are, in a random
+    order that's the same on each run. Returns the titles as they should be ranked."""
+    titles = [f"Strength {strength:03}" for strength in random.Random(1).sample(range(1000), count)]
+    for i, title in enumerate(titles):
+        enter(instructor, makers[i % len(makers)], title)
+    return sorted(titles, reverse=True)
+
+
+def vote_for_stronger(student, waiting):
+    """Goes by the titles that `enter_by_strength` gave."""
+    stronger = max(waiting["newcomer"], waiting["rival"], key=lambda exhibit: exhibit["title"])
+    student.call("voting/vote", number=waiting["number"], stronger=stronger["number"])
 
 
 def credit(instructor, number, name):

@@ -3,12 +3,10 @@
 A title or a name may be drawn in any order within itself, but everything else has to be drawn in
 the order that it's written. The odd ones have no ASCII, which is how the two are told apart.
 """
-import pathlib
 import re
-import tarfile
 
 from helpers.browser import Browser
-from helpers.classroom import Person, invite, start_server, wait_for
+from helpers.classroom import Person, invite, running_server
 
 # Students 0 to 5 are in the old data, each with a registration. Their names and titles have all nine
 # direction controls, left open, closed without being opened, and nested. These are accepted today.
@@ -71,12 +69,8 @@ def go_through_the_contest(browser, instructor, judges, maker, partner_id):
 
 def check_sentences(students):
     """Takes the entry of each of these students, who are given by number, through the contest."""
-    with tarfile.open(pathlib.Path(__file__).parent / "before_direction.tar.gz") as saved:
-        saved.extractall()
-
-    server = start_server()
-    try:
-        instructor = wait_for(Person("instructor").sign_in)
+    with running_server(archive="before_direction") as server:
+        instructor = server.instructor
         judges = [Person(name).sign_in() for name in ["cy", "di", "ed"]]
 
         # Each address starts with a digit, since right-to-left text draws a number after it to its left.
@@ -97,6 +91,3 @@ def check_sentences(students):
             for choice in ["Disable", "Make a student"]:
                 look(browser, instructor, "/class", "Invite by email", ("Change ann@example.com", "Disable"), (choice, "will end"))
         assert not misread, "\n".join(f"{written!a} is drawn as {drawn!a}" for written, drawn in sorted(misread))
-    finally:
-        server.kill()
-        server.wait()

@@ -3,10 +3,7 @@
 
 In it, Ann's Vase is being compared with Bo's Spiral, and Cy has voted for Vase.
 """
-import pathlib
-import tarfile
-
-from helpers.classroom import Person, Refused, open_calls, start_server, wait_for
+from helpers.classroom import Person, Refused, open_calls, running_server
 
 
 def is_forbidden(person, export, **arguments):
@@ -17,12 +14,8 @@ def is_forbidden(person, export, **arguments):
     return False
 
 
-with tarfile.open(pathlib.Path(__file__).parent / "helpers/before_calling.tar.gz") as saved:
-    saved.extractall()
-
-server = start_server()
-try:
-    instructor = wait_for(Person("instructor").sign_in)
+with running_server(archive="before_calling") as server:
+    instructor = server.instructor
     students = [person for person in instructor.call("people/list") if person["role"] == "student"]
     assert instructor.call("desk/judges") == "off"
     assert [student["is_here"] for student in students] == [False] * 7
@@ -42,6 +35,3 @@ try:
 
     instructor.call("people/mark_everyone_away")
     assert open_calls(instructor) == (set(), 2)
-finally:
-    server.kill()
-    server.wait()

@@ -37,9 +37,29 @@ pub State is saved_state.Stored {
     check_partners(before, after, edit tx)
     check_votes(before, after, edit tx)
     check_verdicts(before, after, edit tx)
-    check_ranking(before, after, edit tx)
+    new_verdict = verdict_on_waiting(before, after)
+    check_ranking(before, after, new_verdict, edit tx)
     check_comparison_numbers(before, after, edit tx)
-    check_promises(before, after, tx)
+
+    // These are in rules/promises.stet, and the tests that break a rule on purpose skip them. Keep
+    // them here: the `proved require` lines in the other functions are only passed on to each
+    // mutation if this one has some too.
+    if not tx.skips_proof {
+      proved require if before.has_every_entry() { after.has_every_entry() }
+      proved require reuses_no_number(before.ladder, after.ladder)
+      proved require if takes_turns(before.ladder) { takes_turns(after.ladder) }
+      proved require after.ladder.follows_from(before.ladder)
+      proved require new_verdict is not none or settles_nothing(before.ladder, after.ladder)
+      proved require if before.honors_verdicts() { after.honors_verdicts() }
+      proved require if before.is_fairly_judged() { after.has_no_early_votes() }
+      proved require if before.is_fairly_judged() { after.has_fair_panel() }
+      proved require if before.is_fairly_judged() { after.has_fair_verdicts() }
+      proved require after.has_no_calls_while_off()
+      proved require if before.has_a_seat_for_each_call() and before.has_no_calls_while_off() {
+        after.has_a_seat_for_each_call()
+      }
+    }
+
     check_calling(before, after, edit tx)
   }
 

@@ -1,26 +1,6 @@
-// What's proved of the contest as a whole. None of this runs, so it can speak of every row that has
-// ever been saved.
+// What's proved of the contest as a whole, by the `proved require` lines in `State.rules`. None of
+// this runs, so it can speak of every row that has ever been saved.
 part of state
-
-fn check_promises(before: State, after: State, tx: saved_state.Tx) {
-  // The tests that break a rule on purpose skip these.
-  if not tx.skips_proof {
-    proved require if before.has_every_entry() { after.has_every_entry() }
-    proved require reuses_no_number(before.ladder, after.ladder)
-    proved require if takes_turns(before.ladder) { takes_turns(after.ladder) }
-    proved require after.ladder.follows_from(before.ladder)
-    proved require verdict_on_waiting(before, after) is not none
-      or settles_nothing(before.ladder, after.ladder)
-    proved require if before.honors_verdicts() { after.honors_verdicts() }
-    proved require if before.is_fairly_judged() { after.has_no_early_votes() }
-    proved require if before.is_fairly_judged() { after.has_fair_panel() }
-    proved require if before.is_fairly_judged() { after.has_fair_verdicts() }
-    proved require after.has_no_calls_while_off()
-    proved require if before.has_a_seat_for_each_call() and before.has_no_calls_while_off() {
-      after.has_a_seat_for_each_call()
-    }
-  }
-}
 
 // ## True of a new contest, and kept true by every change
 

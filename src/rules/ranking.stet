@@ -1,8 +1,7 @@
 // The rules about the ranking, the queue and the comparison that's waiting.
 part of state
 
-fn check_ranking(before: State, after: State, edit tx: saved_state.Tx) {
-  new_verdict = verdict_on_waiting(before, after)
+fn check_ranking(before: State, after: State, new_verdict: Verdict?, edit tx: saved_state.Tx) {
   has_cause = after.ladder == before.ladder or is_by_instructor(tx) or new_verdict is not none
   kept_cause = tx.keeps_rule("only a verdict or an instructor moves the contest on", has_cause)
   proved require kept_cause
